@@ -1,0 +1,47 @@
+# Notes
+
+## Open questions for the owner
+1. **Does a repair that the customer said yes to use up their limit?** Here it doesn't. The limit is
+   what may be spent *without asking*, so a yes comes on top of it. The caller is shown the new
+   total, and what is left of the limit, before they save the call.
+2. **May a lesser repair go ahead if the customer said yes to it, while a more important one is still
+   unanswered?** Here it may not, since the brief says "never". It's held, and needs no second yes.
+3. **What if a more important repair is found after a lesser one was started?** Here the started one
+   keeps its place and its share of the limit, since that money is being spent.
+4. **Is a half-done repair billed if its price rises and the customer then says no?** Here it isn't.
+   Only finished repairs are billed.
+
+## Rules that always hold
+
+### Who may do what
+| | Mechanic | Counter staff | Owner |
+|-|-|-|-|
+| See every bicycle, with its repairs and its history | yes | yes | yes |
+| Add, price, order, remove, start and finish repairs | yes | | yes |
+| See a customer's phone number | | yes | yes |
+| Check a bicycle in, correct its details and hand it back | | yes | yes |
+| Record a call: a yes, a no or a new limit | | yes | yes |
+| Invite people, give them roles and disable them | | | yes |
+
+Nobody gets in without an invitation, and a visitor sees nothing of the shop's. Customers have no
+accounts.
+
+### Money and consent
+- Repairs that are cleared without a call never total more than the limit.
+- Repairs are cleared in order of importance. A lesser one never jumps an unanswered one, even if it
+  would fit.
+- A yes covers only the price that the caller saw. Any higher price needs a fresh answer, even if it
+  would fit the limit.
+- A repair that the customer refused, or wants to think about, is never cleared by the limit.
+- Nobody starts a repair that isn't approved, or carries on with one at a price that isn't.
+- The price of a finished repair never goes up, and a customer is billed only for finished repairs.
+
+### The record
+- An answer stays with the repair that it was given for, which can't then be renamed.
+- A mechanic can't remove a customer's no.
+- Every change to a ticket goes in its history, with who made it, and the history is never rewritten.
+- A ticket is never deleted, and never changes once its bicycle has been handed back.
+
+## Other rules that people will notice
+- The call list begins with the bicycles that have no approved work left. Within each group, whoever
+  has waited longest for their call comes first.
