@@ -1,0 +1,8 @@
+// The shop's currency.
+
+pub const currency = "USD"
+
+pub type Money = Decimal(2)
+
+// A price or a limit.
+pub type Amount = Money where 0 <= it <= 100_000, "Enter an amount from 0 to 100,000."

@@ -1,0 +1,31 @@
+// One repair that a mechanic has found, and what the customer has said about it.
+import ./money { Amount, Money }
+
+pub type Title = Text
+  where not it.is_blank() and it.char_count() <= 80, "Name the repair in up to 80 characters."
+
+pub type Note = Text where it.char_count() <= 500, "Keep this to 500 characters."
+
+// A yes holds the price that the caller saw.
+pub type Answer = not_asked | yes(Amount) | no | undecided
+
+pub type Progress = not_started | started | done
+
+pub data Repair {
+  key id: Text,
+  title: Title,
+  note: Note = "",
+  price: Amount,
+  answer: Answer = :not_asked,
+  progress: Progress = :not_started,
+}
+  where progress is :not_started or answer is :not_asked or covers(answer, price)
+
+pub fn covers(answer: Answer, price: Amount) -> Bool { answer is :yes(agreed) and price <= agreed }
+
+pub fn Repair.has_begun(self) -> Bool { @progress is not :not_started }
+
+// How much of the limit this repair has used for good, since work on it began without a call.
+pub fn Repair.committed(self) -> Money {
+  if @has_begun() and @answer is :not_asked { @price } else { 0 }
+}

@@ -1,0 +1,111 @@
+// Works out which of a bicycle's repairs may go ahead, and which need a call. That's never saved,
+// but follows from the limit, the order and the answers, so it can't fall out of step with them.
+import ./money { Amount, Money }
+import ./repair { Repair }
+
+pub const max_repairs = 100
+
+// The most important repair is first.
+pub data Worksheet { limit: Amount, repairs: List<Repair> = [] }
+  where repairs.size <= max_repairs and committed(repairs) <= limit
+
+pub fn committed(repairs: [Repair]) -> Money { repairs.sum(repair => repair.committed()) }
+
+pub table Standing | is_approved: Bool | is_unanswered: Bool {
+  cleared          | true              | false  // It fits the limit.
+  agreed           | true              | false  // The customer said yes.
+  held             | false             | false  // They said yes, but one above is unanswered.
+  declined         | false             | false
+  over_limit       | false             | true
+  queued           | false             | true  // One above is unanswered.
+  price_rose       | false             | true  // It now costs more than they said yes to.
+  undecided        | false             | true
+}
+
+pub data Line { repair: Repair, standing: Standing }
+
+// What this repair takes out of the limit.
+pub fn Line.unasked_cost(self) -> Money {
+  if @standing is :cleared { @repair.price } else { 0 }
+}
+
+// Gives each repair its standing, in order of importance.
+pub fn Worksheet.lines(self) -> List<Line> {
+  claim result.size == @repairs.size
+  claim every i in 0..result.size { result[i].repair == @repairs[i] }
+
+  // Repairs that are cleared without a call never total more than the limit.
+  claim result.sum(line => line.unasked_cost()) <= @limit
+
+  // A lesser repair never jumps an unanswered one. Only work that has already begun goes on.
+  claim every later in 0..result.size {
+    every earlier in 0..later {
+      if result[earlier].standing.is_unanswered and result[later].standing.is_approved {
+        @repairs[later].progress is :started | :done
+      }
+    }
+  }
+
+  // Once the customer has spoken, a repair goes ahead only on a yes to at least its price.
+  claim every line in result {
+    match line.repair.answer {
+      :not_asked => line.standing is :cleared | :over_limit | :queued
+      :yes(seen) if line.repair.price <= seen => line.standing is :agreed | :held
+      :yes(_) => line.standing is :price_rose
+      :no => line.standing is :declined
+      :undecided => line.standing is :undecided
+    }
+  }
+
+  // Work that has begun is always approved.
+  claim every line in result {
+    line.repair.progress is :not_started or line.standing.is_approved
+  }
+
+  // Nobody is called for nothing. A repair waits only if it doesn't fit, or one above is
+  // unanswered.
+  claim every line in result {
+    if line.standing is :over_limit {
+      result.sum(other => other.unasked_cost()) + line.repair.price > @limit
+    }
+  }
+
+  claim every later in 0..result.size {
+    if result[later].standing is :queued | :held {
+      any earlier in 0..later { result[earlier].standing.is_unanswered }
+    }
+  }
+
+  var lines = List<Line>(), room: Money = @limit - committed(@repairs), is_blocked = false
+  for at, repair in @repairs {
+    invariant room >= 0
+    invariant lines.sum(line => line.unasked_cost()) + committed(@repairs) + room
+      == @limit + @repairs[..at].sum(done => done.committed())
+    invariant is_blocked == (any i in 0..lines.size { lines[i].standing.is_unanswered })
+    invariant every line in lines {
+      if line.standing is :over_limit { is_blocked and line.repair.price > room }
+    }
+
+    standing = standing_of(repair, room, is_blocked)
+    if standing is :cleared and not repair.has_begun() { room -= repair.price }
+    if standing.is_unanswered { is_blocked = true }
+    lines.push(Line { repair, standing })
+  }
+
+  lines
+}
+
+// `room` is what's left of the limit, and `is_blocked` says that a repair above is unanswered.
+fn standing_of(repair: Repair, room: Money, is_blocked: Bool) -> Standing {
+  match repair.answer {
+    :no => :declined
+    :undecided => :undecided
+    :yes(agreed) if repair.price > agreed => :price_rose
+    :yes(_) if is_blocked and not repair.has_begun() => :held
+    :yes(_) => :agreed
+    :not_asked if repair.has_begun() => :cleared
+    :not_asked if is_blocked => :queued
+    :not_asked if repair.price > room => :over_limit
+    :not_asked => :cleared
+  }
+}
