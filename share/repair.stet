@@ -18,8 +18,7 @@ pub data Repair {
   price: Amount,
   answer: Answer = :not_asked,
   progress: Progress = :not_started,
-}
-  where progress is :not_started or answer is :not_asked or covers(answer, price)
+} where progress is :not_started or answer is :not_asked or covers(answer, price)
 
 pub fn covers(answer: Answer, price: Amount) -> Bool { answer is :yes(agreed) and price <= agreed }
 

@@ -1,13 +1,51 @@
 // Who may see and do what. Queries and mutations get their rows from these functions, and don't
 // test the user themselves.
+import calls
 import server/backend { User }
+import server/private_rows { Private }
 import ./roles { Duty }
 import ./state { State }
-import ./ticket { Ticket }
+import ./ticket { Phone, Ticket }
 
-pub fn duties(user: User) -> List<Duty> {
-  Duty.all.filter(duty => roles.with_rank(user.role).has(duty))
+pub fn duties(user: User) -> List<Duty> { Duty.all.filter(duty => has(user, duty)) }
+
+fn has(user: User, duty: Duty) -> Bool { roles.with_rank(user.role).has(duty) }
+
+pub fn permit(user: User, duty: Duty) {
+  if not has(user, duty) { fail calls.forbidden(refusal(duty)) }
 }
 
+table refusal(duty: Duty) -> Str {
+  :repairs   => "Only a mechanic can do that."
+  :customers => "Only counter staff can do that."
+  :accounts  => "Only an owner can do that."
+}
+
+// ## Tickets
 // Everyone who works here may read every ticket.
+
+pub fn ticket(db: State, _user: User, number: Int) -> Ticket {
+  db.tickets.get(number) else fail calls.not_found("There's no ticket #{number}.")
+}
+
 pub fn open_tickets(db: State, _user: User) -> List<(Int, Ticket)> { db.tickets.all().to_list() }
+
+// Returns the ticket if the user has the duty that their change falls under.
+pub fn ticket_to_change(db: State, user: User, number: Int, duty: Duty) -> Ticket {
+  permit(user, duty)
+  ticket(db, user, number)
+}
+
+// ## Phone numbers
+// They belong to the counter as a whole, and not to whoever wrote them down.
+
+pub fn sealed(phone: Phone) -> Private<Phone> { Private("counter", phone) }
+
+// Returns none to someone who doesn't deal with customers.
+pub fn phone(db: State, user: User, number: Int) -> Phone? {
+  claim if result is not none { roles.with_rank(user.role) is :counter | :owner }
+
+  if not has(user, :customers) { return none }
+  stored = try db.phones.get(number)
+  copy try stored.read(private_rows.read_as(stored.owner))
+}

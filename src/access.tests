@@ -4,6 +4,8 @@ import server/two_worlds
 import ./account { joined, signed_in }
 import ./main { play }
 import ./people { invited }
+import ./shop { intake_for, open_shop }
+import ./tickets
 
 // This fails if a user can see or change what's another's, or use what's only for staff. It finds
 // each export by itself, so keep it when you replace the example. If the app is meant to share
@@ -14,6 +16,7 @@ test "each route keeps users apart" with scenarios {
     :shared("/_calls/account/join"),
     :shared("/_calls/reset/*"),
     :shared("/_calls/board/*"),
+    :shared("/_calls/tickets/*"),
   ])
 }
 
@@ -30,6 +33,23 @@ test "only an owner can tell what a colleague's email address is" with scenarios
       () => admin.post_call(Server.people.invite("Ann", "ann@example.com", :mechanic)),
       () => admin.post_call(Server.people.invite("Ann", "amy@example.com", :mechanic)),
     )
+  })
+}
+
+test "a mechanic can't tell what a customer's phone number is" with scenarios {
+  set_time_limit(5m)
+  two_worlds.run(play, worlds => {
+    shop = open_shop()
+    _ = worlds.secretly_either(
+      owner: shop.cleo,
+      outsiders: [copy shop.max, anonymous()],
+      () => shop.cleo.post_call(Server.tickets.check_in(intake_for("Ann", "555-0142"), 100)),
+      () => shop.cleo.post_call(Server.tickets.check_in(intake_for("Ann", "555-0199"), 100)),
+    )
+
+    // A right guess at the number mustn't get a different refusal from a wrong one.
+    guess = calls.Edit.of(intake_for("Ann", "555-0142"), intake_for("Anne"))
+    _ = shop.max.post_call(Server.tickets.correct(101, guess))
   })
 }
 

@@ -9,8 +9,8 @@ pub data Card { key number: Int, customer: Text, bicycle: Text, checked_in: Mome
 export query workshop(user: User, db: State) -> List<Card> {
   access.open_tickets(db, user).map(((number, ticket)) => Card {
     number,
-    customer: ticket.customer,
-    bicycle: ticket.bicycle,
+    customer: ticket.details.customer,
+    bicycle: ticket.details.bicycle,
     checked_in: ticket.checked_in,
   })
 }

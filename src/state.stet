@@ -1,10 +1,11 @@
 // What the server saves, and the rules that it follows. Rows are held in memory, and each change is
 // synced to a log on disk before the reply is sent.
 import server/members
+import server/private_rows { Private }
 import server/saved_state
 import server/store
 import ./roles { Role }
-import ./ticket { Ticket }
+import ./ticket { Phone, Ticket }
 
 // A form shows the message that follows each `where`.
 pub type UserName = Text
@@ -14,6 +15,7 @@ pub type State {
   // By user id. Show these to others, and not email addresses.
   pub names: store.Table<Text, UserName> = store.Table(),
   pub tickets: store.Table<Int, Ticket> = store.Table(),  // by the number on the bicycle's tag
+  pub phones: store.Table<Int, Private<Phone>> = store.Table(),  // by ticket
 }
 
 pub State is store.Tables
@@ -37,16 +39,25 @@ pub State is saved_state.Stored {
   // This runs after every change, whichever mutation made it. If a rule is broken, nothing is
   // saved.
   fn rules(before: State, after: State, edit tx: saved_state.Tx) {
-    State { names, tickets } = after
+    State { names, tickets, phones } = after
+    role = roles.with_rank(tx.role)
 
     only_own_name = names.all_changes(before.names, (member_id, _, _) => member_id == tx.user_id)
-    tx.guard_rule(
-      "only an owner can set someone else's name",
-      only_own_name or tx.role >= Role.owner.rank(),
-    )
+    tx.guard_rule("only an owner can set someone else's name", only_own_name or role.has(:accounts))
 
     tickets_stay = tickets.all_changes(before.tickets, (_, _, ticket) => ticket is not none)
     kept_tickets_stay = tx.keeps_rule("a ticket is never deleted", tickets_stay)
     proved require kept_tickets_stay
+
+    leaves_customers = phones.all_changes(before.phones, (_, _, _) => false)
+      and tickets.all_new_values(
+        before.tickets,
+        ticket => (ticket.details, ticket.worksheet.limit),
+        _ => false,
+      )
+    tx.guard_rule(
+      "only the counter can check a bicycle in, or change its details or its limit",
+      role.has(:customers) or leaves_customers,
+    )
   }
 }

@@ -1,14 +1,18 @@
 // These tests break each rule in `State.rules` on purpose. The mutations never do, so nothing else
 // would notice if a rule were weakened or removed.
 
+import ../share/worksheet { Worksheet }
+import ./access
+import ./ticket { Details }
+
+fn sample_ticket() -> Ticket {
+  details = Details { customer: "Ann", bicycle: "Tourer" }
+  Ticket { details, worksheet: Worksheet { limit: 100 }, checked_in: Moment.epoch() }
+}
+
 fn sample_state() -> State {
   var sample = State {}
-  sample.tickets.insert(1, Ticket {
-    customer: "Ann",
-    bicycle: "Tourer",
-    checked_in: Moment.epoch(),
-  })
-
+  sample.tickets.insert(1, sample_ticket())
   sample
 }
 
@@ -21,6 +25,11 @@ fn broken_rule(role: Role, make_edit: fn(edit State)) -> Text? {
   tx.broken_rule.map(error => "{error.text()}")
 }
 
+// The same for an edit of the sample's ticket.
+fn broken_by_edit(role: Role, make_edit: fn(edit Ticket)) -> Text? {
+  broken_rule(role, db => { _ = db.tickets.update(1, ticket => make_edit(edit ticket)) })
+}
+
 test "only an owner can set someone else's name" {
   expect broken_rule(:mechanic, db => db.names.put("me", "Me")) is none
   expect broken_rule(:owner, db => db.names.put("bo", "Bo")) is none
@@ -30,4 +39,13 @@ test "only an owner can set someone else's name" {
 
 test "a ticket is never deleted" {
   expect broken_rule(:owner, db => db.tickets.remove(1)) == "a ticket is never deleted"
+}
+
+test "only the counter can check a bicycle in, or change its details or its limit" {
+  rule = "only the counter can check a bicycle in, or change its details or its limit"
+  expect broken_by_edit(:counter, ticket => { ticket.worksheet.limit = 500 }) is none
+  expect broken_by_edit(:mechanic, ticket => { ticket.worksheet.limit = 500 }) == rule
+  expect broken_by_edit(:mechanic, ticket => { ticket.details.customer = "Bo" }) == rule
+  expect broken_rule(:mechanic, db => db.tickets.insert(2, sample_ticket())) == rule
+  expect broken_rule(:mechanic, db => db.phones.put(1, access.sealed("555-0100"))) == rule
 }

@@ -1,9 +1,17 @@
 // A ticket is one bicycle's stay in the shop.
+import ../share/repair { Note }
+import ../share/worksheet { Worksheet }
 
 pub type CustomerName = Text
   where not it.is_blank() and it.char_count() <= 80, "Enter a name of up to 80 characters."
 
+pub type Phone = Text
+  where it.size <= 40 and it.bytes.count(byte => byte.is_digit()) >= 5, "Enter a phone number."
+
 pub type Bicycle = Text
   where not it.is_blank() and it.char_count() <= 80, "Describe the bicycle in up to 80 characters."
 
-pub data Ticket { customer: CustomerName, bicycle: Bicycle, checked_in: Moment }
+// `request` is what the customer brought the bicycle in for.
+pub data Details { customer: CustomerName, bicycle: Bicycle, request: Note = "" }
+
+pub data Ticket { details: Details, worksheet: Worksheet, checked_in: Moment }

@@ -4,8 +4,10 @@ import calls { CallError }
 import site
 import ./layout { PlainLayout }
 import ./account_screen
+import ./intake_forms
 import ./people_screen
 import ./reset_screens
+import ./ticket_screen
 import ./workshop_screen
 import ./sign_in { SignInForm }
 

@@ -32,6 +32,11 @@ pub view ShopLayout(children: view()) in Layout {
       <a class="brand" href="/"><Icon name={icons.bike}/>"Call Before We Fix It"</a>
       <nav>
         <a href="/" aria-current={current_if("")}><Icon name={icons.wrench}/>"Workshop"</a>
+        if @me.duties.has(:customers) {
+          <a href="/check-in" aria-current={current_if("check-in")}>
+            <Icon name={icons.circle_plus}/>"Check in"
+          </a>
+        }
         if @me.duties.has(:accounts) {
           <a href="/people" aria-current={current_if("people")}>
             <Icon name={icons.users}/>"People"

@@ -9,6 +9,8 @@ view WorkshopScreen() at "/" in ShopLayout {
   <h1>"Workshop"</h1>
   if @cards.is_empty() { <p class="empty">"There are no bicycles in the shop."</p> }
   <ul class="list">
-    for card in @cards { <li>"#{card.number} {card.bicycle}"</li> }
+    for card in @cards {
+      <li><a href="/tickets/{card.number}">{card.bicycle}</a></li>
+    }
   </ul>
 }

@@ -1,0 +1,27 @@
+// Small pieces that several screens draw.
+import icons { Icon }
+import locale
+import ../../share/money { Money, currency }
+
+pub fn dollars(amount: Money) -> Text { locale.money(amount, currency) }
+
+pub view AmountField(label: Str, hint: Str = "", ...input) {
+  <div>
+    <label>
+      {label}
+      <span class="input">
+        <span aria-hidden="true">"$"</span>
+        <input aria-label={label} inputmode="decimal" autocomplete="off" .../>
+      </span>
+      if not hint.is_empty() { <small>{hint}</small> }
+    </label>
+  </div>
+}
+
+// A number that a phone can't dial, such as one with a remark in it, is still shown.
+pub view PhoneLink(phone: Str) {
+  <a class="phone" href={Href.tel(phone)}><Icon name={icons.phone}/>{phone}</a>
+}
+
+// The number on the bicycle's tag.
+pub view Tag(number: Int) { <span class="tag">"#{number}"</span> }

@@ -1,0 +1,46 @@
+// One bicycle's ticket.
+import icons { Icon }
+import locale
+import ../../src/tickets { Intake, ShownTicket }
+import ./intake_forms { CorrectionDialog }
+import ./layout { ShopLayout }
+import ./parts { PhoneLink, Tag, dollars }
+
+view TicketScreen(number: Int) at "/tickets/{number}" in ShopLayout {
+  live ticket = await Server.tickets.one(number)
+
+  <title>"#{number} {@ticket.details.bicycle}"</title>
+  <Heading ticket={@ticket}/>
+  if not @ticket.details.request.is_blank() {
+    <p class="request"><strong>"Came in for: "</strong>{@ticket.details.request}</p>
+  }
+  <p>"Limit {dollars(@ticket.worksheet.limit)}"</p>
+}
+
+view Heading(ticket: ShownTicket) {
+  var is_correcting = false
+
+  <header>
+    <hgroup>
+      <h1>{ticket.details.bicycle} " " <Tag number={ticket.number}/></h1>
+      <p class="facts">
+        <span>{ticket.details.customer}</span>
+        if ticket.phone is some(phone) { <PhoneLink phone={phone}/> }
+        <span>"Checked in {locale.date_time(ticket.checked_in)}"</span>
+      </p>
+    </hgroup>
+    if ticket.phone is some(phone) {
+      <button class="ghost" on.click={@is_correcting = true}>
+        <Icon name={icons.pencil}/>
+        "Edit details"
+      </button>
+      if @is_correcting {
+        <CorrectionDialog
+          number={ticket.number}
+          intake={Intake { details: ticket.details, phone }}
+          on.close={@is_correcting = false}
+        />
+      }
+    }
+  </header>
+}
