@@ -3,6 +3,7 @@
 import calls
 import server/backend { User }
 import server/private_rows { Private }
+import ./history { Entry }
 import ./roles { Duty }
 import ./state { State }
 import ./ticket { Phone, Ticket }
@@ -29,6 +30,10 @@ pub fn ticket(db: State, _user: User, number: Int) -> Ticket {
 }
 
 pub fn open_tickets(db: State, _user: User) -> List<(Int, Ticket)> { db.tickets.all().to_list() }
+
+pub fn history(db: State, _user: User, number: Int) -> List<Entry> {
+  db.history.all().under(number).values()
+}
 
 // Returns the ticket if the user has the duty that their change falls under.
 pub fn ticket_to_change(db: State, user: User, number: Int, duty: Duty) -> Ticket {

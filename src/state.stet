@@ -4,6 +4,7 @@ import server/members
 import server/private_rows { Private }
 import server/saved_state
 import server/store
+import ./history { Entry }
 import ./roles { Role }
 import ./ticket { Phone, Ticket }
 
@@ -16,6 +17,7 @@ pub type State {
   pub names: store.Table<Text, UserName> = store.Table(),
   pub tickets: store.Table<Int, Ticket> = store.Table(),  // by the number on the bicycle's tag
   pub phones: store.Table<Int, Private<Phone>> = store.Table(),  // by ticket
+  pub history: store.Table<(Int, Int), Entry> = store.Table(),  // by ticket, and then in order
 }
 
 pub State is store.Tables
@@ -39,7 +41,7 @@ pub State is saved_state.Stored {
   // This runs after every change, whichever mutation made it. If a rule is broken, nothing is
   // saved.
   fn rules(before: State, after: State, edit tx: saved_state.Tx) {
-    State { names, tickets, phones } = after
+    State { names, tickets, phones, history } = after
     role = roles.with_rank(tx.role)
 
     only_own_name = names.all_changes(before.names, (member_id, _, _) => member_id == tx.user_id)
@@ -48,6 +50,18 @@ pub State is saved_state.Stored {
     tickets_stay = tickets.all_changes(before.tickets, (_, _, ticket) => ticket is not none)
     kept_tickets_stay = tx.keeps_rule("a ticket is never deleted", tickets_stay)
     proved require kept_tickets_stay
+
+    is_recorded = tickets.all_changes(before.tickets, (number, _, _) => {
+      history.count_under(number) > before.history.count_under(number)
+    })
+
+    kept_is_recorded = tx.keeps_rule("every change to a ticket goes in its history", is_recorded)
+    proved require kept_is_recorded
+
+    is_honest = history.all_old_rows(before.history, _ => false)
+      and history.all_new_values(before.history, entry => entry.user_id, id => id == tx.user_id)
+    kept_is_honest = tx.keeps_rule("the history is only added to, and in one's own name", is_honest)
+    proved require kept_is_honest
 
     leaves_customers = phones.all_changes(before.phones, (_, _, _) => false)
       and tickets.all_new_values(

@@ -10,9 +10,15 @@ fn sample_ticket() -> Ticket {
   Ticket { details, worksheet: Worksheet { limit: 100 }, checked_in: Moment.epoch() }
 }
 
+fn record(edit db: State, number: Int, user_id: Str = "me") {
+  entry = Entry { at: Moment.epoch(), user_id, events: [:corrected] }
+  db.history.put((number, db.history.count_under(number)), entry)
+}
+
 fn sample_state() -> State {
   var sample = State {}
   sample.tickets.insert(1, sample_ticket())
+  record(edit sample, 1)
   sample
 }
 
@@ -25,9 +31,12 @@ fn broken_rule(role: Role, make_edit: fn(edit State)) -> Text? {
   tx.broken_rule.map(error => "{error.text()}")
 }
 
-// The same for an edit of the sample's ticket.
+// The same for an edit of the sample's ticket, which is recorded in its history.
 fn broken_by_edit(role: Role, make_edit: fn(edit Ticket)) -> Text? {
-  broken_rule(role, db => { _ = db.tickets.update(1, ticket => make_edit(edit ticket)) })
+  broken_rule(role, db => {
+    _ = db.tickets.update(1, ticket => make_edit(edit ticket))
+    record(edit db, 1)
+  })
 }
 
 test "only an owner can set someone else's name" {
@@ -41,11 +50,29 @@ test "a ticket is never deleted" {
   expect broken_rule(:owner, db => db.tickets.remove(1)) == "a ticket is never deleted"
 }
 
+test "every change to a ticket goes in its history" {
+  expect broken_rule(:owner, db => {
+    db.tickets.insert(2, sample_ticket())
+    record(edit db, 1)
+  }) == "every change to a ticket goes in its history"
+}
+
+test "the history is only added to, and in one's own name" {
+  rule = "the history is only added to, and in one's own name"
+  expect broken_rule(:owner, db => record(edit db, 1)) is none
+  expect broken_rule(:owner, db => record(edit db, 1, user_id: "bo")) == rule
+  expect broken_rule(:owner, db => db.history.remove((1, 0))) == rule
+}
+
 test "only the counter can check a bicycle in, or change its details or its limit" {
   rule = "only the counter can check a bicycle in, or change its details or its limit"
   expect broken_by_edit(:counter, ticket => { ticket.worksheet.limit = 500 }) is none
   expect broken_by_edit(:mechanic, ticket => { ticket.worksheet.limit = 500 }) == rule
   expect broken_by_edit(:mechanic, ticket => { ticket.details.customer = "Bo" }) == rule
-  expect broken_rule(:mechanic, db => db.tickets.insert(2, sample_ticket())) == rule
+  expect broken_rule(:mechanic, db => {
+    db.tickets.insert(2, sample_ticket())
+    record(edit db, 2)
+  }) == rule
+
   expect broken_rule(:mechanic, db => db.phones.put(1, access.sealed("555-0100"))) == rule
 }

@@ -4,6 +4,7 @@ import server/backend { Tx, User }
 import ../share/money { Amount }
 import ../share/worksheet { Worksheet }
 import ./access
+import ./history
 import ./roles { Duty }
 import ./state { State }
 import ./ticket { Details, Phone, Ticket }
@@ -46,16 +47,22 @@ export mutation check_in(
   access.permit(user, :customers)
   number = first_number + db.tickets.size()  // No ticket is ever deleted, so this is a new one.
   ticket = Ticket { details: intake.details, worksheet: Worksheet { limit }, checked_in: tx.now }
-  db.tickets.insert(number, ticket)
+  history.save(edit db, tx, number, ticket, [:checked_in(limit)])
   db.phones.insert(number, access.sealed(intake.phone))
   number
 }
 
-export mutation correct(user: User, edit db: State, number: Int, change: Edit<Intake>) -> Intake {
+export mutation correct(
+  user: User,
+  edit db: State,
+  edit tx: Tx,
+  number: Int,
+  change: Edit<Intake>,
+) -> Intake {
   ticket = access.ticket_to_change(db, user, number, :customers)
   phone = access.phone(db, user, number) else panic("checking in saves a phone number")
   intake = change.over(Intake { details: ticket.details, phone })
-  db.tickets.put(number, Ticket { ..ticket, details: intake.details })
+  history.save(edit db, tx, number, Ticket { ..ticket, details: intake.details }, [:corrected])
   db.phones.put(number, access.sealed(intake.phone))
   intake
 }

@@ -49,6 +49,9 @@ test "a correction is saved, but not over someone else's" with test_tabs {
     tab.type("Phone", "555-0199")
     tab.click("Save")
     expect tab.is_visible("555-0199")
+    expect tab.texts(css(".history p"))
+      == ["Edited the details", "Checked in with a limit of $100.00"]
+    expect tab.texts(css(".history small")) == ["Cleo, now", "Cleo, now"]
 
     late = Server.tickets.correct(number, Edit.of(intake_for("Ann"), intake_for("Anne")))
     expect shop.cleo.send(late) fails e and e.code == "changed_elsewhere"

@@ -1,13 +1,16 @@
 // One bicycle's ticket.
 import icons { Icon }
 import locale
+import ../../src/history
 import ../../src/tickets { Intake, ShownTicket }
+import ./history_list { HistoryList }
 import ./intake_forms { CorrectionDialog }
 import ./layout { ShopLayout }
 import ./parts { PhoneLink, Tag, dollars }
 
 view TicketScreen(number: Int) at "/tickets/{number}" in ShopLayout {
   live ticket = await Server.tickets.one(number)
+  live entries = await Server.history.of_ticket(number)
 
   <title>"#{number} {@ticket.details.bicycle}"</title>
   <Heading ticket={@ticket}/>
@@ -15,6 +18,7 @@ view TicketScreen(number: Int) at "/tickets/{number}" in ShopLayout {
     <p class="request"><strong>"Came in for: "</strong>{@ticket.details.request}</p>
   }
   <p>"Limit {dollars(@ticket.worksheet.limit)}"</p>
+  <HistoryList entries={@entries}/>
 }
 
 view Heading(ticket: ShownTicket) {

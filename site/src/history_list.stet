@@ -1,0 +1,25 @@
+// A ticket's history, in words.
+import widgets/relative_time { RelativeTime }
+import ../../src/history { Event, ShownEntry }
+import ./parts { dollars }
+
+pub view HistoryList(entries: List<ShownEntry>) {
+  <section class="history">
+    <h2>"History"</h2>
+    <ol>
+      for entry in entries {
+        <li>
+          for i, event in entry.events key i { <p>{describe(event)}</p> }
+          <small class="muted">"{entry.by}, " <RelativeTime at={entry.at} is_past={true}/></small>
+        </li>
+      }
+    </ol>
+  </section>
+}
+
+fn describe(event: Event) -> Text {
+  match event {
+    :checked_in(limit) => "Checked in with a limit of {dollars(limit)}"
+    :corrected => "Edited the details"
+  }
+}

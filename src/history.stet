@@ -1,0 +1,32 @@
+// Each ticket's history, which settles who agreed to what, and when.
+import server/backend { Tx, User }
+import ../share/money { Amount }
+import ./access
+import ./account
+import ./state { State }
+import ./ticket { Ticket }
+
+// An event has the titles and prices of its moment, since a repair may be changed or removed later.
+pub type Event = checked_in(limit: Amount) | corrected
+
+pub data Entry { at: Moment, user_id: Text, events: List<Event> }
+
+// Every mutation saves its ticket through this, along with what happened.
+pub fn save(edit db: State, tx: Tx, number: Int, take ticket: Ticket, take events: List<Event>) {
+  db.tickets.put(number, ticket)
+  position = db.history.count_under(number)
+  db.history.insert((number, position), Entry { at: tx.now, user_id: tx.user_id, events })
+}
+
+pub data ShownEntry { key position: Int, at: Moment, by: Text, events: List<Event> }
+
+// The newest entry is first.
+export query of_ticket(user: User, db: State, number: Int) -> List<ShownEntry> {
+  var shown = List<ShownEntry>()
+  for position, entry in reverse access.history(db, user, number) {
+    by = account.name_of(db, entry.user_id)
+    shown.push(ShownEntry { position, at: entry.at, by, events: entry.events })
+  }
+
+  shown
+}
