@@ -45,3 +45,4 @@ accounts.
 ## Other rules that people will notice
 - The call list begins with the bicycles that have no approved work left. Within each group, whoever
   has waited longest for their call comes first.
+- A ticket has at most 100 repairs, no two with the same name, and a price or a limit is at most $100,000.

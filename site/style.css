@@ -3,7 +3,12 @@
 /* The build works out the page's colors from this one, which is the blue of a workshop's tools. */
 @palette { color: #1d5fa8; gray: warm }
 
-:root { --radius: 10px }
+:root {
+  --radius: 10px;
+  --go: light-dark(#23854d, #4cc17d);  /* Work that may go ahead */
+  --ask: light-dark(#d98a00, #f2b23e);  /* Work that needs a call */
+  --stop: light-dark(#c7362b, #f2776c);  /* A bicycle that's at a standstill */
+}
 
 .brand svg { color: var(--primary-text) }
 .me { display: flex; align-items: center; gap: .5rem; color: inherit; text-decoration: none; line-height: 1.15 }
@@ -17,6 +22,27 @@
 .request { white-space: pre-line; overflow-wrap: anywhere }
 .pair { display: grid; grid-template-columns: repeat(auto-fit, minmax(11rem, 1fr)); gap: 1rem; align-items: start }
 .check-in { width: 100%; max-width: 38rem; margin-inline: auto }
+
+.with-aside { display: grid; grid-template-columns: minmax(0, 1fr) 21rem; gap: 2rem; align-items: start }
+.with-aside h2 small { margin-inline-start: .35rem; font-size: .85rem; font-weight: 400 }
+@media (width < 58rem) { .with-aside { grid-template-columns: minmax(0, 1fr) } }
+
+/* A repair's edge has the color of its standing, so the point where the limit runs out is plain to see. */
+.repairs { display: grid; gap: .5rem; margin: 0; padding: 0; list-style: none }
+.repairs > li {
+  margin: 0; padding: .7rem .9rem; background: var(--card);
+  border: 1px solid var(--border); border-inline-start: 5px solid var(--go); border-radius: var(--radius);
+}
+.repairs > li:has(.unanswered) { border-inline-start-color: var(--ask) }
+.repairs > li:has([data-standing=held], [data-standing=declined]) { border-inline-start-color: var(--input) }
+.repair { display: flex; flex: 1; flex-wrap: wrap; align-items: center; gap: .5rem 1rem; min-width: 0 }
+.repair .what { display: flex; flex: 1 1 9rem; flex-wrap: wrap; align-items: center; gap: .2rem .6rem; overflow-wrap: anywhere }
+.repair .what p { flex-basis: 100%; margin: 0; font-size: .9rem }
+.repair[data-standing=declined] :is(strong, .price) { color: var(--muted-foreground); text-decoration: line-through }
+.price { font-weight: 600; font-variant-numeric: tabular-nums; white-space: nowrap }
+
+.new-repair .fields { display: grid; grid-template-columns: minmax(0, 2fr) minmax(0, 1fr); gap: 1rem; align-items: start }
+@media (width < 34rem) { .new-repair .fields { grid-template-columns: minmax(0, 1fr) } }
 
 .sign-in { width: 100%; max-width: 24rem; margin-inline: auto }
 .sign-in hgroup svg { width: 2.5rem; height: 2.5rem; color: var(--primary-text) }

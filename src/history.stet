@@ -7,7 +7,7 @@ import ./state { State }
 import ./ticket { Ticket }
 
 // An event has the titles and prices of its moment, since a repair may be changed or removed later.
-pub type Event = checked_in(limit: Amount) | corrected
+pub type Event = checked_in(limit: Amount) | corrected | found(title: Text, price: Amount)
 
 pub data Entry { at: Moment, user_id: Text, events: List<Event> }
 

@@ -6,6 +6,7 @@ import ./account_mail
 import ./board
 import ./history
 import ./people
+import ./repairs
 import ./reset
 import ./state { database }
 import ./tickets
@@ -23,6 +24,7 @@ pub fn add(edit router: backend.Router) {
   board.add_routes(edit router)
   history.add_routes(edit router)
   people.add_routes(edit router)
+  repairs.add_routes(edit router)
   reset.add_routes(edit router)
   tickets.add_routes(edit router)
   backend.add_sign_out(edit router, database)

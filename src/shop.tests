@@ -1,4 +1,5 @@
 // What the scenes share: a shop with its staff, and short ways to do their everyday jobs.
+import test_tabs { BrowserTab, css }
 import server/scenarios { TestClient }
 import ../share/money { Amount }
 import ./people { invited }
@@ -22,3 +23,21 @@ pub fn Shop.check_in(self, customer: Str, limit: Amount) -> Int {
 }
 
 pub fn Shop.ticket(self, number: Int) -> ShownTicket { @cleo.send(Server.tickets.one(number)) }
+
+// ## Reading the page
+
+// Each repair's title, price and standing, as they're shown.
+pub fn read_repairs(tab: BrowserTab) -> List<Text> {
+  read_rows(tab, [".repair strong", ".repair .price", ".repair .standing"], ", ")
+}
+
+pub fn read_spending(tab: BrowserTab) -> List<Text> {
+  tab.texts(css(".limit p > *")) + read_rows(tab, [".spending dt", ".spending dd"], " ")
+}
+
+// Each selector matches one element in every row.
+pub fn read_rows(tab: BrowserTab, selectors: [Str], separator: Str) -> List<Text> {
+  columns = selectors.map(selector => tab.texts(css(selector)))
+  expect columns.all(column => column.size == columns[0].size)
+  List.filled_by(columns[0].size, row => columns.map(column => copy column[row]).join(separator))
+}

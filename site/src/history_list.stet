@@ -21,5 +21,6 @@ fn describe(event: Event) -> Text {
   match event {
     :checked_in(limit) => "Checked in with a limit of {dollars(limit)}"
     :corrected => "Edited the details"
+    :found(title, price) => "Found “{title}”, {dollars(price)}"
   }
 }

@@ -6,7 +6,10 @@ import ../../src/tickets { Intake, ShownTicket }
 import ./history_list { HistoryList }
 import ./intake_forms { CorrectionDialog }
 import ./layout { ShopLayout }
-import ./parts { PhoneLink, Tag, dollars }
+import ./parts { PhoneLink, Tag }
+import ./repair_forms { NewRepairForm }
+import ./repair_list { RepairList }
+import ./spending { Spending }
 
 view TicketScreen(number: Int) at "/tickets/{number}" in ShopLayout {
   live ticket = await Server.tickets.one(number)
@@ -14,11 +17,22 @@ view TicketScreen(number: Int) at "/tickets/{number}" in ShopLayout {
 
   <title>"#{number} {@ticket.details.bicycle}"</title>
   <Heading ticket={@ticket}/>
-  if not @ticket.details.request.is_blank() {
-    <p class="request"><strong>"Came in for: "</strong>{@ticket.details.request}</p>
-  }
-  <p>"Limit {dollars(@ticket.worksheet.limit)}"</p>
-  <HistoryList entries={@entries}/>
+  <div class="with-aside">
+    <div class="stack">
+      if not @ticket.details.request.is_blank() {
+        <p class="request"><strong>"Came in for: "</strong>{@ticket.details.request}</p>
+      }
+      <h2>"Repairs " <small class="muted">"most important first"</small></h2>
+      <RepairList ticket={@ticket}/>
+      if @ticket.my_duties.has(:repairs) {
+        <NewRepairForm number={number} listed={@ticket.worksheet.repairs}/>
+      }
+    </div>
+    <aside class="stack">
+      <div class="card"><Spending sheet={@ticket.worksheet}/></div>
+      <HistoryList entries={@entries}/>
+    </aside>
+  </div>
 }
 
 view Heading(ticket: ShownTicket) {

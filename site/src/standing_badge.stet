@@ -1,0 +1,27 @@
+// Where a repair stands, in the same words on every screen.
+import ../../share/worksheet { Line, Standing }
+import ./parts { dollars }
+
+pub view StandingBadge(line: Line) {
+  <span class="badge standing {tone(line.standing)}">{describe(line)}</span>
+}
+
+table tone(standing: Standing) -> Literal {
+  :cleared or :agreed                                 => "success"
+  :held or :declined                                  => "plain"
+  :over_limit or :queued or :price_rose or :undecided => "warning"
+}
+
+fn describe(line: Line) -> Text {
+  match (line.standing, line.repair.answer) {
+    (:cleared, _) => "Within the limit"
+    (:agreed, _) => "Customer said yes"
+    (:held, _) => "Yes, but waits its turn"
+    (:declined, _) => "Customer said no"
+    (:over_limit, _) => "Over the limit"
+    (:queued, _) => "Behind an unanswered repair"
+    (:price_rose, :yes(agreed)) => "Yes was for {dollars(agreed)}"
+    (:price_rose, _) => panic("only a repair with a yes has this standing")
+    (:undecided, _) => "Customer is undecided"
+  }
+}

@@ -1,0 +1,71 @@
+import test_tabs { BrowserTab, css }
+import server/scenarios { becomes_true, kill, start }
+import ./main { play }
+import ./shop { open_shop, read_repairs, read_spending }
+
+with scenarios
+
+fn add_by_form(tab: BrowserTab, title: Str, price: Str) {
+  tab.type("Repair", title)
+  tab.type("Price", price)
+  tab.click("Add repair")
+}
+
+test "repairs are cleared in order as a mechanic adds them, and the counter sees it"
+    with test_tabs {
+  play(() => {
+    shop = open_shop()
+    address = "/tickets/{shop.check_in("Ann", 120)}"
+    (bench, counter) = (shop.max.open_tab(address), shop.cleo.open_tab(address))
+    expect bench.is_visible("No repairs have been found yet.")
+    add_by_form(bench, "Brake pads", "30")
+    add_by_form(bench, "Rear wheel", "90.01")
+    add_by_form(bench, "Bell", "8.50")
+
+    expect becomes_true(5s, () => counter.is_visible("Bell"))
+    expect read_repairs(counter) == [
+      "Brake pads, $30.00, Within the limit",
+      "Rear wheel, $90.01, Over the limit",
+      "Bell, $8.50, Behind an unanswered repair",
+    ]
+    expect read_spending(counter) == [
+      "$120.00 limit", "$90.00 left", "Cleared without a call $30.00", "Customer said yes $0.00",
+      "Expected bill $30.00", "Still unanswered $98.51",
+    ]
+    expect counter.attribute(css(".track"), "aria-valuenow") == "25"
+    expect not counter.is_visible("Add repair")
+  })
+}
+
+test "a more important find goes above a lesser one, and takes the limit first" with test_tabs {
+  play(() => {
+    shop = open_shop()
+    tab = shop.max.open_tab("/tickets/{shop.check_in("Ann", 100)}")
+    add_by_form(tab, "Chain", "60")
+    tab.type("Importance", "Above Chain")
+    tab.type("What to tell the customer", "They're down to the metal.")
+    add_by_form(tab, "Brakes", "80")
+    expect read_repairs(tab)
+      == ["Brakes, $80.00, Within the limit", "Chain, $60.00, Over the limit"]
+    expect tab.is_visible("They're down to the metal.")
+
+    add_by_form(tab, " chain", "10")
+    expect tab.is_visible("That repair is already on this ticket.")
+  })
+}
+
+test "a repair is added once, even if it's sent again after a restart, and only by a mechanic" {
+  play(() => {
+    shop = open_shop()
+    number = shop.check_in("Ann", 100)
+    adding = Server.repairs.add(number, Finding { title: "Chain", price: 60 }, none)
+    expect shop.cleo.send(adding) fails e and e.message == "Only a mechanic can do that."
+
+    same_call = shop.max.with_header("idempotency-key", "k1")
+    same_call.send(adding)
+    kill()
+    start([])
+    same_call.send(adding)
+    expect shop.ticket(number).worksheet.repairs.size == 1
+  })
+}
