@@ -39,6 +39,7 @@
 .repair .what { display: flex; flex: 1 1 9rem; flex-wrap: wrap; align-items: center; gap: .2rem .6rem; overflow-wrap: anywhere }
 .repair .what p { flex-basis: 100%; margin: 0; font-size: .9rem }
 .repair[data-standing=declined] :is(strong, .price) { color: var(--muted-foreground); text-decoration: line-through }
+.repair .actions { display: flex; justify-content: end; gap: .25rem; min-width: 7.5rem }
 .price { font-weight: 600; font-variant-numeric: tabular-nums; white-space: nowrap }
 
 .new-repair .fields { display: grid; grid-template-columns: minmax(0, 2fr) minmax(0, 1fr); gap: 1rem; align-items: start }

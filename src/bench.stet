@@ -1,8 +1,8 @@
 // What a mechanic can do to a worksheet, and why they may be refused.
 import calls
 import unicode
-import ../share/repair { Repair }
-import ../share/worksheet { Worksheet, max_repairs }
+import ../share/repair { Progress, Repair }
+import ../share/worksheet { Standing, Worksheet, max_repairs }
 
 // Puts the repair just above the one whose id is `above`, or last if that's none.
 pub fn add(edit sheet: Worksheet, take repair: Repair, above: Str?) {
@@ -13,6 +13,19 @@ pub fn add(edit sheet: Worksheet, take repair: Repair, above: Str?) {
   check_title_is_free(sheet, repair.id, repair.title)
   at = place_above(sheet, above)
   sheet.repairs.insert(at, repair)
+}
+
+pub fn set_progress(edit sheet: Worksheet, id: Str, progress: Progress) {
+  at = position(sheet, id)
+  standing = sheet.lines()[at].standing
+  if not standing.is_approved { fail calls.invalid(why_not_approved(standing)) }
+  sheet.repairs[at].progress = progress
+}
+
+table why_not_approved(standing: Standing) -> Str {
+  :declined        => "The customer said no to that repair."
+  :held or :queued => "A more important repair needs the customer's answer first."
+  else             => "That repair needs the customer's answer first."
 }
 
 // This stops two mechanics from adding the same repair, and one from adding a refused repair again.

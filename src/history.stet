@@ -1,13 +1,18 @@
 // Each ticket's history, which settles who agreed to what, and when.
 import server/backend { Tx, User }
 import ../share/money { Amount }
+import ../share/repair { Progress }
 import ./access
 import ./account
 import ./state { State }
 import ./ticket { Ticket }
 
 // An event has the titles and prices of its moment, since a repair may be changed or removed later.
-pub type Event = checked_in(limit: Amount) | corrected | found(title: Text, price: Amount)
+pub type Event =
+  | checked_in(limit: Amount)
+  | corrected
+  | found(title: Text, price: Amount)
+  | progressed(title: Text, from: Progress, to: Progress)
 
 pub data Entry { at: Moment, user_id: Text, events: List<Event> }
 

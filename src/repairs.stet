@@ -1,7 +1,9 @@
 // The mechanics' mutations. bench.stet has what each does to a worksheet.
+import calls { Seen }
 import server/backend { Tx, User }
 import ../share/money { Amount }
-import ../share/repair { Note, Repair, Title }
+import ../share/repair { Note, Progress, Repair, Title }
+import ../share/worksheet { Worksheet }
 import ./access
 import ./bench
 import ./history
@@ -23,4 +25,26 @@ export mutation add(
   Finding { title, price, note } = finding
   bench.add(edit ticket.worksheet, Repair { id: tx.new_id(), title, price, note }, above)
   history.save(edit db, tx, number, ticket, [:found(title, price)])
+}
+
+export mutation set_progress(
+  user: User,
+  edit db: State,
+  edit tx: Tx,
+  number: Int,
+  seen: Seen<Repair>,
+  progress: Progress,
+) {
+  var ticket = access.ticket_to_change(db, user, number, :repairs)
+  repair = unchanged(ticket.worksheet, seen)
+  if repair.progress == progress { return }
+  bench.set_progress(edit ticket.worksheet, repair.id, progress)
+  history.save(edit db, tx, number, ticket, [:progressed(repair.title, repair.progress, progress)])
+}
+
+// Returns the saved repair, if it's still as the mechanic saw it.
+fn unchanged(sheet: Worksheet, seen: Seen<Repair>) -> Repair {
+  repair = sheet.repairs[bench.position(sheet, seen.value.id)]
+  seen.check_unchanged(repair)
+  repair
 }

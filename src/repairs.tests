@@ -1,5 +1,6 @@
 import test_tabs { BrowserTab, css }
 import server/scenarios { becomes_true, kill, start }
+import ./account { joined }
 import ./main { play }
 import ./shop { open_shop, read_repairs, read_spending }
 
@@ -67,5 +68,61 @@ test "a repair is added once, even if it's sent again after a restart, and only 
     start([])
     same_call.send(adding)
     expect shop.ticket(number).worksheet.repairs.size == 1
+  })
+}
+
+// ## Doing the work
+
+test "a mechanic starts and finishes a cleared repair, and can take either back" with test_tabs {
+  play(() => {
+    shop = open_shop()
+    number = shop.check_in("Ann", 100)
+    shop.find(number, [("Chain", 60), ("Wheel", 90)])
+    tab = shop.max.open_tab("/tickets/{number}")
+    expect not tab.is_visible("Start Wheel")
+    tab.click("Start Chain")
+    expect tab.is_visible("In progress")
+    tab.click("Finish Chain")
+    expect tab.is_visible("Done")
+
+    tab.click("More for Chain")
+    tab.click("Reopen")
+    tab.click("More for Chain")
+    tab.click("Mark as not started")
+    expect tab.texts(css(".history p"))[..4]
+      == ["Stopped work on “Chain”", "Reopened “Chain”", "Finished “Chain”", "Started “Chain”"]
+  })
+}
+
+test "the server refuses to start what the page doesn't offer" {
+  play(() => {
+    shop = open_shop()
+    number = shop.check_in("Ann", 100)
+    shop.find(number, [("Chain", 60), ("Wheel", 90), ("Bell", 5)])
+    expect shop.set_progress(number, "Wheel", :started) fails e
+      and e.message == "That repair needs the customer's answer first."
+    expect shop.set_progress(number, "Bell", :done) fails e
+      and e.message == "A more important repair needs the customer's answer first."
+    starting = Server.repairs.set_progress(number, Seen.of(shop.repair(number, "Chain")), :started)
+    expect shop.cleo.send(starting) fails e and e.kind is :forbidden
+
+    // A second mechanic who saw it as free is told.
+    shop.max.send(starting)
+    expect joined("Mia").send(starting) fails e and e.code == "changed_elsewhere"
+  })
+}
+
+test "a repair can't be started from a screen that hasn't seen it lose its place" with test_tabs {
+  play(() => {
+    shop = open_shop()
+    number = shop.check_in("Ann", 100)
+    shop.find(number, [("Chain", 60)])
+    tab = joined("Mia").open_tab("/tickets/{number}")
+    tab.set_network(:late_request(2s))
+    tab.click("Start Chain")
+    chain = shop.repair(number, "Chain")
+    shop.max.send(Server.repairs.add(number, Finding { title: "Brakes", price: 80 }, chain.id))
+    expect becomes_true(10s, () => tab.is_visible("That repair needs the customer's answer first."))
+    expect shop.repair(number, "Chain").progress is :not_started
   })
 }

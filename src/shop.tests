@@ -1,8 +1,11 @@
 // What the scenes share: a shop with its staff, and short ways to do their everyday jobs.
+import calls { Seen }
 import test_tabs { BrowserTab, css }
 import server/scenarios { TestClient }
 import ../share/money { Amount }
+import ../share/repair { Progress, Repair }
 import ./people { invited }
+import ./repairs { Finding }
 import ./ticket { Details }
 import ./tickets { Intake, ShownTicket }
 
@@ -23,6 +26,22 @@ pub fn Shop.check_in(self, customer: Str, limit: Amount) -> Int {
 }
 
 pub fn Shop.ticket(self, number: Int) -> ShownTicket { @cleo.send(Server.tickets.one(number)) }
+
+// Adds each repair at the end of the list.
+pub fn Shop.find(self, number: Int, findings: [(Str, Amount)]) {
+  for (title, price) in findings {
+    @max.send(Server.repairs.add(number, Finding { title, price }, none))
+  }
+}
+
+pub fn Shop.repair(self, number: Int, title: Str) -> Repair {
+  repairs = @ticket(number).worksheet.repairs
+  copy (repairs.first_where(repair => repair.title == title) else panic("no such repair"))
+}
+
+pub fn Shop.set_progress(self, number: Int, title: Str, progress: Progress) {
+  @max.send(Server.repairs.set_progress(number, Seen.of(@repair(number, title)), progress))
+}
 
 // ## Reading the page
 

@@ -4,6 +4,8 @@ import server/members
 import server/private_rows { Private }
 import server/saved_state
 import server/store
+import ../share/worksheet { Worksheet }
+import ./change_rules
 import ./history { Entry }
 import ./roles { Role }
 import ./ticket { Phone, Ticket }
@@ -73,5 +75,22 @@ pub State is saved_state.Stored {
       "only the counter can check a bicycle in, or change its details or its limit",
       role.has(:customers) or leaves_customers,
     )
+
+    tx.guard_rule(
+      "only a mechanic can change a repair",
+      role.has(:repairs) or all_worksheets(before, after, change_rules.has_same_repairs),
+    )
+    tx.guard_rule(
+      "nobody starts a repair that isn't approved",
+      all_worksheets(before, after, change_rules.starts_only_approved_work),
+    )
   }
+}
+
+// Tests each worksheet that has changed. A new ticket's is compared with one that has no repairs.
+fn all_worksheets(before: State, after: State, is_fair: fn(Worksheet, Worksheet) -> Bool) -> Bool {
+  after.tickets.all_changes(before.tickets, (_, old_ticket, new_ticket) => {
+    blank = Worksheet { limit: 0 }
+    is_fair(old_ticket?.worksheet else blank, new_ticket?.worksheet else blank)
+  })
 }

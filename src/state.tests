@@ -1,13 +1,16 @@
 // These tests break each rule in `State.rules` on purpose. The mutations never do, so nothing else
 // would notice if a rule were weakened or removed.
 
-import ../share/worksheet { Worksheet }
+import ../share/repair { Progress, Repair }
+import ../share/worksheet { found }
 import ./access
 import ./ticket { Details }
 
+// The chain is cleared, the wheel is over the limit, and the bell waits behind it.
 fn sample_ticket() -> Ticket {
+  repairs: List<Repair> = [found("Chain", 60), found("Wheel", 90), found("Bell", 5)]
   details = Details { customer: "Ann", bicycle: "Tourer" }
-  Ticket { details, worksheet: Worksheet { limit: 100 }, checked_in: Moment.epoch() }
+  Ticket { details, worksheet: Worksheet { limit: 100, repairs }, checked_in: Moment.epoch() }
 }
 
 fn record(edit db: State, number: Int, user_id: Str = "me") {
@@ -75,4 +78,18 @@ test "only the counter can check a bicycle in, or change its details or its limi
   }) == rule
 
   expect broken_rule(:mechanic, db => db.phones.put(1, access.sealed("555-0100"))) == rule
+}
+
+test "only a mechanic can change a repair" {
+  rule = "only a mechanic can change a repair"
+  expect broken_by_edit(:mechanic, ticket => { ticket.worksheet.repairs[1].price = 1 }) is none
+  expect broken_by_edit(:counter, ticket => { ticket.worksheet.repairs[1].price = 1 }) == rule
+  expect broken_by_edit(:counter, ticket => ticket.worksheet.repairs.swap(1, 2)) == rule
+}
+
+test "nobody starts a repair that isn't approved" {
+  begun = each(Progress.started, Progress.done)
+  expect broken_by_edit(:owner, ticket => { ticket.worksheet.repairs[0].progress = begun }) is none
+  expect broken_by_edit(:owner, ticket => { ticket.worksheet.repairs[2].progress = begun })
+    == "nobody starts a repair that isn't approved"
 }

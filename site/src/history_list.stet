@@ -22,5 +22,9 @@ fn describe(event: Event) -> Text {
     :checked_in(limit) => "Checked in with a limit of {dollars(limit)}"
     :corrected => "Edited the details"
     :found(title, price) => "Found “{title}”, {dollars(price)}"
+    :progressed(title, _, :done) => "Finished “{title}”"
+    :progressed(title, :done, _) => "Reopened “{title}”"
+    :progressed(title, _, :started) => "Started “{title}”"
+    :progressed(title, _, :not_started) => "Stopped work on “{title}”"
   }
 }

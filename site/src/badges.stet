@@ -1,4 +1,6 @@
 // Where a repair stands, in the same words on every screen.
+import icons { Icon }
+import ../../share/repair { Progress }
 import ../../share/worksheet { Line, Standing }
 import ./parts { dollars }
 
@@ -23,5 +25,13 @@ fn describe(line: Line) -> Text {
     (:price_rose, :yes(agreed)) => "Yes was for {dollars(agreed)}"
     (:price_rose, _) => panic("only a repair with a yes has this standing")
     (:undecided, _) => "Customer is undecided"
+  }
+}
+
+pub view ProgressBadge(progress: Progress) {
+  match progress {
+    :not_started => {}
+    :started => <span class="badge primary"><Icon name={icons.wrench}/>"In progress"</span>
+    :done => <span class="badge"><Icon name={icons.check}/>"Done"</span>
   }
 }
