@@ -46,3 +46,5 @@ accounts.
 - The call list begins with the bicycles that have no approved work left. Within each group, whoever
   has waited longest for their call comes first.
 - A ticket has at most 100 repairs, no two with the same name, and a price or a limit is at most $100,000.
+- A customer may also be undecided, lower their limit as far as the work that has begun under it, or
+  change their mind about any repair that hasn't begun.

@@ -16,6 +16,7 @@ test "each route keeps users apart" with scenarios {
     :shared("/_calls/account/join"),
     :shared("/_calls/reset/*"),
     :shared("/_calls/board/*"),
+    :shared("/_calls/callbacks/*"),
     :shared("/_calls/history/*"),
     :shared("/_calls/repairs/*"),
     :shared("/_calls/tickets/*"),

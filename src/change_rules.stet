@@ -1,6 +1,6 @@
 // Which changes to a worksheet are fair. `State.rules` tests every change with these. They don't
 // use the code that makes the changes, so a slip there can't hide here too.
-import ../share/repair { Repair }
+import ../share/repair { Answer, Repair }
 import ../share/worksheet { Worksheet }
 
 pub fn starts_only_approved_work(before: Worksheet, after: Worksheet) -> Bool {
@@ -16,3 +16,19 @@ pub fn has_same_repairs(before: Worksheet, after: Worksheet) -> Bool {
 }
 
 fn without_answer(repair: Repair) -> Repair { Repair { ..repair, answer: :not_asked } }
+
+pub fn has_same_answers(before: Worksheet, after: Worksheet) -> Bool {
+  after.repairs.all(repair => repair.answer == answer_to(before, repair.id))
+}
+
+pub fn agrees_only_to_listed_prices(before: Worksheet, after: Worksheet) -> Bool {
+  after.repairs.all(repair => {
+    :yes(agreed) = repair.answer else return true
+    repair.answer == answer_to(before, repair.id)
+      or before.repairs.any(listed => listed.id == repair.id and listed.price == agreed)
+  })
+}
+
+fn answer_to(sheet: Worksheet, id: Str) -> Answer {
+  sheet.repairs.first_where(repair => repair.id == id)?.answer else :not_asked
+}

@@ -1,5 +1,6 @@
 // Each ticket's history, which settles who agreed to what, and when.
 import server/backend { Tx, User }
+import ../share/call { Verdict }
 import ../share/money { Amount }
 import ../share/repair { Progress }
 import ./access
@@ -13,6 +14,9 @@ pub type Event =
   | corrected
   | found(title: Text, price: Amount)
   | progressed(title: Text, from: Progress, to: Progress)
+  | answered(title: Text, price: Amount, verdict: Verdict)
+  | limit_changed(from: Amount, to: Amount)
+  | noted(Text)
 
 pub data Entry { at: Moment, user_id: Text, events: List<Event> }
 

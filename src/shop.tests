@@ -1,9 +1,11 @@
 // What the scenes share: a shop with its staff, and short ways to do their everyday jobs.
-import calls { Seen }
+import calls { ExportCall, Seen }
 import test_tabs { BrowserTab, css }
 import server/scenarios { TestClient }
+import ../share/call { Call, Reply, Verdict, quote }
 import ../share/money { Amount }
 import ../share/repair { Progress, Repair }
+import ./callbacks
 import ./people { invited }
 import ./repairs { Finding }
 import ./ticket { Details }
@@ -41,6 +43,23 @@ pub fn Shop.repair(self, number: Int, title: Str) -> Repair {
 
 pub fn Shop.set_progress(self, number: Int, title: Str, progress: Progress) {
   @max.send(Server.repairs.set_progress(number, Seen.of(@repair(number, title)), progress))
+}
+
+// Makes up a call from the ticket as it is now, for someone to send.
+pub fn Shop.call(
+  self,
+  number: Int,
+  answers: [(Str, Verdict)],
+  limit: Amount? = none,
+) -> ExportCall<()> {
+  sheet = @ticket(number).worksheet
+  replies = answers.map(((title, verdict)) => {
+    repair = @repair(number, title)
+    Reply { repair_id: repair.id, price: repair.price, verdict }
+  })
+
+  outcome = Call { replies, limit: limit else sheet.limit }
+  Server.callbacks.record(number, Seen.of(quote(sheet)), outcome, "")
 }
 
 // ## Reading the page

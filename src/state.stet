@@ -81,6 +81,14 @@ pub State is saved_state.Stored {
       role.has(:repairs) or all_worksheets(before, after, change_rules.has_same_repairs),
     )
     tx.guard_rule(
+      "only the counter can record an answer",
+      role.has(:customers) or all_worksheets(before, after, change_rules.has_same_answers),
+    )
+    tx.guard_rule(
+      "a yes is for the price that the repair had when it was given",
+      all_worksheets(before, after, change_rules.agrees_only_to_listed_prices),
+    )
+    tx.guard_rule(
       "nobody starts a repair that isn't approved",
       all_worksheets(before, after, change_rules.starts_only_approved_work),
     )

@@ -1,7 +1,7 @@
 // These tests break each rule in `State.rules` on purpose. The mutations never do, so nothing else
 // would notice if a rule were weakened or removed.
 
-import ../share/repair { Progress, Repair }
+import ../share/repair { Answer, Progress, Repair }
 import ../share/worksheet { found }
 import ./access
 import ./ticket { Details }
@@ -92,4 +92,19 @@ test "nobody starts a repair that isn't approved" {
   expect broken_by_edit(:owner, ticket => { ticket.worksheet.repairs[0].progress = begun }) is none
   expect broken_by_edit(:owner, ticket => { ticket.worksheet.repairs[2].progress = begun })
     == "nobody starts a repair that isn't approved"
+}
+
+test "only the counter can record an answer" {
+  answer = each(Answer.yes(90), Answer.no)
+  expect broken_by_edit(:counter, ticket => { ticket.worksheet.repairs[1].answer = answer }) is none
+  expect broken_by_edit(:mechanic, ticket => { ticket.worksheet.repairs[1].answer = answer })
+    == "only the counter can record an answer"
+}
+
+test "a yes is for the price that the repair had when it was given" {
+  rule = "a yes is for the price that the repair had when it was given"
+  expect broken_by_edit(:owner, ticket => { ticket.worksheet.repairs[1].answer = :yes(91) }) == rule
+  expect broken_by_edit(:owner, ticket => {
+    ticket.worksheet.repairs[1] = found("Wheel", 91, :yes(91))
+  }) == rule
 }

@@ -26,5 +26,10 @@ fn describe(event: Event) -> Text {
     :progressed(title, :done, _) => "Reopened “{title}”"
     :progressed(title, _, :started) => "Started “{title}”"
     :progressed(title, _, :not_started) => "Stopped work on “{title}”"
+    :answered(title, price, :yes) => "Customer said yes to “{title}” at {dollars(price)}"
+    :answered(title, price, :no) => "Customer said no to “{title}” at {dollars(price)}"
+    :answered(title, price, :undecided) => "Customer is undecided on “{title}” at {dollars(price)}"
+    :limit_changed(from, to) => "Limit changed from {dollars(from)} to {dollars(to)}"
+    :noted(note) => "Note: {note}"
   }
 }

@@ -1,0 +1,82 @@
+// What a call does to a worksheet. The page uses this too, to show the outcome before it's saved.
+import calls
+import ./money { Amount }
+import ./repair { Answer, Repair }
+import ./worksheet { Worksheet, committed }
+
+pub type Verdict = yes | no | undecided
+
+// `price` is the one that was on the caller's screen when the customer answered.
+pub data Reply { repair_id: Text, price: Amount, verdict: Verdict }
+
+pub data Call { replies: List<Reply>, limit: Amount }
+
+// All of a call is applied at once. One answer at a time, a yes could let a lesser repair through
+// just before the customer's no to that was saved.
+pub fn Call.applied_to(self, sheet: Worksheet) -> Worksheet {
+  // It sets the limit, and changes nothing else but answers.
+  claim if succeeds {
+    result.limit == @limit and result.repairs.size == sheet.repairs.size
+  }
+
+  claim if succeeds {
+    every i, was in sheet.repairs {
+      result.repairs[i] == Repair { ..was, answer: result.repairs[i].answer }
+    }
+  }
+
+  // A new yes is one that the customer gave, to that repair, at the price that the caller saw.
+  claim if succeeds {
+    every i, was in sheet.repairs {
+      if result.repairs[i].answer is :yes(price) and was.answer != :yes(price) {
+        any reply in @replies { reply == Reply { repair_id: was.id, price, verdict: :yes } }
+      }
+    }
+  }
+
+  for reply in @replies { check_reply(sheet, reply) }
+  if Set.of(@replies.map(reply => copy reply.repair_id)).size < @replies.size {
+    fail calls.invalid("A repair can have only one answer.")
+  }
+
+  begun = committed(sheet.repairs)
+  if @limit < begun {
+    fail calls.invalid("Work worth ${begun} has already begun under the limit.", field: "limit")
+  }
+
+  Worksheet { limit: @limit, repairs: sheet.repairs.map(repair => answered(repair, @replies)) }
+}
+
+fn check_reply(sheet: Worksheet, reply: Reply) {
+  repair = sheet.repairs.first_where(repair => repair.id == reply.repair_id)
+    else fail calls.invalid("A mechanic has just removed one of those repairs.")
+  if repair.price != reply.price {
+    fail calls.invalid("“{repair.title}” now costs ${repair.price}. Ask the customer again.")
+  }
+
+  if repair.has_begun() {
+    fail calls.invalid("Work on “{repair.title}” has already begun. Talk to the mechanic first.")
+  }
+}
+
+fn answered(repair: Repair, replies: [Reply]) -> Repair {
+  reply = replies.first_where(reply => reply.repair_id == repair.id) else return repair
+  Repair { ..repair, answer: reply.answer() }
+}
+
+fn Reply.answer(self) -> Answer {
+  match @verdict {
+    :yes => :yes(@price)
+    :no => :no
+    :undecided => :undecided
+  }
+}
+
+// What a caller goes by. It leaves out the notes and the progress, so that a mechanic can get on
+// with the work without interrupting a call.
+pub data Quote { limit: Amount, repairs: List<Repair> }
+
+pub fn quote(sheet: Worksheet) -> Quote {
+  repairs = sheet.repairs.map(repair => Repair { ..repair, note: "", progress: :not_started })
+  Quote { limit: sheet.limit, repairs }
+}
