@@ -37,8 +37,7 @@ accounts.
 - The price of a finished repair never goes up, and a customer is billed only for finished repairs.
 
 ### The record
-- An answer stays with the repair that it was given for, which can't then be renamed.
-- A mechanic can't remove a customer's no.
+- An answer stays with the repair that it was given for, which can't then be renamed or removed.
 - Every change to a ticket goes in its history, with who made it, and the history is never rewritten.
 - A ticket is never deleted, and never changes once its bicycle has been handed back.
 
@@ -48,3 +47,7 @@ accounts.
 - A ticket has at most 100 repairs, no two with the same name, and a price or a limit is at most $100,000.
 - A customer may also be undecided, lower their limit as far as the work that has begun under it, or
   change their mind about any repair that hasn't begun.
+- Raising the price of a repair that's under way stops it, unless it could have started at that price.
+- A no stands even if the price comes down, until the counter records another answer.
+- A finished repair can be reopened, and a started one marked as not started. Neither can be renamed or
+  removed meanwhile.

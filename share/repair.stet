@@ -24,6 +24,9 @@ pub fn covers(answer: Answer, price: Amount) -> Bool { answer is :yes(agreed) an
 
 pub fn Repair.has_begun(self) -> Bool { @progress is not :not_started }
 
+// Whether it's too late to rename or remove this repair.
+pub fn Repair.is_settled(self) -> Bool { @has_begun() or @answer is not :not_asked }
+
 // How much of the limit this repair has used for good, since work on it began without a call.
 pub fn Repair.committed(self) -> Money {
   if @has_begun() and @answer is :not_asked { @price } else { 0 }

@@ -1,7 +1,8 @@
 // What a mechanic can do to a worksheet, and why they may be refused.
 import calls
 import unicode
-import ../share/repair { Progress, Repair }
+import ../share/money { Amount }
+import ../share/repair { Note, Progress, Repair, Title, covers }
 import ../share/worksheet { Standing, Worksheet, max_repairs }
 
 // Puts the repair just above the one whose id is `above`, or last if that's none.
@@ -13,6 +14,43 @@ pub fn add(edit sheet: Worksheet, take repair: Repair, above: Str?) {
   check_title_is_free(sheet, repair.id, repair.title)
   at = place_above(sheet, above)
   sheet.repairs.insert(at, repair)
+}
+
+pub fn remove(edit sheet: Worksheet, id: Str) {
+  at = position(sheet, id)
+  if sheet.repairs[at].has_begun() { fail calls.invalid("Work on that repair has begun.") }
+  if sheet.repairs[at].answer is not :not_asked {
+    fail calls.invalid("The customer has answered that one. Ask the counter to record a no.")
+  }
+
+  _ = sheet.repairs.remove(at)
+}
+
+pub fn describe(edit sheet: Worksheet, id: Str, title: Title, note: Note) {
+  at = position(sheet, id)
+  if title != sheet.repairs[at].title and sheet.repairs[at].is_settled() {
+    fail calls.invalid("A repair keeps its name once it's answered or begun.", field: "title")
+  }
+
+  check_title_is_free(sheet, id, title)
+  sheet.repairs[at] = Repair { ..sheet.repairs[at], title, note }
+}
+
+// If work is under way, it goes on at a higher price only if it could have started at that price.
+pub fn set_price(edit sheet: Worksheet, id: Str, price: Amount) {
+  at = position(sheet, id)
+  was = copy sheet.repairs[at]
+  if price > was.price and was.progress is :done {
+    fail calls.invalid("A finished repair's price can't go up.", field: "price")
+  }
+
+  if price <= was.price or covers(was.answer, price) {
+    sheet.repairs[at].price = price
+    return
+  }
+
+  sheet.repairs[at] = Repair { ..was, price, progress: :not_started }
+  if sheet.lines()[at].standing.is_approved { sheet.repairs[at].progress = was.progress }
 }
 
 pub fn set_progress(edit sheet: Worksheet, id: Str, progress: Progress) {

@@ -10,3 +10,54 @@ test "a repair can't go above one that has been removed" {
   var sheet = Worksheet { limit: 100 }
   expect add(edit sheet, found("Bell", 5), "Chain") fails e and e.kind is :not_found
 }
+
+fn repriced(repairs: List<Repair>, price: Amount) -> (Standing, Progress) {
+  var sheet = Worksheet { limit: 100, repairs }
+  set_price(edit sheet, "Chain", price)
+  line = copy (sheet.lines().first_where(line => line.repair.id == "Chain") else never)
+  expect line.repair.price == price
+  (line.standing, line.repair.progress)
+}
+
+test "work under the limit goes on at a higher price only if that fits" {
+  chain = found("Chain", 60, progress: :started)
+  expect repriced([copy chain], 100) == (:cleared, :started)
+  expect repriced([copy chain], 100.01) == (:over_limit, :not_started)
+}
+
+test "a higher price can't take the limit from a more important repair" {
+  chain = found("Chain", 60, progress: :started)
+  expect repriced([found("Brakes", 40), copy chain], 61) == (:over_limit, :not_started)
+  expect repriced([found("Frame", 500), copy chain], 61) == (:queued, :not_started)
+  expect repriced([found("Frame", 500), copy chain], 59) == (:cleared, :started)
+}
+
+test "work on a yes stops at a cent over it, and goes on at anything up to it" {
+  repairs: List<Repair> = [found("Frame", 500), found("Chain", 50, :yes(60), :started)]
+  expect repriced(repairs, 60.01) == (:price_rose, :not_started)
+  expect repriced(repairs, each(0, 60)) == (:agreed, :started)
+}
+
+test "a finished repair's price can come down, but not go up" {
+  repairs: List<Repair> = [found("Chain", 50, each(:not_asked, :yes(60)), :done)]
+  expect repriced(repairs, 40).1 is :done
+  expect repriced(repairs, 51) fails e and e.message == "A finished repair's price can't go up."
+}
+
+test "a cheaper price doesn't undo a no" {
+  expect repriced([found("Chain", 500, :no)], 1) == (:declined, :not_started)
+}
+
+test "a repair that's answered or begun can't be renamed or removed" {
+  chain = each(
+    found("Chain", 60, :yes(60)),
+    found("Chain", 60, :no),
+    found("Chain", 60, :undecided),
+    found("Chain", 60, progress: :started),
+  )
+  var sheet = Worksheet { limit: 100, repairs: [chain] }
+  expect describe(edit sheet, "Chain", "Frame", "") fails e and e.kind is :invalid
+  expect remove(edit sheet, "Chain") fails e and e.kind is :invalid
+  describe(edit sheet, "Chain", "Chain", "It's rusty.")
+  expect sheet.repairs[0].note == "It's rusty."
+}

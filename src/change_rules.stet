@@ -29,6 +29,21 @@ pub fn agrees_only_to_listed_prices(before: Worksheet, after: Worksheet) -> Bool
   })
 }
 
+pub fn keeps_answered_repairs(before: Worksheet, after: Worksheet) -> Bool {
+  before.repairs.all(was => {
+    was.answer is :not_asked or after.repairs.any(now => {
+      now.id == was.id and now.title == was.title and now.answer is not :not_asked
+    })
+  })
+}
+
+pub fn raises_no_finished_price(before: Worksheet, after: Worksheet) -> Bool {
+  before.repairs.all(was => {
+    was.progress is not :done
+      or after.repairs.all(now => now.id != was.id or now.price <= was.price)
+  })
+}
+
 fn answer_to(sheet: Worksheet, id: Str) -> Answer {
   sheet.repairs.first_where(repair => repair.id == id)?.answer else :not_asked
 }

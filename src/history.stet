@@ -13,6 +13,10 @@ pub type Event =
   | checked_in(limit: Amount)
   | corrected
   | found(title: Text, price: Amount)
+  | renamed(from: Text, to: Text)
+  | explained(title: Text)
+  | repriced(title: Text, from: Amount, to: Amount)
+  | removed(title: Text)
   | progressed(title: Text, from: Progress, to: Progress)
   | answered(title: Text, price: Amount, verdict: Verdict)
   | limit_changed(from: Amount, to: Amount)

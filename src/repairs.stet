@@ -1,12 +1,12 @@
 // The mechanics' mutations. bench.stet has what each does to a worksheet.
-import calls { Seen }
+import calls { Edit, Seen }
 import server/backend { Tx, User }
 import ../share/money { Amount }
 import ../share/repair { Note, Progress, Repair, Title }
 import ../share/worksheet { Worksheet }
 import ./access
 import ./bench
-import ./history
+import ./history { Event }
 import ./state { State }
 
 // What a mechanic writes down about a repair.
@@ -25,6 +25,45 @@ export mutation add(
   Finding { title, price, note } = finding
   bench.add(edit ticket.worksheet, Repair { id: tx.new_id(), title, price, note }, above)
   history.save(edit db, tx, number, ticket, [:found(title, price)])
+}
+
+export mutation revise(
+  user: User,
+  edit db: State,
+  edit tx: Tx,
+  number: Int,
+  id: Text,
+  change: Edit<Finding>,
+) -> Finding {
+  var ticket = access.ticket_to_change(db, user, number, :repairs)
+  at = bench.position(ticket.worksheet, id)
+  was = copy ticket.worksheet.repairs[at]
+  finding = change.over(Finding { title: was.title, price: was.price, note: was.note })
+  bench.describe(edit ticket.worksheet, id, finding.title, finding.note)
+  bench.set_price(edit ticket.worksheet, id, finding.price)
+
+  events = differences(was, ticket.worksheet.repairs[at])
+  if not events.is_empty() { history.save(edit db, tx, number, ticket, events) }
+  finding
+}
+
+fn differences(was: Repair, now: Repair) -> List<Event> {
+  var events = List<Event>()
+  if now.title != was.title { events.push(:renamed(was.title, now.title)) }
+  if now.note != was.note { events.push(:explained(now.title)) }
+  if now.price != was.price { events.push(:repriced(now.title, was.price, now.price)) }
+  if now.progress != was.progress {
+    events.push(:progressed(now.title, was.progress, now.progress))
+  }
+
+  events
+}
+
+export mutation remove(user: User, edit db: State, edit tx: Tx, number: Int, seen: Seen<Repair>) {
+  var ticket = access.ticket_to_change(db, user, number, :repairs)
+  repair = unchanged(ticket.worksheet, seen)
+  bench.remove(edit ticket.worksheet, repair.id)
+  history.save(edit db, tx, number, ticket, [:removed(repair.title)])
 }
 
 export mutation set_progress(

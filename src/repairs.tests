@@ -126,3 +126,66 @@ test "a repair can't be started from a screen that hasn't seen it lose its place
     expect shop.repair(number, "Chain").progress is :not_started
   })
 }
+
+// ## Changing a repair
+
+test "a mechanic's increase stops the work until the customer answers again" with test_tabs {
+  play(() => {
+    shop = open_shop()
+    number = shop.check_in("Ann", 100)
+    shop.find(number, [("Wheel", 80), ("Bell", 5)])
+    shop.cleo.send(shop.call(number, [("Wheel", :yes)]))
+    shop.set_progress(number, "Wheel", :started)
+
+    tab = shop.max.open_tab("/tickets/{number}")
+    tab.click("More for Wheel")
+    expect not tab.is_visible("Remove")
+    tab.click("Edit")
+    expect tab.has_text(css("dialog"), "The customer said yes to $80.00.")
+    tab.type("New price", "95")
+    tab.click("Save")
+    expect read_repairs(tab)
+      == ["Wheel, $95.00, Yes was for $80.00", "Bell, $5.00, Behind an unanswered repair"]
+    expect not tab.is_visible("Finish Wheel") and not tab.is_visible("Start Wheel")
+    expect tab.texts(css(".history p"))[..2]
+      == ["Repriced “Wheel” from $80.00 to $95.00", "Stopped work on “Wheel”"]
+
+    shop.cleo.send(shop.call(number, [("Wheel", :yes)]))
+    expect becomes_true(5s, () => tab.is_visible("Start Wheel"))
+  })
+}
+
+test "a mechanic renames one repair, and removes another to free the limit" with test_tabs {
+  play(() => {
+    shop = open_shop()
+    number = shop.check_in("Ann", 100)
+    shop.find(number, [("Wheel", 80), ("Chian", 40)])
+    tab = shop.max.open_tab("/tickets/{number}")
+    tab.click("More for Chian")
+    tab.click("Edit")
+    tab.type("Name", "Chain")
+    tab.click("Save")
+    tab.click("More for Wheel")
+    tab.click("Remove")
+    tab.click("Remove it")
+    expect read_repairs(tab) == ["Chain, $40.00, Within the limit"]
+  })
+}
+
+test "the counter can't change or remove a repair, and nor can a mechanic who is behind" {
+  play(() => {
+    shop = open_shop()
+    number = shop.check_in("Ann", 100)
+    shop.find(number, [("Wheel", 80)])
+    wheel = shop.repair(number, "Wheel")
+    change = Edit.of(Finding { title: "Wheel", price: 80 }, Finding { title: "Wheel", price: 1 })
+    revising = Server.repairs.revise(number, wheel.id, change)
+    removing = Server.repairs.remove(number, Seen.of(wheel))
+    expect shop.cleo.send(revising) fails e and e.kind is :forbidden
+    expect shop.cleo.send(removing) fails e and e.kind is :forbidden
+
+    shop.reprice(number, "Wheel", 90)
+    expect shop.max.send(revising) fails e and e.code == "changed_elsewhere"
+    expect shop.max.send(removing) fails e and e.code == "changed_elsewhere"
+  })
+}

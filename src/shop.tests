@@ -1,5 +1,5 @@
 // What the scenes share: a shop with its staff, and short ways to do their everyday jobs.
-import calls { ExportCall, Seen }
+import calls { Edit, ExportCall, Seen }
 import test_tabs { BrowserTab, css }
 import server/scenarios { TestClient }
 import ../share/call { Call, Reply, Verdict, quote }
@@ -43,6 +43,12 @@ pub fn Shop.repair(self, number: Int, title: Str) -> Repair {
 
 pub fn Shop.set_progress(self, number: Int, title: Str, progress: Progress) {
   @max.send(Server.repairs.set_progress(number, Seen.of(@repair(number, title)), progress))
+}
+
+pub fn Shop.reprice(self, number: Int, title: Str, price: Amount) {
+  repair = @repair(number, title)
+  was = Finding { title, price: repair.price, note: repair.note }
+  _ = @max.send(Server.repairs.revise(number, repair.id, Edit.of(was, Finding { ..was, price })))
 }
 
 // Makes up a call from the ticket as it is now, for someone to send.

@@ -89,6 +89,14 @@ pub State is saved_state.Stored {
       all_worksheets(before, after, change_rules.agrees_only_to_listed_prices),
     )
     tx.guard_rule(
+      "an answer stays with the repair that it was given for",
+      all_worksheets(before, after, change_rules.keeps_answered_repairs),
+    )
+    tx.guard_rule(
+      "a finished repair's price never goes up",
+      all_worksheets(before, after, change_rules.raises_no_finished_price),
+    )
+    tx.guard_rule(
       "nobody starts a repair that isn't approved",
       all_worksheets(before, after, change_rules.starts_only_approved_work),
     )

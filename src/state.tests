@@ -8,7 +8,13 @@ import ./ticket { Details }
 
 // The chain is cleared, the wheel is over the limit, and the bell waits behind it.
 fn sample_ticket() -> Ticket {
-  repairs: List<Repair> = [found("Chain", 60), found("Wheel", 90), found("Bell", 5)]
+  repairs: List<Repair> = [
+    found("Chain", 60),
+    found("Wheel", 90),
+    found("Bell", 5),
+    found("Tape", 20, :no),
+    found("Tube", 10, progress: :done),
+  ]
   details = Details { customer: "Ann", bicycle: "Tourer" }
   Ticket { details, worksheet: Worksheet { limit: 100, repairs }, checked_in: Moment.epoch() }
 }
@@ -107,4 +113,19 @@ test "a yes is for the price that the repair had when it was given" {
   expect broken_by_edit(:owner, ticket => {
     ticket.worksheet.repairs[1] = found("Wheel", 91, :yes(91))
   }) == rule
+}
+
+test "an answer stays with the repair that it was given for" {
+  rule = "an answer stays with the repair that it was given for"
+  expect broken_by_edit(:owner, ticket => { _ = ticket.worksheet.repairs.remove(2) }) is none
+  expect broken_by_edit(:owner, ticket => { _ = ticket.worksheet.repairs.remove(3) }) == rule
+  expect broken_by_edit(:owner, ticket => { ticket.worksheet.repairs[3].title = "Fork" }) == rule
+  expect broken_by_edit(:owner, ticket => { ticket.worksheet.repairs[3].answer = :not_asked })
+    == rule
+}
+
+test "a finished repair's price never goes up" {
+  expect broken_by_edit(:owner, ticket => { ticket.worksheet.repairs[4].price = 9 }) is none
+  expect broken_by_edit(:owner, ticket => { ticket.worksheet.repairs[4].price = 11 })
+    == "a finished repair's price never goes up"
 }

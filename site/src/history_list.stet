@@ -22,6 +22,10 @@ fn describe(event: Event) -> Text {
     :checked_in(limit) => "Checked in with a limit of {dollars(limit)}"
     :corrected => "Edited the details"
     :found(title, price) => "Found “{title}”, {dollars(price)}"
+    :renamed(from, to) => "Renamed “{from}” to “{to}”"
+    :explained(title) => "Edited the note on “{title}”"
+    :repriced(title, from, to) => "Repriced “{title}” from {dollars(from)} to {dollars(to)}"
+    :removed(title) => "Removed “{title}”"
     :progressed(title, _, :done) => "Finished “{title}”"
     :progressed(title, :done, _) => "Reopened “{title}”"
     :progressed(title, _, :started) => "Started “{title}”"

@@ -1,17 +1,32 @@
 // A mechanic's buttons for one repair.
 import calls
 import icons { Icon }
+import widgets/dialog
 import widgets/menus { Menu, MenuItem }
 import ../../share/repair { Progress }
 import ../../share/worksheet { Line }
 import ../../src/repairs
+import ./repair_forms { RepairEditor }
 
 pub view RepairActions(number: Int, line: Line) {
   live repair = line.repair
   live decision = calls.deciding_on(@repair)
+  var is_editing = false
 
   fn set_progress(progress: Progress) {
     await Server.repairs.set_progress(number, @decision.seen, progress)
+  }
+
+  action remove() {
+    skip if running
+
+    if await dialog.confirm(
+      "Remove “{@repair.title}”?",
+      accept: "Remove it",
+      is_destructive: true,
+    ) {
+      await Server.repairs.remove(number, @decision.seen)
+    }
   }
 
   <div class="actions">
@@ -32,15 +47,19 @@ pub view RepairActions(number: Int, line: Line) {
         "Start"
       </button>
     }
-    if @repair.has_begun() {
-      <Menu class="ghost icon small" aria-label="More for {@repair.title}">
-        view label() { <Icon name={icons.ellipsis}/> }
-        if @repair.progress is :done {
-          <MenuItem on.click={await set_progress(:started)}>"Reopen"</MenuItem>
-        } else {
-          <MenuItem on.click={await set_progress(:not_started)}>"Mark as not started"</MenuItem>
-        }
-      </Menu>
-    }
+    <Menu class="ghost icon small" aria-label="More for {@repair.title}">
+      view label() { <Icon name={icons.ellipsis}/> }
+      <MenuItem on.click={@is_editing = true}>"Edit"</MenuItem>
+      if @repair.progress is :done {
+        <MenuItem on.click={await set_progress(:started)}>"Reopen"</MenuItem>
+      }
+      if @repair.progress is :started {
+        <MenuItem on.click={await set_progress(:not_started)}>"Mark as not started"</MenuItem>
+      }
+      if not @repair.is_settled() { <MenuItem on.click={remove()}>"Remove"</MenuItem> }
+    </Menu>
   </div>
+  if @is_editing {
+    <RepairEditor number={number} repair={@repair} on.close={@is_editing = false}/>
+  }
 }

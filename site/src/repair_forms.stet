@@ -1,8 +1,10 @@
 // The mechanics' forms.
+import editing { Draft }
+import widgets/dialog
 import ../../share/repair { Repair }
-import ../../src/repairs
+import ../../src/repairs { Finding }
 import ./layout { Field }
-import ./parts { AmountField }
+import ./parts { AmountField, dollars }
 
 pub view NewRepairForm(number: Int, listed: List<Repair>) {
   <form
@@ -33,4 +35,44 @@ pub view NewRepairForm(number: Int, listed: List<Repair>) {
     </div>
     <footer><button class="primary">"Add repair"</button></footer>
   </form>
+}
+
+pub view RepairEditor(number: Int, repair: Repair, on.close) {
+  var draft = Draft.of(Finding { title: repair.title, price: repair.price, note: repair.note })
+
+  <dialog.Dialog aria-label="Edit {repair.title}" on.close={on.close()}>
+    <form
+      edits={edit @draft}
+      key={repair.id}
+      on.submit={
+        await Server.repairs.revise(number, repair.id, form)
+        on.close()
+      }
+    >
+      <h2>"Edit “{repair.title}”"</h2>
+      <AmountField
+        label="New price"
+        value={edit @draft.price}
+        hint={price_hint(repair)}
+        required
+        autofocus
+      />
+      <Field label="Name" value={edit @draft.title} readonly={repair.is_settled()} required/>
+      <div><label>"Note for the call" <textarea value={edit @draft.note}></textarea></label></div>
+      <footer>
+        <button type="button" on.click={on.close()}>"Cancel"</button>
+        <button class="primary">"Save"</button>
+      </footer>
+    </form>
+  </dialog.Dialog>
+}
+
+fn price_hint(repair: Repair) -> Text {
+  match (repair.progress, repair.answer) {
+    (:done, _) => "It's finished, so the price can only come down."
+    (_, :yes(agreed)) => "The customer said yes to {dollars(agreed)}. Any more needs another call."
+    (_, :no) => "The customer said no. That stands until the counter records another answer."
+    (:started, _) => "If a higher price isn't cleared by the limit, work stops for a call."
+    else => ""
+  }
 }
