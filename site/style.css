@@ -42,6 +42,16 @@
 .repair .actions { display: flex; justify-content: end; gap: .25rem; min-width: 7.5rem }
 .price { font-weight: 600; font-variant-numeric: tabular-nums; white-space: nowrap }
 
+.repairs:empty { display: none }
+.repair .outcome { display: flex; flex-basis: 100%; align-items: center; gap: .4rem; margin: 0; font-size: .9rem }
+
+.dial { font-size: 1.5rem; font-weight: 600 }
+.call { grid-template-rows: auto 1fr }
+@media (width >= 58rem) { .call > form { position: sticky; top: 4.5rem; grid-area: 1 / 2 / span 2 } }
+.verdict-yes[aria-pressed=true] { background: var(--go); color: var(--background) }
+.verdict-no[aria-pressed=true] { background: var(--stop); color: var(--background) }
+.verdict-undecided[aria-pressed=true] { background: var(--ask); color: #201500 }
+
 .new-repair .fields { display: grid; grid-template-columns: minmax(0, 2fr) minmax(0, 1fr); gap: 1rem; align-items: start }
 @media (width < 34rem) { .new-repair .fields { grid-template-columns: minmax(0, 1fr) } }
 

@@ -7,6 +7,15 @@ import ../share/worksheet { Worksheet }
 import ./access
 import ./history { Event }
 import ./state { State }
+import ./ticket { Details, Phone }
+
+pub data CallSheet { details: Details, phone: Phone, worksheet: Worksheet }
+
+export query sheet(user: User, db: State, number: Int) -> CallSheet {
+  ticket = access.ticket_to_change(db, user, number, :customers)
+  phone = access.phone(db, user, number) else panic("checking in saves a phone number")
+  CallSheet { details: ticket.details, phone, worksheet: ticket.worksheet }
+}
 
 export mutation record(
   user: User,
@@ -32,14 +41,14 @@ export mutation record(
   history.save(edit db, tx, number, ticket, events)
 }
 
-fn events_of(outcome: Call, sheet: Worksheet, note: Note) -> List<Event> {
+fn events_of(outcome: Call, before: Worksheet, note: Note) -> List<Event> {
   var events = List<Event>()
-  for repair in sheet.repairs {
+  for repair in before.repairs {
     reply = outcome.replies.first_where(reply => reply.repair_id == repair.id) else continue
     events.push(:answered(repair.title, reply.price, reply.verdict))
   }
 
-  if outcome.limit != sheet.limit { events.push(:limit_changed(sheet.limit, outcome.limit)) }
+  if outcome.limit != before.limit { events.push(:limit_changed(before.limit, outcome.limit)) }
   if not note.is_blank() { events.push(:noted(note)) }
   events
 }

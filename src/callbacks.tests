@@ -1,9 +1,10 @@
 import tasks
-import server/scenarios
+import test_tabs { css }
+import server/scenarios { becomes_true, wait }
 import ../share/worksheet { standings }
 import ./main { play }
 import ./people { invited }
-import ./shop { open_shop }
+import ./shop { Shop, open_shop, read_repairs, read_spending }
 import ./repairs
 
 with scenarios
@@ -84,5 +85,128 @@ test "a call is saved once, even if the server crashes or its disk fails" {
     same_call.send(calling)
     expect shop.repair(number, "Wheel").answer == :yes(150)
     expect shop.cleo.send(Server.history.of_ticket(number)).size == 3
+  })
+}
+
+// ## Through the page
+
+// The chain fits Ann's limit of $100, and the other three need a call.
+fn anns_ticket(shop: Shop) -> Int {
+  number = shop.check_in("Ann", 100)
+  shop.find(number, [("Chain", 40), ("Wheel", 150), ("Tape", 70), ("Bell", 5)])
+  number
+}
+
+test "the caller sees what the answers come to, and then saves them" with test_tabs {
+  play(() => {
+    shop = open_shop()
+    tab = shop.cleo.open_tab("/tickets/{anns_ticket(shop)}")
+    tab.click("Record a call")
+    expect tab.attribute("555-0142", "href") == "tel:5550142"
+    expect tab.texts(css(".to-ask strong")) == ["Wheel", "Tape", "Bell"]
+    tab.click("Yes: Wheel")
+    tab.click("No: Tape")
+    expect tab.texts(css(".outcome")) == [
+      "Goes ahead at this price.",
+      "Won't be done.",
+      "Fits the limit, so it goes ahead unless they say no.",
+    ]
+    expect read_spending(tab) == [
+      "$100.00 limit",
+      "$55.00 left",
+      "Cleared without a call $45.00",
+      "Customer said yes $150.00",
+      "Expected bill $195.00",
+    ]
+    expect shop.repair(101, "Wheel").answer is :not_asked
+
+    tab.type("Note", "Wants it by Friday.")
+    tab.set_network(each(:ok, :lost_reply(1)))
+    tab.click("Save the call")
+    wait(45s)
+    tab.visit("/tickets/101")
+    expect read_repairs(tab) == [
+      "Chain, $40.00, Within the limit", "Wheel, $150.00, Customer said yes",
+      "Tape, $70.00, Customer said no", "Bell, $5.00, Within the limit",
+    ]
+    expect tab.texts(css(".history p"))[..4] == [
+      "Customer said yes to “Wheel” at $150.00",
+      "Customer said no to “Tape” at $70.00",
+      "Note: Wants it by Friday.",
+      "Found “Bell”, $5.00",
+    ]
+  })
+}
+
+test "the caller is offered the limit that fits the rest, and a bad one is explained"
+    with test_tabs {
+  play(() => {
+    shop = open_shop()
+    tab = shop.cleo.open_tab("/calls/{anns_ticket(shop)}")
+    tab.type("New limit", "lots")
+    expect tab.is_visible("Enter a limit from 0 to 100,000, in digits.")
+    expect tab.is_disabled("Save the call")
+
+    tab.type("New limit", "")
+    tab.click("No: Tape")
+    tab.click("Raise it to $195.00 to fit the rest")
+    tab.click("Save the call")
+    sheet = shop.ticket(101).worksheet
+    expect sheet.limit == 195 and standings(sheet) == [:cleared, :cleared, :declined, :cleared]
+  })
+}
+
+test "a yes that was ticked before an increase doesn't carry over to it" with test_tabs {
+  play(() => {
+    shop = open_shop()
+    tab = shop.cleo.open_tab("/calls/{anns_ticket(shop)}")
+    tab.click("Yes: Wheel")
+    shop.reprice(101, "Wheel", 180)
+    expect becomes_true(5s, () => tab.is_visible("This was $150.00 when they answered. Ask again."))
+    expect tab.attribute("Yes: Wheel", "aria-pressed") == "false"
+    expect tab.is_disabled("Save the call")
+
+    // The first press is stopped, since other things may have changed too.
+    tab.click("Yes: Wheel")
+    tab.click("Save the call")
+    expect shop.repair(101, "Wheel").answer is :not_asked
+    tab.click("Save the call")
+    expect shop.repair(101, "Wheel").answer == :yes(180)
+  })
+}
+
+test "a yes that's overtaken by an increase on its way to the server isn't saved" with test_tabs {
+  play(() => {
+    shop = open_shop()
+    tab = shop.cleo.open_tab("/calls/{anns_ticket(shop)}")
+    tab.click("Yes: Wheel")
+    tab.set_network(:late_request(2s))
+    tab.click("Save the call")
+    shop.reprice(101, "Wheel", 180)
+    expect becomes_true(10s, () => tab.has_text(css("body"), "changed during your call"))
+    expect shop.repair(101, "Wheel").answer is :not_asked
+  })
+}
+
+test "a customer changes their mind about a cleared repair, and a held yes counts in the bill"
+    with test_tabs {
+  play(() => {
+    shop = open_shop()
+    tab = shop.cleo.open_tab("/calls/{anns_ticket(shop)}")
+    tab.click("Change the answer to Chain")
+    tab.click("No: Chain")
+    tab.click("Undecided: Wheel")
+    tab.click("Yes: Tape")
+    tab.click("Yes: Bell")
+    tab.click("Yes: Bell")
+    expect read_spending(tab)[2..] == [
+      "Cleared without a call $0.00",
+      "Customer said yes $70.00",
+      "Expected bill $70.00",
+      "Still unanswered $155.00",
+    ]
+    tab.click("Save the call")
+    expect standings(shop.ticket(101).worksheet) == [:declined, :undecided, :held, :queued]
+    expect shop.max.open_tab("/calls/101").is_visible("Only counter staff can do that.")
   })
 }

@@ -4,6 +4,7 @@ import calls { CallError }
 import site
 import ./layout { PlainLayout }
 import ./account_screen
+import ./call_screen
 import ./intake_forms
 import ./people_screen
 import ./reset_screens

@@ -52,6 +52,9 @@ view Heading(ticket: ShownTicket) {
         <Icon name={icons.pencil}/>
         "Edit details"
       </button>
+      <a class="button" href="/calls/{ticket.number}">
+        <Icon name={icons.phone_call}/>"Record a call"
+      </a>
       if @is_correcting {
         <CorrectionDialog
           number={ticket.number}

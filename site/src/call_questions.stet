@@ -1,0 +1,112 @@
+// The repairs on the call screen, with the buttons for the customer's answers.
+import icons { Icon }
+import ../../share/call { Reply, Verdict }
+import ../../share/worksheet { Line, Standing, Worksheet }
+import ./badges { ProgressBadge, StandingBadge }
+import ./parts { dollars }
+
+// `after` is what the call so far would make of `saved`, and has the same repairs in the same
+// order.
+pub view Questions(saved: Worksheet, after: Worksheet, edit replies: List<Reply>) {
+  live lines = saved.lines()
+  live outcomes = after.lines().map(line => line.standing)
+
+  <div class="stack">
+    <h2>"Ask about " <small class="muted">"most important first"</small></h2>
+    if not @lines.any(line => line.standing.is_unanswered) {
+      <p class="empty">"Nothing needs an answer. You can still change one, or the limit."</p>
+    }
+    <ul class="repairs to-ask">
+      for at, line in @lines if line.standing.is_unanswered key line.repair.id {
+        <Question line={line} outcome={@outcomes[at]} replies={edit @replies}/>
+      }
+    </ul>
+    if @lines.any(line => not line.standing.is_unanswered) {
+      <h2>"Already settled"</h2>
+      <ul class="repairs">
+        for at, line in @lines if not line.standing.is_unanswered key line.repair.id {
+          <Question line={line} outcome={@outcomes[at]} replies={edit @replies}/>
+        }
+      </ul>
+    }
+  </div>
+}
+
+view Question(line: Line, outcome: Standing, edit replies: List<Reply>) {
+  live repair = line.repair
+  live reply = @replies.first_where(reply => reply.repair_id == @repair.id)
+
+  // A tick holds the price that was on the screen, so it's no longer shown if that changes.
+  live verdict = if @reply?.price == @repair.price { @reply?.verdict } else { none }
+  var is_changing = false
+
+  // Pressing the chosen answer again takes it back.
+  fn choose(chosen: Verdict) {
+    was_chosen = @verdict == chosen
+    @replies.retain(other => other.repair_id != @repair.id)
+    if not was_chosen {
+      @replies.push(Reply { repair_id: @repair.id, price: @repair.price, verdict: chosen })
+    }
+  }
+
+  <li>
+    <div class="repair" data-standing={outcome.name} class.unanswered={outcome.is_unanswered}>
+      <div class="what">
+        <strong>{@repair.title}</strong>
+        <StandingBadge line={line}/>
+        <ProgressBadge progress={@repair.progress}/>
+        if not @repair.note.is_blank() { <p class="muted">{@repair.note}</p> }
+      </div>
+      <span class="price">{dollars(@repair.price)}</span>
+      if line.standing.is_unanswered or @is_changing or @reply is not none {
+        <VerdictButtons title={@repair.title} chosen={@verdict} on.choose={choose(value)}/>
+      } else if not @repair.has_begun() {
+        <button
+          class="ghost small"
+          aria-label="Change the answer to {@repair.title}"
+          on.click={@is_changing = true}
+        >
+          "Change"
+        </button>
+      }
+      if @reply is some(reply) and reply.price != @repair.price {
+        <p class="outcome danger">
+          <Icon name={icons.triangle_alert}/>
+          "This was {dollars(reply.price)} when they answered. Ask again."
+        </p>
+      } else if outcome != line.standing {
+        <p class="outcome"><Icon name={icons.corner_down_right}/>{describe(outcome)}</p>
+      }
+    </div>
+  </li>
+}
+
+view VerdictButtons(title: Str, chosen: Verdict?, on.choose: Verdict) {
+  <div class="segmented verdicts" role="group" aria-label="Answer to {title}">
+    for verdict in Verdict.all key verdict {
+      <button
+        class="verdict-{verdict.name}"
+        aria-label="{label(verdict)}: {title}"
+        aria-pressed={chosen == verdict}
+        on.click={on.choose(verdict)}
+      >
+        {label(verdict)}
+      </button>
+    }
+  </div>
+}
+
+table label(verdict: Verdict) -> Str {
+  :yes       => "Yes"
+  :no        => "No"
+  :undecided => "Undecided"
+}
+
+table describe(outcome: Standing) -> Str {
+  :cleared    => "Fits the limit, so it goes ahead unless they say no."
+  :agreed     => "Goes ahead at this price."
+  :held       => "Waits until the more important repairs are answered."
+  :declined   => "Won't be done."
+  :over_limit => "Is over the limit, so it needs an answer."
+  else        => "Stays on the call list."
+}

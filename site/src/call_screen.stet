@@ -1,0 +1,103 @@
+// The screen that's open while someone talks to a customer. It shows what their answers come to
+// before anything is saved.
+import calls
+import icons { Icon }
+import router
+import widgets/toasts
+import ../../share/call { Call, Reply, quote }
+import ../../share/money { Amount, Money }
+import ../../share/worksheet { Worksheet }
+import ../../src/callbacks { CallSheet }
+import ../../src/history
+import ./call_questions { Questions }
+import ./history_list { HistoryList }
+import ./layout { ShopLayout }
+import ./parts { AmountField, PhoneLink, Tag, dollars }
+import ./spending { Spending }
+
+view CallScreen(number: Int) at "/calls/{number}" in ShopLayout {
+  live sheet = await Server.callbacks.sheet(number)
+  live entries = await Server.history.of_ticket(number)
+
+  <title>"Call {@sheet.details.customer}"</title>
+  <header>
+    <hgroup>
+      <h1>"Call {@sheet.details.customer}"</h1>
+      <p><a href="/tickets/{number}">{@sheet.details.bicycle}</a> " " <Tag number={number}/></p>
+    </hgroup>
+    <div class="dial"><PhoneLink phone={@sheet.phone}/></div>
+  </header>
+  <CallForm number={number} sheet={@sheet}><HistoryList entries={@entries}/></CallForm>
+}
+
+view CallForm(number: Int, sheet: CallSheet, children: view()) {
+  live saved = sheet.worksheet
+  live decision = calls.deciding_on(quote(@saved))
+  var replies = List<Reply>()
+  var typed_limit = ""
+  var note = ""
+  live outcome = outcome_of(@saved, @replies, @typed_limit)
+
+  fn save() {
+    await Server.callbacks.record(number, @decision.seen, @outcome.call, @note)
+    toasts.show("The call with {sheet.details.customer} is saved.", kind: :success)
+    router.push("/")
+  }
+
+  <div class="with-aside call">
+    <Questions saved={@saved} after={@outcome.worksheet} replies={edit @replies}/>
+    <form class="card" on.submit={await save()}>
+      <h2>"After this call"</h2>
+      <Spending sheet={@outcome.worksheet}/>
+      <AmountField label="New limit" value={edit @typed_limit} placeholder="No change"/>
+      if limit_for_the_rest(@outcome.worksheet) is some(enough) {
+        <button type="button" class="small" on.click={@typed_limit = "{enough}"}>
+          <Icon name={icons.trending_up}/>
+          "Raise it to {dollars(enough)} to fit the rest"
+        </button>
+      }
+      <label>
+        "Note"
+        <textarea
+          value={edit @note}
+          maxlength="500"
+          placeholder="Anything else that they said"
+        ></textarea>
+      </label>
+      if @outcome.problem is some(problem) { <p class="alert danger" role="alert">{problem}</p> }
+      <button class="primary" disabled={@outcome.problem is not none}>"Save the call"</button>
+    </form>
+    children()
+  </div>
+}
+
+// If there's a problem, the call can't be saved, and `worksheet` is the one from before it.
+data Outcome { call: Call, worksheet: Worksheet, problem: Text? = none }
+
+fn outcome_of(saved: Worksheet, ticked: [Reply], typed_limit: Str) -> Outcome {
+  // A repair that has been removed has no row, so its tick couldn't be taken back.
+  replies = ticked.filter(reply => saved.repairs.any(repair => repair.id == reply.repair_id))
+  limit = if typed_limit.is_blank() { some(saved.limit) } else { read_amount(typed_limit) }
+  call = Call { replies, limit: limit else saved.limit }
+  if limit is none {
+    return Outcome {
+      call,
+      worksheet: saved,
+      problem: "Enter a limit from 0 to 100,000, in digits.",
+    }
+  }
+
+  worksheet = call.applied_to(saved) catch refusal {
+    return Outcome { call, worksheet: saved, problem: refusal.message }
+  }
+
+  Outcome { call, worksheet }
+}
+
+fn read_amount(text: Str) -> Amount? { Amount.of(try Money.read(text.trim())) }
+
+// The limit that would fit every repair that has no answer, or none if the limit isn't in the way.
+fn limit_for_the_rest(sheet: Worksheet) -> Amount? {
+  if not sheet.lines().any(line => line.standing is :over_limit) { return none }
+  Amount.of(sheet.repairs.filter(repair => repair.answer is :not_asked).sum(repair => repair.price))
+}
