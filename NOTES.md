@@ -33,6 +33,7 @@ accounts.
 - A yes covers only the price that the caller saw. Any higher price needs a fresh answer, even if it
   would fit the limit.
 - A repair that the customer refused, or wants to think about, is never cleared by the limit.
+- A customer is on the call list just when one of their repairs is unanswered.
 - Nobody starts a repair that isn't approved, or carries on with one at a price that isn't.
 - The price of a finished repair never goes up, and a customer is billed only for finished repairs.
 
@@ -43,7 +44,8 @@ accounts.
 
 ## Other rules that people will notice
 - The call list begins with the bicycles that have no approved work left. Within each group, whoever
-  has waited longest for their call comes first.
+  has waited longest for their call comes first. A call that leaves something unanswered starts that
+  wait afresh.
 - A ticket has at most 100 repairs, no two with the same name, and a price or a limit is at most $100,000.
 - A customer may also be undecided, lower their limit as far as the work that has begun under it, or
   change their mind about any repair that hasn't begun.

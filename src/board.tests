@@ -1,12 +1,89 @@
-import test_tabs { open_tab }
-import server/scenarios { anonymous }
-import ./account { joined }
+import test_tabs { BrowserTab, css, open_tab }
+import server/scenarios { anonymous, becomes_true, wait }
 import ./main { play }
+import ./shop { Shop, open_shop, read_rows }
 
-test "a new shop's workshop is empty, and a visitor can't see it" with scenarios, test_tabs {
+with scenarios
+
+test "each person starts at their own list, and a visitor sees neither" with test_tabs {
   play(() => {
-    expect joined("max").open_tab("/").is_visible("There are no bicycles in the shop.")
+    shop = open_shop()
+    expect shop.max.open_tab("/").is_visible("There are no bicycles in the shop.")
+    expect shop.cleo.open_tab("/").has_text(css(".empty"), "Nobody needs a call.")
+    expect shop.max.send(Server.board.call_list()) fails e and e.kind is :forbidden
     expect open_tab("/").is_visible("Sign in")
     expect anonymous().send(Server.board.workshop()) fails e and e.kind is :signed_out
+  })
+}
+
+// Ann has needed a call for longest, but there's work to do on her bicycle. Di's call came up
+// before Bo's, though Bo checked in first. Cy needs no call, and nobody has looked at Ed's bicycle.
+fn fill(shop: Shop) {
+  for customer in ["Ann", "Bo", "Cy", "Di", "Ed"] { _ = shop.check_in(customer, 100) }
+  shop.find(101, [("Chain", 40), ("Cables", 20), ("Wheel", 150), ("Bell", 5.25)])
+  shop.find(103, [("Tube", 15)])
+  shop.set_progress(103, "Tube", :done)
+  wait(10m)
+  shop.find(104, [("Fork", 300)])
+  wait(10m)
+  shop.find(102, [("Pads", 30), ("Frame", 500)])
+  shop.set_progress(102, "Pads", :done)
+  wait(5m)
+}
+
+fn names(tab: BrowserTab, group: Str) -> List<Text> { tab.texts(css(".{group} h3")) }
+
+test "the call list begins with the bicycles that have no approved work left" with test_tabs {
+  play(() => {
+    shop = open_shop()
+    fill(shop)
+    tab = shop.cleo.open_tab("/")
+    expect tab.texts(css("h3")) == ["Di", "Bo", "Ann"] and names(tab, "working") == ["Ann"]
+    expect read_rows(tab, [".questions dt", ".questions dd"], " ")
+      == ["Fork $300.00", "Frame $500.00", "Wheel $150.00", "Bell $5.25", "Together $155.25"]
+    expect tab.texts(css(".state time")) == ["15 minutes ago", "5 minutes ago", "25 minutes ago"]
+    expect tab.texts(css(".left")) == ["2 approved repairs left"]
+
+    // Work that's under way still counts, and a further find doesn't restart the wait.
+    shop.set_progress(101, "Chain", :done)
+    shop.set_progress(101, "Cables", :started)
+    shop.find(101, [("Tape", 20)])
+    expect becomes_true(5s, () => tab.is_visible("1 approved repair left"))
+    shop.set_progress(101, "Cables", :done)
+    expect becomes_true(5s, () => names(tab, "stalled") == ["Ann", "Di", "Bo"])
+  })
+}
+
+test "a customer leaves the list once they've answered, and goes to the back if they haven't"
+    with test_tabs {
+  play(() => {
+    shop = open_shop()
+    fill(shop)
+    tab = shop.cleo.open_tab("/")
+    tab.click("Call Di about #104")
+    tab.click("Undecided: Fork")
+    tab.click("Save the call")
+    expect tab.texts(css("h3")) == ["Bo", "Di", "Ann"]
+    tab.click("Call Bo about #102")
+    tab.click("Yes: Frame")
+    tab.click("Save the call")
+    expect tab.texts(css("h3")) == ["Di", "Ann"]
+
+    shop.reprice(102, "Frame", 501)
+    expect becomes_true(5s, () => tab.texts(css("h3")) == ["Di", "Bo", "Ann"])
+  })
+}
+
+test "the workshop shows each bicycle at its stage, with the work that's approved" with test_tabs {
+  play(() => {
+    shop = open_shop()
+    fill(shop)
+    shop.set_progress(101, "Cables", :started)
+    tab = shop.max.open_tab("/")
+    expect tab.texts(css("h2"))
+      == ["To look over 1", "Work to do 1", "Waiting for a call 2", "Ready for pickup 1"]
+    expect tab.texts(css(".tag")) == ["#105", "#101", "#102", "#104", "#103"]
+    expect tab.texts(css(".stage-workable .job"))
+      == ["Chain", "Cables (in progress)", "2 repairs need an answer"]
   })
 }

@@ -38,6 +38,7 @@ export mutation record(
     fail calls.invalid("Choose an answer, change the limit or add a note.")
   }
 
+  ticket.waiting_since = none  // If anything is still unanswered, the wait starts afresh.
   history.save(edit db, tx, number, ticket, events)
 }
 

@@ -26,7 +26,8 @@ pub data Entry { at: Moment, user_id: Text, events: List<Event> }
 
 // Every mutation saves its ticket through this, along with what happened.
 pub fn save(edit db: State, tx: Tx, number: Int, take ticket: Ticket, take events: List<Event>) {
-  db.tickets.put(number, ticket)
+  waiting_since = if ticket.needs_call() { some(ticket.waiting_since else tx.now) } else { none }
+  db.tickets.put(number, Ticket { ..ticket, waiting_since })
   position = db.history.count_under(number)
   db.history.insert((number, position), Entry { at: tx.now, user_id: tx.user_id, events })
 }

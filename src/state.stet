@@ -101,6 +101,15 @@ pub State is saved_state.Stored {
       all_worksheets(before, after, change_rules.starts_only_approved_work),
     )
   }
+
+  fn invariants(before: State, after: State, edit checks: saved_state.Checks) {
+    is_listed = after.tickets.all_changes(before.tickets, (_, _, changed) => {
+      ticket = changed else return true
+      ticket.needs_call() == (ticket.waiting_since is not none)
+    })
+
+    checks.guard_rule("a customer is on the call list just when a repair is unanswered", is_listed)
+  }
 }
 
 // Tests each worksheet that has changed. A new ticket's is compared with one that has no repairs.

@@ -14,9 +14,15 @@ fn sample_ticket() -> Ticket {
     found("Bell", 5),
     found("Tape", 20, :no),
     found("Tube", 10, progress: :done),
+    found("Fork", 300, :undecided),
   ]
   details = Details { customer: "Ann", bicycle: "Tourer" }
-  Ticket { details, worksheet: Worksheet { limit: 100, repairs }, checked_in: Moment.epoch() }
+  Ticket {
+    details,
+    worksheet: Worksheet { limit: 100, repairs },
+    checked_in: Moment.epoch(),
+    waiting_since: Moment.epoch(),
+  }
 }
 
 fn record(edit db: State, number: Int, user_id: Str = "me") {
@@ -128,4 +134,9 @@ test "a finished repair's price never goes up" {
   expect broken_by_edit(:owner, ticket => { ticket.worksheet.repairs[4].price = 9 }) is none
   expect broken_by_edit(:owner, ticket => { ticket.worksheet.repairs[4].price = 11 })
     == "a finished repair's price never goes up"
+}
+
+test "a customer is on the call list just when a repair is unanswered" {
+  expect broken_by_edit(:owner, ticket => { ticket.waiting_since = none })
+    == "a customer is on the call list just when a repair is unanswered"
 }

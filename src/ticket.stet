@@ -1,5 +1,6 @@
 // A ticket is one bicycle's stay in the shop.
 import ../share/repair { Note }
+import ../share/stage
 import ../share/worksheet { Worksheet }
 
 pub type CustomerName = Text
@@ -14,4 +15,11 @@ pub type Bicycle = Text
 // `request` is what the customer brought the bicycle in for.
 pub data Details { customer: CustomerName, bicycle: Bicycle, request: Note = "" }
 
-pub data Ticket { details: Details, worksheet: Worksheet, checked_in: Moment }
+pub data Ticket {
+  details: Details,
+  worksheet: Worksheet,
+  checked_in: Moment,
+  waiting_since: Moment? = none,  // This is none while no call is needed.
+}
+
+pub fn Ticket.needs_call(self) -> Bool { not stage.to_ask(@worksheet).is_empty() }

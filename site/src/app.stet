@@ -1,9 +1,12 @@
 // The page. Each screen is a view with an address. To add one, write it in a file of its own and
 // import that file here.
 import calls { CallError }
+import router
 import site
-import ./layout { PlainLayout }
+import ../../src/account
+import ./layout { PlainLayout, ShopLayout }
 import ./account_screen
+import ./call_list_screen
 import ./call_screen
 import ./intake_forms
 import ./people_screen
@@ -14,6 +17,15 @@ import ./sign_in { SignInForm }
 
 // The page's settings, which an ordinary app leaves as they are.
 const config = site.Config {}
+
+// Each person starts at the list that they work from.
+view Home() at "/" in ShopLayout {
+  live me = await Server.account.me()
+
+  task go_to_own_list {
+    if @me.duties.has(:customers) { router.replace("/calls") } else { router.replace("/workshop") }
+  }
+}
 
 // This takes a screen's place if there's no such address, or if a query that the screen awaits is
 // refused.

@@ -41,7 +41,7 @@ view CallForm(number: Int, sheet: CallSheet, children: view()) {
   fn save() {
     await Server.callbacks.record(number, @decision.seen, @outcome.call, @note)
     toasts.show("The call with {sheet.details.customer} is saved.", kind: :success)
-    router.push("/")
+    router.push("/calls")
   }
 
   <div class="with-aside call">

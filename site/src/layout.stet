@@ -33,7 +33,12 @@ pub view ShopLayout(children: view()) in Layout {
     <header>
       <a class="brand" href="/"><Icon name={icons.bike}/>"Call Before We Fix It"</a>
       <nav>
-        <a href="/" aria-current={current_if("")}><Icon name={icons.wrench}/>"Workshop"</a>
+        if @me.duties.has(:customers) {
+          <a href="/calls" aria-current={current_if("calls")}><Icon name={icons.phone}/>"Calls"</a>
+        }
+        <a href="/workshop" aria-current={current_if("workshop")}>
+          <Icon name={icons.wrench}/>"Workshop"
+        </a>
         if @me.duties.has(:customers) {
           <a href="/check-in" aria-current={current_if("check-in")}>
             <Icon name={icons.circle_plus}/>"Check in"

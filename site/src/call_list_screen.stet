@@ -1,0 +1,81 @@
+// The customers to call, beginning with those whose bicycles are at a standstill.
+import icons { Icon }
+import widgets/relative_time { RelativeTime }
+import ../../src/board { Callback }
+import ./layout { ShopLayout }
+import ./parts { PhoneLink, Tag, dollars }
+
+view CallListScreen() at "/calls" in ShopLayout {
+  live callbacks = await Server.board.call_list()
+  live stalled = @callbacks.filter(callback => callback.card.stage is :stalled)
+  live others = @callbacks.filter(callback => callback.card.stage is not :stalled)
+
+  <title>"Calls"</title>
+  <h1>"Calls to make"</h1>
+  if @callbacks.is_empty() {
+    <div class="empty">
+      <Icon name={icons.circle_check}/>
+      <p>"Nobody needs a call. A customer appears here when a repair needs their answer."</p>
+    </div>
+  }
+  <Group class="stalled" title="Call first" reason="no approved work left" callbacks={@stalled}/>
+  <Group
+    class="working"
+    title="Call next"
+    reason="the mechanics have work meanwhile"
+    callbacks={@others}
+  />
+}
+
+view Group(title: Str, reason: Str, callbacks: List<Callback>, ...div) {
+  if not callbacks.is_empty() {
+    <div ...>
+      <h2>{title} " " <small class="muted">{reason}</small></h2>
+      <ul class="callbacks">
+        for callback in callbacks key callback.card.number { <CallbackRow callback={callback}/> }
+      </ul>
+    </div>
+  }
+}
+
+view CallbackRow(callback: Callback) {
+  live card = callback.card
+
+  <li class="callback">
+    <div class="who">
+      <h3>{@card.details.customer}</h3>
+      <p>
+        <a href="/tickets/{@card.number}">{@card.details.bicycle}</a> " "
+        <Tag number={@card.number}/>
+      </p>
+      <PhoneLink phone={callback.phone}/>
+    </div>
+    <dl class="questions">
+      for repair in @card.to_ask {
+        <div><dt>{repair.title}</dt><dd>{dollars(repair.price)}</dd></div>
+      }
+      if @card.to_ask.size > 1 {
+        <div class="sum">
+          <dt>"Together"</dt><dd>{dollars(@card.to_ask.sum(repair => repair.price))}</dd>
+        </div>
+      }
+    </dl>
+    <div class="state muted">
+      <p>"Came up " <RelativeTime at={callback.waiting_since} is_past={true}/></p>
+      if not @card.to_do.is_empty() {
+        <p class="left">
+          "{@card.to_do.size.with_noun("approved repair", "approved repairs")} left"
+        </p>
+      }
+    </div>
+    <a
+      class="button"
+      class.primary={@card.stage is :stalled}
+      href="/calls/{@card.number}"
+      aria-label="Call {@card.details.customer} about #{@card.number}"
+    >
+      <Icon name={icons.phone_call}/>
+      "Call"
+    </a>
+  </li>
+}
