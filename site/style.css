@@ -4,13 +4,13 @@
 @palette { color: #1d5fa8; gray: warm }
 
 :root {
-  --radius: 10px;
+  --radius: 8px;
+  --font-size: 15px;
   --go: light-dark(#23854d, #4cc17d);  /* Work that may go ahead */
   --ask: light-dark(#d98a00, #f2b23e);  /* Work that needs a call */
   --stop: light-dark(#c7362b, #f2776c);  /* A bicycle that's at a standstill */
 }
 
-.brand svg { color: var(--primary-text) }
 .me { display: flex; align-items: center; gap: .5rem; color: inherit; text-decoration: none; line-height: 1.15 }
 .me small { display: block; color: var(--muted-foreground) }
 .columns.top { align-items: start }

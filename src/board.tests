@@ -71,6 +71,8 @@ test "a customer leaves the list once they've answered, and goes to the back if 
 
     shop.reprice(102, "Frame", 501)
     expect becomes_true(5s, () => tab.texts(css("h3")) == ["Di", "Bo", "Ann"])
+    expect read_rows(tab, [".stalled dt", ".stalled dd"], " ")
+      == ["Fork (undecided) $300.00", "Frame (was $500.00) $501.00"]
   })
 }
 

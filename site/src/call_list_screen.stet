@@ -1,6 +1,7 @@
 // The customers to call, beginning with those whose bicycles are at a standstill.
 import icons { Icon }
 import widgets/relative_time { RelativeTime }
+import ../../share/repair { Repair }
 import ../../src/board { Callback }
 import ./layout { ShopLayout }
 import ./parts { PhoneLink, Tag, dollars }
@@ -51,9 +52,7 @@ view CallbackRow(callback: Callback) {
       <PhoneLink phone={callback.phone}/>
     </div>
     <dl class="questions">
-      for repair in @card.to_ask {
-        <div><dt>{repair.title}</dt><dd>{dollars(repair.price)}</dd></div>
-      }
+      for repair in @card.to_ask { <Question repair={repair}/> }
       if @card.to_ask.size > 1 {
         <div class="sum">
           <dt>"Together"</dt><dd>{dollars(@card.to_ask.sum(repair => repair.price))}</dd>
@@ -78,4 +77,15 @@ view CallbackRow(callback: Callback) {
       "Call"
     </a>
   </li>
+}
+
+view Question(repair: Repair) {
+  <div>
+    <dt>
+      {repair.title}
+      if repair.answer is :yes(agreed) { <small class="warning">" (was {dollars(agreed)})"</small> }
+      if repair.answer is :undecided { <small class="warning">" (undecided)"</small> }
+    </dt>
+    <dd>{dollars(repair.price)}</dd>
+  </div>
 }

@@ -53,7 +53,7 @@ view Question(line: Line, outcome: Standing, edit replies: List<Reply>) {
     <div class="repair" data-standing={outcome.name} class.unanswered={outcome.is_unanswered}>
       <div class="what">
         <strong>{@repair.title}</strong>
-        <StandingBadge line={line}/>
+        if line.standing is not :queued { <StandingBadge line={line}/> }
         <ProgressBadge progress={@repair.progress}/>
         if not @repair.note.is_blank() { <p class="muted">{@repair.note}</p> }
       </div>
@@ -74,8 +74,11 @@ view Question(line: Line, outcome: Standing, edit replies: List<Reply>) {
           <Icon name={icons.triangle_alert}/>
           "This was {dollars(reply.price)} when they answered. Ask again."
         </p>
-      } else if outcome != line.standing {
-        <p class="outcome"><Icon name={icons.corner_down_right}/>{describe(outcome)}</p>
+      } else if line.standing.is_unanswered or outcome != line.standing {
+        // A question always has this line, so that the buttons below don't move at a click.
+        <p class="outcome" class.muted={outcome == line.standing}>
+          <Icon name={icons.corner_down_right}/>{describe(outcome)}
+        </p>
       }
     </div>
   </li>
@@ -107,6 +110,8 @@ table describe(outcome: Standing) -> Str {
   :agreed     => "Goes ahead at this price."
   :held       => "Waits until the more important repairs are answered."
   :declined   => "Won't be done."
-  :over_limit => "Is over the limit, so it needs an answer."
-  else        => "Stays on the call list."
+  :over_limit => "Needs a yes, a no or a higher limit."
+  :queued     => "Needs an answer, or one to the repairs above it."
+  :price_rose => "Needs a fresh answer at the new price."
+  :undecided  => "Stays on the call list."
 }

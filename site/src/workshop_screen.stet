@@ -41,7 +41,7 @@ view BicycleCard(card: Card) {
   <a class="bicycle" href="/tickets/{card.number}">
     <div class="title"><strong>{card.details.bicycle}</strong><Tag number={card.number}/></div>
     <small class="muted">
-      "{card.details.customer}, in " <RelativeTime at={card.checked_in} is_past={true}/>
+      "{card.details.customer} · came in " <RelativeTime at={card.checked_in} is_past={true}/>
     </small>
     if card.stage is :to_inspect and not card.details.request.is_blank() {
       <p class="wish">{card.details.request}</p>
