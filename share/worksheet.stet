@@ -109,3 +109,13 @@ fn standing_of(repair: Repair, room: Money, is_blocked: Bool) -> Standing {
     :not_asked => :cleared
   }
 }
+
+// Returns the worksheet with one repair put just above another, or last if `above` is none. Returns
+// none if either repair has gone.
+pub fn Worksheet.moved(self, id: Str, above: Str?) -> Worksheet? {
+  var repairs = copy @repairs
+  repair = repairs.remove(try repairs.find_where(it => it.id == id))
+  at = if above is some(next) { try repairs.find_where(it => it.id == next) } else { repairs.size }
+  repairs.insert(at, repair)
+  Worksheet { limit: @limit, repairs }
+}

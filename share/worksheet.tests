@@ -46,3 +46,12 @@ test "a more important find takes the limit from a lesser repair, unless that ha
   chain = found("Chain", 60, progress: each(:started, :done))
   expect under(100, [found("Brakes", 80), chain]) == [:over_limit, :cleared]
 }
+
+test "a repair moves above another or to the end, unless one of them has gone" {
+  sheet = Worksheet { limit: 0, repairs: [found("A", 1), found("B", 1), found("C", 1)] }
+  expect order(sheet.moved("C", "A")) == "CAB" and order(sheet.moved("A", "C")) == "BAC"
+  expect order(sheet.moved("A", none)) == "BCA" and order(sheet.moved("A", "B")) == "ABC"
+  expect sheet.moved("D", "A") is none and sheet.moved("A", "D") is none
+}
+
+fn order(sheet: Worksheet?) -> Text { (sheet else never).repairs.map(it => copy it.id).join("") }

@@ -16,6 +16,7 @@ pub type Event =
   | renamed(from: Text, to: Text)
   | explained(title: Text)
   | repriced(title: Text, from: Amount, to: Amount)
+  | moved(title: Text, place: Int)
   | removed(title: Text)
   | progressed(title: Text, from: Progress, to: Progress)
   | answered(title: Text, price: Amount, verdict: Verdict)

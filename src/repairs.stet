@@ -59,6 +59,16 @@ fn differences(was: Repair, now: Repair) -> List<Event> {
   events
 }
 
+// `above` is as for `add`.
+export mutation move(user: User, edit db: State, edit tx: Tx, number: Int, id: Text, above: Text?) {
+  var ticket = access.ticket_to_change(db, user, number, :repairs)
+  ticket.worksheet = ticket.worksheet.moved(id, above)
+    else fail calls.not_found("Someone has just removed one of those repairs.")
+  at = bench.position(ticket.worksheet, id)
+  title = copy ticket.worksheet.repairs[at].title
+  history.save(edit db, tx, number, ticket, [:moved(title, at + 1)])
+}
+
 export mutation remove(user: User, edit db: State, edit tx: Tx, number: Int, seen: Seen<Repair>) {
   var ticket = access.ticket_to_change(db, user, number, :repairs)
   repair = unchanged(ticket.worksheet, seen)

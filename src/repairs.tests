@@ -189,3 +189,23 @@ test "the counter can't change or remove a repair, and nor can a mechanic who is
     expect shop.max.send(removing) fails e and e.code == "changed_elsewhere"
   })
 }
+
+test "a mechanic moves a repair up, which shows at once and changes what's cleared" with test_tabs {
+  play(() => {
+    shop = open_shop()
+    number = shop.check_in("Ann", 100)
+    shop.find(number, [("Tape", 30), ("Brakes", 80)])
+    tab = shop.max.open_tab("/tickets/{number}")
+    tab.set_network(:late_request(2s))
+    tab.click("Move Brakes")
+    tab.press("up")
+    tab.press("enter")
+    moved: List<Text> = ["Brakes, $80.00, Within the limit", "Tape, $30.00, Over the limit"]
+    expect read_repairs(tab) == moved
+    expect becomes_true(10s, () => tab.is_visible("Moved “Brakes” to number 1 on the list"))
+    expect read_repairs(shop.cleo.open_tab("/tickets/{number}")) == moved
+
+    moving = Server.repairs.move(number, shop.repair(number, "Brakes").id, none)
+    expect shop.cleo.send(moving) fails e and e.kind is :forbidden
+  })
+}

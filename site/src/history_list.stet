@@ -25,6 +25,7 @@ fn describe(event: Event) -> Text {
     :renamed(from, to) => "Renamed “{from}” to “{to}”"
     :explained(title) => "Edited the note on “{title}”"
     :repriced(title, from, to) => "Repriced “{title}” from {dollars(from)} to {dollars(to)}"
+    :moved(title, place) => "Moved “{title}” to number {place} on the list"
     :removed(title) => "Removed “{title}”"
     :progressed(title, _, :done) => "Finished “{title}”"
     :progressed(title, :done, _) => "Reopened “{title}”"

@@ -1,26 +1,51 @@
 // A ticket's repairs, in order of importance.
-import ../../share/worksheet { Line }
+import extra/sortable { Sortable }
+import ../../share/worksheet { Line, Worksheet }
+import ../../src/repairs
 import ../../src/tickets { ShownTicket }
 import ./parts { dollars }
 import ./badges { ProgressBadge, StandingBadge }
 import ./repair_actions { RepairActions }
 
 pub view RepairList(ticket: ShownTicket) {
-  live lines = ticket.worksheet.lines()
-  live may_work = ticket.my_duties.has(:repairs)
-
-  if @lines.is_empty() {
+  if ticket.worksheet.repairs.is_empty() {
     <p class="empty">"No repairs have been found yet."</p>
+  } else if ticket.my_duties.has(:repairs) {
+    <MechanicsList number={ticket.number} saved={ticket.worksheet}/>
   } else {
     <ul class="repairs">
-      for line in @lines key line.repair.id {
-        <li><RepairRow number={ticket.number} line={line} may_work={@may_work}/></li>
-      }
+      for line in ticket.worksheet.lines() key line.repair.id { <li><RepairRow line={line}/></li> }
     </ul>
   }
 }
 
-view RepairRow(number: Int, line: Line, may_work: Bool) {
+view MechanicsList(number: Int, saved: Worksheet) {
+  // A row stays where it's dropped while the move is being saved.
+  live lines = {
+    var sheet = copy saved
+    for call in Server.repairs.move.pending {
+      if sheet.moved(call.args.id, call.args.above) is some(moved) { sheet = moved }
+    }
+
+    sheet.lines()
+  }
+
+  <Sortable
+    class="repairs"
+    label="Repairs"
+    items={@lines}
+    id={line => line.repair.id}
+    name={line => line.repair.title}
+    by_handle_only
+    on.move={Server.repairs.move(number, value.id, value.before)}
+  >
+    view row(line) {
+      <RepairRow line={line}><RepairActions number={number} line={line}/></RepairRow>
+    }
+  </Sortable>
+}
+
+view RepairRow(line: Line, children: view()) {
   live repair = line.repair
 
   <div
@@ -35,6 +60,6 @@ view RepairRow(number: Int, line: Line, may_work: Bool) {
       if not @repair.note.is_blank() { <p class="muted">{@repair.note}</p> }
     </div>
     <span class="price">{dollars(@repair.price)}</span>
-    if may_work { <RepairActions number={number} line={line}/> }
+    children()
   </div>
 }
