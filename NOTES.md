@@ -53,3 +53,5 @@ accounts.
 - A no stands even if the price comes down, until the counter records another answer.
 - A finished repair can be reopened, and a started one marked as not started. Neither can be renamed or
   removed meanwhile.
+- Pressing Call shows the rest of the counter who is calling. It's a warning, and doesn't lock anyone
+  out. A customer who isn't reached keeps their place on the list.

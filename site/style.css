@@ -45,7 +45,7 @@
 .repairs:empty { display: none }
 .repair .outcome { display: flex; flex-basis: 100%; align-items: center; gap: .4rem; margin: 0; font-size: .9rem }
 
-.dial { font-size: 1.5rem; font-weight: 600 }
+.dial { margin-inline-end: .75rem; font-size: 1.5rem; font-weight: 600 }
 .call { grid-template-rows: auto 1fr }
 @media (width >= 58rem) { .call > form { position: sticky; top: 4.5rem; grid-area: 1 / 2 / span 2 } }
 .verdict-yes[aria-pressed=true] { background: var(--go); color: var(--background) }

@@ -3,6 +3,7 @@ import server/backend { User }
 import ../share/repair { Repair }
 import ../share/stage { Stage }
 import ./access
+import ./callbacks { ShownAttempt }
 import ./state { State }
 import ./ticket { Details, Phone, Ticket }
 
@@ -32,22 +33,23 @@ export query workshop(user: User, db: State) -> List<Card> {
   access.open_tickets(db, user).map(((number, ticket)) => Card(number, ticket))
 }
 
-pub data Callback { card: Card, phone: Phone, waiting_since: Moment }
+pub data Callback { card: Card, phone: Phone, waiting_since: Moment, last_attempt: ShownAttempt? }
 
 export query call_list(user: User, db: State) -> List<Callback> {
   access.permit(user, :customers)
-  var callbacks = List<Callback>()
+  var waiting = List<Callback>()
   for (number, ticket) in access.open_tickets(db, user) {
     waiting_since = ticket.waiting_since else continue
     phone = access.phone(db, user, number) else panic("checking in saves a phone number")
-    callbacks.push(Callback { card: Card(number, ticket), phone, waiting_since })
+    last_attempt = callbacks.last_attempt(db, user, ticket)
+    waiting.push(Callback { card: Card(number, ticket), phone, waiting_since, last_attempt })
   }
 
-  most_urgent_first(callbacks)
+  most_urgent_first(waiting)
 }
 
-fn most_urgent_first(callbacks: [Callback]) -> List<Callback> {
-  claim is_permutation(result, callbacks)
+fn most_urgent_first(waiting: [Callback]) -> List<Callback> {
+  claim is_permutation(result, waiting)
 
   // A stalled bicycle is never below one that has work, and otherwise the longest wait is first.
   claim every later in 0..result.size {
@@ -62,5 +64,5 @@ fn most_urgent_first(callbacks: [Callback]) -> List<Callback> {
     }
   }
 
-  callbacks.sorted_by(callback => (callback.card.stage is not :stalled, callback.waiting_since))
+  waiting.sorted_by(callback => (callback.card.stage is not :stalled, callback.waiting_since))
 }

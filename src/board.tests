@@ -1,6 +1,8 @@
+import calls { Seen }
 import test_tabs { BrowserTab, css, open_tab }
 import server/scenarios { anonymous, becomes_true, wait }
 import ./main { play }
+import ./people { invited }
 import ./shop { Shop, open_shop, read_rows }
 
 with scenarios
@@ -87,5 +89,43 @@ test "the workshop shows each bicycle at its stage, with the work that's approve
     expect tab.texts(css(".tag")) == ["#105", "#101", "#102", "#104", "#103"]
     expect tab.texts(css(".stage-workable .job"))
       == ["Chain", "Cables (in progress)", "2 repairs need an answer"]
+  })
+}
+
+test "a customer who isn't reached keeps their place, and the counter sees who tried"
+    with test_tabs {
+  play(() => {
+    shop = open_shop()
+    fill(shop)
+    (cleo, cal) = (shop.cleo.open_tab("/"), invited("Cal", :counter).0.open_tab("/"))
+    cleo.click("Call Di about #104")
+    expect becomes_true(5s, () => cal.is_visible("Cleo started a call now"))
+    cal.click("Call Di about #104")
+    expect cal.is_visible("Cleo may still be on the phone with Di.")
+    cal.click("Cancel")
+
+    cleo.click("Left a message")
+    cleo.click("Call Bo about #102")
+    cleo.click("No answer")
+    expect cleo.texts(css("h3")) == ["Di", "Bo", "Ann"]
+    expect cleo.texts(css(".attempt")) == ["Cleo left a message now", "Cleo got no answer now"]
+
+    shop.cleo.send(shop.call(104, [("Fork", :undecided)]))
+    expect becomes_true(5s, () => cal.texts(css(".attempt")) == ["Cleo got no answer now"])
+  })
+}
+
+test "of two people who press Call at once, the second is told" {
+  play(() => {
+    shop = open_shop()
+    fill(shop)
+    starting = Server.callbacks.start(104, Seen.of(none))
+    expect shop.max.send(starting) fails e and e.kind is :forbidden
+    expect shop.max.send(Server.callbacks.miss(104, true)) fails e and e.kind is :forbidden
+    shop.cleo.send(starting)
+    expect invited("Cal", :counter).0.send(starting) fails e
+      and e.message == "Someone has just called this customer."
+    expect shop.cleo.send(Server.callbacks.start(103, Seen.of(none))) fails e
+      and e.message == "This customer no longer needs a call."
   })
 }

@@ -1,13 +1,14 @@
-// Recording what came of a call to a customer.
+// Calling a customer, and recording what came of it.
 import calls { Seen }
 import server/backend { Tx, User }
 import ../share/call { Call, Quote }
 import ../share/repair { Note }
 import ../share/worksheet { Worksheet }
 import ./access
+import ./account
 import ./history { Event }
 import ./state { State }
-import ./ticket { Details, Phone }
+import ./ticket { Attempt, Details, Phone, Reach, Ticket }
 
 pub data CallSheet { details: Details, phone: Phone, worksheet: Worksheet }
 
@@ -38,7 +39,7 @@ export mutation record(
     fail calls.invalid("Choose an answer, change the limit or add a note.")
   }
 
-  ticket.waiting_since = none  // If anything is still unanswered, the wait starts afresh.
+  ticket.end_wait()  // If anything is still unanswered, the wait starts afresh.
   history.save(edit db, tx, number, ticket, events)
 }
 
@@ -52,4 +53,38 @@ fn events_of(outcome: Call, before: Worksheet, note: Note) -> List<Event> {
   if outcome.limit != before.limit { events.push(:limit_changed(before.limit, outcome.limit)) }
   if not note.is_blank() { events.push(:noted(note)) }
   events
+}
+
+// ## Calls that haven't brought an answer
+
+pub data ShownAttempt { reach: Reach, by: Text, is_mine: Bool, at: Moment }
+
+pub fn last_attempt(db: State, user: User, ticket: Ticket) -> ShownAttempt? {
+  Attempt { reach, user_id, at } = try ticket.last_attempt
+  ShownAttempt { reach, by: account.name_of(db, user_id), is_mine: user_id == user.id, at }
+}
+
+// Shows the rest of the counter that this customer is being called. If two people press Call at
+// once, the second is told.
+export mutation start(
+  user: User,
+  edit db: State,
+  edit tx: Tx,
+  number: Int,
+  seen: Seen<ShownAttempt?>,
+) {
+  ticket = access.ticket_to_change(db, user, number, :customers)
+  if not ticket.needs_call() { fail calls.invalid("This customer no longer needs a call.") }
+  seen.check_unchanged(last_attempt(db, user, ticket), "Someone has just called this customer.")
+  save_attempt(edit db, tx, number, ticket, :dialing)
+}
+
+export mutation miss(user: User, edit db: State, edit tx: Tx, number: Int, left_message: Bool) {
+  ticket = access.ticket_to_change(db, user, number, :customers)
+  save_attempt(edit db, tx, number, ticket, if left_message { :left_message } else { :no_answer })
+}
+
+fn save_attempt(edit db: State, tx: Tx, number: Int, take ticket: Ticket, reach: Reach) {
+  ticket.last_attempt = Attempt { reach, user_id: tx.user_id, at: tx.now }
+  history.save(edit db, tx, number, ticket, [:attempted(reach)])
 }

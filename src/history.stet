@@ -6,7 +6,7 @@ import ../share/repair { Progress }
 import ./access
 import ./account
 import ./state { State }
-import ./ticket { Ticket }
+import ./ticket { Reach, Ticket }
 
 // An event has the titles and prices of its moment, since a repair may be changed or removed later.
 pub type Event =
@@ -19,16 +19,23 @@ pub type Event =
   | moved(title: Text, place: Int)
   | removed(title: Text)
   | progressed(title: Text, from: Progress, to: Progress)
+  | attempted(Reach)
   | answered(title: Text, price: Amount, verdict: Verdict)
   | limit_changed(from: Amount, to: Amount)
   | noted(Text)
 
 pub data Entry { at: Moment, user_id: Text, events: List<Event> }
 
-// Every mutation saves its ticket through this, along with what happened.
+// Every mutation saves its ticket through this, along with what happened. That also puts the
+// customer on the call list, or takes them off it.
 pub fn save(edit db: State, tx: Tx, number: Int, take ticket: Ticket, take events: List<Event>) {
-  waiting_since = if ticket.needs_call() { some(ticket.waiting_since else tx.now) } else { none }
-  db.tickets.put(number, Ticket { ..ticket, waiting_since })
+  if not ticket.needs_call() {
+    ticket.end_wait()
+  } else if ticket.waiting_since is none {
+    ticket.waiting_since = tx.now
+  }
+
+  db.tickets.put(number, ticket)
   position = db.history.count_under(number)
   db.history.insert((number, position), Entry { at: tx.now, user_id: tx.user_id, events })
 }

@@ -15,11 +15,21 @@ pub type Bicycle = Text
 // `request` is what the customer brought the bicycle in for.
 pub data Details { customer: CustomerName, bicycle: Bicycle, request: Note = "" }
 
+// How far someone got with a call that hasn't brought an answer.
+pub type Reach = dialing | no_answer | left_message
+
+pub data Attempt { reach: Reach, user_id: Text, at: Moment }
+
 pub data Ticket {
   details: Details,
   worksheet: Worksheet,
   checked_in: Moment,
-  waiting_since: Moment? = none,  // This is none while no call is needed.
+
+  // These two are none while no call is needed.
+  waiting_since: Moment? = none,
+  last_attempt: Attempt? = none,
 }
 
 pub fn Ticket.needs_call(self) -> Bool { not stage.to_ask(@worksheet).is_empty() }
+
+pub fn Ticket.end_wait(edit self) { (@waiting_since, @last_attempt) = (none, none) }

@@ -15,6 +15,7 @@ h2 small { margin-inline-start: .35rem; font-size: .85rem; font-weight: 400 }
 .who p a { color: inherit; text-decoration: none }
 .who p a:hover { text-decoration: underline }
 .state { font-size: .9rem }
+.attempt { font-weight: 600 }
 
 .questions > div { display: flex; justify-content: space-between; gap: 1rem }
 .questions :is(dt, dd) { color: inherit; font: inherit; font-variant-numeric: tabular-nums }

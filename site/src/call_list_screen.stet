@@ -1,8 +1,13 @@
 // The customers to call, beginning with those whose bicycles are at a standstill.
+import calls
 import icons { Icon }
+import router
+import widgets/dialog
 import widgets/relative_time { RelativeTime }
 import ../../share/repair { Repair }
 import ../../src/board { Callback }
+import ../../src/callbacks { ShownAttempt }
+import ../../src/ticket { Reach }
 import ./layout { ShopLayout }
 import ./parts { PhoneLink, Tag, dollars }
 
@@ -66,17 +71,47 @@ view CallbackRow(callback: Callback) {
           "{@card.to_do.size.with_noun("approved repair", "approved repairs")} left"
         </p>
       }
+      if callback.last_attempt is some(attempt) { <LastAttempt attempt={attempt}/> }
     </div>
-    <a
-      class="button"
-      class.primary={@card.stage is :stalled}
-      href="/calls/{@card.number}"
-      aria-label="Call {@card.details.customer} about #{@card.number}"
-    >
-      <Icon name={icons.phone_call}/>
-      "Call"
-    </a>
+    <CallButton callback={callback}/>
   </li>
+}
+
+view CallButton(callback: Callback) {
+  live card = callback.card
+  live decision = calls.deciding_on(callback.last_attempt)
+
+  fn start_call() {
+    if callback.last_attempt is some(other) and other.reach is :dialing and not other.is_mine {
+      question = "{other.by} may still be on the phone with {@card.details.customer}."
+      if not await dialog.confirm(question, accept: "Call anyway") { return }
+    }
+
+    await Server.callbacks.start(@card.number, @decision.seen)
+    router.push("/calls/{@card.number}")
+  }
+
+  <button
+    class.primary={@card.stage is :stalled}
+    aria-label="Call {@card.details.customer} about #{@card.number}"
+    on.click={await start_call()}
+  >
+    <Icon name={icons.phone_call}/>
+    "Call"
+  </button>
+}
+
+view LastAttempt(attempt: ShownAttempt) {
+  <p class="attempt" class.primary={attempt.reach is :dialing}>
+    "{attempt.by} {describe(attempt.reach)} "
+    <RelativeTime at={attempt.at} is_past={true}/>
+  </p>
+}
+
+table describe(reach: Reach) -> Str {
+  :dialing      => "started a call"
+  :no_answer    => "got no answer"
+  :left_message => "left a message"
 }
 
 view Question(repair: Repair) {

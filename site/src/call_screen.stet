@@ -19,13 +19,22 @@ view CallScreen(number: Int) at "/calls/{number}" in ShopLayout {
   live sheet = await Server.callbacks.sheet(number)
   live entries = await Server.history.of_ticket(number)
 
+  fn miss(left_message: Bool) {
+    await Server.callbacks.miss(number, left_message)
+    router.push("/calls")
+  }
+
   <title>"Call {@sheet.details.customer}"</title>
   <header>
     <hgroup>
       <h1>"Call {@sheet.details.customer}"</h1>
       <p><a href="/tickets/{number}">{@sheet.details.bicycle}</a> " " <Tag number={number}/></p>
     </hgroup>
-    <div class="dial"><PhoneLink phone={@sheet.phone}/></div>
+    <div class="row">
+      <span class="dial"><PhoneLink phone={@sheet.phone}/></span>
+      <button on.click={await miss(false)}><Icon name={icons.phone_missed}/>"No answer"</button>
+      <button on.click={await miss(true)}><Icon name={icons.voicemail}/>"Left a message"</button>
+    </div>
   </header>
   <CallForm number={number} sheet={@sheet}><HistoryList entries={@entries}/></CallForm>
 }

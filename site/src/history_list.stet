@@ -31,6 +31,9 @@ fn describe(event: Event) -> Text {
     :progressed(title, :done, _) => "Reopened “{title}”"
     :progressed(title, _, :started) => "Started “{title}”"
     :progressed(title, _, :not_started) => "Stopped work on “{title}”"
+    :attempted(:dialing) => "Started a call"
+    :attempted(:no_answer) => "Called, and got no answer"
+    :attempted(:left_message) => "Called, and left a message"
     :answered(title, price, :yes) => "Customer said yes to “{title}” at {dollars(price)}"
     :answered(title, price, :no) => "Customer said no to “{title}” at {dollars(price)}"
     :answered(title, price, :undecided) => "Customer is undecided on “{title}” at {dollars(price)}"
