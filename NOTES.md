@@ -33,7 +33,7 @@ accounts.
 - A yes covers only the price that the caller saw. Any higher price needs a fresh answer, even if it
   would fit the limit.
 - A repair that the customer refused, or wants to think about, is never cleared by the limit.
-- A customer is on the call list just when one of their repairs is unanswered.
+- A customer is on the call list just when their bicycle is in the shop with an unanswered repair.
 - Nobody starts a repair that isn't approved, or carries on with one at a price that isn't.
 - The price of a finished repair never goes up, and a customer is billed only for finished repairs.
 
@@ -55,3 +55,5 @@ accounts.
   removed meanwhile.
 - Pressing Call shows the rest of the counter who is calling. It's a warning, and doesn't lock anyone
   out. A customer who isn't reached keeps their place on the list.
+- A bicycle can be handed back at any time that no repair is under way. Whatever is unfinished or
+  unanswered is left undone.

@@ -23,3 +23,13 @@ fn total(lines: [Line], counts: fn(Line) -> Bool) -> Money {
 
 // What the bill will come to if nothing else is found or answered.
 pub fn Totals.expected_bill(self) -> Money { @cleared + @agreed }
+
+// What the customer pays.
+pub fn bill(sheet: Worksheet) -> Money {
+  // Nobody pays more than their limit and the prices that they said yes to.
+  claim result
+    <= sheet.limit
+      + sheet.repairs.sum(repair => if repair.answer is :yes(price) { price } else { 0 })
+
+  sheet.repairs.sum(repair => if repair.progress is :done { repair.price } else { 0 })
+}

@@ -55,6 +55,11 @@
 .new-repair .fields { display: grid; grid-template-columns: minmax(0, 2fr) minmax(0, 1fr); gap: 1rem; align-items: start }
 @media (width < 34rem) { .new-repair .fields { grid-template-columns: minmax(0, 1fr) } }
 
+@media print {
+  .with-aside { display: block }
+  .shell > header .row, .history, main > header button { display: none }
+}
+
 .sign-in { width: 100%; max-width: 24rem; margin-inline: auto }
 .sign-in hgroup svg { width: 2.5rem; height: 2.5rem; color: var(--primary-text) }
 .signed-out { visibility: hidden }

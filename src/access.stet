@@ -29,16 +29,21 @@ pub fn ticket(db: State, _user: User, number: Int) -> Ticket {
   db.tickets.get(number) else fail calls.not_found("There's no ticket #{number}.")
 }
 
-pub fn open_tickets(db: State, _user: User) -> List<(Int, Ticket)> { db.tickets.all().to_list() }
+// The bicycle that came in first is first.
+pub fn open_tickets(db: State, _user: User) -> List<(Int, Ticket)> {
+  db.tickets.all_by(it => it.in_shop).to_list()
+}
 
 pub fn history(db: State, _user: User, number: Int) -> List<Entry> {
   db.history.all().under(number).values()
 }
 
-// Returns the ticket if the user has the duty that their change falls under.
+// Returns the ticket if it's still open, and the user has the duty that their change falls under.
 pub fn ticket_to_change(db: State, user: User, number: Int, duty: Duty) -> Ticket {
   permit(user, duty)
-  ticket(db, user, number)
+  found = ticket(db, user, number)
+  if found.handed_back is not none { fail calls.invalid("That bicycle has been handed back.") }
+  found
 }
 
 // ## Phone numbers

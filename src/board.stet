@@ -28,7 +28,6 @@ fn Card.new(number: Int, ticket: Ticket) -> Card {
   }
 }
 
-// The bicycle that came in first is first.
 export query workshop(user: User, db: State) -> List<Card> {
   access.open_tickets(db, user).map(((number, ticket)) => Card(number, ticket))
 }

@@ -1,7 +1,7 @@
 // Each ticket's history, which settles who agreed to what, and when.
 import server/backend { Tx, User }
 import ../share/call { Verdict }
-import ../share/money { Amount }
+import ../share/money { Amount, Money }
 import ../share/repair { Progress }
 import ./access
 import ./account
@@ -23,6 +23,7 @@ pub type Event =
   | answered(title: Text, price: Amount, verdict: Verdict)
   | limit_changed(from: Amount, to: Amount)
   | noted(Text)
+  | handed_back(bill: Money)
 
 pub data Entry { at: Moment, user_id: Text, events: List<Event> }
 

@@ -51,6 +51,10 @@ pub fn Shop.reprice(self, number: Int, title: Str, price: Amount) {
   _ = @max.send(Server.repairs.revise(number, repair.id, Edit.of(was, Finding { ..was, price })))
 }
 
+pub fn Shop.hand_back(self, number: Int) {
+  @cleo.send(Server.tickets.hand_back(number, Seen.of(@ticket(number).worksheet)))
+}
+
 // Makes up a call from the ticket as it is now, for someone to send.
 pub fn Shop.call(
   self,

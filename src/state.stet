@@ -17,12 +17,22 @@ pub type UserName = Text
 pub type State {
   // By user id. Show these to others, and not email addresses.
   pub names: store.Table<Text, UserName> = store.Table(),
-  pub tickets: store.Table<Int, Ticket> = store.Table(),  // by the number on the bicycle's tag
+
+  // By the number on the bicycle's tag.
+  pub tickets: store.Table<Int, Ticket, store.InMemory, TicketIndexes> = store.Table(),
   pub phones: store.Table<Int, Private<Phone>> = store.Table(),  // by ticket
-  pub history: store.Table<(Int, Int), Entry> = store.Table(),  // by ticket, and then in order
+  pub history: store.Table<(Int, Int), Entry> = store.Table(),   // by ticket, and then in order
 }
 
 pub State is store.Tables
+
+pub data TicketIndexes { in_shop: store.Index<Moment> }
+
+pub TicketIndexes is store.Indexes<Int, Ticket> {
+  fn add_keys(edit self, _number: Int, ticket: Ticket) {
+    if ticket.handed_back is none { @in_shop.add(ticket.checked_in) }
+  }
+}
 
 pub const database = saved_state.Database<State>.new()
 
@@ -53,6 +63,10 @@ pub State is saved_state.Stored {
     kept_tickets_stay = tx.keeps_rule("a ticket is never deleted", tickets_stay)
     proved require kept_tickets_stay
 
+    closed_stay = tickets.all_old_rows(before.tickets, ticket => ticket.handed_back is none)
+    kept_closed_stay = tx.keeps_rule("a ticket never changes once it's handed back", closed_stay)
+    proved require kept_closed_stay
+
     is_recorded = tickets.all_changes(before.tickets, (number, _, _) => {
       history.count_under(number) > before.history.count_under(number)
     })
@@ -68,11 +82,11 @@ pub State is saved_state.Stored {
     leaves_customers = phones.all_changes(before.phones, (_, _, _) => false)
       and tickets.all_new_values(
         before.tickets,
-        ticket => (ticket.details, ticket.worksheet.limit),
+        ticket => (ticket.details, ticket.worksheet.limit, ticket.handed_back),
         _ => false,
       )
     tx.guard_rule(
-      "only the counter can check a bicycle in, or change its details or its limit",
+      "only the counter can check a bicycle in or out, or change its details or its limit",
       role.has(:customers) or leaves_customers,
     )
 

@@ -34,6 +34,12 @@ fn sample_state() -> State {
   var sample = State {}
   sample.tickets.insert(1, sample_ticket())
   record(edit sample, 1)
+  sample.tickets.insert(9, Ticket {
+    ..sample_ticket(),
+    handed_back: Moment.epoch(),
+    waiting_since: none,
+  })
+
   sample
 }
 
@@ -65,6 +71,13 @@ test "a ticket is never deleted" {
   expect broken_rule(:owner, db => db.tickets.remove(1)) == "a ticket is never deleted"
 }
 
+test "a ticket never changes once it's handed back" {
+  expect broken_rule(:owner, db => {
+    db.tickets.put(9, sample_ticket())
+    record(edit db, 9)
+  }) == "a ticket never changes once it's handed back"
+}
+
 test "every change to a ticket goes in its history" {
   expect broken_rule(:owner, db => {
     db.tickets.insert(2, sample_ticket())
@@ -79,11 +92,16 @@ test "the history is only added to, and in one's own name" {
   expect broken_rule(:owner, db => db.history.remove((1, 0))) == rule
 }
 
-test "only the counter can check a bicycle in, or change its details or its limit" {
-  rule = "only the counter can check a bicycle in, or change its details or its limit"
+test "only the counter can check a bicycle in or out, or change its details or its limit" {
+  rule = "only the counter can check a bicycle in or out, or change its details or its limit"
   expect broken_by_edit(:counter, ticket => { ticket.worksheet.limit = 500 }) is none
   expect broken_by_edit(:mechanic, ticket => { ticket.worksheet.limit = 500 }) == rule
   expect broken_by_edit(:mechanic, ticket => { ticket.details.customer = "Bo" }) == rule
+  expect broken_by_edit(:mechanic, ticket => {
+    ticket.handed_back = Moment.epoch()
+    ticket.end_wait()
+  }) == rule
+
   expect broken_rule(:mechanic, db => {
     db.tickets.insert(2, sample_ticket())
     record(edit db, 2)

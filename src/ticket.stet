@@ -24,12 +24,15 @@ pub data Ticket {
   details: Details,
   worksheet: Worksheet,
   checked_in: Moment,
+  handed_back: Moment? = none,
 
   // These two are none while no call is needed.
   waiting_since: Moment? = none,
   last_attempt: Attempt? = none,
 }
 
-pub fn Ticket.needs_call(self) -> Bool { not stage.to_ask(@worksheet).is_empty() }
+pub fn Ticket.needs_call(self) -> Bool {
+  @handed_back is none and not stage.to_ask(@worksheet).is_empty()
+}
 
 pub fn Ticket.end_wait(edit self) { (@waiting_since, @last_attempt) = (none, none) }

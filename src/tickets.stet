@@ -1,7 +1,8 @@
-// Checking a bicycle in, and reading and correcting its ticket.
-import calls { Edit }
+// Checking a bicycle in, reading and correcting its ticket, and handing it back.
+import calls { Edit, Seen }
 import server/backend { Tx, User }
 import ../share/money { Amount }
+import ../share/totals
 import ../share/worksheet { Worksheet }
 import ./access
 import ./history
@@ -19,6 +20,7 @@ pub data ShownTicket {
   phone: Phone?,
   worksheet: Worksheet,
   checked_in: Moment,
+  handed_back: Moment?,
   my_duties: List<Duty>,
 }
 
@@ -32,6 +34,7 @@ export query one(user: User, db: State, number: Int) -> ShownTicket {
     phone: access.phone(db, user, number),
     worksheet: ticket.worksheet,
     checked_in: ticket.checked_in,
+    handed_back: ticket.handed_back,
     my_duties: access.duties(user),
   }
 }
@@ -45,7 +48,8 @@ export mutation check_in(
   limit: Amount,
 ) -> Int {
   access.permit(user, :customers)
-  number = first_number + db.tickets.size()  // No ticket is ever deleted, so this is a new one.
+  number = first_number + db.tickets.size()
+  if db.tickets.has(number) { panic("no ticket is ever deleted, so that number is free") }
   ticket = Ticket { details: intake.details, worksheet: Worksheet { limit }, checked_in: tx.now }
   history.save(edit db, tx, number, ticket, [:checked_in(limit)])
   db.phones.insert(number, access.sealed(intake.phone))
@@ -65,4 +69,23 @@ export mutation correct(
   history.save(edit db, tx, number, Ticket { ..ticket, details: intake.details }, [:corrected])
   db.phones.put(number, access.sealed(intake.phone))
   intake
+}
+
+// A customer may take their bicycle at any time that nobody is working on it. `seen` is what they
+// were billed from.
+export mutation hand_back(
+  user: User,
+  edit db: State,
+  edit tx: Tx,
+  number: Int,
+  seen: Seen<Worksheet>,
+) {
+  var ticket = access.ticket_to_change(db, user, number, :customers)
+  seen.check_unchanged(ticket.worksheet, "The repairs have just changed. Check the bill again.")
+  if ticket.worksheet.repairs.first_where(repair => repair.progress is :started) is some(repair) {
+    fail calls.invalid("A mechanic is still working on “{repair.title}”.")
+  }
+
+  ticket.handed_back = tx.now
+  history.save(edit db, tx, number, ticket, [:handed_back(totals.bill(ticket.worksheet))])
 }

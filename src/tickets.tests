@@ -1,5 +1,6 @@
 import test_tabs { css }
 import server/scenarios { anonymous, wait }
+import ./board
 import ./main { play }
 import ./shop { intake_for, open_shop }
 
@@ -73,5 +74,59 @@ test "a mechanic reads a ticket without its phone number, and can't do the count
       and e.kind is :forbidden
     expect anonymous().send(Server.tickets.one(number)) fails e and e.kind is :signed_out
     expect shop.max.send(Server.tickets.one(7)) fails e and e.message == "There's no ticket #7."
+  })
+}
+
+// ## Handing back
+
+test "a customer is billed for the finished repairs, at their final prices" with test_tabs {
+  play(() => {
+    shop = open_shop()
+    number = shop.check_in("Ann", 100)
+    shop.find(number, [("Chain", 40), ("Wheel", 150), ("Tape", 20), ("Bell", 5), ("Fork", 300)])
+    shop.cleo.send(shop.call(number, [("Wheel", :yes), ("Tape", :no)]))
+    shop.reprice(number, "Wheel", 140.50)
+    for title in ["Chain", "Wheel"] { shop.set_progress(number, title, :done) }
+
+    tab = shop.cleo.open_tab("/tickets/{number}")
+    tab.click("Hand back")
+    expect tab.texts(css(".bill dd")) == ["$40.00", "$140.50", "$180.50"]
+    tab.click("Close the ticket")
+    expect tab.texts(css(".bill dd")) == ["$40.00", "$140.50", "$180.50"]
+    expect tab.texts(css(".bill small"))
+      == ["Within the $100.00 limit", "Customer said yes to $150.00"]
+    expect tab.is_visible("Not done, and not billed: Tape, Bell, Fork")
+    expect tab.is_visible("Handed back, with a bill for $180.50")
+      and not tab.is_visible("Hand back")
+    expect shop.cleo.send(Server.board.call_list()).is_empty()
+    expect shop.max.send(Server.board.workshop()).is_empty()
+  })
+}
+
+test "a bicycle isn't handed back during a repair, on an old bill, or by a mechanic" {
+  play(() => {
+    shop = open_shop()
+    number = shop.check_in("Ann", 100)
+    shop.find(number, [("Chain", 40)])
+    for_nothing = Server.tickets.hand_back(number, Seen.of(shop.ticket(number).worksheet))
+    expect shop.max.send(for_nothing) fails e and e.kind is :forbidden
+    shop.set_progress(number, "Chain", :started)
+    expect shop.hand_back(number) fails e and e.message == "A mechanic is still working on “Chain”."
+    shop.set_progress(number, "Chain", :done)
+    expect shop.cleo.send(for_nothing) fails e and e.message.contains("Check the bill again.")
+  })
+}
+
+test "nothing can be changed once a bicycle is handed back" {
+  play(() => {
+    shop = open_shop()
+    number = shop.check_in("Ann", 100)
+    shop.find(number, [("Chain", 40)])
+    shop.hand_back(number)
+    gone = "That bicycle has been handed back."
+    expect shop.find(number, [("Bell", 5)]) fails e and e.message == gone
+    expect shop.set_progress(number, "Chain", :done) fails e and e.message == gone
+    expect shop.cleo.send(shop.call(number, [], limit: 500)) fails e and e.message == gone
+    expect shop.hand_back(number) fails e and e.message == gone
   })
 }

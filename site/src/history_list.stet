@@ -39,5 +39,6 @@ fn describe(event: Event) -> Text {
     :answered(title, price, :undecided) => "Customer is undecided on “{title}” at {dollars(price)}"
     :limit_changed(from, to) => "Limit changed from {dollars(from)} to {dollars(to)}"
     :noted(note) => "Note: {note}"
+    :handed_back(bill) => "Handed back, with a bill for {dollars(bill)}"
   }
 }

@@ -1,8 +1,10 @@
-// One bicycle's ticket.
+// One bicycle's ticket, which becomes its receipt once it has been handed back.
 import icons { Icon }
 import locale
+import ../../share/stage
 import ../../src/history
 import ../../src/tickets { Intake, ShownTicket }
+import ./bill { Bill, HandBackDialog }
 import ./history_list { HistoryList }
 import ./intake_forms { CorrectionDialog }
 import ./layout { ShopLayout }
@@ -18,26 +20,26 @@ view TicketScreen(number: Int) at "/tickets/{number}" in ShopLayout {
   <title>"#{number} {@ticket.details.bicycle}"</title>
   <Heading ticket={@ticket}/>
   <div class="with-aside">
-    <div class="stack">
-      if not @ticket.details.request.is_blank() {
-        <p class="request"><strong>"Came in for: "</strong>{@ticket.details.request}</p>
-      }
-      <h2>"Repairs " <small class="muted">"most important first"</small></h2>
-      <RepairList ticket={@ticket}/>
-      if @ticket.my_duties.has(:repairs) {
-        <NewRepairForm number={number} listed={@ticket.worksheet.repairs}/>
-      }
-    </div>
+    if @ticket.handed_back is some(handed_back) {
+      <div class="card stack">
+        <h2>
+          "Receipt " <small class="muted">"handed back {locale.date_time(handed_back)}"</small>
+        </h2>
+        <Bill sheet={@ticket.worksheet}/>
+      </div>
+    } else {
+      <Work ticket={@ticket}/>
+    }
     <aside class="stack">
-      <div class="card"><Spending sheet={@ticket.worksheet}/></div>
+      if @ticket.handed_back is none {
+        <div class="card"><Spending sheet={@ticket.worksheet}/></div>
+      }
       <HistoryList entries={@entries}/>
     </aside>
   </div>
 }
 
 view Heading(ticket: ShownTicket) {
-  var is_correcting = false
-
   <header>
     <hgroup>
       <h1>{ticket.details.bicycle} " " <Tag number={ticket.number}/></h1>
@@ -47,21 +49,55 @@ view Heading(ticket: ShownTicket) {
         <span>"Checked in {locale.date_time(ticket.checked_in)}"</span>
       </p>
     </hgroup>
-    if ticket.phone is some(phone) {
-      <button class="ghost" on.click={@is_correcting = true}>
-        <Icon name={icons.pencil}/>
-        "Edit details"
-      </button>
-      <a class="button" href="/calls/{ticket.number}">
-        <Icon name={icons.phone_call}/>"Record a call"
-      </a>
-      if @is_correcting {
-        <CorrectionDialog
-          number={ticket.number}
-          intake={Intake { details: ticket.details, phone }}
-          on.close={@is_correcting = false}
-        />
-      }
+    if ticket.handed_back is not none {
+      <button on.click={Window.print()}><Icon name={icons.printer}/>"Print"</button>
+    } else if ticket.my_duties.has(:customers) {
+      <CounterButtons ticket={ticket}/>
     }
   </header>
+}
+
+view CounterButtons(ticket: ShownTicket) {
+  live needs_call = not stage.to_ask(ticket.worksheet).is_empty()
+  live is_ready = stage.of(ticket.worksheet) is :ready
+  var is_correcting = false
+  var is_handing_back = false
+
+  <div class="row">
+    <button class="ghost" on.click={@is_correcting = true}>
+      <Icon name={icons.pencil}/>
+      "Edit details"
+    </button>
+    <a class="button" class.primary={@needs_call} href="/calls/{ticket.number}">
+      <Icon name={icons.phone_call}/>
+      "Record a call"
+    </a>
+    <button class.primary={@is_ready} on.click={@is_handing_back = true}>
+      <Icon name={icons.receipt}/>
+      "Hand back"
+    </button>
+  </div>
+  if @is_correcting and ticket.phone is some(phone) {
+    <CorrectionDialog
+      number={ticket.number}
+      intake={Intake { details: ticket.details, phone }}
+      on.close={@is_correcting = false}
+    />
+  }
+  if @is_handing_back {
+    <HandBackDialog ticket={ticket} on.close={@is_handing_back = false}/>
+  }
+}
+
+view Work(ticket: ShownTicket) {
+  <div class="stack">
+    if not ticket.details.request.is_blank() {
+      <p class="request"><strong>"Came in for: "</strong>{ticket.details.request}</p>
+    }
+    <h2>"Repairs " <small class="muted">"most important first"</small></h2>
+    <RepairList ticket={ticket}/>
+    if ticket.my_duties.has(:repairs) {
+      <NewRepairForm number={ticket.number} listed={ticket.worksheet.repairs}/>
+    }
+  </div>
 }

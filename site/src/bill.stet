@@ -1,0 +1,63 @@
+// What the customer pays when they collect their bicycle.
+import calls
+import widgets/dialog
+import ../../share/totals
+import ../../share/worksheet { Worksheet }
+import ../../src/tickets { ShownTicket }
+import ./parts { dollars }
+
+pub view Bill(sheet: Worksheet) {
+  live done = sheet.repairs.filter(repair => repair.progress is :done)
+  live not_done = sheet.repairs.filter(repair => repair.progress is not :done)
+
+  <dl class="bill">
+    for repair in @done {
+      <div>
+        <dt>
+          {repair.title}
+          <small class="muted">
+            if repair.answer is :yes(agreed) {
+              "Customer said yes to {dollars(agreed)}"
+            } else {
+              "Within the {dollars(sheet.limit)} limit"
+            }
+          </small>
+        </dt>
+        <dd>{dollars(repair.price)}</dd>
+      </div>
+    }
+    <div class="total"><dt>"Total"</dt><dd>{dollars(totals.bill(sheet))}</dd></div>
+  </dl>
+  if not @not_done.is_empty() {
+    <p class="not-done muted">
+      "Not done, and not billed: {@not_done.map(repair => copy repair.title).join(", ")}"
+    </p>
+  }
+}
+
+pub view HandBackDialog(ticket: ShownTicket, on.close) {
+  live sheet = ticket.worksheet
+  live decision = calls.deciding_on(@sheet)
+  live under_way = @sheet.repairs.first_where(repair => repair.progress is :started)
+
+  <dialog.Dialog aria-label="Hand back" on.close={on.close()}>
+    <form
+      on.submit={
+        await Server.tickets.hand_back(ticket.number, @decision.seen)
+        on.close()
+      }
+    >
+      <h2>"Hand back to {ticket.details.customer}"</h2>
+      <Bill sheet={@sheet}/>
+      if @under_way is some(repair) {
+        <p class="alert warning">"A mechanic is still working on “{repair.title}”."</p>
+      } else {
+        <p>"The ticket can't be changed after this."</p>
+      }
+      <footer>
+        <button type="button" on.click={on.close()}>"Cancel"</button>
+        <button class="primary" disabled={@under_way is not none}>"Close the ticket"</button>
+      </footer>
+    </form>
+  </dialog.Dialog>
+}
