@@ -2,7 +2,12 @@
 import ./repair { Repair }
 import ./worksheet { Worksheet }
 
-pub type Stage = to_inspect | workable | stalled | ready
+pub table Stage | title: Str {
+  to_inspect    | "To look over"
+  workable      | "Work to do"
+  stalled       | "Waiting for a call"
+  ready         | "Ready for pickup"
+}
 
 pub fn of(sheet: Worksheet) -> Stage {
   // A bicycle is stalled just when it needs a call, and has no approved work left to do.

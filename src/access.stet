@@ -29,6 +29,8 @@ pub fn ticket(db: State, _user: User, number: Int) -> Ticket {
   db.tickets.get(number) else fail calls.not_found("There's no ticket #{number}.")
 }
 
+pub fn all_tickets(db: State, _user: User) -> List<(Int, Ticket)> { db.tickets.all().to_list() }
+
 // The bicycle that came in first is first.
 pub fn open_tickets(db: State, _user: User) -> List<(Int, Ticket)> {
   db.tickets.all_by(it => it.in_shop).to_list()

@@ -15,6 +15,7 @@ test "each route keeps users apart" with scenarios {
   access_test.run(play, set_up_users, [
     :shared("/_calls/account/join"),
     :shared("/_calls/reset/*"),
+    :shared("/_calls/archive/*"),
     :shared("/_calls/board/*"),
     :shared("/_calls/callbacks/*"),
     :shared("/_calls/history/*"),

@@ -6,6 +6,7 @@ import site
 import ../../src/account
 import ./layout { PlainLayout, ShopLayout }
 import ./account_screen
+import ./archive_screen
 import ./call_list_screen
 import ./call_screen
 import ./intake_forms

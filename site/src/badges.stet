@@ -1,6 +1,7 @@
-// Where a repair stands, in the same words on every screen.
+// Where a repair or a bicycle stands, in the same words on every screen.
 import icons { Icon }
 import ../../share/repair { Progress }
+import ../../share/stage { Stage }
 import ../../share/worksheet { Line, Standing }
 import ./parts { dollars }
 
@@ -34,4 +35,16 @@ pub view ProgressBadge(progress: Progress) {
     :started => <span class="badge primary"><Icon name={icons.wrench}/>"In progress"</span>
     :done => <span class="badge"><Icon name={icons.check}/>"Done"</span>
   }
+}
+
+// `stage` is none for a bicycle that has left the shop.
+pub view StageBadge(stage: Stage?) {
+  <span
+    class="badge"
+    class.success={stage is some(:workable)}
+    class.danger={stage is some(:stalled)}
+    class.primary={stage is some(:ready)}
+  >
+    {stage?.title else "Handed back"}
+  </span>
 }

@@ -5,6 +5,7 @@ import router
 import widgets/dialog
 import widgets/toasts
 import ../../src/account
+import ../../src/roles { Duty }
 import ./sign_in { SignInAgain }
 
 // Goes around every screen.
@@ -32,24 +33,7 @@ pub view ShopLayout(children: view()) in Layout {
   <div class="shell">
     <header>
       <a class="brand" href="/"><Icon name={icons.bike}/>"Call Before We Fix It"</a>
-      <nav>
-        if @me.duties.has(:customers) {
-          <a href="/calls" aria-current={current_if("calls")}><Icon name={icons.phone}/>"Calls"</a>
-        }
-        <a href="/workshop" aria-current={current_if("workshop")}>
-          <Icon name={icons.wrench}/>"Workshop"
-        </a>
-        if @me.duties.has(:customers) {
-          <a href="/check-in" aria-current={current_if("check-in")}>
-            <Icon name={icons.circle_plus}/>"Check in"
-          </a>
-        }
-        if @me.duties.has(:accounts) {
-          <a href="/people" aria-current={current_if("people")}>
-            <Icon name={icons.users}/>"People"
-          </a>
-        }
-      </nav>
+      <Navigation duties={@me.duties}/>
       <div class="row">
         <a class="me" href="/account" aria-label="Your account">
           <Avatar name={@me.name}/>
@@ -71,8 +55,26 @@ pub view ShopLayout(children: view()) in Layout {
   <toasts.ToastList/>
 }
 
-fn current_if(section: Str) -> Literal? {
-  if (router.segments().first() else "") == section { "page" } else { none }
+view Navigation(duties: List<Duty>) {
+  <nav>
+    if duties.has(:customers) {
+      <NavLink section="calls"><Icon name={icons.phone}/>"Calls"</NavLink>
+      <NavLink section="check-in"><Icon name={icons.circle_plus}/>"Check in"</NavLink>
+    }
+    <NavLink section="workshop"><Icon name={icons.wrench}/>"Workshop"</NavLink>
+    <NavLink section="tickets"><Icon name={icons.tags}/>"Tickets"</NavLink>
+    if duties.has(:accounts) {
+      <NavLink section="people"><Icon name={icons.users}/>"People"</NavLink>
+    }
+  </nav>
+}
+
+view NavLink(section: Str, children: view()) {
+  live is_current = router.segments().first() == section
+
+  <a href="/{section}" aria-current={if @is_current { "page" }}>
+    children()
+  </a>
 }
 
 // An input and its label. If what's typed is refused, Stet puts the reason after the label, inside

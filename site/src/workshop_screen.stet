@@ -22,16 +22,9 @@ view WorkshopScreen() at "/workshop" in ShopLayout {
   }
 }
 
-pub table stage_name(stage: Stage) -> Str {
-  :to_inspect => "To look over"
-  :workable   => "Work to do"
-  :stalled    => "Waiting for a call"
-  :ready      => "Ready for pickup"
-}
-
 view Column(stage: Stage, cards: List<Card>) {
   <div class="column stage-{stage.name}">
-    <h2>{stage_name(stage)} " " <span class="muted">"{cards.size}"</span></h2>
+    <h2>{stage.title} " " <span class="muted">"{cards.size}"</span></h2>
     for card in cards { <BicycleCard card={card}/> }
     if cards.is_empty() { <p class="muted none">"None right now."</p> }
   </div>
