@@ -57,3 +57,4 @@ accounts.
   out. A customer who isn't reached keeps their place on the list.
 - A bicycle can be handed back at any time that no repair is under way. Whatever is unfinished or
   unanswered is left undone.
+- A new repair's name and price are suggested from finished repairs on the newest 300 tickets.

@@ -52,6 +52,8 @@
 .verdict-no[aria-pressed=true] { background: var(--stop); color: var(--background) }
 .verdict-undecided[aria-pressed=true] { background: var(--ask); color: #201500 }
 
+.title-field { display: grid; gap: .375rem }
+.suggestion { display: flex; justify-content: space-between; gap: 2rem }
 .new-repair .fields { display: grid; grid-template-columns: minmax(0, 2fr) minmax(0, 1fr); gap: 1rem; align-items: start }
 @media (width < 34rem) { .new-repair .fields { grid-template-columns: minmax(0, 1fr) } }
 

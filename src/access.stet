@@ -31,6 +31,10 @@ pub fn ticket(db: State, _user: User, number: Int) -> Ticket {
 
 pub fn all_tickets(db: State, _user: User) -> List<(Int, Ticket)> { db.tickets.all().to_list() }
 
+pub fn newest_tickets(db: State, _user: User, count: Size) -> List<Ticket> {
+  db.tickets.all().reversed().limit(count).values()
+}
+
 // The bicycle that came in first is first.
 pub fn open_tickets(db: State, _user: User) -> List<(Int, Ticket)> {
   db.tickets.all_by(it => it.in_shop).to_list()

@@ -19,6 +19,7 @@ test "each route keeps users apart" with scenarios {
     :shared("/_calls/board/*"),
     :shared("/_calls/callbacks/*"),
     :shared("/_calls/history/*"),
+    :shared("/_calls/price_book/*"),
     :shared("/_calls/repairs/*"),
     :shared("/_calls/tickets/*"),
   ])

@@ -8,6 +8,7 @@ import ./board
 import ./callbacks
 import ./history
 import ./people
+import ./price_book
 import ./repairs
 import ./reset
 import ./state { database }
@@ -28,6 +29,7 @@ pub fn add(edit router: backend.Router) {
   callbacks.add_routes(edit router)
   history.add_routes(edit router)
   people.add_routes(edit router)
+  price_book.add_routes(edit router)
   repairs.add_routes(edit router)
   reset.add_routes(edit router)
   tickets.add_routes(edit router)

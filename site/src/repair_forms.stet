@@ -1,23 +1,31 @@
 // The mechanics' forms.
+import calls
 import editing { Draft }
+import form_state
+import widgets/combobox { Combobox }
 import widgets/dialog
 import ../../share/repair { Repair }
+import ../../src/price_book { Suggestion }
 import ../../src/repairs { Finding }
 import ./layout { Field }
 import ./parts { AmountField, dollars }
 
 pub view NewRepairForm(number: Int, listed: List<Repair>) {
+  var title = ""
+
   <form
+    id="new-repair"
     class="card new-repair"
     on.submit={
       await Server.repairs.add(number, form)
       form.reset()
-      Window.focus("new-repair")
+      @title = ""
+      Window.focus("new-title")
     }
   >
     <h2>"Found something?"</h2>
     <div class="fields">
-      <Field id="new-repair" label="Repair" name="title" required autocomplete="off"/>
+      <TitleField title={edit @title}/>
       <AmountField label="Price" name="price" required/>
       <Field
         label="What to tell the customer"
@@ -35,6 +43,37 @@ pub view NewRepairForm(number: Int, listed: List<Repair>) {
     </div>
     <footer><button class="primary">"Add repair"</button></footer>
   </form>
+}
+
+// Picking a repair that the shop has done before fills in its price too.
+view TitleField(edit title: Text) {
+  live found = Server.price_book.suggest(@title)
+  live suggestions = calls.keep_previous(@found)
+
+  fn pick(suggestion: Suggestion) {
+    @title = suggestion.title
+    await form_state.enter("new-repair", "price", "{suggestion.price}")
+  }
+
+  <div class="title-field">
+    <label for="new-title">"Repair"</label>
+    <Combobox
+      id="new-title"
+      name="title"
+      required
+      text={@title}
+      options={@suggestions.value else []}
+      no_options=""
+      option_class="suggestion"
+      on.input={@title = value}
+      on.pick={await pick(value)}
+    >
+      view row(suggestion) {
+        <span>{suggestion.title}</span>
+        <span class="muted">{dollars(suggestion.price)}</span>
+      }
+    </Combobox>
+  </div>
 }
 
 pub view RepairEditor(number: Int, repair: Repair, on.close) {

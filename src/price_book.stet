@@ -1,0 +1,28 @@
+// Suggests a repair's name and price from the work that the shop has finished lately.
+import text_search
+import unicode
+import server/backend { User }
+import ../share/money { Amount }
+import ./access
+import ./state { State }
+
+pub data Suggestion { title: Text, price: Amount }
+
+const tickets_to_search = 300
+const most_suggestions = 6
+
+// Each repair is suggested once, with its price on the newest ticket.
+export query suggest(user: User, db: State, typed: Text) -> List<Suggestion> {
+  if typed.is_blank() { return [] }
+  var by_name = Map<Text, Suggestion>()
+  for ticket in access.newest_tickets(db, user, tickets_to_search) {
+    for repair in ticket.worksheet.repairs {
+      if repair.progress is not :done or not text_search.contains(repair.title, typed) { continue }
+      suggestion = Suggestion { title: repair.title, price: repair.price }
+      _ = by_name.get_or_insert(unicode.name_key(repair.title), suggestion)
+      if by_name.size == most_suggestions { return by_name.values() }
+    }
+  }
+
+  by_name.values()
+}

@@ -1,0 +1,31 @@
+import test_tabs { css }
+import server/scenarios { wait }
+import ../share/money { Amount }
+import ./main { play }
+import ./shop { Shop, open_shop, read_repairs }
+
+fn finish(shop: Shop, title: Str, price: Amount) {
+  number = shop.check_in("Ann", 500)
+  shop.find(number, [(title, price)])
+  shop.set_progress(number, title, :done)
+}
+
+test "a finished repair is suggested at its latest price, and picking it fills in the form"
+    with scenarios, test_tabs {
+  play(() => {
+    shop = open_shop()
+    finish(shop, "new chain", 35)
+    finish(shop, "New chain", 38.50)
+    finish(shop, "Bell", 5)
+    shop.find(shop.check_in("Bo", 500), [("Chainring", 70)])
+
+    tab = shop.max.open_tab("/tickets/{shop.check_in("Cy", 100)}")
+    tab.type("Repair", "cha")
+    wait(1s)
+    expect tab.texts(css("[role=option] span")) == ["New chain", "$38.50"]
+    tab.click(css("[role=option]"))
+    tab.click("Add repair")
+    expect read_repairs(tab) == ["New chain, $38.50, Within the limit"]
+    expect tab.value("Repair") == "" and tab.value("Price") == ""
+  })
+}
