@@ -14,6 +14,9 @@
 .me { display: flex; align-items: center; gap: .5rem; color: inherit; text-decoration: none; line-height: 1.15 }
 .me small { display: block; color: var(--muted-foreground) }
 .columns.top { align-items: start }
+.people > li { align-items: center; gap: .75rem; padding-inline-end: 2.75rem; position: relative }
+.people > li > button { position: absolute; inset-inline-end: 0 }
+.plain-page { padding-block: min(12vh, 6rem) }
 .short { max-width: 28rem }
 
 .tag { color: var(--muted-foreground); font-weight: 500; font-variant-numeric: tabular-nums; white-space: nowrap }
@@ -39,6 +42,7 @@
 .repair .what { display: flex; flex: 1 1 9rem; flex-wrap: wrap; align-items: center; gap: .2rem .6rem; overflow-wrap: anywhere }
 .repair .what p { flex-basis: 100%; margin: 0; font-size: .9rem }
 .repair[data-standing=declined] :is(strong, .price) { color: var(--muted-foreground); text-decoration: line-through }
+.repair .verdicts button { font-weight: 600 }
 .repair .actions { display: flex; justify-content: end; gap: .25rem; min-width: 7.5rem }
 .price { font-weight: 600; font-variant-numeric: tabular-nums; white-space: nowrap }
 
@@ -55,7 +59,14 @@
 .title-field { display: grid; gap: .375rem }
 .suggestion { display: flex; justify-content: space-between; gap: 2rem }
 .new-repair .fields { display: grid; grid-template-columns: minmax(0, 2fr) minmax(0, 1fr); gap: 1rem; align-items: start }
-@media (width < 34rem) { .new-repair .fields { grid-template-columns: minmax(0, 1fr) } }
+
+@media (width < 34rem) {
+  .new-repair .fields { grid-template-columns: minmax(0, 1fr) }
+  .repairs > li { padding-inline: .6rem }
+  .repair .what { flex-basis: 100% }
+  .repair .price { margin-inline-end: auto }
+  .dial { flex-basis: 100% }
+}
 
 @media print {
   .with-aside { display: block }

@@ -111,7 +111,7 @@ table describe(outcome: Standing) -> Str {
   :held       => "Waits until the more important repairs are answered."
   :declined   => "Won't be done."
   :over_limit => "Needs a yes, a no or a higher limit."
-  :queued     => "Needs an answer, or one to the repairs above it."
+  :queued     => "Waits behind an unanswered repair."
   :price_rose => "Needs a fresh answer at the new price."
   :undecided  => "Stays on the call list."
 }

@@ -21,7 +21,9 @@ view Layout(children: view()) {
 }
 
 // For the screens that a visitor can reach.
-pub view PlainLayout(children: view()) in Layout { <main class="flow narrow">children()</main> }
+pub view PlainLayout(children: view()) in Layout {
+  <main class="flow narrow plain-page">children()</main>
+}
 
 // For the screens that need an account.
 pub view ShopLayout(children: view()) in Layout {

@@ -12,7 +12,7 @@ view PeopleScreen() at "/people" in ShopLayout {
   <title>"People"</title>
   <h1>"People"</h1>
   <div class="columns top">
-    <ul class="list wide">
+    <ul class="list wide people">
       for person in @everyone { <PersonRow person={person}/> }
     </ul>
     <InvitationForm/>
