@@ -121,7 +121,7 @@ test "of two people who press Call at once, the second is told" {
     fill(shop)
     starting = Server.callbacks.start(104, Seen.of(none))
     expect shop.max.send(starting) fails e and e.kind is :forbidden
-    expect shop.max.send(Server.callbacks.miss(104, true)) fails e and e.kind is :forbidden
+    expect shop.max.send(Server.callbacks.miss(104, true, "")) fails e and e.kind is :forbidden
     shop.cleo.send(starting)
     expect invited("Cal", :counter).0.send(starting) fails e
       and e.message == "Someone has just called this customer."

@@ -76,15 +76,31 @@ export mutation start(
   ticket = access.ticket_to_change(db, user, number, :customers)
   if not ticket.needs_call() { fail calls.invalid("This customer no longer needs a call.") }
   seen.check_unchanged(last_attempt(db, user, ticket), "Someone has just called this customer.")
-  save_attempt(edit db, tx, number, ticket, :dialing)
+  save_attempt(edit db, tx, number, ticket, :dialing, "")
 }
 
-export mutation miss(user: User, edit db: State, edit tx: Tx, number: Int, left_message: Bool) {
+export mutation miss(
+  user: User,
+  edit db: State,
+  edit tx: Tx,
+  number: Int,
+  left_message: Bool,
+  note: Note,
+) {
   ticket = access.ticket_to_change(db, user, number, :customers)
-  save_attempt(edit db, tx, number, ticket, if left_message { :left_message } else { :no_answer })
+  save_attempt(
+    edit db,
+    tx,
+    number,
+    ticket,
+    if left_message { :left_message } else { :no_answer },
+    note,
+  )
 }
 
-fn save_attempt(edit db: State, tx: Tx, number: Int, take ticket: Ticket, reach: Reach) {
+fn save_attempt(edit db: State, tx: Tx, number: Int, take ticket: Ticket, reach: Reach, note: Str) {
   ticket.last_attempt = Attempt { reach, user_id: tx.user_id, at: tx.now }
-  history.save(edit db, tx, number, ticket, [:attempted(reach)])
+  var events: List<Event> = [:attempted(reach)]
+  if not note.is_blank() { events.push(:noted(note)) }
+  history.save(edit db, tx, number, ticket, events)
 }

@@ -210,3 +210,19 @@ test "a customer changes their mind about a cleared repair, and a held yes count
     expect shop.max.open_tab("/calls/101").is_visible("Only counter staff can do that.")
   })
 }
+
+test "a missed call keeps its note, and its limit is neither saved nor offered again"
+    with test_tabs {
+  play(() => {
+    shop = open_shop()
+    tab = shop.cleo.open_tab("/calls/{anns_ticket(shop)}")
+    tab.type("New limit", "500")
+    tab.type("Note", "Try after five.")
+    tab.click("Left a message")
+    tab.click("Call Ann about #101")
+    expect tab.texts(css(".history p"))[..3]
+      == ["Started a call", "Called, and left a message", "Note: Try after five."]
+    expect tab.value("New limit") == "" and shop.ticket(101).worksheet.limit == 100
+    expect tab.value("Note") == ""
+  })
+}

@@ -18,9 +18,10 @@ import ./spending { Spending }
 view CallScreen(number: Int) at "/calls/{number}" in ShopLayout {
   live sheet = await Server.callbacks.sheet(number)
   live entries = await Server.history.of_ticket(number)
+  var note = ""
 
   fn miss(left_message: Bool) {
-    await Server.callbacks.miss(number, left_message)
+    await Server.callbacks.miss(number, left_message, @note)
     router.push("/calls")
   }
 
@@ -36,15 +37,16 @@ view CallScreen(number: Int) at "/calls/{number}" in ShopLayout {
       <button on.click={await miss(true)}><Icon name={icons.voicemail}/>"Left a message"</button>
     </div>
   </header>
-  <CallForm number={number} sheet={@sheet}><HistoryList entries={@entries}/></CallForm>
+  <CallForm number={number} sheet={@sheet} note={edit @note}>
+    <HistoryList entries={@entries}/>
+  </CallForm>
 }
 
-view CallForm(number: Int, sheet: CallSheet, children: view()) {
+view CallForm(number: Int, sheet: CallSheet, edit note: Text, children: view()) {
   live saved = sheet.worksheet
   live decision = calls.deciding_on(quote(@saved))
   var replies = List<Reply>()
   var typed_limit = ""
-  var note = ""
   live outcome = outcome_of(@saved, @replies, @typed_limit)
 
   fn save() {
@@ -58,7 +60,13 @@ view CallForm(number: Int, sheet: CallSheet, children: view()) {
     <form class="card" on.submit={await save()}>
       <h2>"After this call"</h2>
       <Spending sheet={@outcome.worksheet}/>
-      <AmountField label="New limit" value={edit @typed_limit} placeholder="No change"/>
+      // A limit that was typed for an earlier call mustn't come back in a later one.
+      <AmountField
+        label="New limit"
+        value={edit @typed_limit}
+        placeholder="No change"
+        data-never-store=""
+      />
       if limit_for_the_rest(@outcome.worksheet) is some(enough) {
         <button type="button" class="small" on.click={@typed_limit = "{enough}"}>
           <Icon name={icons.trending_up}/>
