@@ -34,8 +34,25 @@ pub fn Call.applied_to(self, sheet: Worksheet) -> Worksheet {
     }
   }
 
+  // No answer is lost.
+  claim if succeeds {
+    every reply in @replies {
+      every repair in result.repairs {
+        if repair.id == reply.repair_id {
+          match reply.verdict {
+            :yes => repair.answer == :yes(reply.price)
+            :no => repair.answer is :no
+            :undecided => repair.answer is :undecided
+          }
+        }
+      }
+    }
+  }
+
   for reply in @replies { check_reply(sheet, reply) }
-  if Set.of(@replies.map(reply => copy reply.repair_id)).size < @replies.size {
+  if @replies.any(
+    reply => @replies.any(other => other.repair_id == reply.repair_id and other != reply)
+  ) {
     fail calls.invalid("A repair can have only one answer.")
   }
 

@@ -1,15 +1,18 @@
+import calls { Edit, Seen }
 import server/access_test { Customer }
-import server/scenarios { anonymous }
+import server/scenarios { TestClient, anonymous }
 import server/two_worlds
+import ../share/call { Call, Quote }
 import ./account { joined, signed_in }
+import ./callbacks
 import ./main { play }
 import ./people { invited }
 import ./shop { intake_for, open_shop }
 import ./tickets
 
-// This fails if a user can see or change what's another's, or use what's only for staff. It finds
-// each export by itself, so keep it when you replace the example. If the app is meant to share
-// something, list that here.
+// This fails if a user can see or change what's another's, or use what's only for another role. It
+// finds each export by itself. Everyone who works here shares the tickets, so those routes are
+// listed.
 test "each route keeps users apart" with scenarios {
   set_time_limit(5m)
   access_test.run(play, set_up_users, [
@@ -26,8 +29,7 @@ test "each route keeps users apart" with scenarios {
 }
 
 // The test above lets a `:shared` route send anything. This one plays a scene twice, changing only
-// a secret, and fails if any route then sends an outsider something different. Copy it for each
-// thing that your app hides, such as a private title or a bid.
+// a secret, and fails if any route then sends an outsider something different.
 test "only an owner can tell what a colleague's email address is" with scenarios {
   set_time_limit(5m)
   two_worlds.run(play, worlds => {
@@ -38,6 +40,7 @@ test "only an owner can tell what a colleague's email address is" with scenarios
       () => admin.post_call(Server.people.invite("Ann", "ann@example.com", :mechanic)),
       () => admin.post_call(Server.people.invite("Ann", "amy@example.com", :mechanic)),
     )
+    try_the_counters_changes(bo)
   })
 }
 
@@ -51,12 +54,25 @@ test "a mechanic can't tell what a customer's phone number is" with scenarios {
       () => shop.cleo.post_call(Server.tickets.check_in(intake_for("Ann", "555-0142"), 100)),
       () => shop.cleo.post_call(Server.tickets.check_in(intake_for("Ann", "555-0199"), 100)),
     )
-
-    // A right guess at the number mustn't get a different refusal from a wrong one.
-    guess = calls.Edit.of(intake_for("Ann", "555-0142"), intake_for("Anne"))
-    _ = shop.max.post_call(Server.tickets.correct(101, guess))
+    try_the_counters_changes(shop.max)
   })
 }
+
+// two_worlds can't make up these calls' arguments. A right guess at the phone number mustn't get a
+// different refusal from a wrong one.
+fn try_the_counters_changes(outsider: TestClient) {
+  guess = Edit.of(intake_for("Ann", "555-0142"), intake_for("Anne"))
+  _ = outsider.post_call(Server.tickets.correct(101, guess))
+  seen = Seen.of(Quote { limit: 100, repairs: [] })
+  _ = outsider.post_call(Server.callbacks.record(101, seen, Call { replies: [], limit: 200 }, ""))
+}
+
+// A route that's added to one of these files is refused to the other role too, unless it's listed.
+const not_for_mechanics = """
+  /_calls/callbacks/* /_calls/board/call_list /_calls/tickets/* except /_calls/tickets/one
+  """
+
+const not_for_the_counter = "/_calls/repairs/*"
 
 // This is called for each of two users, on one server. If the test can't make an export work, it
 // prints a line to add here, and a release waits for that.
@@ -68,7 +84,11 @@ fn set_up_users(name: Str) -> Customer {
     people: [user],
     staff: [copy owner],
     staff_only: ["/_calls/people/*"],
-    refused: [(signed_out, "/_calls/account/me")],
+    refused: [
+      (signed_out, "/_calls/account/me"),
+      (invited("mechanic-{name}").0, not_for_mechanics),
+      (invited("counter-{name}", :counter).0, not_for_the_counter),
+    ],
     leavers: [(leaver, owner.new_call(Server.people.set_disabled(leaver_id, true)))],
   }
 }

@@ -11,7 +11,7 @@ pub fn add(edit sheet: Worksheet, take repair: Repair, above: Str?) {
     fail calls.invalid("A ticket can't have more than {max_repairs} repairs.")
   }
 
-  check_title_is_free(sheet, repair.id, repair.title)
+  check_title_is_free(sheet.repairs, repair.title)
   at = place_above(sheet, above)
   sheet.repairs.insert(at, repair)
 }
@@ -32,12 +32,16 @@ pub fn describe(edit sheet: Worksheet, id: Str, title: Title, note: Note) {
     fail calls.invalid("A repair keeps its name once it's answered or begun.", field: "title")
   }
 
-  check_title_is_free(sheet, id, title)
+  check_title_is_free(sheet.repairs.filter(other => other.id != id), title)
   sheet.repairs[at] = Repair { ..sheet.repairs[at], title, note }
 }
 
 // If work is under way, it goes on at a higher price only if it could have started at that price.
 pub fn set_price(edit sheet: Worksheet, id: Str, price: Amount) {
+  // A new price never changes the limit or an answer, so a yes can't grow with it.
+  claim sheet.limit == old sheet.limit and sheet.repairs.size == old sheet.repairs.size
+  claim every i, was in old sheet.repairs { sheet.repairs[i].answer == was.answer }
+
   at = position(sheet, id)
   was = copy sheet.repairs[at]
   if price > was.price and was.progress is :done {
@@ -67,9 +71,9 @@ table why_not_approved(standing: Standing) -> Str {
 }
 
 // This stops two mechanics from adding the same repair, and one from adding a refused repair again.
-fn check_title_is_free(sheet: Worksheet, id: Str, title: Str) {
+fn check_title_is_free(others: [Repair], title: Str) {
   key = unicode.name_key(title)
-  if sheet.repairs.any(other => other.id != id and unicode.name_key(other.title) == key) {
+  if others.any(other => unicode.name_key(other.title) == key) {
     fail calls.invalid("That repair is already on this ticket.", field: "title")
   }
 }

@@ -1,0 +1,83 @@
+// Puts one worksheet through a generated day of finds, prices, moves, work and calls.
+import ../share/call { Call, Reply, Verdict }
+import ../share/money { Amount, Money }
+import ../share/repair { Progress }
+import ../share/worksheet { found }
+import ./bench
+
+// Few repairs and round prices make ties with the limit, and steps that meet, likely.
+type Part = brakes | chain | wheel | bell
+type Tens = Int where 0 <= it <= 12
+
+type Step =
+  | find(Part, Tens)
+  | remove(Part)
+  | reprice(Part, Tens)
+  | move(Part, Part?)
+  | work(Part, Progress)
+  | answer(Part, Verdict)
+  | set_limit(Tens)
+
+fn amount(tens: Tens) -> Amount { Amount.of(Money.units(tens * 1000)) else never }
+
+fn after(step: Step, before: Worksheet) -> Worksheet {
+  var sheet = copy before
+  match step {
+    :find(part, tens) => bench.add(edit sheet, found(part.name, amount(tens)), none)
+    :remove(part) => bench.remove(edit sheet, part.name)
+    :reprice(part, tens) => bench.set_price(edit sheet, part.name, amount(tens))
+    :move(part, above) => sheet = before.moved(part.name, above?.name) else before
+    :work(part, progress) => bench.set_progress(edit sheet, part.name, progress)
+    :answer(part, verdict) => {
+      price = before.repairs[bench.position(before, part.name)].price
+      reply = Reply { repair_id: part.name, price, verdict }
+      sheet = Call { replies: [reply], limit: before.limit }.applied_to(before)
+    }
+    :set_limit(tens) => sheet = Call { replies: [], limit: amount(tens) }.applied_to(before)
+  }
+
+  sheet
+}
+
+// What the customer remembers saying. It's kept apart from the worksheet's own answers.
+data Memory { limit: Amount, said: Map<Text, (Verdict, Amount)> = Map() }
+
+fn Memory.note(edit self, step: Step, sheet: Worksheet) {
+  if step is :set_limit(tens) { @limit = amount(tens) }
+  if step is :answer(part, verdict) {
+    @said[part.name] = (verdict, sheet.repairs[bench.position(sheet, part.name)].price)
+  }
+}
+
+fn Memory.is_surprised_by(self, sheet: Worksheet) -> Bool {
+  worked_on = sheet.repairs.filter(repair => repair.progress is not :not_started)
+  unasked = worked_on.filter(repair => not @said.has(repair.id)).sum(repair => repair.price)
+  unasked > @limit or worked_on.any(repair => {
+    (verdict, price) = @said.get(repair.id) else return false
+    verdict is not :yes or repair.price > price
+  })
+}
+
+test "no day's work surprises the customer, or trips one of the server's rules" (
+  prices: [Tens; 3],
+  steps: List<Step>,
+) {
+  repairs = [0, 1, 2].map(i => found(Part.all[i].name, amount(prices[i])))
+  var sheet = Worksheet { limit: 100, repairs }, memory = Memory { limit: 100 }
+  for step in steps {
+    next = after(step, sheet) catch _ { continue }
+    memory.note(step, next)
+    expect not memory.is_surprised_by(next)
+
+    expect starts_only_approved_work(sheet, next) and raises_no_finished_price(sheet, next)
+    expect agrees_only_to_listed_prices(sheet, next) and keeps_answered_repairs(sheet, next)
+    is_the_counters = step is :answer(_, _) | :set_limit(_)
+    expect if is_the_counters {
+      has_same_repairs(sheet, next)
+    } else {
+      has_same_answers(sheet, next)
+    }
+
+    sheet = next
+  }
+}
