@@ -1,6 +1,4 @@
-// The shop's currency.
-
-pub const currency = "USD"
+// Amounts of money, in dollars and cents.
 
 pub type Money = Decimal(2)
 

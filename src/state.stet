@@ -90,30 +90,7 @@ pub State is saved_state.Stored {
       role.has(:customers) or leaves_customers,
     )
 
-    tx.guard_rule(
-      "only a mechanic can change a repair",
-      role.has(:repairs) or all_worksheets(before, after, change_rules.has_same_repairs),
-    )
-    tx.guard_rule(
-      "only the counter can record an answer",
-      role.has(:customers) or all_worksheets(before, after, change_rules.has_same_answers),
-    )
-    tx.guard_rule(
-      "a yes is for the price that the repair had when it was given",
-      all_worksheets(before, after, change_rules.agrees_only_to_listed_prices),
-    )
-    tx.guard_rule(
-      "an answer stays with the repair that it was given for",
-      all_worksheets(before, after, change_rules.keeps_answered_repairs),
-    )
-    tx.guard_rule(
-      "a finished repair's price never goes up",
-      all_worksheets(before, after, change_rules.raises_no_finished_price),
-    )
-    tx.guard_rule(
-      "nobody starts a repair that isn't approved",
-      all_worksheets(before, after, change_rules.starts_only_approved_work),
-    )
+    guard_repairs(before, after, edit tx)
   }
 
   fn invariants(before: State, after: State, edit checks: saved_state.Checks) {
@@ -124,6 +101,35 @@ pub State is saved_state.Stored {
 
     checks.guard_rule("a customer is on the call list just when a repair is unanswered", is_listed)
   }
+}
+
+// The `where` on a Repair and on a Worksheet also keep begun work within its yes, or the limit.
+fn guard_repairs(before: State, after: State, edit tx: saved_state.Tx) {
+  role = roles.with_rank(tx.role)
+  tx.guard_rule(
+    "only a mechanic can change a repair",
+    role.has(:repairs) or all_worksheets(before, after, change_rules.has_same_repairs),
+  )
+  tx.guard_rule(
+    "only the counter can record an answer",
+    role.has(:customers) or all_worksheets(before, after, change_rules.has_same_answers),
+  )
+  tx.guard_rule(
+    "a yes is for the price that the repair had when it was given",
+    all_worksheets(before, after, change_rules.agrees_only_to_listed_prices),
+  )
+  tx.guard_rule(
+    "an answer stays with the repair that it was given for",
+    all_worksheets(before, after, change_rules.keeps_answered_repairs),
+  )
+  tx.guard_rule(
+    "a finished repair's price never goes up",
+    all_worksheets(before, after, change_rules.raises_no_finished_price),
+  )
+  tx.guard_rule(
+    "nobody starts a repair that isn't approved",
+    all_worksheets(before, after, change_rules.starts_only_approved_work),
+  )
 }
 
 // Tests each worksheet that has changed. A new ticket's is compared with one that has no repairs.

@@ -1,9 +1,9 @@
 // Small pieces that several screens draw.
 import icons { Icon }
 import locale
-import ../../share/money { Money, currency }
+import ../../share/money { Money }
 
-pub fn dollars(amount: Money) -> Text { locale.money(amount, currency) }
+pub fn dollars(amount: Money) -> Text { locale.money(amount, "USD") }
 
 pub view AmountField(label: Str, hint: Str = "", ...input) {
   <div>
