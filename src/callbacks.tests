@@ -226,3 +226,15 @@ test "a missed call keeps its note, and its limit is neither saved nor offered a
     expect tab.value("Note") == ""
   })
 }
+
+test "a caller is asked before leaving answers unsaved" with test_tabs {
+  play(() => {
+    shop = open_shop()
+    tab = shop.cleo.open_tab("/calls/{anns_ticket(shop)}")
+    tab.click("No: Wheel")
+    tab.click("Workshop")
+    expect tab.address() == "/calls/101"
+    tab.click("Save the call")
+    expect tab.address() == "/calls"
+  })
+}

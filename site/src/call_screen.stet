@@ -49,8 +49,16 @@ view CallForm(number: Int, sheet: CallSheet, edit note: Text, children: view()) 
   var typed_limit = ""
   live outcome = outcome_of(@saved, @replies, @typed_limit)
 
+  task keep_answers {
+    run while not @replies.is_empty()
+
+    await router.ask_before_leaving("Leave without saving the customer's answers?")
+  }
+
   fn save() {
     await Server.callbacks.record(number, @decision.seen, @outcome.call, @note)
+    @replies = []
+    await next_draw()
     toasts.show("The call with {sheet.details.customer} is saved.", kind: :success)
     router.push("/calls")
   }
