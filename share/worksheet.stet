@@ -22,6 +22,12 @@ pub table Standing | is_approved: Bool | is_unanswered: Bool {
   undecided        | false             | true
 }
 
+// The claims below go by those columns, so they wouldn't notice a slip in one.
+claim every standing: Standing {
+  standing.is_approved == (standing is :cleared | :agreed)
+    and standing.is_unanswered == (standing is not :cleared | :agreed | :held | :declined)
+}
+
 pub data Line { repair: Repair, standing: Standing }
 
 // What this repair takes out of the limit.
