@@ -34,8 +34,8 @@ accounts.
   would fit the limit.
 - A repair that the customer refused, or wants to think about, is never cleared by the limit.
 - A customer is on the call list just when their bicycle is in the shop with an unanswered repair.
-- Nobody starts a repair that isn't approved, or carries on with one at a price that isn't.
-- The price of a finished repair never goes up, and a customer is billed only for finished repairs.
+- Nobody starts a repair that isn't approved (cleared by the limit, or agreed to and in its turn), or carries on with one at a price that isn't.
+- A repair's price never goes up while it's marked as finished, and a customer is billed only for finished repairs.
 
 ### The record
 - An answer stays with the repair that it was given for, which can't then be renamed or removed.
@@ -49,7 +49,8 @@ accounts.
 - A ticket has at most 100 repairs, no two with the same name, and a price or a limit is at most $100,000.
 - A customer may also be undecided, lower their limit as far as the work that has begun under it, or
   change their mind about any repair that hasn't begun.
-- Raising the price of a repair that's under way stops it, unless it could have started at that price.
+- Raising the price of a repair that's under way stops it, unless a yes covers that price or the
+  limit would clear it afresh.
 - A no stands even if the price comes down, until the counter records another answer.
 - A finished repair can be reopened, and a started one marked as not started. Neither can be renamed or
   removed meanwhile.
