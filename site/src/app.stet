@@ -33,7 +33,8 @@ view Home() at "/" in ShopLayout {
 view ErrorPage(error: CallError) at else in PlainLayout {
   // If a session has just ended, the layout is already offering a sign-in.
   if error.kind is :signed_out and not Server.session_ended {
-    <SignInForm/>
+    // This takes the place of the shop's layout, so nothing else gives it a margin.
+    <main class="flow narrow plain-page"><SignInForm/></main>
   } else {
     <h1>{error.message}</h1>
     <a href="/">"Back to the shop"</a>

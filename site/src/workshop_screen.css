@@ -12,6 +12,7 @@
 }
 .bicycle:hover { border-color: var(--primary) }
 .title { display: flex; justify-content: space-between; gap: .5rem }
+.bicycle :global(time) { white-space: nowrap }
 p { margin: 0; font-size: .9rem }
 small + p { margin-block-start: .35rem }
 .job { display: flex; gap: .45rem }
