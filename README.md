@@ -40,6 +40,7 @@ Everything on the page, including its figures and that a yes is sent with the pr
 - share/ has the rules that both sides use. Start with worksheet.stet, which decides what's cleared, and call.stet.
 - src/ is the server. state.stet has the saved data and its rules, and access.stet says who may do what.
 - site/ is the page, which starts in site/src/app.stet.
+- test/play.sh opens the built server's first screen in Chromium, which it starts through scripts/chromium.sh.
 
 The page uses Stet's look, data table, sortable list, dialogs, menus, toasts and combobox. The call list isn't a data table, since its order is a rule and each row holds a list. Nor are the bill and the list of people, which have no columns to sort. The workshop isn't a sortable board, since a bicycle's column follows from its repairs and can't be chosen by dragging.
 
