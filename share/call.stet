@@ -14,6 +14,9 @@ pub data Call { replies: List<Reply>, limit: Amount }
 // All of a call is applied at once. One answer at a time, a yes could let a lesser repair through
 // just before the customer's no to that was saved.
 pub fn Call.applied_to(self, sheet: Worksheet) -> Worksheet {
+  // A call is refused only for a reason that the caller can be told.
+  claim succeeds == is_in_order(self, sheet)
+
   // It sets the limit, and changes nothing else but answers.
   claim if succeeds {
     result.limit == @limit and result.repairs.size == sheet.repairs.size
@@ -22,6 +25,13 @@ pub fn Call.applied_to(self, sheet: Worksheet) -> Worksheet {
   claim if succeeds {
     every i, was in sheet.repairs {
       result.repairs[i] == Repair { ..was, answer: result.repairs[i].answer }
+    }
+  }
+
+  // A repair that got no reply keeps its answer.
+  claim if succeeds {
+    every i, was in sheet.repairs {
+      if every reply in @replies { reply.repair_id != was.id } { result.repairs[i] == was }
     }
   }
 
@@ -64,15 +74,47 @@ pub fn Call.applied_to(self, sheet: Worksheet) -> Worksheet {
   Worksheet { limit: @limit, repairs: sheet.repairs.map(repair => answered(repair, @replies)) }
 }
 
+// No two replies disagree, each can still be taken, and the limit covers the work that has begun
+// under it.
+pub spec fn is_in_order(call: Call, sheet: Worksheet) -> Bool {
+  (every reply in call.replies { is_answerable(sheet, reply) })
+    and (every a in call.replies {
+      every b in call.replies { a.repair_id != b.repair_id or a == b }
+    })
+    and call.limit >= sheet.repairs.sum(repair => {
+      if repair.progress is :started | :done and repair.answer is :not_asked {
+        repair.price
+      } else {
+        0
+      }
+    })
+}
+
+// The repair is still there, at the price that the caller saw, and nobody has started it.
+spec fn is_answerable(sheet: Worksheet, reply: Reply) -> Bool {
+  (any repair in sheet.repairs { repair.id == reply.repair_id }) and every repair in sheet.repairs {
+    if repair.id == reply.repair_id {
+      repair.price == reply.price and repair.progress is :not_started
+    }
+  }
+}
+
 fn check_reply(sheet: Worksheet, reply: Reply) {
-  repair = sheet.repairs.first_where(repair => repair.id == reply.repair_id)
-    else fail calls.invalid("A mechanic has just removed one of those repairs.")
-  if repair.price != reply.price {
-    fail calls.invalid("“{repair.title}” now costs ${repair.price}. Ask the customer again.")
+  claim succeeds == is_answerable(sheet, reply)
+
+  if not sheet.repairs.any(repair => repair.id == reply.repair_id) {
+    fail calls.invalid("A mechanic has just removed one of those repairs.")
   }
 
-  if repair.has_begun() {
-    fail calls.invalid("Work on “{repair.title}” has already begun. Talk to the mechanic first.")
+  for repair in sheet.repairs {
+    if repair.id != reply.repair_id { continue }
+    if repair.price != reply.price {
+      fail calls.invalid("“{repair.title}” now costs ${repair.price}. Ask the customer again.")
+    }
+
+    if repair.has_begun() {
+      fail calls.invalid("Work on “{repair.title}” has already begun. Talk to the mechanic first.")
+    }
   }
 }
 

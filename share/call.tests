@@ -44,3 +44,14 @@ test "an answer is refused for work that has begun or gone, or that has two" {
   expect after(100, [reply("Bell", 5, :no), reply("Bell", 5, :yes)]) fails e
     and e.message.contains("only one answer")
 }
+
+test "a repair that gets no reply keeps its answer, and a call with no replies is accepted" {
+  repairs: List<Repair> = [
+    found("Wheel", 90, each(:not_asked, :yes(90), :yes(80), :no, :undecided)),
+    found("Bell", 5),
+  ]
+  sheet = Worksheet { limit: 10, repairs }
+  expect Call { replies: [reply("Bell", 5, :no)], limit: 10 }.applied_to(sheet).repairs[0]
+    == repairs[0]
+  expect Call { replies: [], limit: 10 }.applied_to(sheet) == sheet
+}
