@@ -79,7 +79,7 @@ spec fn needs_fresh_answer(repair: Repair) -> Bool {
   repair.answer is :undecided or (repair.answer is :yes(agreed) and repair.price > agreed)
 }
 
-spec fn unasked_total(repairs: [Repair]) -> Money {
+pub spec fn unasked_total(repairs: [Repair]) -> Money {
   repairs.sum(repair => if repair.answer is :not_asked { repair.price } else { 0 })
 }
 

@@ -6,6 +6,7 @@ import router
 import widgets/toasts
 import ../../share/call { Call, Reply, quote }
 import ../../share/money { Amount, Money }
+import ../../share/totals
 import ../../share/worksheet { Worksheet }
 import ../../src/callbacks { CallSheet }
 import ../../src/history
@@ -75,7 +76,7 @@ view CallForm(number: Int, sheet: CallSheet, edit note: Text, children: view()) 
         placeholder="No change"
         data-never-store=""
       />
-      if limit_for_the_rest(@outcome.worksheet) is some(enough) {
+      if totals.limit_for_the_rest(@outcome.worksheet) is some(enough) {
         <button type="button" class="small" on.click={@typed_limit = "{enough}"}>
           <Icon name={icons.trending_up}/>
           "Raise it to {dollars(enough)} to fit the rest"
@@ -120,9 +121,3 @@ fn outcome_of(saved: Worksheet, ticked: [Reply], typed_limit: Str) -> Outcome {
 }
 
 fn read_amount(text: Str) -> Amount? { Amount.of(try Money.read(text.trim())) }
-
-// The limit that would fit every repair that has no answer, or none if the limit isn't in the way.
-fn limit_for_the_rest(sheet: Worksheet) -> Amount? {
-  if not sheet.lines().any(line => line.standing is :over_limit) { return none }
-  Amount.of(sheet.repairs.filter(repair => repair.answer is :not_asked).sum(repair => repair.price))
-}
