@@ -119,9 +119,31 @@ fn standing_of(repair: Repair, room: Money, is_blocked: Bool) -> Standing {
 // Returns the worksheet with one repair put just above another, or last if `above` is none. Returns
 // none if either repair has gone.
 pub fn Worksheet.moved(self, id: Str, above: Str?) -> Worksheet? {
+  // It keeps the limit, and every repair as it was.
+  claim if result is some(sheet) {
+    sheet.limit == @limit and is_permutation(sheet.repairs, @repairs)
+  }
+
+  // That repair goes where it was asked to, and the others stay in their order.
+  claim if result is some(sheet) and @repairs.find_where(it => it.id == id) is some(from) {
+    any to, repair in sheet.repairs {
+      repair == @repairs[from]
+        and sheet.repairs.get(to + 1)?.id == above
+        and sheet.repairs.without(to) == @repairs.without(from)
+    }
+  }
+
+  claim if above != id {
+    (result is not none) == (@has(id) and if above is some(next) { @has(next) })
+  }
+
   var repairs = copy @repairs
   repair = repairs.remove(try repairs.find_where(it => it.id == id))
   at = if above is some(next) { try repairs.find_where(it => it.id == next) } else { repairs.size }
   repairs.insert(at, repair)
   Worksheet { limit: @limit, repairs }
+}
+
+pub spec fn Worksheet.has(self, id: Str) -> Bool {
+  any repair in @repairs { repair.id == id }
 }

@@ -7,6 +7,18 @@ import ../share/worksheet { Standing, Worksheet, max_repairs }
 
 // Puts the repair just above the one whose id is `above`, or last if that's none.
 pub fn add(edit sheet: Worksheet, take repair: Repair, above: Str?) {
+  require not repair.has_begun()
+
+  claim succeeds
+    == (old sheet.repairs.size < 100
+      and is_free(old sheet.repairs, repair.title)
+      and if above is some(id) { (old sheet).has(id) })
+  claim if succeeds {
+    at = if above is some(id) { position(old sheet, id) } else { old sheet.repairs.size }
+    sheet.limit == old sheet.limit
+      and sheet.repairs == old sheet.repairs[..at] + [old repair] + old sheet.repairs[at..]
+  }
+
   if sheet.repairs.size >= max_repairs {
     fail calls.invalid("A ticket can't have more than {max_repairs} repairs.")
   }
@@ -17,6 +29,12 @@ pub fn add(edit sheet: Worksheet, take repair: Repair, above: Str?) {
 }
 
 pub fn remove(edit sheet: Worksheet, id: Str) {
+  claim succeeds == (find(old sheet, id) is some(was) and is_untouched(was))
+  claim if succeeds {
+    sheet.limit == old sheet.limit
+      and sheet.repairs == old sheet.repairs.without(position(old sheet, id))
+  }
+
   at = position(sheet, id)
   if sheet.repairs[at].has_begun() { fail calls.invalid("Work on that repair has begun.") }
   if sheet.repairs[at].answer is not :not_asked {
@@ -27,6 +45,14 @@ pub fn remove(edit sheet: Worksheet, id: Str) {
 }
 
 pub fn describe(edit sheet: Worksheet, id: Str, title: Title, note: Note) {
+  claim succeeds
+    == (find(old sheet, id) is some(was)
+      and (title == was.title or is_untouched(was))
+      and is_free(old sheet.repairs.filter(other => other.id != id), title))
+  claim if succeeds and find(old sheet, id) is some(was) {
+    is_replaced(old sheet, sheet, id, Repair { ..was, title, note })
+  }
+
   at = position(sheet, id)
   if title != sheet.repairs[at].title and sheet.repairs[at].is_settled() {
     fail calls.invalid("A repair keeps its name once it's answered or begun.", field: "title")
@@ -41,6 +67,22 @@ pub fn set_price(edit sheet: Worksheet, id: Str, price: Amount) {
   // A new price never changes the limit or an answer, so a yes can't grow with it.
   claim sheet.limit == old sheet.limit and sheet.repairs.size == old sheet.repairs.size
   claim every i, was in old sheet.repairs { sheet.repairs[i].answer == was.answer }
+
+  claim succeeds
+    == (find(old sheet, id) is some(was) and (price <= was.price or was.progress is not :done))
+
+  // It sets the price, and stops the work unless that's no higher, has a yes or would be cleared
+  // afresh.
+  claim if succeeds and find(old sheet, id) is some(was) {
+    goes_on = price <= was.price
+      or (was.answer is :yes(agreed) and price <= agreed)
+      or is_cleared_afresh(old sheet, id, price)
+    is_replaced(old sheet, sheet, id, Repair {
+      ..was,
+      price,
+      progress: if goes_on { was.progress } else { :not_started },
+    })
+  }
 
   at = position(sheet, id)
   was = copy sheet.repairs[at]
@@ -58,6 +100,13 @@ pub fn set_price(edit sheet: Worksheet, id: Str, price: Amount) {
 }
 
 pub fn set_progress(edit sheet: Worksheet, id: Str, progress: Progress) {
+  claim succeeds
+    == ((old sheet).has(id)
+      and (old sheet).lines()[position(old sheet, id)].standing is :cleared | :agreed)
+  claim if succeeds and find(old sheet, id) is some(was) {
+    is_replaced(old sheet, sheet, id, Repair { ..was, progress })
+  }
+
   at = position(sheet, id)
   standing = sheet.lines()[at].standing
   if not standing.is_approved { fail calls.invalid(why_not_approved(standing)) }
@@ -83,6 +132,37 @@ fn place_above(sheet: Worksheet, above: Str?) -> Int {
 }
 
 pub fn position(sheet: Worksheet, id: Str) -> Int {
+  claim succeeds == sheet.has(id)
+  claim if succeeds {
+    0 <= result < sheet.repairs.size and sheet.repairs[result].id == id
+  }
+
   sheet.repairs.find_where(repair => repair.id == id)
     else fail calls.not_found("Someone has just removed that repair.")
+}
+
+// ## What the claims go by
+
+spec fn find(sheet: Worksheet, id: Str) -> Repair? { sheet.repairs.first_where(it => it.id == id) }
+
+spec fn is_untouched(repair: Repair) -> Bool {
+  repair.progress is :not_started and repair.answer is :not_asked
+}
+
+spec fn is_free(others: [Repair], title: Str) -> Bool {
+  every other in others { unicode.name_key(other.title) != unicode.name_key(title) }
+}
+
+// Whether `after` has `now` in place of that repair, and differs in nothing else.
+spec fn is_replaced(before: Worksheet, after: Worksheet, id: Str, now: Repair) -> Bool {
+  at = before.repairs.find_where(it => it.id == id) else return false
+  after.limit == before.limit and after.repairs == before.repairs.with_item_at(at, now)
+}
+
+// Whether the limit would clear that repair at this price, had work on it not begun.
+spec fn is_cleared_afresh(sheet: Worksheet, id: Str, price: Amount) -> Bool {
+  at = sheet.repairs.find_where(it => it.id == id) else return false
+  afresh = Repair { ..sheet.repairs[at], price, progress: :not_started }
+  Worksheet { ..sheet, repairs: sheet.repairs.with_item_at(at, afresh) }.lines()[at].standing
+    is :cleared
 }
