@@ -14,6 +14,9 @@ pub data Call { replies: List<Reply>, limit: Amount }
 // All of a call is applied at once. One answer at a time, a yes could let a lesser repair through
 // just before the customer's no to that was saved.
 pub fn Call.applied_to(self, sheet: Worksheet) -> Worksheet {
+  // So no call can leave work that has begun outside its yes or the limit.
+  claim never panics
+
   // A call is refused only for a reason that the caller can be told.
   claim succeeds == is_in_order(self, sheet)
 
@@ -69,6 +72,16 @@ pub fn Call.applied_to(self, sheet: Worksheet) -> Worksheet {
   begun = committed(sheet.repairs)
   if @limit < begun {
     fail calls.invalid("Work worth ${begun} has already begun under the limit.", field: "limit")
+  }
+
+  prove every repair in sheet.repairs {
+    every reply in @replies {
+      if reply.repair_id == repair.id { not repair.has_begun() }
+    }
+  }
+
+  prove every repair in sheet.repairs {
+    answered(repair, @replies).committed() == repair.committed()
   }
 
   Worksheet { limit: @limit, repairs: sheet.repairs.map(repair => answered(repair, @replies)) }

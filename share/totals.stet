@@ -14,6 +14,8 @@ pub data Totals {
 }
 
 pub fn of(sheet: Worksheet) -> Totals {
+  claim never panics
+
   claim result.cleared == sheet.lines().sum(line => line.unasked_cost())
   claim 0 <= result.cleared <= sheet.limit
   claim result.agreed == sheet.repairs.sum(agreed_price)
@@ -41,6 +43,8 @@ pub fn Totals.expected_bill(self) -> Money { @cleared + @agreed }
 
 // What the customer pays.
 pub fn bill(sheet: Worksheet) -> Money {
+  claim never panics
+
   claim result
     == sheet.repairs.filter(repair => repair.progress is :done).sum(repair => repair.price)
 

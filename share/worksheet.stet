@@ -37,6 +37,8 @@ pub fn Line.unasked_cost(self) -> Money {
 
 // Gives each repair its standing, in order of importance.
 pub fn Worksheet.lines(self) -> List<Line> {
+  claim never panics
+
   claim result.size == @repairs.size
   claim every i in 0..result.size { result[i].repair == @repairs[i] }
 
@@ -119,6 +121,9 @@ fn standing_of(repair: Repair, room: Money, is_blocked: Bool) -> Standing {
 // Returns the worksheet with one repair put just above another, or last if `above` is none. Returns
 // none if either repair has gone.
 pub fn Worksheet.moved(self, id: Str, above: Str?) -> Worksheet? {
+  // The exception is an overflow in `committed`, which 100 prices are far too small for.
+  claim never panics except [prelude.Slice.sum]
+
   // It keeps the limit, and every repair as it was.
   claim if result is some(sheet) {
     sheet.limit == @limit and is_permutation(sheet.repairs, @repairs)
@@ -146,4 +151,13 @@ pub fn Worksheet.moved(self, id: Str, above: Str?) -> Worksheet? {
 
 pub spec fn Worksheet.has(self, id: Str) -> Bool {
   any repair in @repairs { repair.id == id }
+}
+
+// A repair that's cleared fits the limit along with all the work that has begun under it.
+pub proof fn has_room_to_start(sheet: Worksheet, at: Int) {
+  require 0 <= at < sheet.repairs.size
+
+  claim if sheet.lines()[at].standing is :cleared and not sheet.repairs[at].has_begun() {
+    committed(sheet.repairs) + sheet.repairs[at].price <= sheet.limit
+  }
 }

@@ -1,8 +1,14 @@
 // What a mechanic can do to a worksheet, and why they may be refused.
+
+// This has each `where` proved here, so none of these can leave work that has begun outside its yes
+// or the limit.
+must only panic explicitly
+
 import calls
 import unicode
 import ../share/money { Amount }
 import ../share/repair { Note, Progress, Repair, Title, covers }
+import ../share/worksheet
 import ../share/worksheet { Standing, Worksheet, max_repairs }
 
 // Puts the repair just above the one whose id is `above`, or last if that's none.
@@ -96,6 +102,7 @@ pub fn set_price(edit sheet: Worksheet, id: Str, price: Amount) {
   }
 
   sheet.repairs[at] = Repair { ..was, price, progress: :not_started }
+  proof worksheet.has_room_to_start(sheet, at)
   if sheet.lines()[at].standing.is_approved { sheet.repairs[at].progress = was.progress }
 }
 

@@ -1,6 +1,8 @@
 // These tests break each rule in `State.rules` on purpose. The mutations never do, so nothing else
 // would notice if a rule were weakened or removed.
 
+import sim
+import tasks
 import ../share/repair { Answer, Progress, Repair }
 import ../share/worksheet { found }
 import ./access
@@ -157,4 +159,37 @@ test "a finished repair's price never goes up" {
 test "a customer is on the call list just when a repair is unanswered" {
   expect broken_by_edit(:owner, ticket => { ticket.waiting_since = none })
     == "a customer is on the call list just when a repair is unanswered"
+}
+
+// ## The `where` on a Repair and on a Worksheet
+// An edit that breaks one panics, which ends its request before anything is saved.
+
+fn is_stopped(make_edit: concurrent fn(edit Worksheet)) -> Bool {
+  sim.allow_panics(1)
+  tasks.isolated(() => {
+    var sheet = sample_ticket().worksheet
+    make_edit(edit sheet)
+  }) catch _ {
+    return true
+  }
+
+  false
+}
+
+test "work that has begun without a call stays within the limit" {
+  expect not is_stopped(sheet => { sheet.limit = 10 })
+  expect is_stopped(sheet => { sheet.limit = 9.99 })
+  expect not is_stopped(sheet => { sheet.repairs[4].price = 100 })
+  expect is_stopped(sheet => { sheet.repairs[4].price = 100.01 })
+  expect not is_stopped(sheet => { sheet.repairs[1].progress = :started })
+  expect is_stopped(sheet => {
+    for at in [0, 1] { sheet.repairs[at].progress = :started }
+  })
+}
+
+test "work that has begun after a call stays within the yes" {
+  expect not is_stopped(sheet => { sheet.repairs[4].answer = :yes(10) })
+  answer = each(Answer.yes(9.99), Answer.no, Answer.undecided)
+  expect is_stopped(sheet => { sheet.repairs[4].answer = answer })
+  expect is_stopped(sheet => { sheet.repairs[3].progress = :started })
 }
