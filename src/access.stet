@@ -3,6 +3,7 @@
 import calls
 import server/backend { User }
 import server/private_rows { Private }
+import ./change_rules
 import ./history { Entry }
 import ./roles { Duty }
 import ./state { State }
@@ -46,9 +47,22 @@ pub fn history(db: State, _user: User, number: Int) -> List<Entry> {
 
 // Returns the ticket if it's still open, and the user has the duty that their change falls under.
 pub fn ticket_to_change(db: State, user: User, number: Int, duty: Duty) -> Ticket {
+  claim succeeds
+    == (has(user, duty) and db.tickets.row(number) is some(saved) and saved.handed_back is none)
+  claim if succeeds {
+    db.tickets.row(number) == result and change_rules.has_distinct_ids(result.worksheet)
+  }
+
+  claim if succeeds { change_rules.is_fair(result.worksheet, result.worksheet) }
+
   permit(user, duty)
   found = ticket(db, user, number)
   if found.handed_back is not none { fail calls.invalid("That bicycle has been handed back.") }
+  if not change_rules.has_distinct_ids(found.worksheet) {
+    panic("`State.invariants` rules this out")
+  }
+
+  proof change_rules.no_change_is_fair(found.worksheet)
   found
 }
 

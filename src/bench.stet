@@ -30,6 +30,7 @@ pub fn add(edit sheet: Worksheet, take repair: Repair, above: Str?) {
   }
 
   check_title_is_free(sheet.repairs, repair.title)
+  if sheet.repairs.any(other => other.id == repair.id) { panic("each repair gets a new id") }
   at = place_above(sheet, above)
   sheet.repairs.insert(at, repair)
 }

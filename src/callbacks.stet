@@ -6,6 +6,7 @@ import ../share/repair { Note }
 import ../share/worksheet { Worksheet }
 import ./access
 import ./account
+import ./change_rules
 import ./history { Event }
 import ./state { State }
 import ./ticket { Attempt, Details, Phone, Reach, Ticket }
@@ -34,6 +35,7 @@ export mutation record(
   )
 
   events = events_of(outcome, ticket.worksheet, note)
+  proof change_rules.a_call_is_fair(outcome, ticket.worksheet)
   ticket.worksheet = outcome.applied_to(ticket.worksheet)
   if events.is_empty() {
     fail calls.invalid("Choose an answer, change the limit or add a note.")

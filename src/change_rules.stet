@@ -1,5 +1,6 @@
 // Which changes to a worksheet are fair. `State.rules` tests every change with these. They don't
 // use the code that makes the changes, so a slip there can't hide here too.
+import ../share/call { Call }
 import ../share/repair { Answer, Repair }
 import ../share/worksheet { Worksheet }
 
@@ -45,5 +46,78 @@ pub fn raises_no_finished_price(before: Worksheet, after: Worksheet) -> Bool {
 }
 
 fn answer_to(sheet: Worksheet, id: Str) -> Answer {
+  claim if has_distinct_ids(sheet) {
+    every repair in sheet.repairs {
+      if repair.id == id { result == repair.answer }
+    }
+  }
+
+  claim if not sheet.has(id) { result is :not_asked }
+
   sheet.repairs.first_where(repair => repair.id == id)?.answer else :not_asked
+}
+
+// An answer finds its repair by the id, and so do the rules above.
+pub fn has_distinct_ids(sheet: Worksheet) -> Bool {
+  every i, a in sheet.repairs {
+    every j, b in sheet.repairs { i == j or a.id != b.id }
+  }
+}
+
+// ## For the proofs that no mutation breaks those rules
+
+// The rules that everyone has to keep.
+pub spec fn is_fair(before: Worksheet, after: Worksheet) -> Bool {
+  has_distinct_ids(after)
+    and starts_only_approved_work(before, after)
+    and agrees_only_to_listed_prices(before, after)
+    and keeps_answered_repairs(before, after)
+    and raises_no_finished_price(before, after)
+}
+
+pub spec fn is_fair_for_a_mechanic(before: Worksheet, after: Worksheet) -> Bool {
+  is_fair(before, after) and has_same_answers(before, after) and after.limit == before.limit
+}
+
+pub proof fn no_change_is_fair(sheet: Worksheet) {
+  require has_distinct_ids(sheet)
+
+  claim is_fair_for_a_mechanic(sheet, sheet) and has_same_repairs(sheet, sheet)
+}
+
+pub proof fn a_call_is_fair(call: Call, before: Worksheet) {
+  require has_distinct_ids(before)
+
+  claim if call.applied_to(before) returns after {
+    is_fair(before, after) and has_same_repairs(before, after)
+  }
+}
+
+pub proof fn a_move_is_fair(before: Worksheet, id: Str, above: Str?) {
+  require has_distinct_ids(before)
+
+  claim if before.moved(id, above) is some(after) { is_fair_for_a_mechanic(before, after) }
+}
+
+pub proof fn a_removal_is_fair(before: Worksheet, after: Worksheet, at: Int) {
+  require has_distinct_ids(before), 0 <= at < before.repairs.size
+  require after.limit == before.limit, after.repairs == before.repairs.without(at)
+  require before.repairs[at].answer is :not_asked
+
+  claim is_fair_for_a_mechanic(before, after)
+}
+
+pub proof fn an_edit_is_fair(before: Worksheet, after: Worksheet, at: Int) {
+  require has_distinct_ids(before), 0 <= at < before.repairs.size == after.repairs.size
+  require after.limit == before.limit,
+    after.repairs == before.repairs.with_item_at(at, after.repairs[at])
+  require after.repairs[at].id == before.repairs[at].id,
+    after.repairs[at].answer == before.repairs[at].answer
+  require after.repairs[at].title == before.repairs[at].title
+    or before.repairs[at].answer is :not_asked
+  require after.repairs[at].price <= before.repairs[at].price
+    or before.repairs[at].progress is not :done
+  require after.repairs[at].progress is :not_started or before.lines()[at].standing.is_approved
+
+  claim is_fair_for_a_mechanic(before, after)
 }

@@ -6,6 +6,7 @@ import ../share/repair { Note, Progress, Repair, Title }
 import ../share/worksheet { Worksheet }
 import ./access
 import ./bench
+import ./change_rules
 import ./history { Event }
 import ./state { State }
 
@@ -39,8 +40,10 @@ export mutation revise(
   at = bench.position(ticket.worksheet, id)
   was = copy ticket.worksheet.repairs[at]
   finding = change.over(Finding { title: was.title, price: was.price, note: was.note })
+  spec before = ticket.worksheet
   bench.describe(edit ticket.worksheet, id, finding.title, finding.note)
   bench.set_price(edit ticket.worksheet, id, finding.price)
+  proof change_rules.an_edit_is_fair(before, ticket.worksheet, at)
 
   events = differences(was, ticket.worksheet.repairs[at])
   if not events.is_empty() { history.save(edit db, tx, number, ticket, events) }
@@ -62,6 +65,7 @@ fn differences(was: Repair, now: Repair) -> List<Event> {
 // `above` is as for `add`.
 export mutation move(user: User, edit db: State, edit tx: Tx, number: Int, id: Text, above: Text?) {
   var ticket = access.ticket_to_change(db, user, number, :repairs)
+  proof change_rules.a_move_is_fair(ticket.worksheet, id, above)
   ticket.worksheet = ticket.worksheet.moved(id, above)
     else fail calls.not_found("Someone has just removed one of those repairs.")
   at = bench.position(ticket.worksheet, id)
@@ -72,7 +76,9 @@ export mutation move(user: User, edit db: State, edit tx: Tx, number: Int, id: T
 export mutation remove(user: User, edit db: State, edit tx: Tx, number: Int, seen: Seen<Repair>) {
   var ticket = access.ticket_to_change(db, user, number, :repairs)
   repair = unchanged(ticket.worksheet, seen)
+  spec before = ticket.worksheet
   bench.remove(edit ticket.worksheet, repair.id)
+  proof change_rules.a_removal_is_fair(before, ticket.worksheet, bench.position(before, repair.id))
   history.save(edit db, tx, number, ticket, [:removed(repair.title)])
 }
 
@@ -87,7 +93,9 @@ export mutation set_progress(
   var ticket = access.ticket_to_change(db, user, number, :repairs)
   repair = unchanged(ticket.worksheet, seen)
   if repair.progress == progress { return }
+  spec before = ticket.worksheet
   bench.set_progress(edit ticket.worksheet, repair.id, progress)
+  proof change_rules.an_edit_is_fair(before, ticket.worksheet, bench.position(before, repair.id))
   history.save(edit db, tx, number, ticket, [:progressed(repair.title, repair.progress, progress)])
 }
 

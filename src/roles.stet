@@ -28,3 +28,11 @@ pub table Role.has(self, duty: Duty) -> Bool {
   :counter  | :customers => true
   _         | _          => false
 }
+
+// The mutations and `State.rules` both go by these functions, so only this would notice a slip.
+pub proof fn duties_follow_the_role(role: Role) {
+  claim with_rank(role.rank()) == role
+  claim role.has(:repairs) == (role is not :counter)
+  claim role.has(:customers) == (role is not :mechanic)
+  claim role.has(:accounts) == (role is :owner)
+}

@@ -57,7 +57,11 @@ pub State is saved_state.Stored {
     role = roles.with_rank(tx.role)
 
     only_own_name = names.all_changes(before.names, (member_id, _, _) => member_id == tx.user_id)
-    tx.guard_rule("only an owner can set someone else's name", only_own_name or role.has(:accounts))
+    kept_names = tx.keeps_rule(
+      "only an owner can set someone else's name",
+      only_own_name or role.has(:accounts),
+    )
+    proved require kept_names
 
     tickets_stay = tickets.all_changes(before.tickets, (_, _, ticket) => ticket is not none)
     kept_tickets_stay = tx.keeps_rule("a ticket is never deleted", tickets_stay)
@@ -85,10 +89,11 @@ pub State is saved_state.Stored {
         ticket => (ticket.details, ticket.worksheet.limit, ticket.handed_back),
         _ => false,
       )
-    tx.guard_rule(
+    kept_customers = tx.keeps_rule(
       "only the counter can check a bicycle in or out, or change its details or its limit",
       role.has(:customers) or leaves_customers,
     )
+    proved require kept_customers
 
     guard_repairs(before, after, edit tx)
   }
@@ -99,37 +104,61 @@ pub State is saved_state.Stored {
       ticket.needs_call() == (ticket.waiting_since is not none)
     })
 
-    checks.guard_rule("a customer is on the call list just when a repair is unanswered", is_listed)
+    kept_is_listed = checks.keeps_rule(
+      "a customer is on the call list just when a repair is unanswered",
+      is_listed,
+    )
+    proved require kept_is_listed
+
+    ids_differ = after.tickets.all_new_values(
+      before.tickets,
+      ticket => ticket.worksheet,
+      change_rules.has_distinct_ids,
+    )
+    kept_ids_differ = checks.keeps_rule("no two of a ticket's repairs have the same id", ids_differ)
+    proved require kept_ids_differ
   }
 }
 
 // The `where` on a Repair and on a Worksheet also keep begun work within its yes, or the limit.
 fn guard_repairs(before: State, after: State, edit tx: saved_state.Tx) {
   role = roles.with_rank(tx.role)
-  tx.guard_rule(
+
+  kept_repairs = tx.keeps_rule(
     "only a mechanic can change a repair",
     role.has(:repairs) or all_worksheets(before, after, change_rules.has_same_repairs),
   )
-  tx.guard_rule(
+  proved require kept_repairs
+
+  kept_answers = tx.keeps_rule(
     "only the counter can record an answer",
     role.has(:customers) or all_worksheets(before, after, change_rules.has_same_answers),
   )
-  tx.guard_rule(
+  proved require kept_answers
+
+  kept_yeses = tx.keeps_rule(
     "a yes is for the price that the repair had when it was given",
     all_worksheets(before, after, change_rules.agrees_only_to_listed_prices),
   )
-  tx.guard_rule(
+  proved require kept_yeses
+
+  kept_answered = tx.keeps_rule(
     "an answer stays with the repair that it was given for",
     all_worksheets(before, after, change_rules.keeps_answered_repairs),
   )
-  tx.guard_rule(
+  proved require kept_answered
+
+  kept_finished_prices = tx.keeps_rule(
     "a finished repair's price never goes up",
     all_worksheets(before, after, change_rules.raises_no_finished_price),
   )
-  tx.guard_rule(
+  proved require kept_finished_prices
+
+  kept_starts = tx.keeps_rule(
     "nobody starts a repair that isn't approved",
     all_worksheets(before, after, change_rules.starts_only_approved_work),
   )
+  proved require kept_starts
 }
 
 // Tests each worksheet that has changed. A new ticket's is compared with one that has no repairs.

@@ -161,6 +161,11 @@ test "a customer is on the call list just when a repair is unanswered" {
     == "a customer is on the call list just when a repair is unanswered"
 }
 
+test "no two of a ticket's repairs have the same id" {
+  expect broken_by_edit(:owner, ticket => { ticket.worksheet.repairs[2].id = "Wheel" })
+    == "no two of a ticket's repairs have the same id"
+}
+
 // ## The `where` on a Repair and on a Worksheet
 // An edit that breaks one panics, which ends its request before anything is saved.
 
