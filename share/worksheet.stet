@@ -161,3 +161,23 @@ pub proof fn has_room_to_start(sheet: Worksheet, at: Int) {
     committed(sheet.repairs) + sheet.repairs[at].price <= sheet.limit
   }
 }
+
+// Work that has begun keeps its place, so starting a repair mustn't cost a more important one its
+// share of the limit.
+pub proof fn starting_jumps_nothing(before: Worksheet, after: Worksheet, at: Int) {
+  require 0 <= at < before.repairs.size == after.repairs.size, after.limit == before.limit
+  require after.repairs == before.repairs.with_item_at(at, Repair {
+    ..before.repairs[at],
+    progress: after.repairs[at].progress,
+  })
+
+  require not before.repairs[at].has_begun(), before.lines()[at].standing.is_approved
+
+  claim every earlier in 0..at { not after.lines()[earlier].standing.is_unanswered }
+
+  was = before.lines()
+  now = after.lines()
+  if now.find_where(line => line.standing.is_unanswered) is some(first) and first < at {
+    prove was[first].standing is :cleared
+  }
+}

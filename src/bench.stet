@@ -91,6 +91,15 @@ pub fn set_price(edit sheet: Worksheet, id: Str, price: Amount) {
     })
   }
 
+  // Work that goes on under the limit at a higher price leaves nothing above it unanswered.
+  claim if succeeds {
+    every i, now in sheet.repairs {
+      if now.has_begun() and now.answer is :not_asked and now.price > old sheet.repairs[i].price {
+        every earlier in 0..i { not sheet.lines()[earlier].standing.is_unanswered }
+      }
+    }
+  }
+
   at = position(sheet, id)
   was = copy sheet.repairs[at]
   if price > was.price and was.progress is :done {
@@ -104,7 +113,10 @@ pub fn set_price(edit sheet: Worksheet, id: Str, price: Amount) {
 
   sheet.repairs[at] = Repair { ..was, price, progress: :not_started }
   proof worksheet.has_room_to_start(sheet, at)
-  if sheet.lines()[at].standing.is_approved { sheet.repairs[at].progress = was.progress }
+  if not sheet.lines()[at].standing.is_approved { return }
+  spec stopped = sheet
+  sheet.repairs[at].progress = was.progress
+  proof worksheet.starting_jumps_nothing(stopped, sheet, at)
 }
 
 pub fn set_progress(edit sheet: Worksheet, id: Str, progress: Progress) {
@@ -135,7 +147,7 @@ fn check_title_is_free(others: [Repair], title: Str) {
   }
 }
 
-fn place_above(sheet: Worksheet, above: Str?) -> Int {
+pub fn place_above(sheet: Worksheet, above: Str?) -> Int {
   if above is some(id) { position(sheet, id) } else { sheet.repairs.size }
 }
 

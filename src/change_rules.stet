@@ -45,6 +45,27 @@ pub fn raises_no_finished_price(before: Worksheet, after: Worksheet) -> Bool {
   })
 }
 
+pub fn keeps_begun_repairs(before: Worksheet, after: Worksheet) -> Bool {
+  before.repairs.all(was => {
+    was.progress is :not_started
+      or after.repairs.any(
+        now => now.id == was.id and now.title == was.title and now.answer == was.answer
+      )
+  })
+}
+
+// Work that has begun always counts as approved, so `starts_only_approved_work` lets its price
+// rise.
+pub fn raises_no_price_out_of_turn(before: Worksheet, after: Worksheet) -> Bool {
+  lines = after.lines()
+  every at, now in after.repairs {
+    now.progress is :not_started
+      or now.answer is not :not_asked
+      or before.repairs.all(was => was.id != now.id or now.price <= was.price)
+      or every earlier in 0..at { not lines[earlier].standing.is_unanswered }
+  }
+}
+
 fn answer_to(sheet: Worksheet, id: Str) -> Answer {
   claim if has_distinct_ids(sheet) {
     every repair in sheet.repairs {
@@ -73,6 +94,8 @@ pub spec fn is_fair(before: Worksheet, after: Worksheet) -> Bool {
     and agrees_only_to_listed_prices(before, after)
     and keeps_answered_repairs(before, after)
     and raises_no_finished_price(before, after)
+    and keeps_begun_repairs(before, after)
+    and raises_no_price_out_of_turn(before, after)
 }
 
 pub spec fn is_fair_for_a_mechanic(before: Worksheet, after: Worksheet) -> Bool {
@@ -99,25 +122,40 @@ pub proof fn a_move_is_fair(before: Worksheet, id: Str, above: Str?) {
   claim if before.moved(id, above) is some(after) { is_fair_for_a_mechanic(before, after) }
 }
 
+pub proof fn an_addition_is_fair(before: Worksheet, after: Worksheet, at: Int) {
+  require has_distinct_ids(before), 0 <= at < after.repairs.size
+  require after.limit == before.limit, before.repairs == after.repairs.without(at)
+  require not after.repairs[at].is_settled(), not before.has(after.repairs[at].id)
+
+  claim is_fair_for_a_mechanic(before, after)
+}
+
 pub proof fn a_removal_is_fair(before: Worksheet, after: Worksheet, at: Int) {
   require has_distinct_ids(before), 0 <= at < before.repairs.size
   require after.limit == before.limit, after.repairs == before.repairs.without(at)
-  require before.repairs[at].answer is :not_asked
+  require not before.repairs[at].is_settled()
 
   claim is_fair_for_a_mechanic(before, after)
 }
 
 pub proof fn an_edit_is_fair(before: Worksheet, after: Worksheet, at: Int) {
   require has_distinct_ids(before), 0 <= at < before.repairs.size == after.repairs.size
-  require after.limit == before.limit,
-    after.repairs == before.repairs.with_item_at(at, after.repairs[at])
-  require after.repairs[at].id == before.repairs[at].id,
-    after.repairs[at].answer == before.repairs[at].answer
-  require after.repairs[at].title == before.repairs[at].title
-    or before.repairs[at].answer is :not_asked
-  require after.repairs[at].price <= before.repairs[at].price
-    or before.repairs[at].progress is not :done
-  require after.repairs[at].progress is :not_started or before.lines()[at].standing.is_approved
+  require after.limit == before.limit
+  require after.repairs == before.repairs.with_item_at(at, after.repairs[at])
+  require is_fair_edit(before, after, at)
 
   claim is_fair_for_a_mechanic(before, after)
+}
+
+pub spec fn is_fair_edit(before: Worksheet, after: Worksheet, at: Int) -> Bool {
+  was = before.repairs.get(at) else return false
+  now = after.repairs.get(at) else return false
+  now.id == was.id
+    and now.answer == was.answer
+    and (now.title == was.title or not was.is_settled())
+    and (now.price <= was.price or was.progress is not :done)
+    and (not now.has_begun() or before.lines()[at].standing.is_approved)
+    and (if now.has_begun() and now.answer is :not_asked and now.price > was.price {
+      every earlier in 0..at { not after.lines()[earlier].standing.is_unanswered }
+    })
 }

@@ -24,7 +24,9 @@ export mutation add(
 ) {
   var ticket = access.ticket_to_change(db, user, number, :repairs)
   Finding { title, price, note } = finding
+  spec before = ticket.worksheet
   bench.add(edit ticket.worksheet, Repair { id: tx.new_id(), title, price, note }, above)
+  proof change_rules.an_addition_is_fair(before, ticket.worksheet, bench.place_above(before, above))
   history.save(edit db, tx, number, ticket, [:found(title, price)])
 }
 

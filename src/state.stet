@@ -71,6 +71,14 @@ pub State is saved_state.Stored {
     kept_closed_stay = tx.keeps_rule("a ticket never changes once it's handed back", closed_stay)
     proved require kept_closed_stay
 
+    leaves_idle = tickets.all_changes(before.tickets, (_, _, changed) => {
+      ticket = changed else return true
+      ticket.handed_back is none or ticket.worksheet.repairs.all(it => it.progress is not :started)
+    })
+
+    kept_leaves_idle = tx.keeps_rule("a bicycle isn't handed back during a repair", leaves_idle)
+    proved require kept_leaves_idle
+
     is_recorded = tickets.all_changes(before.tickets, (number, _, _) => {
       history.count_under(number) > before.history.count_under(number)
     })
@@ -117,6 +125,14 @@ pub State is saved_state.Stored {
     )
     kept_ids_differ = checks.keeps_rule("no two of a ticket's repairs have the same id", ids_differ)
     proved require kept_ids_differ
+
+    // One ticket without a phone number would stop the whole call list.
+    has_phone = after.tickets.all_changes(
+      before.tickets,
+      (number, was, _) => was is not none or after.phones.has(number),
+    ) and after.phones.all_changes(before.phones, (_, _, phone) => phone is not none)
+    kept_has_phone = checks.keeps_rule("every ticket has a phone number", has_phone)
+    proved require kept_has_phone
   }
 }
 
@@ -159,6 +175,18 @@ fn guard_repairs(before: State, after: State, edit tx: saved_state.Tx) {
     all_worksheets(before, after, change_rules.starts_only_approved_work),
   )
   proved require kept_starts
+
+  kept_begun = tx.keeps_rule(
+    "a repair that has begun isn't renamed, removed or given another answer",
+    all_worksheets(before, after, change_rules.keeps_begun_repairs),
+  )
+  proved require kept_begun
+
+  kept_turns = tx.keeps_rule(
+    "work under the limit doesn't go on at a higher price below an unanswered repair",
+    all_worksheets(before, after, change_rules.raises_no_price_out_of_turn),
+  )
+  proved require kept_turns
 }
 
 // Tests each worksheet that has changed. A new ticket's is compared with one that has no repairs.

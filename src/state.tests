@@ -42,6 +42,7 @@ fn sample_state() -> State {
     waiting_since: none,
   })
 
+  for number in [1, 9] { sample.phones.insert(number, access.sealed("555-0142")) }
   sample
 }
 
@@ -78,6 +79,21 @@ test "a ticket never changes once it's handed back" {
     db.tickets.put(9, sample_ticket())
     record(edit db, 9)
   }) == "a ticket never changes once it's handed back"
+}
+
+test "a bicycle isn't handed back during a repair" {
+  progress = each(Progress.not_started, Progress.started, Progress.done)
+  broken = broken_by_edit(:owner, ticket => {
+    ticket.worksheet.repairs[0].progress = progress
+    ticket.handed_back = Moment.epoch()
+    ticket.end_wait()
+  })
+
+  expect if progress is :started {
+    broken == "a bicycle isn't handed back during a repair"
+  } else {
+    broken is none
+  }
 }
 
 test "every change to a ticket goes in its history" {
@@ -156,9 +172,52 @@ test "a finished repair's price never goes up" {
     == "a finished repair's price never goes up"
 }
 
+test "a repair that has begun isn't renamed, removed or given another answer" {
+  rule = "a repair that has begun isn't renamed, removed or given another answer"
+  expect broken_by_edit(:owner, ticket => { ticket.worksheet.repairs[4].note = "Torn." }) is none
+  expect broken_by_edit(:owner, ticket => { ticket.worksheet.repairs[4].title = "Tire" }) == rule
+  expect broken_by_edit(:owner, ticket => { _ = ticket.worksheet.repairs.remove(4) }) == rule
+  expect broken_by_edit(:owner, ticket => { ticket.worksheet.repairs[4].answer = :yes(10) }) == rule
+}
+
+test "work under the limit doesn't go on at a higher price below an unanswered repair" {
+  rule = "work under the limit doesn't go on at a higher price below an unanswered repair"
+  expect broken_by_edit(:owner, ticket => {
+    ticket.worksheet.repairs[0] = found("Chain", 90, progress: :started)
+  }) is none
+
+  expect broken_by_edit(:owner, ticket => {
+    ticket.worksheet.repairs[0].progress = :started
+    ticket.worksheet.repairs.swap(0, 1)
+  }) is none
+
+  expect broken_by_edit(:owner, ticket => {
+    ticket.worksheet.repairs[0] = found("Chain", 61, progress: :started)
+    ticket.worksheet.repairs.swap(0, 1)
+  }) == rule
+}
+
 test "a customer is on the call list just when a repair is unanswered" {
-  expect broken_by_edit(:owner, ticket => { ticket.waiting_since = none })
-    == "a customer is on the call list just when a repair is unanswered"
+  rule = "a customer is on the call list just when a repair is unanswered"
+  expect broken_by_edit(:owner, ticket => { ticket.waiting_since = none }) == rule
+  expect broken_by_edit(:owner, ticket => { ticket.handed_back = Moment.epoch() }) == rule
+  expect broken_by_edit(:owner, ticket => {
+    ticket.worksheet.limit = 500
+    ticket.worksheet.repairs[5].answer = :no
+  }) == rule
+}
+
+test "every ticket has a phone number" {
+  expect broken_rule(:owner, db => db.phones.remove(9)) == "every ticket has a phone number"
+  expect broken_rule(:owner, db => {
+    db.tickets.insert(2, Ticket {
+      ..sample_ticket(),
+      worksheet: Worksheet { limit: 0 },
+      waiting_since: none,
+    })
+
+    record(edit db, 2)
+  }) == "every ticket has a phone number"
 }
 
 test "no two of a ticket's repairs have the same id" {
