@@ -38,6 +38,13 @@ pub fn newest_tickets(db: State, _user: User, count: Size) -> List<Ticket> {
 
 // The bicycle that came in first is first.
 pub fn open_tickets(db: State, _user: User) -> List<(Int, Ticket)> {
+  claim every row in result { db.tickets.row(row.0) == row.1 and row.1.handed_back is none }
+  claim every number: Int {
+    if db.tickets.row(number) is some(ticket) and ticket.handed_back is none {
+      any row in result { row.0 == number }
+    }
+  }
+
   db.tickets.all_by(it => it.in_shop).to_list()
 }
 

@@ -4,6 +4,7 @@ import ../share/repair { Repair }
 import ../share/stage { Stage }
 import ./access
 import ./callbacks { ShownAttempt }
+import ./roles
 import ./state { State }
 import ./ticket { Details, Phone, Ticket }
 
@@ -35,9 +36,35 @@ export query workshop(user: User, db: State) -> List<Card> {
 pub data Callback { card: Card, phone: Phone, waiting_since: Moment, last_attempt: ShownAttempt? }
 
 export query call_list(user: User, db: State) -> List<Callback> {
+  claim succeeds == (roles.with_rank(user.role) is :counter | :owner)
+
+  // It has every customer who is waiting. `State.invariants` says who those are.
+  claim if succeeds {
+    every number: Int {
+      if db.tickets.row(number) is some(ticket)
+          and ticket.handed_back is none
+          and ticket.waiting_since is not none {
+        any callback in result { callback.card.number == number }
+      }
+    }
+  }
+
+  // It has nobody else, and each has their own bicycle's stage and questions.
+  claim if succeeds {
+    every callback in result { is_true_to(db, callback) }
+  }
+
+  claim if succeeds { is_most_urgent_first(result) }
+
   access.permit(user, :customers)
   var waiting = List<Callback>()
-  for (number, ticket) in access.open_tickets(db, user) {
+  open = access.open_tickets(db, user)
+  for at, (number, ticket) in open {
+    invariant every i in 0..at {
+      open[i].1.waiting_since is none
+        or any callback in waiting { callback.card.number == open[i].0 }
+    }
+
     waiting_since = ticket.waiting_since else continue
     phone = access.phone(db, user, number) else panic("checking in saves a phone number")
     last_attempt = callbacks.last_attempt(db, user, ticket)
@@ -49,19 +76,28 @@ export query call_list(user: User, db: State) -> List<Callback> {
 
 fn most_urgent_first(waiting: [Callback]) -> List<Callback> {
   claim is_permutation(result, waiting)
-
-  // A stalled bicycle is never below one that has work, and otherwise the longest wait is first.
-  claim every later in 0..result.size {
-    every earlier in 0..later {
-      if result[later].card.stage is :stalled { result[earlier].card.stage is :stalled }
-    }
-  }
-
-  claim every i in 1..result.size {
-    if result[i - 1].card.stage == result[i].card.stage {
-      result[i - 1].waiting_since <= result[i].waiting_since
-    }
-  }
+  claim is_most_urgent_first(result)
 
   waiting.sorted_by(callback => (callback.card.stage is not :stalled, callback.waiting_since))
+}
+
+// A stalled bicycle is never below one that has work, and otherwise the longest wait is first.
+spec fn is_most_urgent_first(list: [Callback]) -> Bool {
+  every later in 0..list.size {
+    every earlier in 0..later {
+      (if list[later].card.stage is :stalled { list[earlier].card.stage is :stalled })
+        and (if list[earlier].card.stage == list[later].card.stage {
+          list[earlier].waiting_since <= list[later].waiting_since
+        })
+    }
+  }
+}
+
+spec fn is_true_to(db: State, callback: Callback) -> Bool {
+  ticket = db.tickets.row(callback.card.number) else return false
+  ticket.handed_back is none
+    and ticket.waiting_since == callback.waiting_since
+    and callback.card.details == ticket.details
+    and callback.card.stage == stage.of(ticket.worksheet)
+    and callback.card.to_ask == stage.to_ask(ticket.worksheet)
 }

@@ -32,6 +32,9 @@ pub data Ticket {
 }
 
 pub fn Ticket.needs_call(self) -> Bool {
+  // The call list and its rule both call this, so only this claim would notice a slip in it.
+  claim result == (@handed_back is none and stage.has_question(@worksheet))
+
   @handed_back is none and not stage.to_ask(@worksheet).is_empty()
 }
 
