@@ -149,6 +149,16 @@ fn Reply.answer(self) -> Answer {
 pub data Quote { limit: Amount, repairs: List<Repair> }
 
 pub fn quote(sheet: Worksheet) -> Quote {
+  // It has all that the customer is told, so a call is refused if any of that has changed.
+  claim result.limit == sheet.limit and result.repairs.size == sheet.repairs.size
+  claim every i, repair in sheet.repairs {
+    told = result.repairs[i]
+    told.id == repair.id
+      and told.title == repair.title
+      and told.price == repair.price
+      and told.answer == repair.answer
+  }
+
   repairs = sheet.repairs.map(repair => Repair { ..repair, note: "", progress: :not_started })
   Quote { limit: sheet.limit, repairs }
 }

@@ -54,8 +54,7 @@ pub fn history(db: State, _user: User, number: Int) -> List<Entry> {
 
 // Returns the ticket if it's still open, and the user has the duty that their change falls under.
 pub fn ticket_to_change(db: State, user: User, number: Int, duty: Duty) -> Ticket {
-  claim succeeds
-    == (has(user, duty) and db.tickets.row(number) is some(saved) and saved.handed_back is none)
+  claim succeeds == (open_to(db, user, number, duty) is not none)
   claim if succeeds {
     db.tickets.row(number) == result and change_rules.has_distinct_ids(result.worksheet)
   }
@@ -71,6 +70,12 @@ pub fn ticket_to_change(db: State, user: User, number: Int, duty: Duty) -> Ticke
 
   proof change_rules.no_change_is_fair(found.worksheet)
   found
+}
+
+// The same ticket, for claims.
+pub spec fn open_to(db: State, user: User, number: Int, duty: Duty) -> Ticket? {
+  saved = try db.tickets.row(number)
+  if roles.with_rank(user.role).has(duty) and saved.handed_back is none { saved } else { none }
 }
 
 // ## Phone numbers

@@ -28,6 +28,17 @@ export mutation record(
   outcome: Call,
   note: Note,
 ) {
+  // A call is saved just when it's in order, has something to record, and is up to date.
+  claim succeeds
+    == (access.open_to(old db, user, number, :customers) is some(was)
+      and seen.value == call.quote(was.worksheet)
+      and call.is_in_order(outcome, was.worksheet)
+      and (outcome.replies.size > 0 or outcome.limit != was.worksheet.limit or not note.is_blank()))
+
+  claim if succeeds and old db.tickets.row(number) is some(was) {
+    db.tickets.row(number)?.worksheet == outcome.applied_to(was.worksheet)
+  }
+
   var ticket = access.ticket_to_change(db, user, number, :customers)
   seen.check_unchanged(
     call.quote(ticket.worksheet),
@@ -46,6 +57,13 @@ export mutation record(
 }
 
 fn events_of(outcome: Call, before: Worksheet, note: Note) -> List<Event> {
+  claim result.is_empty()
+    == ((every repair in before.repairs {
+      every reply in outcome.replies { reply.repair_id != repair.id }
+    })
+      and outcome.limit == before.limit
+      and note.is_blank())
+
   var events = List<Event>()
   for repair in before.repairs {
     reply = outcome.replies.first_where(reply => reply.repair_id == repair.id) else continue

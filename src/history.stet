@@ -41,6 +41,11 @@ pub fn save(edit db: State, tx: Tx, number: Int, take ticket: Ticket, take event
   db.history.insert((number, position), Entry { at: tx.now, user_id: tx.user_id, events })
 }
 
+// What a change added to a ticket's history, for claims.
+pub spec fn added(before: State, after: State, number: Int) -> List<Event>? {
+  after.history.row((number, before.history.count_under(number)))?.events
+}
+
 pub data ShownEntry { key position: Int, at: Moment, by: Text, events: List<Event> }
 
 // The newest entry is first.

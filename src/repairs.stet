@@ -22,6 +22,12 @@ export mutation add(
   finding: Finding,
   above: Text?,
 ) {
+  claim if succeeds {
+    db.tickets.row(number) is some(now) and any repair in now.worksheet.repairs {
+      repair.title == finding.title and repair.price == finding.price and not repair.is_settled()
+    }
+  }
+
   var ticket = access.ticket_to_change(db, user, number, :repairs)
   Finding { title, price, note } = finding
   spec before = ticket.worksheet
@@ -38,6 +44,12 @@ export mutation revise(
   id: Text,
   change: Edit<Finding>,
 ) -> Finding {
+  claim if succeeds {
+    db.tickets.row(number) is some(now) and any repair in now.worksheet.repairs {
+      repair.id == id and repair.title == result.title and repair.price == result.price
+    }
+  }
+
   var ticket = access.ticket_to_change(db, user, number, :repairs)
   at = bench.position(ticket.worksheet, id)
   was = copy ticket.worksheet.repairs[at]

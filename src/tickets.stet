@@ -47,6 +47,11 @@ export mutation check_in(
   intake: Intake,
   limit: Amount,
 ) -> Int {
+  claim succeeds == (roles.with_rank(user.role) is :counter | :owner)
+  claim if succeeds {
+    old db.tickets.row(result) is none and db.tickets.row(result)?.worksheet == Worksheet { limit }
+  }
+
   access.permit(user, :customers)
   number = first_number + db.tickets.size()
   if db.tickets.has(number) { panic("no ticket is ever deleted, so that number is free") }
@@ -80,6 +85,19 @@ export mutation hand_back(
   number: Int,
   seen: Seen<Worksheet>,
 ) {
+  claim succeeds
+    == (access.open_to(old db, user, number, :customers)?.worksheet == seen.value
+      and every repair in seen.value.repairs { repair.progress is not :started })
+
+  // The ticket is closed as the counter saw it, and its history has that worksheet's bill.
+  claim if succeeds {
+    db.tickets.row(number) is some(closed)
+      and closed.handed_back is not none
+      and closed.worksheet == seen.value
+      and history.added(old db, db, number) is some([:handed_back(paid)])
+      and paid == totals.bill(seen.value)
+  }
+
   var ticket = access.ticket_to_change(db, user, number, :customers)
   seen.check_unchanged(ticket.worksheet, "The repairs have just changed. Check the bill again.")
   if ticket.worksheet.repairs.first_where(repair => repair.progress is :started) is some(repair) {
