@@ -1,4 +1,4 @@
-import calls { Edit, Seen }
+import calls { Edit, ExportCall, Seen }
 import server/access_test { Customer }
 import server/scenarios { TestClient, anonymous }
 import server/two_worlds
@@ -9,6 +9,7 @@ import ./main { play }
 import ./people { invited }
 import ./shop { intake_for, open_shop }
 import ./tickets
+import ./tickets { Intake }
 
 // This fails if a user can see or change what's another's, or use what's only for another role. It
 // finds each export by itself. Everyone who works here shares the tickets, so those routes are
@@ -56,6 +57,32 @@ test "a mechanic can't tell what a customer's phone number is" with scenarios {
     )
     try_the_counters_changes(shop.max)
   })
+}
+
+// privacy.stet proves that no query gives one away, but not that no mutation copies one elsewhere.
+test "nor does a phone number show once it has been corrected, called and billed" with scenarios {
+  set_time_limit(5m)
+  two_worlds.run(play, worlds => {
+    shop = open_shop()
+    number = shop.check_in("Ann", 100)
+    shop.find(number, [("Wheel", 150)])
+    _ = worlds.secretly_either(
+      owner: shop.cleo,
+      outsiders: [copy shop.max, anonymous()],
+      () => shop.cleo.post_call(correction(number, "555-0177")),
+      () => shop.cleo.post_call(correction(number, "555-0199")),
+    )
+    shop.cleo.send(Server.callbacks.start(number, Seen.of(none)))
+    shop.cleo.send(Server.callbacks.miss(number, true, ""))
+    shop.cleo.send(shop.call(number, [("Wheel", :yes)]))
+    shop.set_progress(number, "Wheel", :done)
+    shop.hand_back(number)
+    try_the_counters_changes(shop.max)
+  })
+}
+
+fn correction(number: Int, phone: Str) -> ExportCall<Intake> {
+  Server.tickets.correct(number, Edit.of(intake_for("Ann"), intake_for("Ann", phone)))
 }
 
 // two_worlds can't make up these calls' arguments. A right guess at the phone number mustn't get a

@@ -36,12 +36,24 @@ fn Listing.new(number: Int, ticket: Ticket) -> Listing {
 
 export query search(user: User, db: State, query: Query) -> ServerPage<Listing> {
   words = query.search_words()
+  tickets = access.all_tickets(db, user)
+
+  // privacy.stet's proof can follow the phone numbers through a `map`, but not through a loop.
+  is_match = tickets.map(((number, ticket)) => {
+    words.is_empty() or has_words(number, ticket, access.phone(db, user, number) else "", words)
+  })
+
+  page_of_matches(tickets, is_match, query)
+}
+
+fn page_of_matches(
+  tickets: [(Int, Ticket)],
+  is_match: [Bool],
+  query: Query,
+) -> ServerPage<Listing> {
   var found = List<Listing>()
-  for (number, ticket) in access.all_tickets(db, user) {
-    if words.is_empty()
-        or has_words(number, ticket, access.phone(db, user, number) else "", words) {
-      found.push(Listing(number, ticket))
-    }
+  for at, (number, ticket) in tickets {
+    if is_match[at] { found.push(Listing(number, ticket)) }
   }
 
   // Any other column leaves them in order of their numbers, which is the order that they came in.
