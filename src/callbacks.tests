@@ -1,3 +1,4 @@
+import calls { Edit }
 import tasks
 import test_tabs { css }
 import server/scenarios { becomes_true, wait }
@@ -5,7 +6,10 @@ import ../share/worksheet { standings }
 import ./main { play }
 import ./people { invited }
 import ./shop { Shop, open_shop, read_repairs, read_spending }
+import ./board
 import ./repairs
+import ./repairs { Finding }
+import ./tickets
 
 with scenarios
 
@@ -42,12 +46,12 @@ test "a repair that's found during a call stops it, but getting on with the work
 
 test "of two callers who record opposite answers at once, one is saved and one is told" {
   play(() => {
+    shop = open_shop()
+    number = shop.check_in("Ann", 100)
+    shop.find(number, [("Wheel", 150)])
+    callers = [copy shop.cleo, invited("Cal", :counter).0]
+    answers = [shop.call(number, [("Wheel", :yes)]), shop.call(number, [("Wheel", :no)])]
     simulate(only: [], () => {
-      shop = open_shop()
-      number = shop.check_in("Ann", 100)
-      shop.find(number, [("Wheel", 150)])
-      callers = [copy shop.cleo, invited("Cal", :counter).0]
-      answers = [shop.call(number, [("Wheel", :yes)]), shop.call(number, [("Wheel", :no)])]
       is_saved = tasks.map_index(2, i => callers[i].post_call(answers[i]).status() == 200)
       expect is_saved[0] != is_saved[1]
       expect shop.repair(number, "Wheel").answer == (if is_saved[0] { :yes(150) } else { :no })
@@ -57,20 +61,70 @@ test "of two callers who record opposite answers at once, one is saved and one i
 
 test "a no that races a start is either obeyed or refused" {
   play(() => {
+    shop = open_shop()
+    number = shop.check_in("Ann", 100)
+    shop.find(number, [("Chain", 40)])
+    chain = Seen.of(shop.repair(number, "Chain"))
+    people = [copy shop.cleo, copy shop.max]
+    requests = [
+      shop.call(number, [("Chain", :no)]),
+      Server.repairs.set_progress(number, chain, :started),
+    ]
     simulate(only: [], () => {
-      shop = open_shop()
-      number = shop.check_in("Ann", 100)
-      shop.find(number, [("Chain", 40)])
-      chain = Seen.of(shop.repair(number, "Chain"))
-      people = [copy shop.cleo, copy shop.max]
-      requests = [
-        shop.call(number, [("Chain", :no)]),
-        Server.repairs.set_progress(number, chain, :started),
-      ]
       statuses = tasks.map_index(2, i => people[i].post_call(requests[i]).status())
       expect statuses.count(status => status == 200) == 1 and statuses.all(status => status < 500)
       expect shop.repair(number, "Chain").has_begun() == (statuses[1] == 200)
     })
+  })
+}
+
+test "a yes that races an increase never covers the higher price" {
+  play(() => {
+    shop = open_shop()
+    number = shop.check_in("Ann", 100)
+    shop.find(number, [("Wheel", 150)])
+    calling = shop.call(number, [("Wheel", :yes)])
+    was = Finding { title: "Wheel", price: 150 }
+    change = Edit.of(was, Finding { ..was, price: 180 })
+    raising = Server.repairs.revise(number, shop.repair(number, "Wheel").id, change)
+    statuses = simulate(only: [], () => {
+      tasks.map_index(2, i => {
+        if i == 0 {
+          shop.cleo.post_call(calling).status()
+        } else {
+          shop.max.post_call(raising).status()
+        }
+      })
+    })
+
+    expect statuses[0] is 200 | 400 and statuses[1] == 200
+    expect shop.repair(number, "Wheel").answer
+      == (if statuses[0] == 200 { :yes(150) } else { :not_asked })
+    expect shop.cleo.send(Server.board.call_list())[0].card.to_ask[0].price == 180
+  })
+}
+
+test "of a start, a lower limit and a hand-back at once, just one is saved" {
+  play(() => {
+    shop = open_shop()
+    number = shop.check_in("Ann", 100)
+    shop.find(number, [("Chain", 60)])
+    people = [copy shop.max, copy shop.cleo, copy shop.cleo]
+    requests = [
+      Server.repairs.set_progress(number, Seen.of(shop.repair(number, "Chain")), :started),
+      shop.call(number, [], limit: 50),
+      Server.tickets.hand_back(number, Seen.of(shop.ticket(number).worksheet)),
+    ]
+    statuses = simulate(only: [], () => {
+      tasks.map_index(3, i => people[i].post_call(requests[i]).status())
+    })
+
+    // Whichever comes first rules out the other two.
+    expect statuses.count(status => status == 200) == 1 and statuses.all(status => status < 500)
+    ticket = shop.ticket(number)
+    expect ticket.worksheet.repairs[0].has_begun() == (statuses[0] == 200)
+    expect (ticket.worksheet.limit == 50) == (statuses[1] == 200)
+    expect (ticket.handed_back is not none) == (statuses[2] == 200)
   })
 }
 
