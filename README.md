@@ -13,28 +13,44 @@ Open http://127.0.0.1:8081 and sign in. You're the owner, who can do every job, 
 `stet prove --thorough` and `stet test --thorough --scripts` check it. The tests and `stet run --watch` need Node 22.15 or later.
 
 ## What's proved
-For every list of repairs, in share/:
-- Repairs that are cleared without a call never total more than the limit, and one that the customer hasn't been asked about waits only if it doesn't fit, or is below an unanswered one.
-- No repair below an unanswered one is approved, unless work on it had already begun.
-- Once the customer has answered, a repair is approved only on a yes to at least its present price.
-- A call that's accepted loses no answer, changes only answers and the limit, and records a yes only at the price that was sent with it. A mechanic's new price leaves every answer as it was.
-- A bill is never more than the limit and the prices that the customer said yes to. Its exact total is only tested.
+For every list of repairs, in share/ and src/bench.stet:
+- **Clearing.** Repairs that are cleared without a call never total more than the limit, and one that the customer hasn't been asked about waits only if it doesn't fit, or is below an unanswered one.
+- **Order.** No repair below an unanswered one is approved, unless work on it had already begun. Starting a repair never takes the limit from a more important one.
+- **Consent.** Once the customer has answered, a repair is approved only on a yes to at least its present price.
+- **One call.** A call's questions are all the unanswered repairs, in order, and no others. One is needed just when the customer is undecided, a price is above its yes, or the unasked repairs total more than the limit. After a yes or a no to each question, nothing is left to ask, unless the limit was lowered too.
+- **Answers.** A call is accepted just when each reply is to a listed repair that hasn't begun, at its present price, no two replies disagree, and the limit covers the work begun under it. It then sets those answers and the limit, and changes nothing else.
+- **Money.** The bill is exactly the finished repairs' prices. The expected bill is every repair that's neither refused nor unanswered. The bill is never above that, and equals it once the bicycle is ready. Nor is it above the limit and the prices that the customer said yes to. The higher limit that a caller is offered is just what the unasked repairs cost.
+- **A mechanic's changes.** Adding, moving, renaming, repricing, removing and starting a repair each change just what was asked, and are refused only for a stated reason. A higher price also stops the work, unless a yes covers it or the limit would clear it afresh.
+- **Begun work.** None of those changes, and no call, can leave work that has begun outside its yes or the limit.
 
-On the server:
-- The call list's sort drops nobody, and puts the bicycles with no approved work left first. Fetching the customers for it is only tested.
-- No mutation deletes a ticket, changes one that has been handed back, changes one without adding to its history, or rewrites the history. What an entry says is only tested.
-- One function can read a saved phone number, and gives it only to counter staff and owners.
+For every mutation on the server, including one that's added later:
+- Only approved work is started, and a finished repair's price doesn't go up. Work under the limit doesn't go on at a higher price below an unanswered repair.
+- A new yes is for the repair's price at that moment. A repair that's answered or begun isn't renamed or removed, and a begun one keeps its answer.
+- Only mechanics and owners change repairs. Only counter staff and owners record answers and limits, and check a bicycle in, correct its details or hand it back. Only an owner sets someone else's name.
+- A customer is waiting for a call just when their bicycle is in the shop with an unanswered repair.
+- A ticket is never deleted, isn't handed back during a repair, and never changes afterwards.
+- Each change to a ticket adds to its history in the caller's own name, and the history is never rewritten.
+- Every ticket has a phone number, and no two of its repairs have the same id.
 
-## What's checked on every change
-The server refuses to save a change that breaks one of these, and tests break all but the first on purpose. The proofs about the limit and the bill rest on the first.
-- Work that has begun is within the customer's yes, or else within the limit.
-- Only approved work is started, and a finished repair's price doesn't go up.
-- A new yes is for the repair's price at that moment, and an answered repair isn't renamed or removed.
-- Only mechanics and owners change repairs, and only counter staff and owners record answers and limits.
-- A customer is on the call list just when their bicycle is in the shop with an unanswered repair.
+For particular queries and mutations:
+- The call list has every waiting customer and nobody else, with their own questions. Bicycles with no approved work left are first, and then the longest wait. When a wait begins or starts afresh is only tested.
+- A valid check-in, call or hand-back from the counter isn't refused. The limit and the answers are saved as they were sent, and a hand-back records the bill for the repairs that the counter saw. A call is refused if a repair's name, price, place or answer, or the limit, has changed since the caller saw it.
+- An added repair is saved at the price that was sent. That the mechanics' mutations otherwise pass a request on faithfully, and accept a valid one, is only tested.
+- No reply to a mechanic's query depends on a phone number, for the queries that src/privacy.stet lists, which today are all that take the saved data. One function can read a saved number, and gives it only to counter staff and owners. That no mutation copies one elsewhere, or gives it away in a refusal, is only tested.
+
+The proofs are about calls that return, and take the word of Stet's store and its sign-in code. They don't cover the page's screens, or timing.
+
+## What's checked at run time
+- The rules for every mutation are also checked before each change is saved. Those about who is waiting, phone numbers and ids are checked too on rows that another release saved.
+- That begun work is within its yes or the limit is a `where` on a Repair and on a Worksheet. The proofs about the limit and the bill rest on it. For saved rows, and for new code outside src/bench.stet, it's only checked.
+- That a new repair's id is unused is checked when it's added.
+
+src/state.tests breaks each of the rules, and both `where`s, on purpose.
 
 ## What's only tested
-Everything on the page, including its figures and that a yes is sent with the price that was on the screen. So are the refusals and their words, out-of-date screens, people acting at once, lost replies, crashes, the search, the suggested prices and the accounts.
+Everything on the page, including that it shows the proved figures and sends a yes with the price that was on the screen. So are the words of refusals, what the history says apart from the bill, a mechanic's out-of-date screen, people acting at once, lost replies, crashes, the workshop board, the search with its column of bills, the suggested prices and the accounts, including that a visitor sees nothing.
+
+src/model.tests also runs generated days of work on the real server and on a plain model of the shop. After each step it compares what was refused, the repairs, the call list, the workshop and the bills.
 
 ## The code
 - share/ has the rules that both sides use. Start with worksheet.stet, which decides what's cleared, and call.stet.
