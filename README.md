@@ -20,7 +20,7 @@ For every list of repairs, in share/ and src/bench.stet:
 - **One call.** A call's questions are all the unanswered repairs, in order, and no others. One is needed just when the customer is undecided, a price is above its yes, or the unasked repairs total more than the limit. After a yes or a no to each question, nothing is left to ask, unless the limit was lowered too.
 - **Answers.** A call is accepted just when each reply is to a listed repair that hasn't begun, at its present price, no two replies disagree, and the limit covers the work begun under it. It then sets those answers and the limit, and changes nothing else.
 - **Money.** The bill is exactly the finished repairs' prices. The expected bill is every repair that's neither refused nor unanswered. The bill is never above that, and equals it once the bicycle is ready. Nor is it above the limit and the prices that the customer said yes to. The higher limit that a caller is offered is just what the unasked repairs cost.
-- **A mechanic's changes.** Adding, moving, renaming, repricing, removing and starting a repair each change just what was asked, and are refused only for a stated reason. A higher price also stops the work, unless a yes covers it or the limit would clear it afresh.
+- **A mechanic's changes.** Adding, moving, renaming, repricing, removing and starting a repair each change just what was asked, and are refused only for a stated reason, or for a move above itself. A higher price also stops the work, unless a yes covers it or the limit would clear it afresh.
 - **Begun work.** None of those changes, and no call, can leave work that has begun outside its yes or the limit.
 
 For every mutation on the server, including one that's added later:
