@@ -292,3 +292,28 @@ test "a caller is asked before leaving answers unsaved" with test_tabs {
     expect tab.address() == "/calls"
   })
 }
+
+test "a caller is asked before leaving a raised limit unsaved" with test_tabs {
+  play(() => {
+    shop = open_shop()
+    tab = shop.cleo.open_tab("/calls/{anns_ticket(shop)}")
+    tab.click("Raise it to $265.00 to fit the rest")
+    tab.click("Ann's bicycle")
+    expect tab.address() == "/calls/101" and tab.value("New limit") == "265.00"
+  })
+}
+
+test "a no isn't thrown away when the line drops, and the second try gets no answer"
+    with test_tabs {
+  play(() => {
+    shop = open_shop()
+    tab = shop.cleo.open_tab("/calls/{anns_ticket(shop)}")
+    tab.click("Change the answer to Chain")
+    tab.click("No: Chain")
+    tab.click("No answer")
+    expect tab.is_visible("Leave without saving the customer's answers?")
+    tab.click("Cancel")
+    tab.click("Save the call")
+    expect shop.repair(101, "Chain").answer is :no
+  })
+}
