@@ -1,7 +1,8 @@
 import calls { Edit }
 import tasks
-import test_tabs { css }
+import test_tabs { BrowserTab, css }
 import server/scenarios { becomes_true, wait }
+import ../share/call { Verdict }
 import ../share/worksheet { standings }
 import ./main { play }
 import ./people { invited }
@@ -315,5 +316,64 @@ test "a no isn't thrown away when the line drops, and the second try gets no ans
     tab.click("Cancel")
     tab.click("Save the call")
     expect shop.repair(101, "Chain").answer is :no
+  })
+}
+
+type Said = tick(Verdict) | type_limit | take_offered_limit | clear_limit
+type Conversation = List<Said> where it.size <= 4
+type WayOut = link | back | no_answer | left_message
+
+fn enter(tab: BrowserTab, said: Said) {
+  offer = css("form button.small")
+  match said {
+    :tick(verdict) => tab.click(css(".to-ask li:first-child .verdict-{verdict.name}"))
+    :type_limit => tab.type("New limit", "120")
+    :take_offered_limit => if tab.count(offer) == 1 { tab.click(offer) }
+    :clear_limit => tab.type("New limit", "")
+  }
+}
+
+fn shows_an_answer(tab: BrowserTab) -> Bool {
+  tab.count(css("[aria-pressed=true]")) > 0 or tab.value("New limit") != ""
+}
+
+// If the caller is asked whether to leave, they answer with `agrees`.
+fn try_to_leave(tab: BrowserTab, way: WayOut, agrees: Bool) {
+  tab.set_allowed(:dialogs, agrees)
+  match way {
+    :link => tab.click("Calls")
+    :back => tab.back()
+    :no_answer => tab.click("No answer")
+    :left_message => tab.click("Left a message")
+  }
+
+  if tab.count(css("dialog[open]")) > 0 {
+    tab.click(if agrees { "Leave" } else { "Cancel" })
+  }
+}
+
+test "whatever the customer has said is only dropped if the caller agrees, and then stays dropped" (
+  conversation: Conversation,
+  way: WayOut,
+) with test_tabs {
+  set_time_limit(2m)
+  play(() => {
+    shop = open_shop()
+    _ = anns_ticket(shop)
+    tab = shop.cleo.open_tab("/calls")
+    tab.click("Call Ann about #101")
+    for said in conversation { enter(tab, said) }
+    if shows_an_answer(tab) {
+      before = (tab.value("New limit"), tab.texts(css("[aria-pressed=true]")))
+      try_to_leave(tab, way, false)
+      expect tab.address() == "/calls/101"
+      expect (tab.value("New limit"), tab.texts(css("[aria-pressed=true]"))) == before
+    }
+
+    try_to_leave(tab, way, shows_an_answer(tab))
+    expect tab.address() == "/calls"
+    tab.click("Ann's bicycle")
+    tab.click("Record a call")
+    expect not shows_an_answer(tab)
   })
 }
