@@ -56,6 +56,8 @@ accounts.
   removed meanwhile.
 - Pressing Call shows the rest of the counter who is calling. It's a warning, and doesn't lock anyone
   out. A customer who isn't reached keeps their place on the list.
+- Answers and a new limit count only once the call is saved. The caller is asked before leaving
+  without them, which includes pressing No answer or Left a message.
 - A bicycle can be handed back at any time that no repair is under way. Whatever is unfinished or
   unanswered is left undone.
 - A new repair's name and price are suggested from finished repairs on the newest 300 tickets.

@@ -274,6 +274,7 @@ test "a missed call keeps its note, and its limit is neither saved nor offered a
     tab.type("New limit", "500")
     tab.type("Note", "Try after five.")
     tab.click("Left a message")
+    tab.click("Leave")
     tab.click("Call Ann about #101")
     expect tab.texts(css(".history p"))[..3]
       == ["Started a call", "Called, and left a message", "Note: Try after five."]

@@ -3,6 +3,7 @@
 import calls
 import icons { Icon }
 import router
+import widgets/dialog
 import widgets/toasts
 import ../../share/call { Call, Reply, quote }
 import ../../share/money { Amount, Money }
@@ -16,12 +17,30 @@ import ./layout { ShopLayout }
 import ./parts { AmountField, PhoneLink, Tag, dollars }
 import ./spending { Spending }
 
+// What the customer has said, until it's saved.
+data Heard { replies: List<Reply> = [], typed_limit: Text = "" }
+
+const leaving_question = "Leave without saving the customer's answers?"
+
 view CallScreen(number: Int) at "/calls/{number}" in ShopLayout {
   live sheet = await Server.callbacks.sheet(number)
   live entries = await Server.history.of_ticket(number)
   var note = ""
+  var heard = Heard {}
+  live has_unsaved_answers = @heard != Heard {}
+
+  task keep_answers {
+    run while @has_unsaved_answers
+
+    await router.ask_before_leaving(leaving_question)
+  }
 
   fn miss(left_message: Bool) {
+    // The task above isn't asked about a move that code makes.
+    if @has_unsaved_answers and not await dialog.confirm(leaving_question, accept: "Leave") {
+      return
+    }
+
     await Server.callbacks.miss(number, left_message, @note)
     router.push("/calls")
   }
@@ -38,46 +57,38 @@ view CallScreen(number: Int) at "/calls/{number}" in ShopLayout {
       <button on.click={await miss(true)}><Icon name={icons.voicemail}/>"Left a message"</button>
     </div>
   </header>
-  <CallForm number={number} sheet={@sheet} note={edit @note}>
+  <CallForm number={number} sheet={@sheet} heard={edit @heard} note={edit @note}>
     <HistoryList entries={@entries}/>
   </CallForm>
 }
 
-view CallForm(number: Int, sheet: CallSheet, edit note: Text, children: view()) {
+view CallForm(number: Int, sheet: CallSheet, edit heard: Heard, edit note: Text, children: view()) {
   live saved = sheet.worksheet
   live decision = calls.deciding_on(quote(@saved))
-  var replies = List<Reply>()
-  var typed_limit = ""
-  live outcome = outcome_of(@saved, @replies, @typed_limit)
-
-  task keep_answers {
-    run while not @replies.is_empty()
-
-    await router.ask_before_leaving("Leave without saving the customer's answers?")
-  }
+  live outcome = outcome_of(@saved, @heard.replies, @heard.typed_limit)
 
   fn save() {
     await Server.callbacks.record(number, @decision.seen, @outcome.call, @note)
-    @replies = []
+    @heard = Heard {}
     await next_draw()
     toasts.show("The call with {sheet.details.customer} is saved.", kind: :success)
     router.push("/calls")
   }
 
   <div class="with-aside call">
-    <Questions saved={@saved} after={@outcome.worksheet} replies={edit @replies}/>
+    <Questions saved={@saved} after={@outcome.worksheet} replies={edit @heard.replies}/>
     <form class="card" on.submit={await save()}>
       <h2>"After this call"</h2>
       <Spending sheet={@outcome.worksheet}/>
       // A limit that was typed for an earlier call mustn't come back in a later one.
       <AmountField
         label="New limit"
-        value={edit @typed_limit}
+        value={edit @heard.typed_limit}
         placeholder="No change"
         data-never-store=""
       />
       if totals.limit_for_the_rest(@outcome.worksheet) is some(enough) {
-        <button type="button" class="small" on.click={@typed_limit = "{enough}"}>
+        <button type="button" class="small" on.click={@heard.typed_limit = "{enough}"}>
           <Icon name={icons.trending_up}/>
           "Raise it to {dollars(enough)} to fit the rest"
         </button>
