@@ -230,6 +230,25 @@ test "a yes that was ticked before an increase doesn't carry over to it" with te
   })
 }
 
+test "a yes that was ticked before a renaming doesn't carry over to it" with test_tabs {
+  play(() => {
+    shop = open_shop()
+    tab = shop.cleo.open_tab("/calls/{anns_ticket(shop)}")
+    tab.click("Yes: Wheel")
+    was = Finding { title: "Wheel", price: 150 }
+    change = Edit.of(was, Finding { ..was, title: "Respray" })
+    _ = shop.max.send(Server.repairs.revise(101, shop.repair(101, "Wheel").id, change))
+    expect becomes_true(5s, () => tab.is_visible("Yes: Respray"))
+    expect tab.attribute("Yes: Respray", "aria-pressed") == "false"
+    expect tab.is_visible("This was “Wheel” when they answered. Ask again.")
+    expect tab.is_disabled("Save the call")
+
+    tab.click("No: Respray")
+    for _ in 0..2 { tab.click("Save the call") }
+    expect shop.repair(101, "Respray").answer is :no
+  })
+}
+
 test "a yes that's overtaken by an increase on its way to the server isn't saved" with test_tabs {
   play(() => {
     shop = open_shop()
