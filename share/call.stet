@@ -1,13 +1,13 @@
 // What a call does to a worksheet. The page uses this too, to show the outcome before it's saved.
 import calls
 import ./money { Amount }
-import ./repair { Answer, Repair }
+import ./repair { Answer, Repair, Title }
 import ./worksheet { Worksheet, committed }
 
 pub type Verdict = yes | no | undecided
 
-// `price` is the one that was on the caller's screen when the customer answered.
-pub data Reply { repair_id: Text, price: Amount, verdict: Verdict }
+// `title` and `price` are what was on the caller's screen when the customer answered.
+pub data Reply { repair_id: Text, title: Title, price: Amount, verdict: Verdict }
 
 pub data Call { replies: List<Reply>, limit: Amount }
 
@@ -38,11 +38,14 @@ pub fn Call.applied_to(self, sheet: Worksheet) -> Worksheet {
     }
   }
 
-  // A new yes is one that the customer gave, to that repair, at the price that the caller saw.
+  // A new yes is one that the customer gave, to that repair, by the name and at the price that the
+  // caller saw.
   claim if succeeds {
     every i, was in sheet.repairs {
       if result.repairs[i].answer is :yes(price) and was.answer != :yes(price) {
-        any reply in @replies { reply == Reply { repair_id: was.id, price, verdict: :yes } }
+        any reply in @replies {
+          reply == Reply { repair_id: was.id, title: was.title, price, verdict: :yes }
+        }
       }
     }
   }

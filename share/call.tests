@@ -1,7 +1,7 @@
 import ./worksheet { found, standings }
 
 fn reply(title: Str, price: Amount, verdict: Verdict) -> Reply {
-  Reply { repair_id: title, price, verdict }
+  Reply { repair_id: title, title, price, verdict }
 }
 
 // Half of the limit has gone on the chain, and the other two need a call.

@@ -30,7 +30,7 @@ fn after(step: Step, before: Worksheet) -> Worksheet {
     :work(part, progress) => bench.set_progress(edit sheet, part.name, progress)
     :answer(part, verdict) => {
       price = before.repairs[bench.position(before, part.name)].price
-      reply = Reply { repair_id: part.name, price, verdict }
+      reply = Reply { repair_id: part.name, title: part.name, price, verdict }
       sheet = Call { replies: [reply], limit: before.limit }.applied_to(before)
     }
     :set_limit(tens) => sheet = Call { replies: [], limit: amount(tens) }.applied_to(before)

@@ -65,7 +65,7 @@ pub fn Shop.call(
   sheet = @ticket(number).worksheet
   replies = answers.map(((title, verdict)) => {
     repair = @repair(number, title)
-    Reply { repair_id: repair.id, price: repair.price, verdict }
+    Reply { repair_id: repair.id, title, price: repair.price, verdict }
   })
 
   outcome = Call { replies, limit: limit else sheet.limit }

@@ -45,7 +45,12 @@ view Question(line: Line, outcome: Standing, edit replies: List<Reply>) {
     was_chosen = @verdict == chosen
     @replies.retain(other => other.repair_id != @repair.id)
     if not was_chosen {
-      @replies.push(Reply { repair_id: @repair.id, price: @repair.price, verdict: chosen })
+      @replies.push(Reply {
+        repair_id: @repair.id,
+        title: @repair.title,
+        price: @repair.price,
+        verdict: chosen,
+      })
     }
   }
 
