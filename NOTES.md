@@ -38,7 +38,8 @@ accounts.
 - A repair's price never goes up while it's marked as finished, and a customer is billed only for finished repairs.
 
 ### The record
-- An answer stays with the repair that it was given for, which can't then be renamed or removed.
+- An answer stays with the repair that it was given for, which can't then be renamed or removed. If
+  it's renamed before the call is saved, the customer has to be asked again.
 - Every change to a ticket goes in its history, with who made it, and the history is never rewritten.
 - A ticket is never deleted, and never changes once its bicycle has been handed back.
 

@@ -18,7 +18,7 @@ For every list of repairs, in share/ and src/bench.stet:
 - **Order.** No repair below an unanswered one is approved, unless work on it had already begun. Starting a repair never takes the limit from a more important one.
 - **Consent.** Once the customer has answered, a repair is approved only on a yes to at least its present price.
 - **One call.** A call's questions are all the unanswered repairs, in order, and no others. One is needed just when the customer is undecided, a price is above its yes, or the unasked repairs total more than the limit. After a yes or a no to each question, nothing is left to ask, unless the limit was lowered too.
-- **Answers.** A call is accepted just when each reply is to a listed repair that hasn't begun, at its present price, no two replies disagree, and the limit covers the work begun under it. It then sets those answers and the limit, and changes nothing else.
+- **Answers.** A call is accepted just when each reply is to a listed repair that hasn't begun, by its present name and at its present price, no two replies disagree, and the limit covers the work begun under it. It then sets those answers and the limit, and changes nothing else.
 - **Money.** The bill is exactly the finished repairs' prices. The expected bill is every repair that's neither refused nor unanswered. The bill is never above that, and equals it once the bicycle is ready. Nor is it above the limit and the prices that the customer said yes to. The higher limit that a caller is offered is just what the unasked repairs cost.
 - **A mechanic's changes.** Adding, moving, renaming, repricing, removing and starting a repair each change just what was asked, and are refused only for a stated reason, or for a move above itself. A higher price also stops the work, unless a yes covers it or the limit would clear it afresh.
 - **Begun work.** None of those changes, and no call, can leave work that has begun outside its yes or the limit.
@@ -48,7 +48,7 @@ The proofs are about calls that return, and take the word of Stet's store and it
 src/state.tests breaks each of the rules, and both `where`s, on purpose.
 
 ## What's only tested
-Everything on the page, including that it shows the proved figures and sends a yes with the price that was on the screen. So are the words of refusals, what the history says apart from the bill, a mechanic's out-of-date screen, people acting at once, lost replies, crashes, the workshop board, the search with its column of bills, the suggested prices and the accounts, including that a visitor sees nothing.
+Everything on the page, including that it shows the proved figures and sends a yes with the name and the price that were on the screen. So are the words of refusals, what the history says apart from the bill, a mechanic's out-of-date screen, people acting at once, lost replies, crashes, the workshop board, the search with its column of bills, the suggested prices and the accounts, including that a visitor sees nothing.
 
 src/model.tests also runs generated days of work on the real server and on a plain model of the shop. After each step it compares what was refused, the repairs, the call list, the workshop and the bills.
 

@@ -106,11 +106,14 @@ pub spec fn is_in_order(call: Call, sheet: Worksheet) -> Bool {
     })
 }
 
-// The repair is still there, at the price that the caller saw, and nobody has started it.
+// The repair is still there, by the name and at the price that the caller saw, and nobody has
+// started it.
 spec fn is_answerable(sheet: Worksheet, reply: Reply) -> Bool {
   (any repair in sheet.repairs { repair.id == reply.repair_id }) and every repair in sheet.repairs {
     if repair.id == reply.repair_id {
-      repair.price == reply.price and repair.progress is :not_started
+      repair.title == reply.title
+        and repair.price == reply.price
+        and repair.progress is :not_started
     }
   }
 }
@@ -124,6 +127,10 @@ fn check_reply(sheet: Worksheet, reply: Reply) {
 
   for repair in sheet.repairs {
     if repair.id != reply.repair_id { continue }
+    if repair.title != reply.title {
+      fail calls.invalid("“{reply.title}” is now “{repair.title}”. Ask the customer again.")
+    }
+
     if repair.price != reply.price {
       fail calls.invalid("“{repair.title}” now costs ${repair.price}. Ask the customer again.")
     }

@@ -38,6 +38,11 @@ test "an answer to any other price is refused" {
     and e.message == "“Wheel” now costs $90.00. Ask the customer again."
 }
 
+test "an answer to any other name is refused" {
+  expect after(100, [Reply { ..reply("Wheel", 90, each(:yes, :no)), title: "Rim" }]) fails e
+    and e.message == "“Rim” is now “Wheel”. Ask the customer again."
+}
+
 test "an answer is refused for work that has begun or gone, or that has two" {
   expect after(100, [reply("Chain", 50, :no)]) fails e and e.message.contains("already begun")
   expect after(100, [reply("Fork", 50, :no)]) fails e and e.message.contains("removed")

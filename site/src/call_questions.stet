@@ -1,6 +1,7 @@
 // The repairs on the call screen, with the buttons for the customer's answers.
 import icons { Icon }
 import ../../share/call { Reply, Verdict }
+import ../../share/repair { Repair }
 import ../../share/worksheet { Line, Standing, Worksheet }
 import ./badges { ProgressBadge, StandingBadge }
 import ./parts { dollars }
@@ -36,8 +37,10 @@ view Question(line: Line, outcome: Standing, edit replies: List<Reply>) {
   live repair = line.repair
   live reply = @replies.first_where(reply => reply.repair_id == @repair.id)
 
-  // A tick holds the price that was on the screen, so it's no longer shown if that changes.
-  live verdict = if @reply?.price == @repair.price { @reply?.verdict } else { none }
+  // A tick holds the name and the price that were on the screen, so it's no longer shown if either
+  // changes.
+  live former = if @reply is some(reply) { what_changed(reply, @repair) } else { none }
+  live verdict = if @former is none { @reply?.verdict } else { none }
   var is_changing = false
 
   // Pressing the chosen answer again takes it back.
@@ -74,10 +77,10 @@ view Question(line: Line, outcome: Standing, edit replies: List<Reply>) {
           "Change"
         </button>
       }
-      if @reply is some(reply) and reply.price != @repair.price {
+      if @former is some(former) {
         <p class="outcome danger">
           <Icon name={icons.triangle_alert}/>
-          "This was {dollars(reply.price)} when they answered. Ask again."
+          "This was {former} when they answered. Ask again."
         </p>
       } else if line.standing.is_unanswered or outcome != line.standing {
         // A question always has this line, so that the buttons below don't move at a click.
@@ -87,6 +90,12 @@ view Question(line: Line, outcome: Standing, edit replies: List<Reply>) {
       }
     </div>
   </li>
+}
+
+// The name or the price that the customer answered to, if the repair no longer has it.
+fn what_changed(reply: Reply, repair: Repair) -> Text? {
+  if reply.title != repair.title { return "“{reply.title}”" }
+  if reply.price != repair.price { dollars(reply.price) } else { none }
 }
 
 view VerdictButtons(title: Str, chosen: Verdict?, on.choose: Verdict) {
