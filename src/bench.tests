@@ -61,3 +61,9 @@ test "a repair that's answered or begun can't be renamed or removed" {
   describe(edit sheet, "Chain", "Chain", "It's rusty.")
   expect sheet.repairs[0].note == "It's rusty."
 }
+
+test "a refused repair can't be added again with an extra space in its name" {
+  var sheet = Worksheet { limit: 100, repairs: [found("Rear wheel", 80, :no)] }
+  expect add(edit sheet, found("Rear  wheel", 80), none) fails e
+    and e.message == "That repair is already on this ticket."
+}
