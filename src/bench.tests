@@ -67,3 +67,35 @@ test "a refused repair can't be added again with an extra space in its name" {
   expect add(edit sheet, found("Rear  wheel", 80), none) fails e
     and e.message == "That repair is already on this ticket."
 }
+
+// What can come before, between or after a name's words, and doesn't show as more than a space.
+table Filler       | text: Str {
+  space            | " "
+  tab              | "\t"
+  no_break_space   | "\u{a0}"
+  zero_width_space | "\u{200b}"
+  soft_hyphen      | "\u{ad}"
+  direction_mark   | "\u{200e}"
+}
+
+type Fillers = List<Filler> where it.size <= 4
+
+fn spelled(words: [Str], fillers: Fillers, in_capitals: Bool) -> Text {
+  gap = fillers.map(filler => filler.text).join("")
+  name = "{gap}{words.join(" {gap}")}{gap}"
+  if in_capitals { unicode.upper(name) } else { name }
+}
+
+test "a name is taken just when another reads the same, however each was typed" (
+  fillers: [Fillers; 2],
+  in_capitals: Bool,
+) {
+  listed = spelled(["Rear", "wheel"], fillers[0], false)
+  var sheet = Worksheet { limit: 100, repairs: [found(listed, 80, :no), found("Bell", 5)] }
+  same = spelled(["Rear", "wheel"], fillers[1], in_capitals)
+  expect add(edit sheet, found(same, 80), none) fails e and e.field == "title"
+  expect describe(edit sheet, "Bell", same, "") fails e and e.field == "title"
+
+  add(edit sheet, found(spelled(["Rear", "wheel", "nut"], fillers[1], in_capitals), 1), none)
+  describe(edit sheet, "Bell", spelled(["Front", "wheel"], fillers[1], in_capitals), "")
+}
