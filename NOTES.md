@@ -47,7 +47,8 @@ accounts.
 - The call list begins with the bicycles that have no approved work left. Within each group, whoever
   has waited longest for their call comes first. A call that leaves something unanswered starts that
   wait afresh.
-- A ticket has at most 100 repairs, no two with the same name, and a price or a limit is at most $100,000.
+- A ticket has at most 100 repairs, and a price or a limit is at most $100,000. A repair can't be
+  given the same name as another on its ticket, whatever the capitals, extra spaces or invisible marks.
 - A customer may also be undecided, lower their limit as far as the work that has begun under it, or
   change their mind about any repair that hasn't begun.
 - Raising the price of a repair that's under way stops it, unless a yes covers that price or the

@@ -5,11 +5,11 @@
 must only panic explicitly
 
 import calls
-import unicode
 import ../share/money { Amount }
 import ../share/repair { Note, Progress, Repair, Title, covers }
 import ../share/worksheet
 import ../share/worksheet { Standing, Worksheet, max_repairs }
+import ./titles
 
 // Puts the repair just above the one whose id is `above`, or last if that's none.
 pub fn add(edit sheet: Worksheet, take repair: Repair, above: Str?) {
@@ -54,18 +54,22 @@ pub fn remove(edit sheet: Worksheet, id: Str) {
 pub fn describe(edit sheet: Worksheet, id: Str, title: Title, note: Note) {
   claim succeeds
     == (find(old sheet, id) is some(was)
-      and (title == was.title or is_untouched(was))
-      and is_free(old sheet.repairs.filter(other => other.id != id), title))
+      and (title == was.title
+        or (is_untouched(was)
+          and is_free(old sheet.repairs.filter(other => other.id != id), title))))
   claim if succeeds and find(old sheet, id) is some(was) {
     is_replaced(old sheet, sheet, id, Repair { ..was, title, note })
   }
 
   at = position(sheet, id)
-  if title != sheet.repairs[at].title and sheet.repairs[at].is_settled() {
-    fail calls.invalid("A repair keeps its name once it's answered or begun.", field: "title")
+  if title != sheet.repairs[at].title {
+    if sheet.repairs[at].is_settled() {
+      fail calls.invalid("A repair keeps its name once it's answered or begun.", field: "title")
+    }
+
+    check_title_is_free(sheet.repairs.filter(other => other.id != id), title)
   }
 
-  check_title_is_free(sheet.repairs.filter(other => other.id != id), title)
   sheet.repairs[at] = Repair { ..sheet.repairs[at], title, note }
 }
 
@@ -141,8 +145,8 @@ table why_not_approved(standing: Standing) -> Str {
 
 // This stops two mechanics from adding the same repair, and one from adding a refused repair again.
 fn check_title_is_free(others: [Repair], title: Str) {
-  key = unicode.name_key(title)
-  if others.any(other => unicode.name_key(other.title) == key) {
+  key = titles.key(title)
+  if others.any(other => titles.key(other.title) == key) {
     fail calls.invalid("That repair is already on this ticket.", field: "title")
   }
 }
@@ -170,7 +174,7 @@ spec fn is_untouched(repair: Repair) -> Bool {
 }
 
 spec fn is_free(others: [Repair], title: Str) -> Bool {
-  every other in others { unicode.name_key(other.title) != unicode.name_key(title) }
+  every other in others { titles.key(other.title) != titles.key(title) }
 }
 
 // Whether `after` has `now` in place of that repair, and differs in nothing else.

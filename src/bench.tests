@@ -1,3 +1,4 @@
+import unicode
 import ../share/worksheet { found }
 
 test "a ticket takes a hundred repairs and no more" {
@@ -66,6 +67,13 @@ test "a refused repair can't be added again with an extra space in its name" {
   var sheet = Worksheet { limit: 100, repairs: [found("Rear wheel", 80, :no)] }
   expect add(edit sheet, found("Rear  wheel", 80), none) fails e
     and e.message == "That repair is already on this ticket."
+}
+
+test "a saved repair whose name reads the same as another's can still be edited" {
+  repairs: List<Repair> = [found("Rear wheel", 80, :no), found("Rear  wheel", 80, :yes(80))]
+  var sheet = Worksheet { limit: 100, repairs }
+  describe(edit sheet, "Rear  wheel", "Rear  wheel", "It's bent.")
+  expect sheet.repairs[1].note == "It's bent."
 }
 
 // What can come before, between or after a name's words, and doesn't show as more than a space.

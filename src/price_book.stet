@@ -1,10 +1,10 @@
 // Suggests a repair's name and price from the work that the shop has finished lately.
 import text_search
-import unicode
 import server/backend { User }
 import ../share/money { Amount }
 import ./access
 import ./state { State }
+import ./titles
 
 pub data Suggestion { title: Text, price: Amount }
 
@@ -19,7 +19,7 @@ export query suggest(user: User, db: State, typed: Text) -> List<Suggestion> {
     for repair in ticket.worksheet.repairs {
       if repair.progress is not :done or not text_search.contains(repair.title, typed) { continue }
       suggestion = Suggestion { title: repair.title, price: repair.price }
-      _ = by_name.get_or_insert(unicode.name_key(repair.title), suggestion)
+      _ = by_name.get_or_insert(titles.key(repair.title), suggestion)
       if by_name.size == most_suggestions { return by_name.values() }
     }
   }

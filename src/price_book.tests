@@ -14,7 +14,7 @@ test "a finished repair is suggested at its latest price, and picking it fills i
     with scenarios, test_tabs {
   play(() => {
     shop = open_shop()
-    finish(shop, "new chain", 35)
+    finish(shop, "new  chain", 35)
     finish(shop, "New chain", 38.50)
     finish(shop, "Bell", 5)
     shop.find(shop.check_in("Bo", 500), [("Chainring", 70)])
