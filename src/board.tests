@@ -129,3 +129,17 @@ test "of two people who press Call at once, the second is told" {
       and e.message == "This customer no longer needs a call."
   })
 }
+
+test "Call anyway opens the call, on a list that was open when a colleague began theirs"
+    with test_tabs {
+  play(() => {
+    shop = open_shop()
+    fill(shop)
+    (cleo, cal) = (shop.cleo.open_tab("/"), invited("Cal", :counter).0.open_tab("/"))
+    cleo.click("Call Di about #104")
+    wait(1m)
+    cal.click("Call Di about #104")
+    cal.click("Call anyway")
+    expect cal.address() == "/calls/104"
+  })
+}
