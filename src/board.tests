@@ -143,3 +143,50 @@ test "Call anyway opens the call, on a list that was open when a colleague began
     expect cal.address() == "/calls/104"
   })
 }
+
+type Caller = Int where 0 <= it <= 1
+type Ending = no_answer | left_message | walks_away
+type Tries = List<(Caller, Ending)> where it.size <= 5
+
+test "Call always opens the call, with a warning just when a colleague may be on the phone" (
+  tries: Tries,
+) with test_tabs {
+  set_time_limit(2m)
+  play(() => {
+    shop = open_shop()
+    shop.find(shop.check_in("Ann", 100), [("Wheel", 150)])
+    tabs = [shop.cleo.open_tab("/"), invited("Cal", :counter).0.open_tab("/")]
+    var on_the_phone: Caller? = none
+    for (caller, ending) in tries {
+      wait(1m)
+      tab = tabs[caller]
+      tab.click("Call Ann about #101")
+      expect tab.is_visible("Call anyway") == (on_the_phone == 1 - caller)
+      if tab.is_visible("Call anyway") { tab.click("Call anyway") }
+      expect tab.address() == "/calls/101"
+
+      tab.click(match ending {
+        :no_answer => "No answer"
+        :left_message => "Left a message"
+        :walks_away => "Calls"
+      })
+
+      on_the_phone = if ending is :walks_away { caller } else { none }
+    }
+  })
+}
+
+test "Call anyway is stopped if that call has ended while the warning was up" with test_tabs {
+  play(() => {
+    shop = open_shop()
+    fill(shop)
+    cleo = shop.cleo.open_tab("/")
+    cleo.click("Call Di about #104")
+    cal = invited("Cal", :counter).0.open_tab("/")
+    cal.click("Call Di about #104")
+    cleo.click("Left a message")
+    wait(5s)
+    cal.click("Call anyway")
+    expect cal.address() == "/calls" and cal.is_visible("Cleo left a message now")
+  })
+}
