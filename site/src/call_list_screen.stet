@@ -1,5 +1,5 @@
 // The customers to call, beginning with those whose bicycles are at a standstill.
-import calls
+import calls { Seen }
 import icons { Icon }
 import router
 import widgets/dialog
@@ -79,15 +79,16 @@ view CallbackRow(callback: Callback) {
 
 view CallButton(callback: Callback) {
   live card = callback.card
-  live decision = calls.deciding_on(callback.last_attempt)
 
   fn start_call() {
+    // `calls.deciding_on` would stop the first press after each of a colleague's tries.
+    seen = Seen.of(callback.last_attempt)
     if callback.last_attempt is some(other) and other.reach is :dialing and not other.is_mine {
       question = "{other.by} may still be on the phone with {@card.details.customer}."
       if not await dialog.confirm(question, accept: "Call anyway") { return }
     }
 
-    await Server.callbacks.start(@card.number, @decision.seen)
+    await Server.callbacks.start(@card.number, seen)
     router.push("/calls/{@card.number}")
   }
 
