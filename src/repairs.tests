@@ -1,5 +1,5 @@
 import test_tabs { BrowserTab, css }
-import server/scenarios { becomes_true, kill, start }
+import server/scenarios { becomes_true, kill, start, wait }
 import ./account { joined }
 import ./main { play }
 import ./shop { open_shop, read_repairs, read_spending }
@@ -169,6 +169,28 @@ test "a mechanic renames one repair, and removes another to free the limit" with
     tab.click("Remove")
     tab.click("Remove it")
     expect read_repairs(tab) == ["Chain, $40.00, Within the limit"]
+  })
+}
+
+test "a mechanic whose renaming is overtaken by an answer can put the name back, and save the rest"
+    with test_tabs {
+  play(() => {
+    shop = open_shop()
+    number = shop.check_in("Ann", 100)
+    shop.find(number, [("Wheel", 80)])
+    tab = shop.max.open_tab("/tickets/{number}")
+    tab.click("More for Wheel")
+    tab.click("Edit")
+    tab.type("New price", "70")
+    tab.type("Name", "Rear wheel")
+    shop.cleo.send(shop.call(number, [("Wheel", :yes)]))
+    wait(5s)
+    tab.click("Save")
+    expect tab.is_visible("A repair keeps its name once it's answered or begun.")
+
+    tab.type("Name", "Wheel")
+    tab.click("Save")
+    expect read_repairs(tab) == ["Wheel, $70.00, Customer said yes"]
   })
 }
 
