@@ -1,5 +1,6 @@
 import test_tabs { BrowserTab, css }
 import server/scenarios { becomes_true, kill, start, wait }
+import ../share/call { Verdict }
 import ./account { joined }
 import ./main { play }
 import ./shop { open_shop, read_repairs, read_spending }
@@ -172,8 +173,12 @@ test "a mechanic renames one repair, and removes another to free the limit" with
   })
 }
 
-test "a mechanic whose renaming is overtaken by an answer can put the name back, and save the rest"
+type Settling = answer(Verdict) | work(Progress)
+
+test "a mechanic whose renaming is overtaken can put the name back, and save the rest"
     with test_tabs {
+  settling: Settling =
+    each(:answer(:yes), :answer(:no), :answer(:undecided), :work(:started), :work(:done))
   play(() => {
     shop = open_shop()
     number = shop.check_in("Ann", 100)
@@ -183,14 +188,22 @@ test "a mechanic whose renaming is overtaken by an answer can put the name back,
     tab.click("Edit")
     tab.type("New price", "70")
     tab.type("Name", "Rear wheel")
-    shop.cleo.send(shop.call(number, [("Wheel", :yes)]))
+    match settling {
+      :answer(verdict) => shop.cleo.send(shop.call(number, [("Wheel", verdict)]))
+      :work(progress) => shop.set_progress(number, "Wheel", progress)
+    }
+
     wait(5s)
     tab.click("Save")
     expect tab.is_visible("A repair keeps its name once it's answered or begun.")
-
     tab.type("Name", "Wheel")
     tab.click("Save")
-    expect read_repairs(tab) == ["Wheel, $70.00, Customer said yes"]
+    expect shop.repair(number, "Wheel").price == 70
+
+    // The next editor doesn't offer a renaming that would be refused.
+    tab.click("More for Wheel")
+    tab.click("Edit")
+    expect tab.attribute("Name", "readonly") is not none
   })
 }
 
