@@ -60,6 +60,6 @@ pub view RepairActions(number: Int, line: Line) {
     </Menu>
   </div>
   if @is_editing {
-    <RepairEditor number={number} repair={@repair} on.close={@is_editing = false}/>
+    <RepairEditor key={@repair.id} number={number} repair={@repair} on.close={@is_editing = false}/>
   }
 }

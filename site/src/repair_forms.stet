@@ -79,6 +79,9 @@ view TitleField(edit title: Text) {
 pub view RepairEditor(number: Int, repair: Repair, on.close) {
   var draft = Draft.of(Finding { title: repair.title, price: repair.price, note: repair.note })
 
+  // This doesn't follow the repair, so that a renaming that has been overtaken can be taken back.
+  var is_name_fixed = repair.is_settled()
+
   <dialog.Dialog aria-label="Edit {repair.title}" on.close={on.close()}>
     <form
       edits={edit @draft}
@@ -96,7 +99,7 @@ pub view RepairEditor(number: Int, repair: Repair, on.close) {
         required
         autofocus
       />
-      <Field label="Name" value={edit @draft.title} readonly={repair.is_settled()} required/>
+      <Field label="Name" value={edit @draft.title} readonly={@is_name_fixed} required/>
       <div><label>"Note for the call" <textarea value={edit @draft.note}></textarea></label></div>
       <footer>
         <button type="button" on.click={on.close()}>"Cancel"</button>
