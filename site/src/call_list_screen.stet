@@ -81,7 +81,7 @@ view CallButton(callback: Callback) {
   live card = callback.card
 
   fn start_call() {
-    // `calls.deciding_on` would stop the first press after each of a colleague's tries.
+    // allow(unchecked-edit): colleagues keep trying as they watch, and a live call is asked about.
     seen = Seen.of(callback.last_attempt)
     if callback.last_attempt is some(other) and other.reach is :dialing and not other.is_mine {
       question = "{other.by} may still be on the phone with {@card.details.customer}."
