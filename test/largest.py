@@ -33,6 +33,15 @@ def call(export, **args):
     return json.loads(text)
 
 
+def sign_in():
+    for _ in range(300):
+        try:
+            return call("account/sign_in", email=EMAIL, password=PASSWORD)
+        except ConnectionRefusedError:
+            time.sleep(0.1)
+    raise SystemExit("The server didn't start.")
+
+
 INTAKE = {"details": {"customer": "Ann", "bicycle": "Tourer", "request": ""}, "phone": "555-0142"}
 
 
@@ -73,6 +82,74 @@ def the_largest_ticket_goes_from_check_in_to_its_bill():
     assert call("archive/search", query=query)["rows"][0]["bill"] == 10_000_000
 
 
+def sample_requests():
+    """A valid request, about a new ticket, to each of the shop's exports that takes some text."""
+    finding = {"title": "Wheel", "price": 50, "note": ""}
+    number = check_in(100, [finding, {"title": "Fork", "price": 300}])
+    sheet = worksheet(number)
+    wheel, fork = sheet["repairs"]
+    requests = {
+        "archive/search": {"query": {"search": "ann", "filter": "", "sort": "customer"}},
+        "callbacks/miss": {"left_message": True, "note": ""},
+        "callbacks/record": yes_to_everything(number),
+        "price_book/suggest": {"typed": "rim"},
+        "repairs/add": {"finding": {**finding, "title": "Bell"}, "above": wheel["id"]},
+        "repairs/move": {"id": fork["id"], "above": wheel["id"]},
+        "repairs/remove": {"seen": wheel},
+        "repairs/revise": {"id": wheel["id"], "change": {"was": finding, "now": finding}},
+        "repairs/set_progress": {"seen": wheel, "progress": "done"},
+        "tickets/check_in": {"intake": INTAKE, "limit": 100},
+        "tickets/correct": {"change": {"was": INTAKE, "now": INTAKE}},
+        "tickets/hand_back": {"seen": sheet},
+    }
+    has_no_ticket = ["archive/search", "price_book/suggest", "tickets/check_in"]
+    return {
+        export: args if export in has_no_ticket else {"number": number, **args}
+        for export, args in requests.items()
+    }
+
+
+def paths_in(value, path=()):
+    """Where a request has a text or a list."""
+    if isinstance(value, dict):
+        for key, part in value.items():
+            yield from paths_in(part, (*path, key))
+    elif isinstance(value, list):
+        yield path
+        yield from paths_in(value[0], (*path, 0))
+    elif isinstance(value, str):
+        yield path
+
+
+def inflated(value, path):
+    """The request with that part grown to nearly the 2 MB that the server reads."""
+    if path:
+        grown = value.copy()
+        grown[path[0]] = inflated(value[path[0]], path[1:])
+        return grown
+    if isinstance(value, str):
+        return "é " * 600_000
+    return value[:1] * (1_900_000 // len(json.dumps(value[0])))
+
+
+def is_answered_quickly(export, path):
+    status, text, seconds = post(export, inflated(sample_requests()[export], path))
+    assert status in (200, 400, 404), (export, path, status, text[:200])
+    return seconds < 0.2
+
+
+def no_request_holds_up_the_shop():
+    slow = []
+    for export in sample_requests():
+        args = sample_requests()[export]
+        call(export, **args)
+        for path in paths_in(args):
+            # These take a few milliseconds, so one of five tries is quick even on a busy machine.
+            if not any(is_answered_quickly(export, path) for _ in range(5)):
+                slow.append((export, path))
+    assert not slow, slow
+
+
 def main():
     settings = {"DATA": "data", "ADMIN_EMAIL": EMAIL, "ADMIN_PASSWORD": PASSWORD}
     with open("server.log", "w") as log:
@@ -86,22 +163,6 @@ def main():
     finally:
         server.terminate()
         server.wait()
-
-
-def sign_in():
-    for _ in range(300):
-        try:
-            return call("account/sign_in", email=EMAIL, password=PASSWORD)
-        except ConnectionRefusedError:
-            time.sleep(0.1)
-    raise SystemExit("The server didn't start.")
-
-
-def no_request_holds_up_the_shop():
-    args = yes_to_everything(check_in(100, [{"title": "Wheel", "price": 150}]))
-    args["outcome"]["replies"] *= 20_000
-    times = [post("callbacks/record", args)[2], post("price_book/suggest", {"typed": "é" * 900_000})[2]]
-    assert max(times) < 0.25, times
 
 
 main()
