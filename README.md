@@ -10,7 +10,7 @@ SPEC.md is the brief. NOTES.md says who may do what, and has the rules and the o
 
 Open http://127.0.0.1:8081 and sign in. You're the owner, who can do every job, and invites mechanics and counter staff under People. `stet run` prints each invitation in place of mailing it. The server also starts with no settings, but nobody can sign in until it has an owner. Any owner can demote or disable the others.
 
-`stet prove --thorough` and `stet test --thorough --scripts` check it. The tests and `stet run --watch` need Node 22.15 or later.
+`stet prove --thorough` and `stet test --thorough --scripts` check it. The tests and `stet run --watch` need Node 22.15 or later, and test/largest.py needs Python 3.
 
 ## What's proved
 For every list of repairs, in share/ and src/bench.stet:
@@ -57,6 +57,7 @@ src/model.tests also runs generated days of work on the real server and on a pla
 - src/ is the server. state.stet has the saved data and its rules, and access.stet says who may do what.
 - site/ is the page, which starts in site/src/app.stet.
 - test/play.sh opens the built server's first screen in Chromium, which it starts through scripts/chromium.sh.
+- test/largest.py sends the built server the largest ticket that's allowed, and oversized requests.
 
 The page uses Stet's look, data table, sortable list, dialogs, menus, toasts and combobox. The call list isn't a data table, since its order is a rule and each row holds a list. Nor are the bill and the list of people, which have no columns to sort. The workshop isn't a sortable board, since a bicycle's column follows from its repairs and can't be chosen by dragging.
 

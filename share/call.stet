@@ -2,14 +2,14 @@
 import calls
 import ./money { Amount }
 import ./repair { Answer, Repair, Title }
-import ./worksheet { Worksheet, committed }
+import ./worksheet { Worksheet, committed, max_repairs }
 
 pub type Verdict = yes | no | undecided
 
 // `title` and `price` are what was on the caller's screen when the customer answered.
 pub data Reply { repair_id: Text, title: Title, price: Amount, verdict: Verdict }
 
-pub data Call { replies: List<Reply>, limit: Amount }
+pub data Call { replies: List<Reply>, limit: Amount } where replies.size <= max_repairs
 
 // All of a call is applied at once. One answer at a time, a yes could let a lesser repair through
 // just before the customer's no to that was saved.

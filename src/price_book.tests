@@ -20,6 +20,9 @@ test "a finished repair is suggested at its latest price, and picking it fills i
     shop.find(shop.check_in("Bo", 500), [("Chainring", 70)])
 
     tab = shop.max.open_tab("/tickets/{shop.check_in("Cy", 100)}")
+    tab.type("Repair", "chain".repeat(20))
+    wait(1s)
+    expect tab.count(css("[role=option]")) == 0
     tab.type("Repair", "cha")
     wait(1s)
     expect tab.texts(css("[role=option] span")) == ["New chain", "$38.50"]

@@ -2,6 +2,7 @@
 // this code. Add a function here for each new query that takes the State.
 import extra/data_table { Query }
 import server/backend { User }
+import ../share/repair { Title }
 import ./access
 import ./account
 import ./archive
@@ -79,7 +80,7 @@ pub fn not_in_a_search(edit db: State, user: User, swap: Swap, query: Query) -> 
   is_hidden(edit db, user, swap, it => archive.search(user, it, query))
 }
 
-pub fn not_in_a_suggestion(edit db: State, user: User, swap: Swap, typed: Text) -> ProofOnly<Bool>
+pub fn not_in_a_suggestion(edit db: State, user: User, swap: Swap, typed: Title?) -> ProofOnly<Bool>
     fails nothing {
   claim result
 

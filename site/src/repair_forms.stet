@@ -4,7 +4,7 @@ import editing { Draft }
 import form_state
 import widgets/combobox { Combobox }
 import widgets/dialog
-import ../../share/repair { Repair }
+import ../../share/repair { Repair, Title }
 import ../../src/price_book { Suggestion }
 import ../../src/repairs { Finding }
 import ./layout { Field }
@@ -47,7 +47,7 @@ pub view NewRepairForm(number: Int, listed: List<Repair>) {
 
 // Picking a repair that the shop has done before fills in its price too.
 view TitleField(edit title: Text) {
-  live found = Server.price_book.suggest(@title)
+  live found = Server.price_book.suggest(Title.of(@title))
   live suggestions = calls.keep_previous(@found)
 
   fn pick(suggestion: Suggestion) {
