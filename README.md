@@ -33,8 +33,9 @@ For every mutation on the server, including one that's added later:
 - Every ticket has a phone number, and no two of its repairs have the same id.
 
 For particular queries and mutations:
-- The call list has every waiting customer and nobody else, with their own questions. Bicycles with no approved work left are first, and then the longest wait. When a wait begins or starts afresh is only tested.
-- A valid check-in, call or hand-back from the counter isn't refused. The limit and the answers are saved as they were sent, and a hand-back records the bill for the repairs that the counter saw. A call is refused if a repair's name, price, place or answer, or the limit, has changed since the caller saw it.
+- The call list has every waiting customer and nobody else, with their own phone number, approved work and questions. Bicycles with no approved work left are first, and then the longest wait. When a wait begins or starts afresh is only tested.
+- A ticket and its call screen are sent that ticket's own customer, repairs and phone number.
+- A valid check-in, call or hand-back from the counter isn't refused. The phone number, the limit and the answers are saved as they were sent, and a hand-back records the bill for the repairs that the counter saw. A call is refused if a repair's name, price, place or answer, or the limit, has changed since the caller saw it.
 - An added repair is saved at the price that was sent. That the mechanics' mutations otherwise pass a request on faithfully, and accept a valid one, is only tested.
 - No reply to a mechanic's query depends on a phone number, for the queries that src/privacy.stet lists, which today are all that take the saved data. One function can read a saved number, and gives it only to counter staff and owners. That no mutation copies one elsewhere, or gives it away in a refusal, is only tested.
 

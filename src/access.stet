@@ -86,8 +86,14 @@ pub fn sealed(phone: Phone) -> Private<Phone> { Private("counter", phone) }
 // Returns none to someone who doesn't deal with customers.
 pub fn phone(db: State, user: User, number: Int) -> Phone? {
   claim if result is not none { roles.with_rank(user.role) is :counter | :owner }
+  claim if result is some(found) { is_phone_of(db, number, found) }
 
   if not has(user, :customers) { return none }
   stored = try db.phones.get(number)
   copy try stored.read(private_rows.read_as(stored.owner))
+}
+
+// Whether that's the number that is saved for this ticket, for claims.
+pub spec fn is_phone_of(db: State, number: Int, phone: Phone) -> Bool {
+  db.phones.row(number) is some(stored) and stored == Private(stored.owner, phone)
 }

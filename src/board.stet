@@ -49,7 +49,7 @@ export query call_list(user: User, db: State) -> List<Callback> {
     }
   }
 
-  // It has nobody else, and each has their own bicycle's stage and questions.
+  // It has nobody else, and each has their own phone number, stage, work and questions.
   claim if succeeds {
     every callback in result { is_true_to(db, callback) }
   }
@@ -98,6 +98,8 @@ spec fn is_true_to(db: State, callback: Callback) -> Bool {
   ticket.handed_back is none
     and ticket.waiting_since == callback.waiting_since
     and callback.card.details == ticket.details
+    and access.is_phone_of(db, callback.card.number, callback.phone)
+    and callback.card.to_do == stage.to_do(ticket.worksheet)
     and callback.card.stage == stage.of(ticket.worksheet)
     and callback.card.to_ask == stage.to_ask(ticket.worksheet)
 }

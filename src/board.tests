@@ -1,9 +1,10 @@
-import calls { Seen }
+import calls { Edit, Seen }
 import test_tabs { BrowserTab, css, open_tab }
 import server/scenarios { anonymous, becomes_true, wait }
 import ./main { play }
 import ./people { invited }
-import ./shop { Shop, open_shop, read_rows }
+import ./shop { Shop, intake_for, open_shop, read_rows }
+import ./tickets
 
 with scenarios
 
@@ -53,6 +54,25 @@ test "the call list begins with the bicycles that have no approved work left" wi
     expect becomes_true(5s, () => tab.is_visible("1 approved repair left"))
     shop.set_progress(101, "Cables", :done)
     expect becomes_true(5s, () => names(tab, "stalled") == ["Ann", "Di", "Bo"])
+  })
+}
+
+test "each screen has the customer's own phone number, as it was last corrected" with test_tabs {
+  play(() => {
+    shop = open_shop()
+    for (customer, phone) in [("Ann", "555-0101"), ("Bo", "555-0102"), ("Cy", "555-0103")] {
+      number = shop.cleo.send(Server.tickets.check_in(intake_for(customer, phone), 0))
+      shop.find(number, [("Wheel", 150)])
+    }
+
+    change = Edit.of(intake_for("Bo", "555-0102"), intake_for("Bo", "555-0199"))
+    _ = shop.cleo.send(Server.tickets.correct(102, change))
+    tab = shop.cleo.open_tab("/")
+    expect read_rows(tab, ["h3", ".phone"], " ") == ["Ann 555-0101", "Bo 555-0199", "Cy 555-0103"]
+    tab.click("Call Bo about #102")
+    expect tab.texts(css(".phone")) == ["555-0199"]
+    tab.click("Bo's bicycle")
+    expect tab.texts(css(".phone")) == ["555-0199"]
   })
 }
 

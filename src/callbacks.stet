@@ -14,6 +14,14 @@ import ./ticket { Attempt, Details, Phone, Reach, Ticket }
 pub data CallSheet { details: Details, phone: Phone, worksheet: Worksheet }
 
 export query sheet(user: User, db: State, number: Int) -> CallSheet {
+  // The caller rings this bicycle's customer, about this bicycle's repairs.
+  claim if succeeds {
+    db.tickets.row(number) is some(saved)
+      and result.details == saved.details
+      and result.worksheet == saved.worksheet
+      and access.is_phone_of(db, number, result.phone)
+  }
+
   ticket = access.ticket_to_change(db, user, number, :customers)
   phone = access.phone(db, user, number) else panic("checking in saves a phone number")
   CallSheet { details: ticket.details, phone, worksheet: ticket.worksheet }

@@ -27,6 +27,13 @@ pub data ShownTicket {
 const first_number = 101
 
 export query one(user: User, db: State, number: Int) -> ShownTicket {
+  claim if succeeds {
+    db.tickets.row(number) is some(saved)
+      and result.details == saved.details
+      and result.worksheet == saved.worksheet
+      and if result.phone is some(phone) { access.is_phone_of(db, number, phone) }
+  }
+
   ticket = access.ticket(db, user, number)
   ShownTicket {
     number,
@@ -52,6 +59,8 @@ export mutation check_in(
     old db.tickets.row(result) is none and db.tickets.row(result)?.worksheet == Worksheet { limit }
   }
 
+  claim if succeeds { access.is_phone_of(db, result, intake.phone) }
+
   access.permit(user, :customers)
   number = first_number + db.tickets.size()
   if db.tickets.has(number) { panic("no ticket is ever deleted, so that number is free") }
@@ -68,6 +77,8 @@ export mutation correct(
   number: Int,
   change: Edit<Intake>,
 ) -> Intake {
+  claim if succeeds { access.is_phone_of(db, number, result.phone) }
+
   ticket = access.ticket_to_change(db, user, number, :customers)
   phone = access.phone(db, user, number) else panic("checking in saves a phone number")
   intake = change.over(Intake { details: ticket.details, phone })
