@@ -36,7 +36,7 @@ For particular queries and mutations:
 - The call list has every waiting customer and nobody else, with their own phone number, approved work and questions. Bicycles with no approved work left are first, and then the longest wait. When a wait begins or starts afresh is only tested.
 - A ticket and its call screen are sent that ticket's own customer, repairs and phone number.
 - A valid check-in, call or hand-back from the counter isn't refused. The phone number, the limit and the answers are saved as they were sent, and a hand-back records the bill for the repairs that the counter saw. A call is refused if a repair's name, price, place or answer, or the limit, has changed since the caller saw it.
-- An added repair is saved at the price that was sent. That the mechanics' mutations otherwise pass a request on faithfully, and accept a valid one, is only tested.
+- An added repair is saved at the price and in the place that were sent, and a move is saved as it was asked. Removing, starting or finishing a repair changes only the one that the mechanic saw, and is refused if it has changed since. That an edit saves what was typed, and that these mutations accept a valid request, is only tested.
 - No reply to a mechanic's query depends on a phone number, for the queries that src/privacy.stet lists, which today are all that take the saved data. One function can read a saved number, and gives it only to counter staff and owners. That no mutation copies one elsewhere, or gives it away in a refusal, is only tested.
 
 The proofs are about calls that return, and take the word of Stet's store and its sign-in code. They don't cover the page's screens, or timing.
@@ -49,7 +49,7 @@ The proofs are about calls that return, and take the word of Stet's store and it
 src/state.tests breaks each of the rules, and both `where`s, on purpose.
 
 ## What's only tested
-Everything on the page, including that it shows the proved figures and sends a yes with the name and the price that were on the screen. So are the words of refusals, what the history says apart from the bill, a mechanic's out-of-date screen, people acting at once, lost replies, crashes, the workshop board, the search with its column of bills, the suggested prices and the accounts, including that a visitor sees nothing.
+Everything on the page, including that it shows the proved figures and sends a yes with the name and the price that were on the screen. So are the words of refusals, what the history says apart from the bill, a mechanic's out-of-date edit, people acting at once, lost replies, crashes, the workshop board, the search with its column of bills, the suggested prices and the accounts, including that a visitor sees nothing.
 
 src/model.tests also runs generated days of work on the real server and on a plain model of the shop. After each step it compares what was refused, the repairs, the call list, the workshop and the bills.
 

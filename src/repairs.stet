@@ -28,6 +28,12 @@ export mutation add(
     }
   }
 
+  claim if succeeds and repairs_of(old db, number) is some(was) {
+    repairs_of(db, number) is some(now) and any at, added in now {
+      added.title == finding.title and now.without(at) == was and now.get(at + 1)?.id == above
+    }
+  }
+
   var ticket = access.ticket_to_change(db, user, number, :repairs)
   Finding { title, price, note } = finding
   spec before = ticket.worksheet
@@ -78,6 +84,10 @@ fn differences(was: Repair, now: Repair) -> List<Event> {
 
 // `above` is as for `add`.
 export mutation move(user: User, edit db: State, edit tx: Tx, number: Int, id: Text, above: Text?) {
+  claim if succeeds and old db.tickets.row(number) is some(was) {
+    db.tickets.row(number)?.worksheet == was.worksheet.moved(id, above)
+  }
+
   var ticket = access.ticket_to_change(db, user, number, :repairs)
   proof change_rules.a_move_is_fair(ticket.worksheet, id, above)
   ticket.worksheet = ticket.worksheet.moved(id, above)
@@ -88,6 +98,13 @@ export mutation move(user: User, edit db: State, edit tx: Tx, number: Int, id: T
 }
 
 export mutation remove(user: User, edit db: State, edit tx: Tx, number: Int, seen: Seen<Repair>) {
+  // It removes the repair that the mechanic saw, and no other.
+  claim if succeeds and repairs_of(old db, number) is some(was) {
+    any at, repair in was {
+      repair == seen.value and repairs_of(db, number) == was.without(at)
+    }
+  }
+
   var ticket = access.ticket_to_change(db, user, number, :repairs)
   repair = unchanged(ticket.worksheet, seen)
   spec before = ticket.worksheet
@@ -104,6 +121,14 @@ export mutation set_progress(
   seen: Seen<Repair>,
   progress: Progress,
 ) {
+  // It marks the repair that the mechanic saw, at the price that they saw, and no other.
+  claim if succeeds and repairs_of(old db, number) is some(was) {
+    any at, repair in was {
+      repair == seen.value
+        and repairs_of(db, number) == was.with_item_at(at, Repair { ..repair, progress })
+    }
+  }
+
   var ticket = access.ticket_to_change(db, user, number, :repairs)
   repair = unchanged(ticket.worksheet, seen)
   if repair.progress == progress { return }
@@ -118,4 +143,8 @@ fn unchanged(sheet: Worksheet, seen: Seen<Repair>) -> Repair {
   repair = sheet.repairs[bench.position(sheet, seen.value.id)]
   seen.check_unchanged(repair)
   repair
+}
+
+spec fn repairs_of(db: State, number: Int) -> [Repair]? {
+  db.tickets.row(number)?.worksheet.repairs
 }
