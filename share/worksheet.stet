@@ -119,7 +119,7 @@ fn standing_of(repair: Repair, room: Money, is_blocked: Bool) -> Standing {
 }
 
 // Returns the worksheet with one repair put just above another, or last if `above` is none. Returns
-// none if either repair has gone.
+// none if either repair has gone, or if they're the same one.
 pub fn Worksheet.moved(self, id: Str, above: Str?) -> Worksheet? {
   // The exception is an overflow in `committed`, which 100 prices are far too small for.
   claim never panics except [prelude.Slice.sum]
@@ -138,10 +138,9 @@ pub fn Worksheet.moved(self, id: Str, above: Str?) -> Worksheet? {
     }
   }
 
-  claim if above != id {
-    (result is not none) == (@has(id) and if above is some(next) { @has(next) })
-  }
+  claim (result is not none) == (above != id and @has(id) and if above is some(next) { @has(next) })
 
+  if above == id { return none }
   var repairs = copy @repairs
   repair = repairs.remove(try repairs.find_where(it => it.id == id))
   at = if above is some(next) { try repairs.find_where(it => it.id == next) } else { repairs.size }

@@ -52,6 +52,7 @@ test "a repair moves above another or to the end, unless one of them has gone" {
   expect order(sheet.moved("C", "A")) == "CAB" and order(sheet.moved("A", "C")) == "BAC"
   expect order(sheet.moved("A", none)) == "BCA" and order(sheet.moved("A", "B")) == "ABC"
   expect sheet.moved("D", "A") is none and sheet.moved("A", "D") is none
+  expect sheet.moved("A", "A") is none
 }
 
 fn order(sheet: Worksheet?) -> Text { (sheet else never).repairs.map(it => copy it.id).join("") }
