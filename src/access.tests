@@ -1,6 +1,7 @@
 import calls { Edit, ExportCall, Seen }
+import test_tabs
 import server/access_test { Customer }
-import server/scenarios { TestClient, anonymous }
+import server/scenarios { TestClient, anonymous, wait }
 import server/two_worlds
 import ../share/call { Call, Quote }
 import ./account { joined, signed_in }
@@ -78,6 +79,31 @@ test "nor does a phone number show once it has been corrected, called and billed
     shop.set_progress(number, "Wheel", :done)
     shop.hand_back(number)
     try_the_counters_changes(shop.max)
+  })
+}
+
+// The first test never gets these calls to work for someone who then leaves.
+test "someone who leaves the counter gets no more phone numbers, and can't save a call"
+    with scenarios, test_tabs {
+  play(() => {
+    (shop, (cal, id)) = (open_shop(), invited("Cal", :counter))
+    shop.find(shop.check_in("Ann", 100), [("Wheel", 150)])
+    (tab, calling) = (cal.open_tab("/calls"), shop.call(101, [("Wheel", :yes)]))
+    expect tab.received_text().contains("555-0142")
+
+    is_gone = each(true, false)
+    signed_in("admin").send(
+      if is_gone {
+        Server.people.set_disabled(id, true)
+      } else {
+        Server.people.set_role(id, :mechanic)
+      }
+    )
+    _ = shop.cleo.send(correction(101, "555-0199"))
+    wait(1m)
+    expect not tab.received_text().contains("555-0199")
+    expect cal.post_call(calling).status() == (if is_gone { 401 } else { 403 })
+    shop.cleo.send(calling)
   })
 }
 

@@ -1,3 +1,4 @@
+import tasks
 import test_tabs { open_tab }
 import server/scenarios { TestClient, anonymous, checkpoint }
 import ./account { mailed_code, signed_in }
@@ -58,5 +59,26 @@ test "an owner can disable another, even the first, but not themselves" with sce
     ann.send(Server.people.set_disabled(id_of(ann, "admin"), true))
     expect first.send(Server.people.list()) fails e and e.kind is :signed_out
     expect ann.send(Server.people.set_disabled(ann_id, true)) fails e and e.kind is :forbidden
+  })
+}
+
+test "if two owners disable or demote each other at once, one is left" with scenarios {
+  play(() => {
+    ((ann, ann_id), (bo, bo_id)) = (invited("ann", :owner), invited("bo", :owner))
+    owners = [ann, bo]
+    requests = if each(true, false) {
+      [bo_id, ann_id].map(id => Server.people.set_disabled(id, true))
+    } else {
+      [bo_id, ann_id].map(id => Server.people.set_role(id, :mechanic))
+    }
+
+    statuses = simulate(only: [], () => {
+      tasks.map_index(2, i => owners[i].post_call(requests[i]).status())
+    })
+
+    expect statuses.count(status => status == 200) == 1
+    for i, owner in owners {
+      expect (owner.post_call(Server.people.list()).status() == 200) == (statuses[i] == 200)
+    }
   })
 }
