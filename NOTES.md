@@ -9,7 +9,20 @@
 3. **What if a more important repair is found after a lesser one was started?** Here the started one
    keeps its place and its share of the limit, since that money is being spent.
 4. **Is a half-done repair billed if its price rises and the customer then says no?** Here it isn't.
-   Only finished repairs are billed.
+   Only finished repairs are billed. Stopped work also counts as not begun, so the bicycle can be
+   handed back with no warning that it may be in pieces.
+5. **Should a yes also cover "What to tell the customer"?** Here it doesn't. A mechanic can change that
+   note during the call or after the yes, say from a new wheel to a used one, and the history doesn't
+   keep the old words. The alternative is to fix the note once it's answered, as the name is.
+6. **May a finished repair be reopened, repriced and finished again?** Here it may, as far as its yes
+   or the limit, even if the customer has been told the total. The alternative is a fresh answer.
+7. **May a mechanic get round an unanswered repair by changing the order?** Here they may: move the
+   lesser one up, start it and move it back, or remove the unanswered one. The history shows it. The
+   alternative is that nothing moves above an unanswered repair until the call.
+8. **If a price comes down after a yes, may it go back up without a call?** Here it may, as far as the
+   price of the yes. The alternative is that every increase needs a fresh answer.
+9. **Should mechanics read the counter's notes on calls?** Here they do, so they see a phone number
+   that's typed in one. The alternative is to show those notes only at the counter.
 
 ## Rules that always hold
 

@@ -13,6 +13,8 @@ Open http://127.0.0.1:8081 and sign in. You're the owner, who can do every job, 
 `stet prove --thorough` and `stet test --thorough --scripts` check it. The tests and `stet run --watch` need Node 22.15 or later, and test/largest.py needs Python 3.
 
 ## What's proved
+Here a repair has *begun* while it's marked as started or finished. A mechanic can take either mark back, and can change the order of importance at any time.
+
 For every list of repairs, in share/ and src/bench.stet:
 - **Clearing.** Repairs that are cleared without a call never total more than the limit, and one that the customer hasn't been asked about waits only if it doesn't fit, or is below an unanswered one.
 - **Order.** No repair below an unanswered one is approved, unless work on it had already begun. Starting a repair never takes the limit from a more important one.
@@ -20,11 +22,11 @@ For every list of repairs, in share/ and src/bench.stet:
 - **One call.** A call's questions are all the unanswered repairs, in order, and no others. One is needed just when the customer is undecided, a price is above its yes, or the unasked repairs total more than the limit. After a yes or a no to each question, nothing is left to ask, unless the limit was lowered too.
 - **Answers.** A call is accepted just when each reply is to a listed repair that hasn't begun, by its present name and at its present price, no two replies disagree, and the limit covers the work begun under it. It then sets those answers and the limit, and changes nothing else.
 - **Money.** The bill is exactly the finished repairs' prices. The expected bill is every repair that's neither refused nor unanswered. The bill is never above that, and equals it once the bicycle is ready. Nor is it above the limit and the prices that the customer said yes to. The higher limit that a caller is offered is just what the unasked repairs cost.
-- **A mechanic's changes.** Adding, moving, renaming, repricing, removing and starting a repair each change just what was asked, and are refused only for a stated reason, or for a move above itself. A higher price also stops the work, unless a yes covers it or the limit would clear it afresh.
+- **A mechanic's changes.** Adding, moving, renaming, repricing, removing and starting a repair each change just what was asked, and are refused only for a stated reason. Which names count as the same is only tested. A higher price also stops the work, unless a yes covers it or the limit would clear it afresh.
 - **Begun work.** None of those changes, and no call, can leave work that has begun outside its yes or the limit.
 
 For every mutation on the server, including one that's added later:
-- Only approved work is started, and a finished repair's price doesn't go up. Work under the limit doesn't go on at a higher price below an unanswered repair.
+- Only approved work is started, and a repair's price doesn't go up while it's marked as finished. Work under the limit doesn't go on at a higher price below an unanswered repair.
 - A new yes is for the repair's price at that moment. A repair that's answered or begun isn't renamed or removed, and a begun one keeps its answer.
 - Only mechanics and owners change repairs. Only counter staff and owners record answers and limits, and check a bicycle in, correct its details or hand it back. Only an owner sets someone else's name.
 - A customer is waiting for a call just when their bicycle is in the shop with an unanswered repair.
@@ -37,7 +39,7 @@ For particular queries and mutations:
 - A ticket and its call screen are sent that ticket's own customer, repairs and phone number.
 - A valid check-in, call or hand-back from the counter isn't refused. The phone number, the limit and the answers are saved as they were sent, and a hand-back records the bill for the repairs that the counter saw. A call is refused if a repair's name, price, place or answer, or the limit, has changed since the caller saw it.
 - An added repair is saved at the price and in the place that were sent, and a move is saved as it was asked. Removing, starting or finishing a repair changes only the one that the mechanic saw, and is refused if it has changed since. That an edit saves what was typed, and that these mutations accept a valid request, is only tested.
-- No reply to a mechanic's query depends on a phone number, for the queries that src/privacy.stet lists, which today are all that take the saved data. One function can read a saved number, and gives it only to counter staff and owners. That no mutation copies one elsewhere, or gives it away in a refusal, is only tested.
+- No reply to a mechanic's query depends on a ticket's phone number, for the queries that src/privacy.stet lists, which today are all that take the saved data. One function can read a saved number, and gives it only to counter staff and owners. That no mutation copies one elsewhere, or gives it away in a refusal, is only tested. A number that someone types in a note isn't hidden.
 
 The proofs are about calls that return, and take the word of Stet's store and its sign-in code. They don't cover the page's screens, or timing.
 
@@ -64,6 +66,8 @@ The page uses Stet's look, data table, sortable list, dialogs, menus, toasts and
 
 ## Putting it online
 Stet's pages are experimental.
+
+The Tickets screen reads every ticket, and the call list and the workshop read every open one. With 50,000 ordinary tickets a search took 50 ms. Each of those screens fails once what it reads is over a request's 256 MiB, and nothing limits how much one member of staff can add.
 
 For a hosting service, run `stet release --verify --target x86_64-linux-gnu` and then `stet deploy docker`, which adds a Dockerfile and out/backup. Ship everything in out/, and give it these settings. `stet doc DEPLOY BACKUPS` has the rest.
 - HOST=0.0.0.0 serves other machines, and PORT is 8080 by default. HOSTS lists the names that people call it by, separated by commas, such as notes.example.com or a router's nas.lan or nas.fritz.box. The server refuses any other, apart from an address or a local name such as localhost.

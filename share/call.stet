@@ -159,7 +159,7 @@ fn Reply.answer(self) -> Answer {
 pub data Quote { limit: Amount, repairs: List<Repair> }
 
 pub fn quote(sheet: Worksheet) -> Quote {
-  // It has all that the customer is told, so a call is refused if any of that has changed.
+  // A call is refused if the limit has changed, or a repair's name, price, place or answer.
   claim result.limit == sheet.limit and result.repairs.size == sheet.repairs.size
   claim every i, repair in sheet.repairs {
     told = result.repairs[i]
