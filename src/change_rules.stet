@@ -120,6 +120,12 @@ pub proof fn a_move_is_fair(before: Worksheet, id: Str, above: Str?) {
   require has_distinct_ids(before)
 
   claim if before.moved(id, above) is some(after) { is_fair_for_a_mechanic(before, after) }
+
+  if before.moved(id, above) is some(after) {
+    prove has_distinct_ids(after)
+    prove every repair in before.repairs { after.repairs.has(repair) }
+    prove every repair in after.repairs { before.repairs.has(repair) }
+  }
 }
 
 pub proof fn an_addition_is_fair(before: Worksheet, after: Worksheet, at: Int) {
