@@ -244,3 +244,14 @@ test "a mechanic moves a repair up, which shows at once and changes what's clear
     expect shop.cleo.send(moving) fails e and e.kind is :forbidden
   })
 }
+
+test "a repair that's moved above itself is refused for that reason" {
+  play(() => {
+    shop = open_shop()
+    number = shop.check_in("Ann", 100)
+    shop.find(number, [("Chain", 60)])
+    chain = shop.repair(number, "Chain")
+    expect shop.max.send(Server.repairs.move(number, chain.id, chain.id)) fails e
+      and e.message == "A repair can't be moved above itself."
+  })
+}
