@@ -255,3 +255,29 @@ test "a repair that's moved above itself is refused for that reason" {
       and e.message == "A repair can't be moved above itself."
   })
 }
+
+test "every move is either saved, or refused for a reason that's true" {
+  play(() => {
+    shop = open_shop()
+    number = shop.check_in("Ann", 100)
+    shop.find(number, [("Chain", 60), ("Bell", 5), ("Tape", 20)])
+    ids = shop.ticket(number).worksheet.repairs.map(repair => copy repair.id)
+    gone = ids[2]
+    shop.max.send(Server.repairs.remove(number, Seen.of(shop.repair(number, "Tape"))))
+    for id in ids {
+      for above in ids.map(other => some(copy other)) + [none] {
+        shop.max.send(Server.repairs.move(number, id, above)) catch e {
+          expect if e.kind is :not_found {
+            e.message.contains("removed") and (id == gone or above == gone)
+          } else {
+            e.kind is :invalid and e.message.contains("itself") and above == id
+          }
+
+          continue
+        }
+
+        expect id != gone and above != gone and above != id
+      }
+    }
+  })
+}
