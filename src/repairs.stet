@@ -89,6 +89,7 @@ export mutation move(user: User, edit db: State, edit tx: Tx, number: Int, id: T
   }
 
   var ticket = access.ticket_to_change(db, user, number, :repairs)
+  if above == id { fail calls.invalid("A repair can't be moved above itself.") }
   proof change_rules.a_move_is_fair(ticket.worksheet, id, above)
   ticket.worksheet = ticket.worksheet.moved(id, above)
     else fail calls.not_found("Someone has just removed one of those repairs.")
