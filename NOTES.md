@@ -1,28 +1,12 @@
 # Notes
 
 ## Open questions for the owner
-1. **Does a repair that the customer said yes to use up their limit?** Here it doesn't. The limit is
-   what may be spent *without asking*, so a yes comes on top of it. The caller is shown the new
-   total, and what is left of the limit, before they save the call.
-2. **May a lesser repair go ahead if the customer said yes to it, while a more important one is still
-   unanswered?** Here it may not, since the brief says "never". It's held, and needs no second yes.
-3. **What if a more important repair is found after a lesser one was started?** Here the started one
-   keeps its place and its share of the limit, since that money is being spent.
 4. **Is a half-done repair billed if its price rises and the customer then says no?** Here it isn't.
    Only finished repairs are billed. Stopped work also counts as not begun, so the bicycle can be
    handed back with no warning that it may be in pieces.
 5. **Should a yes also cover "What to tell the customer"?** Here it doesn't. A mechanic can change that
    note during the call or after the yes, say from a new wheel to a used one, and the history doesn't
    keep the old words. The alternative is to fix the note once it's answered, as the name is.
-6. **May a finished repair be reopened, repriced and finished again?** Here it may, as far as its yes
-   or the limit, even if the customer has been told the total. The alternative is a fresh answer.
-7. **May a mechanic get round an unanswered repair by changing the order?** Here they may: move the
-   lesser one up, start it and move it back, or remove the unanswered one. The history shows it. The
-   alternative is that nothing moves above an unanswered repair until the call.
-8. **If a price comes down after a yes, may it go back up without a call?** Here it may, as far as the
-   price of the yes. The alternative is that every increase needs a fresh answer.
-9. **Should mechanics read the counter's notes on calls?** Here they do, so they see a phone number
-   that's typed in one. The alternative is to show those notes only at the counter.
 
 ## Rules that always hold
 
@@ -30,6 +14,7 @@
 | | Mechanic | Counter staff | Owner |
 |-|-|-|-|
 | See every bicycle, with its repairs and its history | yes | yes | yes |
+| Read the counter's notes on calls, even a phone number that's typed in one | yes | yes | yes |
 | Add, price, order, remove, start and finish repairs | yes | | yes |
 | See a customer's phone number | | yes | yes |
 | Check a bicycle in, correct its details and hand it back | | yes | yes |
@@ -40,9 +25,12 @@ Nobody gets in without an invitation, and a visitor sees nothing of the shop's. 
 accounts.
 
 ### Money and consent
-- Repairs that are cleared without a call never total more than the limit.
+- Repairs that are cleared without a call never total more than the limit. A repair that the customer
+  said yes to uses none of the limit, and comes on top of it.
 - Repairs are cleared in order of importance. A lesser one never jumps an unanswered one, even if it
-  would fit.
+  would fit or has a yes. That yes is held, and needn't be given again.
+- Work that has begun keeps its place and its share of the limit, even if a more important repair is
+  found later.
 - A yes covers only the price that the caller saw. Any higher price needs a fresh answer, even if it
   would fit the limit.
 - A repair that the customer refused, or wants to think about, is never cleared by the limit.
@@ -60,15 +48,19 @@ accounts.
 - The call list begins with the bicycles that have no approved work left. Within each group, whoever
   has waited longest for their call comes first. A call that leaves something unanswered starts that
   wait afresh.
-- A ticket has at most 100 repairs, and a price or a limit is at most $100,000. A repair can't be
-  given the same name as another on its ticket, whatever the capitals, extra spaces or invisible marks.
+- There's no quota on tickets. A ticket has at most 100 repairs, and a price or a limit is at most
+  $100,000. A repair can't be given the same name as another on its ticket, whatever the capitals, extra
+  spaces or invisible marks.
 - A customer may also be undecided, lower their limit as far as the work that has begun under it, or
   change their mind about any repair that hasn't begun.
 - Raising the price of a repair that's under way stops it, unless a yes covers that price or the
   limit would clear it afresh.
 - A no stands even if the price comes down, until the counter records another answer.
+- A price that came down after a yes can go back up to that yes without a call.
 - A finished repair can be reopened, and a started one marked as not started. Neither can be renamed or
-  removed meanwhile.
+  removed meanwhile. A reopened one can be repriced, as far as its yes or the limit, and finished again.
+- A mechanic can change the order at any time, even to move a lesser repair above an unanswered one and
+  start it, and can remove a repair that nobody has been asked about. The history shows it.
 - Pressing Call shows the rest of the counter who is calling. It's a warning, and doesn't lock anyone
   out. A customer who isn't reached keeps their place on the list.
 - Answers and a new limit count only once the call is saved. The caller is asked before leaving
