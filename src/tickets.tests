@@ -130,3 +130,16 @@ test "nothing can be changed once a bicycle is handed back" {
     expect shop.hand_back(number) fails e and e.message == gone
   })
 }
+
+test "a bicycle whose half-done repair was refused isn't ready, and isn't handed back" {
+  play(() => {
+    shop = open_shop()
+    number = shop.check_in("Ann", 100)
+    shop.find(number, [("Front brake", 60)])
+    shop.set_progress(number, "Front brake", :started)
+    shop.reprice(number, "Front brake", 140)
+    shop.cleo.send(shop.call(number, [("Front brake", :no)]))
+    expect shop.max.send(Server.board.workshop())[0].stage == :workable
+    expect shop.hand_back(number) fails e and e.message.contains("“Front brake”")
+  })
+}
