@@ -2,6 +2,7 @@
 import ../share/call { Reply, Verdict }
 import ../share/money { Amount, Money }
 import ../share/repair { Progress }
+import ../share/stage
 import ../share/worksheet { found }
 import ./bench
 
@@ -80,5 +81,35 @@ test "no day's work surprises the customer, or trips one of the server's rules" 
     }
 
     sheet = next
+  }
+}
+
+// ## What's on the bench
+
+// The parts that a mechanic has taken off, going by what they did and not by the worksheet.
+fn note_on_bench(edit parts: Set<Text>, step: Step, before: Worksheet) {
+  :work(part, progress) = step else return
+  was = before.repairs[bench.position(before, part.name)].progress
+  if progress is :started {
+    parts.add(part.name)
+  } else if progress != was {
+    parts.swap_remove(part.name)
+  }
+}
+
+test "a bicycle with a part on the bench is never ready, whatever the customer goes on to refuse" (
+  prices: [Tens; 3],
+  steps: List<Step>,
+) {
+  repairs = [0, 1, 2].map(i => found(Part.all[i].name, amount(prices[i])))
+  var sheet = Worksheet { limit: 100, repairs }, on_bench = Set<Text>()
+  starts: List<Step> = Part.all.map(part => :work(part, :started))
+  refusals: List<Step> = Part.all.map(part => :answer(part, :no))
+  for step in starts + steps + refusals {
+    next = after(step, sheet) catch _ { continue }
+    note_on_bench(edit on_bench, step, sheet)
+    sheet = next
+    for part in on_bench { expect sheet.repairs.any(repair => repair.id == part) }
+    if stage.of(sheet) is :ready { expect on_bench.is_empty() }
   }
 }

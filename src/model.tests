@@ -6,6 +6,7 @@ import server/scenarios { kill, start, wait }
 import ../share/call { Verdict }
 import ../share/money { Amount, Money }
 import ../share/repair { Progress, Repair }
+import ../share/stage { Stage }
 import ../share/worksheet { Worksheet }
 import ./archive
 import ./board
@@ -23,6 +24,7 @@ data Job {
   price: Tens,
   said: (Verdict, Tens)? = none,
   progress: Progress = :not_started,
+  is_in_pieces: Bool = false,
 }
 
 // `waiting_since` counts steps.
@@ -73,6 +75,13 @@ fn Bicycle.jobs_to(self, fate: Fate) -> List<Job> {
 
 fn Bicycle.to_do(self) -> List<Job> { @jobs_to(:go).filter(job => job.progress is not :done) }
 
+fn Bicycle.stage(self) -> Stage {
+  if @jobs.is_empty() { return :to_inspect }
+  if not @to_do().is_empty() { return :workable }
+  if @fates().has(:ask) { return :stalled }
+  if @jobs.any(job => job.is_in_pieces) { :workable } else { :ready }
+}
+
 fn Bicycle.bill(self) -> Int {
   if @is_gone {
     return @jobs.filter(job => job.progress is :done).sum(job => job.price)
@@ -117,6 +126,8 @@ fn Bicycle.after(self, step: Step, time: Int) -> Bicycle? {
         next.jobs[at].progress = :not_started
         if next.fates()[at] is :go { next.jobs[at].progress = was.progress }
       }
+
+      if next.jobs[at].progress != was.progress { next.jobs[at].is_in_pieces = true }
     }
     :move(place, above) => {
       job = next.jobs.remove(@at(place))
@@ -131,11 +142,14 @@ fn Bicycle.after(self, step: Step, time: Int) -> Bicycle? {
     }
     :remove(place) => {
       job = next.jobs.remove(@at(place))
-      if job.said is not none or job.progress is not :not_started { return none }
+      if job.said is not none or job.progress is not :not_started or job.is_in_pieces {
+        return none
+      }
     }
     :work(place, progress) => {
       if progress != @jobs[@at(place)].progress and @fates()[@at(place)] is not :go { return none }
       next.jobs[@at(place)].progress = progress
+      if progress is not :not_started { next.jobs[@at(place)].is_in_pieces = false }
     }
     :answer(place, verdict, limit) => {
       job = @jobs[@at(place)]
@@ -149,7 +163,7 @@ fn Bicycle.after(self, step: Step, time: Int) -> Bicycle? {
       (next.limit, next.waiting_since) = (limit, none)
     }
     :hand_back => {
-      if @jobs.any(job => job.progress is :started) { return none }
+      if @jobs.any(job => job.progress is :started or job.is_in_pieces) { return none }
       next.is_gone = true
     }
   }
@@ -239,8 +253,9 @@ fn expect_same(shop: Shop, model: [Bicycle]) {
   expect shop.cleo.send(Server.board.call_list())
       .map(it => (it.card.number, from_server(it.card.to_ask)))
     == waiting.map(it => (it.number, from_model(it.jobs_to(:ask))))
-  expect shop.max.send(Server.board.workshop()).map(card => (card.number, from_server(card.to_do)))
-    == model.filter(it => not it.is_gone).map(it => (it.number, from_model(it.to_do())))
+  expect shop.max.send(Server.board.workshop())
+      .map(card => (card.number, card.stage, from_server(card.to_do)))
+    == model.filter(it => not it.is_gone).map(it => (it.number, it.stage(), from_model(it.to_do())))
   expect shop.cleo.send(Server.archive.search(Query { sort: "number" })).rows.map(row => row.bill)
     == model.map(it => Money.units(it.bill() * 1000))
 }
@@ -248,18 +263,36 @@ fn expect_same(shop: Shop, model: [Bicycle]) {
 type Side = Int where 0 <= it <= 1
 type Day = List<(Side, Step)> where it.size <= 40
 
-test "the server agrees with a plain model of the shop" (prices: [Tens; 6], day: Day)
-    with scenarios {
+// Generated steps seldom get work under way before they change it, so a day may open with some.
+type Opening = started | started_on_a_yes | untouched
+
+fn opening_steps(opening: Opening) -> List<Step> {
+  match opening {
+    :started => [:work(0, :started), :work(1, :started)]
+    :started_on_a_yes => [
+      :answer(0, :yes, none), :answer(1, :yes, none), :work(0, :started), :work(1, :started),
+    ]
+    :untouched => []
+  }
+}
+
+test "the server agrees with a plain model of the shop" (
+  prices: [Tens; 6],
+  openings: [Opening; 2],
+  day: Day,
+) with scenarios {
   set_time_limit(2m)
   play(() => {
     shop = open_shop()
     var model = ["Ann", "Bo"].map(name => Bicycle { number: shop.check_in(name, 100), limit: 10 })
     var steps = List<(Side, Step)>()
     for i, price in prices { steps.push((i % 2, :find(price, none))) }
+    for side, opening in openings { steps += opening_steps(opening).map(step => (side, step)) }
     steps += day
+    for side in 0..2 { steps.push((side, :hand_back)) }
     for time, (side, step) in steps {
       // A bicycle that left early would have the rest of its steps refused.
-      if step is :hand_back and time < steps.size - 6 { continue }
+      if step is :hand_back and time < steps.size - 8 { continue }
       if model[side].jobs.is_empty() and step is not :find(_, none) { continue }
       wait(1s)
       next = model[side].after(step, time)
