@@ -1,9 +1,6 @@
 # Notes
 
 ## Open questions for the owner
-4. **Is a half-done repair billed if its price rises and the customer then says no?** Here it isn't.
-   Only finished repairs are billed. Stopped work also counts as not begun, so the bicycle can be
-   handed back with no warning that it may be in pieces.
 5. **Should a yes also cover "What to tell the customer"?** Here it doesn't. A mechanic can change that
    note during the call or after the yes, say from a new wheel to a used one, and the history doesn't
    keep the old words. The alternative is to fix the note once it's answered, as the name is.
@@ -37,6 +34,15 @@ accounts.
 - A customer is on the call list just when their bicycle is in the shop with an unanswered repair.
 - Nobody starts a repair that isn't approved (cleared by the limit, or agreed to and in its turn), or carries on with one at a price that isn't.
 - A repair's price never goes up while it's marked as finished, and a customer is billed only for finished repairs.
+  Half-done work that's refused isn't billed.
+
+### Work that's stopped part-way
+- A repair that an edit stops is marked "Stopped part-way". "Mark as not started" leaves no mark.
+- A bicycle is never shown as ready, or handed back, while a repair on it has the mark. One that would
+  otherwise be ready is in "Work to do".
+- The mark goes only when the repair is begun again, which needs approval as ever. Until then the repair
+  can't be renamed or removed.
+- The mark changes nothing about clearing, the limit, the call list or the bill.
 
 ### The record
 - An answer stays with the repair that it was given for, which can't then be renamed or removed. If
@@ -65,6 +71,6 @@ accounts.
   out. A customer who isn't reached keeps their place on the list.
 - Answers and a new limit count only once the call is saved. The caller is asked before leaving
   without them, which includes pressing No answer or Left a message.
-- A bicycle can be handed back at any time that no repair is under way. Whatever is unfinished or
-  unanswered is left undone.
+- A bicycle can be handed back at any time that no repair is under way or stopped part-way. Whatever
+  else is unfinished or unanswered is left undone.
 - A new repair's name and price are suggested from finished repairs on the newest 300 tickets.

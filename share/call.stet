@@ -154,8 +154,8 @@ fn Reply.answer(self) -> Answer {
   }
 }
 
-// What a caller goes by. It leaves out the notes and the progress, so that a mechanic can get on
-// with the work without interrupting a call.
+// What a caller goes by. It leaves out the notes, the progress and the stops, so that a mechanic
+// can get on with the work without interrupting a call.
 pub data Quote { limit: Amount, repairs: List<Repair> }
 
 pub fn quote(sheet: Worksheet) -> Quote {
@@ -169,6 +169,12 @@ pub fn quote(sheet: Worksheet) -> Quote {
       and told.answer == repair.answer
   }
 
-  repairs = sheet.repairs.map(repair => Repair { ..repair, note: "", progress: :not_started })
+  repairs = sheet.repairs.map(repair => Repair {
+    ..repair,
+    note: "",
+    progress: :not_started,
+    is_stopped_part_way: false,
+  })
+
   Quote { limit: sheet.limit, repairs }
 }

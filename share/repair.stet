@@ -18,14 +18,21 @@ pub data Repair {
   price: Amount,
   answer: Answer = :not_asked,
   progress: Progress = :not_started,
-} where progress is :not_started or answer is :not_asked or covers(answer, price)
+
+  // An edit stopped the work, so the bicycle may be in pieces. The repair counts as not begun.
+  is_stopped_part_way: Bool = false,
+}
+  where progress is :not_started
+    or (not is_stopped_part_way and (answer is :not_asked or covers(answer, price)))
 
 pub fn covers(answer: Answer, price: Amount) -> Bool { answer is :yes(agreed) and price <= agreed }
 
 pub fn Repair.has_begun(self) -> Bool { @progress is not :not_started }
 
 // Whether it's too late to rename or remove this repair.
-pub fn Repair.is_settled(self) -> Bool { @has_begun() or @answer is not :not_asked }
+pub fn Repair.is_settled(self) -> Bool {
+  @has_begun() or @is_stopped_part_way or @answer is not :not_asked
+}
 
 // How much of the limit this repair has used for good, since work on it began without a call.
 pub fn Repair.committed(self) -> Money {

@@ -19,15 +19,29 @@ pub fn of(sheet: Worksheet) -> Stage {
         not line.standing.is_approved or line.repair.progress is :done
       })
 
-  // It's ready just when nothing is left to ask, and all that wasn't refused is finished.
+  // It's ready just when nothing is left to ask, all that wasn't refused is finished, and nothing
+  // is in pieces.
   claim (result is :ready)
-    == (sheet.repairs.size > 0
-      and every repair in sheet.repairs { repair.progress is :done or repair.answer is :no })
+    == (sheet.repairs.size > 0 and every repair in sheet.repairs {
+      (repair.progress is :done or repair.answer is :no) and not repair.is_stopped_part_way
+    })
+
   claim (result is :to_inspect) == (sheet.repairs.size == 0)
 
   if sheet.repairs.is_empty() { return :to_inspect }
   if not to_do(sheet).is_empty() { return :workable }
-  if to_ask(sheet).is_empty() { :ready } else { :stalled }
+  if not to_ask(sheet).is_empty() { return :stalled }
+  if sheet.repairs.any(repair => repair.is_stopped_part_way) { :workable } else { :ready }
+}
+
+// Returns none if the customer may take their bicycle now, whether or not it's ready.
+pub fn why_it_must_stay(sheet: Worksheet) -> Text? {
+  if sheet.repairs.first_where(repair => repair.is_stopped_part_way) is some(repair) {
+    return "“{repair.title}” was stopped part-way. A mechanic has to finish it or put it back together."
+  }
+
+  under_way = try sheet.repairs.first_where(repair => repair.progress is :started)
+  "A mechanic is still working on “{under_way.title}”."
 }
 
 // The approved repairs that aren't finished.

@@ -44,6 +44,10 @@ pub fn remove(edit sheet: Worksheet, id: Str) {
 
   at = position(sheet, id)
   if sheet.repairs[at].has_begun() { fail calls.invalid("Work on that repair has begun.") }
+  if sheet.repairs[at].is_stopped_part_way {
+    fail calls.invalid("“{sheet.repairs[at].title}” was stopped part-way, so it can't be removed.")
+  }
+
   if sheet.repairs[at].answer is not :not_asked {
     fail calls.invalid("The customer has answered that one. Ask the counter to record a no.")
   }
@@ -63,6 +67,11 @@ pub fn describe(edit sheet: Worksheet, id: Str, title: Title, note: Note) {
 
   at = position(sheet, id)
   if title != sheet.repairs[at].title {
+    if sheet.repairs[at].is_stopped_part_way {
+      reason = "“{sheet.repairs[at].title}” was stopped part-way, so it can't be renamed."
+      fail calls.invalid(reason, field: "title")
+    }
+
     if sheet.repairs[at].is_settled() {
       fail calls.invalid("A repair keeps its name once it's answered or begun.", field: "title")
     }
@@ -83,7 +92,7 @@ pub fn set_price(edit sheet: Worksheet, id: Str, price: Amount) {
     == (find(old sheet, id) is some(was) and (price <= was.price or was.progress is not :done))
 
   // It sets the price, and stops the work unless that's no higher, has a yes or would be cleared
-  // afresh.
+  // afresh. Work that it stops is marked.
   claim if succeeds and find(old sheet, id) is some(was) {
     goes_on = price <= was.price
       or (was.answer is :yes(agreed) and price <= agreed)
@@ -92,6 +101,7 @@ pub fn set_price(edit sheet: Worksheet, id: Str, price: Amount) {
       ..was,
       price,
       progress: if goes_on { was.progress } else { :not_started },
+      is_stopped_part_way: was.is_stopped_part_way or (was.progress is :started and not goes_on),
     })
   }
 
@@ -117,7 +127,11 @@ pub fn set_price(edit sheet: Worksheet, id: Str, price: Amount) {
 
   sheet.repairs[at] = Repair { ..was, price, progress: :not_started }
   proof worksheet.has_room_to_start(sheet, at)
-  if not sheet.lines()[at].standing.is_approved { return }
+  if not sheet.lines()[at].standing.is_approved {
+    if was.has_begun() { sheet.repairs[at].is_stopped_part_way = true }
+    return
+  }
+
   spec stopped = sheet
   sheet.repairs[at].progress = was.progress
   proof worksheet.starting_jumps_nothing(stopped, sheet, at)
@@ -128,12 +142,14 @@ pub fn set_progress(edit sheet: Worksheet, id: Str, progress: Progress) {
     == ((old sheet).has(id)
       and (old sheet).lines()[position(old sheet, id)].standing is :cleared | :agreed)
   claim if succeeds and find(old sheet, id) is some(was) {
-    is_replaced(old sheet, sheet, id, Repair { ..was, progress })
+    is_stopped_part_way = was.is_stopped_part_way and progress is :not_started
+    is_replaced(old sheet, sheet, id, Repair { ..was, progress, is_stopped_part_way })
   }
 
   at = position(sheet, id)
   standing = sheet.lines()[at].standing
   if not standing.is_approved { fail calls.invalid(why_not_approved(standing)) }
+  if progress is not :not_started { sheet.repairs[at].is_stopped_part_way = false }
   sheet.repairs[at].progress = progress
 }
 
@@ -170,7 +186,7 @@ pub fn position(sheet: Worksheet, id: Str) -> Int {
 spec fn find(sheet: Worksheet, id: Str) -> Repair? { sheet.repairs.first_where(it => it.id == id) }
 
 spec fn is_untouched(repair: Repair) -> Bool {
-  repair.progress is :not_started and repair.answer is :not_asked
+  repair.progress is :not_started and repair.answer is :not_asked and not repair.is_stopped_part_way
 }
 
 spec fn is_free(others: [Repair], title: Str) -> Bool {

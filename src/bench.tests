@@ -45,6 +45,22 @@ test "a finished repair's price can come down, but not go up" {
   expect repriced(repairs, 51) fails e and e.message == "A finished repair's price can't go up."
 }
 
+test "a repair that an edit stops keeps its mark, its name and its place until it's begun again" {
+  var sheet = Worksheet { limit: 100, repairs: [found("Chain", 60, progress: :started)] }
+  for price in [Amount(140), 150, 60] {
+    set_price(edit sheet, "Chain", price)
+    expect sheet.repairs[0].is_stopped_part_way and not sheet.repairs[0].has_begun()
+  }
+
+  set_progress(edit sheet, "Chain", :not_started)
+  expect describe(edit sheet, "Chain", "Belt", "") fails e
+    and e.message == "“Chain” was stopped part-way, so it can't be renamed."
+  expect remove(edit sheet, "Chain") fails e
+    and e.message == "“Chain” was stopped part-way, so it can't be removed."
+  set_progress(edit sheet, "Chain", each(:started, :done))
+  expect not sheet.repairs[0].is_stopped_part_way
+}
+
 test "a cheaper price doesn't undo a no" {
   expect repriced([found("Chain", 500, :no)], 1) == (:declined, :not_started)
 }

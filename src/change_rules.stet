@@ -66,6 +66,25 @@ pub fn raises_no_price_out_of_turn(before: Worksheet, after: Worksheet) -> Bool 
   }
 }
 
+// Without an edit, it's the mechanic who has marked the repair as not started.
+pub fn marks_stopped_work(before: Worksheet, after: Worksheet) -> Bool {
+  before.repairs.all(was => {
+    was.progress is :not_started or after.repairs.all(now => {
+      now.id != was.id
+        or now.has_begun()
+        or now.is_stopped_part_way
+        or (now.price == was.price and now.note == was.note)
+    })
+  })
+}
+
+pub fn keeps_stopped_repairs(before: Worksheet, after: Worksheet) -> Bool {
+  before.repairs.all(was => {
+    not was.is_stopped_part_way
+      or after.repairs.any(now => now.id == was.id and now.title == was.title)
+  })
+}
+
 fn answer_to(sheet: Worksheet, id: Str) -> Answer {
   claim if has_distinct_ids(sheet) {
     every repair in sheet.repairs {
@@ -96,6 +115,8 @@ pub spec fn is_fair(before: Worksheet, after: Worksheet) -> Bool {
     and raises_no_finished_price(before, after)
     and keeps_begun_repairs(before, after)
     and raises_no_price_out_of_turn(before, after)
+    and marks_stopped_work(before, after)
+    and keeps_stopped_repairs(before, after)
 }
 
 pub spec fn is_fair_for_a_mechanic(before: Worksheet, after: Worksheet) -> Bool {
@@ -160,6 +181,9 @@ pub spec fn is_fair_edit(before: Worksheet, after: Worksheet, at: Int) -> Bool {
     and now.answer == was.answer
     and (now.title == was.title or not was.is_settled())
     and (now.price <= was.price or was.progress is not :done)
+    and (if was.has_begun() and not now.has_begun() {
+      now.is_stopped_part_way or (now.price == was.price and now.note == was.note)
+    })
     and (not now.has_begun() or before.lines()[at].standing.is_approved)
     and (if now.has_begun() and now.answer is :not_asked and now.price > was.price {
       every earlier in 0..at { not after.lines()[earlier].standing.is_unanswered }

@@ -73,6 +73,7 @@ test "no day's work surprises the customer, or trips one of the server's rules" 
     expect starts_only_approved_work(sheet, next) and raises_no_finished_price(sheet, next)
     expect agrees_only_to_listed_prices(sheet, next) and keeps_answered_repairs(sheet, next)
     expect keeps_begun_repairs(sheet, next) and raises_no_price_out_of_turn(sheet, next)
+    expect marks_stopped_work(sheet, next) and keeps_stopped_repairs(sheet, next)
     is_the_counters = step is :answer(_, _) | :set_limit(_)
     expect if is_the_counters {
       has_same_repairs(sheet, next)

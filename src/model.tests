@@ -232,12 +232,14 @@ fn id_at(sheet: Worksheet, place: Place?) -> Text? {
 
 // ## Comparing them
 
-fn from_model(jobs: [Job]) -> List<(Text, Amount, Progress)> {
-  jobs.map(job => (copy job.title, dollars(job.price), job.progress))
+fn from_model(jobs: [Job]) -> List<(Text, Amount, Progress, Bool)> {
+  jobs.map(job => (copy job.title, dollars(job.price), job.progress, job.is_in_pieces))
 }
 
-fn from_server(repairs: [Repair]) -> List<(Text, Amount, Progress)> {
-  repairs.map(repair => (copy repair.title, repair.price, repair.progress))
+fn from_server(repairs: [Repair]) -> List<(Text, Amount, Progress, Bool)> {
+  repairs.map(
+    repair => (copy repair.title, repair.price, repair.progress, repair.is_stopped_part_way)
+  )
 }
 
 fn expect_same(shop: Shop, model: [Bicycle]) {

@@ -126,7 +126,11 @@ export mutation set_progress(
   claim if succeeds and repairs_of(old db, number) is some(was) {
     any at, repair in was {
       repair == seen.value
-        and repairs_of(db, number) == was.with_item_at(at, Repair { ..repair, progress })
+        and repairs_of(db, number) == was.with_item_at(at, Repair {
+          ..repair,
+          progress,
+          is_stopped_part_way: repair.is_stopped_part_way and progress is :not_started,
+        })
     }
   }
 

@@ -79,6 +79,14 @@ pub State is saved_state.Stored {
     kept_leaves_idle = tx.keeps_rule("a bicycle isn't handed back during a repair", leaves_idle)
     proved require kept_leaves_idle
 
+    leaves_whole = tickets.all_changes(before.tickets, (_, _, changed) => {
+      ticket = changed else return true
+      ticket.handed_back is none or ticket.worksheet.repairs.all(it => not it.is_stopped_part_way)
+    })
+
+    kept_leaves_whole = tx.keeps_rule("a bicycle isn't handed back in pieces", leaves_whole)
+    proved require kept_leaves_whole
+
     is_recorded = tickets.all_changes(before.tickets, (number, _, _) => {
       history.count_under(number) > before.history.count_under(number)
     })
@@ -187,6 +195,18 @@ fn guard_repairs(before: State, after: State, edit tx: saved_state.Tx) {
     all_worksheets(before, after, change_rules.raises_no_price_out_of_turn),
   )
   proved require kept_turns
+
+  kept_stops = tx.keeps_rule(
+    "work that an edit stops is marked",
+    all_worksheets(before, after, change_rules.marks_stopped_work),
+  )
+  proved require kept_stops
+
+  kept_stopped = tx.keeps_rule(
+    "a repair that's stopped part-way isn't renamed or removed",
+    all_worksheets(before, after, change_rules.keeps_stopped_repairs),
+  )
+  proved require kept_stopped
 }
 
 // Tests each worksheet that has changed. A new ticket's is compared with one that has no repairs.

@@ -3,6 +3,7 @@
 
 import sim
 import tasks
+import ../share/money { Amount }
 import ../share/repair { Answer, Progress, Repair }
 import ../share/worksheet { found }
 import ./access
@@ -48,7 +49,10 @@ fn sample_state() -> State {
 
 // Returns the name of the rule that this edit breaks, if any, when the user "me" makes it.
 fn broken_rule(role: Role, make_edit: fn(edit State)) -> Text? {
-  before = sample_state()
+  broken_since(sample_state(), role, make_edit)
+}
+
+fn broken_since(before: State, role: Role, make_edit: fn(edit State)) -> Text? {
   var after = copy before, tx = saved_state.fake_tx("me", Moment.epoch(), role.rank())
   make_edit(edit after)
   saved_state.run_rules(before, after, edit tx)
@@ -94,6 +98,14 @@ test "a bicycle isn't handed back during a repair" {
   } else {
     broken is none
   }
+}
+
+test "a bicycle isn't handed back in pieces" {
+  expect broken_by_edit(:owner, ticket => {
+    ticket.worksheet.repairs[1].is_stopped_part_way = true
+    ticket.handed_back = Moment.epoch()
+    ticket.end_wait()
+  }) == "a bicycle isn't handed back in pieces"
 }
 
 test "every change to a ticket goes in its history" {
@@ -197,6 +209,39 @@ test "work under the limit doesn't go on at a higher price below an unanswered r
   }) == rule
 }
 
+// The rule that an owner's edit breaks, if the sample's chain was first made into this one.
+fn broken_from(chain: Repair, make_edit: fn(edit Worksheet)) -> Text? {
+  var before = sample_state()
+  _ = before.tickets.update(1, ticket => { ticket.worksheet.repairs[0] = chain })
+  broken_since(before, :owner, db => {
+    _ = db.tickets.update(1, ticket => make_edit(edit ticket.worksheet))
+    record(edit db, 1)
+  })
+}
+
+fn stopped(title: Str, price: Amount) -> Repair {
+  Repair { ..found(title, price), is_stopped_part_way: true }
+}
+
+test "work that an edit stops is marked" {
+  rule = "work that an edit stops is marked"
+  chain = found("Chain", 60, progress: :started)
+  expect broken_from(chain, sheet => { sheet.repairs[0].progress = :not_started }) is none
+  expect broken_from(chain, sheet => { sheet.repairs[0] = stopped("Chain", 140) }) is none
+  expect broken_from(chain, sheet => { sheet.repairs[0] = found("Chain", 140) }) == rule
+  expect broken_from(chain, sheet => {
+    sheet.repairs[0] = Repair { ..found("Chain", 60), note: "Used" }
+  }) == rule
+}
+
+test "a repair that's stopped part-way isn't renamed or removed" {
+  rule = "a repair that's stopped part-way isn't renamed or removed"
+  chain = stopped("Chain", 60)
+  expect broken_from(chain, sheet => { sheet.repairs[0].price = 70 }) is none
+  expect broken_from(chain, sheet => { sheet.repairs[0].title = "Belt" }) == rule
+  expect broken_from(chain, sheet => { _ = sheet.repairs.remove(0) }) == rule
+}
+
 test "a customer is on the call list just when a repair is unanswered" {
   rule = "a customer is on the call list just when a repair is unanswered"
   expect broken_by_edit(:owner, ticket => { ticket.waiting_since = none }) == rule
@@ -256,4 +301,9 @@ test "work that has begun after a call stays within the yes" {
   answer = each(Answer.yes(9.99), Answer.no, Answer.undecided)
   expect is_stopped(sheet => { sheet.repairs[4].answer = answer })
   expect is_stopped(sheet => { sheet.repairs[3].progress = :started })
+}
+
+test "work that has begun isn't also stopped part-way" {
+  expect not is_stopped(sheet => { sheet.repairs[0].is_stopped_part_way = true })
+  expect is_stopped(sheet => { sheet.repairs[4].is_stopped_part_way = true })
 }

@@ -2,6 +2,7 @@
 import calls { Edit, Seen }
 import server/backend { Tx, User }
 import ../share/money { Amount }
+import ../share/stage
 import ../share/totals
 import ../share/worksheet { Worksheet }
 import ./access
@@ -87,8 +88,8 @@ export mutation correct(
   intake
 }
 
-// A customer may take their bicycle at any time that nobody is working on it. `seen` is what they
-// were billed from.
+// A customer may take their bicycle at any time that no repair is under way or stopped part-way.
+// `seen` is what they were billed from.
 export mutation hand_back(
   user: User,
   edit db: State,
@@ -98,7 +99,9 @@ export mutation hand_back(
 ) {
   claim succeeds
     == (access.open_to(old db, user, number, :customers)?.worksheet == seen.value
-      and every repair in seen.value.repairs { repair.progress is not :started })
+      and every repair in seen.value.repairs {
+        repair.progress is not :started and not repair.is_stopped_part_way
+      })
 
   // The ticket is closed as the counter saw it, and its history has that worksheet's bill.
   claim if succeeds {
@@ -111,9 +114,7 @@ export mutation hand_back(
 
   var ticket = access.ticket_to_change(db, user, number, :customers)
   seen.check_unchanged(ticket.worksheet, "The repairs have just changed. Check the bill again.")
-  if ticket.worksheet.repairs.first_where(repair => repair.progress is :started) is some(repair) {
-    fail calls.invalid("A mechanic is still working on “{repair.title}”.")
-  }
+  if stage.why_it_must_stay(ticket.worksheet) is some(reason) { fail calls.invalid(reason) }
 
   ticket.handed_back = tx.now
   history.save(edit db, tx, number, ticket, [:handed_back(totals.bill(ticket.worksheet))])

@@ -1,6 +1,7 @@
 // What the customer pays when they collect their bicycle.
 import calls
 import widgets/dialog
+import ../../share/stage
 import ../../share/totals
 import ../../share/worksheet { Worksheet }
 import ../../src/tickets { ShownTicket }
@@ -38,7 +39,7 @@ pub view Bill(sheet: Worksheet) {
 pub view HandBackDialog(ticket: ShownTicket, on.close) {
   live sheet = ticket.worksheet
   live decision = calls.deciding_on(@sheet)
-  live under_way = @sheet.repairs.first_where(repair => repair.progress is :started)
+  live obstacle = stage.why_it_must_stay(@sheet)
 
   <dialog.Dialog aria-label="Hand back" on.close={on.close()}>
     <form
@@ -49,14 +50,14 @@ pub view HandBackDialog(ticket: ShownTicket, on.close) {
     >
       <h2>"Hand back to {ticket.details.customer}"</h2>
       <Bill sheet={@sheet}/>
-      if @under_way is some(repair) {
-        <p class="alert warning">"A mechanic is still working on “{repair.title}”."</p>
+      if @obstacle is some(obstacle) {
+        <p class="alert warning">{obstacle}</p>
       } else {
         <p>"The ticket can't be changed after this."</p>
       }
       <footer>
         <button type="button" on.click={on.close()}>"Cancel"</button>
-        <button class="primary" disabled={@under_way is not none}>"Close the ticket"</button>
+        <button class="primary" disabled={@obstacle is not none}>"Close the ticket"</button>
       </footer>
     </form>
   </dialog.Dialog>
