@@ -13,6 +13,7 @@
 | See every bicycle, with its repairs and its history | yes | yes | yes |
 | Read the counter's notes on calls, even a phone number that's typed in one | yes | yes | yes |
 | Add, price, order, remove, start and finish repairs | yes | | yes |
+| Record that a stopped repair is put back together | yes | | yes |
 | See a customer's phone number | | yes | yes |
 | Check a bicycle in, correct its details and hand it back | | yes | yes |
 | Record a call: a yes, a no or a new limit | | yes | yes |
@@ -40,8 +41,10 @@ accounts.
 - A repair that an edit stops is marked "Stopped part-way". "Mark as not started" leaves no mark.
 - A bicycle is never shown as ready, or handed back, while a repair on it has the mark. One that would
   otherwise be ready is in "Work to do".
-- The mark goes only when the repair is begun again, which needs approval as ever. Until then the repair
-  can't be renamed or removed.
+- The mark goes only when the repair is begun again, which needs approval as ever, or when "Put back
+  together" is recorded. Until then the repair can't be renamed or removed.
+- "Put back together" can be recorded whatever the customer has answered. It bills nothing and answers
+  nothing.
 - The mark changes nothing about clearing, the limit, the call list or the bill.
 
 ### The record

@@ -38,3 +38,7 @@ pub fn Repair.is_settled(self) -> Bool {
 pub fn Repair.committed(self) -> Money {
   if @has_begun() and @answer is :not_asked { @price } else { 0 }
 }
+
+// What a mechanic goes by in putting a repair back together, which they may do whatever the
+// customer has answered.
+pub fn Repair.apart_from_answer(self) -> Repair { Repair { ..self, answer: :not_asked } }

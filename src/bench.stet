@@ -153,6 +153,20 @@ pub fn set_progress(edit sheet: Worksheet, id: Str, progress: Progress) {
   sheet.repairs[at].progress = progress
 }
 
+pub fn put_back_together(edit sheet: Worksheet, id: Str) {
+  claim succeeds == (find(old sheet, id) is some(was) and was.is_stopped_part_way)
+  claim if succeeds and find(old sheet, id) is some(was) {
+    is_replaced(old sheet, sheet, id, Repair { ..was, is_stopped_part_way: false })
+  }
+
+  at = position(sheet, id)
+  if not sheet.repairs[at].is_stopped_part_way {
+    fail calls.invalid("“{sheet.repairs[at].title}” isn't stopped part-way.")
+  }
+
+  sheet.repairs[at].is_stopped_part_way = false
+}
+
 table why_not_approved(standing: Standing) -> Str {
   :declined        => "The customer said no to that repair."
   :held or :queued => "A more important repair needs the customer's answer first."

@@ -85,6 +85,14 @@ pub fn keeps_stopped_repairs(before: Worksheet, after: Worksheet) -> Bool {
   })
 }
 
+// Only putting a repair back together is let off this.
+pub fn unmarks_only_begun_repairs(before: Worksheet, after: Worksheet) -> Bool {
+  before.repairs.all(was => {
+    not was.is_stopped_part_way
+      or after.repairs.all(now => now.id != was.id or now.is_stopped_part_way or now.has_begun())
+  })
+}
+
 fn answer_to(sheet: Worksheet, id: Str) -> Answer {
   claim if has_distinct_ids(sheet) {
     every repair in sheet.repairs {

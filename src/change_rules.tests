@@ -16,6 +16,7 @@ type Step =
   | reprice(Part, Tens)
   | move(Part, Part?)
   | work(Part, Progress)
+  | put_back(Part)
   | answer(Part, Verdict)
   | set_limit(Tens)
 
@@ -29,6 +30,7 @@ fn after(step: Step, before: Worksheet) -> Worksheet {
     :reprice(part, tens) => bench.set_price(edit sheet, part.name, amount(tens))
     :move(part, above) => sheet = before.moved(part.name, above?.name) else before
     :work(part, progress) => bench.set_progress(edit sheet, part.name, progress)
+    :put_back(part) => bench.put_back_together(edit sheet, part.name)
     :answer(part, verdict) => {
       price = before.repairs[bench.position(before, part.name)].price
       reply = Reply { repair_id: part.name, title: part.name, price, verdict }
@@ -74,6 +76,7 @@ test "no day's work surprises the customer, or trips one of the server's rules" 
     expect agrees_only_to_listed_prices(sheet, next) and keeps_answered_repairs(sheet, next)
     expect keeps_begun_repairs(sheet, next) and raises_no_price_out_of_turn(sheet, next)
     expect marks_stopped_work(sheet, next) and keeps_stopped_repairs(sheet, next)
+    expect step is :put_back(_) or unmarks_only_begun_repairs(sheet, next)
     is_the_counters = step is :answer(_, _) | :set_limit(_)
     expect if is_the_counters {
       has_same_repairs(sheet, next)
@@ -89,6 +92,7 @@ test "no day's work surprises the customer, or trips one of the server's rules" 
 
 // The parts that a mechanic has taken off, going by what they did and not by the worksheet.
 fn note_on_bench(edit parts: Set<Text>, step: Step, before: Worksheet) {
+  if step is :put_back(whole) { parts.swap_remove(whole.name) }
   :work(part, progress) = step else return
   was = before.repairs[bench.position(before, part.name)].progress
   if progress is :started {

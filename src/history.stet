@@ -24,6 +24,7 @@ pub type Event =
   | limit_changed(from: Amount, to: Amount)
   | noted(Text)
   | handed_back(bill: Money)
+  | put_back_together(title: Text)
 
 pub data Entry { at: Moment, user_id: Text, events: List<Event> }
 

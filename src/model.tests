@@ -99,6 +99,7 @@ type Step =
   | move(Place, above: Place?)
   | remove(Place)
   | work(Place, Progress)
+  | put_back(Place)
   | answer(Place, Verdict, limit: Tens?)
   | set_limit(Tens)
   | hand_back
@@ -150,6 +151,10 @@ fn Bicycle.after(self, step: Step, time: Int) -> Bicycle? {
       if progress != @jobs[@at(place)].progress and @fates()[@at(place)] is not :go { return none }
       next.jobs[@at(place)].progress = progress
       if progress is not :not_started { next.jobs[@at(place)].is_in_pieces = false }
+    }
+    :put_back(place) => {
+      if not @jobs[@at(place)].is_in_pieces { return none }
+      next.jobs[@at(place)].is_in_pieces = false
     }
     :answer(place, verdict, limit) => {
       job = @jobs[@at(place)]
@@ -215,6 +220,7 @@ fn request_for(shop: Shop, bicycle: Bicycle, step: Step, time: Int) -> (Text, Te
       seen = Seen.of(sheet.repairs[bicycle.at(place)])
       path_and_body(Server.repairs.set_progress(number, seen, progress))
     }
+    :put_back(place) => path_and_body(shop.putting_back(number, bicycle.title(place)))
     :answer(place, verdict, limit) => {
       title = bicycle.title(place)
       path_and_body(

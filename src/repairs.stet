@@ -143,6 +143,35 @@ export mutation set_progress(
   history.save(edit db, tx, number, ticket, [:progressed(repair.title, repair.progress, progress)])
 }
 
+// `seen` leaves out the customer's answer.
+export mutation put_back_together(
+  user: User,
+  edit db: State,
+  edit tx: Tx,
+  number: Int,
+  seen: Seen<Repair>,
+) {
+  // It takes the mark off the repair that the mechanic saw, changes no other, and records that.
+  claim if succeeds and repairs_of(old db, number) is some(was) {
+    any at, repair in was {
+      repair.id == seen.value.id
+        and repairs_of(db, number)
+          == was.with_item_at(at, Repair { ..repair, is_stopped_part_way: false })
+        and history.added(old db, db, number) is some([:put_back_together(title)])
+        and title == repair.title
+    }
+  }
+
+  var ticket = access.ticket_to_change(db, user, number, :repairs)
+  at = bench.position(ticket.worksheet, seen.value.id)
+  repair = copy ticket.worksheet.repairs[at]
+  seen.check_unchanged(repair.apart_from_answer())
+  spec before = ticket.worksheet
+  bench.put_back_together(edit ticket.worksheet, repair.id)
+  proof change_rules.an_edit_is_fair(before, ticket.worksheet, at)
+  history.save(edit db, tx, number, ticket, [:put_back_together(repair.title)])
+}
+
 // Returns the saved repair, if it's still as the mechanic saw it.
 fn unchanged(sheet: Worksheet, seen: Seen<Repair>) -> Repair {
   repair = sheet.repairs[bench.position(sheet, seen.value.id)]

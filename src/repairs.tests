@@ -1,9 +1,13 @@
+import tasks
 import test_tabs { BrowserTab, css }
 import server/scenarios { becomes_true, kill, start, wait }
 import ../share/call { Verdict }
-import ./account { joined }
+import ../share/worksheet { standings }
+import ./account { joined, signed_in }
+import ./board
 import ./main { play }
-import ./shop { open_shop, read_repairs, read_spending }
+import ./shop { Shop, open_shop, read_repairs, read_spending }
+import ./tickets
 
 with scenarios
 
@@ -279,5 +283,74 @@ test "every move is either saved, or refused for a reason that's true" {
         expect id != gone and above != gone and above != id
       }
     }
+  })
+}
+
+// ## Work that's stopped part-way
+
+// Checks in a bicycle with a limit of $100, starts a repair at $60 and raises it to this price.
+fn stop_at(shop: Shop, title: Str, price: Amount) -> Int {
+  number = shop.check_in("Ann", 100)
+  shop.find(number, [(title, 60)])
+  shop.set_progress(number, title, :started)
+  shop.reprice(number, title, price)
+  number
+}
+
+test "putting a repair back together answers nothing, and lets it be removed" {
+  play(() => {
+    shop = open_shop()
+    number = stop_at(shop, "Chain", 120)
+    chain = shop.repair(number, "Chain")
+    expect chain.is_stopped_part_way
+    shop.max.send(Server.repairs.add(number, Finding { title: "Tape", price: 90 }, chain.id))
+    expect standings(shop.ticket(number).worksheet) == [:cleared, :over_limit]
+
+    shop.max.send(shop.putting_back(number, "Chain"))
+    expect shop.max.send(shop.putting_back(number, "Chain")) fails e
+      and e.message == "“Chain” isn't stopped part-way."
+    whole = shop.repair(number, "Chain")
+    expect whole == Repair { ..chain, is_stopped_part_way: false }
+    expect shop.cleo.send(Server.board.call_list())[0].card.to_ask == [copy whole]
+    shop.max.send(Server.repairs.remove(number, Seen.of(whole)))
+  })
+}
+
+test "a late Put back together isn't stopped by an answer, but doesn't take off a later mark" {
+  play(() => {
+    shop = open_shop()
+    number = stop_at(shop, "Chain", 120)
+    late = shop.putting_back(number, "Chain")
+    shop.cleo.send(shop.call(number, [("Chain", each(:yes, :no, :undecided))]))
+    signed_in("admin").send(late)
+
+    shop.cleo.send(shop.call(number, [("Chain", :yes)]))
+    shop.set_progress(number, "Chain", :started)
+    shop.reprice(number, "Chain", 130)
+    expect shop.max.send(late) fails e and e.code == "changed_elsewhere"
+  })
+}
+
+test "of a stop and a hand-back at once, the stop is saved and the bicycle stays" {
+  play(() => {
+    shop = open_shop()
+    number = shop.check_in("Ann", 100)
+    shop.find(number, [("Chain", 60)])
+    shop.set_progress(number, "Chain", :started)
+    was = Finding { title: "Chain", price: 60 }
+    change = Edit.of(was, Finding { ..was, price: 140 })
+    raising = Server.repairs.revise(number, shop.repair(number, "Chain").id, change)
+    statuses = simulate(only: [], () => {
+      tasks.map_index(2, i => {
+        if i == 0 {
+          shop.max.post_call(raising).status()
+        } else {
+          seen = Seen.of(shop.ticket(number).worksheet)
+          shop.cleo.post_call(Server.tickets.hand_back(number, seen)).status()
+        }
+      })
+    })
+
+    expect statuses == [200, 400] and shop.ticket(number).handed_back is none
   })
 }

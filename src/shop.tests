@@ -51,6 +51,11 @@ pub fn Shop.reprice(self, number: Int, title: Str, price: Amount) {
   _ = @max.send(Server.repairs.revise(number, repair.id, Edit.of(was, Finding { ..was, price })))
 }
 
+// Makes up a "Put back together" from the repair as it is now, for someone to send.
+pub fn Shop.putting_back(self, number: Int, title: Str) -> ExportCall<()> {
+  Server.repairs.put_back_together(number, Seen.of(@repair(number, title).apart_from_answer()))
+}
+
 pub fn Shop.hand_back(self, number: Int) {
   @cleo.send(Server.tickets.hand_back(number, Seen.of(@ticket(number).worksheet)))
 }

@@ -207,6 +207,17 @@ fn guard_repairs(before: State, after: State, edit tx: saved_state.Tx) {
     all_worksheets(before, after, change_rules.keeps_stopped_repairs),
   )
   proved require kept_stopped
+
+  marks_stay = after.tickets.all_changes(before.tickets, (number, old_ticket, new_ticket) => {
+    (some(was), some(now)) = (old_ticket, new_ticket) else return true
+    change_rules.unmarks_only_begun_repairs(was.worksheet, now.worksheet)
+      or after.history.get((number, before.history.count_under(number)))?.events
+        is some([:put_back_together(_)])
+  })
+
+  kept_marks =
+    tx.keeps_rule("a mark stays until its repair is begun again or put back together", marks_stay)
+  proved require kept_marks
 }
 
 // Tests each worksheet that has changed. A new ticket's is compared with one that has no repairs.

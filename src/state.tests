@@ -209,11 +209,16 @@ test "work under the limit doesn't go on at a higher price below an unanswered r
   }) == rule
 }
 
-// The rule that an owner's edit breaks, if the sample's chain was first made into this one.
+// The sample, with this in place of its chain.
+fn state_with(chain: Repair) -> State {
+  var sample = sample_state()
+  _ = sample.tickets.update(1, ticket => { ticket.worksheet.repairs[0] = chain })
+  sample
+}
+
+// The rule that an owner's edit of that sample breaks.
 fn broken_from(chain: Repair, make_edit: fn(edit Worksheet)) -> Text? {
-  var before = sample_state()
-  _ = before.tickets.update(1, ticket => { ticket.worksheet.repairs[0] = chain })
-  broken_since(before, :owner, db => {
+  broken_since(state_with(chain), :owner, db => {
     _ = db.tickets.update(1, ticket => make_edit(edit ticket.worksheet))
     record(edit db, 1)
   })
@@ -240,6 +245,30 @@ test "a repair that's stopped part-way isn't renamed or removed" {
   expect broken_from(chain, sheet => { sheet.repairs[0].price = 70 }) is none
   expect broken_from(chain, sheet => { sheet.repairs[0].title = "Belt" }) == rule
   expect broken_from(chain, sheet => { _ = sheet.repairs.remove(0) }) == rule
+}
+
+test "a mark stays until its repair is begun again or put back together" {
+  rule = "a mark stays until its repair is begun again or put back together"
+  chain = stopped("Chain", 60)
+  expect broken_from(chain, sheet => { sheet.repairs[0] = found("Chain", 60) }) == rule
+  expect broken_from(chain, sheet => { sheet.repairs[0] = found("Chain", 60, progress: :started) })
+    is none
+
+  role = each(Role.mechanic, Role.counter)
+  broken = broken_since(state_with(chain), role, db => {
+    db.tickets.put(1, sample_ticket())
+    db.history.insert((1, 1), Entry {
+      at: Moment.epoch(),
+      user_id: "me",
+      events: [:put_back_together("Chain")],
+    })
+  })
+
+  expect if role is :mechanic {
+    broken is none
+  } else {
+    broken == "only a mechanic can change a repair"
+  }
 }
 
 test "a customer is on the call list just when a repair is unanswered" {

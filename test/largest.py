@@ -72,6 +72,16 @@ def finish(number):
         call("repairs/set_progress", number=number, seen=repair, progress="done")
 
 
+def stop_everything(number, **edits):
+    """Starts each repair, and then makes an edit that stops it."""
+    for repair in worksheet(number)["repairs"]:
+        call("repairs/set_progress", number=number, seen=repair, progress="started")
+    for repair in worksheet(number)["repairs"]:
+        was = {part: repair[part] for part in ["title", "price", "note"]}
+        change = {"was": was, "now": {**was, **edits}}
+        call("repairs/revise", number=number, id=repair["id"], change=change)
+
+
 def the_largest_ticket_goes_from_check_in_to_its_bill():
     titles = [chr(0x1F600 + i) * 80 for i in range(100)]
     number = check_in(0, [{"title": it, "price": 100_000, "note": "🚲" * 500} for it in titles])
@@ -88,6 +98,9 @@ def sample_requests():
     number = check_in(100, [finding, {"title": "Fork", "price": 300}])
     sheet = worksheet(number)
     wheel, fork = sheet["repairs"]
+    in_pieces = check_in(100, [finding])
+    stop_everything(in_pieces, price=101)
+    stopped = worksheet(in_pieces)["repairs"][0]
     requests = {
         "archive/search": {"query": {"search": "ann", "filter": "", "sort": "customer"}},
         "callbacks/miss": {"left_message": True, "note": ""},
@@ -95,6 +108,7 @@ def sample_requests():
         "price_book/suggest": {"typed": "rim"},
         "repairs/add": {"finding": {**finding, "title": "Bell"}, "above": wheel["id"]},
         "repairs/move": {"id": fork["id"], "above": wheel["id"]},
+        "repairs/put_back_together": {"number": in_pieces, "seen": stopped},
         "repairs/remove": {"seen": wheel},
         "repairs/revise": {"id": wheel["id"], "change": {"was": finding, "now": finding}},
         "repairs/set_progress": {"seen": wheel, "progress": "done"},

@@ -31,6 +31,7 @@ fn describe(event: Event) -> Text {
     :progressed(title, :done, _) => "Reopened “{title}”"
     :progressed(title, _, :started) => "Started “{title}”"
     :progressed(title, _, :not_started) => "Stopped work on “{title}”"
+    :put_back_together(title) => "Put back together: “{title}”"
     :attempted(:dialing) => "Started a call"
     :attempted(:no_answer) => "Called, and got no answer"
     :attempted(:left_message) => "Called, and left a message"
