@@ -70,6 +70,7 @@ accounts.
   removed meanwhile. A reopened one can be repriced, as far as its yes or the limit, and finished again.
 - A mechanic can change the order at any time, even to move a lesser repair above an unanswered one and
   start it, and can remove a repair that nobody has been asked about. The history shows it.
+- "Put back together" asks first, since it can't be taken back.
 - Pressing Call shows the rest of the counter who is calling. It's a warning, and doesn't lock anyone
   out. A customer who isn't reached keeps their place on the list.
 - Answers and a new limit count only once the call is saved. The caller is asked before leaving

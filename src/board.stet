@@ -15,6 +15,7 @@ pub data Card {
   stage: Stage,
   to_do: List<Repair>,
   to_ask: List<Repair>,
+  stopped: List<Repair>,
 }
 
 fn Card.new(number: Int, ticket: Ticket) -> Card {
@@ -26,6 +27,7 @@ fn Card.new(number: Int, ticket: Ticket) -> Card {
     stage: stage.of(sheet),
     to_do: stage.to_do(sheet),
     to_ask: stage.to_ask(sheet),
+    stopped: sheet.repairs.filter(repair => repair.is_stopped_part_way),
   }
 }
 

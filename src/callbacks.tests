@@ -45,6 +45,20 @@ test "a repair that's found during a call stops it, but getting on with the work
   })
 }
 
+test "putting a repair back together doesn't interrupt a call about it" {
+  play(() => {
+    shop = open_shop()
+    number = shop.check_in("Ann", 100)
+    shop.find(number, [("Chain", 40)])
+    shop.set_progress(number, "Chain", :started)
+    shop.reprice(number, "Chain", 120)
+    calling = shop.call(number, [("Chain", :no)])
+    shop.max.send(shop.putting_back(number, "Chain"))
+    shop.cleo.send(calling)
+    expect shop.repair(number, "Chain").answer is :no
+  })
+}
+
 test "of two callers who record opposite answers at once, one is saved and one is told" {
   play(() => {
     shop = open_shop()

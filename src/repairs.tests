@@ -354,3 +354,75 @@ test "of a stop and a hand-back at once, the stop is saved and the bicycle stays
     expect statuses == [200, 400] and shop.ticket(number).handed_back is none
   })
 }
+
+test "a refused repair that was stopped keeps its bicycle in until it's put back together"
+    with test_tabs {
+  play(() => {
+    shop = open_shop()
+    number = stop_at(shop, "Front brake", 140)
+    (bench, board) = (shop.max.open_tab("/tickets/{number}"), shop.max.open_tab("/workshop"))
+    expect bench.is_visible("Stopped part-way")
+    expect board.texts(css(".stage-stalled .job"))
+      == ["Stopped part-way: Front brake", "1 repair needs an answer"]
+    bench.click("More for Front brake")
+    expect not bench.is_visible("Remove")
+    bench.click("Edit")
+    expect bench.attribute("Name", "readonly") is not none
+    bench.click("Cancel")
+    refusal =
+      "“Front brake” was stopped part-way. A mechanic has to finish it or put it back together."
+    expect shop.hand_back(number) fails e and e.message == refusal
+
+    counter = shop.cleo.open_tab("/calls")
+    expect counter.texts(css(".stalled h3")) == ["Ann"]
+    counter.click("Call Ann about #101")
+    expect counter.is_visible("Stopped part-way")
+    counter.click("No: Front brake")
+    counter.click("Save the call")
+    expect counter.has_text(css(".empty"), "Nobody needs a call.")
+    wait(5s)
+    expect board.texts(css(".stage-workable .job"))
+      == ["Stopped part-way: put “Front brake” back together"]
+    counter.visit("/tickets/{number}")
+    expect not counter.is_visible("Put back together: Front brake")
+    expect shop.cleo.send(shop.putting_back(number, "Front brake")) fails e and e.kind is :forbidden
+    counter.click("Hand back")
+    expect counter.is_visible(refusal) and counter.is_disabled("Close the ticket")
+
+    // The no came in while this screen was open, and doesn't stop the first press.
+    bench.click("Put back together: Front brake")
+    expect shop.repair(number, "Front brake").is_stopped_part_way
+    bench.click("Yes, it is")
+    expect not bench.is_visible("Stopped part-way")
+    expect bench.texts(css(".history p"))[0] == "Put back together: “Front brake”"
+    wait(5s)
+    expect board.texts(css(".stage-ready .tag")) == ["#101"] and board.count(css(".job")) == 0
+    counter.click("Cancel")
+    counter.click("Hand back")
+    counter.click("Close the ticket")
+    expect counter.is_visible("Handed back, with a bill for $0.00")
+  })
+}
+
+test "a mark outlasts a yes and a restart, and goes when the repair is started again"
+    with test_tabs {
+  play(() => {
+    shop = open_shop()
+    number = stop_at(shop, "Front brake", 140)
+    shop.cleo.send(shop.call(number, [("Front brake", :yes)]))
+    kill()
+    start([])
+    expect shop.hand_back(number) fails e and e.message.contains("“Front brake” was stopped")
+    tab = shop.max.open_tab("/workshop")
+    expect tab.texts(css(".stage-workable .job"))
+      == ["Front brake", "Stopped part-way: Front brake"]
+
+    tab.visit("/tickets/{number}")
+    expect tab.is_visible("Stopped part-way")
+    tab.click("Start Front brake")
+    expect not tab.is_visible("Stopped part-way")
+    tab.click("Finish Front brake")
+    shop.hand_back(number)
+    expect becomes_true(5s, () => tab.is_visible("Handed back, with a bill for $140.00"))
+  })
+}

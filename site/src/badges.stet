@@ -1,6 +1,6 @@
 // Where a repair or a bicycle stands, in the same words on every screen.
 import icons { Icon }
-import ../../share/repair { Progress }
+import ../../share/repair { Repair }
 import ../../share/stage { Stage }
 import ../../share/worksheet { Line, Standing }
 import ./parts { dollars }
@@ -29,8 +29,11 @@ fn describe(line: Line) -> Text {
   }
 }
 
-pub view ProgressBadge(progress: Progress) {
-  match progress {
+pub view ProgressBadge(repair: Repair) {
+  match repair.progress {
+    :not_started if repair.is_stopped_part_way => {
+      <span class="badge danger"><Icon name={icons.triangle_alert}/>"Stopped part-way"</span>
+    }
     :not_started => {}
     :started => <span class="badge primary"><Icon name={icons.wrench}/>"In progress"</span>
     :done => <span class="badge"><Icon name={icons.check}/>"Done"</span>

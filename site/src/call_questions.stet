@@ -62,7 +62,7 @@ view Question(line: Line, outcome: Standing, edit replies: List<Reply>) {
       <div class="what">
         <strong>{@repair.title}</strong>
         if line.standing is not :queued { <StandingBadge line={line}/> }
-        <ProgressBadge progress={@repair.progress}/>
+        <ProgressBadge repair={@repair}/>
         if not @repair.note.is_blank() { <p class="muted">{@repair.note}</p> }
       </div>
       <span class="price">{dollars(@repair.price)}</span>

@@ -11,10 +11,18 @@ import ./repair_forms { RepairEditor }
 pub view RepairActions(number: Int, line: Line) {
   live repair = line.repair
   live decision = calls.deciding_on(@repair)
+  live reassembly = calls.deciding_on(@repair.apart_from_answer())
   var is_editing = false
 
   fn set_progress(progress: Progress) {
     await Server.repairs.set_progress(number, @decision.seen, progress)
+  }
+
+  // A slip here would let the bicycle go home in pieces, and can't be taken back.
+  fn put_back_together() {
+    if await dialog.confirm("Is “{@repair.title}” back together?", accept: "Yes, it is") {
+      await Server.repairs.put_back_together(number, @reassembly.seen)
+    }
   }
 
   action remove() {
@@ -30,6 +38,15 @@ pub view RepairActions(number: Int, line: Line) {
   }
 
   <div class="actions">
+    if @repair.is_stopped_part_way {
+      <button
+        class="small"
+        aria-label="Put back together: {@repair.title}"
+        on.click={await put_back_together()}
+      >
+        "Put back together"
+      </button>
+    }
     if @repair.progress is :started {
       <button
         class="small"

@@ -56,7 +56,7 @@ view RepairRow(line: Line, children: view()) {
     <div class="what">
       <strong>{@repair.title}</strong>
       <StandingBadge line={line}/>
-      <ProgressBadge progress={@repair.progress}/>
+      <ProgressBadge repair={@repair}/>
       if not @repair.note.is_blank() { <p class="muted">{@repair.note}</p> }
     </div>
     <span class="price">{dollars(@repair.price)}</span>

@@ -45,6 +45,16 @@ view BicycleCard(card: Card) {
         if repair.has_begun() { "{repair.title} (in progress)" } else { {repair.title} }
       </p>
     }
+    for repair in card.stopped {
+      <p class="job danger">
+        <Icon name={icons.triangle_alert}/>
+        if repair.answer is :no {
+          "Stopped part-way: put “{repair.title}” back together"
+        } else {
+          "Stopped part-way: {repair.title}"
+        }
+      </p>
+    }
     if not card.to_ask.is_empty() {
       <p class="job warning">
         <Icon name={icons.phone}/>
