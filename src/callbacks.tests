@@ -411,3 +411,37 @@ test "whatever the customer has said is only dropped if the caller agrees, and t
     expect not shows_an_answer(tab)
   })
 }
+
+// ## The words that a yes was given to
+
+// Neither repair has an answer, and the bell waits behind the wheel.
+fn new_wheel_and_bell(shop: Shop) -> Int {
+  number = shop.check_in("Ann", 100)
+  wheel = Finding { title: "Rear wheel", price: 150, note: "New wheel" }
+  shop.max.send(Server.repairs.add(number, wheel, none))
+  shop.find(number, [("Bell", 5)])
+  number
+}
+
+test "a yes to a new wheel doesn't let a mechanic fit a used one" {
+  play(() => {
+    shop = open_shop()
+    number = new_wheel_and_bell(shop)
+    shop.cleo.send(shop.call(number, [("Rear wheel", :yes)]))
+    shop.reword(number, "Rear wheel", "Used wheel")
+    expect shop.set_progress(number, "Rear wheel", :started) fails e
+      and e.message == "That repair needs the customer's answer first."
+  })
+}
+
+test "a yes that's sent for words that have since changed is refused, with nothing saved" {
+  play(() => {
+    shop = open_shop()
+    number = new_wheel_and_bell(shop)
+    calling = shop.call(number, [("Rear wheel", :yes), ("Bell", :no)], limit: 120)
+    shop.reword(number, "Rear wheel", "Used wheel")
+    before = shop.ticket(number)
+    expect shop.cleo.send(calling) fails e and e.message.contains("Ask the customer again.")
+    expect shop.ticket(number) == before
+  })
+}

@@ -4,7 +4,7 @@ import test_tabs { BrowserTab, css }
 import server/scenarios { TestClient }
 import ../share/call { Call, Reply, Verdict, quote }
 import ../share/money { Amount }
-import ../share/repair { Progress, Repair }
+import ../share/repair { Note, Progress, Repair }
 import ./callbacks
 import ./people { invited }
 import ./repairs { Finding }
@@ -49,6 +49,12 @@ pub fn Shop.reprice(self, number: Int, title: Str, price: Amount) {
   repair = @repair(number, title)
   was = Finding { title, price: repair.price, note: repair.note }
   _ = @max.send(Server.repairs.revise(number, repair.id, Edit.of(was, Finding { ..was, price })))
+}
+
+pub fn Shop.reword(self, number: Int, title: Str, note: Note) {
+  repair = @repair(number, title)
+  was = Finding { title, price: repair.price, note: repair.note }
+  _ = @max.send(Server.repairs.revise(number, repair.id, Edit.of(was, Finding { ..was, note })))
 }
 
 // Makes up a "Put back together" from the repair as it is now, for someone to send.
