@@ -445,3 +445,29 @@ test "a yes that's sent for words that have since changed is refused, with nothi
     expect shop.ticket(number) == before
   })
 }
+
+type Detail = name | price | words
+
+test "an answer is saved only for the repair as the customer heard it, whatever has changed" {
+  (detail, edited) = (each(Detail.all), each("Rear wheel", "Bell"))
+  verdict = each(Verdict.all)
+  play(() => {
+    shop = open_shop()
+    number = new_wheel_and_bell(shop)
+    calling = shop.call(number, [("Rear wheel", verdict)])
+    repair = shop.repair(number, edited)
+    was = Finding { title: repair.title, price: repair.price, note: repair.note }
+    now = match detail {
+      :name => Finding { ..was, title: "Respray" }
+      :price => Finding { ..was, price: 1 }
+      :words => Finding { ..was, note: "Used" }
+    }
+
+    _ = shop.max.send(Server.repairs.revise(number, repair.id, Edit.of(was, now)))
+
+    // Another repair's name or price is in the list that the caller goes by, but its words aren't.
+    goes_on = detail is :words and edited == "Bell"
+    expect shop.cleo.post_call(calling).status() == (if goes_on { 200 } else { 400 })
+    expect (shop.ticket(number).worksheet.repairs[0].answer is not :not_asked) == goes_on
+  })
+}

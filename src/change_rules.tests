@@ -1,4 +1,4 @@
-// Puts one worksheet through a generated day of finds, prices, moves, work and calls.
+// Puts one worksheet through a generated day of finds, prices, words, moves, work and calls.
 import ../share/call { Reply, Verdict }
 import ../share/money { Amount, Money }
 import ../share/repair { Progress }
@@ -8,12 +8,14 @@ import ./bench
 
 // Few repairs and round prices make ties with the limit, and steps that meet, likely.
 type Part = brakes | chain | wheel | bell
+type Words = new | used
 type Tens = Int where 0 <= it <= 12
 
 type Step =
   | find(Part, Tens)
   | remove(Part)
   | reprice(Part, Tens)
+  | reword(Part, Words?)
   | move(Part, Part?)
   | work(Part, Progress)
   | put_back(Part)
@@ -28,6 +30,7 @@ fn after(step: Step, before: Worksheet) -> Worksheet {
     :find(part, tens) => bench.add(edit sheet, found(part.name, amount(tens)), none)
     :remove(part) => bench.remove(edit sheet, part.name)
     :reprice(part, tens) => bench.set_price(edit sheet, part.name, amount(tens))
+    :reword(part, words) => bench.describe(edit sheet, part.name, part.name, words?.name else "")
     :move(part, above) => sheet = before.moved(part.name, above?.name) else before
     :work(part, progress) => bench.set_progress(edit sheet, part.name, progress)
     :put_back(part) => bench.put_back_together(edit sheet, part.name)
@@ -43,12 +46,13 @@ fn after(step: Step, before: Worksheet) -> Worksheet {
 }
 
 // What the customer remembers saying. It's kept apart from the worksheet's own answers.
-data Memory { limit: Amount, said: Map<Text, (Verdict, Amount)> = Map() }
+data Memory { limit: Amount, said: Map<Text, (Verdict, Amount, Text)> = Map() }
 
 fn Memory.note(edit self, step: Step, sheet: Worksheet) {
   if step is :set_limit(tens) { @limit = amount(tens) }
   if step is :answer(part, verdict) {
-    @said[part.name] = (verdict, sheet.repairs[bench.position(sheet, part.name)].price)
+    heard = sheet.repairs[bench.position(sheet, part.name)]
+    @said[part.name] = (verdict, heard.price, heard.note)
   }
 }
 
@@ -56,8 +60,8 @@ fn Memory.is_surprised_by(self, sheet: Worksheet) -> Bool {
   worked_on = sheet.repairs.filter(repair => repair.progress is not :not_started)
   unasked = worked_on.filter(repair => not @said.has(repair.id)).sum(repair => repair.price)
   unasked > @limit or worked_on.any(repair => {
-    (verdict, price) = @said.get(repair.id) else return false
-    verdict is not :yes or repair.price > price
+    (verdict, price, words) = @said.get(repair.id) else return false
+    verdict is not :yes or repair.price > price or repair.note != words
   })
 }
 

@@ -19,12 +19,23 @@ import ./tickets
 
 type Tens = Int where 0 <= it <= 12
 
+table Words | text: Str {
+  blank     | ""
+  new       | "New part"
+  used      | "Used part"
+}
+
 data Job {
   title: Text,
   price: Tens,
-  said: (Verdict, Tens)? = none,
+  words: Words = :blank,
+  said: (Verdict, Tens, Words)? = none,
   progress: Progress = :not_started,
   is_in_pieces: Bool = false,
+}
+
+fn Job.has_a_yes(self) -> Bool {
+  @said is some((:yes, price, words)) and @price <= price and @words == words
 }
 
 // `waiting_since` counts steps.
@@ -48,8 +59,8 @@ fn Bicycle.fates(self) -> List<Fate> {
     is_in_turn = not fates.has(:ask)
     fate: Fate = match job.said {
       _ if job.progress is not :not_started => :go
-      some((:no, _)) => :skip
-      some((:yes, price)) if job.price <= price => if is_in_turn { :go } else { :hold }
+      some((:no, _, _)) => :skip
+      some(_) if job.has_a_yes() => if is_in_turn { :go } else { :hold }
       none if is_in_turn and spent + job.price <= @limit => {
         spent += job.price
         :go
@@ -96,6 +107,8 @@ type Place = Int where 0 <= it <= 4
 type Step =
   | find(Tens, above: Place?)
   | reprice(Place, Tens)
+  | reword(Place, Words)
+  | revise(Place, Tens, Words)
   | move(Place, above: Place?)
   | remove(Place)
   | work(Place, Progress)
@@ -118,12 +131,15 @@ fn Bicycle.after(self, step: Step, time: Int) -> Bicycle? {
         price,
       })
     }
-    :reprice(place, price) => {
+    :reprice(place, price) => return @after(:revise(place, price, @jobs[@at(place)].words), time)
+    :reword(place, words) => return @after(:revise(place, @jobs[@at(place)].price, words), time)
+    :revise(place, price, words) => {
       at = @at(place)
       was = @jobs[at]
-      if price > was.price and was.progress is :done { return none }
-      next.jobs[at].price = price
-      if price > was.price and not (was.said is some((:yes, agreed)) and price <= agreed) {
+      asks_more = price > was.price or (words != was.words and was.said is some((:yes, _, _)))
+      if asks_more and was.progress is :done { return none }
+      (next.jobs[at].price, next.jobs[at].words) = (price, words)
+      if asks_more and not next.jobs[at].has_a_yes() {
         next.jobs[at].progress = :not_started
         if next.fates()[at] is :go { next.jobs[at].progress = was.progress }
       }
@@ -160,7 +176,7 @@ fn Bicycle.after(self, step: Step, time: Int) -> Bicycle? {
       job = @jobs[@at(place)]
       next.limit = limit else @limit
       if job.progress is not :not_started or next.limit < @spent() { return none }
-      next.jobs[@at(place)].said = (verdict, job.price)
+      next.jobs[@at(place)].said = (verdict, job.price, job.words)
       next.waiting_since = none
     }
     :set_limit(limit) => {
@@ -203,12 +219,9 @@ fn request_for(shop: Shop, bicycle: Bicycle, step: Step, time: Int) -> (Text, Te
       finding = Finding { title: "Job {time}", price: dollars(price) }
       path_and_body(Server.repairs.add(number, finding, id_at(sheet, above)))
     }
-    :reprice(place, price) => {
-      repair = sheet.repairs[bicycle.at(place)]
-      was = Finding { title: repair.title, price: repair.price }
-      change = Edit.of(was, Finding { ..was, price: dollars(price) })
-      path_and_body(Server.repairs.revise(number, repair.id, change))
-    }
+    :reprice(place, price) => revision(number, sheet.repairs[bicycle.at(place)], price, none)
+    :reword(place, words) => revision(number, sheet.repairs[bicycle.at(place)], none, words)
+    :revise(place, price, words) => revision(number, sheet.repairs[bicycle.at(place)], price, words)
     :move(place, above) => {
       id = sheet.repairs[bicycle.at(place)].id
       path_and_body(Server.repairs.move(number, id, id_at(sheet, above)))
@@ -230,6 +243,14 @@ fn request_for(shop: Shop, bicycle: Bicycle, step: Step, time: Int) -> (Text, Te
     :set_limit(limit) => path_and_body(shop.call(number, [], limit: dollars(limit)))
     :hand_back => path_and_body(Server.tickets.hand_back(number, Seen.of(sheet)))
   }
+}
+
+fn revision(number: Int, repair: Repair, price: Tens?, words: Words?) -> (Text, Text) {
+  was = Finding { title: repair.title, price: repair.price, note: repair.note }
+  var now = copy was
+  if price is some(tens) { now.price = dollars(tens) }
+  if words is some(chosen) { now.note = chosen.text }
+  path_and_body(Server.repairs.revise(number, repair.id, Edit.of(was, now)))
 }
 
 fn id_at(sheet: Worksheet, place: Place?) -> Text? {
