@@ -1,9 +1,7 @@
 # Notes
 
 ## Open questions for the owner
-5. **Should a yes also cover "What to tell the customer"?** Here it doesn't. A mechanic can change that
-   note during the call or after the yes, say from a new wheel to a used one, and the history doesn't
-   keep the old words. The alternative is to fix the note once it's answered, as the name is.
+None.
 
 ## Rules that always hold
 
@@ -31,9 +29,14 @@ accounts.
   found later.
 - A yes covers only the price that the caller saw. Any higher price needs a fresh answer, even if it
   would fit the limit.
+- A yes covers only the exact words that the caller saw under "What to tell the customer". Any others
+  need a fresh answer, even if the repair is cheaper or fits the limit, and stop work that's under way on
+  it. Putting the words back restores the yes, if it covers the price.
+- The words of a finished repair that has a yes can't change. Those of a repair with no yes change freely.
 - A repair that the customer refused, or wants to think about, is never cleared by the limit.
 - A customer is on the call list just when their bicycle is in the shop with an unanswered repair.
-- Nobody starts a repair that isn't approved (cleared by the limit, or agreed to and in its turn), or carries on with one at a price that isn't.
+- Nobody starts a repair that isn't approved (cleared by the limit, or agreed to and in its turn), or carries
+  on with one at a price or in words that aren't.
 - A repair's price never goes up while it's marked as finished, and a customer is billed only for finished repairs.
   Half-done work that's refused isn't billed.
 
@@ -49,8 +52,9 @@ accounts.
 
 ### The record
 - An answer stays with the repair that it was given for, which can't then be renamed or removed. If
-  it's renamed before the call is saved, the customer has to be asked again.
+  its name, price or words change before the call is saved, the customer has to be asked again.
 - Every change to a ticket goes in its history, with who made it, and the history is never rewritten.
+  A change of words is recorded with both the old and the new.
 - A ticket is never deleted, and never changes once its bicycle has been handed back.
 
 ## Other rules that people will notice
@@ -64,7 +68,11 @@ accounts.
   change their mind about any repair that hasn't begun.
 - Raising the price of a repair that's under way stops it, unless a yes covers that price or the
   limit would clear it afresh.
-- A no stands even if the price comes down, until the counter records another answer.
+- Words are compared exactly, so a capital or a space counts, and so does giving words to a repair that had
+  none. A change to one repair's words doesn't interrupt a call's answers to the others.
+- A yes that was saved before yeses held their words covers those that its repair had at the upgrade. Work
+  that was stopped before then has no mark.
+- A no stands even if the price comes down or the words change, until the counter records another answer.
 - A price that came down after a yes can go back up to that yes without a call.
 - A finished repair can be reopened, and a started one marked as not started. Neither can be renamed or
   removed meanwhile. A reopened one can be repriced, as far as its yes or the limit, and finished again.

@@ -1,13 +1,13 @@
 // What a call does to a worksheet. The page uses this too, to show the outcome before it's saved.
 import calls
 import ./money { Amount }
-import ./repair { Answer, Repair, Title }
+import ./repair { Answer, Note, Repair, Title }
 import ./worksheet { Worksheet, committed, max_repairs }
 
 pub type Verdict = yes | no | undecided
 
-// `title` and `price` are what was on the caller's screen when the customer answered.
-pub data Reply { repair_id: Text, title: Title, price: Amount, verdict: Verdict }
+// `title`, `price` and `note` are what was on the caller's screen when the customer answered.
+pub data Reply { repair_id: Text, title: Title, price: Amount, note: Note, verdict: Verdict }
 
 pub data Call { replies: List<Reply>, limit: Amount } where replies.size <= max_repairs
 
@@ -38,13 +38,13 @@ pub fn Call.applied_to(self, sheet: Worksheet) -> Worksheet {
     }
   }
 
-  // A new yes is one that the customer gave, to that repair, by the name and at the price that the
-  // caller saw.
+  // A new yes is one that the customer gave, to that repair, by the name, at the price and in the
+  // words that the caller saw.
   claim if succeeds {
     every i, was in sheet.repairs {
-      if result.repairs[i].answer is :yes(price) and was.answer != :yes(price) {
+      if result.repairs[i].answer is :yes(price, note) and was.answer != :yes(price, note) {
         any reply in @replies {
-          reply == Reply { repair_id: was.id, title: was.title, price, verdict: :yes }
+          reply == Reply { repair_id: was.id, title: was.title, price, note, verdict: :yes }
         }
       }
     }
@@ -56,7 +56,7 @@ pub fn Call.applied_to(self, sheet: Worksheet) -> Worksheet {
       every repair in result.repairs {
         if repair.id == reply.repair_id {
           match reply.verdict {
-            :yes => repair.answer == :yes(reply.price)
+            :yes => repair.answer == :yes(reply.price, reply.note)
             :no => repair.answer is :no
             :undecided => repair.answer is :undecided
           }
@@ -106,13 +106,14 @@ pub spec fn is_in_order(call: Call, sheet: Worksheet) -> Bool {
     })
 }
 
-// The repair is still there, by the name and at the price that the caller saw, and nobody has
-// started it.
+// The repair is still there, with the name, the price and the words that the caller saw, and
+// nobody has started it.
 spec fn is_answerable(sheet: Worksheet, reply: Reply) -> Bool {
   (any repair in sheet.repairs { repair.id == reply.repair_id }) and every repair in sheet.repairs {
     if repair.id == reply.repair_id {
       repair.title == reply.title
         and repair.price == reply.price
+        and repair.note == reply.note
         and repair.progress is :not_started
     }
   }
@@ -135,6 +136,10 @@ fn check_reply(sheet: Worksheet, reply: Reply) {
       fail calls.invalid("“{repair.title}” now costs ${repair.price}. Ask the customer again.")
     }
 
+    if repair.note != reply.note {
+      fail calls.invalid("The words for “{repair.title}” have changed. Ask the customer again.")
+    }
+
     if repair.has_begun() {
       fail calls.invalid("Work on “{repair.title}” has already begun. Talk to the mechanic first.")
     }
@@ -148,14 +153,14 @@ fn answered(repair: Repair, replies: [Reply]) -> Repair {
 
 fn Reply.answer(self) -> Answer {
   match @verdict {
-    :yes => :yes(@price)
+    :yes => :yes(@price, @note)
     :no => :no
     :undecided => :undecided
   }
 }
 
 // What a caller goes by. It leaves out the notes, the progress and the stops, so that a mechanic
-// can get on with the work without interrupting a call.
+// can get on with the work without interrupting a call. Each Reply has its own repair's note.
 pub data Quote { limit: Amount, repairs: List<Repair> }
 
 pub fn quote(sheet: Worksheet) -> Quote {

@@ -1,7 +1,7 @@
 import ./worksheet { found, standings }
 
 fn reply(title: Str, price: Amount, verdict: Verdict) -> Reply {
-  Reply { repair_id: title, title, price, verdict }
+  Reply { repair_id: title, title, price, note: "", verdict }
 }
 
 // Half of the limit has gone on the chain, and the other two need a call.
@@ -43,6 +43,11 @@ test "an answer to any other name is refused" {
     and e.message == "“Rim” is now “Wheel”. Ask the customer again."
 }
 
+test "an answer to any other words is refused" {
+  expect after(100, [Reply { ..reply("Wheel", 90, each(Verdict.all)), note: "New" }]) fails e
+    and e.message == "The words for “Wheel” have changed. Ask the customer again."
+}
+
 test "an answer is refused for work that has begun or gone, or that has two" {
   expect after(100, [reply("Chain", 50, :no)]) fails e and e.message.contains("already begun")
   expect after(100, [reply("Fork", 50, :no)]) fails e and e.message.contains("removed")
@@ -52,7 +57,7 @@ test "an answer is refused for work that has begun or gone, or that has two" {
 
 test "a repair that gets no reply keeps its answer, and a call with no replies is accepted" {
   repairs: List<Repair> = [
-    found("Wheel", 90, each(:not_asked, :yes(90), :yes(80), :no, :undecided)),
+    found("Wheel", 90, each(:not_asked, :yes(90, ""), :yes(80, ""), :no, :undecided)),
     found("Bell", 5),
   ]
   sheet = Worksheet { limit: 10, repairs }

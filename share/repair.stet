@@ -1,4 +1,5 @@
 // One repair that a mechanic has found, and what the customer has said about it.
+import bytes { Bytes, InStore }
 import ./money { Amount, Money }
 
 pub type Title = Text
@@ -6,15 +7,15 @@ pub type Title = Text
 
 pub type Note = Text where it.char_count() <= 500, "Keep this to 500 characters."
 
-// A yes holds the price that the caller saw.
-pub type Answer = not_asked | yes(Amount) | no | undecided
+// A yes holds the price and the words that the caller saw.
+pub type Answer = not_asked | yes(price: Amount, note: Note) | no | undecided
 
 pub type Progress = not_started | started | done
 
 pub data Repair {
   key id: Text,
   title: Title,
-  note: Note = "",
+  note: Note = "",  // The words to tell the customer.
   price: Amount,
   answer: Answer = :not_asked,
   progress: Progress = :not_started,
@@ -23,9 +24,11 @@ pub data Repair {
   is_stopped_part_way: Bool = false,
 }
   where progress is :not_started
-    or (not is_stopped_part_way and (answer is :not_asked or covers(answer, price)))
+    or (not is_stopped_part_way and (answer is :not_asked or covers(answer, price, note)))
 
-pub fn covers(answer: Answer, price: Amount) -> Bool { answer is :yes(agreed) and price <= agreed }
+pub fn covers(answer: Answer, price: Amount, note: Str) -> Bool {
+  answer is :yes(agreed, heard) and price <= agreed and note == heard
+}
 
 pub fn Repair.has_begun(self) -> Bool { @progress is not :not_started }
 
@@ -42,3 +45,44 @@ pub fn Repair.committed(self) -> Money {
 // What a mechanic goes by in putting a repair back together, which they may do whatever the
 // customer has answered.
 pub fn Repair.apart_from_answer(self) -> Repair { Repair { ..self, answer: :not_asked } }
+
+// ## Repairs that were saved before a yes held its words
+
+pub Repair is Bytes<InStore> {
+  version = 2
+
+  // Such a yes covers the words that its repair has now.
+  fn upgrade(take old: RepairV1) -> Repair {
+    answer: Answer = match old.answer {
+      :not_asked => :not_asked
+      :yes(price) => :yes(price, old.note)
+      :no => :no
+      :undecided => :undecided
+    }
+
+    Repair {
+      id: old.id,
+      title: old.title,
+      note: old.note,
+      price: old.price,
+      answer,
+      progress: old.progress,
+    }
+  }
+}
+
+type AnswerV1 = not_asked | yes(Amount) | no | undecided
+
+data RepairV1 {
+  key id: Text,
+  title: Title,
+  note: Note = "",
+  price: Amount,
+  answer: AnswerV1 = :not_asked,
+  progress: Progress = :not_started,
+}
+  where progress is :not_started
+    or answer is :not_asked
+    or (answer is :yes(agreed) and price <= agreed)
+
+pub RepairV1 is Bytes<InStore>

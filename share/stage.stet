@@ -64,8 +64,8 @@ pub fn to_ask(sheet: Worksheet) -> List<Repair> {
       .filter(line => line.standing is not :cleared | :agreed | :held | :declined)
       .map(line => line.repair)
 
-  // These go by the prices and the answers alone. A repair that the limit can't clear is in the
-  // call, and the unasked ones that are left out of it fit the limit.
+  // These go by the prices, the words and the answers alone. A repair that the limit can't clear is
+  // in the call, and the unasked ones that are left out of it fit the limit.
   claim every repair in sheet.repairs {
     if needs_fresh_answer(repair) { result.has(repair) }
   }
@@ -90,7 +90,8 @@ pub spec fn has_question(sheet: Worksheet) -> Bool {
 }
 
 spec fn needs_fresh_answer(repair: Repair) -> Bool {
-  repair.answer is :undecided or (repair.answer is :yes(agreed) and repair.price > agreed)
+  repair.answer is :undecided
+    or (repair.answer is :yes(agreed, heard) and (repair.price > agreed or repair.note != heard))
 }
 
 pub spec fn unasked_total(repairs: [Repair]) -> Money {
@@ -115,7 +116,8 @@ pub proof fn one_call_settles_it(sheet: Worksheet, call: Call) {
 
     prove every i in 0..lines.size {
       if lines[i].standing.is_unanswered {
-        after.repairs[i].answer == :yes(after.repairs[i].price) or after.repairs[i].answer is :no
+        after.repairs[i].answer == :yes(after.repairs[i].price, after.repairs[i].note)
+          or after.repairs[i].answer is :no
       }
     }
 

@@ -8,8 +8,8 @@ test "a call has every kind of unanswered repair, in order, and nothing that's s
     found("Wheel", 90),
     found("Tape", 20, :no),
     found("Bell", 5),
-    found("Rack", 30, :yes(30)),
-    found("Fork", 301, :yes(300)),
+    found("Rack", 30, :yes(30, "")),
+    found("Fork", 301, :yes(300, "")),
     found("Tube", 10, progress: :done),
     found("Seat", 0, :undecided),
   ]

@@ -29,9 +29,13 @@ pub fn of(sheet: Worksheet) -> Totals {
   }
 }
 
-// A yes counts at the present price, and not at all if that has risen above it.
+// A yes counts at the present price, and not at all if that has risen above it or the words differ.
 spec fn agreed_price(repair: Repair) -> Money {
-  if repair.answer is :yes(seen) and repair.price <= seen { repair.price } else { 0 }
+  if repair.answer is :yes(seen, heard) and repair.price <= seen and repair.note == heard {
+    repair.price
+  } else {
+    0
+  }
 }
 
 fn total(lines: [Line], counts: fn(Line) -> Bool) -> Money {
@@ -51,7 +55,7 @@ pub fn bill(sheet: Worksheet) -> Money {
   // Nobody pays more than their limit and the prices that they said yes to.
   claim result
     <= sheet.limit
-      + sheet.repairs.sum(repair => if repair.answer is :yes(price) { price } else { 0 })
+      + sheet.repairs.sum(repair => if repair.answer is :yes(price, _) { price } else { 0 })
 
   sheet.repairs.sum(repair => if repair.progress is :done { repair.price } else { 0 })
 }

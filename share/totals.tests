@@ -6,11 +6,11 @@ fn sample(limit: Amount) -> Worksheet {
     found("Chain", 1, progress: :done),
     found("Pads", 2, progress: :started),
     found("Tube", 4),
-    found("Rack", 8, :yes(9), :done),
+    found("Rack", 8, :yes(9, ""), :done),
     found("Wheel", 16),
     found("Tape", 32, :no),
-    found("Seat", 64, :yes(64)),
-    found("Fork", 128, :yes(127.99)),
+    found("Seat", 64, :yes(64, "")),
+    found("Fork", 128, :yes(127.99, "")),
     found("Bell", 256),
   ]
   Worksheet { limit, repairs }

@@ -19,6 +19,7 @@ pub table Standing | is_approved: Bool | is_unanswered: Bool {
   over_limit       | false             | true
   queued           | false             | true  // One above is unanswered.
   price_rose       | false             | true  // It now costs more than they said yes to.
+  reworded         | false             | true  // They said yes to other words.
   undecided        | false             | true
 }
 
@@ -54,12 +55,14 @@ pub fn Worksheet.lines(self) -> List<Line> {
     }
   }
 
-  // Once the customer has spoken, a repair goes ahead only on a yes to at least its price.
+  // Once the customer has spoken, a repair goes ahead only on a yes to its exact words, and
+  // to at least its price.
   claim every line in result {
     match line.repair.answer {
       :not_asked => line.standing is :cleared | :over_limit | :queued
-      :yes(seen) if line.repair.price <= seen => line.standing is :agreed | :held
-      :yes(_) => line.standing is :price_rose
+      :yes(seen, _) if line.repair.price > seen => line.standing is :price_rose
+      :yes(_, heard) if line.repair.note != heard => line.standing is :reworded
+      :yes(_, _) => line.standing is :agreed | :held
       :no => line.standing is :declined
       :undecided => line.standing is :undecided
     }
@@ -108,9 +111,10 @@ fn standing_of(repair: Repair, room: Money, is_blocked: Bool) -> Standing {
   match repair.answer {
     :no => :declined
     :undecided => :undecided
-    :yes(agreed) if repair.price > agreed => :price_rose
-    :yes(_) if is_blocked and not repair.has_begun() => :held
-    :yes(_) => :agreed
+    :yes(agreed, _) if repair.price > agreed => :price_rose
+    :yes(_, heard) if repair.note != heard => :reworded
+    :yes(_, _) if is_blocked and not repair.has_begun() => :held
+    :yes(_, _) => :agreed
     :not_asked if repair.has_begun() => :cleared
     :not_asked if is_blocked => :queued
     :not_asked if repair.price > room => :over_limit

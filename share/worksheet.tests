@@ -25,20 +25,29 @@ test "repairs are cleared up to the limit, to the cent" {
 }
 
 test "a lesser repair waits behind an unanswered one, even if it's free or has a yes" {
-  lesser: List<Repair> = [found("Bell", 5), found("Air", 0), found("Tape", 20, :yes(20))]
+  lesser: List<Repair> = [found("Bell", 5), found("Air", 0), found("Tape", 20, :yes(20, ""))]
   expect under(100, [found("Wheel", 150)] + lesser) == [:over_limit, :queued, :queued, :held]
   expect under(100, [found("Wheel", 1, :undecided)] + lesser)
     == [:undecided, :queued, :queued, :held]
 }
 
 test "a yes or a no lets the next repair through, and neither uses the limit" {
-  expect under(100, [found("Wheel", 150, :yes(150)), found("Chain", 100)]) == [:agreed, :cleared]
+  expect under(100, [found("Wheel", 150, :yes(150, "")), found("Chain", 100)])
+    == [:agreed, :cleared]
   expect under(100, [found("Wheel", 50, :no), found("Chain", 100)]) == [:declined, :cleared]
 }
 
 test "a price above the yes needs a fresh answer, even if it fits the limit" {
-  expect under(500, [found("Wheel", 80.01, :yes(80)), found("Bell", 5)]) == [:price_rose, :queued]
-  expect under(0, [found("Wheel", each(80, 79.99), :yes(80))]) == [:agreed]
+  expect under(500, [found("Wheel", 80.01, :yes(80, "")), found("Bell", 5)])
+    == [:price_rose, :queued]
+  expect under(0, [found("Wheel", each(80, 79.99), :yes(80, ""))]) == [:agreed]
+}
+
+test "any other words than the yes need a fresh answer, even if it's cheaper and fits the limit" {
+  wheel = found("Wheel", each(80, 70), :yes(80, "New wheel"))
+  note = each("Used wheel", "new wheel", "New wheel ", "")
+  expect under(500, [Repair { ..wheel, note }, found("Bell", 5)]) == [:reworded, :queued]
+  expect under(500, [Repair { ..wheel, note: "New wheel" }]) == [:agreed]
 }
 
 test "a more important find takes the limit from a lesser repair, unless that has begun" {

@@ -55,14 +55,23 @@ pub fn remove(edit sheet: Worksheet, id: Str) {
   _ = sheet.repairs.remove(at)
 }
 
+// Other words than a yes was given to stop any work that's under way.
 pub fn describe(edit sheet: Worksheet, id: Str, title: Title, note: Note) {
   claim succeeds
     == (find(old sheet, id) is some(was)
+      and not (note != was.note and was.answer is :yes(_, _) and was.progress is :done)
       and (title == was.title
         or (is_untouched(was)
           and is_free(old sheet.repairs.filter(other => other.id != id), title))))
   claim if succeeds and find(old sheet, id) is some(was) {
-    is_replaced(old sheet, sheet, id, Repair { ..was, title, note })
+    stops = was.progress is :started and was.answer is :yes(_, heard) and note != heard
+    is_replaced(old sheet, sheet, id, Repair {
+      ..was,
+      title,
+      note,
+      progress: if stops { :not_started } else { was.progress },
+      is_stopped_part_way: was.is_stopped_part_way or stops,
+    })
   }
 
   at = position(sheet, id)
@@ -79,7 +88,20 @@ pub fn describe(edit sheet: Worksheet, id: Str, title: Title, note: Note) {
     check_title_is_free(sheet.repairs.filter(other => other.id != id), title)
   }
 
-  sheet.repairs[at] = Repair { ..sheet.repairs[at], title, note }
+  was = copy sheet.repairs[at]
+  if was.has_begun() and was.answer is :yes(_, heard) and note != heard {
+    if was.progress is :done {
+      fail calls.invalid(
+        "A finished repair keeps the words that the customer said yes to.",
+        field: "note",
+      )
+    }
+
+    sheet.repairs[at] = Repair { ..was, note, progress: :not_started, is_stopped_part_way: true }
+    return
+  }
+
+  sheet.repairs[at] = Repair { ..was, title, note }
 }
 
 // If work is under way, it goes on at a higher price only if it could have started at that price.
@@ -95,7 +117,7 @@ pub fn set_price(edit sheet: Worksheet, id: Str, price: Amount) {
   // afresh. Work that it stops is marked.
   claim if succeeds and find(old sheet, id) is some(was) {
     goes_on = price <= was.price
-      or (was.answer is :yes(agreed) and price <= agreed)
+      or (was.answer is :yes(agreed, _) and price <= agreed)
       or is_cleared_afresh(old sheet, id, price)
     is_replaced(old sheet, sheet, id, Repair {
       ..was,
@@ -120,7 +142,7 @@ pub fn set_price(edit sheet: Worksheet, id: Str, price: Amount) {
     fail calls.invalid("A finished repair's price can't go up.", field: "price")
   }
 
-  if price <= was.price or covers(was.answer, price) {
+  if price <= was.price or covers(was.answer, price, was.note) {
     sheet.repairs[at].price = price
     return
   }

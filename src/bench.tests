@@ -34,13 +34,13 @@ test "a higher price can't take the limit from a more important repair" {
 }
 
 test "work on a yes stops at a cent over it, and goes on at anything up to it" {
-  repairs: List<Repair> = [found("Frame", 500), found("Chain", 50, :yes(60), :started)]
+  repairs: List<Repair> = [found("Frame", 500), found("Chain", 50, :yes(60, ""), :started)]
   expect repriced(repairs, 60.01) == (:price_rose, :not_started)
   expect repriced(repairs, each(0, 60)) == (:agreed, :started)
 }
 
 test "a finished repair's price can come down, but not go up" {
-  repairs: List<Repair> = [found("Chain", 50, each(:not_asked, :yes(60)), :done)]
+  repairs: List<Repair> = [found("Chain", 50, each(:not_asked, :yes(60, "")), :done)]
   expect repriced(repairs, 40).1 is :done
   expect repriced(repairs, 51) fails e and e.message == "A finished repair's price can't go up."
 }
@@ -67,7 +67,7 @@ test "a cheaper price doesn't undo a no" {
 
 test "a repair that's answered or begun can't be renamed or removed" {
   chain = each(
-    found("Chain", 60, :yes(60)),
+    found("Chain", 60, :yes(60, "")),
     found("Chain", 60, :no),
     found("Chain", 60, :undecided),
     found("Chain", 60, progress: :started),
@@ -86,7 +86,7 @@ test "a refused repair can't be added again with an extra space in its name" {
 }
 
 test "a saved repair whose name reads the same as another's can still be edited" {
-  repairs: List<Repair> = [found("Rear wheel", 80, :no), found("Rear  wheel", 80, :yes(80))]
+  repairs: List<Repair> = [found("Rear wheel", 80, :no), found("Rear  wheel", 80, :yes(80, ""))]
   var sheet = Worksheet { limit: 100, repairs }
   describe(edit sheet, "Rear  wheel", "Rear  wheel", "It's bent.")
   expect sheet.repairs[1].note == "It's bent."

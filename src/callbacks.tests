@@ -69,7 +69,7 @@ test "of two callers who record opposite answers at once, one is saved and one i
     simulate(only: [], () => {
       is_saved = tasks.map_index(2, i => callers[i].post_call(answers[i]).status() == 200)
       expect is_saved[0] != is_saved[1]
-      expect shop.repair(number, "Wheel").answer == (if is_saved[0] { :yes(150) } else { :no })
+      expect shop.repair(number, "Wheel").answer == (if is_saved[0] { :yes(150, "") } else { :no })
     })
   })
 }
@@ -114,7 +114,7 @@ test "a yes that races an increase never covers the higher price" {
 
     expect statuses[0] is 200 | 400 and statuses[1] == 200
     expect shop.repair(number, "Wheel").answer
-      == (if statuses[0] == 200 { :yes(150) } else { :not_asked })
+      == (if statuses[0] == 200 { :yes(150, "") } else { :not_asked })
     expect shop.cleo.send(Server.board.call_list())[0].card.to_ask[0].price == 180
   })
 }
@@ -152,7 +152,7 @@ test "a call is saved once, even if the server crashes or its disk fails" {
     same_call = shop.cleo.with_header("idempotency-key", "first-call")
     _ = simulate(() => same_call.post_call(calling))
     same_call.send(calling)
-    expect shop.repair(number, "Wheel").answer == :yes(150)
+    expect shop.repair(number, "Wheel").answer == :yes(150, "")
     expect shop.cleo.send(Server.history.of_ticket(number)).size == 3
   })
 }
@@ -240,7 +240,7 @@ test "a yes that was ticked before an increase doesn't carry over to it" with te
     tab.click("Save the call")
     expect shop.repair(101, "Wheel").answer is :not_asked
     tab.click("Save the call")
-    expect shop.repair(101, "Wheel").answer == :yes(180)
+    expect shop.repair(101, "Wheel").answer == :yes(180, "")
   })
 }
 

@@ -22,11 +22,13 @@ pub fn has_same_answers(before: Worksheet, after: Worksheet) -> Bool {
   after.repairs.all(repair => repair.answer == answer_to(before, repair.id))
 }
 
-pub fn agrees_only_to_listed_prices(before: Worksheet, after: Worksheet) -> Bool {
+pub fn agrees_only_to_what_was_listed(before: Worksheet, after: Worksheet) -> Bool {
   after.repairs.all(repair => {
-    :yes(agreed) = repair.answer else return true
+    :yes(agreed, heard) = repair.answer else return true
     repair.answer == answer_to(before, repair.id)
-      or before.repairs.any(listed => listed.id == repair.id and listed.price == agreed)
+      or before.repairs.any(
+        listed => listed.id == repair.id and listed.price == agreed and listed.note == heard
+      )
   })
 }
 
@@ -42,6 +44,14 @@ pub fn raises_no_finished_price(before: Worksheet, after: Worksheet) -> Bool {
   before.repairs.all(was => {
     was.progress is not :done
       or after.repairs.all(now => now.id != was.id or now.price <= was.price)
+  })
+}
+
+pub fn keeps_finished_words(before: Worksheet, after: Worksheet) -> Bool {
+  before.repairs.all(was => {
+    was.progress is not :done
+      or was.answer is not :yes(_, _)
+      or after.repairs.all(now => now.id != was.id or now.note == was.note)
   })
 }
 
@@ -118,9 +128,10 @@ pub fn has_distinct_ids(sheet: Worksheet) -> Bool {
 pub spec fn is_fair(before: Worksheet, after: Worksheet) -> Bool {
   has_distinct_ids(after)
     and starts_only_approved_work(before, after)
-    and agrees_only_to_listed_prices(before, after)
+    and agrees_only_to_what_was_listed(before, after)
     and keeps_answered_repairs(before, after)
     and raises_no_finished_price(before, after)
+    and keeps_finished_words(before, after)
     and keeps_begun_repairs(before, after)
     and raises_no_price_out_of_turn(before, after)
     and marks_stopped_work(before, after)
@@ -189,6 +200,7 @@ pub spec fn is_fair_edit(before: Worksheet, after: Worksheet, at: Int) -> Bool {
     and now.answer == was.answer
     and (now.title == was.title or not was.is_settled())
     and (now.price <= was.price or was.progress is not :done)
+    and (now.note == was.note or was.progress is not :done or was.answer is not :yes(_, _))
     and (if was.has_begun() and not now.has_begun() {
       now.is_stopped_part_way or (now.price == was.price and now.note == was.note)
     })

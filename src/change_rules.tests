@@ -35,8 +35,8 @@ fn after(step: Step, before: Worksheet) -> Worksheet {
     :work(part, progress) => bench.set_progress(edit sheet, part.name, progress)
     :put_back(part) => bench.put_back_together(edit sheet, part.name)
     :answer(part, verdict) => {
-      price = before.repairs[bench.position(before, part.name)].price
-      reply = Reply { repair_id: part.name, title: part.name, price, verdict }
+      Repair { id, title, price, note, .. } = before.repairs[bench.position(before, part.name)]
+      reply = Reply { repair_id: id, title, price, note, verdict }
       sheet = Call { replies: [reply], limit: before.limit }.applied_to(before)
     }
     :set_limit(tens) => sheet = Call { replies: [], limit: amount(tens) }.applied_to(before)
@@ -77,8 +77,9 @@ test "no day's work surprises the customer, or trips one of the server's rules" 
     expect not memory.is_surprised_by(next)
 
     expect starts_only_approved_work(sheet, next) and raises_no_finished_price(sheet, next)
-    expect agrees_only_to_listed_prices(sheet, next) and keeps_answered_repairs(sheet, next)
+    expect agrees_only_to_what_was_listed(sheet, next) and keeps_answered_repairs(sheet, next)
     expect keeps_begun_repairs(sheet, next) and raises_no_price_out_of_turn(sheet, next)
+    expect keeps_finished_words(sheet, next)
     expect marks_stopped_work(sheet, next) and keeps_stopped_repairs(sheet, next)
     expect step is :put_back(_) or unmarks_only_begun_repairs(sheet, next)
     is_the_counters = step is :answer(_, _) | :set_limit(_)

@@ -14,17 +14,18 @@ pub type Event =
   | corrected
   | found(title: Text, price: Amount)
   | renamed(from: Text, to: Text)
-  | explained(title: Text)
+  | explained(title: Text)  // Only in entries from before `reworded`, which keeps the words.
+  | reworded(title: Text, from: Text, to: Text)
   | repriced(title: Text, from: Amount, to: Amount)
   | moved(title: Text, place: Int)
   | removed(title: Text)
   | progressed(title: Text, from: Progress, to: Progress)
+  | put_back_together(title: Text)
   | attempted(Reach)
   | answered(title: Text, price: Amount, verdict: Verdict)
   | limit_changed(from: Amount, to: Amount)
   | noted(Text)
   | handed_back(bill: Money)
-  | put_back_together(title: Text)
 
 pub data Entry { at: Moment, user_id: Text, events: List<Event> }
 

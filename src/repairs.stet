@@ -73,7 +73,7 @@ export mutation revise(
 fn differences(was: Repair, now: Repair) -> List<Event> {
   var events = List<Event>()
   if now.title != was.title { events.push(:renamed(was.title, now.title)) }
-  if now.note != was.note { events.push(:explained(now.title)) }
+  if now.note != was.note { events.push(:reworded(now.title, was.note, now.note)) }
   if now.price != was.price { events.push(:repriced(now.title, was.price, now.price)) }
   if now.progress != was.progress {
     events.push(:progressed(now.title, was.progress, now.progress))

@@ -76,7 +76,7 @@ pub fn Shop.call(
   sheet = @ticket(number).worksheet
   replies = answers.map(((title, verdict)) => {
     repair = @repair(number, title)
-    Reply { repair_id: repair.id, title, price: repair.price, verdict }
+    Reply { repair_id: repair.id, title, price: repair.price, note: repair.note, verdict }
   })
 
   outcome = Call { replies, limit: limit else sheet.limit }

@@ -161,8 +161,8 @@ fn guard_repairs(before: State, after: State, edit tx: saved_state.Tx) {
   proved require kept_answers
 
   kept_yeses = tx.keeps_rule(
-    "a yes is for the price that the repair had when it was given",
-    all_worksheets(before, after, change_rules.agrees_only_to_listed_prices),
+    "a yes is for the price and the words that the repair had when it was given",
+    all_worksheets(before, after, change_rules.agrees_only_to_what_was_listed),
   )
   proved require kept_yeses
 
@@ -177,6 +177,12 @@ fn guard_repairs(before: State, after: State, edit tx: saved_state.Tx) {
     all_worksheets(before, after, change_rules.raises_no_finished_price),
   )
   proved require kept_finished_prices
+
+  kept_finished_words = tx.keeps_rule(
+    "a finished repair keeps the words of its yes",
+    all_worksheets(before, after, change_rules.keeps_finished_words),
+  )
+  proved require kept_finished_words
 
   kept_starts = tx.keeps_rule(
     "nobody starts a repair that isn't approved",

@@ -155,18 +155,22 @@ test "nobody starts a repair that isn't approved" {
 }
 
 test "only the counter can record an answer" {
-  answer = each(Answer.yes(90), Answer.no)
+  answer = each(Answer.yes(90, ""), Answer.no)
   expect broken_by_edit(:counter, ticket => { ticket.worksheet.repairs[1].answer = answer }) is none
   expect broken_by_edit(:mechanic, ticket => { ticket.worksheet.repairs[1].answer = answer })
     == "only the counter can record an answer"
 }
 
-test "a yes is for the price that the repair had when it was given" {
-  rule = "a yes is for the price that the repair had when it was given"
-  expect broken_by_edit(:owner, ticket => { ticket.worksheet.repairs[1].answer = :yes(91) }) == rule
+test "a yes is for the price and the words that the repair had when it was given" {
+  rule = "a yes is for the price and the words that the repair had when it was given"
+  expect broken_by_edit(:owner, ticket => { ticket.worksheet.repairs[1].answer = :yes(91, "") })
+    == rule
   expect broken_by_edit(:owner, ticket => {
-    ticket.worksheet.repairs[1] = found("Wheel", 91, :yes(91))
+    ticket.worksheet.repairs[1] = found("Wheel", 91, :yes(91, ""))
   }) == rule
+
+  expect broken_by_edit(:owner, ticket => { ticket.worksheet.repairs[1].answer = :yes(90, "Used") })
+    == rule
 }
 
 test "an answer stays with the repair that it was given for" {
@@ -189,7 +193,8 @@ test "a repair that has begun isn't renamed, removed or given another answer" {
   expect broken_by_edit(:owner, ticket => { ticket.worksheet.repairs[4].note = "Torn." }) is none
   expect broken_by_edit(:owner, ticket => { ticket.worksheet.repairs[4].title = "Tire" }) == rule
   expect broken_by_edit(:owner, ticket => { _ = ticket.worksheet.repairs.remove(4) }) == rule
-  expect broken_by_edit(:owner, ticket => { ticket.worksheet.repairs[4].answer = :yes(10) }) == rule
+  expect broken_by_edit(:owner, ticket => { ticket.worksheet.repairs[4].answer = :yes(10, "") })
+    == rule
 }
 
 test "work under the limit doesn't go on at a higher price below an unanswered repair" {
@@ -237,6 +242,14 @@ test "work that an edit stops is marked" {
   expect broken_from(chain, sheet => {
     sheet.repairs[0] = Repair { ..found("Chain", 60), note: "Used" }
   }) == rule
+}
+
+test "a finished repair keeps the words of its yes" {
+  chain = found("Chain", 60, :yes(60, ""), :done)
+  expect broken_from(chain, sheet => { sheet.repairs[0].price = 50 }) is none
+  expect broken_from(chain, sheet => {
+    sheet.repairs[0] = Repair { ..stopped("Chain", 60), note: "Used", answer: chain.answer }
+  }) == "a finished repair keeps the words of its yes"
 }
 
 test "a repair that's stopped part-way isn't renamed or removed" {
@@ -326,8 +339,8 @@ test "work that has begun without a call stays within the limit" {
 }
 
 test "work that has begun after a call stays within the yes" {
-  expect not is_stopped(sheet => { sheet.repairs[4].answer = :yes(10) })
-  answer = each(Answer.yes(9.99), Answer.no, Answer.undecided)
+  expect not is_stopped(sheet => { sheet.repairs[4].answer = :yes(10, "") })
+  answer = each(Answer.yes(9.99, ""), Answer.yes(10, "Used"), Answer.no, Answer.undecided)
   expect is_stopped(sheet => { sheet.repairs[4].answer = answer })
   expect is_stopped(sheet => { sheet.repairs[3].progress = :started })
 }

@@ -56,11 +56,14 @@ def worksheet(number):
     return call("tickets/one", number=number)["worksheet"]
 
 
+def finding_of(repair):
+    return {part: repair[part] for part in ["title", "price", "note"]}
+
+
 def yes_to_everything(number):
     sheet = worksheet(number)
     replies = [
-        {"repair_id": it["id"], "title": it["title"], "price": it["price"], "verdict": "yes"}
-        for it in sheet["repairs"]
+        {"repair_id": it["id"], **finding_of(it), "verdict": "yes"} for it in sheet["repairs"]
     ]
     quote = {**sheet, "repairs": [{**it, "note": ""} for it in sheet["repairs"]]}
     outcome = {"replies": replies, "limit": sheet["limit"]}
@@ -77,7 +80,7 @@ def stop_everything(number, **edits):
     for repair in worksheet(number)["repairs"]:
         call("repairs/set_progress", number=number, seen=repair, progress="started")
     for repair in worksheet(number)["repairs"]:
-        was = {part: repair[part] for part in ["title", "price", "note"]}
+        was = finding_of(repair)
         change = {"was": was, "now": {**was, **edits}}
         call("repairs/revise", number=number, id=repair["id"], change=change)
 

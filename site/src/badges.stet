@@ -10,9 +10,9 @@ pub view StandingBadge(line: Line) {
 }
 
 table tone(standing: Standing) -> Literal {
-  :cleared or :agreed                                 => "success"
-  :held or :declined                                  => "plain"
-  :over_limit or :queued or :price_rose or :undecided => "warning"
+  :cleared or :agreed => "success"
+  :held or :declined  => "plain"
+  :over_limit or :queued or :price_rose or :reworded or :undecided => "warning"
 }
 
 fn describe(line: Line) -> Text {
@@ -23,8 +23,9 @@ fn describe(line: Line) -> Text {
     (:declined, _) => "Customer said no"
     (:over_limit, _) => "Over the limit"
     (:queued, _) => "Behind an unanswered repair"
-    (:price_rose, :yes(agreed)) => "Yes was for {dollars(agreed)}"
+    (:price_rose, :yes(agreed, _)) => "Yes was for {dollars(agreed)}"
     (:price_rose, _) => panic("only a repair with a yes has this standing")
+    (:reworded, _) => "Yes was for other words"
     (:undecided, _) => "Customer is undecided"
   }
 }

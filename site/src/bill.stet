@@ -17,7 +17,7 @@ pub view Bill(sheet: Worksheet) {
         <dt>
           {repair.title}
           <small class="muted">
-            if repair.answer is :yes(agreed) {
+            if repair.answer is :yes(agreed, _) {
               "Customer said yes to {dollars(agreed)}"
             } else {
               "Within the {dollars(sheet.limit)} limit"

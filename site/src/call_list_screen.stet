@@ -119,7 +119,10 @@ view Question(repair: Repair) {
   <div>
     <dt>
       {repair.title}
-      if repair.answer is :yes(agreed) { <small class="warning">" (was {dollars(agreed)})"</small> }
+      if repair.answer is :yes(agreed, heard) {
+        if repair.price > agreed { <small class="warning">" (was {dollars(agreed)})"</small> }
+        if repair.note != heard { <small class="warning">" (new words)"</small> }
+      }
       if repair.answer is :undecided { <small class="warning">" (undecided)"</small> }
     </dt>
     <dd>{dollars(repair.price)}</dd>

@@ -52,6 +52,7 @@ view Question(line: Line, outcome: Standing, edit replies: List<Reply>) {
         repair_id: @repair.id,
         title: @repair.title,
         price: @repair.price,
+        note: @repair.note,
         verdict: chosen,
       })
     }
@@ -127,5 +128,6 @@ table describe(outcome: Standing) -> Str {
   :over_limit => "Needs a yes, a no or a higher limit."
   :queued     => "Waits behind an unanswered repair."
   :price_rose => "Needs a fresh answer at the new price."
+  :reworded   => "Needs a fresh answer to the new words."
   :undecided  => "Stays on the call list."
 }

@@ -1,7 +1,7 @@
 // A ticket's history, in words.
 import widgets/relative_time { RelativeTime }
 import ../../src/history { Event, ShownEntry }
-import ./parts { dollars }
+import ./parts { dollars, quoted }
 
 pub view HistoryList(entries: List<ShownEntry>) {
   <section class="history">
@@ -24,6 +24,8 @@ fn describe(event: Event) -> Text {
     :found(title, price) => "Found “{title}”, {dollars(price)}"
     :renamed(from, to) => "Renamed “{from}” to “{to}”"
     :explained(title) => "Edited the note on “{title}”"
+    :reworded(title, from, to) =>
+      "Changed the words for “{title}” from {quoted(from)} to {quoted(to)}"
     :repriced(title, from, to) => "Repriced “{title}” from {dollars(from)} to {dollars(to)}"
     :moved(title, place) => "Moved “{title}” to number {place} on the list"
     :removed(title) => "Removed “{title}”"

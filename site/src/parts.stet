@@ -5,6 +5,11 @@ import ../../share/money { Money }
 
 pub fn dollars(amount: Money) -> Text { locale.money(amount, "USD") }
 
+// What to tell the customer about a repair, as it's given in a sentence.
+pub fn quoted(note: Str) -> Text {
+  if note.is_empty() { "blank" } else { "“{note}”" }
+}
+
 pub view AmountField(label: Str, hint: Str = "", ...input) {
   <div>
     <label>

@@ -112,7 +112,8 @@ pub view RepairEditor(number: Int, repair: Repair, on.close) {
 fn price_hint(repair: Repair) -> Text {
   match (repair.progress, repair.answer) {
     (:done, _) => "It's finished, so the price can only come down."
-    (_, :yes(agreed)) => "The customer said yes to {dollars(agreed)}. Any more needs another call."
+    (_, :yes(agreed, _)) =>
+      "The customer said yes to {dollars(agreed)}. Any more needs another call."
     (_, :no) => "The customer said no. That stands until the counter records another answer."
     (:started, _) => "If a higher price isn't cleared by the limit, work stops for a call."
     else => ""
