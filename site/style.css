@@ -23,6 +23,8 @@
 .facts { display: flex; flex-wrap: wrap; gap: .15rem 1.25rem }
 .phone { display: inline-flex; align-items: center; gap: .35em; white-space: nowrap }
 .request { white-space: pre-line; overflow-wrap: anywhere }
+/* A yes is to exact words, so their spaces have to show. */
+.wording { white-space: pre-wrap; overflow-wrap: anywhere }
 .pair { display: grid; grid-template-columns: repeat(auto-fit, minmax(11rem, 1fr)); gap: 1rem; align-items: start }
 .check-in { width: 100%; max-width: 38rem; margin-inline: auto }
 
@@ -47,6 +49,7 @@
 .price { font-weight: 600; font-variant-numeric: tabular-nums; white-space: nowrap }
 
 .repairs:empty { display: none }
+.repair .outcome svg { flex: none }
 .repair .outcome { display: flex; flex-basis: 100%; align-items: center; gap: .4rem; margin: 0; font-size: .9rem }
 
 .dial { margin-inline-end: .75rem; font-size: 1.5rem; font-weight: 600 }

@@ -65,6 +65,26 @@ test "a cheaper price doesn't undo a no" {
   expect repriced([found("Chain", 500, :no)], 1) == (:declined, :not_started)
 }
 
+test "new words change nothing else about a repair that has no yes" {
+  chain = each(
+    found("Chain", 60, :no),
+    found("Chain", 60, :undecided),
+    found("Chain", 60, progress: :started),
+    found("Chain", 60, progress: :done),
+  )
+  var sheet = Worksheet { limit: 100, repairs: [copy chain] }
+  describe(edit sheet, "Chain", "Chain", "It's rusty.")
+  expect sheet.repairs == [Repair { ..chain, note: "It's rusty." }]
+}
+
+test "putting the words back doesn't restore a yes to a lower price" {
+  var sheet = Worksheet { limit: 100, repairs: [found("Chain", 60, :yes(60, ""))] }
+  describe(edit sheet, "Chain", "Chain", "Gold")
+  set_price(edit sheet, "Chain", 61)
+  describe(edit sheet, "Chain", "Chain", "")
+  expect sheet.lines()[0].standing is :price_rose
+}
+
 test "a repair that's answered or begun can't be renamed or removed" {
   chain = each(
     found("Chain", 60, :yes(60, "")),

@@ -471,3 +471,106 @@ test "an answer is saved only for the repair as the customer heard it, whatever 
     expect (shop.ticket(number).worksheet.repairs[0].answer is not :not_asked) == goes_on
   })
 }
+
+test "other words need a fresh yes, even at a lower price, and the caller sees both"
+    with test_tabs {
+  play(() => {
+    shop = open_shop()
+    number = new_wheel_and_bell(shop)
+    shop.cleo.send(shop.call(number, [("Rear wheel", :yes)]))
+    bench = shop.max.open_tab("/tickets/{number}")
+    expect read_repairs(bench)[1] == "Bell, $5.00, Within the limit"
+    bench.click("More for Rear wheel")
+    bench.click("Edit")
+    expect bench.is_visible(
+      "The words were “New wheel” when the customer said yes. Any others need another call."
+    )
+    bench.type("New price", "120")
+    bench.type("Note for the call", "Used wheel")
+    bench.click("Save")
+    expect read_repairs(bench) == [
+      "Rear wheel, $120.00, Yes was for other words",
+      "Bell, $5.00, Behind an unanswered repair",
+    ]
+    expect not bench.is_visible("Stopped part-way")
+    for title in ["Rear wheel", "Bell"] {
+      expect shop.set_progress(number, title, :started) fails e and e.kind is :invalid
+    }
+
+    counter = shop.cleo.open_tab("/calls")
+    expect counter.texts(css(".stalled dt")) == ["Rear wheel (new words)", "Bell", "Together"]
+    counter.click("Call Ann about #101")
+    expect counter.texts(css(".wording"))
+      == ["Words of the earlier yes: “New wheel”", "Words now: “Used wheel”"]
+    counter.click("Yes: Rear wheel")
+    counter.click("Save the call")
+    for title in ["Rear wheel", "Bell"] { shop.set_progress(number, title, :done) }
+    shop.hand_back(number)
+    expect becomes_true(5s, () => bench.is_visible("Handed back, with a bill for $125.00"))
+  })
+}
+
+test "a change to another repair's words doesn't interrupt a call, even if it stops that work"
+    with test_tabs {
+  is_under_way = each(false, true)
+  play(() => {
+    shop = open_shop()
+    number = new_wheel_and_bell(shop)
+    if is_under_way {
+      shop.cleo.send(shop.call(number, [("Rear wheel", :yes), ("Bell", :yes)]))
+      shop.set_progress(number, "Bell", :started)
+      shop.cleo.send(shop.call(number, [("Rear wheel", :undecided)]))
+    }
+
+    tab = shop.cleo.open_tab("/calls/{number}")
+    tab.click("Yes: Rear wheel")
+    shop.reword(number, "Bell", "Brass")
+    expect becomes_true(5s, () => tab.has_text(css(".to-ask"), "Brass"))
+    expect tab.is_visible("Words of the earlier yes: blank") == is_under_way
+    tab.click("Save the call")
+    expect shop.repair(number, "Rear wheel").answer == :yes(150, "New wheel")
+  })
+}
+
+test "an answer that was ticked before the words changed doesn't carry over to them"
+    with test_tabs {
+  label = "{each("Yes", "No", "Undecided")}: Rear wheel"
+  play(() => {
+    shop = open_shop()
+    number = new_wheel_and_bell(shop)
+    tab = shop.cleo.open_tab("/calls/{number}")
+    tab.click(label)
+    shop.reword(number, "Rear wheel", "Used wheel")
+    expect becomes_true(
+      5s,
+      () => tab.is_visible("The words were “New wheel” when they answered. Ask again."),
+    )
+    expect tab.attribute(label, "aria-pressed") == "false" and tab.is_disabled("Save the call")
+
+    // A new price doesn't hide the new words.
+    shop.reprice(number, "Rear wheel", 120)
+    both = "This was $150.00, and the words were “New wheel” when they answered. Ask again."
+    expect becomes_true(5s, () => tab.is_visible(both))
+    tab.click("Yes: Rear wheel")
+    for _ in 0..2 { tab.click("Save the call") }
+    expect shop.repair(number, "Rear wheel").answer == :yes(120, "Used wheel")
+  })
+}
+
+test "a yes that races a change of words never covers the new ones" {
+  play(() => {
+    shop = open_shop()
+    number = new_wheel_and_bell(shop)
+    calling = shop.call(number, [("Rear wheel", :yes)])
+    is_saved = simulate(only: [], () => {
+      tasks.map_index(2, i => {
+        if i == 0 { return shop.cleo.post_call(calling).status() == 200 }
+        shop.reword(number, "Rear wheel", "Used wheel")
+        true
+      })
+    })
+
+    expect standings(shop.ticket(number).worksheet)
+      == [if is_saved[0] { :reworded } else { :over_limit }, :queued]
+  })
+}

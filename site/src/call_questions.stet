@@ -4,7 +4,7 @@ import ../../share/call { Reply, Verdict }
 import ../../share/repair { Repair }
 import ../../share/worksheet { Line, Standing, Worksheet }
 import ./badges { ProgressBadge, StandingBadge }
-import ./parts { dollars }
+import ./parts { dollars, quoted }
 
 // `after` is what the call so far would make of `saved`, and has the same repairs in the same
 // order.
@@ -37,8 +37,8 @@ view Question(line: Line, outcome: Standing, edit replies: List<Reply>) {
   live repair = line.repair
   live reply = @replies.first_where(reply => reply.repair_id == @repair.id)
 
-  // A tick holds the name and the price that were on the screen, so it's no longer shown if either
-  // changes.
+  // A tick holds the name, the price and the words that were on the screen, so it's no longer shown
+  // if any of them changes.
   live former = if @reply is some(reply) { what_changed(reply, @repair) } else { none }
   live verdict = if @former is none { @reply?.verdict } else { none }
   var is_changing = false
@@ -64,7 +64,12 @@ view Question(line: Line, outcome: Standing, edit replies: List<Reply>) {
         <strong>{@repair.title}</strong>
         if line.standing is not :queued { <StandingBadge line={line}/> }
         <ProgressBadge repair={@repair}/>
-        if not @repair.note.is_blank() { <p class="muted">{@repair.note}</p> }
+        if @repair.answer is :yes(_, heard) and heard != @repair.note {
+          <p class="wording muted">"Words of the earlier yes: {quoted(heard)}"</p>
+          <p class="wording">"Words now: {quoted(@repair.note)}"</p>
+        } else if not @repair.note.is_blank() {
+          <p class="muted">{@repair.note}</p>
+        }
       </div>
       <span class="price">{dollars(@repair.price)}</span>
       if line.standing.is_unanswered or @is_changing or @reply is not none {
@@ -81,7 +86,7 @@ view Question(line: Line, outcome: Standing, edit replies: List<Reply>) {
       if @former is some(former) {
         <p class="outcome danger">
           <Icon name={icons.triangle_alert}/>
-          "This was {former} when they answered. Ask again."
+          <span class="wording">"{former} when they answered. Ask again."</span>
         </p>
       } else if line.standing.is_unanswered or outcome != line.standing {
         // A question always has this line, so that the buttons below don't move at a click.
@@ -93,8 +98,15 @@ view Question(line: Line, outcome: Standing, edit replies: List<Reply>) {
   </li>
 }
 
-// The name or the price that the customer answered to, if the repair no longer has it.
+// Says what the customer answered to, if the repair is no longer that.
 fn what_changed(reply: Reply, repair: Repair) -> Text? {
+  name_or_price = former_name_or_price(reply, repair)
+  if reply.note == repair.note { return "This was {try name_or_price}" }
+  words = "words were {quoted(reply.note)}"
+  if name_or_price is some(former) { "This was {former}, and the {words}" } else { "The {words}" }
+}
+
+fn former_name_or_price(reply: Reply, repair: Repair) -> Text? {
   if reply.title != repair.title { return "“{reply.title}”" }
   if reply.price != repair.price { dollars(reply.price) } else { none }
 }

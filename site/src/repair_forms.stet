@@ -8,7 +8,7 @@ import ../../share/repair { Repair, Title }
 import ../../src/price_book { Suggestion }
 import ../../src/repairs { Finding }
 import ./layout { Field }
-import ./parts { AmountField, dollars }
+import ./parts { AmountField, dollars, quoted }
 
 pub view NewRepairForm(number: Int, listed: List<Repair>) {
   var title = ""
@@ -100,7 +100,13 @@ pub view RepairEditor(number: Int, repair: Repair, on.close) {
         autofocus
       />
       <Field label="Name" value={edit @draft.title} readonly={@is_name_fixed} required/>
-      <div><label>"Note for the call" <textarea value={edit @draft.note}></textarea></label></div>
+      <div>
+        <label>
+          "Note for the call"
+          <textarea aria-label="Note for the call" value={edit @draft.note}></textarea>
+          if words_hint(repair) is some(hint) { <small class="wording">{hint}</small> }
+        </label>
+      </div>
       <footer>
         <button type="button" on.click={on.close()}>"Cancel"</button>
         <button class="primary">"Save"</button>
@@ -118,4 +124,15 @@ fn price_hint(repair: Repair) -> Text {
     (:started, _) => "If a higher price isn't cleared by the limit, work stops for a call."
     else => ""
   }
+}
+
+fn words_hint(repair: Repair) -> Text? {
+  :yes(_, heard) = repair.answer else return none
+  consequence = match repair.progress {
+    :not_started => "Any others need another call."
+    :started => "Any others stop the work, and need another call."
+    :done => "It's finished, so they can't change."
+  }
+
+  "The words were {quoted(heard)} when the customer said yes. {consequence}"
 }
