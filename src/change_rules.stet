@@ -165,6 +165,9 @@ pub proof fn a_move_is_fair(before: Worksheet, id: Str, above: Str?) {
     prove has_distinct_ids(after)
     prove every repair in before.repairs { after.repairs.has(repair) }
     prove every repair in after.repairs { before.repairs.has(repair) }
+    prove every was in before.repairs {
+      every now in after.repairs { now.id != was.id or now == was }
+    }
   }
 }
 

@@ -52,7 +52,10 @@ export mutation revise(
 ) -> Finding {
   claim if succeeds {
     db.tickets.row(number) is some(now) and any repair in now.worksheet.repairs {
-      repair.id == id and repair.title == result.title and repair.price == result.price
+      repair.id == id
+        and repair.title == result.title
+        and repair.price == result.price
+        and repair.note == result.note
     }
   }
 
