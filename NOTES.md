@@ -12,8 +12,10 @@ None.
 | Read the counter's notes on calls, even a phone number that's typed in one | yes | yes | yes |
 | Add, price, order, remove, start and finish repairs | yes | | yes |
 | Record that a stopped repair is put back together | yes | | yes |
+| Record "Nothing else found" | yes | | yes |
 | See a customer's phone number | | yes | yes |
 | Check a bicycle in, correct its details and hand it back | | yes | yes |
+| Book a job, at check-in or on an open ticket | | yes | yes |
 | Record a call: a yes, a no or a new limit | | yes | yes |
 | Invite people, give them roles and disable them | | | yes |
 
@@ -40,6 +42,21 @@ accounts.
 - A repair's price never goes up while it's marked as finished, and a customer is billed only for finished repairs.
   Half-done work that's refused isn't billed.
 
+### Booked jobs
+- A booked job is a repair with a yes to the price and the words that were typed, and every rule for a yes
+  applies. Recording a no cancels it.
+- A booking goes last, and approves only the new job. It never uses any of the limit, changes where another
+  repair stands, or changes who is on the call list or their order.
+- A job is labelled "Booked" for good, whatever is answered later, and no other repair ever is.
+
+### Looking it over
+- A bicycle counts as looked over while it has a repair that wasn't booked, or once "Nothing else found" has
+  been recorded.
+- Until then it's in "To look over", whatever has happened to its booked jobs, and is never shown as ready.
+  Those jobs can be started and finished meanwhile.
+- "Nothing else found" can be recorded only in "To look over", and stands whatever is found or booked
+  afterwards. A looked-over bicycle with no repairs is "Ready for pickup".
+
 ### Work that's stopped part-way
 - A repair that an edit stops is marked "Stopped part-way". "Mark as not started" leaves no mark.
 - A bicycle is never shown as ready, or handed back, while a repair on it has the mark. One that would
@@ -54,13 +71,24 @@ accounts.
 - An answer stays with the repair that it was given for, which can't then be renamed or removed. If
   its name, price or words change before the call is saved, the customer has to be asked again.
 - Every change to a ticket goes in its history, with who made it, and the history is never rewritten.
-  A change of words is recorded with both the old and the new.
+  A change of words is recorded with both the old and the new, and a booking with its price and words.
 - A ticket is never deleted, and never changes once its bicycle has been handed back.
 
 ## Other rules that people will notice
-- The call list begins with the bicycles that have no approved work left. Within each group, whoever
-  has waited longest for their call comes first. A call that leaves something unanswered starts that
-  wait afresh.
+- The call list begins with the bicycles that have no approved work left, whatever their column. Within
+  each group, whoever has waited longest for their call comes first. A call that leaves something
+  unanswered starts that wait afresh.
+- The call list and the call screen say "Not looked over yet" of such a bicycle. It can be handed back, but
+  the counter is warned first.
+- A booked job has the same checks and suggestions as a found repair, and counts toward the 100. If one is
+  refused at check-in, no ticket is made, and the form points to it and keeps what was typed.
+- The check-in form shows the booked total, and that plus the limit, which is the most that could be billed
+  without a call. A figure is left blank while an amount that it needs can't be read.
+- "Booked" is shown wherever the ticket, the workshop card, the call screen or the receipt names the job,
+  even among those that weren't done.
+- A booking that's saved during a call has the caller go over the repairs again, as a find does.
+- On the call screen, a row's badge for where it stands is hidden while an answer is ticked on it, or the
+  call so far would change that.
 - There's no quota on tickets. A ticket has at most 100 repairs, and a price or a limit is at most
   $100,000. A repair can't be given the same name as another on its ticket, whatever the capitals, extra
   spaces or invisible marks.
@@ -71,14 +99,14 @@ accounts.
 - Words are compared exactly, so a capital or a space counts, and so does giving words to a repair that had
   none. A change to one repair's words doesn't interrupt a call's answers to the others.
 - A yes that was saved before yeses held their words covers those that its repair had at the upgrade. Work
-  that was stopped before then has no mark.
+  that was stopped before then has no mark. No repair that was saved before there were bookings is booked.
 - A no stands even if the price comes down or the words change, until the counter records another answer.
 - A price that came down after a yes can go back up to that yes without a call.
 - A finished repair can be reopened, and a started one marked as not started. Neither can be renamed or
   removed meanwhile. A reopened one can be repriced, as far as its yes or the limit, and finished again.
 - A mechanic can change the order at any time, even to move a lesser repair above an unanswered one and
   start it, and can remove a repair that nobody has been asked about. The history shows it.
-- "Put back together" asks first, since it can't be taken back.
+- "Put back together" and "Nothing else found" ask first, since they can't be taken back.
 - Pressing Call shows the rest of the counter who is calling. It's a warning, and doesn't lock anyone
   out. A customer who isn't reached keeps their place on the list.
 - Answers and a new limit count only once the call is saved. The caller is asked before leaving
