@@ -1,4 +1,4 @@
-// How far a bicycle has got, which follows from its worksheet.
+// How far a bicycle has got, which follows from its worksheet and whether it has been looked over.
 import ./call { Call }
 import ./money { Money }
 import ./repair { Repair }
@@ -11,10 +11,13 @@ pub table Stage | title: Str {
   ready         | "Ready for pickup"
 }
 
-pub fn of(sheet: Worksheet) -> Stage {
-  // A bicycle is stalled just when it needs a call, and has no approved work left to do.
+pub fn of(sheet: Worksheet, is_looked_over: Bool) -> Stage {
+  claim (result is :to_inspect) == (not is_looked_over)
+
+  // After that, a bicycle is stalled just when it needs a call, and has no approved work left.
   claim (result is :stalled)
-    == ((any line in sheet.lines() { line.standing.is_unanswered })
+    == (is_looked_over
+      and (any line in sheet.lines() { line.standing.is_unanswered })
       and every line in sheet.lines() {
         not line.standing.is_approved or line.repair.progress is :done
       })
@@ -22,13 +25,11 @@ pub fn of(sheet: Worksheet) -> Stage {
   // It's ready just when nothing is left to ask, all that wasn't refused is finished, and nothing
   // is in pieces.
   claim (result is :ready)
-    == (sheet.repairs.size > 0 and every repair in sheet.repairs {
+    == (is_looked_over and every repair in sheet.repairs {
       (repair.progress is :done or repair.answer is :no) and not repair.is_stopped_part_way
     })
 
-  claim (result is :to_inspect) == (sheet.repairs.size == 0)
-
-  if sheet.repairs.is_empty() { return :to_inspect }
+  if not is_looked_over { return :to_inspect }
   if not to_do(sheet).is_empty() { return :workable }
   if not to_ask(sheet).is_empty() { return :stalled }
   if sheet.repairs.any(repair => repair.is_stopped_part_way) { :workable } else { :ready }

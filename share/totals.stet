@@ -61,13 +61,13 @@ pub fn bill(sheet: Worksheet) -> Money {
 }
 
 // What the customer hears agrees with what they pay.
-pub proof fn bill_is_as_expected(sheet: Worksheet) {
+pub proof fn bill_is_as_expected(sheet: Worksheet, is_looked_over: Bool) {
   // The expected bill has every repair that's neither refused nor on the next call.
   claim of(sheet).expected_bill() + of(sheet).unanswered
     == sheet.repairs.sum(repair => if repair.answer is :no { 0 } else { repair.price })
 
   claim bill(sheet) <= of(sheet).expected_bill()
-  claim if stage.of(sheet) is :ready { bill(sheet) == of(sheet).expected_bill() }
+  claim if stage.of(sheet, is_looked_over) is :ready { bill(sheet) == of(sheet).expected_bill() }
 
   lines = sheet.lines()
   prove of(sheet).unanswered

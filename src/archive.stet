@@ -29,7 +29,7 @@ fn Listing.new(number: Int, ticket: Ticket) -> Listing {
     customer: ticket.details.customer,
     bicycle: ticket.details.bicycle,
     checked_in: ticket.checked_in,
-    stage: if is_open { stage.of(sheet) } else { none },
+    stage: if is_open { ticket.stage() } else { none },
     bill: if is_open { totals.of(sheet).expected_bill() } else { totals.bill(sheet) },
   }
 }

@@ -24,7 +24,7 @@ fn Card.new(number: Int, ticket: Ticket) -> Card {
     number,
     details: ticket.details,
     checked_in: ticket.checked_in,
-    stage: stage.of(sheet),
+    stage: ticket.stage(),
     to_do: stage.to_do(sheet),
     to_ask: stage.to_ask(sheet),
     stopped: sheet.repairs.filter(repair => repair.is_stopped_part_way),
@@ -102,6 +102,6 @@ spec fn is_true_to(db: State, callback: Callback) -> Bool {
     and callback.card.details == ticket.details
     and access.is_phone_of(db, callback.card.number, callback.phone)
     and callback.card.to_do == stage.to_do(ticket.worksheet)
-    and callback.card.stage == stage.of(ticket.worksheet)
+    and callback.card.stage == ticket.stage()
     and callback.card.to_ask == stage.to_ask(ticket.worksheet)
 }

@@ -120,6 +120,6 @@ test "a bicycle with a part on the bench is never ready, whatever the customer g
     note_on_bench(edit on_bench, step, sheet)
     sheet = next
     for part in on_bench { expect sheet.repairs.any(repair => repair.id == part) }
-    if stage.of(sheet) is :ready { expect on_bench.is_empty() }
+    if stage.of(sheet, true) is :ready { expect on_bench.is_empty() }
   }
 }

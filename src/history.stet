@@ -26,6 +26,7 @@ pub type Event =
   | limit_changed(from: Amount, to: Amount)
   | noted(Text)
   | handed_back(bill: Money)
+  | found_nothing_else
 
 pub data Entry { at: Moment, user_id: Text, events: List<Event> }
 

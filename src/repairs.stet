@@ -175,6 +175,26 @@ export mutation put_back_together(
   history.save(edit db, tx, number, ticket, [:put_back_together(repair.title)])
 }
 
+export mutation find_nothing_else(user: User, edit db: State, edit tx: Tx, number: Int) {
+  claim succeeds == (access.open_to(old db, user, number, :repairs)?.stage() is some(:to_inspect))
+
+  // It leaves the repairs and the limit as they were, and goes in the history.
+  claim if succeeds and old db.tickets.row(number) is some(was) {
+    db.tickets.row(number) is some(now)
+      and now.has_found_nothing_else
+      and now.worksheet == was.worksheet
+      and history.added(old db, db, number) is some([:found_nothing_else])
+  }
+
+  var ticket = access.ticket_to_change(db, user, number, :repairs)
+  if ticket.is_looked_over() {
+    fail calls.invalid("That bicycle has already been looked over.")
+  }
+
+  ticket.has_found_nothing_else = true
+  history.save(edit db, tx, number, ticket, [:found_nothing_else])
+}
+
 // Returns the saved repair, if it's still as the mechanic saw it.
 fn unchanged(sheet: Worksheet, seen: Seen<Repair>) -> Repair {
   repair = sheet.repairs[bench.position(sheet, seen.value.id)]

@@ -507,3 +507,39 @@ test "other words stop work on a yes, which the old words restore until it's fin
       and tab.is_visible("Done")
   })
 }
+
+// ## Looking it over
+
+test "a bicycle is looked over while it has a find, or once nothing else is found" with test_tabs {
+  play(() => {
+    shop = open_shop()
+    number = shop.check_in("Ann", 100)
+    finding_nothing = Server.repairs.find_nothing_else(number)
+    refusal = "That bicycle has already been looked over."
+    shop.find(number, [("Chain", 40)])
+    tab = shop.max.open_tab("/tickets/{number}")
+    expect shop.column(number) == :workable and not tab.is_visible("Nothing else found")
+    expect shop.max.send(finding_nothing) fails e and e.message == refusal
+
+    tab.click("More for Chain")
+    tab.click("Remove")
+    tab.click("Remove it")
+    expect shop.column(number) == :to_inspect and tab.is_visible("Not looked over yet")
+    tab.click("Nothing else found")
+    tab.click("Cancel")
+    expect shop.column(number) == :to_inspect
+    tab.click("Nothing else found")
+    tab.click("Yes, I have")
+    expect shop.column(number) == :ready and not tab.is_visible("Not looked over yet")
+    expect tab.is_visible("It has been looked over, and needs no repairs.")
+    expect read_spending(tab).has("Expected bill $0.00")
+    expect tab.texts(css(".history p"))[0] == "Nothing else found"
+    expect shop.max.send(finding_nothing) fails e and e.message == refusal
+
+    add_by_form(tab, "Cable", "15")
+    expect read_repairs(tab) == ["Cable, $15.00, Within the limit"]
+    expect shop.column(number) == :workable
+    shop.max.send(Server.repairs.remove(number, Seen.of(shop.repair(number, "Cable"))))
+    expect shop.column(number) == :ready
+  })
+}

@@ -5,6 +5,8 @@ import server/scenarios { TestClient }
 import ../share/call { Call, Reply, Verdict, quote }
 import ../share/money { Amount }
 import ../share/repair { Note, Progress, Repair }
+import ../share/stage { Stage }
+import ./board
 import ./callbacks
 import ./people { invited }
 import ./repairs { Finding }
@@ -28,6 +30,11 @@ pub fn Shop.check_in(self, customer: Str, limit: Amount) -> Int {
 }
 
 pub fn Shop.ticket(self, number: Int) -> ShownTicket { @cleo.send(Server.tickets.one(number)) }
+
+// The bicycle's column in the workshop.
+pub fn Shop.column(self, number: Int) -> Stage? {
+  @max.send(Server.board.workshop()).first_where(card => card.number == number)?.stage
+}
 
 // Adds each repair at the end of the list.
 pub fn Shop.find(self, number: Int, findings: [(Str, Amount)]) {

@@ -111,6 +111,18 @@ pub State is saved_state.Stored {
     )
     proved require kept_customers
 
+    is_inspected = tickets.all_changes(before.tickets, (_, was, changed) => {
+      ticket = changed else return true
+      if was?.has_found_nothing_else == true { return ticket.has_found_nothing_else }
+      not ticket.has_found_nothing_else or (role.has(:repairs) and was?.is_looked_over() == false)
+    })
+
+    kept_is_inspected = tx.keeps_rule(
+      "only a mechanic finds nothing else, on a bicycle that's still to look over, and that stands",
+      is_inspected,
+    )
+    proved require kept_is_inspected
+
     guard_repairs(before, after, edit tx)
   }
 

@@ -284,6 +284,35 @@ test "a mark stays until its repair is begun again or put back together" {
   }
 }
 
+// The rule that's broken if this ticket, with nothing to ask, gains or loses "Nothing else found".
+fn broken_by_finding_nothing(role: Role, repairs: List<Repair>, was_recorded: Bool) -> Text? {
+  var before = sample_state()
+  before.tickets.put(1, Ticket {
+    ..sample_ticket(),
+    worksheet: Worksheet { limit: 100, repairs },
+    waiting_since: none,
+    has_found_nothing_else: was_recorded,
+  })
+
+  broken_since(before, role, db => {
+    _ = db.tickets.update(1, ticket => { ticket.has_found_nothing_else = not was_recorded })
+    record(edit db, 1)
+  })
+}
+
+test "only a mechanic finds nothing else, on a bicycle that's still to look over, and that stands" {
+  rule =
+    "only a mechanic finds nothing else, on a bicycle that's still to look over, and that stands"
+  expect broken_by_finding_nothing(each(:mechanic, :owner), [], false) is none
+  expect broken_by_finding_nothing(:counter, [], false) == rule
+  expect broken_by_finding_nothing(:owner, [found("Chain", 60)], false) == rule
+  expect broken_by_finding_nothing(:owner, [], true) == rule
+  expect broken_rule(:owner, db => {
+    db.tickets.insert(2, Ticket { ..sample_ticket(), has_found_nothing_else: true })
+    record(edit db, 2)
+  }) == rule
+}
+
 test "a customer is on the call list just when a repair is unanswered" {
   rule = "a customer is on the call list just when a repair is unanswered"
   expect broken_by_edit(:owner, ticket => { ticket.waiting_since = none }) == rule

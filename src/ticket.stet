@@ -1,6 +1,6 @@
 // A ticket is one bicycle's stay in the shop.
 import ../share/repair { Note }
-import ../share/stage
+import ../share/stage { Stage }
 import ../share/worksheet { Worksheet }
 
 pub type CustomerName = Text
@@ -29,7 +29,16 @@ pub data Ticket {
   // These two are none while no call is needed.
   waiting_since: Moment? = none,
   last_attempt: Attempt? = none,
+
+  // A mechanic has recorded "Nothing else found".
+  has_found_nothing_else: Bool = false,
 }
+
+pub fn Ticket.is_looked_over(self) -> Bool {
+  @has_found_nothing_else or not @worksheet.repairs.is_empty()
+}
+
+pub fn Ticket.stage(self) -> Stage { stage.of(@worksheet, @is_looked_over()) }
 
 pub fn Ticket.needs_call(self) -> Bool {
   // The call list and its rule both call this, so only this claim would notice a slip in it.

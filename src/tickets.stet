@@ -2,7 +2,7 @@
 import calls { Edit, Seen }
 import server/backend { Tx, User }
 import ../share/money { Amount }
-import ../share/stage
+import ../share/stage { Stage }
 import ../share/totals
 import ../share/worksheet { Worksheet }
 import ./access
@@ -20,6 +20,7 @@ pub data ShownTicket {
   details: Details,
   phone: Phone?,
   worksheet: Worksheet,
+  stage: Stage,
   checked_in: Moment,
   handed_back: Moment?,
   my_duties: List<Duty>,
@@ -32,6 +33,7 @@ export query one(user: User, db: State, number: Int) -> ShownTicket {
     db.tickets.row(number) is some(saved)
       and result.details == saved.details
       and result.worksheet == saved.worksheet
+      and result.stage == saved.stage()
       and if result.phone is some(phone) { access.is_phone_of(db, number, phone) }
   }
 
@@ -41,6 +43,7 @@ export query one(user: User, db: State, number: Int) -> ShownTicket {
     details: ticket.details,
     phone: access.phone(db, user, number),
     worksheet: ticket.worksheet,
+    stage: ticket.stage(),
     checked_in: ticket.checked_in,
     handed_back: ticket.handed_back,
     my_duties: access.duties(user),

@@ -2,6 +2,7 @@ import test_tabs { css }
 import server/scenarios { anonymous, wait }
 import ./board
 import ./main { play }
+import ./repairs
 import ./shop { intake_for, open_shop }
 
 with scenarios
@@ -117,6 +118,27 @@ test "a bicycle isn't handed back during a repair, on an old bill, or by a mecha
   })
 }
 
+test "the counter is warned of a bicycle that isn't looked over, and can still hand it back"
+    with test_tabs {
+  play(() => {
+    shop = open_shop()
+    number = shop.check_in("Ann", 100)
+    shop.find(number, [("Chain", 40)])
+    tab = shop.cleo.open_tab("/tickets/{number}")
+    tab.click("Hand back")
+    expect tab.count(css("dialog .alert")) == 0
+
+    // The first press after that removal is stopped, so that the warning gets read.
+    shop.max.send(Server.repairs.remove(number, Seen.of(shop.repair(number, "Chain"))))
+    wait(5s)
+    expect tab.has_text(css("dialog .alert"), "This bicycle hasn't been looked over yet")
+    tab.click("Close the ticket")
+    expect shop.ticket(number).handed_back is none
+    tab.click("Close the ticket")
+    expect tab.is_visible("Handed back, with a bill for $0.00")
+  })
+}
+
 test "nothing can be changed once a bicycle is handed back" {
   play(() => {
     shop = open_shop()
@@ -127,6 +149,7 @@ test "nothing can be changed once a bicycle is handed back" {
     expect shop.find(number, [("Bell", 5)]) fails e and e.message == gone
     expect shop.set_progress(number, "Chain", :done) fails e and e.message == gone
     expect shop.cleo.send(shop.call(number, [], limit: 500)) fails e and e.message == gone
+    expect shop.max.send(Server.repairs.find_nothing_else(number)) fails e and e.message == gone
     expect shop.hand_back(number) fails e and e.message == gone
   })
 }

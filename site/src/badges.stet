@@ -41,6 +41,10 @@ pub view ProgressBadge(repair: Repair) {
   }
 }
 
+pub view NotLookedOverBadge() {
+  <span class="badge warning"><Icon name={icons.search}/>"Not looked over yet"</span>
+}
+
 // `stage` is none for a bicycle that has left the shop.
 pub view StageBadge(stage: Stage?) {
   <span

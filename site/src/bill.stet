@@ -50,6 +50,11 @@ pub view HandBackDialog(ticket: ShownTicket, on.close) {
     >
       <h2>"Hand back to {ticket.details.customer}"</h2>
       <Bill sheet={@sheet}/>
+      if ticket.stage is :to_inspect {
+        <p class="alert warning">
+          "This bicycle hasn't been looked over yet, so it may need more work."
+        </p>
+      }
       if @obstacle is some(obstacle) {
         <p class="alert warning">{obstacle}</p>
       } else {

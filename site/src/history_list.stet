@@ -22,6 +22,7 @@ fn describe(event: Event) -> Text {
     :checked_in(limit) => "Checked in with a limit of {dollars(limit)}"
     :corrected => "Edited the details"
     :found(title, price) => "Found “{title}”, {dollars(price)}"
+    :found_nothing_else => "Nothing else found"
     :renamed(from, to) => "Renamed “{from}” to “{to}”"
     :explained(title) => "Edited the note on “{title}”"
     :reworded(title, from, to) =>

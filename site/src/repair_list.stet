@@ -9,7 +9,13 @@ import ./repair_actions { RepairActions }
 
 pub view RepairList(ticket: ShownTicket) {
   if ticket.worksheet.repairs.is_empty() {
-    <p class="empty">"No repairs have been found yet."</p>
+    <p class="empty">
+      if ticket.stage is :to_inspect {
+        "No repairs have been found yet."
+      } else {
+        "It has been looked over, and needs no repairs."
+      }
+    </p>
   } else if ticket.my_duties.has(:repairs) {
     <MechanicsList number={ticket.number} saved={ticket.worksheet}/>
   } else {

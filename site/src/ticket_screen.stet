@@ -1,9 +1,12 @@
 // One bicycle's ticket, which becomes its receipt once it has been handed back.
 import icons { Icon }
 import locale
+import widgets/dialog
 import ../../share/stage
 import ../../src/history
+import ../../src/repairs
 import ../../src/tickets { Intake, ShownTicket }
+import ./badges { NotLookedOverBadge }
 import ./bill { Bill, HandBackDialog }
 import ./history_list { HistoryList }
 import ./intake_forms { CorrectionDialog }
@@ -59,7 +62,7 @@ view Heading(ticket: ShownTicket) {
 
 view CounterButtons(ticket: ShownTicket) {
   live needs_call = not stage.to_ask(ticket.worksheet).is_empty()
-  live is_ready = stage.of(ticket.worksheet) is :ready
+  live is_ready = ticket.stage is :ready
   var is_correcting = false
   var is_handing_back = false
 
@@ -96,8 +99,26 @@ view Work(ticket: ShownTicket) {
     }
     <h2>"Repairs " <small class="muted">"most important first"</small></h2>
     <RepairList ticket={ticket}/>
+    if ticket.stage is :to_inspect { <Inspection ticket={ticket}/> }
     if ticket.my_duties.has(:repairs) {
       <NewRepairForm number={ticket.number} listed={ticket.worksheet.repairs}/>
+    }
+  </div>
+}
+
+view Inspection(ticket: ShownTicket) {
+  // A slip here would let the bicycle skip its inspection, and can't be taken back.
+  fn find_nothing_else() {
+    question = "Have you looked the whole bicycle over, and found nothing else?"
+    if await dialog.confirm(question, accept: "Yes, I have") {
+      await Server.repairs.find_nothing_else(ticket.number)
+    }
+  }
+
+  <div class="row">
+    <NotLookedOverBadge/>
+    if ticket.my_duties.has(:repairs) {
+      <button class="small end" on.click={await find_nothing_else()}>"Nothing else found"</button>
     }
   </div>
 }
