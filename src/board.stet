@@ -80,15 +80,16 @@ fn most_urgent_first(waiting: [Callback]) -> List<Callback> {
   claim is_permutation(result, waiting)
   claim is_most_urgent_first(result)
 
-  waiting.sorted_by(callback => (callback.card.stage is not :stalled, callback.waiting_since))
+  waiting.sorted_by(callback => (not callback.card.to_do.is_empty(), callback.waiting_since))
 }
 
-// A stalled bicycle is never below one that has work, and otherwise the longest wait is first.
+// A bicycle with no approved work left is never below one that has some, and otherwise the longest
+// wait is first.
 spec fn is_most_urgent_first(list: [Callback]) -> Bool {
   every later in 0..list.size {
     every earlier in 0..later {
-      (if list[later].card.stage is :stalled { list[earlier].card.stage is :stalled })
-        and (if list[earlier].card.stage == list[later].card.stage {
+      (if list[later].card.to_do.size == 0 { list[earlier].card.to_do.size == 0 })
+        and (if (list[earlier].card.to_do.size == 0) == (list[later].card.to_do.size == 0) {
           list[earlier].waiting_since <= list[later].waiting_since
         })
     }

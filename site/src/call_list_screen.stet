@@ -13,8 +13,8 @@ import ./parts { PhoneLink, Tag, dollars }
 
 view CallListScreen() at "/calls" in ShopLayout {
   live callbacks = await Server.board.call_list()
-  live stalled = @callbacks.filter(callback => callback.card.stage is :stalled)
-  live others = @callbacks.filter(callback => callback.card.stage is not :stalled)
+  live stalled = @callbacks.filter(callback => callback.card.to_do.is_empty())
+  live others = @callbacks.filter(callback => not callback.card.to_do.is_empty())
 
   <title>"Calls"</title>
   <h1>"Calls to make"</h1>
@@ -93,7 +93,7 @@ view CallButton(callback: Callback) {
   }
 
   <button
-    class.primary={@card.stage is :stalled}
+    class.primary={@card.to_do.is_empty()}
     aria-label="Call {@card.details.customer} about #{@card.number}"
     on.click={await start_call()}
   >
