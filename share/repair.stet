@@ -1,4 +1,5 @@
-// One repair that a mechanic has found, and what the customer has said about it.
+// One repair that a mechanic has found or the counter has booked, and what the customer has said
+// about it.
 import bytes { Bytes, InStore }
 import ./money { Amount, Money }
 
@@ -22,6 +23,9 @@ pub data Repair {
 
   // An edit stopped the work, so the bicycle may be in pieces. The repair counts as not begun.
   is_stopped_part_way: Bool = false,
+
+  // It began with a yes at the counter, whatever has been answered since.
+  is_booked: Bool = false,
 }
   where progress is :not_started
     or (not is_stopped_part_way and (answer is :not_asked or covers(answer, price, note)))

@@ -225,7 +225,7 @@ spec fn is_untouched(repair: Repair) -> Bool {
   repair.progress is :not_started and repair.answer is :not_asked and not repair.is_stopped_part_way
 }
 
-spec fn is_free(others: [Repair], title: Str) -> Bool {
+pub spec fn is_free(others: [Repair], title: Str) -> Bool {
   every other in others { titles.key(other.title) != titles.key(title) }
 }
 

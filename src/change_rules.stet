@@ -22,8 +22,29 @@ pub fn has_same_answers(before: Worksheet, after: Worksheet) -> Bool {
   after.repairs.all(repair => repair.answer == answer_to(before, repair.id))
 }
 
+// Whether the repairs are as they were, but for new ones at the end that are each booked with a yes
+// to their own price and words.
+pub fn only_books(before: Worksheet, after: Worksheet) -> Bool {
+  after.repairs.size >= before.repairs.size and every at, now in after.repairs {
+    if before.repairs.get(at) is some(was) {
+      now == was
+    } else {
+      now.is_booked
+        and now.answer == :yes(now.price, now.note)
+        and not now.has_begun()
+        and not now.is_stopped_part_way
+    }
+  }
+}
+
+pub fn keeps_booked_labels(before: Worksheet, after: Worksheet) -> Bool {
+  only_books(before, after) or after.repairs.all(now => {
+    now.is_booked == before.repairs.any(was => was.id == now.id and was.is_booked)
+  })
+}
+
 pub fn agrees_only_to_what_was_listed(before: Worksheet, after: Worksheet) -> Bool {
-  after.repairs.all(repair => {
+  only_books(before, after) or after.repairs.all(repair => {
     :yes(agreed, heard) = repair.answer else return true
     repair.answer == answer_to(before, repair.id)
       or before.repairs.any(
@@ -136,6 +157,7 @@ pub spec fn is_fair(before: Worksheet, after: Worksheet) -> Bool {
     and raises_no_price_out_of_turn(before, after)
     and marks_stopped_work(before, after)
     and keeps_stopped_repairs(before, after)
+    and keeps_booked_labels(before, after)
 }
 
 pub spec fn is_fair_for_a_mechanic(before: Worksheet, after: Worksheet) -> Bool {
@@ -175,6 +197,7 @@ pub proof fn an_addition_is_fair(before: Worksheet, after: Worksheet, at: Int) {
   require has_distinct_ids(before), 0 <= at < after.repairs.size
   require after.limit == before.limit, before.repairs == after.repairs.without(at)
   require not after.repairs[at].is_settled(), not before.has(after.repairs[at].id)
+  require not after.repairs[at].is_booked
 
   claim is_fair_for_a_mechanic(before, after)
 }
@@ -201,6 +224,7 @@ pub spec fn is_fair_edit(before: Worksheet, after: Worksheet, at: Int) -> Bool {
   now = after.repairs.get(at) else return false
   now.id == was.id
     and now.answer == was.answer
+    and now.is_booked == was.is_booked
     and (now.title == was.title or not was.is_settled())
     and (now.price <= was.price or was.progress is not :done)
     and (now.note == was.note or was.progress is not :done or was.answer is not :yes(_, _))

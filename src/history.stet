@@ -27,6 +27,7 @@ pub type Event =
   | noted(Text)
   | handed_back(bill: Money)
   | found_nothing_else
+  | booked(title: Text, price: Amount, note: Text)
 
 pub data Entry { at: Moment, user_id: Text, events: List<Event> }
 

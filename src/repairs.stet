@@ -10,7 +10,7 @@ import ./change_rules
 import ./history { Event }
 import ./state { State }
 
-// What a mechanic writes down about a repair.
+// What a mechanic writes down about a repair, or the counter about a job that it books.
 pub data Finding { title: Title, price: Amount, note: Note = "" }
 
 // `above` is the id of the repair that this one matters more than, or none to put it last.
@@ -24,7 +24,10 @@ export mutation add(
 ) {
   claim if succeeds {
     db.tickets.row(number) is some(now) and any repair in now.worksheet.repairs {
-      repair.title == finding.title and repair.price == finding.price and not repair.is_settled()
+      repair.title == finding.title
+        and repair.price == finding.price
+        and not repair.is_settled()
+        and not repair.is_booked
     }
   }
 

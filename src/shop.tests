@@ -31,6 +31,10 @@ pub fn Shop.check_in(self, customer: Str, limit: Amount) -> Int {
 
 pub fn Shop.ticket(self, number: Int) -> ShownTicket { @cleo.send(Server.tickets.one(number)) }
 
+pub fn Shop.book(self, number: Int, title: Str, price: Amount, note: Str = "") {
+  @cleo.send(Server.tickets.book(number, Finding { title, price, note }))
+}
+
 // The bicycle's column in the workshop.
 pub fn Shop.column(self, number: Int) -> Stage? {
   @max.send(Server.board.workshop()).first_where(card => card.number == number)?.stage

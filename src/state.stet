@@ -162,10 +162,13 @@ fn guard_repairs(before: State, after: State, edit tx: saved_state.Tx) {
 
   kept_repairs = tx.keeps_rule(
     "only a mechanic can change a repair",
-    role.has(:repairs) or all_worksheets(before, after, change_rules.has_same_repairs),
+    role.has(:repairs)
+      or all_worksheets(before, after, change_rules.has_same_repairs)
+      or all_worksheets(before, after, change_rules.only_books),
   )
   proved require kept_repairs
 
+  // A booking comes with a yes, so this also stops a mechanic from making one.
   kept_answers = tx.keeps_rule(
     "only the counter can record an answer",
     role.has(:customers) or all_worksheets(before, after, change_rules.has_same_answers),
@@ -177,6 +180,12 @@ fn guard_repairs(before: State, after: State, edit tx: saved_state.Tx) {
     all_worksheets(before, after, change_rules.agrees_only_to_what_was_listed),
   )
   proved require kept_yeses
+
+  kept_labels = tx.keeps_rule(
+    "only a booking labels a repair as booked, and the label stays",
+    all_worksheets(before, after, change_rules.keeps_booked_labels),
+  )
+  proved require kept_labels
 
   kept_answered = tx.keeps_rule(
     "an answer stays with the repair that it was given for",

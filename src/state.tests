@@ -173,6 +173,44 @@ test "a yes is for the price and the words that the repair had when it was given
     == rule
 }
 
+fn booked(title: Str, price: Amount) -> Repair {
+  Repair { ..found(title, price, :yes(price, "")), is_booked: true }
+}
+
+test "the counter adds only a booked job, last, with a yes to its own price and words" {
+  rule = "only a mechanic can change a repair"
+  rack = booked("Rack", 30)
+  expect broken_by_edit(:counter, ticket => ticket.worksheet.repairs.push(rack)) is none
+  expect broken_by_edit(:mechanic, ticket => ticket.worksheet.repairs.push(rack))
+    == "only the counter can record an answer"
+  expect broken_by_edit(:counter, ticket => ticket.worksheet.repairs.insert(0, rack)) == rule
+  expect broken_by_edit(:counter, ticket => {
+    ticket.worksheet.repairs.push(rack)
+    ticket.worksheet.repairs[1].answer = :yes(90, "")
+  }) == rule
+
+  for other in [
+    Repair { ..rack, is_booked: false },
+    Repair { ..rack, answer: :not_asked },
+    Repair { ..rack, answer: :yes(31, "") },
+    Repair { ..rack, note: "Used" },
+    Repair { ..rack, progress: :done },
+    Repair { ..rack, is_stopped_part_way: true },
+  ] {
+    expect broken_by_edit(:counter, ticket => ticket.worksheet.repairs.push(other)) == rule
+  }
+}
+
+test "only a booking labels a repair as booked, and the label stays" {
+  rule = "only a booking labels a repair as booked, and the label stays"
+  expect broken_from(booked("Chain", 60), sheet => { sheet.repairs[0].answer = :no }) is none
+  expect broken_from(booked("Chain", 60), sheet => { sheet.repairs[0].is_booked = false }) == rule
+  expect broken_from(found("Chain", 60), sheet => { sheet.repairs[0].is_booked = true }) == rule
+  expect broken_by_edit(:mechanic, ticket => {
+    ticket.worksheet.repairs.push(Repair { ..found("Rack", 30), is_booked: true })
+  }) == rule
+}
+
 test "an answer stays with the repair that it was given for" {
   rule = "an answer stays with the repair that it was given for"
   expect broken_by_edit(:owner, ticket => { _ = ticket.worksheet.repairs.remove(2) }) is none
@@ -304,6 +342,7 @@ test "only a mechanic finds nothing else, on a bicycle that's still to look over
   rule =
     "only a mechanic finds nothing else, on a bicycle that's still to look over, and that stands"
   expect broken_by_finding_nothing(each(:mechanic, :owner), [], false) is none
+  expect broken_by_finding_nothing(:mechanic, [booked("Chain", 60)], false) is none
   expect broken_by_finding_nothing(:counter, [], false) == rule
   expect broken_by_finding_nothing(:owner, [found("Chain", 60)], false) == rule
   expect broken_by_finding_nothing(:owner, [], true) == rule

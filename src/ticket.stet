@@ -35,7 +35,12 @@ pub data Ticket {
 }
 
 pub fn Ticket.is_looked_over(self) -> Bool {
-  @has_found_nothing_else or not @worksheet.repairs.is_empty()
+  // The stage and the rule for "Nothing else found" both call this.
+  claim result
+    == (@has_found_nothing_else
+      or @worksheet.repairs.count(it => it.is_booked) < @worksheet.repairs.size)
+
+  @has_found_nothing_else or @worksheet.repairs.any(repair => not repair.is_booked)
 }
 
 pub fn Ticket.stage(self) -> Stage { stage.of(@worksheet, @is_looked_over()) }

@@ -1,4 +1,4 @@
-// Checking a bicycle in, reading and correcting its ticket, and handing it back.
+// Checking a bicycle in, booking jobs, reading and correcting its ticket, and handing it back.
 import calls { Edit, Seen }
 import server/backend { Tx, User }
 import ../share/money { Amount }
@@ -6,7 +6,10 @@ import ../share/stage { Stage }
 import ../share/totals
 import ../share/worksheet { Worksheet }
 import ./access
+import ./bench
+import ./booking
 import ./history
+import ./repairs { Finding }
 import ./roles { Duty }
 import ./state { State }
 import ./ticket { Details, Phone, Ticket }
@@ -72,6 +75,28 @@ export mutation check_in(
   history.save(edit db, tx, number, ticket, [:checked_in(limit)])
   db.phones.insert(number, access.sealed(intake.phone))
   number
+}
+
+export mutation book(user: User, edit db: State, edit tx: Tx, number: Int, job: Finding) {
+  claim succeeds
+    == (access.open_to(old db, user, number, :customers) is some(was)
+      and was.worksheet.repairs.size < 100
+      and bench.is_free(was.worksheet.repairs, job.title))
+
+  claim if succeeds and old db.tickets.row(number) is some(was) {
+    db.tickets.row(number) is some(now) and booking.is_added(was.worksheet, now.worksheet, job)
+  }
+
+  claim if succeeds {
+    history.added(old db, db, number) is some([:booked(title, price, note)])
+      and title == job.title
+      and price == job.price
+      and note == job.note
+  }
+
+  var ticket = access.ticket_to_change(db, user, number, :customers)
+  booking.add(edit ticket.worksheet, tx.new_id(), job)
+  history.save(edit db, tx, number, ticket, [:booked(job.title, job.price, job.note)])
 }
 
 export mutation correct(

@@ -21,6 +21,9 @@ fn describe(event: Event) -> Text {
   match event {
     :checked_in(limit) => "Checked in with a limit of {dollars(limit)}"
     :corrected => "Edited the details"
+    :booked(title, price, "") => "Booked “{title}” at {dollars(price)}"
+    :booked(title, price, note) =>
+      "Booked “{title}” at {dollars(price)}, with the words {quoted(note)}"
     :found(title, price) => "Found “{title}”, {dollars(price)}"
     :found_nothing_else => "Nothing else found"
     :renamed(from, to) => "Renamed “{from}” to “{to}”"
