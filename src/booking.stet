@@ -1,10 +1,14 @@
 // What booking a job does to a worksheet.
 must only panic explicitly
 
+import calls
+import server/backend { Tx }
+import ../share/money { Amount }
 import ../share/repair { Repair }
 import ../share/worksheet { Worksheet }
 import ./bench
 import ./repairs { Finding }
+import ./titles
 
 pub fn add(edit sheet: Worksheet, id: Str, job: Finding) {
   claim succeeds == (old sheet.repairs.size < 100 and bench.is_free(old sheet.repairs, job.title))
@@ -13,6 +17,38 @@ pub fn add(edit sheet: Worksheet, id: Str, job: Finding) {
   Finding { title, price, note } = job
   repair = Repair { id, title, price, note, answer: :yes(price, note), is_booked: true }
   bench.add(edit sheet, repair, none)
+}
+
+// A new ticket's worksheet. A refusal names the field of the job that it's about.
+pub fn at_check_in(edit tx: Tx, limit: Amount, jobs: [Finding]) -> Worksheet {
+  claim succeeds == are_bookable(jobs)
+  claim if succeeds { has_just(result, limit, jobs) }
+
+  var sheet = Worksheet { limit }
+  for at, job in jobs {
+    add(edit sheet, tx.new_id(), job) catch refusal {
+      fail calls.invalid(refusal.message, field: "jobs[{at}].title")
+    }
+  }
+
+  sheet
+}
+
+// ## What the claims go by
+
+pub spec fn are_bookable(jobs: [Finding]) -> Bool {
+  jobs.size <= 100 and every later in 0..jobs.size {
+    every earlier in 0..later {
+      titles.key(jobs[earlier].title) != titles.key(jobs[later].title)
+    }
+  }
+}
+
+// Whether the worksheet has that limit and those jobs, in the order that they were typed.
+pub spec fn has_just(sheet: Worksheet, limit: Amount, jobs: [Finding]) -> Bool {
+  sheet.limit == limit
+    and sheet.repairs.size == jobs.size
+    and every at, job in jobs { is_for(sheet.repairs[at], job) }
 }
 
 // Whether `after` is `before` with that job at its end, and differs in nothing else.

@@ -8,7 +8,7 @@ import ./history
 import ./main { play }
 import ./people { invited }
 import ./repairs
-import ./shop { Shop, open_shop }
+import ./shop { intake_for, open_shop }
 import ./tickets
 import ./callbacks
 
@@ -103,5 +103,40 @@ test "of two bookings and a find of one name at once, just one is saved" {
       expect shop.ticket(number).worksheet.repairs.map(it => (it.price, it.is_booked))
         == [(bells[first].price, first < 2)]
     })
+  })
+}
+
+// ## At check-in
+
+fn numbered_jobs(count: Size) -> List<Finding> {
+  List.filled_by(count, i => Finding { title: "Job {i}", price: 1 })
+}
+
+test "a check-in with a job that's refused names that job, and uses no ticket or number" {
+  play(() => {
+    shop = open_shop()
+    expect shop.check_in("Ann", 50, booked: [("Tune-up", 90), (" tune-up ", 80)]) fails e
+      and e.message == "That repair is already on this ticket."
+      and e.field == "jobs[1].title"
+
+    too_many = "A ticket can't have more than 100 repairs."
+    expect shop.cleo.send(
+      Server.tickets.check_in(intake_for("Ann"), 50, numbered_jobs(101))
+    ) fails e
+      and e.message == too_many
+      and e.field == "jobs[100].title"
+
+    dearest =
+      Server.tickets.check_in(intake_for("Ann"), 50, [Finding { title: "Frame", price: 100_000 }])
+    too_dear = dearest.body.replace("100000.00", "100000.01")
+    expect too_dear != dearest.body and shop.cleo.post(dearest.path, too_dear).status() == 400
+    expect shop.max.send(dearest) fails e and e.kind is :forbidden
+    expect shop.max.send(Server.board.workshop()).is_empty()
+
+    expect shop.cleo.send(Server.tickets.check_in(intake_for("Ann"), 50, numbered_jobs(100))) == 101
+    expect shop.ticket(101).worksheet.repairs.map(it => copy it.title)
+      == numbered_jobs(100).map(it => copy it.title)
+    expect shop.book(101, "Bell", 10) fails e and e.message == too_many
+    expect shop.find(101, [("Bell", 10)]) fails e and e.message == too_many
   })
 }

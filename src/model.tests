@@ -32,6 +32,11 @@ data Job {
   said: (Verdict, Tens, Words)? = none,
   progress: Progress = :not_started,
   is_in_pieces: Bool = false,
+  is_booked: Bool = false,
+}
+
+fn booked_job(title: Str, price: Tens, words: Words) -> Job {
+  Job { title, price, words, said: (:yes, price, words), is_booked: true }
 }
 
 fn Job.has_a_yes(self) -> Bool {
@@ -43,6 +48,7 @@ data Bicycle {
   number: Int,
   limit: Tens,
   jobs: List<Job> = [],
+  has_nothing_else: Bool = false,
   is_gone: Bool = false,
   waiting_since: Int? = none,
 }
@@ -87,7 +93,7 @@ fn Bicycle.jobs_to(self, fate: Fate) -> List<Job> {
 fn Bicycle.to_do(self) -> List<Job> { @jobs_to(:go).filter(job => job.progress is not :done) }
 
 fn Bicycle.stage(self) -> Stage {
-  if @jobs.is_empty() { return :to_inspect }
+  if @jobs.all(job => job.is_booked) and not @has_nothing_else { return :to_inspect }
   if not @to_do().is_empty() { return :workable }
   if @fates().has(:ask) { return :stalled }
   if @jobs.any(job => job.is_in_pieces) { :workable } else { :ready }
@@ -106,6 +112,8 @@ type Place = Int where 0 <= it <= 4
 
 type Step =
   | find(Tens, above: Place?)
+  | book(Tens, Words)
+  | find_nothing_else
   | reprice(Place, Tens)
   | reword(Place, Words)
   | revise(Place, Tens, Words)
@@ -130,6 +138,11 @@ fn Bicycle.after(self, step: Step, time: Int) -> Bicycle? {
         title: "Job {time}",
         price,
       })
+    }
+    :book(price, words) => next.jobs.push(booked_job("Job {time}", price, words))
+    :find_nothing_else => {
+      if @stage() is not :to_inspect { return none }
+      next.has_nothing_else = true
     }
     :reprice(place, price) => return @after(:revise(place, price, @jobs[@at(place)].words), time)
     :reword(place, words) => return @after(:revise(place, @jobs[@at(place)].price, words), time)
@@ -201,7 +214,7 @@ fn dollars(tens: Int) -> Amount { Amount.of(Money.units(tens * 1000)) else never
 // Returns whether the step was accepted. It's first sent by the person whose job it isn't.
 fn is_accepted(shop: Shop, bicycle: Bicycle, step: Step, time: Int) -> Bool {
   request = request_for(shop, bicycle, step, time)
-  is_the_counters = step is :answer(_, _, _) | :set_limit(_) | :hand_back
+  is_the_counters = step is :book(_, _) | :answer(_, _, _) | :set_limit(_) | :hand_back
   (right, wrong) = if is_the_counters { (shop.cleo, shop.max) } else { (shop.max, shop.cleo) }
   expect wrong.post(request.0, request.1).status() == 403
   status = right.post(request.0, request.1).status()
@@ -219,6 +232,11 @@ fn request_for(shop: Shop, bicycle: Bicycle, step: Step, time: Int) -> (Text, Te
       finding = Finding { title: "Job {time}", price: dollars(price) }
       path_and_body(Server.repairs.add(number, finding, id_at(sheet, above)))
     }
+    :book(price, words) => {
+      job = Finding { title: "Job {time}", price: dollars(price), note: words.text }
+      path_and_body(Server.tickets.book(number, job))
+    }
+    :find_nothing_else => path_and_body(Server.repairs.find_nothing_else(number))
     :reprice(place, price) => revision(number, sheet.repairs[bicycle.at(place)], price, none)
     :reword(place, words) => revision(number, sheet.repairs[bicycle.at(place)], none, words)
     :revise(place, price, words) => revision(number, sheet.repairs[bicycle.at(place)], price, words)
@@ -259,13 +277,21 @@ fn id_at(sheet: Worksheet, place: Place?) -> Text? {
 
 // ## Comparing them
 
-fn from_model(jobs: [Job]) -> List<(Text, Amount, Progress, Bool)> {
-  jobs.map(job => (copy job.title, dollars(job.price), job.progress, job.is_in_pieces))
+fn from_model(jobs: [Job]) -> List<(Text, Amount, Progress, Bool, Bool)> {
+  jobs.map(
+    job => (copy job.title, dollars(job.price), job.progress, job.is_in_pieces, job.is_booked)
+  )
 }
 
-fn from_server(repairs: [Repair]) -> List<(Text, Amount, Progress, Bool)> {
+fn from_server(repairs: [Repair]) -> List<(Text, Amount, Progress, Bool, Bool)> {
   repairs.map(
-    repair => (copy repair.title, repair.price, repair.progress, repair.is_stopped_part_way)
+    repair => (
+      copy repair.title,
+      repair.price,
+      repair.progress,
+      repair.is_stopped_part_way,
+      repair.is_booked,
+    )
   )
 }
 
@@ -305,6 +331,25 @@ fn opening_steps(opening: Opening) -> List<Step> {
   }
 }
 
+fn expect_same_all_day(shop: Shop, take model: List<Bicycle>, take steps: List<(Side, Step)>) {
+  for side in 0..2 { steps.push((side, :hand_back)) }
+  for time, (side, step) in steps {
+    // A bicycle that left early would have the rest of its steps refused.
+    if step is :hand_back and time < steps.size - 8 { continue }
+    needs_no_job = step is :find(_, none) | :book(_, _) | :find_nothing_else
+    if model[side].jobs.is_empty() and not needs_no_job { continue }
+    wait(1s)
+    next = model[side].after(step, time)
+    expect is_accepted(shop, model[side], step, time) == (next is not none)
+    if next is some(changed) { model[side] = changed }
+    expect_same(shop, model)
+  }
+
+  kill()
+  start([])
+  expect_same(shop, model)
+}
+
 test "the server agrees with a plain model of the shop" (
   prices: [Tens; 6],
   openings: [Opening; 2],
@@ -313,25 +358,35 @@ test "the server agrees with a plain model of the shop" (
   set_time_limit(2m)
   play(() => {
     shop = open_shop()
-    var model = ["Ann", "Bo"].map(name => Bicycle { number: shop.check_in(name, 100), limit: 10 })
+    model = ["Ann", "Bo"].map(name => Bicycle { number: shop.check_in(name, 100), limit: 10 })
     var steps = List<(Side, Step)>()
     for i, price in prices { steps.push((i % 2, :find(price, none))) }
     for side, opening in openings { steps += opening_steps(opening).map(step => (side, step)) }
-    steps += day
-    for side in 0..2 { steps.push((side, :hand_back)) }
-    for time, (side, step) in steps {
-      // A bicycle that left early would have the rest of its steps refused.
-      if step is :hand_back and time < steps.size - 8 { continue }
-      if model[side].jobs.is_empty() and step is not :find(_, none) { continue }
-      wait(1s)
-      next = model[side].after(step, time)
-      expect is_accepted(shop, model[side], step, time) == (next is not none)
-      if next is some(changed) { model[side] = changed }
-      expect_same(shop, model)
+    expect_same_all_day(shop, model, steps + day)
+  })
+}
+
+type Bookings = List<Tens> where it.size <= 3
+
+// Those bicycles have been looked over before the day begins, and these haven't.
+test "it also agrees about bicycles that come in with booked jobs, or with none" (
+  bookings: [Bookings; 2],
+  openings: [Opening; 2],
+  day: Day,
+) with scenarios {
+  set_time_limit(2m)
+  play(() => {
+    shop = open_shop()
+    var model = List<Bicycle>(), steps = List<(Side, Step)>()
+    for side, prices in bookings {
+      jobs = List.filled_by(prices.size, i => booked_job("Booking {i}", prices[i], :blank))
+      number =
+        shop.check_in("Ann", 100, booked: jobs.map(job => (job.title[..], dollars(job.price))))
+      model.push(Bicycle { number, limit: 10, jobs })
+      steps += opening_steps(openings[side]).map(step => (side, step))
     }
 
-    kill()
-    start([])
     expect_same(shop, model)
+    expect_same_all_day(shop, model, steps + day)
   })
 }

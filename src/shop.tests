@@ -25,8 +25,9 @@ pub fn intake_for(customer: Str, phone: Str = "555-0142") -> Intake {
 }
 
 // Returns the ticket's number.
-pub fn Shop.check_in(self, customer: Str, limit: Amount) -> Int {
-  @cleo.send(Server.tickets.check_in(intake_for(customer), limit))
+pub fn Shop.check_in(self, customer: Str, limit: Amount, booked: [(Str, Amount)] = []) -> Int {
+  jobs = booked.map(((title, price)) => Finding { title, price })
+  @cleo.send(Server.tickets.check_in(intake_for(customer), limit, jobs))
 }
 
 pub fn Shop.ticket(self, number: Int) -> ShownTicket { @cleo.send(Server.tickets.one(number)) }

@@ -8,7 +8,7 @@ import ../share/worksheet { Worksheet }
 import ./access
 import ./bench
 import ./booking
-import ./history
+import ./history { Event }
 import ./repairs { Finding }
 import ./roles { Duty }
 import ./state { State }
@@ -60,10 +60,14 @@ export mutation check_in(
   edit tx: Tx,
   intake: Intake,
   limit: Amount,
+  jobs: List<Finding> = [],
 ) -> Int {
-  claim succeeds == (roles.with_rank(user.role) is :counter | :owner)
+  claim succeeds == (roles.with_rank(user.role) is :counter | :owner and booking.are_bookable(jobs))
   claim if succeeds {
-    old db.tickets.row(result) is none and db.tickets.row(result)?.worksheet == Worksheet { limit }
+    old db.tickets.row(result) is none
+      and db.tickets.row(result) is some(new)
+      and booking.has_just(new.worksheet, limit, jobs)
+      and not new.is_looked_over()
   }
 
   claim if succeeds { access.is_phone_of(db, result, intake.phone) }
@@ -71,8 +75,11 @@ export mutation check_in(
   access.permit(user, :customers)
   number = first_number + db.tickets.size()
   if db.tickets.has(number) { panic("no ticket is ever deleted, so that number is free") }
-  ticket = Ticket { details: intake.details, worksheet: Worksheet { limit }, checked_in: tx.now }
-  history.save(edit db, tx, number, ticket, [:checked_in(limit)])
+  worksheet = booking.at_check_in(edit tx, limit, jobs)
+  ticket = Ticket { details: intake.details, worksheet, checked_in: tx.now }
+  var events: List<Event> = [:checked_in(limit)]
+  for job in jobs { events.push(:booked(job.title, job.price, job.note)) }
+  history.save(edit db, tx, number, ticket, events)
   db.phones.insert(number, access.sealed(intake.phone))
   number
 }
