@@ -1,5 +1,6 @@
 import calls { Edit, Seen }
 import tasks
+import test_tabs { BrowserTab, css }
 import server/scenarios { wait }
 import ../share/worksheet { standings }
 import ./account { signed_in }
@@ -8,7 +9,7 @@ import ./history
 import ./main { play }
 import ./people { invited }
 import ./repairs
-import ./shop { intake_for, open_shop }
+import ./shop { intake_for, open_shop, read_repairs, read_spending }
 import ./tickets
 import ./callbacks
 
@@ -138,5 +139,95 @@ test "a check-in with a job that's refused names that job, and uses no ticket or
       == numbered_jobs(100).map(it => copy it.title)
     expect shop.book(101, "Bell", 10) fails e and e.message == too_many
     expect shop.find(101, [("Bell", 10)]) fails e and e.message == too_many
+  })
+}
+
+// ## On the screens
+
+// The repairs that are labelled "Booked", on a ticket or a call screen.
+fn labelled(tab: BrowserTab) -> List<Text> { tab.texts(css(".repair:has(.booked) strong")) }
+
+test "a booked job waits behind a more important find, and needs no further answer" with test_tabs {
+  play(() => {
+    shop = open_shop()
+    number = shop.check_in("Ann", 50, booked: [("Tune-up", 90)])
+    fork = Finding { title: "Cracked fork", price: 300 }
+    shop.max.send(Server.repairs.add(number, fork, shop.repair(number, "Tune-up").id))
+    expect shop.set_progress(number, "Tune-up", :started) fails e and e.kind is :invalid
+
+    tab = shop.cleo.open_tab("/calls")
+    expect tab.texts(css(".stalled dt")) == ["Cracked fork"]
+    expect not tab.is_visible("Not looked over yet")
+    tab.click("Call Ann about #101")
+    expect tab.texts(css(".to-ask strong")) == ["Cracked fork"] and labelled(tab) == ["Tune-up"]
+    expect not tab.is_visible("Not looked over yet")
+    tab.click("No: Cracked fork")
+    tab.click("Save the call")
+    shop.set_progress(number, "Tune-up", :started)
+  })
+}
+
+test "a bicycle stays in To look over through a stop and a call, which is made first"
+    with test_tabs {
+  play(() => {
+    shop = open_shop()
+    shop.find(shop.check_in("Bo", 50), [("Chain", 40), ("Wheel", 150)])
+    wait(10m)
+    number = shop.check_in("Ann", 50, booked: [("Tune-up", 90), ("Flat tire", 20)])
+    shop.set_progress(number, "Tune-up", :started)
+    board = shop.max.open_tab("/workshop")
+    expect board.texts(css(".stage-to_inspect .job"))
+      == ["Tune-up (in progress) Booked", "Flat tire Booked"]
+    shop.reprice(number, "Tune-up", 95)
+    expect shop.set_progress(number, "Flat tire", :started) fails e and e.kind is :invalid
+    wait(5s)
+    expect board.texts(css(".stage-to_inspect .job"))
+      == ["Stopped part-way: Tune-up Booked", "1 repair needs an answer"]
+
+    tab = shop.cleo.open_tab("/calls")
+    expect tab.texts(css(".stalled h3")) == ["Ann"] and tab.texts(css(".working h3")) == ["Bo"]
+    expect shop.cleo.send(Server.board.call_list()).map(it => it.card.number) == [102, 101]
+    expect tab.texts(css(".stalled .badge")) == ["Not looked over yet"]
+    expect tab.count(css(".working .badge")) == 0
+    tab.click("Call Ann about #102")
+    expect tab.is_visible("Not looked over yet") and labelled(tab) == ["Tune-up", "Flat tire"]
+    tab.click("Yes: Tune-up")
+    tab.click("Save the call")
+
+    tab.visit("/tickets/{number}")
+    expect labelled(tab) == ["Tune-up", "Flat tire"] and shop.column(number) == :to_inspect
+    expect read_spending(tab).has("Expected bill $115.00")
+    tab.visit("/tickets")
+    expect tab.texts(css("td .badge")) == ["To look over", "Work to do"]
+  })
+}
+
+test "a bicycle that isn't looked over is called next while it has approved work" with test_tabs {
+  play(() => {
+    shop = open_shop()
+    shop.reprice(shop.check_in("Ann", 0, booked: [("Tube", 20), ("Bell", 5)]), "Bell", 6)
+    wait(10m)
+    shop.find(shop.check_in("Bo", 0), [("Wheel", 150)])
+    tab = shop.cleo.open_tab("/calls")
+    expect tab.texts(css("h3")) == ["Bo", "Ann"]
+    expect tab.texts(css(".working .badge")) == ["Not looked over yet"]
+
+    shop.set_progress(101, "Tube", :done)
+    wait(5s)
+    expect tab.texts(css(".stalled h3")) == ["Ann", "Bo"]
+  })
+}
+
+test "a cancelled job is still labelled, on the ticket and on the receipt" with test_tabs {
+  play(() => {
+    shop = open_shop()
+    number = shop.check_in("Ann", 50, booked: [("Bell", 10)])
+    shop.find(number, [("Tape", 20)])
+    shop.cleo.send(shop.call(number, [("Bell", :no)]))
+    tab = shop.max.open_tab("/tickets/{number}")
+    expect read_repairs(tab)[0] == "Bell, $10.00, Customer said no" and labelled(tab) == ["Bell"]
+    shop.hand_back(number)
+    wait(5s)
+    expect tab.texts(css(".not-done")) == ["Not done, and not billed: Bell Booked, Tape"]
   })
 }

@@ -11,7 +11,7 @@ import ./history { Event }
 import ./state { State }
 import ./ticket { Attempt, Details, Phone, Reach, Ticket }
 
-pub data CallSheet { details: Details, phone: Phone, worksheet: Worksheet }
+pub data CallSheet { details: Details, phone: Phone, worksheet: Worksheet, is_looked_over: Bool }
 
 export query sheet(user: User, db: State, number: Int) -> CallSheet {
   // The caller rings this bicycle's customer, about this bicycle's repairs.
@@ -19,12 +19,18 @@ export query sheet(user: User, db: State, number: Int) -> CallSheet {
     db.tickets.row(number) is some(saved)
       and result.details == saved.details
       and result.worksheet == saved.worksheet
+      and result.is_looked_over == saved.is_looked_over()
       and access.is_phone_of(db, number, result.phone)
   }
 
   ticket = access.ticket_to_change(db, user, number, :customers)
   phone = access.phone(db, user, number) else panic("checking in saves a phone number")
-  CallSheet { details: ticket.details, phone, worksheet: ticket.worksheet }
+  CallSheet {
+    details: ticket.details,
+    phone,
+    worksheet: ticket.worksheet,
+    is_looked_over: ticket.is_looked_over(),
+  }
 }
 
 export mutation record(

@@ -30,6 +30,10 @@ fn describe(line: Line) -> Text {
   }
 }
 
+pub view BookedBadge(repair: Repair) {
+  if repair.is_booked { <span class="badge booked">"Booked"</span> }
+}
+
 pub view ProgressBadge(repair: Repair) {
   match repair.progress {
     :not_started if repair.is_stopped_part_way => {

@@ -5,6 +5,7 @@ import ../../share/stage
 import ../../share/totals
 import ../../share/worksheet { Worksheet }
 import ../../src/tickets { ShownTicket }
+import ./badges { BookedBadge }
 import ./parts { dollars }
 
 pub view Bill(sheet: Worksheet) {
@@ -15,7 +16,7 @@ pub view Bill(sheet: Worksheet) {
     for repair in @done {
       <div>
         <dt>
-          {repair.title}
+          {repair.title} " " <BookedBadge repair={repair}/>
           <small class="muted">
             if repair.answer is :yes(agreed, _) {
               "Customer said yes to {dollars(agreed)}"
@@ -31,7 +32,12 @@ pub view Bill(sheet: Worksheet) {
   </dl>
   if not @not_done.is_empty() {
     <p class="not-done muted">
-      "Not done, and not billed: {@not_done.map(repair => copy repair.title).join(", ")}"
+      "Not done, and not billed: "
+      for at, repair in @not_done {
+        if at > 0 { ", " }
+        {repair.title}
+        if repair.is_booked { " " <BookedBadge repair={repair}/> }
+      }
     </p>
   }
 }

@@ -8,6 +8,7 @@ import ../../share/repair { Repair }
 import ../../src/board { Callback }
 import ../../src/callbacks { ShownAttempt }
 import ../../src/ticket { Reach }
+import ./badges { NotLookedOverBadge }
 import ./layout { ShopLayout }
 import ./parts { PhoneLink, Tag, dollars }
 
@@ -71,6 +72,7 @@ view CallbackRow(callback: Callback) {
           "{@card.to_do.size.with_noun("approved repair", "approved repairs")} left"
         </p>
       }
+      if @card.stage is :to_inspect { <p><NotLookedOverBadge/></p> }
       if callback.last_attempt is some(attempt) { <LastAttempt attempt={attempt}/> }
     </div>
     <CallButton callback={callback}/>

@@ -3,7 +3,7 @@ import icons { Icon }
 import ../../share/call { Reply, Verdict }
 import ../../share/repair { Repair }
 import ../../share/worksheet { Line, Standing, Worksheet }
-import ./badges { ProgressBadge, StandingBadge }
+import ./badges { BookedBadge, ProgressBadge, StandingBadge }
 import ./parts { dollars, quoted }
 
 // `after` is what the call so far would make of `saved`, and has the same repairs in the same
@@ -62,6 +62,7 @@ view Question(line: Line, outcome: Standing, edit replies: List<Reply>) {
     <div class="repair" data-standing={outcome.name} class.unanswered={outcome.is_unanswered}>
       <div class="what">
         <strong>{@repair.title}</strong>
+        <BookedBadge repair={@repair}/>
         if line.standing is not :queued { <StandingBadge line={line}/> }
         <ProgressBadge repair={@repair}/>
         if @repair.answer is :yes(_, heard) and heard != @repair.note {

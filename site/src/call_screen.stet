@@ -11,6 +11,7 @@ import ../../share/totals
 import ../../share/worksheet { Worksheet }
 import ../../src/callbacks { CallSheet }
 import ../../src/history
+import ./badges { NotLookedOverBadge }
 import ./call_questions { Questions }
 import ./history_list { HistoryList }
 import ./layout { ShopLayout }
@@ -57,6 +58,9 @@ view CallScreen(number: Int) at "/calls/{number}" in ShopLayout {
       <button on.click={await miss(true)}><Icon name={icons.voicemail}/>"Left a message"</button>
     </div>
   </header>
+  if not @sheet.is_looked_over {
+    <p><NotLookedOverBadge/> " " <span class="muted">"More may come up."</span></p>
+  }
   <CallForm number={number} sheet={@sheet} heard={edit @heard} note={edit @note}>
     <HistoryList entries={@entries}/>
   </CallForm>

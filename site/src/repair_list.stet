@@ -4,7 +4,7 @@ import ../../share/worksheet { Line, Worksheet }
 import ../../src/repairs
 import ../../src/tickets { ShownTicket }
 import ./parts { dollars }
-import ./badges { ProgressBadge, StandingBadge }
+import ./badges { BookedBadge, ProgressBadge, StandingBadge }
 import ./repair_actions { RepairActions }
 
 pub view RepairList(ticket: ShownTicket) {
@@ -61,6 +61,7 @@ view RepairRow(line: Line, children: view()) {
   >
     <div class="what">
       <strong>{@repair.title}</strong>
+      <BookedBadge repair={@repair}/>
       <StandingBadge line={line}/>
       <ProgressBadge repair={@repair}/>
       if not @repair.note.is_blank() { <p class="muted">{@repair.note}</p> }

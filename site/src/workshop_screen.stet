@@ -3,6 +3,7 @@ import icons { Icon }
 import widgets/relative_time { RelativeTime }
 import ../../share/stage { Stage }
 import ../../src/board { Card }
+import ./badges { BookedBadge }
 import ./layout { ShopLayout }
 import ./parts { Tag }
 
@@ -42,17 +43,23 @@ view BicycleCard(card: Card) {
     for repair in card.to_do {
       <p class="job" class.started={repair.has_begun()}>
         <Icon name={if repair.has_begun() { icons.wrench } else { icons.circle }}/>
-        if repair.has_begun() { "{repair.title} (in progress)" } else { {repair.title} }
+        <span>
+          if repair.has_begun() { "{repair.title} (in progress)" } else { {repair.title} }
+          " " <BookedBadge repair={repair}/>
+        </span>
       </p>
     }
     for repair in card.stopped {
       <p class="job danger">
         <Icon name={icons.triangle_alert}/>
-        if repair.answer is :no {
-          "Stopped part-way: put “{repair.title}” back together"
-        } else {
-          "Stopped part-way: {repair.title}"
-        }
+        <span>
+          if repair.answer is :no {
+            "Stopped part-way: put “{repair.title}” back together"
+          } else {
+            "Stopped part-way: {repair.title}"
+          }
+          " " <BookedBadge repair={repair}/>
+        </span>
       </p>
     }
     if not card.to_ask.is_empty() {
