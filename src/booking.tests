@@ -1,7 +1,7 @@
 import calls { Edit, Seen }
 import tasks
 import test_tabs { BrowserTab, css }
-import server/scenarios { wait }
+import server/scenarios { kill, start, wait }
 import ../share/worksheet { standings }
 import ./account { signed_in }
 import ./board
@@ -229,5 +229,72 @@ test "a cancelled job is still labelled, on the ticket and on the receipt" with 
     shop.hand_back(number)
     wait(5s)
     expect tab.texts(css(".not-done")) == ["Not done, and not billed: Bell Booked, Tape"]
+  })
+}
+
+// ## The forms
+
+test "finished bookings don't make a bicycle ready, and a later one needs no call" with test_tabs {
+  play(() => {
+    shop = open_shop()
+    number = shop.check_in("Ann", 0, booked: [("Flat tire", 20)])
+    shop.set_progress(number, "Flat tire", :done)
+    expect shop.column(number) == :to_inspect
+    (counter, bench) = (shop.cleo.open_tab("/tickets/101"), shop.max.open_tab("/tickets/101"))
+    counter.click("Hand back")
+    expect counter.has_text(css("dialog .alert"), "This bicycle hasn't been looked over yet")
+    expect counter.is_enabled("Close the ticket")
+    counter.click("Cancel")
+    expect not counter.is_visible("Nothing else found") and not bench.is_visible("Book a job")
+    expect shop.cleo.send(Server.repairs.find_nothing_else(number)) fails e and e.kind is :forbidden
+
+    bench.click("Nothing else found")
+    bench.click("Yes, I have")
+    expect bench.texts(css(".history p"))[0] == "Nothing else found"
+    expect bench.texts(css(".history small"))[0] == "Max, now"
+    expect shop.column(number) == :ready
+    kill()
+    start([])
+    expect shop.column(number) == :ready
+
+    counter.reload()
+    counter.click("Book a job")
+    counter.type("Job", "Bell")
+    counter.type("Agreed price", "10")
+    counter.type("What the customer was told", "Brass")
+    counter.set_network(each(:ok, :lost_reply(1)))
+    counter.click("Book it")
+    wait(45s)
+    expect not counter.is_visible("Book it") and labelled(counter) == ["Flat tire", "Bell"]
+    expect shop.column(number) == :workable and shop.cleo.send(Server.board.call_list()).is_empty()
+    expect counter.texts(css(".history p"))[..2]
+      == ["Booked “Bell” at $10.00, with the words “Brass”", "Nothing else found"]
+    expect counter.texts(css(".history small"))[0].starts_with("Cleo")
+
+    shop.set_progress(number, "Bell", :done)
+    expect shop.column(number) == :ready
+    shop.hand_back(number)
+    wait(5s)
+    expect counter.texts(css(".bill dd")) == ["$20.00", "$10.00", "$30.00"]
+  })
+}
+
+test "a later booking is suggested a price, and one that's refused keeps what was typed"
+    with test_tabs {
+  play(() => {
+    shop = open_shop()
+    number = shop.check_in("Ann", 0, booked: [("Tune-up", 90)])
+    shop.set_progress(number, "Tune-up", :done)
+    tab = shop.cleo.open_tab("/tickets/{number}")
+    tab.click("Book a job")
+    tab.type("Job", "tun")
+    wait(1s)
+    tab.click(css("[role=option]"))
+    tab.click("Book it")
+    expect tab.texts(css(".title-field .field-error")) == ["That repair is already on this ticket."]
+    expect tab.value("Job") == "Tune-up" and tab.value("Agreed price") == "90.00"
+    tab.type("Job", "Second tune-up")
+    tab.click("Book it")
+    expect read_repairs(tab)[1] == "Second tune-up, $90.00, Customer said yes"
   })
 }

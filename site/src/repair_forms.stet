@@ -13,6 +13,11 @@ import ./parts { AmountField, dollars, quoted }
 pub view NewRepairForm(number: Int, listed: List<Repair>) {
   var title = ""
 
+  fn pick(suggestion: Suggestion) {
+    @title = suggestion.title
+    await form_state.enter("new-repair", "price", "{suggestion.price}")
+  }
+
   <form
     id="new-repair"
     class="card new-repair"
@@ -25,7 +30,7 @@ pub view NewRepairForm(number: Int, listed: List<Repair>) {
   >
     <h2>"Found something?"</h2>
     <div class="fields">
-      <TitleField title={edit @title}/>
+      <TitleField id="new-title" name="title" label="Repair" title={@title} on.input={@title = value} on.pick={await pick(value)}/>
       <AmountField label="Price" name="price" required/>
       <Field
         label="What to tell the customer"
@@ -45,28 +50,23 @@ pub view NewRepairForm(number: Int, listed: List<Repair>) {
   </form>
 }
 
-// Picking a repair that the shop has done before fills in its price too.
-view TitleField(edit title: Text) {
-  live found = Server.price_book.suggest(Title.of(@title))
+// Suggests repairs that the shop has done before, each with its price.
+pub view TitleField(id: HtmlName, label: Str, title: Str, on.input: Text, on.pick: Suggestion, ...input) {
+  live found = Server.price_book.suggest(Title.of(title))
   live suggestions = calls.keep_previous(@found)
 
-  fn pick(suggestion: Suggestion) {
-    @title = suggestion.title
-    await form_state.enter("new-repair", "price", "{suggestion.price}")
-  }
-
   <div class="title-field">
-    <label for="new-title">"Repair"</label>
+    <label for={id}>{label}</label>
     <Combobox
-      id="new-title"
-      name="title"
+      id={id}
       required
-      text={@title}
+      text={title}
       options={@suggestions.value else []}
       no_options=""
       option_class="suggestion"
-      on.input={@title = value}
-      on.pick={await pick(value)}
+      on.input={on.input(value)}
+      on.pick={await on.pick(value)}
+      ...
     >
       view row(suggestion) {
         <span>{suggestion.title}</span>

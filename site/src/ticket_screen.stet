@@ -8,6 +8,7 @@ import ../../src/repairs
 import ../../src/tickets { Intake, ShownTicket }
 import ./badges { NotLookedOverBadge }
 import ./bill { Bill, HandBackDialog }
+import ./booking_forms { BookingDialog }
 import ./history_list { HistoryList }
 import ./intake_forms { CorrectionDialog }
 import ./layout { ShopLayout }
@@ -64,6 +65,7 @@ view CounterButtons(ticket: ShownTicket) {
   live needs_call = not stage.to_ask(ticket.worksheet).is_empty()
   live is_ready = ticket.stage is :ready
   var is_correcting = false
+  var is_booking = false
   var is_handing_back = false
 
   <div class="row">
@@ -71,6 +73,7 @@ view CounterButtons(ticket: ShownTicket) {
       <Icon name={icons.pencil}/>
       "Edit details"
     </button>
+    <button on.click={@is_booking = true}><Icon name={icons.plus}/>"Book a job"</button>
     <a class="button" class.primary={@needs_call} href="/calls/{ticket.number}">
       <Icon name={icons.phone_call}/>
       "Record a call"
@@ -87,6 +90,7 @@ view CounterButtons(ticket: ShownTicket) {
       on.close={@is_correcting = false}
     />
   }
+  if @is_booking { <BookingDialog number={ticket.number} on.close={@is_booking = false}/> }
   if @is_handing_back {
     <HandBackDialog ticket={ticket} on.close={@is_handing_back = false}/>
   }
