@@ -84,6 +84,7 @@ accounts.
   refused at check-in, no ticket is made, and the form points to it and keeps what was typed.
 - The check-in form shows the booked total, and that plus the limit, which is the most that could be billed
   without a call. A figure is left blank while an amount that it needs can't be read.
+- The counter is asked before leaving a check-in form that has a job on it.
 - "Booked" is shown wherever the ticket, the workshop card, the call screen or the receipt names the job,
   even among those that weren't done.
 - A booking that's saved during a call has the caller go over the repairs again, as a find does.

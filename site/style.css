@@ -61,11 +61,10 @@
 
 .title-field { display: grid; gap: .375rem }
 .suggestion { display: flex; justify-content: space-between; gap: 2rem }
-.job-fields > :last-child { grid-column: 1 / -1 }
-.new-repair .fields, .job-fields { display: grid; grid-template-columns: minmax(0, 2fr) minmax(0, 1fr); gap: 1rem; align-items: start }
+.new-repair .fields { display: grid; grid-template-columns: minmax(0, 2fr) minmax(0, 1fr); gap: 1rem; align-items: start }
 
 @media (width < 34rem) {
-  .new-repair .fields, .job-fields { grid-template-columns: minmax(0, 1fr) }
+  .new-repair .fields { grid-template-columns: minmax(0, 1fr) }
   .repairs > li { padding-inline: .6rem }
   .repair .what { flex-basis: 100% }
   .repair .price { margin-inline-end: auto }

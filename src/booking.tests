@@ -9,7 +9,7 @@ import ./history
 import ./main { play }
 import ./people { invited }
 import ./repairs
-import ./shop { intake_for, open_shop, read_repairs, read_spending }
+import ./shop { Shop, intake_for, open_shop, read_repairs, read_spending }
 import ./tickets
 import ./callbacks
 
@@ -296,5 +296,127 @@ test "a later booking is suggested a price, and one that's refused keeps what wa
     tab.type("Job", "Second tune-up")
     tab.click("Book it")
     expect read_repairs(tab)[1] == "Second tune-up, $90.00, Customer said yes"
+  })
+}
+
+fn check_in_form(shop: Shop, limit: Str, jobs: [(Str, Str)]) -> BrowserTab {
+  tab = shop.cleo.open_tab("/check-in")
+  tab.type("Customer", "Ann")
+  tab.type("Phone", "555-0142")
+  tab.type("Bicycle", "Tourer")
+  tab.type("Spending limit", limit)
+  for at, (title, price) in jobs {
+    tab.click("Book a job")
+    tab.type(in_job(at + 1, "[role=combobox]"), title)
+    tab.type(in_job(at + 1, "[inputmode=decimal]"), price)
+  }
+
+  tab
+}
+
+fn in_job(place: Int, selector: Str) -> Text { css("[aria-label='Job {place}'] {selector}") }
+
+// What's booked, the limit, and the most that could be billed without a call.
+fn read_totals(tab: BrowserTab) -> List<Text> { tab.texts(css(".booked-totals dd")) }
+
+test "a tune-up that's booked at check-in leaves the whole limit for extras" with test_tabs {
+  play(() => {
+    shop = open_shop()
+    tab = check_in_form(shop, "50", [("Tune-up", "90")])
+    expect read_totals(tab) == ["$90.00", "$50.00", "$140.00"]
+    tab.set_network(each(:ok, :lost_reply(1)))
+    tab.click("Create the ticket")
+    wait(45s)
+    expect read_spending(tab) == [
+      "$50.00 limit",
+      "$50.00 left",
+      "Cleared without a call $0.00",
+      "Customer said yes $90.00",
+      "Expected bill $90.00",
+    ]
+    expect tab.texts(css(".history p"))
+      == ["Checked in with a limit of $50.00", "Booked “Tune-up” at $90.00"]
+    expect tab.texts(css(".history small")).size == 1
+    expect shop.max.open_tab("/").texts(css(".stage-to_inspect .job")) == ["Tune-up Booked"]
+    expect shop.cleo.send(Server.board.call_list()).is_empty()
+
+    shop.find(101, [("Brake pads", 35)])
+    expect standings(shop.ticket(101).worksheet) == [:agreed, :cleared]
+    expect shop.column(101) == :workable
+    shop.find(101, [("Chain", 40)])
+    expect shop.cleo.open_tab("/").texts(css(".working dt")) == ["Chain"]
+    shop.cleo.send(shop.call(101, [("Chain", :no)]))
+    for title in ["Tune-up", "Brake pads"] { shop.set_progress(101, title, :done) }
+    shop.hand_back(101)
+    wait(5s)
+    expect tab.texts(css(".bill dd")) == ["$90.00", "$35.00", "$125.00"]
+    expect tab.count(css(".booked")) == 1 and tab.has_text(css("dt:has(.booked)"), "Tune-up")
+  })
+}
+
+test "the check-in form points to the job that's refused, and keeps what was typed" with test_tabs {
+  play(() => {
+    shop = open_shop()
+    tab = check_in_form(shop, "50", [("Bell", "5"), ("Tune-up", "90"), (" tune-up ", "80")])
+    tab.double_click("Remove job 1")
+    expect read_totals(tab) == ["$170.00", "$50.00", "$220.00"]
+    tab.click("Create the ticket")
+    expect tab.texts(in_job(2, ".field-error")) == ["That repair is already on this ticket."]
+    expect tab.count(css(".field-error")) == 1 and tab.is_focused(in_job(2, "[role=combobox]"))
+    expect tab.value("Customer") == "Ann" and tab.value(in_job(2, "[role=combobox]")) == " tune-up "
+
+    tab.type(in_job(2, "[role=combobox]"), "Frame")
+    tab.type(in_job(2, "[inputmode=decimal]"), "100000.01")
+    expect read_totals(tab) == ["—", "$50.00", "—"]
+    tab.click("Create the ticket")
+    expect tab.texts(in_job(2, ".field-error")) == ["Enter an amount from 0 to 100,000."]
+
+    tab.type(in_job(2, "[inputmode=decimal]"), "80.25")
+    tab.type(in_job(2, "[placeholder=Optional]"), "Steel")
+    tab.click("Create the ticket")
+    expect tab.address() == "/tickets/101"
+      and shop.repair(101, "Frame").answer == :yes(80.25, "Steel")
+    expect labelled(tab) == ["Tune-up", "Frame"]
+    tab.click("Check in")
+    expect read_totals(tab) == ["$0.00", "—", "—"]
+  })
+}
+
+test "a job's name and price are suggested at check-in, into its own row" with test_tabs {
+  play(() => {
+    shop = open_shop()
+    shop.set_progress(shop.check_in("Bo", 0, booked: [("Tune-up", 90)]), "Tune-up", :done)
+    tab = check_in_form(shop, "0", [("Bell", "5"), ("tun", "")])
+    tab.type(in_job(2, "[role=combobox]"), "tune")
+    wait(1s)
+    tab.click(css("[role=option]"))
+    expect read_totals(tab) == ["$95.00", "$0.00", "$95.00"]
+    tab.click("Create the ticket")
+    expect read_repairs(tab)
+      == ["Bell, $5.00, Customer said yes", "Tune-up, $90.00, Customer said yes"]
+  })
+}
+
+test "the counter is asked before leaving a check-in that has a job" with test_tabs {
+  play(() => {
+    tab = check_in_form(open_shop(), "50", [("Bell", "5")])
+    tab.click("Workshop")
+    expect tab.address() == "/check-in" and read_totals(tab) == ["$5.00", "$50.00", "$55.00"]
+    tab.click("Remove job 1")
+    tab.click("Workshop")
+    expect tab.address() == "/workshop"
+  })
+}
+
+test "the check-in form points to a 101st job, and is accepted without it" with test_tabs {
+  set_time_limit(5m)
+  play(() => {
+    (shop, jobs) = (open_shop(), numbered_jobs(101))
+    tab = check_in_form(shop, "50", jobs.map(job => (job.title[..], "1"[..])))
+    tab.click("Create the ticket")
+    expect tab.texts(in_job(101, ".field-error")) == ["A ticket can't have more than 100 repairs."]
+    tab.click("Remove job 101")
+    tab.click("Create the ticket")
+    expect tab.address() == "/tickets/101" and shop.ticket(101).worksheet.repairs.size == 100
   })
 }

@@ -2,12 +2,30 @@
 import editing { Draft }
 import router
 import widgets/dialog
+import ../../share/money { Amount }
+import ../../src/repairs { Finding }
 import ../../src/tickets { Intake }
+import ./booking_forms { BookedTotals, JobRow, JobRows }
 import ./layout { Field, ShopLayout }
 import ./parts { AmountField }
 
+data CheckIn { intake: Intake, jobs: List<JobRow>, limit: Amount }
+
 view CheckInScreen() at "/check-in" in ShopLayout {
-  var draft = Draft<Intake>.blank()
+  var draft = Draft<CheckIn>.blank()
+
+  // Back doesn't restore a form that has gained rows, and a saved draft would keep the phone number
+  // on the device.
+  task keep_jobs {
+    run while not @draft.jobs.is_empty()
+
+    await router.ask_before_leaving("Leave without creating the ticket?")
+  }
+
+  fn check_in(typed: CheckIn) -> Int {
+    jobs = typed.jobs.map(job => Finding { title: job.title, price: job.price, note: job.note })
+    await Server.tickets.check_in(typed.intake, typed.limit, jobs)
+  }
 
   <title>"Check in a bicycle"</title>
   <form
@@ -15,19 +33,21 @@ view CheckInScreen() at "/check-in" in ShopLayout {
     edits={edit @draft}
     key={1}
     on.submit={
-      number = await Server.tickets.check_in(form)
+      number = await check_in(form)
       form.reset()
       router.push("/tickets/{number}")
     }
   >
     <h1>"Check in a bicycle"</h1>
-    <IntakeFields intake={edit @draft}/>
+    <IntakeFields intake={edit @draft.intake}/>
+    <JobRows jobs={edit @draft.jobs}/>
     <AmountField
       label="Spending limit"
-      name="limit"
+      value={edit @draft.limit}
       required
-      hint="Ask “How much may we spend without calling you?” With 0, we call about everything."
+      hint="This is for extras, on top of the booked jobs. Ask “If we find anything, how much may we spend without calling you?” With 0, we call about every extra."
     />
+    <BookedTotals jobs={@draft.jobs} limit={@draft.limit.value()}/>
     <footer><button class="primary">"Create the ticket"</button></footer>
   </form>
 }
