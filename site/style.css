@@ -48,6 +48,8 @@
 .repair .actions { display: flex; justify-content: end; gap: .25rem; min-width: 7.5rem }
 .price { font-weight: 600; font-variant-numeric: tabular-nums; white-space: nowrap }
 
+/* It keeps its room, so that the buttons below don't move at a click. */
+.overtaken { visibility: hidden }
 .repairs:empty { display: none }
 .repair .outcome svg { flex: none }
 .repair .outcome { display: flex; flex-basis: 100%; align-items: center; gap: .4rem; margin: 0; font-size: .9rem }

@@ -161,6 +161,9 @@ test "a booked job waits behind a more important find, and needs no further answ
     tab.click("Call Ann about #101")
     expect tab.texts(css(".to-ask strong")) == ["Cracked fork"] and labelled(tab) == ["Tune-up"]
     expect not tab.is_visible("Not looked over yet")
+    expect tab.is_visible("Over the limit")
+    tab.click("Yes: Cracked fork")
+    expect not tab.is_visible("Over the limit")
     tab.click("No: Cracked fork")
     tab.click("Save the call")
     shop.set_progress(number, "Tune-up", :started)

@@ -299,6 +299,35 @@ test "a customer changes their mind about a cleared repair, and a held yes count
   })
 }
 
+test "no badge contradicts a tick or a new limit, and each comes back if that's taken back"
+    with test_tabs {
+  play(() => {
+    shop = open_shop()
+    number = anns_ticket(shop)
+    shop.cleo.send(shop.call(number, [("Tape", :no), ("Bell", :undecided)]))
+    tab = shop.cleo.open_tab("/calls/{number}")
+    saved: List<Text> = [
+      "Over the limit",
+      "Customer is undecided",
+      "Within the limit",
+      "Customer said no",
+    ]
+    expect tab.texts(css(".standing")) == saved
+    for title in ["Chain", "Tape"] { tab.click("Change the answer to {title}") }
+    ticks = ["Yes: Wheel", "Yes: Bell", "No: Chain", "Yes: Tape"]
+    for tick in ticks { tab.click(tick) }
+    expect tab.texts(css(".standing")).is_empty()
+
+    // A limit that can't be read leaves the call with no outcome, but the ticks are still there.
+    tab.type("New limit", "lots")
+    expect tab.texts(css(".standing")).is_empty()
+    for tick in ticks { tab.click(tick) }
+    expect tab.texts(css(".standing")) == saved
+    tab.type("New limit", "190")
+    expect tab.texts(css(".standing")) == saved[1..]
+  })
+}
+
 test "a missed call keeps its note, and its limit is neither saved nor offered again"
     with test_tabs {
   play(() => {

@@ -41,6 +41,9 @@ view Question(line: Line, outcome: Standing, edit replies: List<Reply>) {
   // if any of them changes.
   live former = if @reply is some(reply) { what_changed(reply, @repair) } else { none }
   live verdict = if @former is none { @reply?.verdict } else { none }
+
+  // The badge is for what's saved, which a tick or the rest of the call may have overtaken.
+  live is_overtaken = @verdict is not none or outcome != line.standing
   var is_changing = false
 
   // Pressing the chosen answer again takes it back.
@@ -63,8 +66,10 @@ view Question(line: Line, outcome: Standing, edit replies: List<Reply>) {
       <div class="what">
         <strong>{@repair.title}</strong>
         <BookedBadge repair={@repair}/>
-        if line.standing is not :queued { <StandingBadge line={line}/> }
         <ProgressBadge repair={@repair}/>
+        if line.standing is not :queued {
+          <span class.overtaken={@is_overtaken}><StandingBadge line={line}/></span>
+        }
         if @repair.answer is :yes(_, heard) and heard != @repair.note {
           <p class="wording muted">"Words of the earlier yes: {quoted(heard)}"</p>
           <p class="wording">"Words now: {quoted(@repair.note)}"</p>
