@@ -41,11 +41,15 @@
 .repairs > li:has(.unanswered) { border-inline-start-color: var(--ask) }
 .repairs > li:has([data-standing=held], [data-standing=declined]) { border-inline-start-color: var(--input) }
 .repair { display: flex; flex: 1; flex-wrap: wrap; align-items: center; gap: .5rem 1rem; min-width: 0 }
-.repair .what { display: flex; flex: 1 1 9rem; flex-wrap: wrap; align-items: center; gap: .2rem .6rem; overflow-wrap: anywhere }
+.repair .what { display: flex; flex: 1 1 0; flex-wrap: wrap; align-items: center; gap: .2rem .6rem; overflow-wrap: anywhere }
 .repair .what p { flex-basis: 100%; margin: 0; font-size: .9rem }
 .repair[data-standing=declined] :is(strong, .price) { color: var(--muted-foreground); text-decoration: line-through }
 .repair .verdicts button { font-weight: 600 }
+/* What follows the price is as wide in every row, or has a line of its own, so the prices line up. */
 .repair .actions { display: flex; justify-content: end; gap: .25rem; min-width: 7.5rem }
+.repair .answer { display: flex; justify-content: end; min-width: 13rem }
+.repair .reassembly { flex-basis: 100%; text-align: end }
+.repair .badge { white-space: normal }
 .price { font-weight: 600; font-variant-numeric: tabular-nums; white-space: nowrap }
 
 /* It keeps its room, so that the buttons below don't move at a click. */
@@ -70,6 +74,7 @@
   .repairs > li { padding-inline: .6rem }
   .repair .what { flex-basis: 100% }
   .repair .price { margin-inline-end: auto }
+  .repair .answer { min-width: 0 }
   .dial { flex-basis: 100% }
 }
 

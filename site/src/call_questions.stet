@@ -78,17 +78,19 @@ view Question(line: Line, outcome: Standing, edit replies: List<Reply>) {
         }
       </div>
       <span class="price">{dollars(@repair.price)}</span>
-      if line.standing.is_unanswered or @is_changing or @reply is not none {
-        <VerdictButtons title={@repair.title} chosen={@verdict} on.choose={choose(value)}/>
-      } else if not @repair.has_begun() {
-        <button
-          class="ghost small"
-          aria-label="Change the answer to {@repair.title}"
-          on.click={@is_changing = true}
-        >
-          "Change"
-        </button>
-      }
+      <div class="answer">
+        if line.standing.is_unanswered or @is_changing or @reply is not none {
+          <VerdictButtons title={@repair.title} chosen={@verdict} on.choose={choose(value)}/>
+        } else if not @repair.has_begun() {
+          <button
+            class="ghost small"
+            aria-label="Change the answer to {@repair.title}"
+            on.click={@is_changing = true}
+          >
+            "Change"
+          </button>
+        }
+      </div>
       if @former is some(former) {
         <p class="outcome danger">
           <Icon name={icons.triangle_alert}/>

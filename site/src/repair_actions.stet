@@ -38,15 +38,6 @@ pub view RepairActions(number: Int, line: Line) {
   }
 
   <div class="actions">
-    if @repair.is_stopped_part_way {
-      <button
-        class="small"
-        aria-label="Put back together: {@repair.title}"
-        on.click={await put_back_together()}
-      >
-        "Put back together"
-      </button>
-    }
     if @repair.progress is :started {
       <button
         class="small"
@@ -76,6 +67,17 @@ pub view RepairActions(number: Int, line: Line) {
       if not @repair.is_settled() { <MenuItem on.click={remove()}>"Remove"</MenuItem> }
     </Menu>
   </div>
+  if @repair.is_stopped_part_way {
+    <div class="reassembly">
+      <button
+        class="small"
+        aria-label="Put back together: {@repair.title}"
+        on.click={await put_back_together()}
+      >
+        "Put back together"
+      </button>
+    </div>
+  }
   if @is_editing {
     <RepairEditor key={@repair.id} number={number} repair={@repair} on.close={@is_editing = false}/>
   }
