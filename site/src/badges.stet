@@ -5,8 +5,8 @@ import ../../share/stage { Stage }
 import ../../share/worksheet { Line, Standing }
 import ./parts { dollars }
 
-pub view StandingBadge(line: Line) {
-  <span class="badge standing {tone(line.standing)}">{describe(line)}</span>
+pub view StandingBadge(line: Line, is_overtaken: Bool = false) {
+  <span class="badge standing {tone(line.standing)}" class.overtaken={is_overtaken}>{describe(line)}</span>
 }
 
 table tone(standing: Standing) -> Literal {
@@ -31,7 +31,7 @@ fn describe(line: Line) -> Text {
 }
 
 pub view BookedBadge(repair: Repair) {
-  if repair.is_booked { <span class="badge booked">"Booked"</span> }
+  if repair.is_booked { <span class="badge booked hue-4">"Booked"</span> }
 }
 
 pub view ProgressBadge(repair: Repair) {

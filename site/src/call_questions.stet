@@ -68,7 +68,7 @@ view Question(line: Line, outcome: Standing, edit replies: List<Reply>) {
         <BookedBadge repair={@repair}/>
         <ProgressBadge repair={@repair}/>
         if line.standing is not :queued {
-          <span class.overtaken={@is_overtaken}><StandingBadge line={line}/></span>
+          <StandingBadge line={line} is_overtaken={@is_overtaken}/>
         }
         if @repair.answer is :yes(_, heard) and heard != @repair.note {
           <p class="wording muted">"Words of the earlier yes: {quoted(heard)}"</p>

@@ -51,6 +51,7 @@ view CallScreen(number: Int) at "/calls/{number}" in ShopLayout {
     <hgroup>
       <h1>"Call {@sheet.details.customer}"</h1>
       <p><a href="/tickets/{number}">{@sheet.details.bicycle}</a> " " <Tag number={number}/></p>
+      if not @sheet.is_looked_over { <p><NotLookedOverBadge/> " More may come up."</p> }
     </hgroup>
     <div class="row">
       <span class="dial"><PhoneLink phone={@sheet.phone}/></span>
@@ -58,9 +59,6 @@ view CallScreen(number: Int) at "/calls/{number}" in ShopLayout {
       <button on.click={await miss(true)}><Icon name={icons.voicemail}/>"Left a message"</button>
     </div>
   </header>
-  if not @sheet.is_looked_over {
-    <p><NotLookedOverBadge/> " " <span class="muted">"More may come up."</span></p>
-  }
   <CallForm number={number} sheet={@sheet} heard={edit @heard} note={edit @note}>
     <HistoryList entries={@entries}/>
   </CallForm>
