@@ -54,6 +54,25 @@ def the_largest_ticket_goes_from_check_in_to_its_bill():
     assert call("archive/search", query=query)["rows"][0]["bill"] == 10_000_000
 
 
+def the_largest_booking_goes_from_check_in_to_its_bill():
+    titles = [chr(0x1F600 + i) * 80 for i in range(100)]
+    jobs = [{"title": it, "price": 100_000, "note": "🚲" * 500} for it in titles]
+    number = call("tickets/check_in", intake=INTAKE, limit=100_000, jobs=jobs)
+    nearly_full = call("tickets/check_in", intake=INTAKE, limit=0, jobs=jobs[1:])
+    call("tickets/book", number=nearly_full, job=jobs[0])
+    assert len(call("history/of_ticket", number=number)[0]["events"]) == 101
+    finish(number)
+    call("repairs/find_nothing_else", number=number)
+    assert call("tickets/one", number=number)["stage"] == "ready"
+    call("tickets/hand_back", number=number, seen=worksheet(number))
+    assert call("archive/search", query={"search": f"#{number}"})["rows"][0]["bill"] == 10_000_000
+
+    # Jobs that all have the same name are refused at the second, so these differ.
+    too_many = [{"title": f"Job {i}", "price": 1} for i in range(55_000)]
+    status, text, _ = post("tickets/check_in", {"intake": INTAKE, "limit": 0, "jobs": too_many})
+    assert status == 400 and b"jobs[100].title" in text, (status, text[:200])
+
+
 def sample_requests():
     """A valid request, about a new ticket, to each of the shop's exports that takes some text."""
     finding = {"title": "Wheel", "price": 50, "note": ""}
@@ -74,7 +93,8 @@ def sample_requests():
         "repairs/remove": {"seen": wheel},
         "repairs/revise": {"id": wheel["id"], "change": {"was": finding, "now": finding}},
         "repairs/set_progress": {"seen": wheel, "progress": "done"},
-        "tickets/check_in": {"intake": INTAKE, "limit": 100},
+        "tickets/book": {"job": {**finding, "title": "Bell"}},
+        "tickets/check_in": {"intake": INTAKE, "limit": 100, "jobs": [finding]},
         "tickets/correct": {"change": {"was": INTAKE, "now": INTAKE}},
         "tickets/hand_back": {"seen": sheet},
     }
@@ -128,6 +148,7 @@ def no_request_holds_up_the_shop():
 
 with running_server():
     the_largest_ticket_goes_from_check_in_to_its_bill()
+    the_largest_booking_goes_from_check_in_to_its_bill()
     for _ in range(10):
         finish(check_in(100, [{"title": f"Spoke {i}", "price": 1} for i in range(100)]))
     no_request_holds_up_the_shop()

@@ -41,6 +41,7 @@ subprocess.run(["tar", "xzf", pathlib.Path(__file__).with_name("first_release.ta
 with running_server():
     expect_the_others_as_they_were()
     assert repairs(101) == [("Rear wheel", yes(150, "New wheel"), "started", False)]
+    assert not any(it["is_booked"] for n in range(101, 105) for it in worksheet(n)["repairs"])
     assert waiting() == [103]
     assert [card["stage"] for card in call("board/workshop")] == ["workable", "ready", "stalled"]
     assert call("history/of_ticket", number=101)[1]["events"] == [{"explained": "Rear wheel"}]
