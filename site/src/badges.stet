@@ -6,7 +6,9 @@ import ../../share/worksheet { Line, Standing }
 import ./parts { dollars }
 
 pub view StandingBadge(line: Line, is_overtaken: Bool = false) {
-  <span class="badge standing {tone(line.standing)}" class.overtaken={is_overtaken}>{describe(line)}</span>
+  <span class="badge standing {tone(line.standing)}" class.overtaken={is_overtaken}>
+    {describe(line)}
+  </span>
 }
 
 table tone(standing: Standing) -> Literal {

@@ -24,7 +24,12 @@ pub view BookingDialog(number: Int, on.close) {
     >
       <h2>"Book a job"</h2>
       <p>"Book it once the customer has said yes. It goes last, and uses none of the limit."</p>
-      <JobFields id="job" title={edit @draft.title} price={edit @draft.price} note={edit @draft.note}/>
+      <JobFields
+        id="job"
+        title={edit @draft.title}
+        price={edit @draft.price}
+        note={edit @draft.note}
+      />
       <footer>
         <button type="button" on.click={on.close()}>"Cancel"</button>
         <button class="primary">"Book it"</button>
@@ -43,16 +48,30 @@ pub view JobRows(edit jobs: Draft<List<JobRow>>) {
     Window.focus("job-{id}")
   }
 
-  <h2 class="jobs-heading">"Booked jobs " <small class="muted">"agreed at the counter, each at its price"</small></h2>
+  <h2 class="jobs-heading">
+    "Booked jobs " <small class="muted">"agreed at the counter, each at its price"</small>
+  </h2>
   for at, job in @jobs {
     <div class="job-row" role="group" aria-label="Job {at + 1}">
-      <JobFields id="job-{job.id.value() else at}" title={edit @jobs[at].title} price={edit @jobs[at].price} note={edit @jobs[at].note}/>
-      <button type="button" class="ghost icon small" aria-label="Remove job {at + 1}" on.click={_ = @jobs.remove(at)}>
+      <JobFields
+        id="job-{job.id.value() else at}"
+        title={edit @jobs[at].title}
+        price={edit @jobs[at].price}
+        note={edit @jobs[at].note}
+      />
+      <button
+        type="button"
+        class="ghost icon small"
+        aria-label="Remove job {at + 1}"
+        on.click={_ = @jobs.remove(at)}
+      >
         <Icon name={icons.x}/>
       </button>
     </div>
   }
-  <div><button type="button" on.click={add_row()}><Icon name={icons.plus}/>"Book a job"</button></div>
+  <div>
+    <button type="button" on.click={add_row()}><Icon name={icons.plus}/>"Book a job"</button>
+  </div>
 }
 
 pub view BookedTotals(jobs: Draft<List<JobRow>>, limit: Amount?) {
@@ -75,7 +94,12 @@ fn booked_total(jobs: Draft<List<JobRow>>) -> Money? {
 
 fn figure(amount: Money?) -> Text { dollars(amount else return "—") }
 
-view JobFields(id: HtmlName, edit title: Draft<Title>, edit price: Draft<Amount>, edit note: Draft<Note>) {
+view JobFields(
+  id: HtmlName,
+  edit title: Draft<Title>,
+  edit price: Draft<Amount>,
+  edit note: Draft<Note>,
+) {
   <div class="job-fields">
     <TitleField
       id={id}
@@ -89,6 +113,11 @@ view JobFields(id: HtmlName, edit title: Draft<Title>, edit price: Draft<Amount>
       }
     />
     <AmountField label="Agreed price" value={edit @price} required/>
-    <Field label="What the customer was told" value={edit @note} placeholder="Optional" autocomplete="off"/>
+    <Field
+      label="What the customer was told"
+      value={edit @note}
+      placeholder="Optional"
+      autocomplete="off"
+    />
   </div>
 }

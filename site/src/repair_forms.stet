@@ -22,6 +22,7 @@ pub view NewRepairForm(number: Int, listed: List<Repair>) {
     id="new-repair"
     class="card new-repair"
     on.submit={
+      // allow(unchecked-edit): this only adds, and the name starts blank.
       await Server.repairs.add(number, form)
       form.reset()
       @title = ""
@@ -30,7 +31,14 @@ pub view NewRepairForm(number: Int, listed: List<Repair>) {
   >
     <h2>"Found something?"</h2>
     <div class="fields">
-      <TitleField id="new-title" name="title" label="Repair" title={@title} on.input={@title = value} on.pick={await pick(value)}/>
+      <TitleField
+        id="new-title"
+        name="title"
+        label="Repair"
+        title={@title}
+        on.input={@title = value}
+        on.pick={await pick(value)}
+      />
       <AmountField label="Price" name="price" required/>
       <Field
         label="What to tell the customer"
@@ -51,7 +59,14 @@ pub view NewRepairForm(number: Int, listed: List<Repair>) {
 }
 
 // Suggests repairs that the shop has done before, each with its price.
-pub view TitleField(id: HtmlName, label: Str, title: Str, on.input: Text, on.pick: Suggestion, ...input) {
+pub view TitleField(
+  id: HtmlName,
+  label: Str,
+  title: Str,
+  on.input: Text,
+  on.pick: Suggestion,
+  ...input,
+) {
   live found = Server.price_book.suggest(Title.of(title))
   live suggestions = calls.keep_previous(@found)
 

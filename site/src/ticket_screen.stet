@@ -90,7 +90,9 @@ view CounterButtons(ticket: ShownTicket) {
       on.close={@is_correcting = false}
     />
   }
-  if @is_booking { <BookingDialog number={ticket.number} on.close={@is_booking = false}/> }
+  if @is_booking {
+    <BookingDialog number={ticket.number} on.close={@is_booking = false}/>
+  }
   if @is_handing_back {
     <HandBackDialog ticket={ticket} on.close={@is_handing_back = false}/>
   }
