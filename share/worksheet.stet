@@ -87,12 +87,22 @@ pub fn Worksheet.lines(self) -> List<Line> {
     }
   }
 
+  // Each standing follows from the repairs above, and from the work that has begun.
+  claim every at in 0..result.size {
+    result[at].standing == standing_below(self, result[..at], @repairs[at])
+  }
+
   var lines = List<Line>(), room: Money = @limit - committed(@repairs), is_blocked = false
   for at, repair in @repairs {
     invariant room >= 0
     invariant lines.sum(line => line.unasked_cost()) + committed(@repairs) + room
       == @limit + @repairs[..at].sum(done => done.committed())
     invariant is_blocked == (any i in 0..lines.size { lines[i].standing.is_unanswered })
+    invariant room == @limit - committed(@repairs) - lines.sum(set_aside)
+    invariant every i in 0..lines.size {
+      lines[i].standing == standing_below(self, lines[..i], @repairs[i])
+    }
+
     invariant every line in lines {
       if line.standing is :over_limit { is_blocked and line.repair.price > room }
     }
@@ -120,6 +130,15 @@ fn standing_of(repair: Repair, room: Money, is_blocked: Bool) -> Standing {
     :not_asked if repair.price > room => :over_limit
     :not_asked => :cleared
   }
+}
+
+spec fn standing_below(sheet: Worksheet, above: [Line], repair: Repair) -> Standing {
+  room = sheet.limit - committed(sheet.repairs) - above.sum(set_aside)
+  standing_of(repair, room, any line in above { line.standing.is_unanswered })
+}
+
+spec fn set_aside(line: Line) -> Money {
+  if line.standing is :cleared and not line.repair.has_begun() { line.repair.price } else { 0 }
 }
 
 // Returns the worksheet with one repair put just above another, or last if `above` is none. Returns
@@ -183,4 +202,16 @@ pub proof fn starting_jumps_nothing(before: Worksheet, after: Worksheet, at: Int
   if now.find_where(line => line.standing.is_unanswered) is some(first) and first < at {
     prove was[first].standing is :cleared
   }
+}
+
+// A repair that's added last makes no difference to the first `count` of the others.
+pub proof fn the_last_changes_nothing(before: Worksheet, after: Worksheet, count: Int) {
+  require after.limit == before.limit, 0 <= count <= before.repairs.size
+  require after.repairs.last() is some(last)
+    and after.repairs == before.repairs + [last]
+    and not last.has_begun()
+
+  claim after.lines()[..count] == before.lines()[..count]
+
+  if count > 0 { the_last_changes_nothing(before, after, count - 1) }
 }

@@ -5,14 +5,18 @@ import calls
 import server/backend { Tx }
 import ../share/money { Amount }
 import ../share/repair { Repair }
+import ../share/stage
+import ../share/totals
 import ../share/worksheet { Worksheet }
 import ./bench
+import ./change_rules { has_distinct_ids }
 import ./repairs { Finding }
 import ./titles
 
 pub fn add(edit sheet: Worksheet, id: Str, job: Finding) {
   claim succeeds == (old sheet.repairs.size < 100 and bench.is_free(old sheet.repairs, job.title))
   claim if succeeds { is_added(old sheet, sheet, job) }
+  claim if succeeds and has_distinct_ids(old sheet) { has_distinct_ids(sheet) }
 
   Finding { title, price, note } = job
   repair = Repair { id, title, price, note, answer: :yes(price, note), is_booked: true }
@@ -22,16 +26,35 @@ pub fn add(edit sheet: Worksheet, id: Str, job: Finding) {
 // A new ticket's worksheet. A refusal names the field of the job that it's about.
 pub fn at_check_in(edit tx: Tx, limit: Amount, jobs: [Finding]) -> Worksheet {
   claim succeeds == are_bookable(jobs)
-  claim if succeeds { has_just(result, limit, jobs) }
+  claim if succeeds { has_just(result, limit, jobs) and has_distinct_ids(result) }
 
   var sheet = Worksheet { limit }
   for at, job in jobs {
+    invariant has_just(sheet, limit, jobs[..at])
+      and are_bookable(jobs[..at])
+      and has_distinct_ids(sheet)
+
     add(edit sheet, tx.new_id(), job) catch refusal {
       fail calls.invalid(refusal.message, field: "jobs[{at}].title")
     }
   }
 
   sheet
+}
+
+// The harm that a booking must never do, whatever is already on the ticket.
+pub proof fn disturbs_nothing(before: Worksheet, after: Worksheet, job: Finding) {
+  require is_added(before, after, job)
+
+  claim after.lines()[..before.repairs.size] == before.lines()
+  claim totals.of(after).cleared == totals.of(before).cleared
+
+  // The call has the same questions. A waiting customer also has the same approved work, which is
+  // what the call list is ordered by.
+  claim stage.to_ask(after) == stage.to_ask(before)
+  claim stage.to_ask(before).is_empty() or stage.to_do(after) == stage.to_do(before)
+
+  worksheet.the_last_changes_nothing(before, after, before.repairs.size)
 }
 
 // ## What the claims go by

@@ -181,7 +181,9 @@ pub proof fn a_call_is_fair(call: Call, before: Worksheet) {
 pub proof fn a_move_is_fair(before: Worksheet, id: Str, above: Str?) {
   require has_distinct_ids(before)
 
-  claim if before.moved(id, above) is some(after) { is_fair_for_a_mechanic(before, after) }
+  claim if before.moved(id, above) is some(after) {
+    is_fair_for_a_mechanic(before, after) and unmarks_only_begun_repairs(before, after)
+  }
 
   if before.moved(id, above) is some(after) {
     prove has_distinct_ids(after)
@@ -190,6 +192,15 @@ pub proof fn a_move_is_fair(before: Worksheet, id: Str, above: Str?) {
     prove every was in before.repairs {
       every now in after.repairs { now.id != was.id or now == was }
     }
+
+    prove every now in after.repairs {
+      before.repairs.all(was => was.id != now.id or now.price <= was.price)
+    }
+
+    prove raises_no_price_out_of_turn(before, after)
+    prove starts_only_approved_work(before, after)
+    prove has_same_answers(before, after) and agrees_only_to_what_was_listed(before, after)
+    prove keeps_booked_labels(before, after)
   }
 }
 
@@ -200,6 +211,12 @@ pub proof fn an_addition_is_fair(before: Worksheet, after: Worksheet, at: Int) {
   require not after.repairs[at].is_booked
 
   claim is_fair_for_a_mechanic(before, after)
+}
+
+pub proof fn a_booking_is_fair(before: Worksheet, after: Worksheet) {
+  require has_distinct_ids(after), only_books(before, after)
+
+  claim is_fair(before, after) and unmarks_only_begun_repairs(before, after)
 }
 
 pub proof fn a_removal_is_fair(before: Worksheet, after: Worksheet, at: Int) {
@@ -217,6 +234,10 @@ pub proof fn an_edit_is_fair(before: Worksheet, after: Worksheet, at: Int) {
   require is_fair_edit(before, after, at)
 
   claim is_fair_for_a_mechanic(before, after)
+  claim unmarks_only_begun_repairs(before, after)
+    or (before.repairs[at].is_stopped_part_way
+      and not after.repairs[at].is_stopped_part_way
+      and not after.repairs[at].has_begun())
 }
 
 pub spec fn is_fair_edit(before: Worksheet, after: Worksheet, at: Int) -> Bool {

@@ -8,6 +8,7 @@ import ../share/worksheet { Worksheet }
 import ./access
 import ./bench
 import ./booking
+import ./change_rules
 import ./history { Event }
 import ./repairs { Finding }
 import ./roles { Duty }
@@ -76,6 +77,7 @@ export mutation check_in(
   number = first_number + db.tickets.size()
   if db.tickets.has(number) { panic("no ticket is ever deleted, so that number is free") }
   worksheet = booking.at_check_in(edit tx, limit, jobs)
+  proof change_rules.a_booking_is_fair(Worksheet { limit: 0 }, worksheet)
   ticket = Ticket { details: intake.details, worksheet, checked_in: tx.now }
   var events: List<Event> = [:checked_in(limit)]
   for job in jobs { events.push(:booked(job.title, job.price, job.note)) }
@@ -94,6 +96,16 @@ export mutation book(user: User, edit db: State, edit tx: Tx, number: Int, job: 
     db.tickets.row(number) is some(now) and booking.is_added(was.worksheet, now.worksheet, job)
   }
 
+  // A booking doesn't stand in for an inspection, or undo one. Nor does it start, end or restart a
+  // wait for a call. `State.invariants` has the condition for that.
+  claim if succeeds and old db.tickets.row(number) is some(was) {
+    db.tickets.row(number) is some(now)
+      and now.is_looked_over() == was.is_looked_over()
+      and if was.needs_call() == (was.waiting_since is not none) {
+        now.waiting_since == was.waiting_since
+      }
+  }
+
   claim if succeeds {
     history.added(old db, db, number) is some([:booked(title, price, note)])
       and title == job.title
@@ -102,7 +114,10 @@ export mutation book(user: User, edit db: State, edit tx: Tx, number: Int, job: 
   }
 
   var ticket = access.ticket_to_change(db, user, number, :customers)
+  spec before = ticket.worksheet
   booking.add(edit ticket.worksheet, tx.new_id(), job)
+  proof booking.disturbs_nothing(before, ticket.worksheet, job)
+  proof change_rules.a_booking_is_fair(before, ticket.worksheet)
   history.save(edit db, tx, number, ticket, [:booked(job.title, job.price, job.note)])
 }
 
