@@ -78,12 +78,12 @@ accounts.
 - The call list begins with the bicycles that have no approved work left, whatever their column. Within
   each group, whoever has waited longest for their call comes first. A call that leaves something
   unanswered starts that wait afresh.
-- The call list and the call screen say "Not looked over yet" of such a bicycle. It can be handed back, but
-  the counter is warned first.
+- The call list and the call screen say "Not looked over yet" of a bicycle that's in "To look over". It can
+  be handed back, but the counter is warned first.
 - A booked job has the same checks and suggestions as a found repair, and counts toward the 100. If one is
   refused at check-in, no ticket is made, and the form points to it and keeps what was typed.
 - The check-in form shows the booked total, and that plus the limit, which is the most that could be billed
-  without a call. A figure is left blank while an amount that it needs can't be read.
+  without a call. A figure shows a dash while an amount that it needs is blank or can't be read.
 - The counter is asked before leaving a check-in form that has a job on it.
 - "Booked" is shown wherever the ticket, the workshop card, the call screen or the receipt names the job,
   even among those that weren't done.

@@ -1,6 +1,6 @@
 # Call Before We Fix It
 
-A bicycle shop's callback list. The counter checks a bicycle in with the customer's spending limit, and mechanics add the repairs that they find, in order of importance. The app clears repairs in that order until the limit is reached, and gathers the rest into one call. The counter records each yes, no or new limit, beginning with the customers whose bicycles have no approved work left, and hands the bicycle back with its bill. A yes covers the price and the words that the caller saw. If an edit stops work that's under way, the bicycle stays until that repair is begun again or put back together.
+A bicycle shop's callback list. The counter checks a bicycle in, with any jobs that the customer books at their price and a spending limit for extras. Mechanics look it over, and add the repairs that they find, in order of importance, or record that there's nothing else. The app clears repairs in that order until the limit is reached, and gathers the rest into one call. The counter records each yes, no or new limit, beginning with the customers whose bicycles have no approved work left, and hands the bicycle back with its bill. A yes covers the price and the words that the caller saw. If an edit stops work that's under way, the bicycle stays until that repair is begun again or put back together.
 
 SPEC.md is the brief. NOTES.md says who may do what, and has the rules and the open questions.
 
@@ -13,9 +13,9 @@ Open http://127.0.0.1:8081 and sign in. You're the owner, who can do every job, 
 `stet prove --thorough` and `stet test --thorough --scripts` check it. The tests and `stet run --watch` need Node 22.15 or later, and the scripts in test/ need Python 3 and tar.
 
 ## What's proved
-Here a repair has *begun* while it's marked as started or finished. A mechanic can take either mark back, and can change the order of importance at any time. A repair's *words* are what to tell the customer about it.
+Here a repair has *begun* while it's marked as started or finished. A mechanic can take either mark back, and can change the order of importance at any time. A repair's *words* are what to tell the customer about it. A bicycle is *looked over* while it has a repair that wasn't booked, or once Nothing else found is recorded.
 
-For every list of repairs, in share/ and src/bench.stet:
+For every list of repairs, in share/, src/bench.stet and src/booking.stet:
 - **Clearing.** Repairs that are cleared without a call never total more than the limit, and one that the customer hasn't been asked about waits only if it doesn't fit, or is below an unanswered one.
 - **Order.** No repair below an unanswered one is approved, unless work on it had already begun. Starting a repair never takes the limit from a more important one.
 - **Consent.** Once the customer has answered, a repair is approved only on a yes to exactly its present words, and to at least its present price.
@@ -24,13 +24,17 @@ For every list of repairs, in share/ and src/bench.stet:
 - **Money.** The bill is exactly the finished repairs' prices. The expected bill is every repair that's neither refused nor unanswered. The bill is never above that, and equals it once the bicycle is ready. Nor is it above the limit and the prices that the customer said yes to. The higher limit that a caller is offered is just what the unasked repairs cost.
 - **A mechanic's changes.** Adding, moving, renaming, rewording, repricing, removing, starting and putting back together a repair each change just what was asked, and are refused only for a stated reason. Which names count as the same is only tested. A higher price also stops the work, unless a yes covers it or the limit would clear it afresh, and so do other words than its yes.
 - **Stopped part-way.** An edit marks a repair just when it stops work that's under way, and a bicycle with such a mark is never ready. Putting the repair back together changes only the mark, and is accepted whatever the answer. The mark makes no difference to the bill, or to whether a call is needed. That it makes none to which repairs are cleared is only tested.
-- **Begun work.** None of those changes, and no call, can leave work that has begun outside its yes or the limit.
+- **Booking.** A booking adds one job, last, with a yes to just the price and the words that were sent. It uses none of the limit, and leaves every other repair standing where it did. The call has the same questions, and a waiting customer has the same approved work.
+- **Looking it over.** A bicycle's stage is To look over just until it has been looked over, so it's never ready before then.
+- **Begun work.** None of those changes, no booking and no call can leave work that has begun outside its yes or the limit.
 
 For every mutation on the server, including one that's added later:
 - Only approved work is started, and a repair's price doesn't go up while it's marked as finished. Nor do its words change then, if it has a yes. Work under the limit doesn't go on at a higher price below an unanswered repair.
 - A new yes is for the repair's price and words at that moment. A repair that's answered, begun or stopped part-way isn't renamed or removed, and a begun one keeps its answer.
 - Work that stops as its price or words change is marked as stopped part-way. The mark goes only when that repair is begun again, or in a change that the history records as Put back together.
-- Only mechanics and owners change repairs. Only counter staff and owners record answers and limits, and check a bicycle in, correct its details or hand it back. Only an owner sets someone else's name.
+- A repair is labelled as booked only by the booking that adds it, and keeps the label. A booking goes last, and changes no other repair.
+- Nothing else found is recorded only by a mechanic or an owner, on a bicycle that isn't looked over, and is never taken back.
+- Apart from booking a job, only mechanics and owners change repairs. Only counter staff and owners book jobs, record answers and limits, and check a bicycle in, correct its details or hand it back. Only an owner sets someone else's name.
 - A customer is waiting for a call just when their bicycle is in the shop with an unanswered repair.
 - A ticket is never deleted, isn't handed back while a repair is under way or stopped part-way, and never changes afterwards.
 - Each change to a ticket adds to its history in the caller's own name, and the history is never rewritten.
@@ -38,8 +42,10 @@ For every mutation on the server, including one that's added later:
 
 For particular queries and mutations:
 - The call list has every waiting customer and nobody else, with their own phone number, approved work and questions. Bicycles with no approved work left are first, and then the longest wait. When a wait begins or starts afresh is only tested.
-- A ticket and its call screen are sent that ticket's own customer, repairs and phone number.
-- A valid check-in, call or hand-back from the counter isn't refused. The phone number, the limit and the answers are saved as they were sent, and a hand-back records the bill for the repairs that the counter saw. A call is refused if a repair's name, price, place or answer, or the limit, has changed since the caller saw it, or the words of a repair that it answers.
+- A ticket and its call screen are sent that ticket's own customer, repairs and phone number, and whether it has been looked over.
+- A booking is refused for its jobs just when there would be over 100 repairs, or a name is taken. A new ticket isn't looked over, whatever is booked on it. A later booking doesn't change that, or when the customer's wait began, and goes in the history with its price and words.
+- A mechanic's or an owner's Nothing else found is accepted just when the bicycle is in To look over. It changes no repair, and goes in the history.
+- A valid check-in, booking, call or hand-back from the counter isn't refused. The phone number, the limit, the booked jobs in their order and the answers are saved as they were sent, and a hand-back records the bill for the repairs that the counter saw. A call is refused if a repair's name, price, place or answer, or the limit, has changed since the caller saw it, or the words of a repair that it answers.
 - An added repair is saved at the price and in the place that were sent, and a move is saved as it was asked. Removing, starting or finishing a repair changes only the one that the mechanic saw, and is refused if it has changed since. Put back together changes only that repair's mark, and goes in the history under the repair's name. That an edit saves what was typed, and that these mutations accept a valid request, is only tested.
 - No reply to a mechanic's query depends on a ticket's phone number, for the queries that src/privacy.stet lists, which today are all that take the saved data. One function can read a saved number, and gives it only to counter staff and owners. That no mutation copies one elsewhere, or gives it away in a refusal, is only tested. A number that someone types in a note isn't hidden.
 
@@ -47,15 +53,15 @@ The proofs are about calls that return, and take the word of Stet's store and it
 
 ## What's checked at run time
 - The rules for every mutation are also checked before each change is saved. Those about who is waiting, phone numbers and ids are checked too on rows that another release saved.
-- That begun work is within its yes or the limit, and has no mark, is a `where` on a Repair and on a Worksheet. The proofs about the limit and the bill rest on it. For saved rows, and for new code outside src/bench.stet, it's only checked.
+- That begun work is within its yes or the limit, and has no mark, is a `where` on a Repair and on a Worksheet. The proofs about the limit and the bill rest on it. For saved rows, and for new code outside src/bench.stet and src/booking.stet, it's only checked.
 - That a new repair's id is unused is checked when it's added.
 
 src/state.tests breaks each of the rules, and both `where`s, on purpose.
 
 ## What's only tested
-Everything on the page, including that it shows the proved figures and sends a yes with the name, the price and the words that were on the screen. So are the words of refusals, what the history says apart from the bill and Put back together, a mechanic's out-of-date edit, that a call goes on when another repair's words change, the upgrade of saved data, people acting at once, lost replies, crashes, the workshop board, the search with its column of bills, the suggested prices and the accounts, including that a visitor sees nothing.
+Everything on the page, including that it shows the proved figures and sends a yes or a booking with the name, the price and the words that were on the screen. That takes in the check-in form's totals, the Booked labels and the warnings about a bicycle that isn't looked over. Also only tested are the words of refusals and which job they point to, what the history says apart from the bill, a later booking, Nothing else found and Put back together, a mechanic's out-of-date edit, that a call goes on when another repair's words change, the upgrade of saved data, people acting at once, lost replies, crashes, the workshop board, the search with its column of bills, the suggested prices and the accounts, including that a visitor sees nothing.
 
-src/model.tests also runs generated days of work on the real server and on a plain model of the shop. After each step it compares what was refused, the repairs and their marks, the call list, the workshop and the bills.
+src/model.tests also runs generated days of work on the real server and on a plain model of the shop. After each step it compares what was refused, the repairs with their marks and labels, the call list, the workshop and the bills.
 
 ## The code
 - share/ has the rules that both sides use. Start with worksheet.stet, which decides what's cleared, and call.stet.
@@ -63,16 +69,16 @@ src/model.tests also runs generated days of work on the real server and on a pla
 - site/ is the page, which starts in site/src/app.stet.
 - test/play.sh opens the built server's first screen in Chromium, which it starts through scripts/chromium.sh.
 - test/largest.py sends the built server the largest ticket that's allowed, and oversized requests.
-- test/upgrade.py starts the built server on a data folder that the first release saved.
+- test/upgrade.py and test/upgrade_second.py start the built server on data folders that the first two releases saved.
 
-The page uses Stet's look, data table, sortable list, dialogs, menus, toasts and combobox. The call list isn't a data table, since its order is a rule and each row holds a list. Nor are the bill and the list of people, which have no columns to sort. The workshop isn't a sortable board, since a bicycle's column follows from its repairs and can't be chosen by dragging.
+The page uses Stet's look, data table, sortable list, dialogs, menus, toasts and combobox. The call list isn't a data table, since its order is a rule and each row holds a list. Nor are the bill and the list of people, which have no columns to sort. The workshop isn't a sortable board, since a bicycle's column follows from its repairs and can't be chosen by dragging. The check-in form doesn't use Stet's saved drafts, which would keep a customer's phone number on the device through a sign-out.
 
 ## Putting it online
 Stet's pages are experimental.
 
 The Tickets screen reads every ticket, and the call list and the workshop read every open one. With 50,000 ordinary tickets a search took 50 ms. Each of those screens fails once what it reads is over a request's 256 MiB, and nothing limits how much one member of staff can add.
 
-Back up the data before you upgrade from the first release, which can't read what this one saves. A page that was open before the upgrade has to be reloaded.
+Back up the data before you upgrade from an earlier release, which can't read what this one saves. A page that was open before the upgrade has to be reloaded.
 
 For a hosting service, run `stet release --verify --target x86_64-linux-gnu` and then `stet deploy docker`, which adds a Dockerfile and out/backup. Ship everything in out/, and give it these settings. `stet doc DEPLOY BACKUPS` has the rest.
 - HOST=0.0.0.0 serves other machines, and PORT is 8080 by default. HOSTS lists the names that people call it by, separated by commas, such as notes.example.com or a router's nas.lan or nas.fritz.box. The server refuses any other, apart from an address or a local name such as localhost.
