@@ -1,7 +1,10 @@
 # Notes
 
 ## Open questions for the owner
-None.
+- Should a repair that's on the house go ahead of an unanswered one above it? The ticket says that it "can be
+  started at once", but the brief says that a lesser repair never jumps an unanswered one, and that rule was
+  kept. So it waits its turn, like any $0 repair. It's listed in that call, but needs no answer of its own. A
+  mechanic who wants to start it sooner can move it up.
 
 ## Rules that always hold
 
@@ -13,6 +16,7 @@ None.
 | Add, price, order, remove, start and finish repairs | yes | | yes |
 | Record that a stopped repair is put back together | yes | | yes |
 | Record "Nothing else found" | yes | | yes |
+| Put a repair on the house | yes | | yes |
 | See a customer's phone number | | yes | yes |
 | Check a bicycle in, correct its details and hand it back | | yes | yes |
 | Book a job, at check-in or on an open ticket | | yes | yes |
@@ -49,6 +53,13 @@ accounts.
   repair stands, or changes who is on the call list or their order.
 - A job is labelled "Booked" for good, whatever is answered later, and no other repair ever is.
 
+### On the house
+- A repair that's on the house costs $0 for good, and uses none of the limit. It keeps its last price, which
+  is the one that the mechanic saw, and is never $0.
+- Putting a repair on the house changes only its price. It changes no other repair, and no answer.
+- Every rule for a lower price applies. So a no, an undecided or a yes to other words still holds it up, and
+  so does an unanswered repair above it. Otherwise it goes ahead without a call.
+
 ### Looking it over
 - A bicycle counts as looked over while it has a repair that wasn't booked, or once "Nothing else found" has
   been recorded.
@@ -71,7 +82,8 @@ accounts.
 - An answer stays with the repair that it was given for, which can't then be renamed or removed. If
   its name, price or words change before the call is saved, the customer has to be asked again.
 - Every change to a ticket goes in its history, with who made it, and the history is never rewritten.
-  A change of words is recorded with both the old and the new, and a booking with its price and words.
+  A change of words is recorded with both the old and the new, a booking with its price and words, and a
+  repair that's put on the house with its last price.
 - A ticket is never deleted, and never changes once its bicycle has been handed back.
 
 ## Other rules that people will notice
@@ -87,7 +99,13 @@ accounts.
 - The counter is asked before leaving a check-in form that has a job on it.
 - "Booked" is shown wherever the ticket, the workshop card, the call screen or the receipt names the job,
   even among those that weren't done.
-- A booking that's saved during a call has the caller go over the repairs again, as a find does.
+- A booking that's saved during a call has the caller go over the repairs again, as a find does. So does
+  putting a repair on the house.
+- Any repair on an open ticket can be put on the house, even a finished one, unless it's already $0 or has
+  changed since the mechanic saw it. It can still be reworded, renamed, moved and removed like any other.
+- The ticket, the call screen and the receipt label it "On the house", with its last price struck through
+  beside $0.00, even among those that weren't done. Under its total, the receipt adds up the last prices of
+  the finished ones, if there are any.
 - On the call screen, a row's badge for where it stands is hidden while an answer is ticked on it, or the
   call so far would change that.
 - There's no quota on tickets. A ticket has at most 100 repairs, and a price or a limit is at most
@@ -101,17 +119,19 @@ accounts.
   none. A change to one repair's words doesn't interrupt a call's answers to the others.
 - A yes that was saved before yeses held their words covers those that its repair had at the upgrade. Work
   that was stopped before then has no mark. No repair that was saved before there were bookings is booked.
+  A price that was edited to $0 isn't on the house, whenever it was saved.
 - A no stands even if the price comes down or the words change, until the counter records another answer.
-- A price that came down after a yes can go back up to that yes without a call.
+- A price that came down after a yes can go back up to that yes without a call, unless it's on the house.
 - A finished repair can be reopened, and a started one marked as not started. Neither can be renamed or
   removed meanwhile. A reopened one can be repriced, as far as its yes or the limit, and finished again.
 - A mechanic can change the order at any time, even to move a lesser repair above an unanswered one and
   start it, and can remove a repair that nobody has been asked about. The history shows it.
-- "Put back together" and "Nothing else found" ask first, since they can't be taken back.
+- "Put back together", "Nothing else found" and "On the house" ask first, since they can't be taken back.
 - Pressing Call shows the rest of the counter who is calling. It's a warning, and doesn't lock anyone
   out. A customer who isn't reached keeps their place on the list.
 - Answers and a new limit count only once the call is saved. The caller is asked before leaving
   without them, which includes pressing No answer or Left a message.
 - A bicycle can be handed back at any time that no repair is under way or stopped part-way. Whatever
   else is unfinished or unanswered is left undone.
-- A new repair's name and price are suggested from finished repairs on the newest 300 tickets.
+- A new repair's name and price are suggested from finished repairs on the newest 300 tickets. One
+  that was on the house is suggested at its last price.
