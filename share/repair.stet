@@ -26,15 +26,21 @@ pub data Repair {
 
   // It began with a yes at the counter, whatever has been answered since.
   is_booked: Bool = false,
+
+  // The last price of a repair that's on the house, and none for any other.
+  waived_price: Amount? = none,
 }
   where progress is :not_started
-    or (not is_stopped_part_way and (answer is :not_asked or covers(answer, price, note)))
+      or (not is_stopped_part_way and (answer is :not_asked or covers(answer, price, note))),
+    waived_price is none or price == 0
 
 pub fn covers(answer: Answer, price: Amount, note: Str) -> Bool {
   answer is :yes(agreed, heard) and price <= agreed and note == heard
 }
 
 pub fn Repair.has_begun(self) -> Bool { @progress is not :not_started }
+
+pub fn Repair.is_on_the_house(self) -> Bool { @waived_price is not none }
 
 // Whether it's too late to rename or remove this repair.
 pub fn Repair.is_settled(self) -> Bool {

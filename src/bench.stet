@@ -111,7 +111,9 @@ pub fn set_price(edit sheet: Worksheet, id: Str, price: Amount) {
   claim every i, was in old sheet.repairs { sheet.repairs[i].answer == was.answer }
 
   claim succeeds
-    == (find(old sheet, id) is some(was) and (price <= was.price or was.progress is not :done))
+    == (find(old sheet, id) is some(was)
+      and (price <= was.price or was.progress is not :done)
+      and (price == was.price or was.waived_price is none))
 
   // It sets the price, and stops the work unless that's no higher, has a yes or would be cleared
   // afresh. Work that it stops is marked.
@@ -138,6 +140,10 @@ pub fn set_price(edit sheet: Worksheet, id: Str, price: Amount) {
 
   at = position(sheet, id)
   was = copy sheet.repairs[at]
+  if price != was.price and was.is_on_the_house() {
+    fail calls.invalid("That repair is on the house, so its price can't change.", field: "price")
+  }
+
   if price > was.price and was.progress is :done {
     fail calls.invalid("A finished repair's price can't go up.", field: "price")
   }
@@ -157,6 +163,19 @@ pub fn set_price(edit sheet: Worksheet, id: Str, price: Amount) {
   spec stopped = sheet
   sheet.repairs[at].progress = was.progress
   proof worksheet.starting_jumps_nothing(stopped, sheet, at)
+}
+
+// It's then cleared like any other $0 repair, so it keeps its answer and waits its turn.
+pub fn put_on_the_house(edit sheet: Worksheet, id: Str) {
+  claim succeeds == (find(old sheet, id) is some(was) and was.price > 0)
+  claim if succeeds and find(old sheet, id) is some(was) {
+    is_replaced(old sheet, sheet, id, Repair { ..was, price: 0, waived_price: was.price })
+  }
+
+  at = position(sheet, id)
+  was = copy sheet.repairs[at]
+  if was.price == 0 { fail calls.invalid("“{was.title}” already costs nothing.") }
+  sheet.repairs[at] = Repair { ..was, price: 0, waived_price: was.price }
 }
 
 pub fn set_progress(edit sheet: Worksheet, id: Str, progress: Progress) {

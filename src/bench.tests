@@ -65,6 +65,37 @@ test "a cheaper price doesn't undo a no" {
   expect repriced([found("Chain", 500, :no)], 1) == (:declined, :not_started)
 }
 
+fn standing_on_the_house(repair: Repair) -> Standing {
+  var sheet = Worksheet { limit: 0, repairs: [copy repair] }
+  put_on_the_house(edit sheet, repair.id)
+  expect sheet.repairs == [Repair { ..repair, price: 0, waived_price: repair.price }]
+  sheet.lines()[0].standing
+}
+
+test "an answer still counts once its repair is on the house" {
+  expect standing_on_the_house(found("Chain", each(0.01, 100_000))) is :cleared
+  expect standing_on_the_house(found("Chain", 95, :yes(90, ""))) is :agreed
+  expect standing_on_the_house(found("Chain", 90, :yes(90, ""), :started)) is :agreed
+  expect standing_on_the_house(found("Chain", 90, :yes(90, "Gold"))) is :reworded
+  expect standing_on_the_house(found("Chain", 90, :no)) is :declined
+  expect standing_on_the_house(found("Chain", 90, :undecided)) is :undecided
+}
+
+test "a price that's on the house can't go back up to its yes" {
+  var sheet = Worksheet { limit: 100, repairs: [found("Chain", 60, :yes(60, ""))] }
+  put_on_the_house(edit sheet, "Chain")
+  expect set_price(edit sheet, "Chain", each(0.01, 60)) fails e and e.field == "price"
+}
+
+test "a repair on the house is renamed and removed like any other" {
+  var sheet = Worksheet { limit: 100, repairs: [found("Chain", 60)] }
+  put_on_the_house(edit sheet, "Chain")
+  describe(edit sheet, "Chain", "Belt", "")
+  expect sheet.repairs[0].title == "Belt" and sheet.repairs[0].waived_price == some(60)
+  remove(edit sheet, "Chain")
+  expect sheet.repairs.is_empty()
+}
+
 test "new words change nothing else about a repair that has no yes" {
   chain = each(
     found("Chain", 60, :no),

@@ -28,6 +28,7 @@ pub type Event =
   | handed_back(bill: Money)
   | found_nothing_else
   | booked(title: Text, price: Amount, note: Text)
+  | put_on_the_house(title: Text, last_price: Amount)
 
 pub data Entry { at: Moment, user_id: Text, events: List<Event> }
 

@@ -149,6 +149,19 @@ export mutation set_progress(
   history.save(edit db, tx, number, ticket, [:progressed(repair.title, repair.progress, progress)])
 }
 
+export mutation put_on_the_house(
+  user: User,
+  edit db: State,
+  edit tx: Tx,
+  number: Int,
+  seen: Seen<Repair>,
+) {
+  var ticket = access.ticket_to_change(db, user, number, :repairs)
+  repair = unchanged(ticket.worksheet, seen)
+  bench.put_on_the_house(edit ticket.worksheet, repair.id)
+  history.save(edit db, tx, number, ticket, [:put_on_the_house(repair.title, repair.price)])
+}
+
 // `seen` leaves out the customer's answer.
 export mutation put_back_together(
   user: User,

@@ -2,6 +2,8 @@ import tasks
 import test_tabs { BrowserTab, css }
 import server/scenarios { becomes_true, kill, start, wait }
 import ../share/call { Verdict }
+import ../share/repair { Answer }
+import ../share/totals
 import ../share/worksheet { standings }
 import ./account { joined, signed_in }
 import ./board
@@ -541,5 +543,120 @@ test "a bicycle is looked over while it has a find, or once nothing else is foun
     expect shop.column(number) == :workable
     shop.max.send(Server.repairs.remove(number, Seen.of(shop.repair(number, "Cable"))))
     expect shop.column(number) == :ready
+  })
+}
+
+// ## On the house
+
+fn is_waiting(shop: Shop, number: Int) -> Bool {
+  shop.cleo.send(Server.board.call_list()).any(callback => callback.card.number == number)
+}
+
+test "a finished repair that's put on the house frees the limit, and is $0 for good" {
+  play(() => {
+    shop = open_shop()
+    number = shop.check_in("Ann", 50)
+    shop.find(number, [("Chain", 40)])
+    shop.set_progress(number, "Chain", :done)
+    shop.find(number, [("Tube", 18)])
+    expect standings(shop.ticket(number).worksheet) == [:cleared, :over_limit]
+    signed_in("admin").send(shop.giving(number, "Chain"))
+    if each(false, true) {
+      kill()
+      start([])
+    }
+
+    sheet = shop.ticket(number).worksheet
+    expect sheet.repairs.map(it => (it.price, it.waived_price, it.progress))
+      == [(0, some(40), :done), (18, none, :not_started)]
+    expect standings(sheet) == [:cleared, :cleared] and not is_waiting(shop, number)
+    expect sheet.limit - totals.of(sheet).cleared == 32
+
+    refusal = "That repair is on the house, so its price can't change."
+    expect shop.reprice(number, "Chain", 1) fails e and e.message == refusal
+    shop.set_progress(number, "Chain", :started)
+    expect shop.reprice(number, "Chain", 1) fails e and e.message == refusal
+    shop.reword(number, "Chain", "It was rusty.")
+    expect shop.repair(number, "Chain")
+      == Repair { ..sheet.repairs[0], note: "It was rusty.", progress: :started }
+  })
+}
+
+test "On the house is refused to the counter, out of date, at $0 and after a hand-back" {
+  play(() => {
+    shop = open_shop()
+    number = shop.check_in("Ann", 50)
+    shop.find(number, [("Cable", 8), ("Air", 0), ("Bell", 10)])
+    at_eight = shop.giving(number, "Cable")
+    expect shop.cleo.send(at_eight) fails e and e.message == "Only a mechanic can do that."
+    shop.reprice(number, "Cable", 12)
+    expect shop.max.send(at_eight) fails e and e.code == "changed_elsewhere"
+
+    at_twelve = shop.giving(number, "Cable")
+    shop.max.send(at_twelve)
+    expect shop.max.send(at_twelve) fails e and e.code == "changed_elsewhere"
+    for title in ["Cable", "Air"] {
+      expect shop.give(number, title) fails e and e.message == "“{title}” already costs nothing."
+    }
+
+    shop.hand_back(number)
+    expect shop.give(number, "Bell") fails e and e.message == "That bicycle has been handed back."
+    expect shop.ticket(number).worksheet.repairs.map(it => it.waived_price)
+      == [some(12), none, none]
+  })
+}
+
+test "a repair on the house doesn't jump an unanswered one, but needs no answer of its own" {
+  play(() => {
+    shop = open_shop()
+    number = shop.check_in("Ann", 0)
+    shop.find(number, [("Wheel", 150), ("Cable", 8)])
+    shop.give(number, "Cable")
+    expect shop.set_progress(number, "Cable", :started) fails e
+      and e.message == "A more important repair needs the customer's answer first."
+
+    if each(false, true) {
+      (cable, wheel) = (shop.repair(number, "Cable"), shop.repair(number, "Wheel"))
+      shop.max.send(Server.repairs.move(number, cable.id, wheel.id))
+    } else {
+      shop.cleo.send(shop.call(number, [("Wheel", :no)]))
+      expect not is_waiting(shop, number)
+    }
+
+    shop.set_progress(number, "Cable", :started)
+  })
+}
+
+test "of two gifts, an increase and a yes at once, none is saved over another" {
+  play(() => {
+    shop = open_shop()
+    number = shop.check_in("Ann", 0)
+    shop.find(number, [("Cable", 8)])
+    (mia, owner, cable) = (joined("Mia"), signed_in("admin"), shop.repair(number, "Cable"))
+    was = Finding { title: "Cable", price: 8 }
+    raising = Server.repairs.revise(number, cable.id, Edit.of(was, Finding { ..was, price: 12 }))
+    (giving, calling) = (shop.giving(number, "Cable"), shop.call(number, [("Cable", :yes)]))
+    simulate(only: [], () => {
+      is_saved = tasks.map_index(4, i => {
+        reply = match i {
+          0 => shop.max.post_call(giving)
+          1 => owner.post_call(giving)
+          2 => mia.post_call(raising)
+          else => shop.cleo.post_call(calling)
+        }
+
+        expect reply.status() < 500
+        reply.status() == 200
+      })
+
+      now = shop.repair(number, "Cable")
+      if is_saved[0] or is_saved[1] {
+        expect is_saved.count(it => it) == 1
+          and now == Repair { ..cable, price: 0, waived_price: 8 }
+      } else {
+        answer: Answer = if is_saved[3] { :yes(8, "") } else { :not_asked }
+        expect is_saved[2] and now == Repair { ..cable, price: 12, answer }
+      }
+    })
   })
 }

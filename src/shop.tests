@@ -74,6 +74,13 @@ pub fn Shop.putting_back(self, number: Int, title: Str) -> ExportCall<()> {
   Server.repairs.put_back_together(number, Seen.of(@repair(number, title).apart_from_answer()))
 }
 
+// The same for "On the house".
+pub fn Shop.giving(self, number: Int, title: Str) -> ExportCall<()> {
+  Server.repairs.put_on_the_house(number, Seen.of(@repair(number, title)))
+}
+
+pub fn Shop.give(self, number: Int, title: Str) { @max.send(@giving(number, title)) }
+
 pub fn Shop.hand_back(self, number: Int) {
   @cleo.send(Server.tickets.hand_back(number, Seen.of(@ticket(number).worksheet)))
 }

@@ -31,6 +31,8 @@ fn describe(event: Event) -> Text {
     :reworded(title, from, to) =>
       "Changed the words for “{title}” from {quoted(from)} to {quoted(to)}"
     :repriced(title, from, to) => "Repriced “{title}” from {dollars(from)} to {dollars(to)}"
+    :put_on_the_house(title, last_price) =>
+      "Put “{title}” on the house, waiving {dollars(last_price)}"
     :moved(title, place) => "Moved “{title}” to number {place} on the list"
     :removed(title) => "Removed “{title}”"
     :progressed(title, _, :done) => "Finished “{title}”"
