@@ -33,6 +33,7 @@ pub fn only_books(before: Worksheet, after: Worksheet) -> Bool {
         and now.answer == :yes(now.price, now.note)
         and not now.has_begun()
         and not now.is_stopped_part_way
+        and now.waived_price is none
     }
   }
 }
@@ -41,6 +42,24 @@ pub fn keeps_booked_labels(before: Worksheet, after: Worksheet) -> Bool {
   only_books(before, after) or after.repairs.all(now => {
     now.is_booked == before.repairs.any(was => was.id == now.id and was.is_booked)
   })
+}
+
+// Whether one repair has gone on the house at the price that it had, and nothing else has changed.
+pub fn only_gives_one(before: Worksheet, after: Worksheet) -> Bool {
+  after.limit == before.limit
+    and after.repairs.size == before.repairs.size
+    and any at, was in before.repairs {
+      was.price > 0
+        and after.repairs[at] == Repair { ..was, price: 0, waived_price: was.price }
+        and every i, other in before.repairs { i == at or after.repairs[i] == other }
+    }
+}
+
+pub fn keeps_waived_prices(before: Worksheet, after: Worksheet) -> Bool {
+  after.repairs.all(now => {
+    (now.waived_price is none or before.repairs.any(was => was.id == now.id))
+      and before.repairs.all(was => was.id != now.id or was.waived_price == now.waived_price)
+  }) or only_gives_one(before, after)
 }
 
 pub fn agrees_only_to_what_was_listed(before: Worksheet, after: Worksheet) -> Bool {

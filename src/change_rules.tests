@@ -15,6 +15,7 @@ type Step =
   | find(Part, Tens)
   | remove(Part)
   | reprice(Part, Tens)
+  | give(Part)
   | reword(Part, Words?)
   | move(Part, Part?)
   | work(Part, Progress)
@@ -30,6 +31,7 @@ fn after(step: Step, before: Worksheet) -> Worksheet {
     :find(part, tens) => bench.add(edit sheet, found(part.name, amount(tens)), none)
     :remove(part) => bench.remove(edit sheet, part.name)
     :reprice(part, tens) => bench.set_price(edit sheet, part.name, amount(tens))
+    :give(part) => bench.put_on_the_house(edit sheet, part.name)
     :reword(part, words) => bench.describe(edit sheet, part.name, part.name, words?.name else "")
     :move(part, above) => sheet = before.moved(part.name, above?.name) else before
     :work(part, progress) => bench.set_progress(edit sheet, part.name, progress)
@@ -79,7 +81,7 @@ test "no day's work surprises the customer, or trips one of the server's rules" 
     expect starts_only_approved_work(sheet, next) and raises_no_finished_price(sheet, next)
     expect agrees_only_to_what_was_listed(sheet, next) and keeps_answered_repairs(sheet, next)
     expect keeps_begun_repairs(sheet, next) and raises_no_price_out_of_turn(sheet, next)
-    expect keeps_finished_words(sheet, next)
+    expect keeps_finished_words(sheet, next) and keeps_waived_prices(sheet, next)
     expect marks_stopped_work(sheet, next) and keeps_stopped_repairs(sheet, next)
     expect step is :put_back(_) or unmarks_only_begun_repairs(sheet, next)
     is_the_counters = step is :answer(_, _) | :set_limit(_)

@@ -33,6 +33,7 @@ data Job {
   progress: Progress = :not_started,
   is_in_pieces: Bool = false,
   is_booked: Bool = false,
+  given_at: Tens? = none,
 }
 
 fn booked_job(title: Str, price: Tens, words: Words) -> Job {
@@ -117,6 +118,7 @@ type Step =
   | reprice(Place, Tens)
   | reword(Place, Words)
   | revise(Place, Tens, Words)
+  | give(Place)
   | move(Place, above: Place?)
   | remove(Place)
   | work(Place, Progress)
@@ -151,6 +153,7 @@ fn Bicycle.after(self, step: Step, time: Int) -> Bicycle? {
       was = @jobs[at]
       asks_more = price > was.price or (words != was.words and was.said is some((:yes, _, _)))
       if asks_more and was.progress is :done { return none }
+      if was.given_at is not none and price != 0 { return none }
       (next.jobs[at].price, next.jobs[at].words) = (price, words)
       if asks_more and not next.jobs[at].has_a_yes() {
         next.jobs[at].progress = :not_started
@@ -158,6 +161,11 @@ fn Bicycle.after(self, step: Step, time: Int) -> Bicycle? {
       }
 
       if next.jobs[at].progress != was.progress { next.jobs[at].is_in_pieces = true }
+    }
+    :give(place) => {
+      price = @jobs[@at(place)].price
+      if price == 0 { return none }
+      (next.jobs[@at(place)].price, next.jobs[@at(place)].given_at) = (0, price)
     }
     :move(place, above) => {
       job = next.jobs.remove(@at(place))
@@ -240,6 +248,7 @@ fn request_for(shop: Shop, bicycle: Bicycle, step: Step, time: Int) -> (Text, Te
     :reprice(place, price) => revision(number, sheet.repairs[bicycle.at(place)], price, none)
     :reword(place, words) => revision(number, sheet.repairs[bicycle.at(place)], none, words)
     :revise(place, price, words) => revision(number, sheet.repairs[bicycle.at(place)], price, words)
+    :give(place) => path_and_body(shop.giving(number, bicycle.title(place)))
     :move(place, above) => {
       id = sheet.repairs[bicycle.at(place)].id
       path_and_body(Server.repairs.move(number, id, id_at(sheet, above)))
@@ -277,13 +286,20 @@ fn id_at(sheet: Worksheet, place: Place?) -> Text? {
 
 // ## Comparing them
 
-fn from_model(jobs: [Job]) -> List<(Text, Amount, Progress, Bool, Bool)> {
+fn from_model(jobs: [Job]) -> List<(Text, Amount, Progress, Bool, Bool, Amount?)> {
   jobs.map(
-    job => (copy job.title, dollars(job.price), job.progress, job.is_in_pieces, job.is_booked)
+    job => (
+      copy job.title,
+      dollars(job.price),
+      job.progress,
+      job.is_in_pieces,
+      job.is_booked,
+      job.given_at.map(tens => dollars(tens)),
+    )
   )
 }
 
-fn from_server(repairs: [Repair]) -> List<(Text, Amount, Progress, Bool, Bool)> {
+fn from_server(repairs: [Repair]) -> List<(Text, Amount, Progress, Bool, Bool, Amount?)> {
   repairs.map(
     repair => (
       copy repair.title,
@@ -291,6 +307,7 @@ fn from_server(repairs: [Repair]) -> List<(Text, Amount, Progress, Bool, Bool)> 
       repair.progress,
       repair.is_stopped_part_way,
       repair.is_booked,
+      repair.waived_price,
     )
   )
 }

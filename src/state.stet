@@ -187,6 +187,13 @@ fn guard_repairs(before: State, after: State, edit tx: saved_state.Tx) {
   )
   proved require kept_labels
 
+  // The `where` on a Repair then keeps its price at $0.
+  kept_gifts = tx.keeps_rule(
+    "a repair goes on the house at its last price, with no other change, and stays there",
+    all_worksheets(before, after, change_rules.keeps_waived_prices),
+  )
+  proved require kept_gifts
+
   kept_answered = tx.keeps_rule(
     "an answer stays with the repair that it was given for",
     all_worksheets(before, after, change_rules.keeps_answered_repairs),

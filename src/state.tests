@@ -196,6 +196,7 @@ test "the counter adds only a booked job, last, with a yes to its own price and 
     Repair { ..rack, note: "Used" },
     Repair { ..rack, progress: :done },
     Repair { ..rack, is_stopped_part_way: true },
+    Repair { ..booked("Rack", 0), waived_price: 30 },
   ] {
     expect broken_by_edit(:counter, ticket => ticket.worksheet.repairs.push(other)) == rule
   }
@@ -209,6 +210,32 @@ test "only a booking labels a repair as booked, and the label stays" {
   expect broken_by_edit(:mechanic, ticket => {
     ticket.worksheet.repairs.push(Repair { ..found("Rack", 30), is_booked: true })
   }) == rule
+}
+
+fn given(title: Str, last_price: Amount) -> Repair {
+  Repair { ..found(title, 0), waived_price: last_price }
+}
+
+test "a repair goes on the house at its last price, with no other change, and stays there" {
+  rule = "a repair goes on the house at its last price, with no other change, and stays there"
+  (chain, gift) = (found("Chain", 60), given("Chain", 60))
+  expect broken_by_edit(:mechanic, ticket => { ticket.worksheet.repairs[0] = gift }) is none
+  expect broken_by_edit(:counter, ticket => { ticket.worksheet.repairs[0] = gift })
+    == "only a mechanic can change a repair"
+  expect broken_from(chain, sheet => { sheet.repairs[0] = given("Chain", 61) }) == rule
+  expect broken_from(found("Chain", 0), sheet => { sheet.repairs[0] = given("Chain", 0) }) == rule
+  expect broken_from(chain, sheet => sheet.repairs.push(given("Rack", 30))) == rule
+  expect broken_from(chain, sheet => { sheet.repairs[0] = Repair { ..gift, answer: :no } }) == rule
+  for wheel in [found("Wheel", 89), found("Wheel", 90, :no), given("Wheel", 90)] {
+    expect broken_from(chain, sheet => { (sheet.repairs[0], sheet.repairs[1]) = (gift, wheel) })
+      == rule
+  }
+
+  expect broken_from(gift, sheet => { sheet.repairs[0].title = "Belt" }) is none
+  expect broken_from(gift, sheet => { _ = sheet.repairs.remove(0) }) is none
+  for other in [found("Chain", 0), found("Chain", 60), given("Chain", 59)] {
+    expect broken_from(gift, sheet => { sheet.repairs[0] = other }) == rule
+  }
 }
 
 test "an answer stays with the repair that it was given for" {
@@ -416,4 +443,9 @@ test "work that has begun after a call stays within the yes" {
 test "work that has begun isn't also stopped part-way" {
   expect not is_stopped(sheet => { sheet.repairs[0].is_stopped_part_way = true })
   expect is_stopped(sheet => { sheet.repairs[4].is_stopped_part_way = true })
+}
+
+test "a repair that's on the house costs nothing" {
+  expect not is_stopped(sheet => { sheet.repairs[0] = given("Chain", 60) })
+  expect is_stopped(sheet => { sheet.repairs[0].waived_price = 60 })
 }
