@@ -51,6 +51,7 @@
 .repair .reassembly { flex-basis: 100%; text-align: end }
 .repair .badge { white-space: normal }
 .price { font-weight: 600; font-variant-numeric: tabular-nums; white-space: nowrap }
+.waived { color: var(--muted-foreground); font-weight: 400 }
 
 /* It keeps its room, so that the buttons below don't move at a click. */
 .overtaken { visibility: hidden }

@@ -623,6 +623,7 @@ test "prices line up on the call screen and on the ticket, whatever buttons a ro
     shop.reprice(number, "Chain", 140)
     shop.reprice(number, "Tune-up", 95)
     shop.cleo.send(shop.call(number, [("Tune-up", :yes), ("Bell", :no)]))
+    shop.give(number, "Tube")
     (call, bench) = (shop.cleo.open_tab("/calls/101"), shop.max.open_tab("/tickets/101"))
     expect bench.is_visible("Put back together: Tune-up") and bench.is_visible("Start Tune-up")
     call.click("Change the answer to Bell")

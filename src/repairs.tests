@@ -660,3 +660,78 @@ test "of two gifts, an increase and a yes at once, none is saved over another" {
     })
   })
 }
+
+fn ask_to_give(tab: BrowserTab, title: Str) {
+  tab.click("More for {title}")
+  tab.click("On the house")
+}
+
+test "a cable that's put on the house needs no call, and can be started at once" with test_tabs {
+  play(() => {
+    shop = open_shop()
+    number = shop.check_in("Ann", 50)
+    tab = shop.max.open_tab("/tickets/{number}")
+    add_by_form(tab, "Brake pads", "45")
+    add_by_form(tab, "Cable", "8")
+    counter = shop.cleo.open_tab("/calls")
+    expect counter.texts(css(".questions dt")) == ["Cable"]
+
+    ask_to_give(tab, "Cable")
+    tab.click("Put it on the house")
+    expect becomes_true(5s, () => counter.count(css(".callback")) == 0)
+    expect read_spending(tab).has("Expected bill $45.00")
+    expect tab.texts(css(".history p"))[0] == "Put “Cable” on the house, waiving $8.00"
+    expect tab.texts(css(".history small"))[0].starts_with("Max, ")
+    tab.click("Start Cable")
+    expect tab.is_visible("In progress")
+
+    expect_the_cable_on_the_house(tab)
+    for address in ["/tickets/{number}", "/calls/{number}"] {
+      counter.visit(address)
+      expect_the_cable_on_the_house(counter)
+    }
+  })
+}
+
+fn expect_the_cable_on_the_house(tab: BrowserTab) {
+  expect tab.texts(css(".repair .price")) == ["$45.00", "$8.00 $0.00"]
+  expect tab.texts(css(".repair s")) == ["$8.00"]
+  expect tab.texts(css(".repair:has(.on-the-house) strong")) == ["Cable"]
+  expect tab.texts(css(".on-the-house")) == ["On the house"]
+}
+
+test "On the house asks first, and only gives away the price that the mechanic saw" with test_tabs {
+  play(() => {
+    shop = open_shop()
+    number = shop.check_in("Ann", 50)
+    shop.find(number, [("Cable", 8)])
+    counter = shop.cleo.open_tab("/tickets/{number}")
+    expect not counter.is_visible("More for Cable") and not counter.is_visible("On the house")
+
+    (tab, before) = (joined("Mia").open_tab("/tickets/{number}"), shop.ticket(number))
+    ask_to_give(tab, "Cable")
+    tab.click("Cancel")
+    expect shop.ticket(number) == before
+
+    // The new price reaches the screen behind the question, or else hasn't come yet.
+    ask_to_give(tab, "Cable")
+    expect tab.has_text(css("dialog"), "from $8.00 to $0.00. This can't be taken back.")
+    shop.reprice(number, "Cable", 12)
+    wait(each(0s, 1m))
+    tab.click("Put it on the house")
+    wait(5s)
+    expect tab.texts(css(".repair .price")) == ["$12.00"]
+
+    ask_to_give(tab, "Cable")
+    tab.click("Put it on the house")
+    expect tab.texts(css(".repair s")) == ["$12.00"]
+    tab.click("More for Cable")
+    expect tab.texts(css("[role=menuitem]")) == ["Edit", "Remove"]
+    tab.click("Edit")
+    expect tab.attribute("New price", "readonly") is not none
+    expect tab.is_visible("It's on the house, so the price can't change.")
+    tab.type("Note for the call", "It was frayed.")
+    tab.click("Save")
+    expect tab.is_visible("It was frayed.") and tab.texts(css(".repair .price")) == ["$12.00 $0.00"]
+  })
+}

@@ -36,6 +36,10 @@ pub view BookedBadge(repair: Repair) {
   if repair.is_booked { <span class="badge booked hue-4">"Booked"</span> }
 }
 
+pub view OnTheHouseBadge(repair: Repair) {
+  if repair.is_on_the_house() { <span class="badge on-the-house hue-5">"On the house"</span> }
+}
+
 pub view ProgressBadge(repair: Repair) {
   match repair.progress {
     :not_started if repair.is_stopped_part_way => {

@@ -3,8 +3,8 @@ import icons { Icon }
 import ../../share/call { Reply, Verdict }
 import ../../share/repair { Repair }
 import ../../share/worksheet { Line, Standing, Worksheet }
-import ./badges { BookedBadge, ProgressBadge, StandingBadge }
-import ./parts { dollars, quoted }
+import ./badges { BookedBadge, OnTheHouseBadge, ProgressBadge, StandingBadge }
+import ./parts { Price, dollars, quoted }
 
 // `after` is what the call so far would make of `saved`, and has the same repairs in the same
 // order.
@@ -66,6 +66,7 @@ view Question(line: Line, outcome: Standing, edit replies: List<Reply>) {
       <div class="what">
         <strong>{@repair.title}</strong>
         <BookedBadge repair={@repair}/>
+        <OnTheHouseBadge repair={@repair}/>
         <ProgressBadge repair={@repair}/>
         if line.standing is not :queued {
           <StandingBadge line={line} is_overtaken={@is_overtaken}/>
@@ -77,7 +78,7 @@ view Question(line: Line, outcome: Standing, edit replies: List<Reply>) {
           <p class="muted">{@repair.note}</p>
         }
       </div>
-      <span class="price">{dollars(@repair.price)}</span>
+      <span class="price"><Price repair={@repair}/></span>
       <div class="answer">
         if line.standing.is_unanswered or @is_changing or @reply is not none {
           <VerdictButtons title={@repair.title} chosen={@verdict} on.choose={choose(value)}/>

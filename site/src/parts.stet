@@ -2,8 +2,14 @@
 import icons { Icon }
 import locale
 import ../../share/money { Money }
+import ../../share/repair { Repair }
 
 pub fn dollars(amount: Money) -> Text { locale.money(amount, "USD") }
+
+pub view Price(repair: Repair) {
+  if repair.waived_price is some(last_price) { <s class="waived">{dollars(last_price)}</s> " " }
+  {dollars(repair.price)}
+}
 
 // What to tell the customer about a repair, as it's given in a sentence.
 pub fn quoted(note: Str) -> Text {

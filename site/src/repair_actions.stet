@@ -6,6 +6,7 @@ import widgets/menus { Menu, MenuItem }
 import ../../share/repair { Progress }
 import ../../share/worksheet { Line }
 import ../../src/repairs
+import ./parts { dollars }
 import ./repair_forms { RepairEditor }
 
 pub view RepairActions(number: Int, line: Line) {
@@ -22,6 +23,18 @@ pub view RepairActions(number: Int, line: Line) {
   fn put_back_together() {
     if await dialog.confirm("Is “{@repair.title}” back together?", accept: "Yes, it is") {
       await Server.repairs.put_back_together(number, @reassembly.seen)
+    }
+  }
+
+  action put_on_the_house() {
+    skip if running
+
+    if await dialog.confirm(
+      "Put “{@repair.title}” on the house?",
+      detail: "Its price goes from {dollars(@repair.price)} to $0.00. This can't be taken back.",
+      accept: "Put it on the house",
+    ) {
+      await Server.repairs.put_on_the_house(number, @decision.seen)
     }
   }
 
@@ -64,6 +77,7 @@ pub view RepairActions(number: Int, line: Line) {
       if @repair.progress is :started {
         <MenuItem on.click={await set_progress(:not_started)}>"Mark as not started"</MenuItem>
       }
+      if @repair.price > 0 { <MenuItem on.click={put_on_the_house()}>"On the house"</MenuItem> }
       if not @repair.is_settled() { <MenuItem on.click={remove()}>"Remove"</MenuItem> }
     </Menu>
   </div>

@@ -94,8 +94,9 @@ pub view TitleField(
 pub view RepairEditor(number: Int, repair: Repair, on.close) {
   var draft = Draft.of(Finding { title: repair.title, price: repair.price, note: repair.note })
 
-  // This doesn't follow the repair, so that a renaming that has been overtaken can be taken back.
+  // These don't follow the repair, so that an edit that has been overtaken can be taken back.
   var is_name_fixed = repair.is_settled()
+  var is_price_fixed = repair.is_on_the_house()
 
   <dialog.Dialog aria-label="Edit {repair.title}" on.close={on.close()}>
     <form
@@ -111,6 +112,7 @@ pub view RepairEditor(number: Int, repair: Repair, on.close) {
         label="New price"
         value={edit @draft.price}
         hint={price_hint(repair)}
+        readonly={@is_price_fixed}
         required
         autofocus
       />
@@ -131,6 +133,7 @@ pub view RepairEditor(number: Int, repair: Repair, on.close) {
 }
 
 fn price_hint(repair: Repair) -> Text {
+  if repair.is_on_the_house() { return "It's on the house, so the price can't change." }
   match (repair.progress, repair.answer) {
     (:done, _) => "It's finished, so the price can only come down."
     (_, :yes(agreed, _)) =>

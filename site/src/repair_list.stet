@@ -3,8 +3,8 @@ import extra/sortable { Sortable }
 import ../../share/worksheet { Line, Worksheet }
 import ../../src/repairs
 import ../../src/tickets { ShownTicket }
-import ./parts { dollars }
-import ./badges { BookedBadge, ProgressBadge, StandingBadge }
+import ./parts { Price }
+import ./badges { BookedBadge, OnTheHouseBadge, ProgressBadge, StandingBadge }
 import ./repair_actions { RepairActions }
 
 pub view RepairList(ticket: ShownTicket) {
@@ -62,11 +62,12 @@ view RepairRow(line: Line, children: view()) {
     <div class="what">
       <strong>{@repair.title}</strong>
       <BookedBadge repair={@repair}/>
+      <OnTheHouseBadge repair={@repair}/>
       <StandingBadge line={line}/>
       <ProgressBadge repair={@repair}/>
       if not @repair.note.is_blank() { <p class="muted">{@repair.note}</p> }
     </div>
-    <span class="price">{dollars(@repair.price)}</span>
+    <span class="price"><Price repair={@repair}/></span>
     children()
   </div>
 }
