@@ -60,6 +60,23 @@ pub fn bill(sheet: Worksheet) -> Money {
   sheet.repairs.sum(repair => if repair.progress is :done { repair.price } else { 0 })
 }
 
+// What the customer was given, or none if no repair that's on the house is finished.
+pub fn on_the_house(sheet: Worksheet) -> Money? {
+  claim (result is not none) == (any repair in sheet.repairs {
+    repair.progress is :done and repair.waived_price is not none
+  })
+
+  claim if result is some(given) {
+    given == sheet.repairs.sum(repair => {
+      if repair.progress is :done and repair.waived_price is some(price) { price } else { 0 }
+    })
+  }
+
+  finished = sheet.repairs.filter(repair => repair.progress is :done)
+  prices = finished.filter_map(repair => repair.waived_price)
+  if prices.is_empty() { none } else { prices.sum(price => Money(price)) }
+}
+
 // What the customer hears agrees with what they pay.
 pub proof fn bill_is_as_expected(sheet: Worksheet, is_looked_over: Bool) {
   // The expected bill has every repair that's neither refused nor on the next call.

@@ -27,3 +27,14 @@ test "a higher limit is offered only while the limit is in the way, and if it's 
   repairs: List<Repair> = [found("Frame", 100_000), found("Bell", 0.01)]
   expect limit_for_the_rest(Worksheet { limit: 0, repairs }) is none
 }
+
+test "only the finished repairs that are on the house are added up, at their last prices" {
+  var sheet = sample(10)
+  expect on_the_house(sheet) is none
+  for at in [1, 2, 5] { sheet.repairs[at] = given(sheet.repairs[at]) }
+  expect on_the_house(sheet) is none
+  for at in [0, 3] { sheet.repairs[at] = given(sheet.repairs[at]) }
+  expect on_the_house(sheet) == some(9) and bill(sheet) == 0
+}
+
+fn given(repair: Repair) -> Repair { Repair { ..repair, price: 0, waived_price: repair.price } }

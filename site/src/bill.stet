@@ -5,8 +5,8 @@ import ../../share/stage
 import ../../share/totals
 import ../../share/worksheet { Worksheet }
 import ../../src/tickets { ShownTicket }
-import ./badges { BookedBadge }
-import ./parts { dollars }
+import ./badges { BookedBadge, OnTheHouseBadge }
+import ./parts { Price, dollars }
 
 pub view Bill(sheet: Worksheet) {
   live done = sheet.repairs.filter(repair => repair.progress is :done)
@@ -16,20 +16,21 @@ pub view Bill(sheet: Worksheet) {
     for repair in @done {
       <div>
         <dt>
-          {repair.title} " " <BookedBadge repair={repair}/>
-          <small class="muted">
-            if repair.answer is :yes(agreed, _) {
-              "Customer said yes to {dollars(agreed)}"
-            } else {
-              "Within the {dollars(sheet.limit)} limit"
-            }
-          </small>
+          {repair.title} " " <BookedBadge repair={repair}/> " " <OnTheHouseBadge repair={repair}/>
+          if repair.answer is :yes(agreed, _) {
+            <small class="muted">"Customer said yes to {dollars(agreed)}"</small>
+          } else if not repair.is_on_the_house() {
+            <small class="muted">"Within the {dollars(sheet.limit)} limit"</small>
+          }
         </dt>
-        <dd>{dollars(repair.price)}</dd>
+        <dd><Price repair={repair}/></dd>
       </div>
     }
     <div class="total"><dt>"Total"</dt><dd>{dollars(totals.bill(sheet))}</dd></div>
   </dl>
+  if totals.on_the_house(sheet) is some(given) {
+    <p class="given">"On the house: {dollars(given)}"</p>
+  }
   if not @not_done.is_empty() {
     <p class="not-done muted">
       "Not done, and not billed: "
@@ -37,6 +38,9 @@ pub view Bill(sheet: Worksheet) {
         if at > 0 { ", " }
         {repair.title}
         if repair.is_booked { " " <BookedBadge repair={repair}/> }
+        if repair.is_on_the_house() {
+          " " <OnTheHouseBadge repair={repair}/> " " <Price repair={repair}/>
+        }
       }
     </p>
   }
