@@ -32,3 +32,23 @@ test "a finished repair is suggested at its latest price, and picking it fills i
     expect tab.value("Repair") == "" and tab.value("Price") == ""
   })
 }
+
+test "a repair that was on the house is suggested at its last price" with scenarios, test_tabs {
+  play(() => {
+    shop = open_shop()
+    finish(shop, "Cable", 7)
+    number = shop.check_in("Bo", 0)
+    shop.find(number, [("Cable", 8)])
+    shop.give(number, "Cable")
+    shop.set_progress(number, "Cable", :done)
+    shop.hand_back(number)
+
+    tab = shop.max.open_tab("/tickets/{shop.check_in("Cy", 100)}")
+    tab.type("Repair", "Cab")
+    wait(1s)
+    expect tab.texts(css("[role=option] span")) == ["Cable", "$8.00"]
+    tab.click(css("[role=option]"))
+    tab.click("Add repair")
+    expect read_repairs(tab) == ["Cable, $8.00, Within the limit"]
+  })
+}
