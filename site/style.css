@@ -44,6 +44,7 @@
 .repair .what { display: flex; flex: 1 1 0; flex-wrap: wrap; align-items: center; gap: .2rem .6rem; overflow-wrap: anywhere }
 .repair .what p { flex-basis: 100%; margin: 0; font-size: .9rem }
 .repair[data-standing=declined] :is(strong, .price) { color: var(--muted-foreground); text-decoration: line-through }
+.repair[data-standing=declined] .price:has(.waived) { text-decoration: none }
 .repair .verdicts button { font-weight: 600 }
 /* What follows the price is as wide in every row, or has a line of its own, so the prices line up. */
 .repair .actions { display: flex; justify-content: end; gap: .25rem; min-width: 7.5rem }

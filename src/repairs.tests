@@ -713,12 +713,13 @@ test "On the house asks first, and only gives away the price that the mechanic s
     tab.click("Cancel")
     expect shop.ticket(number) == before
 
-    // The new price reaches the screen behind the question, or else hasn't come yet.
+    // The page refuses if the new price has reached it by then, and otherwise the server does.
     ask_to_give(tab, "Cable")
     expect tab.has_text(css("dialog"), "from $8.00 to $0.00. This can't be taken back.")
     shop.reprice(number, "Cable", 12)
     wait(each(0s, 1m))
     tab.click("Put it on the house")
+    expect tab.screen().contains("because this has changed since you")
     wait(5s)
     expect tab.texts(css(".repair .price")) == ["$12.00"]
 

@@ -37,7 +37,7 @@ pub view BookedBadge(repair: Repair) {
 }
 
 pub view OnTheHouseBadge(repair: Repair) {
-  if repair.is_on_the_house() { <span class="badge on-the-house hue-5">"On the house"</span> }
+  if repair.is_on_the_house() { <span class="badge on-the-house hue-6">"On the house"</span> }
 }
 
 pub view ProgressBadge(repair: Repair) {
