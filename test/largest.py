@@ -73,6 +73,18 @@ def the_largest_booking_goes_from_check_in_to_its_bill():
     assert status == 400 and b"jobs[100].title" in text, (status, text[:200])
 
 
+def the_largest_ticket_goes_on_the_house():
+    titles = [chr(0x1F600 + i) * 80 for i in range(100)]
+    number = check_in(0, [{"title": it, "price": 100_000, "note": "🚲" * 500} for it in titles])
+    for repair in worksheet(number)["repairs"]:
+        call("repairs/put_on_the_house", number=number, seen=repair)
+    finish(number)
+    assert sum(repair["waived_price"] for repair in worksheet(number)["repairs"]) == 10_000_000
+    assert call("price_book/suggest", typed=titles[99]) == [{"title": titles[99], "price": 100_000}]
+    call("tickets/hand_back", number=number, seen=worksheet(number))
+    assert call("archive/search", query={"search": f"#{number}"})["rows"][0]["bill"] == 0
+
+
 def sample_requests():
     """A valid request, about a new ticket, to each of the shop's exports that takes some text."""
     finding = {"title": "Wheel", "price": 50, "note": ""}
@@ -90,6 +102,7 @@ def sample_requests():
         "repairs/add": {"finding": {**finding, "title": "Bell"}, "above": wheel["id"]},
         "repairs/move": {"id": fork["id"], "above": wheel["id"]},
         "repairs/put_back_together": {"number": in_pieces, "seen": stopped},
+        "repairs/put_on_the_house": {"seen": wheel},
         "repairs/remove": {"seen": wheel},
         "repairs/revise": {"id": wheel["id"], "change": {"was": finding, "now": finding}},
         "repairs/set_progress": {"seen": wheel, "progress": "done"},
@@ -149,6 +162,7 @@ def no_request_holds_up_the_shop():
 with running_server():
     the_largest_ticket_goes_from_check_in_to_its_bill()
     the_largest_booking_goes_from_check_in_to_its_bill()
+    the_largest_ticket_goes_on_the_house()
     for _ in range(10):
         finish(check_in(100, [{"title": f"Spoke {i}", "price": 1} for i in range(100)]))
     no_request_holds_up_the_shop()
