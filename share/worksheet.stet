@@ -73,6 +73,15 @@ pub fn Worksheet.lines(self) -> List<Line> {
     line.repair.progress is :not_started or line.standing.is_approved
   }
 
+  // A repair that's on the house takes none of the limit, and its price is never in its way.
+  claim every line in result {
+    if line.repair.waived_price is not none {
+      line.unasked_cost() == 0
+        and line.repair.committed() == 0
+        and line.standing is not :over_limit | :price_rose
+    }
+  }
+
   // Nobody is called for nothing. A repair waits only if it doesn't fit, or one above is
   // unanswered.
   claim every line in result {
@@ -214,4 +223,31 @@ pub proof fn the_last_changes_nothing(before: Worksheet, after: Worksheet, count
   claim after.lines()[..count] == before.lines()[..count]
 
   if count > 0 { the_last_changes_nothing(before, after, count - 1) }
+}
+
+// The harm that putting a repair on the house must never do is to hold up work, or raise a
+// question. This covers the first `count` repairs.
+pub proof fn a_gift_holds_nothing_up(before: Worksheet, after: Worksheet, at: Int, count: Int) {
+  require after.limit == before.limit,
+    0 <= at < before.repairs.size,
+    0 <= count <= before.repairs.size
+  require after.repairs == before.repairs.with_item_at(at, Repair {
+    ..before.repairs[at],
+    price: 0,
+    waived_price: before.repairs[at].price,
+  })
+
+  spec was = before.lines()
+  spec now = after.lines()
+  claim every i in 0..count {
+    (if was[i].standing.is_approved { now[i].standing.is_approved })
+      and (if now[i].standing.is_unanswered { was[i].standing.is_unanswered })
+  }
+
+  claim if every i in 0..count { not was[i].standing.is_unanswered } {
+    now[..count].sum(set_aside) <= was[..count].sum(set_aside)
+  }
+
+  prove committed(after.repairs) <= committed(before.repairs)
+  if count > 0 { a_gift_holds_nothing_up(before, after, at, count - 1) }
 }

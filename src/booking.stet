@@ -89,4 +89,5 @@ pub spec fn is_for(repair: Repair, job: Finding) -> Bool {
     and repair.answer == :yes(job.price, job.note)
     and repair.progress is :not_started
     and not repair.is_stopped_part_way
+    and not repair.is_on_the_house()
 }

@@ -177,6 +177,7 @@ pub spec fn is_fair(before: Worksheet, after: Worksheet) -> Bool {
     and marks_stopped_work(before, after)
     and keeps_stopped_repairs(before, after)
     and keeps_booked_labels(before, after)
+    and keeps_waived_prices(before, after)
 }
 
 pub spec fn is_fair_for_a_mechanic(before: Worksheet, after: Worksheet) -> Bool {
@@ -227,7 +228,7 @@ pub proof fn an_addition_is_fair(before: Worksheet, after: Worksheet, at: Int) {
   require has_distinct_ids(before), 0 <= at < after.repairs.size
   require after.limit == before.limit, before.repairs == after.repairs.without(at)
   require not after.repairs[at].is_settled(), not before.has(after.repairs[at].id)
-  require not after.repairs[at].is_booked
+  require not after.repairs[at].is_booked, not after.repairs[at].is_on_the_house()
 
   claim is_fair_for_a_mechanic(before, after)
 }
@@ -243,7 +244,7 @@ pub proof fn a_removal_is_fair(before: Worksheet, after: Worksheet, at: Int) {
   require after.limit == before.limit, after.repairs == before.repairs.without(at)
   require not before.repairs[at].is_settled()
 
-  claim is_fair_for_a_mechanic(before, after)
+  claim is_fair_for_a_mechanic(before, after) and unmarks_only_begun_repairs(before, after)
 }
 
 pub proof fn an_edit_is_fair(before: Worksheet, after: Worksheet, at: Int) {
@@ -265,6 +266,7 @@ pub spec fn is_fair_edit(before: Worksheet, after: Worksheet, at: Int) -> Bool {
   now.id == was.id
     and now.answer == was.answer
     and now.is_booked == was.is_booked
+    and (now.waived_price == was.waived_price or only_gives_one(before, after))
     and (now.title == was.title or not was.is_settled())
     and (now.price <= was.price or was.progress is not :done)
     and (now.note == was.note or was.progress is not :done or was.answer is not :yes(_, _))

@@ -156,9 +156,31 @@ export mutation put_on_the_house(
   number: Int,
   seen: Seen<Repair>,
 ) {
+  claim succeeds
+    == (access.open_to(old db, user, number, :repairs) is some(was)
+      and was.worksheet.repairs.has(seen.value)
+      and seen.value.price > 0)
+
+  // It waives the price that the mechanic saw, changes no other repair, and records that price.
+  claim if succeeds and repairs_of(old db, number) is some(was) {
+    any at, repair in was {
+      repair == seen.value
+        and repairs_of(db, number)
+          == was.with_item_at(at, Repair { ..repair, price: 0, waived_price: repair.price })
+    }
+  }
+
+  claim if succeeds {
+    history.added(old db, db, number) is some([:put_on_the_house(title, last_price)])
+      and title == seen.value.title
+      and last_price == seen.value.price
+  }
+
   var ticket = access.ticket_to_change(db, user, number, :repairs)
   repair = unchanged(ticket.worksheet, seen)
+  spec before = ticket.worksheet
   bench.put_on_the_house(edit ticket.worksheet, repair.id)
+  proof change_rules.an_edit_is_fair(before, ticket.worksheet, bench.position(before, repair.id))
   history.save(edit db, tx, number, ticket, [:put_on_the_house(repair.title, repair.price)])
 }
 

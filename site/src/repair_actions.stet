@@ -77,7 +77,9 @@ pub view RepairActions(number: Int, line: Line) {
       if @repair.progress is :started {
         <MenuItem on.click={await set_progress(:not_started)}>"Mark as not started"</MenuItem>
       }
-      if @repair.price > 0 { <MenuItem on.click={put_on_the_house()}>"On the house"</MenuItem> }
+      if @repair.price > 0 {
+        <MenuItem on.click={put_on_the_house()}>"On the house"</MenuItem>
+      }
       if not @repair.is_settled() { <MenuItem on.click={remove()}>"Remove"</MenuItem> }
     </Menu>
   </div>
