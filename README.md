@@ -1,6 +1,6 @@
 # Call Before We Fix It
 
-A bicycle shop's callback list. The counter checks a bicycle in, with any jobs that the customer books at their price and a spending limit for extras. Mechanics look it over, and add the repairs that they find, in order of importance, or record that there's nothing else. The app clears repairs in that order until the limit is reached, and gathers the rest into one call. The counter records each yes, no or new limit, beginning with the customers whose bicycles have no approved work left, and hands the bicycle back with its bill. A yes covers the price and the words that the caller saw. If an edit stops work that's under way, the bicycle stays until that repair is begun again or put back together.
+A bicycle shop's callback list. The counter checks a bicycle in, with any jobs that the customer books at their price and a spending limit for extras. Mechanics look it over, and add the repairs that they find, in order of importance, or record that there's nothing else. The app clears repairs in that order until the limit is reached, and gathers the rest into one call. The counter records each yes, no or new limit, beginning with the customers whose bicycles have no approved work left, and hands the bicycle back with its bill. A yes covers the price and the words that the caller saw. If an edit stops work that's under way, the bicycle stays until that repair is begun again or put back together. A mechanic can also put a repair on the house, which makes it $0 for good, and the receipt shows what was given.
 
 SPEC.md is the brief. NOTES.md says who may do what, and has the rules and the open questions.
 
@@ -25,6 +25,7 @@ For every list of repairs, in share/, src/bench.stet and src/booking.stet:
 - **A mechanic's changes.** Adding, moving, renaming, rewording, repricing, removing, starting and putting back together a repair each change just what was asked, and are refused only for a stated reason. Which names count as the same is only tested. A higher price also stops the work, unless a yes covers it or the limit would clear it afresh, and so do other words than its yes.
 - **Stopped part-way.** An edit marks a repair just when it stops work that's under way, and a bicycle with such a mark is never ready. Putting the repair back together changes only the mark, and is accepted whatever the answer. The mark makes no difference to the bill, or to whether a call is needed. That it makes none to which repairs are cleared is only tested.
 - **Booking.** A booking adds one job, last, with a yes to just the price and the words that were sent. It uses none of the limit, and leaves every other repair standing where it did. The call has the same questions, and a waiting customer has the same approved work.
+- **On the house.** Putting a repair on the house makes it $0, keeps its last price and changes nothing else. It's refused only if the repair has gone or is already $0. It never takes approval from any repair, or raises a new question. That repair then uses none of the limit, and its price can't be edited and never holds it up. An answer still can, and so can an unanswered repair above it. The sum under the receipt's total is exactly the last prices of the finished ones, and there's none if none is finished.
 - **Looking it over.** A bicycle's stage is To look over just until it has been looked over, so it's never ready before then.
 - **Begun work.** None of those changes, no booking and no call can leave work that has begun outside its yes or the limit.
 
@@ -33,6 +34,7 @@ For every mutation on the server, including one that's added later:
 - A new yes is for the repair's price and words at that moment. A repair that's answered, begun or stopped part-way isn't renamed or removed, and a begun one keeps its answer.
 - Work that stops as its price or words change is marked as stopped part-way. The mark goes only when that repair is begun again, or in a change that the history records as Put back together.
 - A repair is labelled as booked only by the booking that adds it, and keeps the label. A booking goes last, and changes no other repair.
+- A repair goes on the house only at the price that it had, in a change that leaves the limit, every other repair and every answer alone. It stays on the house, at $0 and with that last price, for as long as it's on the ticket.
 - Nothing else found is recorded only by a mechanic or an owner, on a bicycle that isn't looked over, and is never taken back.
 - Apart from booking a job, only mechanics and owners change repairs. Only counter staff and owners book jobs, record answers and limits, and check a bicycle in, correct its details or hand it back. Only an owner sets someone else's name.
 - A customer is waiting for a call just when their bicycle is in the shop with an unanswered repair.
@@ -45,6 +47,7 @@ For particular queries and mutations:
 - A ticket and its call screen are sent that ticket's own customer, repairs and phone number, and whether it has been looked over.
 - A booking is refused for its jobs just when there would be over 100 repairs, or a name is taken. A new ticket isn't looked over, whatever is booked on it. A later booking doesn't change that, or when the customer's wait began, and goes in the history with its price and words.
 - A mechanic's or an owner's Nothing else found is accepted just when the bicycle is in To look over. It changes no repair, and goes in the history.
+- On the house is accepted just when a mechanic or an owner asks for it on an open ticket, and the repair is as they saw it and isn't $0. It goes in the history with the repair's name and last price.
 - A valid check-in, booking, call or hand-back from the counter isn't refused. The phone number, the limit, the booked jobs in their order and the answers are saved as they were sent, and a hand-back records the bill for the repairs that the counter saw. A call is refused if a repair's name, price, place or answer, or the limit, has changed since the caller saw it, or the words of a repair that it answers.
 - An added repair is saved at the price and in the place that were sent, and a move is saved as it was asked. Removing, starting or finishing a repair changes only the one that the mechanic saw, and is refused if it has changed since. Put back together changes only that repair's mark, and goes in the history under the repair's name. That an edit saves what was typed, and that these mutations accept a valid request, is only tested.
 - No reply to a mechanic's query depends on a ticket's phone number, for the queries that src/privacy.stet lists, which today are all that take the saved data. One function can read a saved number, and gives it only to counter staff and owners. That no mutation copies one elsewhere, or gives it away in a refusal, is only tested. A number that someone types in a note isn't hidden.
@@ -54,14 +57,15 @@ The proofs are about calls that return, and take the word of Stet's store and it
 ## What's checked at run time
 - The rules for every mutation are also checked before each change is saved. Those about who is waiting, phone numbers and ids are checked too on rows that another release saved.
 - That begun work is within its yes or the limit, and has no mark, is a `where` on a Repair and on a Worksheet. The proofs about the limit and the bill rest on it. For saved rows, and for new code outside src/bench.stet and src/booking.stet, it's only checked.
+- That a repair on the house costs $0 is a `where` on a Repair too, and is proved and checked in the same places.
 - That a new repair's id is unused is checked when it's added.
 
-src/state.tests breaks each of the rules, and both `where`s, on purpose.
+src/state.tests breaks each of the rules, and each of those `where`s, on purpose.
 
 ## What's only tested
-Everything on the page, including that it shows the proved figures and sends a yes or a booking with the name, the price and the words that were on the screen. That takes in the check-in form's totals, the Booked labels and the warnings about a bicycle that isn't looked over. Also only tested are the words of refusals and which job they point to, what the history says apart from the bill, a later booking, Nothing else found and Put back together, a mechanic's out-of-date edit, that a call goes on when another repair's words change, the upgrade of saved data, people acting at once, lost replies, crashes, the workshop board, the search with its column of bills, the suggested prices and the accounts, including that a visitor sees nothing.
+Everything on the page, including that it shows the proved figures and sends a yes or a booking with the name, the price and the words that were on the screen. That takes in the check-in form's totals, the Booked and On the house labels, the struck-through prices and the warnings about a bicycle that isn't looked over. Also only tested are the words of refusals and which job they point to, what the history says apart from the bill, a later booking, Nothing else found, Put back together and On the house, a mechanic's out-of-date edit, that a call goes on when another repair's words change, the upgrade of saved data, people acting at once, lost replies, crashes, the workshop board, the search with its column of bills, the suggested prices and the accounts, including that a visitor sees nothing.
 
-src/model.tests also runs generated days of work on the real server and on a plain model of the shop. After each step it compares what was refused, the repairs with their marks and labels, the call list, the workshop and the bills.
+src/model.tests also runs generated days of work on the real server and on a plain model of the shop. After each step it compares what was refused, the repairs with their marks, labels and waived prices, the call list, the workshop and the bills.
 
 ## The code
 - share/ has the rules that both sides use. Start with worksheet.stet, which decides what's cleared, and call.stet.
@@ -69,7 +73,7 @@ src/model.tests also runs generated days of work on the real server and on a pla
 - site/ is the page, which starts in site/src/app.stet.
 - test/play.sh opens the built server's first screen in Chromium, which it starts through scripts/chromium.sh.
 - test/largest.py sends the built server the largest ticket that's allowed, and oversized requests.
-- test/upgrade.py and test/upgrade_second.py start the built server on data folders that the first two releases saved.
+- test/upgrade.py, test/upgrade_second.py and test/upgrade_third.py start the built server on data folders that the first three releases saved.
 
 The page uses Stet's look, data table, sortable list, dialogs, menus, toasts and combobox. The call list isn't a data table, since its order is a rule and each row holds a list. Nor are the bill and the list of people, which have no columns to sort. The workshop isn't a sortable board, since a bicycle's column follows from its repairs and can't be chosen by dragging. The check-in form doesn't use Stet's saved drafts, which would keep a customer's phone number on the device through a sign-out.
 
