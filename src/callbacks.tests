@@ -3,10 +3,11 @@ import tasks
 import test_tabs { BrowserTab, css }
 import server/scenarios { becomes_true, wait }
 import ../share/call { Verdict }
+import ../share/repair { Answer }
 import ../share/worksheet { standings }
 import ./main { play }
 import ./people { invited }
-import ./shop { Shop, open_shop, read_repairs, read_spending }
+import ./shop { Shop, open_shop, read_repairs, read_spending, says_it_changed }
 import ./board
 import ./repairs
 import ./repairs { Finding }
@@ -583,6 +584,61 @@ test "an answer that was ticked before the words changed doesn't carry over to t
     tab.click("Yes: Rear wheel")
     for _ in 0..2 { tab.click("Save the call") }
     expect shop.repair(number, "Rear wheel").answer == :yes(120, "Used wheel")
+  })
+}
+
+test "words that change before the answer is ticked stop the first press" with test_tabs {
+  (label, answer) =
+    each(("Yes", Answer.yes(150, "Used wheel")), ("No", Answer.no), ("Undecided", Answer.undecided))
+  play(() => {
+    shop = open_shop()
+    number = new_wheel_and_bell(shop)
+    tab = shop.cleo.open_tab("/calls")
+    tab.click("Call Ann about #101")
+    shop.reword(number, "Rear wheel", "Used wheel")
+    wait(20s)
+    before = shop.ticket(number)
+    tab.click("{label}: Rear wheel")
+    tab.type("Note", "Friday")
+    tab.click("Save the call")
+    expect shop.ticket(number) == before and says_it_changed(tab)
+    expect shop.set_progress(number, "Rear wheel", :started) fails e and e.kind is :invalid
+    expect tab.attribute("{label}: Rear wheel", "aria-pressed") == "true"
+    expect tab.value("Note") == "Friday"
+
+    tab.click("Save the call")
+    expect shop.repair(number, "Rear wheel").answer == answer
+  })
+}
+
+test "new words stop a call only if their repair is answered" with test_tabs {
+  answers_bell = each(false, true)
+  play(() => {
+    shop = open_shop()
+    number = new_wheel_and_bell(shop)
+    tab = shop.cleo.open_tab("/calls")
+    tab.click("Call Ann about #101")
+    shop.reword(number, "Bell", "Brass")
+    wait(5s)
+    tab.click("Yes: Rear wheel")
+    if answers_bell { tab.click("Yes: Bell") }
+    tab.click("Save the call")
+    expect says_it_changed(tab) == answers_bell
+    expect (shop.repair(number, "Rear wheel").answer is :not_asked) == answers_bell
+  })
+}
+
+test "words that changed before the call don't stop it" with test_tabs {
+  play(() => {
+    shop = open_shop()
+    number = new_wheel_and_bell(shop)
+    tab = shop.cleo.open_tab("/calls")
+    shop.reword(number, "Rear wheel", "Used wheel")
+    wait(5s)
+    tab.click("Call Ann about #101")
+    tab.click("Yes: Rear wheel")
+    tab.click("Save the call")
+    expect shop.repair(number, "Rear wheel").answer == :yes(150, "Used wheel")
   })
 }
 

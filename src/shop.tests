@@ -113,6 +113,11 @@ pub fn read_spending(tab: BrowserTab) -> List<Text> {
   tab.texts(css(".limit p > *")) + read_rows(tab, [".spending dt", ".spending dd"], " ")
 }
 
+// Whether a press has just been stopped, for a change that the person may have missed.
+pub fn says_it_changed(tab: BrowserTab) -> Bool {
+  tab.screen().contains("That wasn't saved, because this has changed since you opened it.")
+}
+
 // Each selector matches one element in every row.
 pub fn read_rows(tab: BrowserTab, selectors: [Str], separator: Str) -> List<Text> {
   columns = selectors.map(selector => tab.texts(css(selector)))
