@@ -3,11 +3,12 @@ import tasks
 import test_tabs { BrowserTab, css }
 import server/scenarios { becomes_true, wait }
 import ../share/call { Verdict }
+import ../share/money { Amount }
 import ../share/repair { Answer }
 import ../share/worksheet { standings }
 import ./main { play }
 import ./people { invited }
-import ./shop { Shop, open_shop, read_repairs, read_spending, says_it_changed }
+import ./shop { Shop, open_shop, read_repairs, read_spending, says_it_changed, while_signed_out }
 import ./board
 import ./repairs
 import ./repairs { Finding }
@@ -657,6 +658,42 @@ test "a yes that races a change of words never covers the new ones" {
 
     expect standings(shop.ticket(number).worksheet)
       == [if is_saved[0] { :reworded } else { :over_limit }, :queued]
+  })
+}
+
+// ## Signing in again
+
+type Meanwhile = nothing | raise | reword | find
+
+test "a change while the caller signs in again stops the first press, and their answers are kept"
+    with test_tabs {
+  meanwhile = each(Meanwhile.all)
+  play(() => {
+    shop = open_shop()
+    number = shop.check_in("Ann", 100)
+    shop.find(number, [("Wheel", 150), ("Fork", 300)])
+    tab = invited("Cal", :counter).0.open_tab("/calls/{number}")
+    tab.click("No: Fork")
+    tab.type("Note", "Friday")
+    while_signed_out(tab, "Cal", () => match meanwhile {
+      :nothing => {}
+      :raise => shop.reprice(number, "Wheel", 200)
+      :reword => shop.reword(number, "Wheel", "Used")
+      :find => shop.find(number, [("Bell", 5)])
+    })
+
+    expect tab.attribute("No: Fork", "aria-pressed") == "true" and tab.value("Note") == "Friday"
+    before = shop.ticket(number)
+    tab.click("Yes: Wheel")
+    tab.click("Save the call")
+    if meanwhile is not :nothing {
+      expect shop.ticket(number) == before and says_it_changed(tab)
+      tab.click("Save the call")
+    }
+
+    price: Amount = if meanwhile is :raise { 200 } else { 150 }
+    expect shop.cleo.send(Server.history.of_ticket(number))[0].events
+      == [:answered("Wheel", price, :yes), :answered("Fork", 300, :no), :noted("Friday")]
   })
 }
 

@@ -15,6 +15,14 @@ pub fn invited(name: Str, role: Role = :mechanic) -> (TestClient, Text) {
   (signed_in(name), id_of(admin, name))
 }
 
+// A session's 30 days would end everyone's at once, so the owner disables them for a moment.
+pub fn end_session(name: Str) {
+  admin = signed_in("admin")
+  for is_off in [true, false] {
+    admin.send(Server.people.set_disabled(id_of(admin, name), is_off))
+  }
+}
+
 fn id_of(staff: TestClient, name: Str) -> Text {
   everyone = staff.send(Server.people.list())
   copy (everyone.first_where(it => it.email == "{name.lower_ascii()}@example.com")

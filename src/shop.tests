@@ -1,14 +1,15 @@
 // What the scenes share: a shop with its staff, and short ways to do their everyday jobs.
 import calls { Edit, ExportCall, Seen }
 import test_tabs { BrowserTab, css }
-import server/scenarios { TestClient }
+import server/scenarios { TestClient, becomes_true, wait }
 import ../share/call { Call, Reply, Verdict, quote }
 import ../share/money { Amount }
 import ../share/repair { Note, Progress, Repair }
 import ../share/stage { Stage }
+import ./account { sign_in_by_form }
 import ./board
 import ./callbacks
-import ./people { invited }
+import ./people { end_session, invited }
 import ./repairs { Finding }
 import ./ticket { Details }
 import ./tickets { Intake, ShownTicket }
@@ -100,6 +101,15 @@ pub fn Shop.call(
 
   outcome = Call { replies, limit: limit else sheet.limit }
   Server.callbacks.record(number, Seen.of(quote(sheet)), outcome, "")
+}
+
+// Ends the session of someone who has this tab open, and has them sign in again after `meanwhile`.
+pub fn while_signed_out(tab: BrowserTab, name: Str, meanwhile: fn()) {
+  end_session(name)
+  expect becomes_true(5s, () => tab.is_visible("Your session has ended."))
+  meanwhile()
+  sign_in_by_form(tab, name, "a-password")
+  wait(1s)
 }
 
 // ## Reading the page

@@ -2,8 +2,9 @@ import test_tabs { BrowserTab, css }
 import server/scenarios { anonymous, wait }
 import ./board
 import ./main { play }
+import ./people { invited }
 import ./repairs
-import ./shop { intake_for, open_shop, read_rows }
+import ./shop { intake_for, open_shop, read_rows, says_it_changed, while_signed_out }
 
 with scenarios
 
@@ -250,5 +251,26 @@ test "a price that was edited to $0 isn't on the house" with test_tabs {
     shop.hand_back(number)
     tab.reload()
     expect read_bill(tab) == ["Cable Within the $50.00 limit, $0.00", "Total, $0.00"]
+  })
+}
+
+test "a bill that rises while the counter signs in again stops the first press" with test_tabs {
+  play(() => {
+    shop = open_shop()
+    number = shop.check_in("Ann", 100)
+    shop.find(number, [("Tube", 18)])
+    shop.set_progress(number, "Tube", :done)
+    tab = invited("Cal", :counter).0.open_tab("/tickets/{number}")
+    tab.click("Hand back")
+    expect tab.texts(css(".bill .total dd")) == ["$18.00"]
+    while_signed_out(tab, "Cal", () => {
+      shop.find(number, [("Bell", 5)])
+      shop.set_progress(number, "Bell", :done)
+    })
+
+    tab.click("Close the ticket")
+    expect shop.ticket(number).handed_back is none and says_it_changed(tab)
+    tab.click("Close the ticket")
+    expect tab.is_visible("Handed back, with a bill for $23.00")
   })
 }
