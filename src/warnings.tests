@@ -1,13 +1,13 @@
 // Whatever colleagues do while someone is making up their mind, the first press is stopped just if
-// it matters to their decision.
+// it matters to their decision. That holds even if they were signing in again at the time.
 import calls { Edit }
 import test_tabs { BrowserTab }
 import server/scenarios { wait }
 import ../share/repair { Repair }
-import ./account { signed_in }
 import ./main { play }
+import ./people { invited }
 import ./repairs { Finding }
-import ./shop { Shop, open_shop, says_it_changed }
+import ./shop { Shop, open_shop, says_it_changed, while_signed_out }
 import ./callbacks
 
 with scenarios, test_tabs
@@ -96,40 +96,137 @@ fn stops_a_call(change: Change, answered: Part) -> Bool {
 }
 
 // The press is stopped once or not at all, and then saves.
-fn press(bicycle: Bicycle, tab: BrowserTab, button: Str, is_stopped: Bool) {
+fn press(bicycle: Bicycle, tab: BrowserTab, clicks: [Text], is_stopped: Bool) {
   before = bicycle.shop.ticket(101)
-  tab.click(button)
+  for button in clicks { tab.click(button) }
   expect says_it_changed(tab) == is_stopped
   if is_stopped {
     expect bicycle.shop.ticket(101) == before
-    tab.click(button)
+    for button in clicks { tab.click(button) }
   }
 
   expect bicycle.shop.ticket(101) != before
 }
 
-fn try_a_call(earlier: [Change], during: [Change], answered: Part) {
+// Olive is an owner, so she has every button.
+fn olives_tab(address: Str) -> BrowserTab { invited("Olive", :owner).0.open_tab(address) }
+
+// The changes that Olive could have watched, and then, if her session ends, those that she misses.
+data Meanwhile { watched: Changes = [], missed: Changes? = none }
+
+fn Meanwhile.of(changes: Changes, is_signed_out: Bool) -> Meanwhile {
+  if is_signed_out { Meanwhile { missed: changes } } else { Meanwhile { watched: changes } }
+}
+
+fn Meanwhile.changes(self) -> List<Change> { @watched + (@missed else []) }
+
+fn Meanwhile.pass(self, bicycle: Bicycle, tab: BrowserTab) {
+  for change in @watched { bicycle.make(change) }
+  missed = @missed else return
+  while_signed_out(tab, "Olive", () => {
+    for change in missed { bicycle.make(change) }
+  })
+}
+
+// ## The call
+
+fn try_a_call(earlier: [Change], during: Meanwhile, answered: Part) {
   bicycle = Bicycle(open_shop())
   for change in earlier { bicycle.make(change) }
-  tab = signed_in("admin").open_tab("/calls/101")
-  for change in during { bicycle.make(change) }
+  tab = olives_tab("/calls/101")
+  during.pass(bicycle, tab)
   repair = bicycle.repair(answered)
   tab.click("Yes: {repair.title}")
-  press(bicycle, tab, "Save the call", during.any(change => stops_a_call(change, answered)))
+  is_stopped = during.changes().any(change => stops_a_call(change, answered))
+  press(bicycle, tab, ["Save the call"], is_stopped)
   expect bicycle.repair(answered).answer == :yes(repair.price, repair.note)
 }
 
 test "a call is stopped for each change that matters to it, even one that's taken back" {
   set_time_limit(2m)
-  changes = List.filled(each(1, 2), each(every_change))
-  play(() => try_a_call([], changes, :wheel))
+  during = Meanwhile.of(List.filled(each(1, 2), each(every_change)), each(false, true))
+  play(() => try_a_call([], during, :wheel))
 }
 
 test "a call is stopped just for what changed while it was open" (
   earlier: Changes,
-  during: Changes,
+  during: Meanwhile,
   answered: Part,
 ) {
   set_time_limit(2m)
   play(() => try_a_call(earlier, during, answered))
+}
+
+// ## The hand-back
+
+fn try_a_hand_back(earlier: [Change], during: Meanwhile) {
+  bicycle = Bicycle(open_shop())
+  tab = olives_tab("/tickets/101")
+  for change in earlier { bicycle.make(change) }
+  tab.click("Hand back")
+  during.pass(bicycle, tab)
+  press(
+    bicycle,
+    tab,
+    ["Close the ticket"],
+    during.changes().any(change => change is not :miss_a_call),
+  )
+}
+
+test "a hand-back is stopped for each change to the repairs, even one that's taken back" {
+  set_time_limit(2m)
+  during = Meanwhile.of(List.filled(each(1, 2), each(every_change)), each(false, true))
+  play(() => try_a_hand_back([], during))
+}
+
+test "a hand-back is stopped just for what changed while it was open" (
+  earlier: Changes,
+  during: Meanwhile,
+) {
+  set_time_limit(2m)
+  play(() => try_a_hand_back(earlier, during))
+}
+
+// ## A mechanic's buttons
+
+type Job = start | finish | reopen | unstart | give | remove | put_back_together | revise
+
+// Gets the tube ready for this job, and returns the clicks that do it.
+fn clicks_for(shop: Shop, job: Job) -> List<Text> {
+  if job is :finish | :unstart | :put_back_together { shop.set_progress(101, "Tube", :started) }
+  if job is :reopen { shop.set_progress(101, "Tube", :done) }
+  if job is :put_back_together { shop.reprice(101, "Tube", 110) }
+  match job {
+    :start => ["Start Tube"]
+    :finish => ["Finish Tube"]
+    :reopen => ["More for Tube", "Reopen"]
+    :unstart => ["More for Tube", "Mark as not started"]
+    :give => ["More for Tube", "On the house", "Put it on the house"]
+    :remove => ["More for Tube", "Remove", "Remove it"]
+    :put_back_together => ["Put back together: Tube", "Yes, it is"]
+    :revise => ["Save"]
+  }
+}
+
+test "a mechanic is stopped just for a change to the repair that they're deciding on" {
+  set_time_limit(2m)
+  (job, reworded, is_signed_out) = (each(Job.all), each("Tube", "Bell"), each(false, true))
+  play(() => {
+    bicycle = Bicycle(open_shop())
+    shop = bicycle.shop
+    (clicks, tab) = (clicks_for(shop, job), olives_tab("/tickets/101"))
+    if job is :revise {
+      for button in ["More for Tube", "Edit"] { tab.click(button) }
+      tab.type("New price", "20")
+    }
+
+    if is_signed_out {
+      while_signed_out(tab, "Olive", () => shop.reword(101, reworded, "Used"))
+    } else {
+      shop.reword(101, reworded, "Used")
+      wait(2s)
+    }
+
+    press(bicycle, tab, clicks, reworded == "Tube")
+  })
 }
