@@ -116,7 +116,7 @@ fn correction(number: Int, phone: Str) -> ExportCall<Intake> {
 fn try_the_counters_changes(outsider: TestClient) {
   guess = Edit.of(intake_for("Ann", "555-0142"), intake_for("Anne"))
   _ = outsider.post_call(Server.tickets.correct(101, guess))
-  seen = Seen.of(Quote { limit: 100, repairs: [] })
+  seen = Seen.of(some(Quote { limit: 100, repairs: [] }))
   _ = outsider.post_call(Server.callbacks.record(101, seen, Call { replies: [], limit: 200 }, ""))
 }
 

@@ -33,12 +33,13 @@ export query sheet(user: User, db: State, number: Int) -> CallSheet {
   }
 }
 
+// `seen` is none if the page knows of a change that the caller hasn't been warned of.
 export mutation record(
   user: User,
   edit db: State,
   edit tx: Tx,
   number: Int,
-  seen: Seen<Quote>,
+  seen: Seen<Quote?>,
   outcome: Call,
   note: Note,
 ) {

@@ -347,7 +347,7 @@ test "of a stop and a hand-back at once, the stop is saved and the bicycle stays
         if i == 0 {
           shop.max.post_call(raising).status()
         } else {
-          seen = Seen.of(shop.ticket(number).worksheet)
+          seen = Seen.of(some(shop.ticket(number).worksheet))
           shop.cleo.post_call(Server.tickets.hand_back(number, seen)).status()
         }
       })

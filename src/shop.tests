@@ -1,6 +1,6 @@
 // What the scenes share: a shop with its staff, and short ways to do their everyday jobs.
 import calls { Edit, ExportCall, Seen }
-import test_tabs { BrowserTab, css }
+import test_tabs { BrowserTab, css, role }
 import server/scenarios { TestClient, becomes_true, wait }
 import ../share/call { Call, Reply, Verdict, quote }
 import ../share/money { Amount }
@@ -125,7 +125,7 @@ pub fn read_spending(tab: BrowserTab) -> List<Text> {
 
 // Whether a press has just been stopped, for a change that the person may have missed.
 pub fn says_it_changed(tab: BrowserTab) -> Bool {
-  tab.screen().contains("That wasn't saved, because this has changed since you opened it.")
+  tab.texts(role(:alert)).any(text => text.contains("changed"))
 }
 
 // Each selector matches one element in every row.

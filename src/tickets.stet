@@ -139,17 +139,18 @@ export mutation correct(
 }
 
 // A customer may take their bicycle at any time that no repair is under way or stopped part-way.
-// `seen` is what they were billed from.
+// `seen` is what they were billed from, or none if the page knows that the counter missed a change.
 export mutation hand_back(
   user: User,
   edit db: State,
   edit tx: Tx,
   number: Int,
-  seen: Seen<Worksheet>,
+  seen: Seen<Worksheet?>,
 ) {
   claim succeeds
-    == (access.open_to(old db, user, number, :customers)?.worksheet == seen.value
-      and every repair in seen.value.repairs {
+    == (seen.value is some(billed)
+      and access.open_to(old db, user, number, :customers)?.worksheet == billed
+      and every repair in billed.repairs {
         repair.progress is not :started and not repair.is_stopped_part_way
       })
 
@@ -159,7 +160,7 @@ export mutation hand_back(
       and closed.handed_back is not none
       and closed.worksheet == seen.value
       and history.added(old db, db, number) is some([:handed_back(paid)])
-      and paid == totals.bill(seen.value)
+      and paid == totals.bill(closed.worksheet)
   }
 
   var ticket = access.ticket_to_change(db, user, number, :customers)

@@ -157,6 +157,18 @@ test "a call is stopped just for what changed while it was open" (
   play(() => try_a_call(earlier, during, answered))
 }
 
+test "a warning about one repair's words doesn't pass for another's that's answered later" {
+  play(() => {
+    bicycle = Bicycle(open_shop())
+    tab = olives_tab("/calls/101")
+    for part in Part.all { bicycle.make(:reword(part)) }
+    tab.click("Yes: Wheel")
+    tab.click("Save the call")
+    tab.click("Yes: Bell")
+    press(bicycle, tab, ["Save the call"], true)
+  })
+}
+
 // ## The hand-back
 
 fn try_a_hand_back(earlier: [Change], during: Meanwhile) {
@@ -185,6 +197,55 @@ test "a hand-back is stopped just for what changed while it was open" (
 ) {
   set_time_limit(2m)
   play(() => try_a_hand_back(earlier, during))
+}
+
+// ## Both
+
+// Returns the tab, and the button that's left to press.
+fn about_to_decide(is_call: Bool) -> (BrowserTab, Text) {
+  tab = olives_tab(if is_call { "/calls/101" } else { "/tickets/101" })
+  tab.click(if is_call { "Yes: Wheel" } else { "Hand back" })
+  (tab, if is_call { "Save the call" } else { "Close the ticket" })
+}
+
+test "a change that overtakes a press stops just that one" {
+  is_call = each(false, true)
+  play(() => {
+    bicycle = Bicycle(open_shop())
+    (tab, button) = about_to_decide(is_call)
+    tab.set_network(:late_request(1s))
+    tab.click(button)
+    bicycle.make(:find)
+    expect says_it_changed(tab)
+    press(bicycle, tab, [button], false)
+  })
+}
+
+test "a press that never arrives doesn't use up the warning" {
+  is_call = each(false, true)
+  play(() => {
+    bicycle = Bicycle(open_shop())
+    (tab, button) = about_to_decide(is_call)
+    bicycle.make(:find)
+    tab.set_network(:offline)
+    tab.click(button)
+    wait(1m)
+    tab.set_network(:ok)
+    wait(10s)
+    press(bicycle, tab, [button], true)
+  })
+}
+
+test "a double click doesn't get past the warning" {
+  is_call = each(false, true)
+  play(() => {
+    bicycle = Bicycle(open_shop())
+    (tab, button) = about_to_decide(is_call)
+    bicycle.make(:find)
+    before = bicycle.shop.ticket(101)
+    tab.double_click(button)
+    expect bicycle.shop.ticket(101) == before and says_it_changed(tab)
+  })
 }
 
 // ## A mechanic's buttons

@@ -1,11 +1,12 @@
 // What the customer pays when they collect their bicycle.
-import calls
 import widgets/dialog
 import ../../share/stage
 import ../../share/totals
 import ../../share/worksheet { Worksheet }
+import ../../src/history { ShownEntry }
 import ../../src/tickets { ShownTicket }
 import ./badges { BookedBadge, OnTheHouseBadge }
+import ./decisions
 import ./parts { Price, dollars }
 
 pub view Bill(sheet: Worksheet) {
@@ -46,15 +47,15 @@ pub view Bill(sheet: Worksheet) {
   }
 }
 
-pub view HandBackDialog(ticket: ShownTicket, on.close) {
+pub view HandBackDialog(ticket: ShownTicket, entries: List<ShownEntry>, on.close) {
   live sheet = ticket.worksheet
-  live decision = calls.deciding_on(@sheet)
+  live decision = decisions.on_ticket(@sheet, entries, decisions.changes_worksheet)
   live obstacle = stage.why_it_must_stay(@sheet)
 
   <dialog.Dialog aria-label="Hand back" on.close={on.close()}>
     <form
       on.submit={
-        await Server.tickets.hand_back(ticket.number, @decision.seen)
+        await @decision.make(seen => await Server.tickets.hand_back(ticket.number, seen))
         on.close()
       }
     >

@@ -1,6 +1,5 @@
 // The screen that's open while someone talks to a customer. It shows what their answers come to
 // before anything is saved.
-import calls
 import icons { Icon }
 import router
 import widgets/dialog
@@ -10,9 +9,10 @@ import ../../share/money { Amount, Money }
 import ../../share/totals
 import ../../share/worksheet { Worksheet }
 import ../../src/callbacks { CallSheet }
-import ../../src/history
+import ../../src/history { ShownEntry }
 import ./badges { NotLookedOverBadge }
 import ./call_questions { Questions }
+import ./decisions
 import ./history_list { HistoryList }
 import ./layout { ShopLayout }
 import ./parts { AmountField, PhoneLink, Tag, dollars }
@@ -59,18 +59,30 @@ view CallScreen(number: Int) at "/calls/{number}" in ShopLayout {
       <button on.click={await miss(true)}><Icon name={icons.voicemail}/>"Left a message"</button>
     </div>
   </header>
-  <CallForm number={number} sheet={@sheet} heard={edit @heard} note={edit @note}>
-    <HistoryList entries={@entries}/>
-  </CallForm>
+  <CallForm
+    number={number}
+    sheet={@sheet}
+    entries={@entries}
+    heard={edit @heard}
+    note={edit @note}
+  />
 }
 
-view CallForm(number: Int, sheet: CallSheet, edit heard: Heard, edit note: Text, children: view()) {
+view CallForm(
+  number: Int,
+  sheet: CallSheet,
+  entries: List<ShownEntry>,
+  edit heard: Heard,
+  edit note: Text,
+) {
   live saved = sheet.worksheet
-  live decision = calls.deciding_on(quote(@saved))
   live outcome = outcome_of(@saved, @heard.replies, @heard.typed_limit)
+  live answered = @outcome.call.replies.map(reply => Text(reply.title))
+  live decision =
+    decisions.on_ticket(quote(@saved), entries, event => decisions.stops_a_call(event, @answered))
 
   fn save() {
-    await Server.callbacks.record(number, @decision.seen, @outcome.call, @note)
+    await @decision.make(seen => await Server.callbacks.record(number, seen, @outcome.call, @note))
     @heard = Heard {}
     await next_draw()
     toasts.show("The call with {sheet.details.customer} is saved.", kind: :success)
@@ -106,7 +118,7 @@ view CallForm(number: Int, sheet: CallSheet, edit heard: Heard, edit note: Text,
       if @outcome.problem is some(problem) { <p class="alert danger" role="alert">{problem}</p> }
       <button class="primary" disabled={@outcome.problem is not none}>"Save the call"</button>
     </form>
-    children()
+    <HistoryList entries={entries}/>
   </div>
 }
 

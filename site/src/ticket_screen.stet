@@ -3,7 +3,7 @@ import icons { Icon }
 import locale
 import widgets/dialog
 import ../../share/stage
-import ../../src/history
+import ../../src/history { ShownEntry }
 import ../../src/repairs
 import ../../src/tickets { Intake, ShownTicket }
 import ./badges { NotLookedOverBadge }
@@ -22,7 +22,7 @@ view TicketScreen(number: Int) at "/tickets/{number}" in ShopLayout {
   live entries = await Server.history.of_ticket(number)
 
   <title>"#{number} {@ticket.details.bicycle}"</title>
-  <Heading ticket={@ticket}/>
+  <Heading ticket={@ticket} entries={@entries}/>
   <div class="with-aside">
     if @ticket.handed_back is some(handed_back) {
       <div class="card stack">
@@ -43,7 +43,7 @@ view TicketScreen(number: Int) at "/tickets/{number}" in ShopLayout {
   </div>
 }
 
-view Heading(ticket: ShownTicket) {
+view Heading(ticket: ShownTicket, entries: List<ShownEntry>) {
   <header>
     <hgroup>
       <h1>{ticket.details.bicycle} " " <Tag number={ticket.number}/></h1>
@@ -56,12 +56,12 @@ view Heading(ticket: ShownTicket) {
     if ticket.handed_back is not none {
       <button on.click={Window.print()}><Icon name={icons.printer}/>"Print"</button>
     } else if ticket.my_duties.has(:customers) {
-      <CounterButtons ticket={ticket}/>
+      <CounterButtons ticket={ticket} entries={entries}/>
     }
   </header>
 }
 
-view CounterButtons(ticket: ShownTicket) {
+view CounterButtons(ticket: ShownTicket, entries: List<ShownEntry>) {
   live needs_call = not stage.to_ask(ticket.worksheet).is_empty()
   live is_ready = ticket.stage is :ready
   var is_correcting = false
@@ -94,7 +94,7 @@ view CounterButtons(ticket: ShownTicket) {
     <BookingDialog number={ticket.number} on.close={@is_booking = false}/>
   }
   if @is_handing_back {
-    <HandBackDialog ticket={ticket} on.close={@is_handing_back = false}/>
+    <HandBackDialog ticket={ticket} entries={entries} on.close={@is_handing_back = false}/>
   }
 }
 
