@@ -2,6 +2,8 @@
 // been read. The mutation is still called, and is refused. If the page failed by itself, the second
 // half of a double click would count as another press.
 import calls { CallError, Seen }
+import ../../share/repair { Repair }
+import ../../src/account
 import ../../src/history { Event, ShownEntry }
 
 fn is_warning(refusal: CallError) -> Bool { refusal.code == "changed_elsewhere" }
@@ -54,5 +56,31 @@ pub fn changes_worksheet(event: Event) -> Bool {
     :answered(_, _, _) | :limit_changed(_, _) => true
     :checked_in(_) | :corrected | :found_nothing_else | :handed_back(_) => false
     :attempted(_) | :noted(_) => false
+  }
+}
+
+// For a mechanic's buttons. Stet's helper knows their own changes from a colleague's, but takes
+// whatever comes with a sign-in for theirs.
+pub helper on_repair(shown: Repair) {
+  // The repair as they last saw it, if it changed while they were signed out.
+  var outdated: Repair? = none
+  live decision = calls.deciding_on(@outdated else shown)
+
+  task watch_sign_ins {
+    loop {
+      await until Server.session_ended
+      before = copy shown
+      await until not Server.session_ended and Server.account.sign_in.pending.is_empty()
+      if @outdated is none and shown != before { @outdated = before }
+    }
+  }
+
+  pub fn make(send: fn(Seen<Repair>) fails CallError) {
+    await send(@decision.seen) catch refusal {
+      if is_warning(refusal) { @outdated = none }
+      fail refusal
+    }
+
+    @outdated = none
   }
 }

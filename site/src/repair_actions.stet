@@ -1,28 +1,28 @@
 // A mechanic's buttons for one repair.
-import calls
 import icons { Icon }
 import widgets/dialog
 import widgets/menus { Menu, MenuItem }
 import ../../share/repair { Progress }
 import ../../share/worksheet { Line }
 import ../../src/repairs
+import ./decisions
 import ./parts { dollars }
 import ./repair_forms { RepairEditor }
 
 pub view RepairActions(number: Int, line: Line) {
   live repair = line.repair
-  live decision = calls.deciding_on(@repair)
-  live reassembly = calls.deciding_on(@repair.apart_from_answer())
+  live decision = decisions.on_repair(@repair)
+  live reassembly = decisions.on_repair(@repair.apart_from_answer())
   var is_editing = false
 
   fn set_progress(progress: Progress) {
-    await Server.repairs.set_progress(number, @decision.seen, progress)
+    await @decision.make(seen => await Server.repairs.set_progress(number, seen, progress))
   }
 
   // A slip here would let the bicycle go home in pieces, and can't be taken back.
   fn put_back_together() {
     if await dialog.confirm("Is “{@repair.title}” back together?", accept: "Yes, it is") {
-      await Server.repairs.put_back_together(number, @reassembly.seen)
+      await @reassembly.make(seen => await Server.repairs.put_back_together(number, seen))
     }
   }
 
@@ -34,7 +34,7 @@ pub view RepairActions(number: Int, line: Line) {
       detail: "Its price goes from {dollars(@repair.price)} to $0.00. This can't be taken back.",
       accept: "Put it on the house",
     ) {
-      await Server.repairs.put_on_the_house(number, @decision.seen)
+      await @decision.make(seen => await Server.repairs.put_on_the_house(number, seen))
     }
   }
 
@@ -46,7 +46,7 @@ pub view RepairActions(number: Int, line: Line) {
       accept: "Remove it",
       is_destructive: true,
     ) {
-      await Server.repairs.remove(number, @decision.seen)
+      await @decision.make(seen => await Server.repairs.remove(number, seen))
     }
   }
 
