@@ -697,6 +697,43 @@ test "a change while the caller signs in again stops the first press, and their 
   })
 }
 
+// ## Ticks that can't be saved
+
+fn notices(tab: BrowserTab) -> List<Text> { tab.texts(css(".dropped")) }
+
+fn replace(shop: Shop, title: Str, price: Amount) {
+  shop.max.send(Server.repairs.remove(101, Seen.of(shop.repair(101, title))))
+  shop.find(101, [(title, price)])
+  wait(2s)
+}
+
+test "a tick on a repair that's removed is named, and doesn't pass to its namesake" with test_tabs {
+  label = each("Yes", "No", "Undecided")
+  play(() => {
+    shop = open_shop()
+    shop.find(shop.check_in("Ann", 100), [("Wheel", 150), ("Fork", 300)])
+    tab = shop.cleo.open_tab("/calls/101")
+    tab.click("{label}: Wheel")
+    replace(shop, "Wheel", 90)
+    replace(shop, "Fork", 200)
+    notice: Text =
+      "The {label} for “Wheel” at $150.00 won't be saved, since that repair was removed."
+    expect notices(tab) == [notice]
+    tab.click("Change the answer to Wheel")
+    expect tab.count(css("[aria-pressed=true]")) == 0
+
+    tab.click("No: Wheel")
+    tab.click("Save the call")
+    expect shop.repair(101, "Wheel").answer is :not_asked and says_it_changed(tab)
+    expect notices(tab) == [notice]
+    tab.click("Save the call")
+    expect shop.repair(101, "Wheel").answer is :no
+    expect shop.set_progress(101, "Wheel", :started) fails e and e.kind is :invalid
+    tab.click("Call Ann about #101")
+    expect tab.is_visible("Yes: Fork") and notices(tab).is_empty()
+  })
+}
+
 // ## At a desk
 
 fn prices_line_up(tab: BrowserTab) -> Bool {
