@@ -734,6 +734,76 @@ test "a tick on a repair that's removed is named, and doesn't pass to its namesa
   })
 }
 
+type Row = wheel | fork
+type Turn = tick(Row, Verdict) | replace(Row)
+type Turns = List<Turn> where it.size <= 4
+
+table title_of(row: Row) -> Str {
+  :wheel => "Wheel"
+  :fork  => "Fork"
+}
+
+table label_of(verdict: Verdict) -> Str {
+  :yes       => "Yes"
+  :no        => "No"
+  :undecided => "Undecided"
+}
+
+// Checks that every answer that the caller could tick was saved, or that the screen named it.
+// `late` is ticked while the press is on its way, if its button lets it be.
+fn try_ticks(turns: [Turn], button: Str, late: Row?) {
+  shop = open_shop()
+  shop.find(shop.check_in("Ann", 100), [("Wheel", 150), ("Fork", 300)])
+  tab = shop.cleo.open_tab("/calls/101")
+  var ticks = Map<Text, Verdict>(), named = List<Text>(), is_changed = false
+  for turn in turns {
+    match turn {
+      :tick(row, verdict) => {
+        tab.click("{label_of(verdict)}: {title_of(row)}")
+        if ticks.swap_remove(title_of(row)) != verdict { ticks[title_of(row)] = verdict }
+      }
+      :replace(row) => {
+        was = shop.repair(101, title_of(row))
+        replace(shop, was.title, was.price + 10)
+        is_changed = true
+        verdict = ticks.swap_remove(was.title) else continue
+        named.push("The {label_of(verdict)} for “{was.title}” at ${was.price}")
+      }
+    }
+  }
+
+  expect notices(tab).map(notice => Text(notice.cut_text(" won't").0)).sorted() == named.sorted()
+  tab.type("Note", "Friday")
+  if is_changed { tab.click(button) }
+  tab.set_network(:late_request(1s))
+  tab.click(button)
+  if late is some(row) and not ticks.has(title_of(row)) and tab.is_enabled("No: {title_of(row)}") {
+    tab.click("No: {title_of(row)}")
+    ticks[title_of(row)] = :no
+  }
+
+  expect becomes_true(5s, () => tab.address() == "/calls")
+  for repair in shop.ticket(101).worksheet.repairs {
+    expect repair.answer == match ticks.get(repair.title) {
+      none => :not_asked
+      some(:yes) => :yes(repair.price, "")
+      some(:no) => :no
+      some(:undecided) => :undecided
+    }
+  }
+}
+
+test "every tick is saved, or else the caller is told that it won't be" (turns: Turns)
+    with test_tabs {
+  set_time_limit(2m)
+  play(() => try_ticks(turns, "Save the call", none))
+}
+
+test "no tick is lost while the call is ending" with test_tabs {
+  button = each("Save the call", "No answer", "Left a message")
+  play(() => try_ticks([], button, :fork))
+}
+
 // ## At a desk
 
 fn prices_line_up(tab: BrowserTab) -> Bool {
