@@ -9,6 +9,10 @@ pub type Verdict = yes | no | undecided
 // `title`, `price` and `note` are what was on the caller's screen when the customer answered.
 pub data Reply { repair_id: Text, title: Title, price: Amount, note: Note, verdict: Verdict }
 
+pub fn Reply.is_listed_on(self, sheet: Worksheet) -> Bool {
+  sheet.repairs.any(repair => repair.id == @repair_id)
+}
+
 pub data Call { replies: List<Reply>, limit: Amount } where replies.size <= max_repairs
 
 // All of a call is applied at once. One answer at a time, a yes could let a lesser repair through
@@ -122,7 +126,7 @@ spec fn is_answerable(sheet: Worksheet, reply: Reply) -> Bool {
 fn check_reply(sheet: Worksheet, reply: Reply) {
   claim succeeds == is_answerable(sheet, reply)
 
-  if not sheet.repairs.any(repair => repair.id == reply.repair_id) {
+  if not reply.is_listed_on(sheet) {
     fail calls.invalid("A mechanic has just removed one of those repairs.")
   }
 

@@ -13,6 +13,12 @@ pub view Questions(saved: Worksheet, after: Worksheet, edit replies: List<Reply>
   live outcomes = after.lines().map(line => line.standing)
 
   <div class="stack">
+    for reply in @replies if not reply.is_listed_on(saved) key reply.repair_id {
+      <p class="dropped alert warning" role="alert">
+        "The {label(reply.verdict)} for “{reply.title}” at {dollars(reply.price)} won't be saved, "
+        "since that repair was removed."
+      </p>
+    }
     <h2>"Ask about " <small class="muted">"most important first"</small></h2>
     if not @lines.any(line => line.standing.is_unanswered) {
       <p class="empty">"Nothing needs an answer. You can still change one, or the limit."</p>

@@ -126,8 +126,8 @@ view CallForm(
 data Outcome { call: Call, worksheet: Worksheet, problem: Text? = none }
 
 fn outcome_of(saved: Worksheet, ticked: [Reply], typed_limit: Str) -> Outcome {
-  // A repair that has been removed has no row, so its tick couldn't be taken back.
-  replies = ticked.filter(reply => saved.repairs.any(repair => repair.id == reply.repair_id))
+  // A tick on a repair that has been removed stays only for its notice, and can't be taken back.
+  replies = ticked.filter(reply => reply.is_listed_on(saved))
   limit = if typed_limit.is_blank() { some(saved.limit) } else { read_amount(typed_limit) }
   call = Call { replies, limit: limit else saved.limit }
   if limit is none {
