@@ -62,6 +62,7 @@
 
 .dial { margin-inline-end: .75rem; font-size: 1.5rem; font-weight: 600 }
 .call { grid-template-rows: auto 1fr }
+.call > fieldset { display: contents }
 @media (width >= 58rem) { .call > form { position: sticky; top: 4.5rem; grid-area: 1 / 2 / span 2 } }
 .verdict-yes[aria-pressed=true] { background: var(--go); color: var(--background) }
 .verdict-no[aria-pressed=true] { background: var(--stop); color: var(--background) }

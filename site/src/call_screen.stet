@@ -28,6 +28,7 @@ view CallScreen(number: Int) at "/calls/{number}" in ShopLayout {
   live entries = await Server.history.of_ticket(number)
   var note = ""
   var heard = Heard {}
+  var is_ending = false  // An answer that was ticked now would go with the screen.
   live has_unsaved_answers = @heard != Heard {}
 
   task keep_answers {
@@ -42,7 +43,12 @@ view CallScreen(number: Int) at "/calls/{number}" in ShopLayout {
       return
     }
 
-    await Server.callbacks.miss(number, left_message, @note)
+    @is_ending = true
+    await Server.callbacks.miss(number, left_message, @note) catch error {
+      @is_ending = false
+      fail error
+    }
+
     router.push("/calls")
   }
 
@@ -65,6 +71,7 @@ view CallScreen(number: Int) at "/calls/{number}" in ShopLayout {
     entries={@entries}
     heard={edit @heard}
     note={edit @note}
+    is_ending={edit @is_ending}
   />
 }
 
@@ -74,6 +81,7 @@ view CallForm(
   entries: List<ShownEntry>,
   edit heard: Heard,
   edit note: Text,
+  edit is_ending: Bool,
 ) {
   live saved = sheet.worksheet
   live outcome = outcome_of(@saved, @heard.replies, @heard.typed_limit)
@@ -82,7 +90,14 @@ view CallForm(
     decisions.on_ticket(quote(@saved), entries, event => decisions.stops_a_call(event, @answered))
 
   fn save() {
-    await @decision.make(seen => await Server.callbacks.record(number, seen, @outcome.call, @note))
+    @is_ending = true
+    await @decision.make(seen => {
+      await Server.callbacks.record(number, seen, @outcome.call, @note)
+    }) catch error {
+      @is_ending = false
+      fail error
+    }
+
     @heard = Heard {}
     await next_draw()
     toasts.show("The call with {sheet.details.customer} is saved.", kind: :success)
@@ -90,7 +105,9 @@ view CallForm(
   }
 
   <div class="with-aside call">
-    <Questions saved={@saved} after={@outcome.worksheet} replies={edit @heard.replies}/>
+    <fieldset disabled={@is_ending}>
+      <Questions saved={@saved} after={@outcome.worksheet} replies={edit @heard.replies}/>
+    </fieldset>
     <form class="card" on.submit={await save()}>
       <h2>"After this call"</h2>
       <Spending sheet={@outcome.worksheet}/>
