@@ -1,5 +1,6 @@
 import test_tabs { BrowserTab, css }
 import server/scenarios { wait }
+import ./account { sign_in_by_form }
 import ./main { play }
 import ./shop { Shop, intake_for, open_shop }
 import ./tickets
@@ -49,5 +50,42 @@ test "a ticket is found by its name or number, and by its phone only at the coun
     for phone in ["555-0177", "5035550177"] {
       expect search_for(counter, phone) == ["Zoë"] and search_for(bench, phone).is_empty()
     }
+  })
+}
+
+// ## On a shared computer
+
+const dees_phone = "555-0188"
+
+// Returns the counter's tab, at the call list.
+fn shop_with_dee() -> BrowserTab {
+  shop = open_shop()
+  _ = shop.cleo.send(Server.tickets.check_in(intake_for("Dee", dees_phone), 100))
+  _ = shop.check_in("Ann", 100)
+  shop.cleo.open_tab("/calls")
+}
+
+fn shows_the_number(tab: BrowserTab) -> Bool { tab.screen().contains("0188") }
+
+test "Back returns the counter to their search, and shows a mechanic none of it" with test_tabs {
+  play(() => {
+    tab = shop_with_dee()
+    tab.click("Tickets")
+    expect search_for(tab, dees_phone) == ["Dee"]
+    tab.click("Dee")
+    tab.back()
+    expect tab.value("Search") == dees_phone and customers(tab) == ["Dee"]
+    expect shows_the_number(tab)
+    for link in ["Dee", "Calls", "Sign out"] { tab.click(link) }
+
+    sign_in_by_form(tab, "Max", "a-password")
+    var visited = List<Text>()
+    for step in 0..8 {
+      if step < 4 { tab.back() } else { tab.forward() }
+      expect not shows_the_number(tab) and not tab.address().contains("0188")
+      visited.push(Text(tab.address().cut('?').0))
+    }
+
+    expect visited[..4] == ["/calls", "/tickets/101", "/tickets", "/calls"]
   })
 }
