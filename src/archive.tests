@@ -1,7 +1,8 @@
-import test_tabs { BrowserTab, css }
-import server/scenarios { wait }
+import test_tabs { BrowserTab, TabStorageArea, css }
+import server/scenarios { becomes_true, wait }
 import ./account { sign_in_by_form }
 import ./main { play }
+import ./people { end_session }
 import ./shop { Shop, intake_for, open_shop }
 import ./tickets
 
@@ -57,19 +58,20 @@ test "a ticket is found by its name or number, and by its phone only at the coun
 
 const dees_phone = "555-0188"
 
-// Returns the counter's tab, at the call list.
-fn shop_with_dee() -> BrowserTab {
+// The tab is the counter's.
+fn shop_with_dee() -> (Shop, BrowserTab) {
   shop = open_shop()
   _ = shop.cleo.send(Server.tickets.check_in(intake_for("Dee", dees_phone), 100))
   _ = shop.check_in("Ann", 100)
-  shop.cleo.open_tab("/calls")
+  tab = shop.cleo.open_tab("/calls")
+  (shop, tab)
 }
 
 fn shows_the_number(tab: BrowserTab) -> Bool { tab.screen().contains("0188") }
 
 test "Back returns the counter to their search, and shows a mechanic none of it" with test_tabs {
   play(() => {
-    tab = shop_with_dee()
+    (_, tab) = shop_with_dee()
     tab.click("Tickets")
     expect search_for(tab, dees_phone) == ["Dee"]
     tab.click("Dee")
@@ -88,4 +90,76 @@ test "Back returns the counter to their search, and shows a mechanic none of it"
 
     expect visited[..4] == ["/calls", "/tickets/101", "/tickets", "/calls"]
   })
+}
+
+type Move = search(is_phone: Bool) | sort | open_ticket | go_to_tickets | back | reload
+type Moves = List<Move> where it.size <= 5
+type Leaving = signs_out | session_ends | signs_out_elsewhere
+
+fn is_at_tickets(tab: BrowserTab) -> Bool { tab.address().cut('?').0 == "/tickets" }
+
+// The counter gets each step's own search back, and the next person finds none of them anywhere.
+fn try_a_shared_tab(moves: [Move], leaving: Leaving) {
+  (shop, tab) = shop_with_dee()
+  tab.click("Tickets")
+  var steps: List<Text> = ["", ""], at = 1  // What was searched for at each step of the history.
+  for move in moves {
+    match move {
+      :search(is_phone) if is_at_tickets(tab) => {
+        steps[at] = if is_phone { dees_phone } else { "dee 0188" }
+        _ = search_for(tab, steps[at])
+      }
+      :sort if is_at_tickets(tab) => tab.click("Customer")
+      :open_ticket | :go_to_tickets if is_at_tickets(tab) == (move is :open_ticket) => {
+        tab.click(if move is :open_ticket { "Dee" } else { "Tickets" })
+        at += 1
+        steps = steps[..at] + [""]
+      }
+      :back if at > 1 => {
+        tab.back()
+        at -= 1
+      }
+      :reload => tab.reload()
+      else => {}
+    }
+
+    expect not tab.address().contains("0188")
+    if is_at_tickets(tab) {
+      expect tab.value("Search") == steps[at]
+      expect customers(tab).size == (if steps[at].is_empty() { 2 } else { 1 })
+    }
+  }
+
+  match leaving {
+    :signs_out => tab.click("Sign out")
+    :session_ends => end_session("Cleo")
+    :signs_out_elsewhere => shop.cleo.open_tab("/calls").click("Sign out")
+  }
+
+  expect becomes_true(5s, () => tab.is_visible("Sign in")) and not shows_the_number(tab)
+  sign_in_by_form(tab, "Max", "a-password")
+  for step in 0..at + steps.size {
+    expect not shows_the_number(tab) and not is_stored(tab)
+    if step < at { tab.back() } else { tab.forward() }
+  }
+}
+
+fn is_stored(tab: BrowserTab) -> Bool {
+  TabStorageArea.all.any(area => {
+    tab.stored_keys(area).any(key => tab.stored(area, key) is some(text) and text.contains("0188"))
+  })
+}
+
+test "a search is its own person's, whatever they do next" (moves: Moves, leaving: Leaving)
+    with test_tabs {
+  set_time_limit(2m)
+  play(() => try_a_shared_tab([Move.search(true)] + moves, leaving))
+}
+
+test "each step of the history keeps its search, until someone else signs in" with test_tabs {
+  leaving = each(Leaving.all)
+  moves: List<Move> = [
+    :search(true), :open_ticket, :go_to_tickets, :search(false), :reload, :back, :back,
+  ]
+  play(() => try_a_shared_tab(moves, leaving))
 }
