@@ -18,6 +18,7 @@
 .people > li > button { position: absolute; inset-inline-end: 0 }
 .plain-page { padding-block: min(12vh, 6rem) }
 .short { max-width: 28rem }
+.archive { display: block; max-width: none }
 
 .tag { color: var(--muted-foreground); font-weight: 500; font-variant-numeric: tabular-nums; white-space: nowrap }
 .facts { display: flex; flex-wrap: wrap; gap: .15rem 1.25rem }

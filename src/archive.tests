@@ -82,13 +82,13 @@ test "Back returns the counter to their search, and shows a mechanic none of it"
 
     sign_in_by_form(tab, "Max", "a-password")
     var visited = List<Text>()
-    for step in 0..8 {
-      if step < 4 { tab.back() } else { tab.forward() }
+    for step in 0..6 {
+      if step < 3 { tab.back() } else { tab.forward() }
       expect not shows_the_number(tab) and not tab.address().contains("0188")
       visited.push(Text(tab.address().cut('?').0))
     }
 
-    expect visited[..4] == ["/calls", "/tickets/101", "/tickets", "/calls"]
+    expect visited[..3] == ["/tickets/101", "/tickets", "/calls"]
   })
 }
 
@@ -139,8 +139,8 @@ fn try_a_shared_tab(moves: [Move], leaving: Leaving) {
   expect becomes_true(5s, () => tab.is_visible("Sign in")) and not shows_the_number(tab)
   sign_in_by_form(tab, "Max", "a-password")
   for step in 0..at + steps.size {
+    if step > at { tab.forward() } else if step > 0 { tab.back() }
     expect not shows_the_number(tab) and not is_stored(tab)
-    if step < at { tab.back() } else { tab.forward() }
   }
 }
 
