@@ -1,5 +1,5 @@
 import test_tabs { BrowserTab, TabStorageArea, css }
-import server/scenarios { becomes_true, wait }
+import server/scenarios { TestClient, becomes_true, wait }
 import ./account { sign_in_by_form }
 import ./main { play }
 import ./people { end_session }
@@ -50,6 +50,37 @@ test "a ticket is found by its name or number, and by its phone only at the coun
     expect search_for(bench, "zoe") == ["Zoë"] and search_for(bench, "#102") == ["Ann"]
     for phone in ["555-0177", "5035550177"] {
       expect search_for(counter, phone) == ["Zoë"] and search_for(bench, phone).is_empty()
+    }
+  })
+}
+
+// ## Phone numbers
+
+fn found_by(client: TestClient, search: Str) -> List<Text> {
+  client.send(Server.archive.search(Query { search })).rows.map(row => row.customer).sorted()
+}
+
+test "a phone number is found however it was punctuated, but no country code is guessed" {
+  play(() => {
+    shop = open_shop()
+    phones = [("Pat", "5035550177"), ("Quin", "(503) 555-0177"), ("Rae", "503.555.0199")]
+    for (name, phone) in phones {
+      _ = shop.cleo.send(Server.tickets.check_in(intake_for(name, phone), 100))
+    }
+
+    cases: List<(Text, List<Text>)> = [
+      ("503-555-0177", ["Pat", "Quin"]),
+      ("503.555.0177", ["Pat", "Quin"]),
+      ("(503) 555-0177", ["Pat", "Quin"]),
+      ("555-0177", ["Pat", "Quin"]),
+      ("5035550177", ["Pat", "Quin"]),
+      ("555-0199", ["Rae"]),
+      ("Pat 555-0177", ["Pat"]),
+      ("+1-503-555-0177", []),
+      (".", ["Rae"]),
+    ]
+    for (search, names) in cases {
+      expect found_by(shop.cleo, search) == names and found_by(shop.max, search).is_empty()
     }
   })
 }
