@@ -1,5 +1,6 @@
 import test_tabs { BrowserTab, TabStorageArea, css }
 import server/scenarios { TestClient, becomes_true, wait }
+import ../share/worksheet { Worksheet }
 import ./account { sign_in_by_form }
 import ./main { play }
 import ./people { end_session }
@@ -83,6 +84,53 @@ test "a phone number is found however it was punctuated, but no country code is 
       expect found_by(shop.cleo, search) == names and found_by(shop.max, search).is_empty()
     }
   })
+}
+
+table Mark  | text: Str {
+  nothing   | ""
+  dash      | "-"
+  long_dash | "–"
+  dot       | "."
+  open      | "("
+  close     | ")"
+  plus      | "+"
+}
+
+// Each digit comes after a mark. With only two digits to choose from, numbers often overlap.
+type Written = List<(Mark, Bool)> where 1 <= it.size <= 10
+
+fn written(number: Written) -> Text {
+  number.map(((mark, is_seven)) => "{mark.text}{if is_seven { 7 } else { 5 }}").join("")
+}
+
+fn is_found(phone: Str, search: Str) -> Bool {
+  ticket = Ticket {
+    details: intake_for("Ann").details,
+    worksheet: Worksheet { limit: 0 },
+    checked_in: Clock.now(),
+  }
+
+  has_words(101, ticket, phone, Query { search }.search_words())
+}
+
+test "a number is found just if its digits are together in the phone's, whatever the marks" (
+  phone: Written,
+  typed: Written,
+  last: Mark,
+) {
+  (saved, wanted) = (phone.map(it => it.1), typed.map(it => it.1))
+  var is_there = false
+  for start in 0..=saved.size - wanted.size {
+    if saved[start..start + wanted.size] == wanted { is_there = true }
+  }
+
+  expect is_found(written(phone), "{written(typed)}{last.text}") == is_there
+  expect not is_found(written(phone), "{written(typed)}x")
+}
+
+test "marks are ignored only in a phone number, and only with a digit" {
+  expect is_found("555-0142", "101") and not is_found("555-0142", "1-01")
+  expect is_found("555-0142", "-") and not is_found("5550142", each("-", "()", "+", "555/0142"))
 }
 
 // ## On a shared computer
