@@ -35,7 +35,7 @@ fn Listing.new(number: Int, ticket: Ticket) -> Listing {
 }
 
 export query search(user: User, db: State, query: Query) -> ServerPage<Listing> {
-  words = query.search_words()
+  words = words_of(query)
   tickets = access.all_tickets(db, user)
 
   // privacy.stet's proof can follow the phone numbers through a `map`, but not through a loop.
@@ -68,10 +68,29 @@ fn page_of_matches(
   query.page_of(found)
 }
 
-// A phone number is found with its punctuation or without.
-fn has_words(number: Int, ticket: Ticket, phone: Str, words: [Text]) -> Bool {
-  digits = phone.bytes.filter(byte => byte.is_digit()).utf8_lossy()
-  details = ticket.details
+// The search's words, under the digits that they'd dial, or under none. A request can write the
+// same digits in 100,000 ways, and this way each ticket is tried once for them all.
+type Words = Map<Text?, List<Text>>
+
+fn words_of(query: Query) -> Words {
+  var words = Words()
+  for word in query.search_words() {
+    is_number = word.bytes.any(byte => byte.is_digit())
+      and word.bytes.all(byte => byte is '0'..='9' | '-' | '.' | '(' | ')' | '+')
+    words.get_or_insert(if is_number { digits_of(word) } else { none }, []).push(word)
+  }
+
+  words
+}
+
+fn digits_of(text: Str) -> Text { text.bytes.filter(byte => byte.is_digit()).utf8_lossy() }
+
+// A phone number is found however it was punctuated, when it was saved or in the search.
+fn has_words(number: Int, ticket: Ticket, phone: Str, words: Words) -> Bool {
+  (details, digits) = (ticket.details, digits_of(phone))
   text = text_search.fold("#{number} {details.customer} {details.bicycle} {phone} {digits}")
-  words.all(word => text.contains(word))
+  words.all((dialed, spellings) => {
+    (dialed is some(wanted) and digits.contains(wanted))
+      or spellings.all(word => text.contains(word))
+  })
 }

@@ -110,7 +110,7 @@ fn is_found(phone: Str, search: Str) -> Bool {
     checked_in: Clock.now(),
   }
 
-  has_words(101, ticket, phone, Query { search }.search_words())
+  has_words(101, ticket, phone, words_of(Query { search }))
 }
 
 test "a number is found just if its digits are together in the phone's, whatever the marks" (

@@ -1,5 +1,6 @@
 #!/usr/bin/env python3
 """Sends the built server its largest requests, whose cost a scene can't show."""
+import itertools
 import json
 
 from client import call, finding_of, post, revise, running_server, worksheet
@@ -85,6 +86,16 @@ def the_largest_ticket_goes_on_the_house():
     assert call("archive/search", query={"search": f"#{number}"})["rows"][0]["bill"] == 0
 
 
+def one_digit_written_every_way_is_found_quickly():
+    for _ in range(2_000):
+        check_in(0, [])
+    words = ["5" + "".join(marks) for marks in itertools.product("-.()+", repeat=7)]
+    tries = [post("archive/search", {"query": {"search": " ".join(words)}}) for _ in range(5)]
+    for status, text, _ in tries:
+        assert status == 200 and json.loads(text)["total"] >= 2_000, (status, text[:200])
+    assert min(seconds for _, _, seconds in tries) < 0.5, [seconds for _, _, seconds in tries]
+
+
 def sample_requests():
     """A valid request, about a new ticket, to each of the shop's exports that takes some text."""
     finding = {"title": "Wheel", "price": 50, "note": ""}
@@ -166,3 +177,4 @@ with running_server():
     for _ in range(10):
         finish(check_in(100, [{"title": f"Spoke {i}", "price": 1} for i in range(100)]))
     no_request_holds_up_the_shop()
+    one_digit_written_every_way_is_found_quickly()
