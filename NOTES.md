@@ -1,10 +1,7 @@
 # Notes
 
 ## Open questions for the owner
-- Should a repair that's on the house go ahead of an unanswered one above it? The ticket says that it "can be
-  started at once", but the brief says that a lesser repair never jumps an unanswered one, and that rule was
-  kept. So it waits its turn, like any $0 repair. It's listed in that call, but needs no answer of its own. A
-  mechanic who wants to start it sooner can move it up.
+None.
 
 ## Rules that always hold
 
@@ -26,6 +23,9 @@
 Nobody gets in without an invitation, and a visitor sees nothing of the shop's. Customers have no
 accounts.
 
+A mechanic can't learn a ticket's phone number from the search, or from what a colleague searched for. What's
+typed there never goes in the address or the browser's history, and isn't shown to whoever signs in next.
+
 ### Money and consent
 - Repairs that are cleared without a call never total more than the limit. A repair that the customer
   said yes to uses none of the limit, and comes on top of it.
@@ -45,6 +45,14 @@ accounts.
   on with one at a price or in words that aren't.
 - A repair's price never goes up while it's marked as finished, and a customer is billed only for finished repairs.
   Half-done work that's refused isn't billed.
+
+### Changes during a call
+- An answer is never saved at the first press if its repair's name, price or words changed while the call
+  screen was open, even across signing in again, and even if they were changed back.
+- A change that stops a press for someone who stayed signed in also stops it after they sign in again. That
+  goes for a hand-back and a mechanic's buttons too. Their ticks and typing are kept.
+- A ticked answer is never dropped without the caller being told, and never passes to another repair, even
+  of the same name.
 
 ### Booked jobs
 - A booked job is a repair with a yes to the price and the words that were typed, and every rule for a yes
@@ -101,6 +109,13 @@ accounts.
   even among those that weren't done.
 - A booking that's saved during a call has the caller go over the repairs again, as a find does. So does
   putting a repair on the house.
+- New words stop a call once, at the first press that answers their repair. So a caller who is stopped, and
+  then answers another repair that has new words, is stopped again.
+- If a repair with a tick is removed, the call screen at once names it, its price and the answer, and says that
+  this won't be saved. The notice stays until the caller leaves, and doesn't disable saving.
+- Nothing can be ticked while a call is being saved or marked as missed.
+- After a mechanic signs in again, their first press on a repair is stopped if it differs from how they left
+  it. That includes a Start that the change brought, but not an edit that was taken back.
 - Any repair on an open ticket can be put on the house, even a finished one, unless it's already $0 or has
   changed since the mechanic saw it. It can still be reworded, renamed, moved and removed like any other.
 - The ticket, the call screen and the receipt label it "On the house", with its last price struck through
@@ -116,7 +131,7 @@ accounts.
 - Raising the price of a repair that's under way stops it, unless a yes covers that price or the
   limit would clear it afresh.
 - Words are compared exactly, so a capital or a space counts, and so does giving words to a repair that had
-  none. A change to one repair's words doesn't interrupt a call's answers to the others.
+  none. New words on a repair that gets no answer don't interrupt a call.
 - A yes that was saved before yeses held their words covers those that its repair had at the upgrade. Work
   that was stopped before then has no mark. No repair that was saved before there were bookings is booked.
   A price that was edited to $0 isn't on the house, whenever it was saved.
@@ -135,3 +150,9 @@ accounts.
   else is unfinished or unanswered is left undone.
 - A new repair's name and price are suggested from finished repairs on the newest 300 tickets. One
   that was on the house is suggested at its last price.
+- Back and a reload bring a search back for the person who typed it, in that tab, until they sign out. A
+  bookmark or a copied address doesn't have it.
+- A search word that has a digit, and otherwise only digits, dashes, dots, parentheses or plus signs, also
+  matches if its digits are together among the phone number's.
+- REVIEWS.md lists smaller points under "For the owner to decide". The owner has left them as built, apart from
+  the ticked No that vanished.

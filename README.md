@@ -2,7 +2,9 @@
 
 A bicycle shop's callback list. The counter checks a bicycle in, with any jobs that the customer books at their price and a spending limit for extras. Mechanics look it over, and add the repairs that they find, in order of importance, or record that there's nothing else. The app clears repairs in that order until the limit is reached, and gathers the rest into one call. The counter records each yes, no or new limit, beginning with the customers whose bicycles have no approved work left, and hands the bicycle back with its bill. A yes covers the price and the words that the caller saw. If an edit stops work that's under way, the bicycle stays until that repair is begun again or put back together. A mechanic can also put a repair on the house, which makes it $0 for good, and the receipt shows what was given.
 
-SPEC.md is the brief. NOTES.md says who may do what, and has the rules and the open questions. REVIEWS.md has the known bugs.
+Counter staff and owners can search Tickets for a phone number, however it's punctuated. The search doesn't guess at a country code that wasn't saved, so +1-503-555-0177 doesn't find 503-555-0177. Search without the code to find both.
+
+SPEC.md is the brief. NOTES.md says who may do what, and has the rules. REVIEWS.md has what the reviews found.
 
 ## Starting it
 
@@ -58,7 +60,7 @@ For particular queries and mutations:
 - A mechanic's or an owner's Nothing else found is accepted just when the bicycle is in To look over. It changes no repair, and goes in the history.
 - On the house is accepted just when a mechanic or an owner asks for it on an open ticket, and the repair is as they saw it and isn't $0. It goes in the history with the repair's name and last price.
 - A valid check-in, booking, call or hand-back from the counter isn't refused. The phone number, the limit, the booked jobs in their order and the answers are saved as they were sent, and a hand-back records the bill for the repairs that the counter saw. Saving the other details, or a correction, as typed is only tested.
-- A call is refused if the limit, or any repair's name, price, place or answer, has changed since the caller saw it. It's also refused if a repair's words have changed since its answer was ticked. **Words that change earlier in the call aren't caught,** and the yes goes to the new ones (bug 1 in REVIEWS.md).
+- A call is refused if the limit, or any repair's name, price, place or answer, isn't what the caller saw. It's also refused if a repair's words aren't those that its answer was ticked for, or if the page says that the caller missed a change. Noticing such a change, as when the words change before the tick or the caller is signing in again, is only tested.
 - An added repair is saved at the price and in the place that were sent, and a move is saved as it was asked. Removing, starting or finishing a repair changes only the one that the mechanic saw, and is refused if it has changed since. Put back together changes only that repair's mark, and goes in the history under the repair's name. That an added repair's words and an edit are saved as typed, and that these mutations accept a valid request, is only tested.
 - No query tells a mechanic anything about a ticket's phone number. That's for the queries that src/privacy.stet lists, which today are all that take the saved data. Just one function can read a saved number, and it gives that only to counter staff and owners. That no mutation copies one elsewhere, or gives it away in a refusal, is only tested. A number that someone types in a note isn't hidden.
 
@@ -71,7 +73,9 @@ For particular queries and mutations:
 src/state.tests breaks each of the rules, and each of those `where`s, on purpose.
 
 ## What's only tested
-Everything on the page, including that it shows the proved figures and sends a yes or a booking with the name, the price and the words that were on the screen. That takes in the check-in form's totals, the Booked and On the house labels, the struck-through prices and the warnings about a bicycle that isn't looked over. Also only tested are the words of refusals and which job they point to, what the history says apart from the bill, a later booking, Nothing else found, Put back together and On the house, a mechanic's out-of-date edit, that a call goes on when another repair's words change, the upgrade of saved data, people acting at once, lost replies, crashes, the workshop board, the search with its column of bills, the suggested prices and the accounts, including that a visitor sees nothing.
+Everything on the page, including that it shows the proved figures and sends a yes or a booking with the name, the price and the words that were on the screen. That takes in the check-in form's totals, the Booked and On the house labels, the struck-through prices and the warnings about a bicycle that isn't looked over. Also only tested are the words of refusals and which job they point to, what the history says apart from the bill, a later booking, Nothing else found, Put back together and On the house, a mechanic's out-of-date edit, the upgrade of saved data, people acting at once, lost replies, crashes, the workshop board, the search with its column of bills and its matching of phone numbers, the suggested prices and the accounts, including that a visitor sees nothing.
+
+src/warnings.tests makes each kind of change under an open call and an open hand-back, and new words under each of a mechanic's buttons. It checks that the first press is stopped just when it should be, whether or not the person had to sign in again. Other scenes check that each tick is saved or named in a notice, and that the next person on a tab finds nothing of a search. No test can see what the browser itself remembers of a field, so the search box asks it not to, with `autocomplete="off"`.
 
 src/model.tests also runs generated days of work on the real server and on a plain model of the shop. After each step it compares what was refused, the repairs with their marks, labels and waived prices, the call list, the workshop and the bills.
 
@@ -83,14 +87,14 @@ src/model.tests also runs generated days of work on the real server and on a pla
 - test/largest.py sends the built server the largest ticket that's allowed, and oversized requests.
 - test/upgrade.py, test/upgrade_second.py and test/upgrade_third.py start the built server on data folders that the first three releases saved.
 
-The page uses Stet's look, data table, sortable list, dialogs, menus, toasts and combobox. The call list isn't a data table, since its order is a rule and each row holds a list. Nor are the bill and the list of people, which have no columns to sort. The workshop isn't a sortable board, since a bicycle's column follows from its repairs and can't be chosen by dragging. The check-in form doesn't use Stet's saved drafts, which would keep a customer's phone number on the device through a sign-out.
+The page uses Stet's look, data table, sortable list, dialogs, menus, toasts and combobox. The call list isn't a data table, since its order is a rule and each row holds a list. Nor are the bill and the list of people, which have no columns to sort. The workshop isn't a sortable board, since a bicycle's column follows from its repairs and can't be chosen by dragging. The check-in form doesn't use Stet's saved drafts, which would keep a customer's phone number on the device through a sign-out. A search is kept in the tab's storage for that account, until it signs out, another signs in or the tab is closed.
 
 ## Putting it online
 Stet's pages are experimental.
 
 The Tickets screen reads every ticket, and the call list and the workshop read every open one. With 50,000 ordinary tickets a search took 50 ms. Each of those screens fails once what it reads is over a request's 256 MiB, and nothing limits how much one member of staff can add.
 
-Back up the data before you upgrade from an earlier release, which can't read what this one saves. A page that was open before the upgrade has to be reloaded.
+Back up the data before you upgrade from an earlier release, which can't read what this one saves. A page that was open before the upgrade has to be reloaded. Earlier releases put searches in the address, so clear the browser's history on any computer that the counter shares with mechanics.
 
 For a hosting service, run `stet release --verify --target x86_64-linux-gnu` and then `stet deploy docker`, which adds a Dockerfile and out/backup. Ship everything in out/, and give it these settings. `stet doc DEPLOY BACKUPS` has the rest.
 - HOST=0.0.0.0 serves other machines, and PORT is 8080 by default. HOSTS lists the names that people call it by, separated by commas, such as notes.example.com or a router's nas.lan or nas.fritz.box. The server refuses any other, apart from an address or a local name such as localhost.

@@ -1,4 +1,5 @@
 # Reviews
+The four bugs below have been fixed, and so has the ticked No that was dropped. The owner has left the other points as built.
 
 ## 2027-01-09, after "On the house"
 
