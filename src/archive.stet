@@ -74,7 +74,9 @@ type Words = Map<Text?, List<Text>>
 
 fn words_of(query: Query) -> Words {
   var words = Words()
-  for word in query.search_words() {
+
+  // `query.search_words()` gives the same words, but takes seconds if there are that many.
+  for word in Set.of(text_search.fold(query.search).words().list()) {
     is_number = word.bytes.any(byte => byte.is_digit())
       and word.bytes.all(byte => byte is '0'..='9' | '-' | '.' | '(' | ')' | '+')
     words.get_or_insert(if is_number { digits_of(word) } else { none }, []).push(word)

@@ -133,6 +133,21 @@ test "marks are ignored only in a phone number, and only with a digit" {
   expect is_found("555-0142", "-") and not is_found("5550142", each("-", "()", "+", "555/0142"))
 }
 
+fn has_the_tables_words(search: Str) -> Bool {
+  query = Query { search }
+  words_of(query).values().flat_map(words => words).sorted() == query.search_words().sorted()
+}
+
+test "a search has the same words as the data table would give it" (search: Text) {
+  expect has_the_tables_words(search) and has_the_tables_words("{search} É \"a b\" e {search}")
+}
+
+test "every character parts words just as it does for the data table" {
+  for code in 0..=0x3000 {
+    expect has_the_tables_words("a{Char.of(code) else panic("not a surrogate")}b")
+  }
+}
+
 // ## On a shared computer
 
 const dees_phone = "555-0188"
