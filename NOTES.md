@@ -110,7 +110,7 @@ typed there never goes in the address or the browser's history, and isn't shown 
 - A booking that's saved during a call has the caller go over the repairs again, as a find does. So does
   putting a repair on the house.
 - New words stop a call once, at the first press that answers their repair. So a caller who is stopped, and
-  then answers another repair that has new words, is stopped again.
+  then answers another repair whose words alone have changed, is stopped again.
 - If a repair with a tick is removed, the call screen at once names it, its price and the answer, and says that
   this won't be saved. The notice stays until the caller leaves, and doesn't disable saving.
 - Nothing can be ticked while a call is being saved or marked as missed.
