@@ -6,8 +6,9 @@ import ../share/call { Verdict }
 import ../share/money { Amount }
 import ../share/repair { Answer }
 import ../share/worksheet { standings }
+import ./account { sign_in_by_form }
 import ./main { play }
-import ./people { invited }
+import ./people { end_session, invited }
 import ./shop { Shop, open_shop, read_repairs, read_spending, says_it_changed, while_signed_out }
 import ./board
 import ./repairs
@@ -694,6 +695,24 @@ test "a change while the caller signs in again stops the first press, and their 
     price: Amount = if meanwhile is :raise { 200 } else { 150 }
     expect shop.cleo.send(Server.history.of_ticket(number))[0].events
       == [:answered("Wheel", price, :yes), :answered("Fork", 300, :no), :noted("Friday")]
+  })
+}
+
+// Run this with `--browser` too. Only then may the server draw the screen, as the built one could.
+test "a call that was loaded and never touched is still warned of a rise during a sign-in"
+    with test_tabs {
+  play(() => {
+    shop = open_shop()
+    shop.find(shop.check_in("Ann", 100), [("Wheel", 150)])
+    tab = invited("Cal", :counter).0.open_tab("/calls/101")
+    end_session("Cal")
+    expect becomes_true(5s, () => tab.is_visible("Sign in"))
+    shop.reprice(101, "Wheel", 200)
+    sign_in_by_form(tab, "Cal", "a-password")
+    wait(1s)
+    tab.click("Yes: Wheel")
+    tab.click("Save the call")
+    expect shop.repair(101, "Wheel").answer is :not_asked and says_it_changed(tab)
   })
 }
 
