@@ -113,6 +113,7 @@ typed there never goes in the address or the browser's history, and isn't shown 
   then answers another repair whose words alone have changed, is stopped again.
 - If a repair with a tick is removed, the call screen at once names it, its price and the answer, and says that
   this won't be saved. The notice stays until the caller leaves, and doesn't disable saving.
+- Reloading the call screen opens it afresh, so earlier changes no longer stop it.
 - Nothing can be ticked while a call is being saved or marked as missed.
 - After a mechanic signs in again, their first press on a repair is stopped if it differs from how they left
   it. That includes a Start that the change brought, but not an edit that was taken back.

@@ -16,8 +16,9 @@ import ./ticket_screen
 import ./workshop_screen
 import ./sign_in { SignInForm }
 
-// The page's settings, which an ordinary app leaves as they are.
-const config = site.Config {}
+// If the server drew a screen that nobody has touched, it would be reloaded when the session ends,
+// and so forget what the person had seen (decisions.stet).
+const config = site.Config { render: :in_browser }
 
 // Each person starts at the list that they work from.
 view Home() at "/" in ShopLayout {
