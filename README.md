@@ -4,7 +4,7 @@ A bicycle shop's callback list. The counter checks a bicycle in, with any jobs t
 
 Counter staff and owners can search Tickets for a phone number, however it's punctuated. The search doesn't guess at a country code that wasn't saved, so +1-503-555-0177 doesn't find 503-555-0177. Search without the code to find both.
 
-SPEC.md is the brief. NOTES.md says who may do what, and has the rules. REVIEWS.md has what the reviews found.
+SPEC.md is the brief. NOTES.md says who may do what, and has the rules.
 
 ## Starting it
 
