@@ -55,6 +55,22 @@ test "a ticket is found by its name or number, and by its phone only at the coun
   })
 }
 
+test "a search is listed 25 at a time, and Back returns to its page" with test_tabs {
+  play(() => {
+    shop = open_shop()
+    for i in 1..=30 { _ = shop.check_in("Pat {i}", 100) }
+    _ = shop.check_in("Quin", 100)
+    newest_first = List.filled_by(30, i => "Pat {30 - i}")
+    tab = shop.cleo.open_tab("/tickets")
+    expect search_for(tab, "Pat") == newest_first[..25]
+    tab.click("Next page")
+    expect customers(tab) == newest_first[25..]
+    tab.click("Pat 5")
+    tab.back()
+    expect tab.value("Search") == "Pat" and customers(tab) == newest_first[25..]
+  })
+}
+
 // ## Phone numbers
 
 fn found_by(client: TestClient, search: Str) -> List<Text> {

@@ -98,6 +98,29 @@ test "a customer leaves the list once they've answered, and goes to the back if 
   })
 }
 
+test "an empty call is refused, and one with only a note sends the customer to the back"
+    with test_tabs {
+  play(() => {
+    shop = open_shop()
+    shop.find(shop.check_in("Ann", 100), [("Wheel", 150)])
+    wait(5m)
+    shop.find(shop.check_in("Bo", 100), [("Fork", 300)])
+    tab = shop.cleo.open_tab("/calls")
+    expect tab.texts(css("h3")) == ["Ann", "Bo"]
+    tab.click("Call Ann about #101")
+    tab.click("Save the call")
+    expect tab.is_visible("Choose an answer, change the limit or add a note.")
+    expect tab.is_enabled("Yes: Wheel")
+
+    tab.type("Note", "Voicemail full")
+    tab.click("Save the call")
+    expect tab.is_visible("The call with Ann is saved.")
+    expect tab.texts(css("h3")) == ["Bo", "Ann"]
+    expect tab.texts(css(".questions dt")) == ["Fork", "Wheel"]
+    expect shop.repair(101, "Wheel").answer is :not_asked
+  })
+}
+
 test "the workshop shows each bicycle at its stage, with the work that's approved" with test_tabs {
   play(() => {
     shop = open_shop()

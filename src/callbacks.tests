@@ -753,6 +753,19 @@ test "a tick on a repair that's removed is named, and doesn't pass to its namesa
   })
 }
 
+test "a caller is still asked before leaving a tick whose repair was removed" with test_tabs {
+  play(() => {
+    shop = open_shop()
+    shop.find(shop.check_in("Ann", 100), [("Wheel", 150)])
+    tab = shop.cleo.open_tab("/calls/101")
+    tab.click("No: Wheel")
+    shop.max.send(Server.repairs.remove(101, Seen.of(shop.repair(101, "Wheel"))))
+    expect becomes_true(5s, () => notices(tab).size == 1)
+    tab.click("No answer")
+    expect tab.is_visible("Leave without saving the customer's answers?")
+  })
+}
+
 type Row = wheel | fork
 type Turn = tick(Row, Verdict) | replace(Row)
 type Turns = List<Turn> where it.size <= 4

@@ -1,5 +1,5 @@
 import tasks
-import test_tabs { open_tab }
+import test_tabs { css, open_tab }
 import server/scenarios { TestClient, anonymous, checkpoint }
 import ./account { mailed_code, signed_in }
 import ./main { play }
@@ -47,6 +47,24 @@ test "the owner invites someone, changes their role, and disables them" with sce
     office.click("Change ann@example.com")
     office.click("Disable")
     expect ann.send(Server.account.me()) fails e and e.kind is :signed_out
+  })
+}
+
+test "an invitation that's withdrawn leaves the list, and its link stops working"
+    with scenarios, test_tabs {
+  play(() => {
+    (office, since) = (signed_in("admin").open_tab("/people"), checkpoint())
+    office.type("Their name", "Kim")
+    office.type("Their email", "kim@example.com")
+    office.click("Invite")
+    expect office.has_text(css(".people li:has(.warning)"), "Kim") and office.is_visible("Invited")
+    code = mailed_code("Kim", since)
+
+    office.click("Change kim@example.com")
+    office.click("Withdraw the invitation")
+    expect office.texts(css(".people small")) == ["admin@example.com"]
+    expect anonymous().send(Server.reset.set_password(code, "a-password")) fails e
+      and e.message == "This link has been used or has expired."
   })
 }
 

@@ -2,13 +2,15 @@
 // it matters to their decision. That holds even if they were signing in again at the time.
 import calls { Edit }
 import test_tabs { BrowserTab }
-import server/scenarios { wait }
+import server/scenarios { becomes_true, wait }
+import ../share/money { Amount }
 import ../share/repair { Repair }
 import ./main { play }
 import ./people { invited }
 import ./repairs { Finding }
-import ./shop { Shop, open_shop, says_it_changed, while_signed_out }
+import ./shop { Shop, intake_for, open_shop, says_it_changed, while_signed_out }
 import ./callbacks
+import ./tickets
 
 with scenarios, test_tabs
 
@@ -248,6 +250,31 @@ test "a double click doesn't get past the warning" {
   })
 }
 
+test "corrected details and Nothing else found stop neither a call nor a hand-back" {
+  is_call = each(false, true)
+  play(() => {
+    shop = open_shop()
+    shop.reprice(shop.check_in("Ann", 0, booked: [("Tune-up", 90)]), "Tune-up", 95)
+    tab = invited("Cal", :counter).0.open_tab(if is_call { "/calls/101" } else { "/tickets/101" })
+    tab.click(if is_call { "Yes: Tune-up" } else { "Hand back" })
+    correction = Edit.of(intake_for("Ann"), intake_for("Ann", "555-0199"))
+    _ = shop.cleo.send(Server.tickets.correct(101, correction))
+    shop.max.send(Server.repairs.find_nothing_else(101))
+    expect becomes_true(
+      5s,
+      () => tab.is_visible("555-0199") and tab.is_visible("Nothing else found"),
+    )
+
+    if is_call {
+      tab.click("Save the call")
+      expect shop.repair(101, "Tune-up").answer == :yes(95, "")
+    } else {
+      tab.click("Close the ticket")
+      expect tab.is_visible("Handed back, with a bill for $0.00")
+    }
+  })
+}
+
 // ## A mechanic's buttons
 
 type Job = start | finish | reopen | unstart | give | remove | put_back_together | revise
@@ -290,4 +317,28 @@ test "a mechanic is stopped just for a change to the repair that they're decidin
 
     press(bicycle, tab, clicks, reworded == "Tube")
   })
+}
+
+// That it doesn't while they're signed out is a limit that the owner has accepted.
+test "an edit that's taken back stops a mechanic, unless they were signed out for both" {
+  is_signed_out = each(false, true)
+  play(() => {
+    bicycle = Bicycle(open_shop())
+    tab = invited("Mia").0.open_tab("/tickets/101")
+    if is_signed_out {
+      while_signed_out(tab, "Mia", () => raise_the_tube_for_a_moment(bicycle.shop))
+    } else {
+      raise_the_tube_for_a_moment(bicycle.shop)
+    }
+
+    press(bicycle, tab, ["Start Tube"], not is_signed_out)
+    expect bicycle.shop.repair(101, "Tube").progress is :started
+  })
+}
+
+fn raise_the_tube_for_a_moment(shop: Shop) {
+  for price in [Amount(20), 18] {
+    shop.reprice(101, "Tube", price)
+    wait(5s)
+  }
 }
