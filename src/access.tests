@@ -4,7 +4,7 @@ import server/access_test { Customer }
 import server/scenarios { TestClient, anonymous, wait }
 import server/two_worlds
 import ../share/call { Call, Quote }
-import ./account { joined, signed_in }
+import ./account { signed_in }
 import ./callbacks
 import ./main { play }
 import ./people { invited }
@@ -130,7 +130,7 @@ const not_for_the_counter = "/_calls/repairs/*"
 // This is called for each of two users, on one server. If the test can't make an export work, it
 // prints a line to add here, and a release waits for that.
 fn set_up_users(name: Str) -> Customer {
-  (user, signed_out, owner) = (joined(name), joined("old-{name}"), signed_in("admin"))
+  (user, signed_out, owner) = (invited(name).0, invited("old-{name}").0, signed_in("admin"))
   expect signed_out.post("/_calls/sign_out", "").status() == 204
   (leaver, leaver_id) = invited("left-{name}", :owner)
   Customer {

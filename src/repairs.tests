@@ -5,9 +5,10 @@ import ../share/call { Verdict }
 import ../share/repair { Answer }
 import ../share/totals
 import ../share/worksheet { standings }
-import ./account { joined, signed_in }
+import ./account { signed_in }
 import ./board
 import ./main { play }
+import ./people { invited }
 import ./shop { Shop, open_shop, read_repairs, read_spending }
 import ./tickets
 
@@ -115,7 +116,7 @@ test "the server refuses to start what the page doesn't offer" {
 
     // A second mechanic who saw it as free is told.
     shop.max.send(starting)
-    expect joined("Mia").send(starting) fails e and e.code == "changed_elsewhere"
+    expect invited("Mia").0.send(starting) fails e and e.code == "changed_elsewhere"
   })
 }
 
@@ -124,7 +125,7 @@ test "a repair can't be started from a screen that hasn't seen it lose its place
     shop = open_shop()
     number = shop.check_in("Ann", 100)
     shop.find(number, [("Chain", 60)])
-    tab = joined("Mia").open_tab("/tickets/{number}")
+    tab = invited("Mia").0.open_tab("/tickets/{number}")
     tab.set_network(:late_request(2s))
     tab.click("Start Chain")
     chain = shop.repair(number, "Chain")
@@ -632,7 +633,7 @@ test "of two gifts, an increase and a yes at once, none is saved over another" {
     shop = open_shop()
     number = shop.check_in("Ann", 0)
     shop.find(number, [("Cable", 8)])
-    (mia, owner, cable) = (joined("Mia"), signed_in("admin"), shop.repair(number, "Cable"))
+    (mia, owner, cable) = (invited("Mia").0, signed_in("admin"), shop.repair(number, "Cable"))
     was = Finding { title: "Cable", price: 8 }
     raising = Server.repairs.revise(number, cable.id, Edit.of(was, Finding { ..was, price: 12 }))
     (giving, calling) = (shop.giving(number, "Cable"), shop.call(number, [("Cable", :yes)]))
@@ -708,7 +709,7 @@ test "On the house asks first, and only gives away the price that the mechanic s
     counter = shop.cleo.open_tab("/tickets/{number}")
     expect not counter.is_visible("More for Cable") and not counter.is_visible("On the house")
 
-    (tab, before) = (joined("Mia").open_tab("/tickets/{number}"), shop.ticket(number))
+    (tab, before) = (invited("Mia").0.open_tab("/tickets/{number}"), shop.ticket(number))
     ask_to_give(tab, "Cable")
     tab.click("Cancel")
     expect shop.ticket(number) == before
