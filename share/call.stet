@@ -1,13 +1,13 @@
 // What a call does to a worksheet. The page uses this too, to show the outcome before it's saved.
 import calls
 import ./money { Amount }
-import ./repair { Answer, Note, Repair, Title }
+import ./repair { Answer, Repair, Title, Words }
 import ./worksheet { Worksheet, committed, max_repairs }
 
 pub type Verdict = yes | no | undecided
 
 // `title`, `price` and `note` are what was on the caller's screen when the customer answered.
-pub data Reply { repair_id: Text, title: Title, price: Amount, note: Note, verdict: Verdict }
+pub data Reply { repair_id: Text, title: Title, price: Amount, note: Words, verdict: Verdict }
 
 pub fn Reply.is_listed_on(self, sheet: Worksheet) -> Bool {
   sheet.repairs.any(repair => repair.id == @repair_id)
@@ -163,8 +163,8 @@ fn Reply.answer(self) -> Answer {
   }
 }
 
-// What a caller goes by. It leaves out the notes, the progress and the stops, so that a mechanic
-// can get on with the work without interrupting a call. Each Reply has its own repair's note.
+// What a caller goes by. It leaves out the words, the progress and the stops, so that a mechanic
+// can get on with the work without interrupting a call. Each Reply has its own repair's words.
 pub data Quote { limit: Amount, repairs: List<Repair> }
 
 pub fn quote(sheet: Worksheet) -> Quote {

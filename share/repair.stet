@@ -6,17 +6,19 @@ import ./money { Amount, Money }
 pub type Title = Text
   where not it.is_blank() and it.char_count() <= 80, "Name the repair in up to 80 characters."
 
-pub type Note = Text where it.char_count() <= 500, "Keep this to 500 characters."
+// What to tell the customer about a repair, which their yes covers exactly. Saved rows and requests
+// have these in fields that are named `note`.
+pub type Words = Text where it.char_count() <= 500, "Keep this to 500 characters."
 
 // A yes holds the price and the words that the caller saw.
-pub type Answer = not_asked | yes(price: Amount, note: Note) | no | undecided
+pub type Answer = not_asked | yes(price: Amount, note: Words) | no | undecided
 
 pub type Progress = not_started | started | done
 
 pub data Repair {
   key id: Text,
   title: Title,
-  note: Note = "",  // The words to tell the customer.
+  note: Words = "",
   price: Amount,
   answer: Answer = :not_asked,
   progress: Progress = :not_started,
@@ -34,8 +36,8 @@ pub data Repair {
       or (not is_stopped_part_way and (answer is :not_asked or covers(answer, price, note))),
     waived_price is none or price == 0
 
-pub fn covers(answer: Answer, price: Amount, note: Str) -> Bool {
-  answer is :yes(agreed, heard) and price <= agreed and note == heard
+pub fn covers(answer: Answer, price: Amount, words: Str) -> Bool {
+  answer is :yes(agreed, heard) and price <= agreed and words == heard
 }
 
 pub fn Repair.has_begun(self) -> Bool { @progress is not :not_started }
@@ -86,7 +88,7 @@ type AnswerV1 = not_asked | yes(Amount) | no | undecided
 data RepairV1 {
   key id: Text,
   title: Title,
-  note: Note = "",
+  note: Words = "",
   price: Amount,
   answer: AnswerV1 = :not_asked,
   progress: Progress = :not_started,

@@ -70,10 +70,10 @@ fn page_of_matches(
 
 // The search's words, under the digits that they'd dial, or under none. A request can write the
 // same digits in 100,000 ways, and this way each ticket is tried once for them all.
-type Words = Map<Text?, List<Text>>
+type SearchWords = Map<Text?, List<Text>>
 
-fn words_of(query: Query) -> Words {
-  var words = Words()
+fn words_of(query: Query) -> SearchWords {
+  var words = SearchWords()
 
   // `query.search_words()` gives the same words, but takes seconds if there are that many.
   for word in Set.of(text_search.fold(query.search).words().list()) {
@@ -88,7 +88,7 @@ fn words_of(query: Query) -> Words {
 fn digits_of(text: Str) -> Text { text.bytes.filter(byte => byte.is_digit()).utf8_lossy() }
 
 // A phone number is found however it was punctuated, when it was saved or in the search.
-fn has_words(number: Int, ticket: Ticket, phone: Str, words: Words) -> Bool {
+fn has_words(number: Int, ticket: Ticket, phone: Str, words: SearchWords) -> Bool {
   (details, digits) = (ticket.details, digits_of(phone))
   text = text_search.fold("#{number} {details.customer} {details.bicycle} {phone} {digits}")
   words.all((dialed, spellings) => {

@@ -6,7 +6,7 @@ must only panic explicitly
 
 import calls
 import ../share/money { Amount }
-import ../share/repair { Note, Progress, Repair, Title, covers }
+import ../share/repair { Progress, Repair, Title, Words, covers }
 import ../share/worksheet
 import ../share/worksheet { Standing, Worksheet, max_repairs }
 import ./titles
@@ -56,7 +56,7 @@ pub fn remove(edit sheet: Worksheet, id: Str) {
 }
 
 // Other words than a yes was given to stop any work that's under way.
-pub fn describe(edit sheet: Worksheet, id: Str, title: Title, note: Note) {
+pub fn describe(edit sheet: Worksheet, id: Str, title: Title, note: Words) {
   claim succeeds
     == (find(old sheet, id) is some(was)
       and not (note != was.note and was.answer is :yes(_, _) and was.progress is :done)

@@ -2,14 +2,13 @@
 import calls { Seen }
 import server/backend { Tx, User }
 import ../share/call { Call, Quote }
-import ../share/repair { Note }
 import ../share/worksheet { Worksheet }
 import ./access
 import ./account
 import ./change_rules
 import ./history { Event }
 import ./state { State }
-import ./ticket { Attempt, Details, Phone, Reach, Ticket }
+import ./ticket { Attempt, Details, Phone, Reach, Remark, Ticket }
 
 pub data CallSheet { details: Details, phone: Phone, worksheet: Worksheet, is_looked_over: Bool }
 
@@ -33,7 +32,8 @@ export query sheet(user: User, db: State, number: Int) -> CallSheet {
   }
 }
 
-// `seen` is none if the page knows of a change that the caller hasn't been warned of.
+// `seen` is none if the page knows of a change that the caller hasn't been warned of. `note` is
+// the caller's own, and has nothing to do with the words in each of the outcome's replies.
 export mutation record(
   user: User,
   edit db: State,
@@ -41,7 +41,7 @@ export mutation record(
   number: Int,
   seen: Seen<Quote?>,
   outcome: Call,
-  note: Note,
+  note: Remark,
 ) {
   // A call is saved just when it's in order, has something to record, and is up to date.
   claim succeeds
@@ -71,13 +71,13 @@ export mutation record(
   history.save(edit db, tx, number, ticket, events)
 }
 
-fn events_of(outcome: Call, before: Worksheet, note: Note) -> List<Event> {
+fn events_of(outcome: Call, before: Worksheet, remark: Remark) -> List<Event> {
   claim result.is_empty()
     == ((every repair in before.repairs {
       every reply in outcome.replies { reply.repair_id != repair.id }
     })
       and outcome.limit == before.limit
-      and note.is_blank())
+      and remark.is_blank())
 
   var events = List<Event>()
   for repair in before.repairs {
@@ -86,7 +86,7 @@ fn events_of(outcome: Call, before: Worksheet, note: Note) -> List<Event> {
   }
 
   if outcome.limit != before.limit { events.push(:limit_changed(before.limit, outcome.limit)) }
-  if not note.is_blank() { events.push(:noted(note)) }
+  if not remark.is_blank() { events.push(:noted(remark)) }
   events
 }
 
@@ -120,7 +120,7 @@ export mutation miss(
   edit tx: Tx,
   number: Int,
   left_message: Bool,
-  note: Note,
+  note: Remark,
 ) {
   ticket = access.ticket_to_change(db, user, number, :customers)
   save_attempt(
@@ -133,9 +133,16 @@ export mutation miss(
   )
 }
 
-fn save_attempt(edit db: State, tx: Tx, number: Int, take ticket: Ticket, reach: Reach, note: Str) {
+fn save_attempt(
+  edit db: State,
+  tx: Tx,
+  number: Int,
+  take ticket: Ticket,
+  reach: Reach,
+  remark: Str,
+) {
   ticket.last_attempt = Attempt { reach, user_id: tx.user_id, at: tx.now }
   var events: List<Event> = [:attempted(reach)]
-  if not note.is_blank() { events.push(:noted(note)) }
+  if not remark.is_blank() { events.push(:noted(remark)) }
   history.save(edit db, tx, number, ticket, events)
 }

@@ -2,7 +2,7 @@
 import calls { Edit, Seen }
 import server/backend { Tx, User }
 import ../share/money { Amount }
-import ../share/repair { Note, Progress, Repair, Title }
+import ../share/repair { Progress, Repair, Title, Words }
 import ../share/worksheet { Worksheet }
 import ./access
 import ./bench
@@ -11,7 +11,7 @@ import ./history { Event }
 import ./state { State }
 
 // What a mechanic writes down about a repair, or the counter about a job that it books.
-pub data Finding { title: Title, price: Amount, note: Note = "" }
+pub data Finding { title: Title, price: Amount, note: Words = "" }
 
 // `above` is the id of the repair that this one matters more than, or none to put it last.
 export mutation add(

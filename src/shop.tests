@@ -4,7 +4,7 @@ import test_tabs { BrowserTab, css, role }
 import server/scenarios { TestClient, becomes_true, wait }
 import ../share/call { Call, Reply, Verdict, quote }
 import ../share/money { Amount }
-import ../share/repair { Note, Progress, Repair }
+import ../share/repair { Progress, Repair, Words }
 import ../share/stage { Stage }
 import ./account { sign_in_by_form }
 import ./board
@@ -64,10 +64,13 @@ pub fn Shop.reprice(self, number: Int, title: Str, price: Amount) {
   _ = @max.send(Server.repairs.revise(number, repair.id, Edit.of(was, Finding { ..was, price })))
 }
 
-pub fn Shop.reword(self, number: Int, title: Str, note: Note) {
+pub fn Shop.reword(self, number: Int, title: Str, words: Words) {
   repair = @repair(number, title)
   was = Finding { title, price: repair.price, note: repair.note }
-  _ = @max.send(Server.repairs.revise(number, repair.id, Edit.of(was, Finding { ..was, note })))
+  _ = @max.send(Server.repairs.revise(number, repair.id, Edit.of(was, Finding {
+    ..was,
+    note: words,
+  })))
 }
 
 // Makes up a "Put back together" from the repair as it is now, for someone to send.

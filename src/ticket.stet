@@ -1,5 +1,4 @@
 // A ticket is one bicycle's stay in the shop.
-import ../share/repair { Note }
 import ../share/stage { Stage }
 import ../share/worksheet { Worksheet }
 
@@ -12,8 +11,11 @@ pub type Phone = Text
 pub type Bicycle = Text
   where not it.is_blank() and it.char_count() <= 80, "Describe the bicycle in up to 80 characters."
 
+// What's jotted down at check-in or during a call. Unlike a repair's Words, it binds nobody.
+pub type Remark = Text where it.char_count() <= 500, "Keep this to 500 characters."
+
 // `request` is what the customer brought the bicycle in for.
-pub data Details { customer: CustomerName, bicycle: Bicycle, request: Note = "" }
+pub data Details { customer: CustomerName, bicycle: Bicycle, request: Remark = "" }
 
 // How far someone got with a call that hasn't brought an answer.
 pub type Reach = dialing | no_answer | left_message

@@ -3,7 +3,7 @@ import editing { Draft }
 import icons { Icon }
 import widgets/dialog
 import ../../share/money { Amount, Money }
-import ../../share/repair { Note, Title }
+import ../../share/repair { Title, Words }
 import ../../src/repairs { Finding }
 import ../../src/tickets
 import ./layout { Field }
@@ -39,7 +39,7 @@ pub view BookingDialog(number: Int, on.close) {
 }
 
 // A job on the check-in form. The id keeps its row apart from the others as they're removed.
-pub data JobRow { key id: Int, title: Title, price: Amount, note: Note = "" }
+pub data JobRow { key id: Int, title: Title, price: Amount, note: Words = "" }
 
 pub view JobRows(edit jobs: Draft<List<JobRow>>) {
   fn add_row() {
@@ -98,7 +98,7 @@ view JobFields(
   id: HtmlName,
   edit title: Draft<Title>,
   edit price: Draft<Amount>,
-  edit note: Draft<Note>,
+  edit note: Draft<Words>,
 ) {
   <div class="job-fields">
     <TitleField

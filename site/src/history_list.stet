@@ -22,8 +22,8 @@ fn describe(event: Event) -> Text {
     :checked_in(limit) => "Checked in with a limit of {dollars(limit)}"
     :corrected => "Edited the details"
     :booked(title, price, "") => "Booked “{title}” at {dollars(price)}"
-    :booked(title, price, note) =>
-      "Booked “{title}” at {dollars(price)}, with the words {quoted(note)}"
+    :booked(title, price, words) =>
+      "Booked “{title}” at {dollars(price)}, with the words {quoted(words)}"
     :found(title, price) => "Found “{title}”, {dollars(price)}"
     :found_nothing_else => "Nothing else found"
     :renamed(from, to) => "Renamed “{from}” to “{to}”"
@@ -47,7 +47,7 @@ fn describe(event: Event) -> Text {
     :answered(title, price, :no) => "Customer said no to “{title}” at {dollars(price)}"
     :answered(title, price, :undecided) => "Customer is undecided on “{title}” at {dollars(price)}"
     :limit_changed(from, to) => "Limit changed from {dollars(from)} to {dollars(to)}"
-    :noted(note) => "Note: {note}"
+    :noted(remark) => "Note: {remark}"
     :handed_back(bill) => "Handed back, with a bill for {dollars(bill)}"
   }
 }

@@ -12,8 +12,8 @@ pub view Price(repair: Repair) {
 }
 
 // What to tell the customer about a repair, as it's given in a sentence.
-pub fn quoted(note: Str) -> Text {
-  if note.is_empty() { "blank" } else { "“{note}”" }
+pub fn quoted(words: Str) -> Text {
+  if words.is_empty() { "blank" } else { "“{words}”" }
 }
 
 pub view AmountField(label: Str, hint: Str = "", ...input) {
