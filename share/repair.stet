@@ -36,6 +36,11 @@ pub data Repair {
       or (not is_stopped_part_way and (answer is :not_asked or covers(answer, price, note))),
     waived_price is none or price == 0
 
+// What's typed about a repair when it's found, booked or edited.
+pub data Terms { title: Title, price: Amount, note: Words = "" }
+
+pub fn Repair.terms(self) -> Terms { Terms { title: @title, price: @price, note: @note } }
+
 pub fn covers(answer: Answer, price: Amount, words: Str) -> Bool {
   answer is :yes(agreed, heard) and price <= agreed and words == heard
 }

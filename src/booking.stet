@@ -4,27 +4,26 @@ must only panic explicitly
 import calls
 import server/backend { Tx }
 import ../share/money { Amount }
-import ../share/repair { Repair }
+import ../share/repair { Repair, Terms }
 import ../share/stage
 import ../share/totals
 import ../share/worksheet { Worksheet }
 import ./bench
 import ./change_rules { has_distinct_ids }
-import ./repairs { Finding }
 import ./titles
 
-pub fn add(edit sheet: Worksheet, id: Str, job: Finding) {
+pub fn add(edit sheet: Worksheet, id: Str, job: Terms) {
   claim succeeds == (old sheet.repairs.size < 100 and bench.is_free(old sheet.repairs, job.title))
   claim if succeeds { is_added(old sheet, sheet, job) }
   claim if succeeds and has_distinct_ids(old sheet) { has_distinct_ids(sheet) }
 
-  Finding { title, price, note } = job
+  Terms { title, price, note } = job
   repair = Repair { id, title, price, note, answer: :yes(price, note), is_booked: true }
   bench.add(edit sheet, repair, none)
 }
 
 // A new ticket's worksheet. A refusal names the field of the job that it's about.
-pub fn at_check_in(edit tx: Tx, limit: Amount, jobs: [Finding]) -> Worksheet {
+pub fn at_check_in(edit tx: Tx, limit: Amount, jobs: [Terms]) -> Worksheet {
   claim succeeds == are_bookable(jobs)
   claim if succeeds { has_just(result, limit, jobs) and has_distinct_ids(result) }
 
@@ -43,7 +42,7 @@ pub fn at_check_in(edit tx: Tx, limit: Amount, jobs: [Finding]) -> Worksheet {
 }
 
 // The harm that a booking must never do, whatever is already on the ticket.
-pub proof fn disturbs_nothing(before: Worksheet, after: Worksheet, job: Finding) {
+pub proof fn disturbs_nothing(before: Worksheet, after: Worksheet, job: Terms) {
   require is_added(before, after, job)
 
   claim after.lines()[..before.repairs.size] == before.lines()
@@ -59,7 +58,7 @@ pub proof fn disturbs_nothing(before: Worksheet, after: Worksheet, job: Finding)
 
 // ## What the claims go by
 
-pub spec fn are_bookable(jobs: [Finding]) -> Bool {
+pub spec fn are_bookable(jobs: [Terms]) -> Bool {
   jobs.size <= 100 and every later in 0..jobs.size {
     every earlier in 0..later {
       titles.key(jobs[earlier].title) != titles.key(jobs[later].title)
@@ -68,20 +67,20 @@ pub spec fn are_bookable(jobs: [Finding]) -> Bool {
 }
 
 // Whether the worksheet has that limit and those jobs, in the order that they were typed.
-pub spec fn has_just(sheet: Worksheet, limit: Amount, jobs: [Finding]) -> Bool {
+pub spec fn has_just(sheet: Worksheet, limit: Amount, jobs: [Terms]) -> Bool {
   sheet.limit == limit
     and sheet.repairs.size == jobs.size
     and every at, job in jobs { is_for(sheet.repairs[at], job) }
 }
 
 // Whether `after` is `before` with that job at its end, and differs in nothing else.
-pub spec fn is_added(before: Worksheet, after: Worksheet, job: Finding) -> Bool {
+pub spec fn is_added(before: Worksheet, after: Worksheet, job: Terms) -> Bool {
   last = after.repairs.last() else return false
   after.limit == before.limit and after.repairs == before.repairs + [last] and is_for(last, job)
 }
 
 // Whether that's the job as it was typed, with a yes to just that price and those words.
-pub spec fn is_for(repair: Repair, job: Finding) -> Bool {
+pub spec fn is_for(repair: Repair, job: Terms) -> Bool {
   repair.is_booked
     and repair.title == job.title
     and repair.price == job.price

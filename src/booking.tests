@@ -37,8 +37,8 @@ test "a later booking goes last, waits its turn, and leaves the call list as it 
     expect standings(shop.ticket(101).worksheet) == [:declined, :agreed]
 
     bell = shop.repair(101, "Bell")
-    was = Finding { title: "Bell", price: 10 }
-    renaming = Server.repairs.revise(101, bell.id, Edit.of(was, Finding { ..was, title: "Horn" }))
+    was = Terms { title: "Bell", price: 10 }
+    renaming = Server.repairs.revise(101, bell.id, Edit.of(was, Terms { ..was, title: "Horn" }))
     expect shop.max.send(renaming) fails e and e.message.contains("keeps its name")
     expect shop.max.send(Server.repairs.remove(101, Seen.of(bell))) fails e and e.kind is :invalid
     shop.set_progress(101, "Bell", :started)
@@ -55,7 +55,7 @@ test "only the counter and an owner can book, and only while the bicycle is in t
   play(() => {
     shop = open_shop()
     number = shop.check_in("Ann", 0)
-    booking = Server.tickets.book(number, Finding { title: "Bell", price: 10, note: "Brass" })
+    booking = Server.tickets.book(number, Terms { title: "Bell", price: 10, note: "Brass" })
     expect shop.max.send(booking) fails e and e.message == "Only counter staff can do that."
     signed_in("admin").send(booking)
     expect shop.repair(number, "Bell").answer == :yes(10, "Brass")
@@ -88,9 +88,9 @@ test "of two bookings and a find of one name at once, just one is saved" {
     number = shop.check_in("Ann", 0)
     people = [copy shop.cleo, invited("Cal", :counter).0, copy shop.max]
     bells = [
-      Finding { title: "Bell", price: 10 },
-      Finding { title: "bell", price: 12 },
-      Finding { title: "BELL", price: 14 },
+      Terms { title: "Bell", price: 10 },
+      Terms { title: "bell", price: 12 },
+      Terms { title: "BELL", price: 14 },
     ]
     requests = [
       Server.tickets.book(number, bells[0]),
@@ -109,8 +109,8 @@ test "of two bookings and a find of one name at once, just one is saved" {
 
 // ## At check-in
 
-fn numbered_jobs(count: Size) -> List<Finding> {
-  List.filled_by(count, i => Finding { title: "Job {i}", price: 1 })
+fn numbered_jobs(count: Size) -> List<Terms> {
+  List.filled_by(count, i => Terms { title: "Job {i}", price: 1 })
 }
 
 test "a check-in with a job that's refused names that job, and uses no ticket or number" {
@@ -128,7 +128,7 @@ test "a check-in with a job that's refused names that job, and uses no ticket or
       and e.field == "jobs[100].title"
 
     dearest =
-      Server.tickets.check_in(intake_for("Ann"), 50, [Finding { title: "Frame", price: 100_000 }])
+      Server.tickets.check_in(intake_for("Ann"), 50, [Terms { title: "Frame", price: 100_000 }])
     too_dear = dearest.body.replace("100000.00", "100000.01")
     expect too_dear != dearest.body and shop.cleo.post(dearest.path, too_dear).status() == 400
     expect shop.max.send(dearest) fails e and e.kind is :forbidden
@@ -151,7 +151,7 @@ test "a booked job waits behind a more important find, and needs no further answ
   play(() => {
     shop = open_shop()
     number = shop.check_in("Ann", 50, booked: [("Tune-up", 90)])
-    fork = Finding { title: "Cracked fork", price: 300 }
+    fork = Terms { title: "Cracked fork", price: 300 }
     shop.max.send(Server.repairs.add(number, fork, shop.repair(number, "Tune-up").id))
     expect shop.set_progress(number, "Tune-up", :started) fails e and e.kind is :invalid
 

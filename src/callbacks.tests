@@ -4,7 +4,7 @@ import test_tabs { BrowserTab, css }
 import server/scenarios { becomes_true, wait }
 import ../share/call { Verdict }
 import ../share/money { Amount }
-import ../share/repair { Answer }
+import ../share/repair { Answer, Terms }
 import ../share/worksheet { standings }
 import ./account { sign_in_by_form }
 import ./main { play }
@@ -12,7 +12,6 @@ import ./people { end_session, invited }
 import ./shop { Shop, open_shop, read_repairs, read_spending, says_it_changed, while_signed_out }
 import ./board
 import ./repairs
-import ./repairs { Finding }
 import ./tickets
 
 with scenarios
@@ -102,8 +101,8 @@ test "a yes that races an increase never covers the higher price" {
     number = shop.check_in("Ann", 100)
     shop.find(number, [("Wheel", 150)])
     calling = shop.call(number, [("Wheel", :yes)])
-    was = Finding { title: "Wheel", price: 150 }
-    change = Edit.of(was, Finding { ..was, price: 180 })
+    was = Terms { title: "Wheel", price: 150 }
+    change = Edit.of(was, Terms { ..was, price: 180 })
     raising = Server.repairs.revise(number, shop.repair(number, "Wheel").id, change)
     statuses = simulate(only: [], () => {
       tasks.map_index(2, i => {
@@ -252,8 +251,8 @@ test "a yes that was ticked before a renaming doesn't carry over to it" with tes
     shop = open_shop()
     tab = shop.cleo.open_tab("/calls/{anns_ticket(shop)}")
     tab.click("Yes: Wheel")
-    was = Finding { title: "Wheel", price: 150 }
-    change = Edit.of(was, Finding { ..was, title: "Respray" })
+    was = Terms { title: "Wheel", price: 150 }
+    change = Edit.of(was, Terms { ..was, title: "Respray" })
     _ = shop.max.send(Server.repairs.revise(101, shop.repair(101, "Wheel").id, change))
     expect becomes_true(5s, () => tab.is_visible("Yes: Respray"))
     expect tab.attribute("Yes: Respray", "aria-pressed") == "false"
@@ -449,7 +448,7 @@ test "whatever the customer has said is only dropped if the caller agrees, and t
 // Neither repair has an answer, and the bell waits behind the wheel.
 fn new_wheel_and_bell(shop: Shop) -> Int {
   number = shop.check_in("Ann", 100)
-  wheel = Finding { title: "Rear wheel", price: 150, note: "New wheel" }
+  wheel = Terms { title: "Rear wheel", price: 150, note: "New wheel" }
   shop.max.send(Server.repairs.add(number, wheel, none))
   shop.find(number, [("Bell", 5)])
   number
@@ -488,11 +487,11 @@ test "an answer is saved only for the repair as the customer heard it, whatever 
     number = new_wheel_and_bell(shop)
     calling = shop.call(number, [("Rear wheel", verdict)])
     repair = shop.repair(number, edited)
-    was = Finding { title: repair.title, price: repair.price, note: repair.note }
+    was = repair.terms()
     now = match detail {
-      :name => Finding { ..was, title: "Respray" }
-      :price => Finding { ..was, price: 1 }
-      :words => Finding { ..was, note: "Used" }
+      :name => Terms { ..was, title: "Respray" }
+      :price => Terms { ..was, price: 1 }
+      :words => Terms { ..was, note: "Used" }
     }
 
     _ = shop.max.send(Server.repairs.revise(number, repair.id, Edit.of(was, now)))

@@ -5,13 +5,13 @@ import extra/data_table { Query }
 import server/scenarios { kill, start, wait }
 import ../share/call { Verdict }
 import ../share/money { Amount, Money }
-import ../share/repair { Progress, Repair }
+import ../share/repair { Progress, Repair, Terms }
 import ../share/stage { Stage }
 import ../share/worksheet { Worksheet }
 import ./archive
 import ./board
 import ./main { play }
-import ./repairs { Finding }
+import ./repairs
 import ./shop { Shop, open_shop }
 import ./tickets
 
@@ -237,11 +237,11 @@ fn request_for(shop: Shop, bicycle: Bicycle, step: Step, time: Int) -> (Text, Te
   sheet = shop.ticket(number).worksheet
   match step {
     :find(price, above) => {
-      finding = Finding { title: "Job {time}", price: dollars(price) }
+      finding = Terms { title: "Job {time}", price: dollars(price) }
       path_and_body(Server.repairs.add(number, finding, id_at(sheet, above)))
     }
     :book(price, words) => {
-      job = Finding { title: "Job {time}", price: dollars(price), note: words.text }
+      job = Terms { title: "Job {time}", price: dollars(price), note: words.text }
       path_and_body(Server.tickets.book(number, job))
     }
     :find_nothing_else => path_and_body(Server.repairs.find_nothing_else(number))
@@ -272,8 +272,9 @@ fn request_for(shop: Shop, bicycle: Bicycle, step: Step, time: Int) -> (Text, Te
   }
 }
 
+// This doesn't use `Repair.terms`, so that it would notice a slip there.
 fn revision(number: Int, repair: Repair, price: Tens?, words: Words?) -> (Text, Text) {
-  was = Finding { title: repair.title, price: repair.price, note: repair.note }
+  was = Terms { title: repair.title, price: repair.price, note: repair.note }
   var now = copy was
   if price is some(tens) { now.price = dollars(tens) }
   if words is some(chosen) { now.note = chosen.text }

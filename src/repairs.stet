@@ -1,8 +1,7 @@
 // The mechanics' mutations. bench.stet has what each does to a worksheet.
 import calls { Edit, Seen }
 import server/backend { Tx, User }
-import ../share/money { Amount }
-import ../share/repair { Progress, Repair, Title, Words }
+import ../share/repair { Progress, Repair, Terms }
 import ../share/worksheet { Worksheet }
 import ./access
 import ./bench
@@ -10,16 +9,13 @@ import ./change_rules
 import ./history { Event }
 import ./state { State }
 
-// What a mechanic writes down about a repair, or the counter about a job that it books.
-pub data Finding { title: Title, price: Amount, note: Words = "" }
-
 // `above` is the id of the repair that this one matters more than, or none to put it last.
 export mutation add(
   user: User,
   edit db: State,
   edit tx: Tx,
   number: Int,
-  finding: Finding,
+  finding: Terms,
   above: Text?,
 ) {
   claim if succeeds {
@@ -38,7 +34,7 @@ export mutation add(
   }
 
   var ticket = access.ticket_to_change(db, user, number, :repairs)
-  Finding { title, price, note } = finding
+  Terms { title, price, note } = finding
   spec before = ticket.worksheet
   bench.add(edit ticket.worksheet, Repair { id: tx.new_id(), title, price, note }, above)
   proof change_rules.an_addition_is_fair(before, ticket.worksheet, bench.place_above(before, above))
@@ -51,8 +47,8 @@ export mutation revise(
   edit tx: Tx,
   number: Int,
   id: Text,
-  change: Edit<Finding>,
-) -> Finding {
+  change: Edit<Terms>,
+) -> Terms {
   claim if succeeds {
     db.tickets.row(number) is some(now) and any repair in now.worksheet.repairs {
       repair.id == id
@@ -65,15 +61,15 @@ export mutation revise(
   var ticket = access.ticket_to_change(db, user, number, :repairs)
   at = bench.position(ticket.worksheet, id)
   was = copy ticket.worksheet.repairs[at]
-  finding = change.over(Finding { title: was.title, price: was.price, note: was.note })
+  terms = change.over(was.terms())
   spec before = ticket.worksheet
-  bench.describe(edit ticket.worksheet, id, finding.title, finding.note)
-  bench.set_price(edit ticket.worksheet, id, finding.price)
+  bench.describe(edit ticket.worksheet, id, terms.title, terms.note)
+  bench.set_price(edit ticket.worksheet, id, terms.price)
   proof change_rules.an_edit_is_fair(before, ticket.worksheet, at)
 
   events = differences(was, ticket.worksheet.repairs[at])
   if not events.is_empty() { history.save(edit db, tx, number, ticket, events) }
-  finding
+  terms
 }
 
 fn differences(was: Repair, now: Repair) -> List<Event> {

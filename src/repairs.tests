@@ -11,6 +11,7 @@ import ./main { play }
 import ./people { invited }
 import ./shop { Shop, open_shop, read_repairs, read_spending }
 import ./tickets
+import ../share/money
 
 with scenarios
 
@@ -67,7 +68,7 @@ test "a repair is added once, even if it's sent again after a restart, and only 
   play(() => {
     shop = open_shop()
     number = shop.check_in("Ann", 100)
-    adding = Server.repairs.add(number, Finding { title: "Chain", price: 60 }, none)
+    adding = Server.repairs.add(number, Terms { title: "Chain", price: 60 }, none)
     expect shop.cleo.send(adding) fails e and e.message == "Only a mechanic can do that."
 
     same_call = shop.max.with_header("idempotency-key", "k1")
@@ -129,7 +130,7 @@ test "a repair can't be started from a screen that hasn't seen it lose its place
     tab.set_network(:late_request(2s))
     tab.click("Start Chain")
     chain = shop.repair(number, "Chain")
-    shop.max.send(Server.repairs.add(number, Finding { title: "Brakes", price: 80 }, chain.id))
+    shop.max.send(Server.repairs.add(number, Terms { title: "Brakes", price: 80 }, chain.id))
     expect becomes_true(10s, () => tab.is_visible("That repair needs the customer's answer first."))
     expect shop.repair(number, "Chain").progress is :not_started
   })
@@ -220,7 +221,7 @@ test "the counter can't change or remove a repair, and nor can a mechanic who is
     number = shop.check_in("Ann", 100)
     shop.find(number, [("Wheel", 80)])
     wheel = shop.repair(number, "Wheel")
-    change = Edit.of(Finding { title: "Wheel", price: 80 }, Finding { title: "Wheel", price: 1 })
+    change = Edit.of(Terms { title: "Wheel", price: 80 }, Terms { title: "Wheel", price: 1 })
     revising = Server.repairs.revise(number, wheel.id, change)
     removing = Server.repairs.remove(number, Seen.of(wheel))
     expect shop.cleo.send(revising) fails e and e.kind is :forbidden
@@ -292,7 +293,7 @@ test "every move is either saved, or refused for a reason that's true" {
 // ## Work that's stopped part-way
 
 // Checks in a bicycle with a limit of $100, starts a repair at $60 and raises it to this price.
-fn stop_at(shop: Shop, title: Str, price: Amount) -> Int {
+fn stop_at(shop: Shop, title: Str, price: money.Amount) -> Int {
   number = shop.check_in("Ann", 100)
   shop.find(number, [(title, 60)])
   shop.set_progress(number, title, :started)
@@ -306,7 +307,7 @@ test "putting a repair back together answers nothing, and lets it be removed" {
     number = stop_at(shop, "Chain", 120)
     chain = shop.repair(number, "Chain")
     expect chain.is_stopped_part_way
-    shop.max.send(Server.repairs.add(number, Finding { title: "Tape", price: 90 }, chain.id))
+    shop.max.send(Server.repairs.add(number, Terms { title: "Tape", price: 90 }, chain.id))
     expect standings(shop.ticket(number).worksheet) == [:cleared, :over_limit]
 
     shop.max.send(shop.putting_back(number, "Chain"))
@@ -340,8 +341,8 @@ test "of a stop and a hand-back at once, the stop is saved and the bicycle stays
     number = shop.check_in("Ann", 100)
     shop.find(number, [("Chain", 60)])
     shop.set_progress(number, "Chain", :started)
-    was = Finding { title: "Chain", price: 60 }
-    change = Edit.of(was, Finding { ..was, price: 140 })
+    was = Terms { title: "Chain", price: 60 }
+    change = Edit.of(was, Terms { ..was, price: 140 })
     raising = Server.repairs.revise(number, shop.repair(number, "Chain").id, change)
     statuses = simulate(only: [], () => {
       tasks.map_index(2, i => {
@@ -445,7 +446,7 @@ test "work with no yes carries on under new words, and Mark as not started leave
     shop = open_shop()
     number = shop.check_in("Ann", 100)
     shop.max.send(
-      Server.repairs.add(number, Finding { title: "Chain", price: 40, note: "Worn" }, none)
+      Server.repairs.add(number, Terms { title: "Chain", price: 40, note: "Worn" }, none)
     )
     tab = shop.max.open_tab("/tickets/{number}")
     tab.click("Start Chain")
@@ -476,11 +477,7 @@ test "other words stop work on a yes, which the old words restore until it's fin
     shop = open_shop()
     number = shop.check_in("Ann", 100)
     shop.max.send(
-      Server.repairs.add(
-        number,
-        Finding { title: "Rear wheel", price: 150, note: "New wheel" },
-        none,
-      )
+      Server.repairs.add(number, Terms { title: "Rear wheel", price: 150, note: "New wheel" }, none)
     )
     shop.cleo.send(shop.call(number, [("Rear wheel", :yes)]))
     tab = shop.max.open_tab("/tickets/{number}")
@@ -634,8 +631,8 @@ test "of two gifts, an increase and a yes at once, none is saved over another" {
     number = shop.check_in("Ann", 0)
     shop.find(number, [("Cable", 8)])
     (mia, owner, cable) = (invited("Mia").0, signed_in("admin"), shop.repair(number, "Cable"))
-    was = Finding { title: "Cable", price: 8 }
-    raising = Server.repairs.revise(number, cable.id, Edit.of(was, Finding { ..was, price: 12 }))
+    was = Terms { title: "Cable", price: 8 }
+    raising = Server.repairs.revise(number, cable.id, Edit.of(was, Terms { ..was, price: 12 }))
     (giving, calling) = (shop.giving(number, "Cable"), shop.call(number, [("Cable", :yes)]))
     simulate(only: [], () => {
       is_saved = tasks.map_index(4, i => {

@@ -4,13 +4,13 @@ import test_tabs { BrowserTab, css, role }
 import server/scenarios { TestClient, becomes_true, wait }
 import ../share/call { Call, Reply, Verdict, quote }
 import ../share/money { Amount }
-import ../share/repair { Progress, Repair, Words }
+import ../share/repair { Progress, Repair, Terms, Words }
 import ../share/stage { Stage }
 import ./account { sign_in_by_form }
 import ./board
 import ./callbacks
 import ./people { end_session, invited }
-import ./repairs { Finding }
+import ./repairs
 import ./ticket { Details }
 import ./tickets { Intake, ShownTicket }
 
@@ -27,14 +27,14 @@ pub fn intake_for(customer: Str, phone: Str = "555-0142") -> Intake {
 
 // Returns the ticket's number.
 pub fn Shop.check_in(self, customer: Str, limit: Amount, booked: [(Str, Amount)] = []) -> Int {
-  jobs = booked.map(((title, price)) => Finding { title, price })
+  jobs = booked.map(((title, price)) => Terms { title, price })
   @cleo.send(Server.tickets.check_in(intake_for(customer), limit, jobs))
 }
 
 pub fn Shop.ticket(self, number: Int) -> ShownTicket { @cleo.send(Server.tickets.one(number)) }
 
 pub fn Shop.book(self, number: Int, title: Str, price: Amount, note: Str = "") {
-  @cleo.send(Server.tickets.book(number, Finding { title, price, note }))
+  @cleo.send(Server.tickets.book(number, Terms { title, price, note }))
 }
 
 // The bicycle's column in the workshop.
@@ -45,7 +45,7 @@ pub fn Shop.column(self, number: Int) -> Stage? {
 // Adds each repair at the end of the list.
 pub fn Shop.find(self, number: Int, findings: [(Str, Amount)]) {
   for (title, price) in findings {
-    @max.send(Server.repairs.add(number, Finding { title, price }, none))
+    @max.send(Server.repairs.add(number, Terms { title, price }, none))
   }
 }
 
@@ -60,14 +60,14 @@ pub fn Shop.set_progress(self, number: Int, title: Str, progress: Progress) {
 
 pub fn Shop.reprice(self, number: Int, title: Str, price: Amount) {
   repair = @repair(number, title)
-  was = Finding { title, price: repair.price, note: repair.note }
-  _ = @max.send(Server.repairs.revise(number, repair.id, Edit.of(was, Finding { ..was, price })))
+  was = repair.terms()
+  _ = @max.send(Server.repairs.revise(number, repair.id, Edit.of(was, Terms { ..was, price })))
 }
 
 pub fn Shop.reword(self, number: Int, title: Str, words: Words) {
   repair = @repair(number, title)
-  was = Finding { title, price: repair.price, note: repair.note }
-  _ = @max.send(Server.repairs.revise(number, repair.id, Edit.of(was, Finding {
+  was = repair.terms()
+  _ = @max.send(Server.repairs.revise(number, repair.id, Edit.of(was, Terms {
     ..was,
     note: words,
   })))

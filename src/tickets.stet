@@ -2,6 +2,7 @@
 import calls { Edit, Seen }
 import server/backend { Tx, User }
 import ../share/money { Amount }
+import ../share/repair { Terms }
 import ../share/stage { Stage }
 import ../share/totals
 import ../share/worksheet { Worksheet }
@@ -10,7 +11,6 @@ import ./bench
 import ./booking
 import ./change_rules
 import ./history { Event }
-import ./repairs { Finding }
 import ./roles { Duty }
 import ./state { State }
 import ./ticket { Details, Phone, Ticket }
@@ -61,7 +61,7 @@ export mutation check_in(
   edit tx: Tx,
   intake: Intake,
   limit: Amount,
-  jobs: List<Finding> = [],
+  jobs: List<Terms> = [],
 ) -> Int {
   claim succeeds == (roles.with_rank(user.role) is :counter | :owner and booking.are_bookable(jobs))
   claim if succeeds {
@@ -86,7 +86,7 @@ export mutation check_in(
   number
 }
 
-export mutation book(user: User, edit db: State, edit tx: Tx, number: Int, job: Finding) {
+export mutation book(user: User, edit db: State, edit tx: Tx, number: Int, job: Terms) {
   claim succeeds
     == (access.open_to(old db, user, number, :customers) is some(was)
       and was.worksheet.repairs.size < 100

@@ -4,10 +4,10 @@ import calls { Edit }
 import test_tabs { BrowserTab }
 import server/scenarios { becomes_true, wait }
 import ../share/money { Amount }
-import ../share/repair { Repair }
+import ../share/repair { Repair, Terms }
 import ./main { play }
 import ./people { invited }
-import ./repairs { Finding }
+import ./repairs
 import ./shop { Shop, intake_for, open_shop, says_it_changed, while_signed_out }
 import ./callbacks
 import ./tickets
@@ -56,8 +56,8 @@ fn Bicycle.make(self, change: Change) {
   match change {
     :rename(part) => {
       repair = @repair(part)
-      was = Finding { title: repair.title, price: repair.price, note: repair.note }
-      now = Finding { ..was, title: was.title.strip_prefix("Front ") else "Front {was.title}" }
+      was = repair.terms()
+      now = Terms { ..was, title: was.title.strip_prefix("Front ") else "Front {was.title}" }
       _ = @shop.max.send(Server.repairs.revise(101, repair.id, Edit.of(was, now)))
     }
     :reprice(part) => {

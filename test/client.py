@@ -59,11 +59,11 @@ def worksheet(number):
     return call("tickets/one", number=number)["worksheet"]
 
 
-def finding_of(repair):
+def terms_of(repair):
     return {part: repair[part] for part in ["title", "price", "note"]}
 
 
 def revise(number, repair, **edits):
-    was = finding_of(repair)
+    was = terms_of(repair)
     change = {"was": was, "now": {**was, **edits}}
     call("repairs/revise", number=number, id=repair["id"], change=change)

@@ -3,7 +3,7 @@
 import itertools
 import json
 
-from client import call, finding_of, post, revise, running_server, worksheet
+from client import call, post, revise, running_server, terms_of, worksheet
 
 INTAKE = {"details": {"customer": "Ann", "bicycle": "Tourer", "request": ""}, "phone": "555-0142"}
 
@@ -18,7 +18,7 @@ def check_in(limit, findings):
 def yes_to_everything(number):
     sheet = worksheet(number)
     replies = [
-        {"repair_id": it["id"], **finding_of(it), "verdict": "yes"} for it in sheet["repairs"]
+        {"repair_id": it["id"], **terms_of(it), "verdict": "yes"} for it in sheet["repairs"]
     ]
     left_out = {"note": "", "is_stopped_part_way": False}
     quote = {**sheet, "repairs": [{**it, **left_out} for it in sheet["repairs"]]}

@@ -3,15 +3,14 @@ import editing { Draft }
 import icons { Icon }
 import widgets/dialog
 import ../../share/money { Amount, Money }
-import ../../share/repair { Title, Words }
-import ../../src/repairs { Finding }
+import ../../share/repair { Terms, Title, Words }
 import ../../src/tickets
 import ./layout { Field }
 import ./parts { AmountField, dollars }
 import ./repair_forms { TitleField }
 
 pub view BookingDialog(number: Int, on.close) {
-  var draft = Draft<Finding>.blank()
+  var draft = Draft<Terms>.blank()
 
   <dialog.Dialog aria-label="Book a job" on.close={on.close()}>
     <form

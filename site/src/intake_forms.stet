@@ -3,7 +3,7 @@ import editing { Draft }
 import router
 import widgets/dialog
 import ../../share/money { Amount }
-import ../../src/repairs { Finding }
+import ../../share/repair { Terms }
 import ../../src/tickets { Intake }
 import ./booking_forms { BookedTotals, JobRow, JobRows }
 import ./layout { Field, ShopLayout }
@@ -23,7 +23,7 @@ view CheckInScreen() at "/check-in" in ShopLayout {
   }
 
   fn check_in(typed: CheckIn) -> Int {
-    jobs = typed.jobs.map(job => Finding { title: job.title, price: job.price, note: job.note })
+    jobs = typed.jobs.map(job => Terms { title: job.title, price: job.price, note: job.note })
     await Server.tickets.check_in(typed.intake, typed.limit, jobs)
   }
 

@@ -4,9 +4,9 @@ import editing { Draft }
 import form_state
 import widgets/combobox { Combobox }
 import widgets/dialog
-import ../../share/repair { Repair, Title }
+import ../../share/repair { Repair, Terms, Title }
 import ../../src/price_book { Suggestion }
-import ../../src/repairs { Finding }
+import ../../src/repairs
 import ./layout { Field }
 import ./parts { AmountField, dollars, quoted }
 
@@ -92,7 +92,7 @@ pub view TitleField(
 }
 
 pub view RepairEditor(number: Int, repair: Repair, on.close) {
-  var draft = Draft.of(Finding { title: repair.title, price: repair.price, note: repair.note })
+  var draft = Draft.of(repair.terms())
 
   // These don't follow the repair, so that an edit that has been overtaken can be taken back.
   var is_name_fixed = repair.is_settled()
