@@ -49,9 +49,8 @@ pub fn Repair.has_begun(self) -> Bool { @progress is not :not_started }
 
 pub fn Repair.is_on_the_house(self) -> Bool { @waived_price is not none }
 
-// Whether it's too late to rename or remove this repair.
-pub fn Repair.is_settled(self) -> Bool {
-  @has_begun() or @is_stopped_part_way or @answer is not :not_asked
+pub fn Repair.can_be_renamed_or_removed(self) -> Bool {
+  not @has_begun() and not @is_stopped_part_way and @answer is :not_asked
 }
 
 // How much of the limit this repair has used for good, since work on it began without a call.

@@ -81,7 +81,7 @@ pub fn describe(edit sheet: Worksheet, id: Str, title: Title, note: Words) {
       fail calls.invalid(reason, field: "title")
     }
 
-    if sheet.repairs[at].is_settled() {
+    if not sheet.repairs[at].can_be_renamed_or_removed() {
       fail calls.invalid("A repair keeps its name once it's answered or begun.", field: "title")
     }
 

@@ -227,7 +227,7 @@ pub proof fn a_move_is_fair(before: Worksheet, id: Str, above: Str?) {
 pub proof fn an_addition_is_fair(before: Worksheet, after: Worksheet, at: Int) {
   require has_distinct_ids(before), 0 <= at < after.repairs.size
   require after.limit == before.limit, before.repairs == after.repairs.without(at)
-  require not after.repairs[at].is_settled(), not before.has(after.repairs[at].id)
+  require after.repairs[at].can_be_renamed_or_removed(), not before.has(after.repairs[at].id)
   require not after.repairs[at].is_booked, not after.repairs[at].is_on_the_house()
 
   claim is_fair_for_a_mechanic(before, after)
@@ -242,7 +242,7 @@ pub proof fn a_booking_is_fair(before: Worksheet, after: Worksheet) {
 pub proof fn a_removal_is_fair(before: Worksheet, after: Worksheet, at: Int) {
   require has_distinct_ids(before), 0 <= at < before.repairs.size
   require after.limit == before.limit, after.repairs == before.repairs.without(at)
-  require not before.repairs[at].is_settled()
+  require before.repairs[at].can_be_renamed_or_removed()
 
   claim is_fair_for_a_mechanic(before, after) and unmarks_only_begun_repairs(before, after)
 }
@@ -267,7 +267,7 @@ pub spec fn is_fair_edit(before: Worksheet, after: Worksheet, at: Int) -> Bool {
     and now.answer == was.answer
     and now.is_booked == was.is_booked
     and (now.waived_price == was.waived_price or only_gives_one(before, after))
-    and (now.title == was.title or not was.is_settled())
+    and (now.title == was.title or was.can_be_renamed_or_removed())
     and (now.price <= was.price or was.progress is not :done)
     and (now.note == was.note or was.progress is not :done or was.answer is not :yes(_, _))
     and (if was.has_begun() and not now.has_begun() {

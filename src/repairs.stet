@@ -22,7 +22,7 @@ export mutation add(
     db.tickets.row(number) is some(now) and any repair in now.worksheet.repairs {
       repair.title == finding.title
         and repair.price == finding.price
-        and not repair.is_settled()
+        and repair.can_be_renamed_or_removed()
         and not repair.is_booked
     }
   }

@@ -80,7 +80,7 @@ pub view RepairActions(number: Int, line: Line) {
       if @repair.price > 0 {
         <MenuItem on.click={put_on_the_house()}>"On the house"</MenuItem>
       }
-      if not @repair.is_settled() { <MenuItem on.click={remove()}>"Remove"</MenuItem> }
+      if @repair.can_be_renamed_or_removed() { <MenuItem on.click={remove()}>"Remove"</MenuItem> }
     </Menu>
   </div>
   if @repair.is_stopped_part_way {

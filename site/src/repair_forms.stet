@@ -95,7 +95,7 @@ pub view RepairEditor(number: Int, repair: Repair, on.close) {
   var draft = Draft.of(repair.terms())
 
   // These don't follow the repair, so that an edit that has been overtaken can be taken back.
-  var is_name_fixed = repair.is_settled()
+  var is_name_fixed = not repair.can_be_renamed_or_removed()
   var is_price_fixed = repair.is_on_the_house()
 
   <dialog.Dialog aria-label="Edit {repair.title}" on.close={on.close()}>
