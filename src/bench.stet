@@ -55,41 +55,50 @@ pub fn remove(edit sheet: Worksheet, id: Str) {
   _ = sheet.repairs.remove(at)
 }
 
-// Other words than a yes was given to stop any work that's under way.
-pub fn describe(edit sheet: Worksheet, id: Str, title: Title, note: Words) {
+// Any repair can be given the name that it has, since an edit sends that too.
+pub fn rename(edit sheet: Worksheet, id: Str, title: Title) {
   claim succeeds
     == (find(old sheet, id) is some(was)
-      and not (note != was.note and was.answer is :yes(_, _) and was.progress is :done)
       and (title == was.title
         or (is_untouched(was)
           and is_free(old sheet.repairs.filter(other => other.id != id), title))))
   claim if succeeds and find(old sheet, id) is some(was) {
-    stops = was.progress is :started and was.answer is :yes(_, heard) and note != heard
+    is_replaced(old sheet, sheet, id, Repair { ..was, title })
+  }
+
+  at = position(sheet, id)
+  if title == sheet.repairs[at].title { return }
+  if sheet.repairs[at].is_stopped_part_way {
+    reason = "“{sheet.repairs[at].title}” was stopped part-way, so it can't be renamed."
+    fail calls.invalid(reason, field: "title")
+  }
+
+  if not sheet.repairs[at].can_be_renamed_or_removed() {
+    fail calls.invalid("A repair keeps its name once it's answered or begun.", field: "title")
+  }
+
+  check_title_is_free(sheet.repairs.filter(other => other.id != id), title)
+  sheet.repairs[at].title = title
+}
+
+// If work is under way on a yes, it goes on only in the words of that yes.
+pub fn set_words(edit sheet: Worksheet, id: Str, words: Words) {
+  claim succeeds
+    == (find(old sheet, id) is some(was)
+      and not (words != was.note and was.answer is :yes(_, _) and was.progress is :done))
+  claim if succeeds and find(old sheet, id) is some(was) {
+    stops = was.progress is :started and was.answer is :yes(_, heard) and words != heard
     is_replaced(old sheet, sheet, id, Repair {
       ..was,
-      title,
-      note,
+      note: words,
       progress: if stops { :not_started } else { was.progress },
       is_stopped_part_way: was.is_stopped_part_way or stops,
     })
   }
 
   at = position(sheet, id)
-  if title != sheet.repairs[at].title {
-    if sheet.repairs[at].is_stopped_part_way {
-      reason = "“{sheet.repairs[at].title}” was stopped part-way, so it can't be renamed."
-      fail calls.invalid(reason, field: "title")
-    }
-
-    if not sheet.repairs[at].can_be_renamed_or_removed() {
-      fail calls.invalid("A repair keeps its name once it's answered or begun.", field: "title")
-    }
-
-    check_title_is_free(sheet.repairs.filter(other => other.id != id), title)
-  }
-
   was = copy sheet.repairs[at]
-  if was.has_begun() and was.answer is :yes(_, heard) and note != heard {
+  if was.has_begun() and was.answer is :yes(_, heard) and words != heard {
     if was.progress is :done {
       fail calls.invalid(
         "A finished repair keeps the words that the customer said yes to.",
@@ -97,11 +106,10 @@ pub fn describe(edit sheet: Worksheet, id: Str, title: Title, note: Words) {
       )
     }
 
-    sheet.repairs[at] = Repair { ..was, note, progress: :not_started, is_stopped_part_way: true }
-    return
+    sheet.repairs[at] = Repair { ..was, progress: :not_started, is_stopped_part_way: true }
   }
 
-  sheet.repairs[at] = Repair { ..was, title, note }
+  sheet.repairs[at].note = words
 }
 
 // If work is under way, it goes on at a higher price only if it could have started at that price.

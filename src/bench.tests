@@ -53,7 +53,7 @@ test "a repair that an edit stops keeps its mark, its name and its place until i
   }
 
   set_progress(edit sheet, "Chain", :not_started)
-  expect describe(edit sheet, "Chain", "Belt", "") fails e
+  expect rename(edit sheet, "Chain", "Belt") fails e
     and e.message == "“Chain” was stopped part-way, so it can't be renamed."
   expect remove(edit sheet, "Chain") fails e
     and e.message == "“Chain” was stopped part-way, so it can't be removed."
@@ -90,7 +90,7 @@ test "a price that's on the house can't go back up to its yes" {
 test "a repair on the house is renamed and removed like any other" {
   var sheet = Worksheet { limit: 100, repairs: [found("Chain", 60)] }
   put_on_the_house(edit sheet, "Chain")
-  describe(edit sheet, "Chain", "Belt", "")
+  rename(edit sheet, "Chain", "Belt")
   expect sheet.repairs[0].title == "Belt" and sheet.repairs[0].waived_price == some(60)
   remove(edit sheet, "Chain")
   expect sheet.repairs.is_empty()
@@ -104,15 +104,15 @@ test "new words change nothing else about a repair that has no yes" {
     found("Chain", 60, progress: :done),
   )
   var sheet = Worksheet { limit: 100, repairs: [copy chain] }
-  describe(edit sheet, "Chain", "Chain", "It's rusty.")
+  set_words(edit sheet, "Chain", "It's rusty.")
   expect sheet.repairs == [Repair { ..chain, note: "It's rusty." }]
 }
 
 test "putting the words back doesn't restore a yes to a lower price" {
   var sheet = Worksheet { limit: 100, repairs: [found("Chain", 60, :yes(60, ""))] }
-  describe(edit sheet, "Chain", "Chain", "Gold")
+  set_words(edit sheet, "Chain", "Gold")
   set_price(edit sheet, "Chain", 61)
-  describe(edit sheet, "Chain", "Chain", "")
+  set_words(edit sheet, "Chain", "")
   expect sheet.lines()[0].standing is :price_rose
 }
 
@@ -124,9 +124,10 @@ test "a repair that's answered or begun can't be renamed or removed" {
     found("Chain", 60, progress: :started),
   )
   var sheet = Worksheet { limit: 100, repairs: [chain] }
-  expect describe(edit sheet, "Chain", "Frame", "") fails e and e.kind is :invalid
+  expect rename(edit sheet, "Chain", "Frame") fails e and e.kind is :invalid
   expect remove(edit sheet, "Chain") fails e and e.kind is :invalid
-  describe(edit sheet, "Chain", "Chain", "It's rusty.")
+  rename(edit sheet, "Chain", "Chain")
+  set_words(edit sheet, "Chain", "It's rusty.")
   expect sheet.repairs[0].note == "It's rusty."
 }
 
@@ -139,7 +140,8 @@ test "a refused repair can't be added again with an extra space in its name" {
 test "a saved repair whose name reads the same as another's can still be edited" {
   repairs: List<Repair> = [found("Rear wheel", 80, :no), found("Rear  wheel", 80, :yes(80, ""))]
   var sheet = Worksheet { limit: 100, repairs }
-  describe(edit sheet, "Rear  wheel", "Rear  wheel", "It's bent.")
+  rename(edit sheet, "Rear  wheel", "Rear  wheel")
+  set_words(edit sheet, "Rear  wheel", "It's bent.")
   expect sheet.repairs[1].note == "It's bent."
 }
 
@@ -169,8 +171,8 @@ test "a name is taken just when another reads the same, however each was typed" 
   var sheet = Worksheet { limit: 100, repairs: [found(listed, 80, :no), found("Bell", 5)] }
   same = spelled(["Rear", "wheel"], fillers[1], in_capitals)
   expect add(edit sheet, found(same, 80), none) fails e and e.field == "title"
-  expect describe(edit sheet, "Bell", same, "") fails e and e.field == "title"
+  expect rename(edit sheet, "Bell", same) fails e and e.field == "title"
 
   add(edit sheet, found(spelled(["Rear", "wheel", "nut"], fillers[1], in_capitals), 1), none)
-  describe(edit sheet, "Bell", spelled(["Front", "wheel"], fillers[1], in_capitals), "")
+  rename(edit sheet, "Bell", spelled(["Front", "wheel"], fillers[1], in_capitals))
 }

@@ -32,7 +32,7 @@ fn after(step: Step, before: Worksheet) -> Worksheet {
     :remove(part) => bench.remove(edit sheet, part.name)
     :reprice(part, tens) => bench.set_price(edit sheet, part.name, amount(tens))
     :give(part) => bench.put_on_the_house(edit sheet, part.name)
-    :reword(part, words) => bench.describe(edit sheet, part.name, part.name, words?.name else "")
+    :reword(part, words) => bench.set_words(edit sheet, part.name, words?.name else "")
     :move(part, above) => sheet = before.moved(part.name, above?.name) else before
     :work(part, progress) => bench.set_progress(edit sheet, part.name, progress)
     :put_back(part) => bench.put_back_together(edit sheet, part.name)

@@ -63,7 +63,8 @@ export mutation revise(
   was = copy ticket.worksheet.repairs[at]
   terms = change.over(was.terms())
   spec before = ticket.worksheet
-  bench.describe(edit ticket.worksheet, id, terms.title, terms.note)
+  bench.rename(edit ticket.worksheet, id, terms.title)
+  bench.set_words(edit ticket.worksheet, id, terms.note)
   bench.set_price(edit ticket.worksheet, id, terms.price)
   proof change_rules.an_edit_is_fair(before, ticket.worksheet, at)
 
