@@ -8,6 +8,7 @@ import ./history { Entry }
 import ./roles { Duty }
 import ./state { State }
 import ./ticket { Phone, Ticket }
+import ./fairness
 
 pub fn duties(user: User) -> List<Duty> { Duty.all.filter(duty => has(user, duty)) }
 
@@ -59,7 +60,7 @@ pub fn ticket_to_change(db: State, user: User, number: Int, duty: Duty) -> Ticke
     db.tickets.row(number) == result and change_rules.has_distinct_ids(result.worksheet)
   }
 
-  claim if succeeds { change_rules.is_fair(result.worksheet, result.worksheet) }
+  claim if succeeds { fairness.is_fair(result.worksheet, result.worksheet) }
 
   permit(user, duty)
   found = ticket(db, user, number)
@@ -68,7 +69,7 @@ pub fn ticket_to_change(db: State, user: User, number: Int, duty: Duty) -> Ticke
     panic("`State.invariants` rules this out")
   }
 
-  proof change_rules.no_change_is_fair(found.worksheet)
+  proof fairness.no_change_is_fair(found.worksheet)
   found
 }
 

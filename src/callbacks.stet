@@ -5,10 +5,10 @@ import ../share/call { Call, Quote }
 import ../share/worksheet { Worksheet }
 import ./access
 import ./account
-import ./change_rules
 import ./history { Event }
 import ./state { State }
 import ./ticket { Attempt, Details, Phone, Reach, Remark, Ticket }
+import ./fairness
 
 pub data CallSheet { details: Details, phone: Phone, worksheet: Worksheet, is_looked_over: Bool }
 
@@ -61,7 +61,7 @@ export mutation record(
   )
 
   events = events_of(outcome, ticket.worksheet, note)
-  proof change_rules.a_call_is_fair(outcome, ticket.worksheet)
+  proof fairness.a_call_is_fair(outcome, ticket.worksheet)
   ticket.worksheet = outcome.applied_to(ticket.worksheet)
   if events.is_empty() {
     fail calls.invalid("Choose an answer, change the limit or add a note.")

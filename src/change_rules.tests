@@ -1,5 +1,5 @@
 // Puts one worksheet through a generated day of finds, prices, words, moves, work and calls.
-import ../share/call { Reply, Verdict }
+import ../share/call { Call, Reply, Verdict }
 import ../share/money { Amount, Money }
 import ../share/repair { Progress }
 import ../share/stage

@@ -5,9 +5,9 @@ import ../share/repair { Progress, Repair, Terms }
 import ../share/worksheet { Worksheet }
 import ./access
 import ./bench
-import ./change_rules
 import ./history { Event }
 import ./state { State }
+import ./fairness
 
 // `above` is the id of the repair that this one matters more than, or none to put it last.
 export mutation add(
@@ -37,7 +37,7 @@ export mutation add(
   Terms { title, price, note } = finding
   spec before = ticket.worksheet
   bench.add(edit ticket.worksheet, Repair { id: tx.new_id(), title, price, note }, above)
-  proof change_rules.an_addition_is_fair(before, ticket.worksheet, bench.place_above(before, above))
+  proof fairness.an_addition_is_fair(before, ticket.worksheet, bench.place_above(before, above))
   history.save(edit db, tx, number, ticket, [:found(title, price)])
 }
 
@@ -66,7 +66,7 @@ export mutation revise(
   bench.rename(edit ticket.worksheet, id, terms.title)
   bench.set_words(edit ticket.worksheet, id, terms.note)
   bench.set_price(edit ticket.worksheet, id, terms.price)
-  proof change_rules.an_edit_is_fair(before, ticket.worksheet, at)
+  proof fairness.an_edit_is_fair(before, ticket.worksheet, at)
 
   events = differences(was, ticket.worksheet.repairs[at])
   if not events.is_empty() { history.save(edit db, tx, number, ticket, events) }
@@ -93,7 +93,7 @@ export mutation move(user: User, edit db: State, edit tx: Tx, number: Int, id: T
 
   var ticket = access.ticket_to_change(db, user, number, :repairs)
   if above == id { fail calls.invalid("A repair can't be moved above itself.") }
-  proof change_rules.a_move_is_fair(ticket.worksheet, id, above)
+  proof fairness.a_move_is_fair(ticket.worksheet, id, above)
   ticket.worksheet = ticket.worksheet.moved(id, above)
     else fail calls.not_found("Someone has just removed one of those repairs.")
   at = bench.position(ticket.worksheet, id)
@@ -113,7 +113,7 @@ export mutation remove(user: User, edit db: State, edit tx: Tx, number: Int, see
   repair = unchanged(ticket.worksheet, seen)
   spec before = ticket.worksheet
   bench.remove(edit ticket.worksheet, repair.id)
-  proof change_rules.a_removal_is_fair(before, ticket.worksheet, bench.position(before, repair.id))
+  proof fairness.a_removal_is_fair(before, ticket.worksheet, bench.position(before, repair.id))
   history.save(edit db, tx, number, ticket, [:removed(repair.title)])
 }
 
@@ -142,7 +142,7 @@ export mutation set_progress(
   if repair.progress == progress { return }
   spec before = ticket.worksheet
   bench.set_progress(edit ticket.worksheet, repair.id, progress)
-  proof change_rules.an_edit_is_fair(before, ticket.worksheet, bench.position(before, repair.id))
+  proof fairness.an_edit_is_fair(before, ticket.worksheet, bench.position(before, repair.id))
   history.save(edit db, tx, number, ticket, [:progressed(repair.title, repair.progress, progress)])
 }
 
@@ -177,7 +177,7 @@ export mutation put_on_the_house(
   repair = unchanged(ticket.worksheet, seen)
   spec before = ticket.worksheet
   bench.put_on_the_house(edit ticket.worksheet, repair.id)
-  proof change_rules.an_edit_is_fair(before, ticket.worksheet, bench.position(before, repair.id))
+  proof fairness.an_edit_is_fair(before, ticket.worksheet, bench.position(before, repair.id))
   history.save(edit db, tx, number, ticket, [:put_on_the_house(repair.title, repair.price)])
 }
 
@@ -206,7 +206,7 @@ export mutation put_back_together(
   seen.check_unchanged(repair.apart_from_answer())
   spec before = ticket.worksheet
   bench.put_back_together(edit ticket.worksheet, repair.id)
-  proof change_rules.an_edit_is_fair(before, ticket.worksheet, at)
+  proof fairness.an_edit_is_fair(before, ticket.worksheet, at)
   history.save(edit db, tx, number, ticket, [:put_back_together(repair.title)])
 }
 

@@ -9,11 +9,11 @@ import ../share/worksheet { Worksheet }
 import ./access
 import ./bench
 import ./booking
-import ./change_rules
 import ./history { Event }
 import ./roles { Duty }
 import ./state { State }
 import ./ticket { Details, Phone, Ticket }
+import ./fairness
 
 // What the counter writes down about a customer and their bicycle.
 pub data Intake { details: Details, phone: Phone }
@@ -77,7 +77,7 @@ export mutation check_in(
   number = first_number + db.tickets.size()
   if db.tickets.has(number) { panic("no ticket is ever deleted, so that number is free") }
   worksheet = booking.at_check_in(edit tx, limit, jobs)
-  proof change_rules.a_booking_is_fair(Worksheet { limit: 0 }, worksheet)
+  proof fairness.a_booking_is_fair(Worksheet { limit: 0 }, worksheet)
   ticket = Ticket { details: intake.details, worksheet, checked_in: tx.now }
   var events: List<Event> = [:checked_in(limit)]
   for job in jobs { events.push(:booked(job.title, job.price, job.note)) }
@@ -117,7 +117,7 @@ export mutation book(user: User, edit db: State, edit tx: Tx, number: Int, job: 
   spec before = ticket.worksheet
   booking.add(edit ticket.worksheet, tx.new_id(), job)
   proof booking.disturbs_nothing(before, ticket.worksheet, job)
-  proof change_rules.a_booking_is_fair(before, ticket.worksheet)
+  proof fairness.a_booking_is_fair(before, ticket.worksheet)
   history.save(edit db, tx, number, ticket, [:booked(job.title, job.price, job.note)])
 }
 
