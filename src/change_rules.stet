@@ -4,12 +4,7 @@
 import ../share/repair { Answer, Repair }
 import ../share/worksheet { Worksheet }
 
-pub fn starts_only_approved_work(before: Worksheet, after: Worksheet) -> Bool {
-  approved = before.lines().filter(line => line.standing.is_approved)
-  after.repairs.all(repair => {
-    repair.progress is :not_started or approved.any(line => line.repair.id == repair.id)
-  })
-}
+// ## Who may act
 
 // The customer's answers are all that this ignores.
 pub fn has_same_repairs(before: Worksheet, after: Worksheet) -> Bool {
@@ -38,29 +33,7 @@ pub fn only_books(before: Worksheet, after: Worksheet) -> Bool {
   }
 }
 
-pub fn keeps_booked_labels(before: Worksheet, after: Worksheet) -> Bool {
-  only_books(before, after) or after.repairs.all(now => {
-    now.is_booked == before.repairs.any(was => was.id == now.id and was.is_booked)
-  })
-}
-
-// Whether one repair has gone on the house at the price that it had, and nothing else has changed.
-pub fn only_gives_one(before: Worksheet, after: Worksheet) -> Bool {
-  after.limit == before.limit
-    and after.repairs.size == before.repairs.size
-    and any at, was in before.repairs {
-      was.price > 0
-        and after.repairs[at] == Repair { ..was, price: 0, waived_price: was.price }
-        and every i, other in before.repairs { i == at or after.repairs[i] == other }
-    }
-}
-
-pub fn keeps_waived_prices(before: Worksheet, after: Worksheet) -> Bool {
-  after.repairs.all(now => {
-    (now.waived_price is none or before.repairs.any(was => was.id == now.id))
-      and before.repairs.all(was => was.id != now.id or was.waived_price == now.waived_price)
-  }) or only_gives_one(before, after)
-}
+// ## Answers
 
 pub fn agrees_only_to_what_was_listed(before: Worksheet, after: Worksheet) -> Bool {
   only_books(before, after) or after.repairs.all(repair => {
@@ -80,13 +53,6 @@ pub fn keeps_answered_repairs(before: Worksheet, after: Worksheet) -> Bool {
   })
 }
 
-pub fn raises_no_finished_price(before: Worksheet, after: Worksheet) -> Bool {
-  before.repairs.all(was => {
-    was.progress is not :done
-      or after.repairs.all(now => now.id != was.id or now.price <= was.price)
-  })
-}
-
 pub fn keeps_finished_words(before: Worksheet, after: Worksheet) -> Bool {
   before.repairs.all(was => {
     was.progress is not :done
@@ -95,12 +61,36 @@ pub fn keeps_finished_words(before: Worksheet, after: Worksheet) -> Bool {
   })
 }
 
-pub fn keeps_begun_repairs(before: Worksheet, after: Worksheet) -> Bool {
+pub fn keeps_booked_labels(before: Worksheet, after: Worksheet) -> Bool {
+  only_books(before, after) or after.repairs.all(now => {
+    now.is_booked == before.repairs.any(was => was.id == now.id and was.is_booked)
+  })
+}
+
+// ## Prices
+
+pub fn keeps_waived_prices(before: Worksheet, after: Worksheet) -> Bool {
+  after.repairs.all(now => {
+    (now.waived_price is none or before.repairs.any(was => was.id == now.id))
+      and before.repairs.all(was => was.id != now.id or was.waived_price == now.waived_price)
+  }) or only_gives_one(before, after)
+}
+
+// Whether one repair has gone on the house at the price that it had, and nothing else has changed.
+pub fn only_gives_one(before: Worksheet, after: Worksheet) -> Bool {
+  after.limit == before.limit
+    and after.repairs.size == before.repairs.size
+    and any at, was in before.repairs {
+      was.price > 0
+        and after.repairs[at] == Repair { ..was, price: 0, waived_price: was.price }
+        and every i, other in before.repairs { i == at or after.repairs[i] == other }
+    }
+}
+
+pub fn raises_no_finished_price(before: Worksheet, after: Worksheet) -> Bool {
   before.repairs.all(was => {
-    was.progress is :not_started
-      or after.repairs.any(
-        now => now.id == was.id and now.title == was.title and now.answer == was.answer
-      )
+    was.progress is not :done
+      or after.repairs.all(now => now.id != was.id or now.price <= was.price)
   })
 }
 
@@ -115,6 +105,26 @@ pub fn raises_no_price_out_of_turn(before: Worksheet, after: Worksheet) -> Bool 
       or every earlier in 0..at { not lines[earlier].standing.is_unanswered }
   }
 }
+
+// ## Begun work
+
+pub fn starts_only_approved_work(before: Worksheet, after: Worksheet) -> Bool {
+  approved = before.lines().filter(line => line.standing.is_approved)
+  after.repairs.all(repair => {
+    repair.progress is :not_started or approved.any(line => line.repair.id == repair.id)
+  })
+}
+
+pub fn keeps_begun_repairs(before: Worksheet, after: Worksheet) -> Bool {
+  before.repairs.all(was => {
+    was.progress is :not_started
+      or after.repairs.any(
+        now => now.id == was.id and now.title == was.title and now.answer == was.answer
+      )
+  })
+}
+
+// ## Stopped work
 
 // Without an edit, it's the mechanic who has marked the repair as not started.
 pub fn marks_stopped_work(before: Worksheet, after: Worksheet) -> Bool {
@@ -142,6 +152,8 @@ pub fn unmarks_only_begun_repairs(before: Worksheet, after: Worksheet) -> Bool {
       or after.repairs.all(now => now.id != was.id or now.is_stopped_part_way or now.has_begun())
   })
 }
+
+// ## Finding a repair by its id
 
 fn answer_to(sheet: Worksheet, id: Str) -> Answer {
   claim if has_distinct_ids(sheet) {

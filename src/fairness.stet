@@ -2,7 +2,13 @@
 // Nothing here runs. A mutation cites one with `proof`, so that `State.rules` can be proved of it.
 import ../share/call { Call }
 import ../share/worksheet { Worksheet }
-import ./change_rules { agrees_only_to_what_was_listed, has_distinct_ids, has_same_answers, has_same_repairs, keeps_answered_repairs, keeps_begun_repairs, keeps_booked_labels, keeps_finished_words, keeps_stopped_repairs, keeps_waived_prices, marks_stopped_work, only_books, only_gives_one, raises_no_finished_price, raises_no_price_out_of_turn, starts_only_approved_work, unmarks_only_begun_repairs }
+import ./change_rules {
+  agrees_only_to_what_was_listed, has_distinct_ids, has_same_answers, has_same_repairs,
+  keeps_answered_repairs, keeps_begun_repairs, keeps_booked_labels, keeps_finished_words,
+  keeps_stopped_repairs, keeps_waived_prices, marks_stopped_work, only_books, only_gives_one,
+  raises_no_finished_price, raises_no_price_out_of_turn, starts_only_approved_work,
+  unmarks_only_begun_repairs,
+}
 
 // The rules that everyone has to keep.
 pub spec fn is_fair(before: Worksheet, after: Worksheet) -> Bool {
