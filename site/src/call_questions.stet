@@ -4,18 +4,18 @@ import ../../share/call { Reply, Verdict }
 import ../../share/repair { Repair }
 import ../../share/worksheet { Line, Standing, Worksheet }
 import ./badges { BookedBadge, OnTheHouseBadge, ProgressBadge, StandingBadge }
+import ./heard { Outcome }
 import ./parts { Price, dollars, quoted }
 
-// `after` is what the call so far would make of `saved`, and has the same repairs in the same
-// order.
-pub view Questions(saved: Worksheet, after: Worksheet, edit replies: List<Reply>) {
+pub view Questions(saved: Worksheet, outcome: Outcome, on.press: Reply) {
   live lines = saved.lines()
-  live outcomes = after.lines().map(line => line.standing)
+  live standings = outcome.worksheet.lines().map(line => line.standing)
+  live replies = outcome.call.replies
 
   <div class="stack">
-    for reply in @replies if not reply.is_listed_on(saved) key reply.repair_id {
+    for tick in outcome.dropped key tick.repair_id {
       <p class="dropped alert warning" role="alert">
-        "The {label(reply.verdict)} for “{reply.title}” at {dollars(reply.price)} won't be saved, "
+        "The {label(tick.verdict)} for “{tick.title}” at {dollars(tick.price)} won't be saved, "
         "since that repair was removed."
       </p>
     }
@@ -25,23 +25,29 @@ pub view Questions(saved: Worksheet, after: Worksheet, edit replies: List<Reply>
     }
     <ul class="repairs to-ask">
       for at, line in @lines if line.standing.is_unanswered key line.repair.id {
-        <Question line={line} outcome={@outcomes[at]} replies={edit @replies}/>
+        <Question line={line} after={@standings[at]} replies={@replies} on.press={on.press(value)}/>
       }
     </ul>
     if @lines.any(line => not line.standing.is_unanswered) {
       <h2>"Already settled"</h2>
       <ul class="repairs">
         for at, line in @lines if not line.standing.is_unanswered key line.repair.id {
-          <Question line={line} outcome={@outcomes[at]} replies={edit @replies}/>
+          <Question
+            line={line}
+            after={@standings[at]}
+            replies={@replies}
+            on.press={on.press(value)}
+          />
         }
       </ul>
     }
   </div>
 }
 
-view Question(line: Line, outcome: Standing, edit replies: List<Reply>) {
+// `after` is where the call so far would leave this repair.
+view Question(line: Line, after: Standing, replies: List<Reply>, on.press: Reply) {
   live repair = line.repair
-  live reply = @replies.first_where(reply => reply.repair_id == @repair.id)
+  live reply = replies.first_where(reply => reply.repair_id == @repair.id)
 
   // A tick holds the name, the price and the words that were on the screen, so it's no longer shown
   // if any of them changes.
@@ -49,26 +55,16 @@ view Question(line: Line, outcome: Standing, edit replies: List<Reply>) {
   live verdict = if @former is none { @reply?.verdict } else { none }
 
   // The badge is for what's saved, which a tick or the rest of the call may have overtaken.
-  live is_overtaken = @verdict is not none or outcome != line.standing
+  live is_overtaken = @verdict is not none or after != line.standing
   var is_changing = false
 
-  // Pressing the chosen answer again takes it back.
   fn choose(chosen: Verdict) {
-    was_chosen = @verdict == chosen
-    @replies.retain(other => other.repair_id != @repair.id)
-    if not was_chosen {
-      @replies.push(Reply {
-        repair_id: @repair.id,
-        title: @repair.title,
-        price: @repair.price,
-        note: @repair.note,
-        verdict: chosen,
-      })
-    }
+    Repair { id, title, price, note, .. } = @repair
+    on.press(Reply { repair_id: id, title, price, note, verdict: chosen })
   }
 
   <li>
-    <div class="repair" data-standing={outcome.name} class.unanswered={outcome.is_unanswered}>
+    <div class="repair" data-standing={after.name} class.unanswered={after.is_unanswered}>
       <div class="what">
         <strong>{@repair.title}</strong>
         <BookedBadge repair={@repair}/>
@@ -103,10 +99,10 @@ view Question(line: Line, outcome: Standing, edit replies: List<Reply>) {
           <Icon name={icons.triangle_alert}/>
           <span class="wording">"{former} when they answered. Ask again."</span>
         </p>
-      } else if line.standing.is_unanswered or outcome != line.standing {
+      } else if line.standing.is_unanswered or after != line.standing {
         // A question always has this line, so that the buttons below don't move at a click.
-        <p class="outcome" class.muted={outcome == line.standing}>
-          <Icon name={icons.corner_down_right}/>{describe(outcome)}
+        <p class="outcome" class.muted={after == line.standing}>
+          <Icon name={icons.corner_down_right}/>{describe(after)}
         </p>
       }
     </div>
@@ -147,7 +143,7 @@ table label(verdict: Verdict) -> Str {
   :undecided => "Undecided"
 }
 
-table describe(outcome: Standing) -> Str {
+table describe(after: Standing) -> Str {
   :cleared    => "Fits the limit, so it goes ahead unless they say no."
   :agreed     => "Goes ahead at this price."
   :held       => "Waits until the more important repairs are answered."

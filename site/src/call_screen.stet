@@ -4,22 +4,18 @@ import icons { Icon }
 import router
 import widgets/dialog
 import widgets/toasts
-import ../../share/call { Call, Reply, quote }
-import ../../share/money { Amount, Money }
+import ../../share/call { quote }
 import ../../share/totals
-import ../../share/worksheet { Worksheet }
 import ../../src/callbacks { CallSheet }
 import ../../src/history { ShownEntry }
 import ./badges { NotLookedOverBadge }
 import ./call_questions { Questions }
 import ./decisions
+import ./heard { Heard }
 import ./history_list { HistoryList }
 import ./layout { ShopLayout }
 import ./parts { AmountField, PhoneLink, Tag, dollars }
 import ./spending { Spending }
-
-// What the customer has said, until it's saved.
-data Heard { replies: List<Reply> = [], typed_limit: Text = "" }
 
 const leaving_question = "Leave without saving the customer's answers?"
 
@@ -84,7 +80,7 @@ view CallForm(
   edit is_ending: Bool,
 ) {
   live saved = sheet.worksheet
-  live outcome = outcome_of(@saved, @heard.replies, @heard.typed_limit)
+  live outcome = @heard.outcome(@saved)
   live answered = @outcome.call.replies.map(reply => Text(reply.title))
   live decision =
     decisions.on_ticket(quote(@saved), entries, event => decisions.stops_a_call(event, @answered))
@@ -106,7 +102,7 @@ view CallForm(
 
   <div class="with-aside call">
     <fieldset disabled={@is_ending}>
-      <Questions saved={@saved} after={@outcome.worksheet} replies={edit @heard.replies}/>
+      <Questions saved={@saved} outcome={@outcome} on.press={@heard.press(value)}/>
     </fieldset>
     <form class="card" on.submit={await save()}>
       <h2>"After this call"</h2>
@@ -138,28 +134,3 @@ view CallForm(
     <HistoryList entries={entries}/>
   </div>
 }
-
-// If there's a problem, the call can't be saved, and `worksheet` is the one from before it.
-data Outcome { call: Call, worksheet: Worksheet, problem: Text? = none }
-
-fn outcome_of(saved: Worksheet, ticked: [Reply], typed_limit: Str) -> Outcome {
-  // A tick on a repair that has been removed stays only for its notice, and can't be taken back.
-  replies = ticked.filter(reply => reply.is_listed_on(saved))
-  limit = if typed_limit.is_blank() { some(saved.limit) } else { read_amount(typed_limit) }
-  call = Call { replies, limit: limit else saved.limit }
-  if limit is none {
-    return Outcome {
-      call,
-      worksheet: saved,
-      problem: "Enter a limit from 0 to 100,000, in digits.",
-    }
-  }
-
-  worksheet = call.applied_to(saved) catch refusal {
-    return Outcome { call, worksheet: saved, problem: refusal.message }
-  }
-
-  Outcome { call, worksheet }
-}
-
-fn read_amount(text: Str) -> Amount? { Amount.of(try Money.read(text.trim())) }
