@@ -1,13 +1,14 @@
 // The screen that's open while someone talks to a customer. It shows what their answers come to
 // before anything is saved.
+import calls { CallError }
 import icons { Icon }
 import router
 import widgets/dialog
 import widgets/toasts
 import ../../share/call { quote }
 import ../../share/totals
-import ../../src/callbacks { CallSheet }
-import ../../src/history { ShownEntry }
+import ../../src/callbacks
+import ../../src/history
 import ./badges { NotLookedOverBadge }
 import ./call_questions { Questions }
 import ./decisions
@@ -22,10 +23,17 @@ const leaving_question = "Leave without saving the customer's answers?"
 view CallScreen(number: Int) at "/calls/{number}" in ShopLayout {
   live sheet = await Server.callbacks.sheet(number)
   live entries = await Server.history.of_ticket(number)
-  var note = ""
   var heard = Heard {}
-  var is_ending = false  // An answer that was ticked now would go with the screen.
+  var remark = ""
+  var is_ending = false
   live has_unsaved_answers = @heard != Heard {}
+  live outcome = @heard.outcome(@sheet.worksheet)
+  live answered = @outcome.call.replies.map(reply => Text(reply.title))
+  live decision = decisions.on_ticket(
+    quote(@sheet.worksheet),
+    @entries,
+    event => decisions.stops_a_call(event, @answered),
+  )
 
   task keep_answers {
     run while @has_unsaved_answers
@@ -33,19 +41,40 @@ view CallScreen(number: Int) at "/calls/{number}" in ShopLayout {
     await router.ask_before_leaving(leaving_question)
   }
 
-  fn miss(left_message: Bool) {
-    // The task above isn't asked about a move that code makes.
-    if @has_unsaved_answers and not await dialog.confirm(leaving_question, accept: "Leave") {
-      return
-    }
-
+  // An answer that was ticked from now on would go with the screen, which stays until the call list
+  // has loaded. So the buttons come back only if `record` fails.
+  fn end_call(record: fn() fails CallError) {
     @is_ending = true
-    await Server.callbacks.miss(number, left_message, @note) catch error {
+    await record() catch error {
       @is_ending = false
       fail error
     }
 
     router.push("/calls")
+  }
+
+  fn save() {
+    customer = copy @sheet.details.customer
+    await end_call(() => {
+      await @decision.make(seen => {
+        await Server.callbacks.record(number, seen, @outcome.call, @remark)
+      })
+
+      // The answers are saved now. Waiting for a draw takes their ticks off the screen, and stops
+      // `keep_answers`, before the move to the call list begins.
+      @heard = Heard {}
+      await next_draw()
+      toasts.show("The call with {customer} is saved.", kind: :success)
+    })
+  }
+
+  fn miss(left_message: Bool) {
+    // `keep_answers` isn't asked about a move that code makes.
+    if @has_unsaved_answers and not await dialog.confirm(leaving_question, accept: "Leave") {
+      return
+    }
+
+    await end_call(() => await Server.callbacks.miss(number, left_message, @remark))
   }
 
   <title>"Call {@sheet.details.customer}"</title>
@@ -61,48 +90,9 @@ view CallScreen(number: Int) at "/calls/{number}" in ShopLayout {
       <button on.click={await miss(true)}><Icon name={icons.voicemail}/>"Left a message"</button>
     </div>
   </header>
-  <CallForm
-    number={number}
-    sheet={@sheet}
-    entries={@entries}
-    heard={edit @heard}
-    note={edit @note}
-    is_ending={edit @is_ending}
-  />
-}
-
-view CallForm(
-  number: Int,
-  sheet: CallSheet,
-  entries: List<ShownEntry>,
-  edit heard: Heard,
-  edit note: Text,
-  edit is_ending: Bool,
-) {
-  live saved = sheet.worksheet
-  live outcome = @heard.outcome(@saved)
-  live answered = @outcome.call.replies.map(reply => Text(reply.title))
-  live decision =
-    decisions.on_ticket(quote(@saved), entries, event => decisions.stops_a_call(event, @answered))
-
-  fn save() {
-    @is_ending = true
-    await @decision.make(seen => {
-      await Server.callbacks.record(number, seen, @outcome.call, @note)
-    }) catch error {
-      @is_ending = false
-      fail error
-    }
-
-    @heard = Heard {}
-    await next_draw()
-    toasts.show("The call with {sheet.details.customer} is saved.", kind: :success)
-    router.push("/calls")
-  }
-
   <div class="with-aside call">
     <fieldset disabled={@is_ending}>
-      <Questions saved={@saved} outcome={@outcome} on.press={@heard.press(value)}/>
+      <Questions saved={@sheet.worksheet} outcome={@outcome} on.press={@heard.press(value)}/>
     </fieldset>
     <form class="card" on.submit={await save()}>
       <h2>"After this call"</h2>
@@ -123,7 +113,7 @@ view CallForm(
       <label>
         "Note"
         <textarea
-          value={edit @note}
+          value={edit @remark}
           maxlength="500"
           placeholder="Anything else that they said"
         ></textarea>
@@ -131,6 +121,6 @@ view CallForm(
       if @outcome.problem is some(problem) { <p class="alert danger" role="alert">{problem}</p> }
       <button class="primary" disabled={@outcome.problem is not none}>"Save the call"</button>
     </form>
-    <HistoryList entries={entries}/>
+    <HistoryList entries={@entries}/>
   </div>
 }
