@@ -165,6 +165,7 @@ fn Reply.answer(self) -> Answer {
 
 // What a caller goes by. It leaves out the words, the progress and the stops, so that a mechanic
 // can get on with the work without interrupting a call. Each Reply has its own repair's words.
+// This is only part of what stops a call, and `on_call` in site/src/decisions.stet has all of it.
 pub data Quote { limit: Amount, repairs: List<Repair> }
 
 pub fn quote(sheet: Worksheet) -> Quote {

@@ -32,8 +32,8 @@ export query sheet(user: User, db: State, number: Int) -> CallSheet {
   }
 }
 
-// `seen` is none if the page knows of a change that the caller hasn't been warned of. `note` is
-// the caller's own, and has nothing to do with the words in each of the outcome's replies.
+// `seen` is none if the page knows of a change that the caller hasn't been warned of (`on_call` in
+// site/src/decisions.stet). `note` is the caller's own, and no repair's words.
 export mutation record(
   user: User,
   edit db: State,

@@ -49,7 +49,7 @@ pub view Bill(sheet: Worksheet) {
 
 pub view HandBackDialog(ticket: ShownTicket, entries: List<ShownEntry>, on.close) {
   live sheet = ticket.worksheet
-  live decision = decisions.on_ticket(@sheet, entries, decisions.changes_worksheet)
+  live decision = decisions.on_hand_back(@sheet, entries)
   live obstacle = stage.why_it_must_stay(@sheet)
 
   <dialog.Dialog aria-label="Hand back" on.close={on.close()}>

@@ -5,7 +5,6 @@ import icons { Icon }
 import router
 import widgets/dialog
 import widgets/toasts
-import ../../share/call { quote }
 import ../../share/totals
 import ../../src/callbacks
 import ../../src/history
@@ -28,12 +27,7 @@ view CallScreen(number: Int) at "/calls/{number}" in ShopLayout {
   var is_ending = false
   live has_unsaved_answers = @heard != Heard {}
   live outcome = @heard.outcome(@sheet.worksheet)
-  live answered = @outcome.call.replies.map(reply => Text(reply.title))
-  live decision = decisions.on_ticket(
-    quote(@sheet.worksheet),
-    @entries,
-    event => decisions.stops_a_call(event, @answered),
-  )
+  live decision = decisions.on_call(@sheet.worksheet, @entries, @outcome.call.replies)
 
   task keep_answers {
     run while @has_unsaved_answers
