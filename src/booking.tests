@@ -1,4 +1,3 @@
-import calls { Edit, Seen }
 import tasks
 import test_tabs { BrowserTab, css }
 import server/scenarios { kill, start, wait }
@@ -36,11 +35,8 @@ test "a later booking goes last, waits its turn, and leaves the call list as it 
     expect shop.book(101, "rear wheel", 100) fails e and e.message == taken
     expect standings(shop.ticket(101).worksheet) == [:declined, :agreed]
 
-    bell = shop.repair(101, "Bell")
-    was = Terms { title: "Bell", price: 10 }
-    renaming = Server.repairs.revise(101, bell.id, Edit.of(was, Terms { ..was, title: "Horn" }))
-    expect shop.max.send(renaming) fails e and e.message.contains("keeps its name")
-    expect shop.max.send(Server.repairs.remove(101, Seen.of(bell))) fails e and e.kind is :invalid
+    expect shop.rename(101, "Bell", "Horn") fails e and e.message.contains("keeps its name")
+    expect shop.remove(101, "Bell") fails e and e.kind is :invalid
     shop.set_progress(101, "Bell", :started)
     shop.set_progress(101, "Bell", :not_started)
 

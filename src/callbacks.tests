@@ -1,4 +1,3 @@
-import calls { Edit }
 import tasks
 import test_tabs { BrowserTab, css }
 import server/scenarios { becomes_true, wait }
@@ -101,9 +100,7 @@ test "a yes that races an increase never covers the higher price" {
     number = shop.check_in("Ann", 100)
     shop.find(number, [("Wheel", 150)])
     calling = shop.call(number, [("Wheel", :yes)])
-    was = Terms { title: "Wheel", price: 150 }
-    change = Edit.of(was, Terms { ..was, price: 180 })
-    raising = Server.repairs.revise(number, shop.repair(number, "Wheel").id, change)
+    raising = shop.revising(number, "Wheel", price: 180)
     statuses = simulate(only: [], () => {
       tasks.map_index(2, i => {
         if i == 0 {
@@ -251,9 +248,7 @@ test "a yes that was ticked before a renaming doesn't carry over to it" with tes
     shop = open_shop()
     tab = shop.cleo.open_tab("/calls/{anns_ticket(shop)}")
     tab.click("Yes: Wheel")
-    was = Terms { title: "Wheel", price: 150 }
-    change = Edit.of(was, Terms { ..was, title: "Respray" })
-    _ = shop.max.send(Server.repairs.revise(101, shop.repair(101, "Wheel").id, change))
+    shop.rename(101, "Wheel", "Respray")
     expect becomes_true(5s, () => tab.is_visible("Yes: Respray"))
     expect tab.attribute("Yes: Respray", "aria-pressed") == "false"
     expect tab.is_visible("This was “Wheel” when they answered. Ask again.")
@@ -486,15 +481,11 @@ test "an answer is saved only for the repair as the customer heard it, whatever 
     shop = open_shop()
     number = new_wheel_and_bell(shop)
     calling = shop.call(number, [("Rear wheel", verdict)])
-    repair = shop.repair(number, edited)
-    was = repair.terms()
-    now = match detail {
-      :name => Terms { ..was, title: "Respray" }
-      :price => Terms { ..was, price: 1 }
-      :words => Terms { ..was, note: "Used" }
+    match detail {
+      :name => shop.rename(number, edited, "Respray")
+      :price => shop.reprice(number, edited, 1)
+      :words => shop.reword(number, edited, "Used")
     }
-
-    _ = shop.max.send(Server.repairs.revise(number, repair.id, Edit.of(was, now)))
 
     // Another repair's name or price is in the list that the caller goes by, but its words aren't.
     goes_on = detail is :words and edited == "Bell"
@@ -720,7 +711,7 @@ test "a call that was loaded and never touched is still warned of a rise during 
 fn notices(tab: BrowserTab) -> List<Text> { tab.texts(css(".dropped")) }
 
 fn replace(shop: Shop, title: Str, price: Amount) {
-  shop.max.send(Server.repairs.remove(101, Seen.of(shop.repair(101, title))))
+  shop.remove(101, title)
   shop.find(101, [(title, price)])
   wait(2s)
 }
@@ -758,7 +749,7 @@ test "a caller is still asked before leaving a tick whose repair was removed" wi
     shop.find(shop.check_in("Ann", 100), [("Wheel", 150)])
     tab = shop.cleo.open_tab("/calls/101")
     tab.click("No: Wheel")
-    shop.max.send(Server.repairs.remove(101, Seen.of(shop.repair(101, "Wheel"))))
+    shop.remove(101, "Wheel")
     expect becomes_true(5s, () => notices(tab).size == 1)
     tab.click("No answer")
     expect tab.is_visible("Leave without saving the customer's answers?")

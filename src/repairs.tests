@@ -220,10 +220,8 @@ test "the counter can't change or remove a repair, and nor can a mechanic who is
     shop = open_shop()
     number = shop.check_in("Ann", 100)
     shop.find(number, [("Wheel", 80)])
-    wheel = shop.repair(number, "Wheel")
-    change = Edit.of(Terms { title: "Wheel", price: 80 }, Terms { title: "Wheel", price: 1 })
-    revising = Server.repairs.revise(number, wheel.id, change)
-    removing = Server.repairs.remove(number, Seen.of(wheel))
+    revising = shop.revising(number, "Wheel", price: 1)
+    removing = shop.removing(number, "Wheel")
     expect shop.cleo.send(revising) fails e and e.kind is :forbidden
     expect shop.cleo.send(removing) fails e and e.kind is :forbidden
 
@@ -271,7 +269,7 @@ test "every move is either saved, or refused for a reason that's true" {
     shop.find(number, [("Chain", 60), ("Bell", 5), ("Tape", 20)])
     ids = shop.ticket(number).worksheet.repairs.map(repair => copy repair.id)
     gone = ids[2]
-    shop.max.send(Server.repairs.remove(number, Seen.of(shop.repair(number, "Tape"))))
+    shop.remove(number, "Tape")
     for id in ids {
       for above in ids.map(other => some(copy other)) + [none] {
         shop.max.send(Server.repairs.move(number, id, above)) catch e {
@@ -316,7 +314,7 @@ test "putting a repair back together answers nothing, and lets it be removed" {
     whole = shop.repair(number, "Chain")
     expect whole == Repair { ..chain, is_stopped_part_way: false }
     expect shop.cleo.send(Server.board.call_list())[0].card.to_ask == [copy whole]
-    shop.max.send(Server.repairs.remove(number, Seen.of(whole)))
+    shop.remove(number, "Chain")
   })
 }
 
@@ -341,9 +339,7 @@ test "of a stop and a hand-back at once, the stop is saved and the bicycle stays
     number = shop.check_in("Ann", 100)
     shop.find(number, [("Chain", 60)])
     shop.set_progress(number, "Chain", :started)
-    was = Terms { title: "Chain", price: 60 }
-    change = Edit.of(was, Terms { ..was, price: 140 })
-    raising = Server.repairs.revise(number, shop.repair(number, "Chain").id, change)
+    raising = shop.revising(number, "Chain", price: 140)
     statuses = simulate(only: [], () => {
       tasks.map_index(2, i => {
         if i == 0 {
@@ -539,7 +535,7 @@ test "a bicycle is looked over while it has a find, or once nothing else is foun
     add_by_form(tab, "Cable", "15")
     expect read_repairs(tab) == ["Cable, $15.00, Within the limit"]
     expect shop.column(number) == :workable
-    shop.max.send(Server.repairs.remove(number, Seen.of(shop.repair(number, "Cable"))))
+    shop.remove(number, "Cable")
     expect shop.column(number) == :ready
   })
 }
@@ -631,8 +627,7 @@ test "of two gifts, an increase and a yes at once, none is saved over another" {
     number = shop.check_in("Ann", 0)
     shop.find(number, [("Cable", 8)])
     (mia, owner, cable) = (invited("Mia").0, signed_in("admin"), shop.repair(number, "Cable"))
-    was = Terms { title: "Cable", price: 8 }
-    raising = Server.repairs.revise(number, cable.id, Edit.of(was, Terms { ..was, price: 12 }))
+    raising = shop.revising(number, "Cable", price: 12)
     (giving, calling) = (shop.giving(number, "Cable"), shop.call(number, [("Cable", :yes)]))
     simulate(only: [], () => {
       is_saved = tasks.map_index(4, i => {

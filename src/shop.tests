@@ -4,7 +4,7 @@ import test_tabs { BrowserTab, css, role }
 import server/scenarios { TestClient, becomes_true, wait }
 import ../share/call { Call, Reply, Verdict, quote }
 import ../share/money { Amount }
-import ../share/repair { Progress, Repair, Terms, Words }
+import ../share/repair { Progress, Repair, Terms }
 import ../share/stage { Stage }
 import ./account { sign_in_by_form }
 import ./board
@@ -58,22 +58,45 @@ pub fn Shop.set_progress(self, number: Int, title: Str, progress: Progress) {
   @max.send(Server.repairs.set_progress(number, Seen.of(@repair(number, title)), progress))
 }
 
+// Makes up an edit of the repair as it is now, for someone to send. It changes only what's given.
+pub fn Shop.revising(
+  self,
+  number: Int,
+  title: Str,
+  name: Str? = none,
+  price: Amount? = none,
+  words: Str? = none,
+) -> ExportCall<Terms> {
+  repair = @repair(number, title)
+  now = Terms {
+    title: name else title,
+    price: price else repair.price,
+    note: words else repair.note,
+  }
+
+  Server.repairs.revise(number, repair.id, Edit.of(repair.terms(), now))
+}
+
+pub fn Shop.rename(self, number: Int, title: Str, name: Str) {
+  _ = @max.send(@revising(number, title, name: name))
+}
+
 pub fn Shop.reprice(self, number: Int, title: Str, price: Amount) {
-  repair = @repair(number, title)
-  was = repair.terms()
-  _ = @max.send(Server.repairs.revise(number, repair.id, Edit.of(was, Terms { ..was, price })))
+  _ = @max.send(@revising(number, title, price: price))
 }
 
-pub fn Shop.reword(self, number: Int, title: Str, words: Words) {
-  repair = @repair(number, title)
-  was = repair.terms()
-  _ = @max.send(Server.repairs.revise(number, repair.id, Edit.of(was, Terms {
-    ..was,
-    note: words,
-  })))
+pub fn Shop.reword(self, number: Int, title: Str, words: Str) {
+  _ = @max.send(@revising(number, title, words: words))
 }
 
-// Makes up a "Put back together" from the repair as it is now, for someone to send.
+// Makes up a removal in the same way.
+pub fn Shop.removing(self, number: Int, title: Str) -> ExportCall<()> {
+  Server.repairs.remove(number, Seen.of(@repair(number, title)))
+}
+
+pub fn Shop.remove(self, number: Int, title: Str) { @max.send(@removing(number, title)) }
+
+// The same for "Put back together".
 pub fn Shop.putting_back(self, number: Int, title: Str) -> ExportCall<()> {
   Server.repairs.put_back_together(number, Seen.of(@repair(number, title).apart_from_answer()))
 }

@@ -130,7 +130,7 @@ test "the counter is warned of a bicycle that isn't looked over, and can still h
     expect tab.count(css("dialog .alert")) == 0
 
     // The first press after that removal is stopped, so that the warning gets read.
-    shop.max.send(Server.repairs.remove(number, Seen.of(shop.repair(number, "Chain"))))
+    shop.remove(number, "Chain")
     wait(5s)
     expect tab.has_text(css("dialog .alert"), "This bicycle hasn't been looked over yet")
     tab.click("Close the ticket")

@@ -4,7 +4,7 @@ import calls { Edit }
 import test_tabs { BrowserTab }
 import server/scenarios { becomes_true, wait }
 import ../share/money { Amount }
-import ../share/repair { Repair, Terms }
+import ../share/repair { Repair }
 import ./main { play }
 import ./people { invited }
 import ./repairs
@@ -55,10 +55,8 @@ fn Bicycle.make(self, change: Change) {
   extra = "Extra {sheet.repairs.size}"
   match change {
     :rename(part) => {
-      repair = @repair(part)
-      was = repair.terms()
-      now = Terms { ..was, title: was.title.strip_prefix("Front ") else "Front {was.title}" }
-      _ = @shop.max.send(Server.repairs.revise(101, repair.id, Edit.of(was, now)))
+      title = @repair(part).title
+      @shop.rename(101, title, title.strip_prefix("Front ") else "Front {title}")
     }
     :reprice(part) => {
       repair = @repair(part)
