@@ -85,7 +85,7 @@ src/model.tests also runs generated days of work on the real server and on a pla
 - site/ is the page, which starts in site/src/app.stet.
 - test/play.sh opens the built server's first screen in Chromium, which it starts through scripts/chromium.sh.
 - test/largest.py sends the built server the largest ticket that's allowed, and oversized requests.
-- test/upgrade.py, test/upgrade_second.py and test/upgrade_third.py start the built server on data folders that the first three releases saved.
+- test/upgrade_first.py, test/upgrade_second.py and test/upgrade_third.py start the built server on data folders that the first three releases saved.
 
 The page uses Stet's look, data table, sortable list, dialogs, menus, toasts and combobox. The call list isn't a data table, since its order is a rule and each row holds a list. Nor are the bill and the list of people, which have no columns to sort. The workshop isn't a sortable board, since a bicycle's column follows from its repairs and can't be chosen by dragging. The check-in form doesn't use Stet's saved drafts, which would keep a customer's phone number on the device through a sign-out. A search is kept in the tab's storage for that account, until it signs out, another signs in or the tab is closed.
 

@@ -3,6 +3,7 @@ import contextlib
 import http.client
 import json
 import os
+import pathlib
 import subprocess
 import time
 
@@ -40,6 +41,11 @@ def sign_in():
         except ConnectionRefusedError:
             time.sleep(0.1)
     raise SystemExit("The server didn't start.")
+
+
+def unpack(archive):
+    """Unpacks an earlier release's data folder, for the server to start on."""
+    subprocess.run(["tar", "xzf", pathlib.Path(__file__).with_name(archive)], check=True)
 
 
 @contextlib.contextmanager

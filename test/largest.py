@@ -7,6 +7,9 @@ from client import call, post, revise, running_server, terms_of, worksheet
 
 INTAKE = {"details": {"customer": "Ann", "bicycle": "Tourer", "request": ""}, "phone": "555-0142"}
 
+# As many repairs as a ticket takes, each with the longest name and words and the highest price.
+LONGEST = [{"title": chr(0x1F600 + i) * 80, "price": 100_000, "note": "🚲" * 500} for i in range(100)]
+
 
 def check_in(limit, findings):
     number = call("tickets/check_in", intake=INTAKE, limit=limit)
@@ -40,8 +43,7 @@ def stop_everything(number, **edits):
 
 
 def the_largest_ticket_goes_from_check_in_to_its_bill():
-    titles = [chr(0x1F600 + i) * 80 for i in range(100)]
-    number = check_in(0, [{"title": it, "price": 100_000, "note": "🚲" * 500} for it in titles])
+    number = check_in(0, LONGEST)
     call("callbacks/record", **yes_to_everything(number))
     stop_everything(number, note="🔧" * 500)
     assert len(call("board/call_list")[0]["card"]["stopped"]) == 100
@@ -56,11 +58,9 @@ def the_largest_ticket_goes_from_check_in_to_its_bill():
 
 
 def the_largest_booking_goes_from_check_in_to_its_bill():
-    titles = [chr(0x1F600 + i) * 80 for i in range(100)]
-    jobs = [{"title": it, "price": 100_000, "note": "🚲" * 500} for it in titles]
-    number = call("tickets/check_in", intake=INTAKE, limit=100_000, jobs=jobs)
-    nearly_full = call("tickets/check_in", intake=INTAKE, limit=0, jobs=jobs[1:])
-    call("tickets/book", number=nearly_full, job=jobs[0])
+    number = call("tickets/check_in", intake=INTAKE, limit=100_000, jobs=LONGEST)
+    nearly_full = call("tickets/check_in", intake=INTAKE, limit=0, jobs=LONGEST[1:])
+    call("tickets/book", number=nearly_full, job=LONGEST[0])
     assert len(call("history/of_ticket", number=number)[0]["events"]) == 101
     finish(number)
     call("repairs/find_nothing_else", number=number)
@@ -75,13 +75,13 @@ def the_largest_booking_goes_from_check_in_to_its_bill():
 
 
 def the_largest_ticket_goes_on_the_house():
-    titles = [chr(0x1F600 + i) * 80 for i in range(100)]
-    number = check_in(0, [{"title": it, "price": 100_000, "note": "🚲" * 500} for it in titles])
+    number = check_in(0, LONGEST)
     for repair in worksheet(number)["repairs"]:
         call("repairs/put_on_the_house", number=number, seen=repair)
     finish(number)
     assert sum(repair["waived_price"] for repair in worksheet(number)["repairs"]) == 10_000_000
-    assert call("price_book/suggest", typed=titles[99]) == [{"title": titles[99], "price": 100_000}]
+    last = LONGEST[99]["title"]
+    assert call("price_book/suggest", typed=last) == [{"title": last, "price": 100_000}]
     call("tickets/hand_back", number=number, seen=worksheet(number))
     assert call("archive/search", query={"search": f"#{number}"})["rows"][0]["bill"] == 0
 

@@ -7,10 +7,7 @@ second_release.tar.gz has four tickets, each with a limit of $100:
 103  "Tube" at $15 is cleared.
 104  "Front brake" was started at $60, and stopped by a rise to $140.
 """
-import pathlib
-import subprocess
-
-from client import call, running_server, worksheet
+from client import call, running_server, unpack, worksheet
 
 
 def columns():
@@ -21,7 +18,7 @@ def labels(number):
     return [(repair["title"], repair["is_booked"]) for repair in worksheet(number)["repairs"]]
 
 
-subprocess.run(["tar", "xzf", pathlib.Path(__file__).with_name("second_release.tar.gz")], check=True)
+unpack("second_release.tar.gz")
 
 with running_server():
     assert columns() == ["to_inspect", "ready", "workable", "stalled"]

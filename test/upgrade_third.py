@@ -5,17 +5,14 @@ third_release.tar.gz has two tickets, each with a "Cable" that was edited from $
 101  The bicycle was handed back.
 102  "Tune-up" was then booked at $90.
 """
-import pathlib
-import subprocess
-
-from client import call, running_server, worksheet
+from client import call, running_server, unpack, worksheet
 
 
 def prices(number):
     return [(it["title"], it["price"], it.get("waived_price")) for it in worksheet(number)["repairs"]]
 
 
-subprocess.run(["tar", "xzf", pathlib.Path(__file__).with_name("third_release.tar.gz")], check=True)
+unpack("third_release.tar.gz")
 
 with running_server():
     assert prices(101) == [("Cable", 0, None)]

@@ -7,10 +7,7 @@ first_release.tar.gz has four tickets, with a limit of $100 on all but the last:
 103  "Tube" is finished, "Fork" rose from its yes of $300 to $310, and "Seat" is undecided.
 104  "Chain" got a yes at $40 and was finished, and the bicycle was handed back.
 """
-import pathlib
-import subprocess
-
-from client import call, revise, running_server, worksheet
+from client import call, revise, running_server, unpack, worksheet
 
 
 def repairs(number):
@@ -36,7 +33,7 @@ def expect_the_others_as_they_were():
     assert repairs(104) == [("Chain", yes(40, "Worn"), "done", False)]
 
 
-subprocess.run(["tar", "xzf", pathlib.Path(__file__).with_name("first_release.tar.gz")], check=True)
+unpack("first_release.tar.gz")
 
 with running_server():
     expect_the_others_as_they_were()
