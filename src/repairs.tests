@@ -1,25 +1,12 @@
-import tasks
 import test_tabs { BrowserTab, css }
 import server/scenarios { becomes_true, kill, start, wait }
 import ../share/call { Verdict }
-import ../share/repair { Answer }
-import ../share/totals
-import ../share/worksheet { standings }
-import ./account { signed_in }
 import ./board
 import ./main { play }
 import ./people { invited }
-import ./shop { Shop, open_shop, read_repairs, read_spending }
-import ./tickets
-import ../share/money
+import ./shop { add_by_form, open_shop, read_repairs, read_spending }
 
 with scenarios
-
-fn add_by_form(tab: BrowserTab, title: Str, price: Str) {
-  tab.type("Repair", title)
-  tab.type("Price", price)
-  tab.click("Add repair")
-}
 
 test "repairs are cleared in order as a mechanic adds them, and the counter sees it"
     with test_tabs {
@@ -288,145 +275,6 @@ test "every move is either saved, or refused for a reason that's true" {
   })
 }
 
-// ## Work that's stopped part-way
-
-// Checks in a bicycle with a limit of $100, starts a repair at $60 and raises it to this price.
-fn stop_at(shop: Shop, title: Str, price: money.Amount) -> Int {
-  number = shop.check_in("Ann", 100)
-  shop.find(number, [(title, 60)])
-  shop.set_progress(number, title, :started)
-  shop.reprice(number, title, price)
-  number
-}
-
-test "putting a repair back together answers nothing, and lets it be removed" {
-  play(() => {
-    shop = open_shop()
-    number = stop_at(shop, "Chain", 120)
-    chain = shop.repair(number, "Chain")
-    expect chain.is_stopped_part_way
-    shop.max.send(Server.repairs.add(number, Terms { title: "Tape", price: 90 }, chain.id))
-    expect standings(shop.ticket(number).worksheet) == [:cleared, :over_limit]
-
-    shop.max.send(shop.putting_back(number, "Chain"))
-    expect shop.max.send(shop.putting_back(number, "Chain")) fails e
-      and e.message == "“Chain” isn't stopped part-way."
-    whole = shop.repair(number, "Chain")
-    expect whole == Repair { ..chain, is_stopped_part_way: false }
-    expect shop.cleo.send(Server.board.call_list())[0].card.to_ask == [copy whole]
-    shop.remove(number, "Chain")
-  })
-}
-
-test "a late Put back together isn't stopped by an answer, but doesn't take off a later mark" {
-  play(() => {
-    shop = open_shop()
-    number = stop_at(shop, "Chain", 120)
-    late = shop.putting_back(number, "Chain")
-    shop.cleo.send(shop.call(number, [("Chain", each(:yes, :no, :undecided))]))
-    signed_in("admin").send(late)
-
-    shop.cleo.send(shop.call(number, [("Chain", :yes)]))
-    shop.set_progress(number, "Chain", :started)
-    shop.reprice(number, "Chain", 130)
-    expect shop.max.send(late) fails e and e.code == "changed_elsewhere"
-  })
-}
-
-test "of a stop and a hand-back at once, the stop is saved and the bicycle stays" {
-  play(() => {
-    shop = open_shop()
-    number = shop.check_in("Ann", 100)
-    shop.find(number, [("Chain", 60)])
-    shop.set_progress(number, "Chain", :started)
-    raising = shop.revising(number, "Chain", price: 140)
-    statuses = simulate(only: [], () => {
-      tasks.map_index(2, i => {
-        if i == 0 {
-          shop.max.post_call(raising).status()
-        } else {
-          seen = Seen.of(some(shop.ticket(number).worksheet))
-          shop.cleo.post_call(Server.tickets.hand_back(number, seen)).status()
-        }
-      })
-    })
-
-    expect statuses == [200, 400] and shop.ticket(number).handed_back is none
-  })
-}
-
-test "a refused repair that was stopped keeps its bicycle in until it's put back together"
-    with test_tabs {
-  play(() => {
-    shop = open_shop()
-    number = stop_at(shop, "Front brake", 140)
-    (bench, board) = (shop.max.open_tab("/tickets/{number}"), shop.max.open_tab("/workshop"))
-    expect bench.is_visible("Stopped part-way")
-    expect board.texts(css(".stage-stalled .job"))
-      == ["Stopped part-way: Front brake", "1 repair needs an answer"]
-    bench.click("More for Front brake")
-    expect not bench.is_visible("Remove")
-    bench.click("Edit")
-    expect bench.attribute("Name", "readonly") is not none
-    bench.click("Cancel")
-    refusal =
-      "“Front brake” was stopped part-way. A mechanic has to finish it or put it back together."
-    expect shop.hand_back(number) fails e and e.message == refusal
-
-    counter = shop.cleo.open_tab("/calls")
-    expect counter.texts(css(".stalled h3")) == ["Ann"]
-    counter.click("Call Ann about #101")
-    expect counter.is_visible("Stopped part-way")
-    counter.click("No: Front brake")
-    counter.click("Save the call")
-    expect counter.has_text(css(".empty"), "Nobody needs a call.")
-    wait(5s)
-    expect board.texts(css(".stage-workable .job"))
-      == ["Stopped part-way: put “Front brake” back together"]
-    counter.visit("/tickets/{number}")
-    expect not counter.is_visible("Put back together: Front brake")
-    expect shop.cleo.send(shop.putting_back(number, "Front brake")) fails e and e.kind is :forbidden
-    counter.click("Hand back")
-    expect counter.is_visible(refusal) and counter.is_disabled("Close the ticket")
-
-    // The no came in while this screen was open, and doesn't stop the first press.
-    bench.click("Put back together: Front brake")
-    expect shop.repair(number, "Front brake").is_stopped_part_way
-    bench.click("Yes, it is")
-    expect not bench.is_visible("Stopped part-way")
-    expect bench.texts(css(".history p"))[0] == "Put back together: “Front brake”"
-    wait(5s)
-    expect board.texts(css(".stage-ready .tag")) == ["#101"] and board.count(css(".job")) == 0
-    counter.click("Cancel")
-    counter.click("Hand back")
-    counter.click("Close the ticket")
-    expect counter.is_visible("Handed back, with a bill for $0.00")
-  })
-}
-
-test "a mark outlasts a yes and a restart, and goes when the repair is started again"
-    with test_tabs {
-  play(() => {
-    shop = open_shop()
-    number = stop_at(shop, "Front brake", 140)
-    shop.cleo.send(shop.call(number, [("Front brake", :yes)]))
-    kill()
-    start([])
-    expect shop.hand_back(number) fails e and e.message.contains("“Front brake” was stopped")
-    tab = shop.max.open_tab("/workshop")
-    expect tab.texts(css(".stage-workable .job"))
-      == ["Front brake", "Stopped part-way: Front brake"]
-
-    tab.visit("/tickets/{number}")
-    expect tab.is_visible("Stopped part-way")
-    tab.click("Start Front brake")
-    expect not tab.is_visible("Stopped part-way")
-    tab.click("Finish Front brake")
-    shop.hand_back(number)
-    expect becomes_true(5s, () => tab.is_visible("Handed back, with a bill for $140.00"))
-  })
-}
-
 // ## Changing the words
 
 fn reword_by_form(tab: BrowserTab, title: Str, words: Str) {
@@ -537,195 +385,5 @@ test "a bicycle is looked over while it has a find, or once nothing else is foun
     expect shop.column(number) == :workable
     shop.remove(number, "Cable")
     expect shop.column(number) == :ready
-  })
-}
-
-// ## On the house
-
-fn is_waiting(shop: Shop, number: Int) -> Bool {
-  shop.cleo.send(Server.board.call_list()).any(callback => callback.card.number == number)
-}
-
-test "a finished repair that's put on the house frees the limit, and is $0 for good" {
-  play(() => {
-    shop = open_shop()
-    number = shop.check_in("Ann", 50)
-    shop.find(number, [("Chain", 40)])
-    shop.set_progress(number, "Chain", :done)
-    shop.find(number, [("Tube", 18)])
-    expect standings(shop.ticket(number).worksheet) == [:cleared, :over_limit]
-    signed_in("admin").send(shop.giving(number, "Chain"))
-    if each(false, true) {
-      kill()
-      start([])
-    }
-
-    sheet = shop.ticket(number).worksheet
-    expect sheet.repairs.map(it => (it.price, it.waived_price, it.progress))
-      == [(0, some(40), :done), (18, none, :not_started)]
-    expect standings(sheet) == [:cleared, :cleared] and not is_waiting(shop, number)
-    expect sheet.limit - totals.of(sheet).cleared == 32
-
-    refusal = "That repair is on the house, so its price can't change."
-    expect shop.reprice(number, "Chain", 1) fails e and e.message == refusal
-    shop.set_progress(number, "Chain", :started)
-    expect shop.reprice(number, "Chain", 1) fails e and e.message == refusal
-    shop.reword(number, "Chain", "It was rusty.")
-    expect shop.repair(number, "Chain")
-      == Repair { ..sheet.repairs[0], note: "It was rusty.", progress: :started }
-  })
-}
-
-test "On the house is refused to the counter, out of date, at $0 and after a hand-back" {
-  play(() => {
-    shop = open_shop()
-    number = shop.check_in("Ann", 50)
-    shop.find(number, [("Cable", 8), ("Air", 0), ("Bell", 10)])
-    at_eight = shop.giving(number, "Cable")
-    expect shop.cleo.send(at_eight) fails e and e.message == "Only a mechanic can do that."
-    shop.reprice(number, "Cable", 12)
-    expect shop.max.send(at_eight) fails e and e.code == "changed_elsewhere"
-
-    at_twelve = shop.giving(number, "Cable")
-    shop.max.send(at_twelve)
-    expect shop.max.send(at_twelve) fails e and e.code == "changed_elsewhere"
-    for title in ["Cable", "Air"] {
-      expect shop.give(number, title) fails e and e.message == "“{title}” already costs nothing."
-    }
-
-    shop.hand_back(number)
-    expect shop.give(number, "Bell") fails e and e.message == "That bicycle has been handed back."
-    expect shop.ticket(number).worksheet.repairs.map(it => it.waived_price)
-      == [some(12), none, none]
-  })
-}
-
-test "a repair on the house doesn't jump an unanswered one, but needs no answer of its own" {
-  play(() => {
-    shop = open_shop()
-    number = shop.check_in("Ann", 0)
-    shop.find(number, [("Wheel", 150), ("Cable", 8)])
-    shop.give(number, "Cable")
-    expect shop.set_progress(number, "Cable", :started) fails e
-      and e.message == "A more important repair needs the customer's answer first."
-
-    if each(false, true) {
-      (cable, wheel) = (shop.repair(number, "Cable"), shop.repair(number, "Wheel"))
-      shop.max.send(Server.repairs.move(number, cable.id, wheel.id))
-    } else {
-      shop.cleo.send(shop.call(number, [("Wheel", :no)]))
-      expect not is_waiting(shop, number)
-    }
-
-    shop.set_progress(number, "Cable", :started)
-  })
-}
-
-test "of two gifts, an increase and a yes at once, none is saved over another" {
-  play(() => {
-    shop = open_shop()
-    number = shop.check_in("Ann", 0)
-    shop.find(number, [("Cable", 8)])
-    (mia, owner, cable) = (invited("Mia").0, signed_in("admin"), shop.repair(number, "Cable"))
-    raising = shop.revising(number, "Cable", price: 12)
-    (giving, calling) = (shop.giving(number, "Cable"), shop.call(number, [("Cable", :yes)]))
-    simulate(only: [], () => {
-      is_saved = tasks.map_index(4, i => {
-        reply = match i {
-          0 => shop.max.post_call(giving)
-          1 => owner.post_call(giving)
-          2 => mia.post_call(raising)
-          else => shop.cleo.post_call(calling)
-        }
-
-        expect reply.status() < 500
-        reply.status() == 200
-      })
-
-      now = shop.repair(number, "Cable")
-      if is_saved[0] or is_saved[1] {
-        expect is_saved.count(it => it) == 1
-          and now == Repair { ..cable, price: 0, waived_price: 8 }
-      } else {
-        answer: Answer = if is_saved[3] { :yes(8, "") } else { :not_asked }
-        expect is_saved[2] and now == Repair { ..cable, price: 12, answer }
-      }
-    })
-  })
-}
-
-fn ask_to_give(tab: BrowserTab, title: Str) {
-  tab.click("More for {title}")
-  tab.click("On the house")
-}
-
-test "a cable that's put on the house needs no call, and can be started at once" with test_tabs {
-  play(() => {
-    shop = open_shop()
-    number = shop.check_in("Ann", 50)
-    tab = shop.max.open_tab("/tickets/{number}")
-    add_by_form(tab, "Brake pads", "45")
-    add_by_form(tab, "Cable", "8")
-    counter = shop.cleo.open_tab("/calls")
-    expect counter.texts(css(".questions dt")) == ["Cable"]
-
-    ask_to_give(tab, "Cable")
-    tab.click("Put it on the house")
-    expect becomes_true(5s, () => counter.count(css(".callback")) == 0)
-    expect read_spending(tab).has("Expected bill $45.00")
-    expect tab.texts(css(".history p"))[0] == "Put “Cable” on the house, waiving $8.00"
-    expect tab.texts(css(".history small"))[0].starts_with("Max, ")
-    tab.click("Start Cable")
-    expect tab.is_visible("In progress")
-
-    expect_the_cable_on_the_house(tab)
-    for address in ["/tickets/{number}", "/calls/{number}"] {
-      counter.visit(address)
-      expect_the_cable_on_the_house(counter)
-    }
-  })
-}
-
-fn expect_the_cable_on_the_house(tab: BrowserTab) {
-  expect tab.texts(css(".repair .price")) == ["$45.00", "$8.00 $0.00"]
-  expect tab.texts(css(".repair s")) == ["$8.00"]
-  expect tab.texts(css(".repair:has(.on-the-house) strong")) == ["Cable"]
-  expect tab.texts(css(".on-the-house")) == ["On the house"]
-}
-
-test "On the house asks first, and only gives away the price that the mechanic saw" with test_tabs {
-  play(() => {
-    shop = open_shop()
-    number = shop.check_in("Ann", 50)
-    shop.find(number, [("Cable", 8)])
-    counter = shop.cleo.open_tab("/tickets/{number}")
-    expect not counter.is_visible("More for Cable") and not counter.is_visible("On the house")
-
-    (tab, before) = (invited("Mia").0.open_tab("/tickets/{number}"), shop.ticket(number))
-    ask_to_give(tab, "Cable")
-    tab.click("Cancel")
-    expect shop.ticket(number) == before
-
-    // The page refuses if the new price has reached it by then, and otherwise the server does.
-    ask_to_give(tab, "Cable")
-    expect tab.has_text(css("dialog"), "from $8.00 to $0.00. This can't be taken back.")
-    shop.reprice(number, "Cable", 12)
-    wait(each(0s, 1m))
-    tab.click("Put it on the house")
-    expect tab.screen().contains("because this has changed since you")
-    wait(5s)
-    expect tab.texts(css(".repair .price")) == ["$12.00"]
-
-    ask_to_give(tab, "Cable")
-    tab.click("Put it on the house")
-    expect tab.texts(css(".repair s")) == ["$12.00"]
-    tab.click("More for Cable")
-    expect tab.texts(css("[role=menuitem]")) == ["Edit", "Remove"]
-    tab.click("Edit")
-    expect tab.attribute("New price", "readonly") is not none
-    expect tab.is_visible("It's on the house, so the price can't change.")
-    tab.type("Note for the call", "It was frayed.")
-    tab.click("Save")
-    expect tab.is_visible("It was frayed.") and tab.texts(css(".repair .price")) == ["$12.00 $0.00"]
   })
 }

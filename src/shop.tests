@@ -138,6 +138,14 @@ pub fn while_signed_out(tab: BrowserTab, name: Str, meanwhile: fn()) {
   wait(1s)
 }
 
+// ## Using the page
+
+pub fn add_by_form(tab: BrowserTab, title: Str, price: Str) {
+  tab.type("Repair", title)
+  tab.type("Price", price)
+  tab.click("Add repair")
+}
+
 // ## Reading the page
 
 // Each repair's title, price and standing, as they're shown.

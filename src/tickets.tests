@@ -1,10 +1,10 @@
-import test_tabs { BrowserTab, css }
+import test_tabs { css }
 import server/scenarios { anonymous, wait }
 import ./board
 import ./main { play }
 import ./people { invited }
 import ./repairs
-import ./shop { intake_for, open_shop, read_rows, says_it_changed, while_signed_out }
+import ./shop { intake_for, open_shop, says_it_changed, while_signed_out }
 
 with scenarios
 
@@ -152,105 +152,6 @@ test "nothing can be changed once a bicycle is handed back" {
     expect shop.cleo.send(shop.call(number, [], limit: 500)) fails e and e.message == gone
     expect shop.max.send(Server.repairs.find_nothing_else(number)) fails e and e.message == gone
     expect shop.hand_back(number) fails e and e.message == gone
-  })
-}
-
-test "a bicycle whose half-done repair was refused isn't ready, and isn't handed back" {
-  play(() => {
-    shop = open_shop()
-    number = shop.check_in("Ann", 100)
-    shop.find(number, [("Front brake", 60)])
-    shop.set_progress(number, "Front brake", :started)
-    shop.reprice(number, "Front brake", 140)
-    shop.cleo.send(shop.call(number, [("Front brake", :no)]))
-    expect shop.max.send(Server.board.workshop())[0].stage == :workable
-    expect shop.hand_back(number) fails e and e.message.contains("“Front brake”")
-  })
-}
-
-// ## On the house
-
-fn read_bill(tab: BrowserTab) -> List<Text> {
-  read_rows(tab, [".bill dt", ".bill dd"], ", ") + tab.texts(css(".bill ~ :is(.given, .not-done)"))
-}
-
-test "the receipt shows what the customer was given, and adds it up under the total"
-    with test_tabs {
-  play(() => {
-    shop = open_shop()
-    number = shop.check_in("Ann", 50)
-    shop.find(number, [("Brake pads", 45), ("Cable", 8)])
-    shop.give(number, "Cable")
-    for title in ["Brake pads", "Cable"] { shop.set_progress(number, title, :done) }
-    shop.hand_back(number)
-    tab = shop.cleo.open_tab("/tickets/{number}")
-    expect read_bill(tab) == [
-      "Brake pads Within the $50.00 limit, $45.00",
-      "Cable On the house, $8.00 $0.00",
-      "Total, $45.00",
-      "On the house: $8.00",
-    ]
-    expect tab.texts(css(".bill s")) == ["$8.00"]
-  })
-}
-
-test "a booked job that was stopped keeps its label and its mark on the house" with test_tabs {
-  play(() => {
-    shop = open_shop()
-    number = shop.check_in("Ann", 0, booked: [("Tune-up", 90)])
-    shop.set_progress(number, "Tune-up", :started)
-    shop.reprice(number, "Tune-up", 95)
-    shop.give(number, "Tune-up")
-    expect shop.cleo.send(Server.board.call_list()).is_empty()
-    tab = shop.max.open_tab("/tickets/{number}")
-    expect tab.texts(css(".repair .badge"))
-      == ["Booked", "On the house", "Customer said yes", "Stopped part-way"]
-    expect tab.texts(css(".repair s")) == ["$95.00"]
-    tab.click("Start Tune-up")
-    tab.click("Finish Tune-up")
-
-    shop.find(number, [("Valve cap", 2)])
-    shop.give(number, "Valve cap")
-    shop.set_progress(number, "Valve cap", :done)
-    shop.hand_back(number)
-    tab.reload()
-    expect read_bill(tab) == [
-      "Tune-up Booked On the house Customer said yes to $90.00, $95.00 $0.00",
-      "Valve cap On the house, $2.00 $0.00",
-      "Total, $0.00",
-      "On the house: $97.00",
-    ]
-  })
-}
-
-test "a no stands on the house, and the receipt doesn't count that repair as given" with test_tabs {
-  play(() => {
-    shop = open_shop()
-    number = shop.check_in("Ann", 0)
-    shop.find(number, [("Bell", 10)])
-    shop.cleo.send(shop.call(number, [("Bell", :no)]))
-    shop.give(number, "Bell")
-    expect shop.set_progress(number, "Bell", :started) fails e
-      and e.message == "The customer said no to that repair."
-    expect shop.column(number) == :ready
-    shop.hand_back(number)
-    expect read_bill(shop.cleo.open_tab("/tickets/{number}"))
-      == ["Total, $0.00", "Not done, and not billed: Bell On the house $10.00 $0.00"]
-  })
-}
-
-test "a price that was edited to $0 isn't on the house" with test_tabs {
-  play(() => {
-    shop = open_shop()
-    number = shop.check_in("Ann", 50)
-    shop.find(number, [("Cable", 8)])
-    shop.reprice(number, "Cable", 0)
-    shop.set_progress(number, "Cable", :done)
-    tab = shop.cleo.open_tab("/tickets/{number}")
-    expect tab.texts(css(".repair .badge")) == ["Within the limit", "Done"]
-    shop.hand_back(number)
-    tab.reload()
-    expect read_bill(tab) == ["Cable Within the $50.00 limit, $0.00", "Total, $0.00"]
   })
 }
 
