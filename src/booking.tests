@@ -1,16 +1,14 @@
-import tasks
 import test_tabs { BrowserTab, css }
 import server/scenarios { kill, start, wait }
 import ../share/worksheet { standings }
 import ./account { signed_in }
 import ./board
+import ./callbacks
 import ./history
 import ./main { play }
-import ./people { invited }
 import ./repairs
 import ./shop { Shop, intake_for, open_shop, read_repairs, read_spending }
 import ./tickets
-import ./callbacks
 
 with scenarios
 
@@ -75,31 +73,6 @@ test "a booked job needs a fresh answer to other words, and never falls back on 
     shop.reprice(number, "Bell", 10.01)
     expect standings(shop.ticket(number).worksheet) == [:price_rose]
     expect shop.column(number) == :to_inspect
-  })
-}
-
-test "of two bookings and a find of one name at once, just one is saved" {
-  play(() => {
-    shop = open_shop()
-    number = shop.check_in("Ann", 0)
-    people = [copy shop.cleo, invited("Cal", :counter).0, copy shop.max]
-    bells = [
-      Terms { title: "Bell", price: 10 },
-      Terms { title: "bell", price: 12 },
-      Terms { title: "BELL", price: 14 },
-    ]
-    requests = [
-      Server.tickets.book(number, bells[0]),
-      Server.tickets.book(number, bells[1]),
-      Server.repairs.add(number, bells[2], none),
-    ]
-    simulate(only: [], () => {
-      statuses = tasks.map_index(3, i => people[i].post_call(requests[i]).status())
-      expect statuses.sorted() == [200, 400, 400]
-      first = statuses.find(200) else never
-      expect shop.ticket(number).worksheet.repairs.map(it => (it.price, it.is_booked))
-        == [(bells[first].price, first < 2)]
-    })
   })
 }
 

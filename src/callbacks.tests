@@ -1,17 +1,16 @@
-import tasks
 import test_tabs { BrowserTab, css }
 import server/scenarios { becomes_true, wait }
 import ../share/call { Verdict }
 import ../share/money { Amount }
-import ../share/repair { Answer, Terms }
+import ../share/repair { Answer }
 import ../share/worksheet { standings }
 import ./account { sign_in_by_form }
 import ./main { play }
 import ./people { end_session, invited }
-import ./shop { Shop, open_shop, read_repairs, read_spending, says_it_changed, while_signed_out }
-import ./board
-import ./repairs
-import ./tickets
+import ./shop {
+  Shop, anns_ticket, new_wheel_and_bell, open_shop, read_repairs, read_spending, says_it_changed,
+  while_signed_out,
+}
 
 with scenarios
 
@@ -60,88 +59,6 @@ test "putting a repair back together doesn't interrupt a call about it" {
   })
 }
 
-test "of two callers who record opposite answers at once, one is saved and one is told" {
-  play(() => {
-    shop = open_shop()
-    number = shop.check_in("Ann", 100)
-    shop.find(number, [("Wheel", 150)])
-    callers = [copy shop.cleo, invited("Cal", :counter).0]
-    answers = [shop.call(number, [("Wheel", :yes)]), shop.call(number, [("Wheel", :no)])]
-    simulate(only: [], () => {
-      is_saved = tasks.map_index(2, i => callers[i].post_call(answers[i]).status() == 200)
-      expect is_saved[0] != is_saved[1]
-      expect shop.repair(number, "Wheel").answer == (if is_saved[0] { :yes(150, "") } else { :no })
-    })
-  })
-}
-
-test "a no that races a start is either obeyed or refused" {
-  play(() => {
-    shop = open_shop()
-    number = shop.check_in("Ann", 100)
-    shop.find(number, [("Chain", 40)])
-    chain = Seen.of(shop.repair(number, "Chain"))
-    people = [copy shop.cleo, copy shop.max]
-    requests = [
-      shop.call(number, [("Chain", :no)]),
-      Server.repairs.set_progress(number, chain, :started),
-    ]
-    simulate(only: [], () => {
-      statuses = tasks.map_index(2, i => people[i].post_call(requests[i]).status())
-      expect statuses.count(status => status == 200) == 1 and statuses.all(status => status < 500)
-      expect shop.repair(number, "Chain").has_begun() == (statuses[1] == 200)
-    })
-  })
-}
-
-test "a yes that races an increase never covers the higher price" {
-  play(() => {
-    shop = open_shop()
-    number = shop.check_in("Ann", 100)
-    shop.find(number, [("Wheel", 150)])
-    calling = shop.call(number, [("Wheel", :yes)])
-    raising = shop.revising(number, "Wheel", price: 180)
-    statuses = simulate(only: [], () => {
-      tasks.map_index(2, i => {
-        if i == 0 {
-          shop.cleo.post_call(calling).status()
-        } else {
-          shop.max.post_call(raising).status()
-        }
-      })
-    })
-
-    expect statuses[0] is 200 | 400 and statuses[1] == 200
-    expect shop.repair(number, "Wheel").answer
-      == (if statuses[0] == 200 { :yes(150, "") } else { :not_asked })
-    expect shop.cleo.send(Server.board.call_list())[0].card.to_ask[0].price == 180
-  })
-}
-
-test "of a start, a lower limit and a hand-back at once, just one is saved" {
-  play(() => {
-    shop = open_shop()
-    number = shop.check_in("Ann", 100)
-    shop.find(number, [("Chain", 60)])
-    people = [copy shop.max, copy shop.cleo, copy shop.cleo]
-    requests = [
-      Server.repairs.set_progress(number, Seen.of(shop.repair(number, "Chain")), :started),
-      shop.call(number, [], limit: 50),
-      Server.tickets.hand_back(number, Seen.of(shop.ticket(number).worksheet)),
-    ]
-    statuses = simulate(only: [], () => {
-      tasks.map_index(3, i => people[i].post_call(requests[i]).status())
-    })
-
-    // Whichever comes first rules out the other two.
-    expect statuses.count(status => status == 200) == 1 and statuses.all(status => status < 500)
-    ticket = shop.ticket(number)
-    expect ticket.worksheet.repairs[0].has_begun() == (statuses[0] == 200)
-    expect (ticket.worksheet.limit == 50) == (statuses[1] == 200)
-    expect (ticket.handed_back is not none) == (statuses[2] == 200)
-  })
-}
-
 test "a call is saved once, even if the server crashes or its disk fails" {
   play(() => {
     shop = open_shop()
@@ -157,13 +74,6 @@ test "a call is saved once, even if the server crashes or its disk fails" {
 }
 
 // ## Through the page
-
-// The chain fits Ann's limit of $100, and the other three need a call.
-fn anns_ticket(shop: Shop) -> Int {
-  number = shop.check_in("Ann", 100)
-  shop.find(number, [("Chain", 40), ("Wheel", 150), ("Tape", 70), ("Bell", 5)])
-  number
-}
 
 test "the caller sees what the answers come to, and then saves them" with test_tabs {
   play(() => {
@@ -440,26 +350,6 @@ test "whatever the customer has said is only dropped if the caller agrees, and t
 
 // ## The words that a yes was given to
 
-// Neither repair has an answer, and the bell waits behind the wheel.
-fn new_wheel_and_bell(shop: Shop) -> Int {
-  number = shop.check_in("Ann", 100)
-  wheel = Terms { title: "Rear wheel", price: 150, note: "New wheel" }
-  shop.max.send(Server.repairs.add(number, wheel, none))
-  shop.find(number, [("Bell", 5)])
-  number
-}
-
-test "a yes to a new wheel doesn't let a mechanic fit a used one" {
-  play(() => {
-    shop = open_shop()
-    number = new_wheel_and_bell(shop)
-    shop.cleo.send(shop.call(number, [("Rear wheel", :yes)]))
-    shop.reword(number, "Rear wheel", "Used wheel")
-    expect shop.set_progress(number, "Rear wheel", :started) fails e
-      and e.message == "That repair needs the customer's answer first."
-  })
-}
-
 test "a yes that's sent for words that have since changed is refused, with nothing saved" {
   play(() => {
     shop = open_shop()
@@ -491,44 +381,6 @@ test "an answer is saved only for the repair as the customer heard it, whatever 
     goes_on = detail is :words and edited == "Bell"
     expect shop.cleo.post_call(calling).status() == (if goes_on { 200 } else { 400 })
     expect (shop.ticket(number).worksheet.repairs[0].answer is not :not_asked) == goes_on
-  })
-}
-
-test "other words need a fresh yes, even at a lower price, and the caller sees both"
-    with test_tabs {
-  play(() => {
-    shop = open_shop()
-    number = new_wheel_and_bell(shop)
-    shop.cleo.send(shop.call(number, [("Rear wheel", :yes)]))
-    bench = shop.max.open_tab("/tickets/{number}")
-    expect read_repairs(bench)[1] == "Bell, $5.00, Within the limit"
-    bench.click("More for Rear wheel")
-    bench.click("Edit")
-    expect bench.is_visible(
-      "The words were “New wheel” when the customer said yes. Any others need another call."
-    )
-    bench.type("New price", "120")
-    bench.type("Note for the call", "Used wheel")
-    bench.click("Save")
-    expect read_repairs(bench) == [
-      "Rear wheel, $120.00, Yes was for other words",
-      "Bell, $5.00, Behind an unanswered repair",
-    ]
-    expect not bench.is_visible("Stopped part-way")
-    for title in ["Rear wheel", "Bell"] {
-      expect shop.set_progress(number, title, :started) fails e and e.kind is :invalid
-    }
-
-    counter = shop.cleo.open_tab("/calls")
-    expect counter.texts(css(".stalled dt")) == ["Rear wheel (new words)", "Bell", "Together"]
-    counter.click("Call Ann about #101")
-    expect counter.texts(css(".wording"))
-      == ["Words of the earlier yes: “New wheel”", "Words now: “Used wheel”"]
-    counter.click("Yes: Rear wheel")
-    counter.click("Save the call")
-    for title in ["Rear wheel", "Bell"] { shop.set_progress(number, title, :done) }
-    shop.hand_back(number)
-    expect becomes_true(5s, () => bench.is_visible("Handed back, with a bill for $125.00"))
   })
 }
 
@@ -631,24 +483,6 @@ test "words that changed before the call don't stop it" with test_tabs {
     tab.click("Yes: Rear wheel")
     tab.click("Save the call")
     expect shop.repair(number, "Rear wheel").answer == :yes(150, "Used wheel")
-  })
-}
-
-test "a yes that races a change of words never covers the new ones" {
-  play(() => {
-    shop = open_shop()
-    number = new_wheel_and_bell(shop)
-    calling = shop.call(number, [("Rear wheel", :yes)])
-    is_saved = simulate(only: [], () => {
-      tasks.map_index(2, i => {
-        if i == 0 { return shop.cleo.post_call(calling).status() == 200 }
-        shop.reword(number, "Rear wheel", "Used wheel")
-        true
-      })
-    })
-
-    expect standings(shop.ticket(number).worksheet)
-      == [if is_saved[0] { :reworded } else { :over_limit }, :queued]
   })
 }
 
@@ -824,36 +658,4 @@ test "every tick is saved, or else the caller is told that it won't be" (turns: 
 test "no tick is lost while the call is ending" with test_tabs {
   button = each("Save the call", "No answer", "Left a message")
   play(() => try_ticks([], button, :fork))
-}
-
-// ## At a desk
-
-fn prices_line_up(tab: BrowserTab) -> Bool {
-  ends = tab.bounding_boxes(css(".price")).map(box => box.x + box.width)
-  ends.size == 5 and ends.all(end => (end - ends[0]).abs() < 0.5)
-}
-
-test "prices line up on the call screen and on the ticket, whatever buttons a row has"
-    with test_tabs {
-  set_time_limit(2m)
-  play(() => {
-    shop = open_shop()
-    number = shop.check_in("Ann", 100, booked: [("Tune-up", 90), ("Tube", 5)])
-    shop.find(number, [("Chain", 40), ("Bell", 5), ("Frame", 100_000)])
-    shop.set_progress(number, "Tube", :done)
-    for title in ["Tune-up", "Chain"] { shop.set_progress(number, title, :started) }
-    shop.reprice(number, "Chain", 140)
-    shop.reprice(number, "Tune-up", 95)
-    shop.cleo.send(shop.call(number, [("Tune-up", :yes), ("Bell", :no)]))
-    shop.give(number, "Tube")
-    (call, bench) = (shop.cleo.open_tab("/calls/101"), shop.max.open_tab("/tickets/101"))
-    expect bench.is_visible("Put back together: Tune-up") and bench.is_visible("Start Tune-up")
-    call.click("Change the answer to Bell")
-    for width in [1440, 1024, 940, 768] {
-      for tab in [call, bench] {
-        tab.resize(width, 900)
-        expect prices_line_up(tab)
-      }
-    }
-  })
 }

@@ -1,8 +1,8 @@
-// Putting a repair on the house, from the mechanic's button to the receipt.
-import tasks
+// Putting a repair on the house, from the mechanic's button to the receipt. races.tests has
+// it being done by several people at once.
 import test_tabs { BrowserTab, css }
 import server/scenarios { becomes_true, kill, start, wait }
-import ../share/repair { Answer, Repair }
+import ../share/repair { Repair }
 import ../share/totals
 import ../share/worksheet { standings }
 import ./account { signed_in }
@@ -90,39 +90,6 @@ test "a repair on the house doesn't jump an unanswered one, but needs no answer 
     }
 
     shop.set_progress(number, "Cable", :started)
-  })
-}
-
-test "of two gifts, an increase and a yes at once, none is saved over another" {
-  play(() => {
-    shop = open_shop()
-    number = shop.check_in("Ann", 0)
-    shop.find(number, [("Cable", 8)])
-    (mia, owner, cable) = (invited("Mia").0, signed_in("admin"), shop.repair(number, "Cable"))
-    raising = shop.revising(number, "Cable", price: 12)
-    (giving, calling) = (shop.giving(number, "Cable"), shop.call(number, [("Cable", :yes)]))
-    simulate(only: [], () => {
-      is_saved = tasks.map_index(4, i => {
-        reply = match i {
-          0 => shop.max.post_call(giving)
-          1 => owner.post_call(giving)
-          2 => mia.post_call(raising)
-          else => shop.cleo.post_call(calling)
-        }
-
-        expect reply.status() < 500
-        reply.status() == 200
-      })
-
-      now = shop.repair(number, "Cable")
-      if is_saved[0] or is_saved[1] {
-        expect is_saved.count(it => it) == 1
-          and now == Repair { ..cable, price: 0, waived_price: 8 }
-      } else {
-        answer: Answer = if is_saved[3] { :yes(8, "") } else { :not_asked }
-        expect is_saved[2] and now == Repair { ..cable, price: 12, answer }
-      }
-    })
   })
 }
 

@@ -1,7 +1,6 @@
-import test_tabs { BrowserTab, css }
+import test_tabs { css }
 import server/scenarios { becomes_true, kill, start, wait }
 import ../share/call { Verdict }
-import ./board
 import ./main { play }
 import ./people { invited }
 import ./shop { add_by_form, open_shop, read_repairs, read_spending }
@@ -272,83 +271,6 @@ test "every move is either saved, or refused for a reason that's true" {
         expect id != gone and above != gone and above != id
       }
     }
-  })
-}
-
-// ## Changing the words
-
-fn reword_by_form(tab: BrowserTab, title: Str, words: Str) {
-  tab.click("More for {title}")
-  tab.click("Edit")
-  tab.type("Note for the call", words)
-  tab.click("Save")
-}
-
-test "work with no yes carries on under new words, and Mark as not started leaves no mark"
-    with test_tabs {
-  play(() => {
-    shop = open_shop()
-    number = shop.check_in("Ann", 100)
-    shop.max.send(
-      Server.repairs.add(number, Terms { title: "Chain", price: 40, note: "Worn" }, none)
-    )
-    tab = shop.max.open_tab("/tickets/{number}")
-    tab.click("Start Chain")
-    tab.click("More for Chain")
-    tab.click("Edit")
-    expect tab.count(css(".wording")) == 0
-    tab.type("New price", "90")
-    tab.type("Note for the call", "Worn and rusty")
-    tab.click("Save")
-    expect tab.is_visible("In progress") and shop.cleo.send(Server.board.call_list()).is_empty()
-    expect tab.texts(css(".history p"))[..3] == [
-      "Changed the words for “Chain” from “Worn” to “Worn and rusty”",
-      "Repriced “Chain” from $40.00 to $90.00",
-      "Started “Chain”",
-    ]
-
-    tab.click("More for Chain")
-    tab.click("Mark as not started")
-    expect not tab.is_visible("Stopped part-way")
-    shop.hand_back(number)
-    expect becomes_true(5s, () => tab.is_visible("Handed back, with a bill for $0.00"))
-  })
-}
-
-test "other words stop work on a yes, which the old words restore until it's finished"
-    with test_tabs {
-  play(() => {
-    shop = open_shop()
-    number = shop.check_in("Ann", 100)
-    shop.max.send(
-      Server.repairs.add(number, Terms { title: "Rear wheel", price: 150, note: "New wheel" }, none)
-    )
-    shop.cleo.send(shop.call(number, [("Rear wheel", :yes)]))
-    tab = shop.max.open_tab("/tickets/{number}")
-    tab.click("Start Rear wheel")
-    tab.click("More for Rear wheel")
-    tab.click("Edit")
-    expect tab.has_text(css("dialog"), "Any others stop the work, and need another call.")
-    tab.type("Note for the call", "Used wheel")
-    tab.click("Save")
-    expect tab.is_visible("Stopped part-way") and not tab.is_visible("Start Rear wheel")
-    expect shop.cleo.send(Server.board.call_list()).size == 1
-
-    reword_by_form(tab, "Rear wheel", "New wheel")
-    expect tab.is_visible("Stopped part-way")
-      and shop.cleo.send(Server.board.call_list()).is_empty()
-    tab.click("Start Rear wheel")
-    expect not tab.is_visible("Stopped part-way")
-    tab.click("Finish Rear wheel")
-
-    reword_by_form(tab, "Rear wheel", "Used wheel")
-    expect tab.has_text(css("dialog"), "It's finished, so they can't change.")
-    expect tab.is_visible("A finished repair keeps the words that the customer said yes to.")
-    tab.type("Note for the call", "New wheel")
-    tab.type("New price", "140")
-    tab.click("Save")
-    expect read_repairs(tab) == ["Rear wheel, $140.00, Customer said yes"]
-      and tab.is_visible("Done")
   })
 }
 

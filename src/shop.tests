@@ -138,6 +138,24 @@ pub fn while_signed_out(tab: BrowserTab, name: Str, meanwhile: fn()) {
   wait(1s)
 }
 
+// ## Tickets that several files start from
+
+// The chain fits Ann's limit of $100, and the other three need a call.
+pub fn anns_ticket(shop: Shop) -> Int {
+  number = shop.check_in("Ann", 100)
+  shop.find(number, [("Chain", 40), ("Wheel", 150), ("Tape", 70), ("Bell", 5)])
+  number
+}
+
+// Neither repair has an answer, and the bell waits behind the wheel.
+pub fn new_wheel_and_bell(shop: Shop) -> Int {
+  number = shop.check_in("Ann", 100)
+  wheel = Terms { title: "Rear wheel", price: 150, note: "New wheel" }
+  shop.max.send(Server.repairs.add(number, wheel, none))
+  shop.find(number, [("Bell", 5)])
+  number
+}
+
 // ## Using the page
 
 pub fn add_by_form(tab: BrowserTab, title: Str, price: Str) {

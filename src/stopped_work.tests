@@ -1,6 +1,5 @@
-// Work that an edit stops part-way, and putting it back together.
-import calls { Seen }
-import tasks
+// Work that an edit stops part-way, and putting it back together. races.tests has a stop that
+// meets a hand-back, and words.tests one that new words cause.
 import test_tabs { css }
 import server/scenarios { becomes_true, kill, start, wait }
 import ../share/money { Amount }
@@ -11,7 +10,6 @@ import ./board
 import ./main { play }
 import ./repairs
 import ./shop { Shop, open_shop }
-import ./tickets
 
 with scenarios
 
@@ -68,28 +66,6 @@ test "a late Put back together isn't stopped by an answer, but doesn't take off 
     shop.set_progress(number, "Chain", :started)
     shop.reprice(number, "Chain", 130)
     expect shop.max.send(late) fails e and e.code == "changed_elsewhere"
-  })
-}
-
-test "of a stop and a hand-back at once, the stop is saved and the bicycle stays" {
-  play(() => {
-    shop = open_shop()
-    number = shop.check_in("Ann", 100)
-    shop.find(number, [("Chain", 60)])
-    shop.set_progress(number, "Chain", :started)
-    raising = shop.revising(number, "Chain", price: 140)
-    statuses = simulate(only: [], () => {
-      tasks.map_index(2, i => {
-        if i == 0 {
-          shop.max.post_call(raising).status()
-        } else {
-          seen = Seen.of(some(shop.ticket(number).worksheet))
-          shop.cleo.post_call(Server.tickets.hand_back(number, seen)).status()
-        }
-      })
-    })
-
-    expect statuses == [200, 400] and shop.ticket(number).handed_back is none
   })
 }
 
