@@ -75,7 +75,7 @@ src/state.tests breaks each of the rules, and each of those `where`s, on purpose
 ## What's only tested
 Everything on the page, including that it shows the proved figures and sends a yes or a booking with the name, the price and the words that were on the screen. That takes in the check-in form's totals, the Booked and On the house labels, the struck-through prices and the warnings about a bicycle that isn't looked over. Also only tested are the words of refusals and which job they point to, what the history says apart from the bill, a later booking, Nothing else found, Put back together and On the house, a mechanic's out-of-date edit, the upgrade of saved data, people acting at once, lost replies, crashes, the workshop board, the search with its column of bills and its matching of phone numbers, the suggested prices and the accounts, including that a visitor sees nothing.
 
-src/warnings.tests makes each kind of change under an open call and an open hand-back, and new words under each of a mechanic's buttons. It checks that the first press is stopped just when it should be, whether or not the person had to sign in again. Other scenes check that each tick is saved or named in a notice, and that the next person on a tab finds nothing of a search. No test can see what the browser itself remembers of a field, so the search box asks it not to, with `autocomplete="off"`. That an untouched call outlasts a sign-in on the built server is tested only by `stet test src/callbacks.tests --browser`, which the gate doesn't run.
+src/warnings.tests makes each kind of change under an open call and an open hand-back, and new words under each of a mechanic's buttons. It checks that the first press is stopped just when it should be, whether or not the person had to sign in again. Other scenes check that each tick is saved or named in a notice, and that the next person on a tab finds nothing of a search. No test can see what the browser itself remembers of a field, so the search box asks it not to, with `autocomplete="off"`. That an untouched call outlasts a sign-in on the built server is tested only by `stet test src/warnings.tests --browser`, which the gate doesn't run.
 
 src/model.tests also runs generated days of work on the real server and on a plain model of the shop. After each step it compares what was refused, the repairs with their marks, labels and waived prices, the call list, the workshop and the bills.
 

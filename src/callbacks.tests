@@ -2,14 +2,10 @@ import test_tabs { BrowserTab, css }
 import server/scenarios { becomes_true, wait }
 import ../share/call { Verdict }
 import ../share/money { Amount }
-import ../share/repair { Answer }
 import ../share/worksheet { standings }
-import ./account { sign_in_by_form }
 import ./main { play }
-import ./people { end_session, invited }
 import ./shop {
   Shop, anns_ticket, new_wheel_and_bell, open_shop, read_repairs, read_spending, says_it_changed,
-  while_signed_out,
 }
 
 with scenarios
@@ -26,36 +22,6 @@ test "a call is recorded whole, by the counter alone" {
     expect shop.cleo.send(Server.history.of_ticket(number))[0].events
       == [:answered("Wheel", 150, :yes), :answered("Bell", 5, :no), :limit_changed(100, 120)]
     expect shop.cleo.send(shop.call(number, [])) fails e and e.kind is :invalid
-  })
-}
-
-test "a repair that's found during a call stops it, but getting on with the work doesn't" {
-  play(() => {
-    shop = open_shop()
-    number = shop.check_in("Ann", 100)
-    shop.find(number, [("Chain", 40), ("Wheel", 150)])
-    missed_one = shop.call(number, [("Wheel", :yes)])
-    shop.find(number, [("Fork", 200)])
-    expect shop.cleo.send(missed_one) fails e and e.message.contains("changed during your call")
-
-    calling = shop.call(number, [("Wheel", :yes), ("Fork", :no)])
-    shop.set_progress(number, "Chain", :done)
-    shop.cleo.send(calling)
-    expect standings(shop.ticket(number).worksheet) == [:cleared, :agreed, :declined]
-  })
-}
-
-test "putting a repair back together doesn't interrupt a call about it" {
-  play(() => {
-    shop = open_shop()
-    number = shop.check_in("Ann", 100)
-    shop.find(number, [("Chain", 40)])
-    shop.set_progress(number, "Chain", :started)
-    shop.reprice(number, "Chain", 120)
-    calling = shop.call(number, [("Chain", :no)])
-    shop.max.send(shop.putting_back(number, "Chain"))
-    shop.cleo.send(calling)
-    expect shop.repair(number, "Chain").answer is :no
   })
 }
 
@@ -167,19 +133,6 @@ test "a yes that was ticked before a renaming doesn't carry over to it" with tes
     tab.click("No: Respray")
     for _ in 0..2 { tab.click("Save the call") }
     expect shop.repair(101, "Respray").answer is :no
-  })
-}
-
-test "a yes that's overtaken by an increase on its way to the server isn't saved" with test_tabs {
-  play(() => {
-    shop = open_shop()
-    tab = shop.cleo.open_tab("/calls/{anns_ticket(shop)}")
-    tab.click("Yes: Wheel")
-    tab.set_network(:late_request(2s))
-    tab.click("Save the call")
-    shop.reprice(101, "Wheel", 180)
-    expect becomes_true(10s, () => tab.has_text(css("body"), "changed during your call"))
-    expect shop.repair(101, "Wheel").answer is :not_asked
   })
 }
 
@@ -348,64 +301,6 @@ test "whatever the customer has said is only dropped if the caller agrees, and t
   })
 }
 
-// ## The words that a yes was given to
-
-test "a yes that's sent for words that have since changed is refused, with nothing saved" {
-  play(() => {
-    shop = open_shop()
-    number = new_wheel_and_bell(shop)
-    calling = shop.call(number, [("Rear wheel", :yes), ("Bell", :no)], limit: 120)
-    shop.reword(number, "Rear wheel", "Used wheel")
-    before = shop.ticket(number)
-    expect shop.cleo.send(calling) fails e and e.message.contains("Ask the customer again.")
-    expect shop.ticket(number) == before
-  })
-}
-
-type Detail = name | price | words
-
-test "an answer is saved only for the repair as the customer heard it, whatever has changed" {
-  (detail, edited) = (each(Detail.all), each("Rear wheel", "Bell"))
-  verdict = each(Verdict.all)
-  play(() => {
-    shop = open_shop()
-    number = new_wheel_and_bell(shop)
-    calling = shop.call(number, [("Rear wheel", verdict)])
-    match detail {
-      :name => shop.rename(number, edited, "Respray")
-      :price => shop.reprice(number, edited, 1)
-      :words => shop.reword(number, edited, "Used")
-    }
-
-    // Another repair's name or price is in the list that the caller goes by, but its words aren't.
-    goes_on = detail is :words and edited == "Bell"
-    expect shop.cleo.post_call(calling).status() == (if goes_on { 200 } else { 400 })
-    expect (shop.ticket(number).worksheet.repairs[0].answer is not :not_asked) == goes_on
-  })
-}
-
-test "a change to another repair's words doesn't interrupt a call, even if it stops that work"
-    with test_tabs {
-  is_under_way = each(false, true)
-  play(() => {
-    shop = open_shop()
-    number = new_wheel_and_bell(shop)
-    if is_under_way {
-      shop.cleo.send(shop.call(number, [("Rear wheel", :yes), ("Bell", :yes)]))
-      shop.set_progress(number, "Bell", :started)
-      shop.cleo.send(shop.call(number, [("Rear wheel", :undecided)]))
-    }
-
-    tab = shop.cleo.open_tab("/calls/{number}")
-    tab.click("Yes: Rear wheel")
-    shop.reword(number, "Bell", "Brass")
-    expect becomes_true(5s, () => tab.has_text(css(".to-ask"), "Brass"))
-    expect tab.is_visible("Words of the earlier yes: blank") == is_under_way
-    tab.click("Save the call")
-    expect shop.repair(number, "Rear wheel").answer == :yes(150, "New wheel")
-  })
-}
-
 test "an answer that was ticked before the words changed doesn't carry over to them"
     with test_tabs {
   label = "{each("Yes", "No", "Undecided")}: Rear wheel"
@@ -428,115 +323,6 @@ test "an answer that was ticked before the words changed doesn't carry over to t
     tab.click("Yes: Rear wheel")
     for _ in 0..2 { tab.click("Save the call") }
     expect shop.repair(number, "Rear wheel").answer == :yes(120, "Used wheel")
-  })
-}
-
-test "words that change before the answer is ticked stop the first press" with test_tabs {
-  (label, answer) =
-    each(("Yes", Answer.yes(150, "Used wheel")), ("No", Answer.no), ("Undecided", Answer.undecided))
-  play(() => {
-    shop = open_shop()
-    number = new_wheel_and_bell(shop)
-    tab = shop.cleo.open_tab("/calls")
-    tab.click("Call Ann about #101")
-    shop.reword(number, "Rear wheel", "Used wheel")
-    wait(20s)
-    before = shop.ticket(number)
-    tab.click("{label}: Rear wheel")
-    tab.type("Note", "Friday")
-    tab.click("Save the call")
-    expect shop.ticket(number) == before and says_it_changed(tab)
-    expect shop.set_progress(number, "Rear wheel", :started) fails e and e.kind is :invalid
-    expect tab.attribute("{label}: Rear wheel", "aria-pressed") == "true"
-    expect tab.value("Note") == "Friday"
-
-    tab.click("Save the call")
-    expect shop.repair(number, "Rear wheel").answer == answer
-  })
-}
-
-test "new words stop a call only if their repair is answered" with test_tabs {
-  answers_bell = each(false, true)
-  play(() => {
-    shop = open_shop()
-    number = new_wheel_and_bell(shop)
-    tab = shop.cleo.open_tab("/calls")
-    tab.click("Call Ann about #101")
-    shop.reword(number, "Bell", "Brass")
-    wait(5s)
-    tab.click("Yes: Rear wheel")
-    if answers_bell { tab.click("Yes: Bell") }
-    tab.click("Save the call")
-    expect says_it_changed(tab) == answers_bell
-    expect (shop.repair(number, "Rear wheel").answer is :not_asked) == answers_bell
-  })
-}
-
-test "words that changed before the call don't stop it" with test_tabs {
-  play(() => {
-    shop = open_shop()
-    number = new_wheel_and_bell(shop)
-    tab = shop.cleo.open_tab("/calls")
-    shop.reword(number, "Rear wheel", "Used wheel")
-    wait(5s)
-    tab.click("Call Ann about #101")
-    tab.click("Yes: Rear wheel")
-    tab.click("Save the call")
-    expect shop.repair(number, "Rear wheel").answer == :yes(150, "Used wheel")
-  })
-}
-
-// ## Signing in again
-
-type Meanwhile = nothing | raise | reword | find
-
-test "a change while the caller signs in again stops the first press, and their answers are kept"
-    with test_tabs {
-  meanwhile = each(Meanwhile.all)
-  play(() => {
-    shop = open_shop()
-    number = shop.check_in("Ann", 100)
-    shop.find(number, [("Wheel", 150), ("Fork", 300)])
-    tab = invited("Cal", :counter).0.open_tab("/calls/{number}")
-    tab.click("No: Fork")
-    tab.type("Note", "Friday")
-    while_signed_out(tab, "Cal", () => match meanwhile {
-      :nothing => {}
-      :raise => shop.reprice(number, "Wheel", 200)
-      :reword => shop.reword(number, "Wheel", "Used")
-      :find => shop.find(number, [("Bell", 5)])
-    })
-
-    expect tab.attribute("No: Fork", "aria-pressed") == "true" and tab.value("Note") == "Friday"
-    before = shop.ticket(number)
-    tab.click("Yes: Wheel")
-    tab.click("Save the call")
-    if meanwhile is not :nothing {
-      expect shop.ticket(number) == before and says_it_changed(tab)
-      tab.click("Save the call")
-    }
-
-    price: Amount = if meanwhile is :raise { 200 } else { 150 }
-    expect shop.cleo.send(Server.history.of_ticket(number))[0].events
-      == [:answered("Wheel", price, :yes), :answered("Fork", 300, :no), :noted("Friday")]
-  })
-}
-
-// Run this with `--browser` too. Only then may the server draw the screen, as the built one could.
-test "a call that was loaded and never touched is still warned of a rise during a sign-in"
-    with test_tabs {
-  play(() => {
-    shop = open_shop()
-    shop.find(shop.check_in("Ann", 100), [("Wheel", 150)])
-    tab = invited("Cal", :counter).0.open_tab("/calls/101")
-    end_session("Cal")
-    expect becomes_true(5s, () => tab.is_visible("Sign in"))
-    shop.reprice(101, "Wheel", 200)
-    sign_in_by_form(tab, "Cal", "a-password")
-    wait(1s)
-    tab.click("Yes: Wheel")
-    tab.click("Save the call")
-    expect shop.repair(101, "Wheel").answer is :not_asked and says_it_changed(tab)
   })
 }
 

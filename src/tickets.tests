@@ -2,9 +2,8 @@ import test_tabs { css }
 import server/scenarios { anonymous, wait }
 import ./board
 import ./main { play }
-import ./people { invited }
 import ./repairs
-import ./shop { intake_for, open_shop, says_it_changed, while_signed_out }
+import ./shop { intake_for, open_shop }
 
 with scenarios
 
@@ -152,26 +151,5 @@ test "nothing can be changed once a bicycle is handed back" {
     expect shop.cleo.send(shop.call(number, [], limit: 500)) fails e and e.message == gone
     expect shop.max.send(Server.repairs.find_nothing_else(number)) fails e and e.message == gone
     expect shop.hand_back(number) fails e and e.message == gone
-  })
-}
-
-test "a bill that rises while the counter signs in again stops the first press" with test_tabs {
-  play(() => {
-    shop = open_shop()
-    number = shop.check_in("Ann", 100)
-    shop.find(number, [("Tube", 18)])
-    shop.set_progress(number, "Tube", :done)
-    tab = invited("Cal", :counter).0.open_tab("/tickets/{number}")
-    tab.click("Hand back")
-    expect tab.texts(css(".bill .total dd")) == ["$18.00"]
-    while_signed_out(tab, "Cal", () => {
-      shop.find(number, [("Bell", 5)])
-      shop.set_progress(number, "Bell", :done)
-    })
-
-    tab.click("Close the ticket")
-    expect shop.ticket(number).handed_back is none and says_it_changed(tab)
-    tab.click("Close the ticket")
-    expect tab.is_visible("Handed back, with a bill for $23.00")
   })
 }
