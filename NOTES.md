@@ -95,9 +95,9 @@ None.
 ## Other rules that people will notice
 
 ### Calls
-- The call list begins with the bicycles that have no approved work left, whatever their column. Within each
-  group, whoever has waited longest for their call comes first. Saving a call that leaves something unanswered
-  starts that wait afresh, even if it has only a note. "No answer" and "Left a message" keep the customer's place.
+- A bicycle's column makes no difference to its place on the call list. Saving a call that leaves something
+  unanswered starts the customer's wait afresh, even if it has only a note. "No answer" and "Left a message" keep
+  their place.
 - Pressing Call shows the rest of the counter who is calling. It's a warning, and doesn't lock anyone out.
   "Record a call" on the ticket neither gives that warning nor causes it.
 - A call needs an answer, a new limit or a note, and counts only once it's saved. The caller is asked before

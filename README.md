@@ -1,93 +1,72 @@
 # Call Before We Fix It
 
-A bicycle shop's callback list. The counter checks a bicycle in, with any jobs that the customer books at their price and a spending limit for extras. Mechanics look it over, and add the repairs that they find, in order of importance, or record that there's nothing else. The app clears repairs in that order until the limit is reached, and gathers the rest into one call. The counter records each yes, no or new limit, beginning with the customers whose bicycles have no approved work left, and hands the bicycle back with its bill. A yes covers the price and the words that the caller saw. If an edit stops work that's under way, the bicycle stays until that repair is begun again or put back together. A mechanic can also put a repair on the house, which makes it $0 for good, and the receipt shows what was given.
+This is a web app for a bicycle shop. A customer leaves a bicycle, and says how much the shop may spend on it without asking. Mechanics list the repairs that they find, with the most important first. The app clears repairs in that order until the limit is reached, and gathers the rest into one phone call. Counter staff make the calls and record the answers, beginning with the customers whose bicycles have no approved work left.
 
-Counter staff and owners can search Tickets for a phone number, however it's punctuated. The search doesn't guess at a country code that wasn't saved, so +1-503-555-0177 doesn't find 503-555-0177. Search without the code to find both.
-
-SPEC.md is the brief. NOTES.md says who may do what, and has the rules.
+The counter can also book a job at an agreed price, and a mechanic can put a repair on the house. SPEC.md is the owner's brief, and NOTES.md has the shop's rules, including who may do what.
 
 ## Starting it
 
+You need Stet, and Node 22.15 or later. Run this in the project's folder:
+
     ADMIN_EMAIL=you@example.com ADMIN_PASSWORD=a-long-password stet run --watch
 
-Open http://127.0.0.1:8081 and sign in. You're the owner, who can do every job, and invites mechanics and counter staff under People. `stet run` prints each invitation in place of mailing it. The server also starts with no settings, but nobody can sign in until it has an owner. Any owner can demote or disable the others.
+Open http://127.0.0.1:8081, and sign in with that address and password. You're the owner, who can do every job and invites the staff under People. On your own machine, each invitation is printed in the terminal in place of being mailed. The shop's data is saved in the folder data/, which is made at the first start.
 
-`stet prove --thorough` and `stet test --thorough --scripts` check it. The tests and `stet run --watch` need Node 22.15 or later, and the scripts in test/ need Python 3 and tar.
+## One bicycle, from check-in to its bill
+
+These steps begin with no data/ folder, or an empty one.
+
+1. Choose **Check in**. Enter the customer `Ann Lee`, the phone number `555-0142`, the bicycle `Green tourer` and a spending limit of `100`. Press **Create the ticket**, and ticket #101 opens.
+2. Under **Found something?**, add `Brake pads` at `30`, then `Rear wheel` at `150`, and then `Bell` at `10`. The pads are "Within the limit", and the wheel is "Over the limit". The bell would fit, but it's "Behind an unanswered repair". The expected bill is $30.00, and $160.00 is still unanswered.
+3. Choose **Calls**. Ann is under "Call next", since the mechanics can fit the pads meanwhile. Press **Call**, and then **Yes** beside the wheel. A yes uses none of the limit, so the bell is now cleared too. The screen shows $40.00 cleared without a call, a yes to $150.00 and an expected bill of $190.00. Press **Save the call**, and Ann leaves the list.
+4. Choose **Workshop**, and open the Green tourer. Press **Start** and then **Finish** on each of the three repairs.
+5. Press **Hand back**, and then **Close the ticket**. The receipt lists $30.00, $150.00 and $10.00, for a total of $190.00.
+
+You can find the ticket again under **Tickets**. Counter staff and owners can search there for a phone number, however it's punctuated. The search doesn't guess at a country code that wasn't saved, so +1-503-555-0177 doesn't find 503-555-0177. Search without the code to find both.
 
 ## What's proved
-The rules below use these terms:
-- A repair is *approved* when it may go ahead, because it's in its turn and either the limit or the customer's yes covers it. It's *unanswered* while it's waiting for a call.
-- A repair has *begun* while it's started or finished. A mechanic can take either back, and can change the order of importance at any time.
-- A repair's *words* are what to tell the customer about it.
-- A *mark* is the label Stopped part-way.
-- A bicycle is *looked over* while it has a repair that wasn't booked, or once Nothing else found is recorded.
 
-The proofs are about the server, and the rules that it shares with the page. They don't cover the screens, so what someone *saw* means what their page sent as seen. They also leave out timing and requests that never return, and take the word of Stet's store and its sign-in code.
+To check the program, run `stet prove --thorough` and then `stet test --thorough --scripts`. The scripts need Python 3 and tar.
 
-For every list of repairs, in share/, src/bench.stet and src/booking.stet (the server has further reasons to refuse a request, such as the sender's role):
-- **Clearing.** Repairs that are cleared without a call never total more than the limit. One that the customer hasn't been asked about waits only if it doesn't fit, or is below an unanswered one.
-- **Order.** No repair below an unanswered one is approved, unless work on it had already begun. Starting a repair never takes the limit from a more important one.
-- **Consent.** Once the customer has answered, a repair is approved only on a yes to exactly its present words, and to at least its present price.
-- **One call.** A call's questions are all the unanswered repairs, in order, and no others. A call is needed just when the customer is undecided, a repair has a higher price or other words than they said yes to, or the repairs that they haven't been asked about total more than the limit. After a yes or a no to each question, nothing is left to ask, unless the limit was lowered too.
-- **Answers.** A call sets its answers and the limit, and changes nothing else. It's refused just when an answer is to a repair that has gone, has begun or now has another name, price or words, when two answers disagree, or when the limit is less than the work begun under it.
-- **Money.** The bill is exactly the finished repairs' prices. The expected bill is every repair that's neither refused nor unanswered. The bill is never above that, and equals it once the bicycle is ready. Nor is it above the limit plus the prices that the customer said yes to. The higher limit that a caller is offered is just what the unasked repairs cost.
-- **A mechanic's changes.** Adding, moving, renaming, rewording, repricing, removing, starting and putting back together a repair each change just what was asked, and are refused only for a stated reason. A higher price also stops the work, unless a yes covers it or the limit would clear it afresh. So do words that differ from those of its yes. Which names count as the same is only tested.
-- **Stopped part-way.** An edit marks a repair just when it stops work that's under way, and a bicycle with a mark is never ready. Setting a repair back to not started leaves no mark, however much had been done. Putting a stopped repair back together changes only the mark, and is accepted whatever the answer. The mark makes no difference to the bill, or to whether a call is needed. That it makes none to which repairs are cleared is only tested.
-- **Booking.** A booking adds one job, last, with a yes to just the price and the words that were sent. It uses none of the limit, and leaves every other repair standing where it did. The call has the same questions, and a waiting customer has the same approved work.
-- **On the house.** Putting a repair on the house makes it $0, keeps its last price and changes nothing else. It never takes approval from any repair, or raises a new question. The repair then uses none of the limit, and its price can't be edited. It can still be held up by a no, an undecided, a yes to other words or an unanswered repair above it.
-- **What was given.** The receipt's On the house figure is exactly the last prices of the finished repairs that are on the house. If there are none, there's no figure.
-- **Looking it over.** A bicycle is in To look over just while it isn't looked over, so it's never ready then.
-- **Begun work.** None of those changes, no booking and no call can leave work that has begun outside its yes or the limit.
+The proofs are about the server, and the rules that it shares with the page. They don't cover the screens, so what someone *saw* means what their page sent as seen. They leave out timing and requests that never return, and take the word of Stet's store and its sign-in code. A repair is *approved* when it may go ahead, and *unanswered* while it waits for a call. Its *words* are what to tell the customer about it.
 
-For every mutation on the server, including one that's added later:
-- Only approved work is started, and a repair's price doesn't go up while it's finished. Nor do its words change then, if it has a yes.
-- Work that the limit cleared doesn't carry on at a higher price while a repair above it is unanswered.
-- A new yes is for the repair's price and words at that moment. A repair that's answered, begun or stopped part-way isn't renamed or removed, and a begun one keeps its answer.
-- Work that stops as its price or words change is marked as stopped part-way. The mark goes only when that repair is begun again, or in a change that the history records as Put back together.
-- A repair is labelled as booked only by the booking that adds it, and keeps the label. A booking goes last, and changes no other repair.
-- A repair goes on the house only at the price that it had, in a change that leaves the limit, every other repair and every answer alone. It stays on the house, at $0 and with that last price, for as long as it's on the ticket. One that isn't answered, begun or stopped part-way can still be renamed, or removed and added again at a price.
-- Nothing else found is recorded only by a mechanic or an owner, on a bicycle that isn't looked over, and is never taken back.
-- Apart from booking a job, only mechanics and owners change repairs. Only counter staff and owners book jobs, record answers and limits, and check a bicycle in, correct its details or hand it back. Only an owner sets a colleague's name.
-- A customer is waiting for a call just when their bicycle is in the shop with an unanswered repair.
-- A ticket is never deleted, isn't handed back while a repair is under way or stopped part-way, and never changes afterwards.
-- Each change to a ticket adds to its history, in the name of whoever made it, and the history is never rewritten.
-- Every ticket has a phone number, and no two of its repairs have the same id. The phone number is saved apart from the ticket, so the two rules above don't cover a change to that alone. No mutation makes one today.
+### The brief's promises
+- **Repairs that are cleared without a call never total more than the limit.** One that the customer hasn't been asked about waits only if it doesn't fit, or is below an unanswered one.
+- **A lesser repair never jumps an unanswered one.** No repair below an unanswered one is approved, unless work on it had already begun. A mechanic can change the order at any time.
+- **A yes covers only the price that the caller saw,** or a lower one, and exactly the words that they saw. After an increase beyond it, or other words, the repair is unanswered again. Only approved work is started.
+- **The rest are gathered into one call.** Its questions are all the unanswered repairs, in order. After a yes or a no to each, nothing is left to ask, unless the limit was lowered too.
+- **Each yes, no and new limit is saved as it was sent.** A call is refused if the limit, or any repair's name, price, place or answer, isn't what the caller saw.
+- **The counter sees first the bicycles that have no approved work left,** and then the longest wait. The call list has every waiting customer and nobody else. When a wait begins or starts afresh is only tested.
 
-For particular queries and mutations:
-- The call list has every waiting customer and nobody else, with their own phone number, approved work and questions. Bicycles with no approved work left are first, and then the longest wait. When a wait begins or starts afresh is only tested.
-- A ticket and its call screen are sent that ticket's own customer, repairs and phone number, and whether it has been looked over.
-- A booking is refused for its jobs just when there would be over 100 repairs, or a name is taken. A new ticket isn't looked over, whatever is booked on it. A later booking doesn't change that, or when the customer's wait began, and goes in the history with its price and words.
-- A mechanic's or an owner's Nothing else found is accepted just when the bicycle is in To look over. It changes no repair, and goes in the history.
-- On the house is accepted just when a mechanic or an owner asks for it on an open ticket, and the repair is as they saw it and isn't $0. It goes in the history with the repair's name and last price.
-- A valid check-in, booking, call or hand-back from the counter isn't refused. The phone number, the limit, the booked jobs in their order and the answers are saved as they were sent, and a hand-back records the bill for the repairs that the counter saw. Saving the other details, or a correction, as typed is only tested.
-- A call is refused if the limit, or any repair's name, price, place or answer, isn't what the caller saw. It's also refused if a repair's words aren't those that its answer was ticked for, or if the page says that the caller missed a change. Noticing such a change, as when the words change before the tick or the caller is signing in again, is only tested.
-- An added repair is saved at the price and in the place that were sent, and a move is saved as it was asked. Removing, starting or finishing a repair changes only the one that the mechanic saw, and is refused if it has changed since. Put back together changes only that repair's mark, and goes in the history under the repair's name. That an added repair's words and an edit are saved as typed, and that these mutations accept a valid request, is only tested.
-- No query tells a mechanic anything about a ticket's phone number. That's for the queries that src/privacy.stet lists, which today are all that take the saved data. Just one function can read a saved number, and it gives that only to counter staff and owners. That no mutation copies one elsewhere, or gives it away in a refusal, is only tested. A number that someone types in a note isn't hidden.
+### The shop's other rules
+- The bill is exactly the finished repairs' prices. It's never above the expected bill, or the limit plus the prices that the customer said yes to. A repair's price doesn't go up while it's finished.
+- Adding, moving, renaming, rewording, repricing, removing or starting a repair changes just what was asked. A higher price also stops the work, unless a yes covers it or the limit would clear it afresh, and so do words that differ from those of its yes. That an edit and an added repair's words reach the ticket as they were typed, and which names count as the same, is only tested.
+- Work that an edit stops is marked "Stopped part-way", until it's begun again or put back together. A bicycle isn't handed back while a repair is under way or has that mark.
+- A booked job goes last, with a yes to the price and the words that were sent. It uses none of the limit, and leaves every other repair standing where it did.
+- A repair that's put on the house is $0 for as long as it's on the ticket, and keeps its last price. Putting it there takes approval from no repair, and raises no new question.
+- A bicycle is ready only if it has a repair that wasn't booked, or a mechanic or an owner has recorded "Nothing else found".
+- Apart from booking a job, only mechanics and owners change repairs. Only counter staff and owners book jobs, record calls' answers and limits, and check a bicycle in, correct its details or hand it back.
+- A ticket is never deleted, and never changes once it's handed back. Each change adds to its history in the name of whoever made it, and the history is never rewritten. Its phone number is saved apart from it, so this doesn't cover a change to that alone, which no request makes today.
+- No query that's listed in src/privacy.stet tells a mechanic anything about a ticket's phone number, and today that's every query that takes the saved data. That no mutation gives one away is only tested, and a number that someone types in a note isn't hidden.
 
-## What's checked at run time
-- The rules for every mutation are also checked before each change is saved. Those about who is waiting, phone numbers and ids are checked too on rows that another release saved.
-- That begun work is within its yes or the limit, and has no mark, is a `where` on a Repair and on a Worksheet. The proofs about the limit and the bill rest on it. For saved rows, and for new code outside src/bench.stet and src/booking.stet, it's only checked.
-- That a repair on the house costs $0 is a `where` on a Repair too, and is proved and checked in the same places.
-- That a new repair's id is unused is checked when it's added.
-
-src/state.tests breaks each of the rules, and each of those `where`s, on purpose.
+The rules in src/state.stet are proved for every mutation, including one that's added later, and are also checked before each change is saved. Three more are `where`s on the saved types: begun work is within its yes or the limit, it has no mark, and a repair on the house costs $0. The proofs about the limit and the bill rest on those. They're proved for a call and for the changes in src/bench.stet and src/booking.stet, and only checked for saved rows and any other code.
 
 ## What's only tested
-Everything on the page, including that it shows the proved figures and sends a yes or a booking with the name, the price and the words that were on the screen. That takes in the check-in form's totals, the Booked and On the house labels, the struck-through prices and the warnings about a bicycle that isn't looked over. Also only tested are the words of refusals and which job they point to, what the history says apart from the bill, a later booking, Nothing else found, Put back together and On the house, a mechanic's out-of-date edit, the upgrade of saved data, people acting at once, lost replies, crashes, the workshop board, the search with its column of bills and its matching of phone numbers, the suggested prices and the accounts, including that a visitor sees nothing.
+- Everything on the page is only tested. That includes showing the proved figures, sending an answer with the price and the words that were on the screen, and stopping a press for a change that the server can't see.
+- So are the search, the suggested prices, the workshop board, the words of refusals and most of what the history says.
+- So are the accounts, including that a visitor sees nothing, and so are people acting at once, lost replies, crashes and the upgrade of saved data.
 
-src/warnings.tests makes each kind of change under an open call and an open hand-back, and new words under each of a mechanic's buttons. It checks that the first press is stopped just when it should be, whether or not the person had to sign in again. Other scenes check that each tick is saved or named in a notice, and that the next person on a tab finds nothing of a search. No test can see what the browser itself remembers of a field, so the search box asks it not to, with `autocomplete="off"`. That an untouched call outlasts a sign-in on the built server is tested only by `stet test src/warnings.tests --browser`, which the gate doesn't run.
+src/model.tests runs generated days of work on the real server and on a plain model of the shop, and compares them after each step. src/state.tests breaks each of the store's rules on purpose.
 
-src/model.tests also runs generated days of work on the real server and on a plain model of the shop. After each step it compares what was refused, the repairs with their marks, labels and waived prices, the call list, the workshop and the bills.
+The gate leaves out two things. That an untouched call outlasts a sign-in on the built server is tested only by `stet test src/warnings.tests --browser --only "never touched"`. And no test can see what the browser itself remembers of the search box, which asks it to remember nothing.
 
 ## The code
 - share/ has the rules that both sides use. Start with worksheet.stet, which decides what's cleared, and call.stet.
-- src/ is the server. state.stet has the saved data and its rules, and access.stet says who may do what.
+- src/ is the server. state.stet has the saved data and its rules, and access.stet says who may do what. The tests of the server and the page are here too, and AGENTS.md says which file has which subject.
 - site/ is the page, which starts in site/src/app.stet.
-- test/play.sh opens the built server's first screen in Chromium, which it starts through scripts/chromium.sh.
-- test/largest.py sends the built server the largest ticket that's allowed, and oversized requests.
-- test/upgrade_first.py, test/upgrade_second.py and test/upgrade_third.py start the built server on data folders that the first three releases saved.
+- test/ has scripts that run the built server. They open it in Chromium, send it the largest requests, and start it on the data of each of the first three releases.
 
-The page uses Stet's look, data table, sortable list, dialogs, menus, toasts and combobox. The call list isn't a data table, since its order is a rule and each row holds a list. Nor are the bill and the list of people, which have no columns to sort. The workshop isn't a sortable board, since a bicycle's column follows from its repairs and can't be chosen by dragging. The check-in form doesn't use Stet's saved drafts, which would keep a customer's phone number on the device through a sign-out. A search is kept in the tab's storage for that account, until it signs out, another signs in or the tab is closed.
+The page uses Stet's look, data table, sortable list, dialogs, menus, toasts and combobox. The call list isn't a data table, since its order is a rule and each row holds a list. Nor are the bill and the list of people, which have no columns to sort. The workshop isn't a sortable board, since a bicycle's column follows from its repairs. The check-in form doesn't use Stet's saved drafts, which would keep a customer's phone number on the device through a sign-out.
 
 ## Putting it online
 Stet's pages are experimental.
@@ -100,5 +79,5 @@ For a hosting service, run `stet release --verify --target x86_64-linux-gnu` and
 - HOST=0.0.0.0 serves other machines, and PORT is 8080 by default. HOSTS lists the names that people call it by, separated by commas, such as notes.example.com or a router's nas.lan or nas.fritz.box. The server refuses any other, apart from an address or a local name such as localhost.
 - STET_BEHIND_PROXY=https says that a proxy in front of it handles TLS. With no proxy, as on a local network, set it to `none`. Passwords and cookies then travel unencrypted.
 - DATA is the folder that it saves in, which has to be on a disk that lasts. After the first start, set DATA_THERE=1, so that it won't start empty if that disk is missing. Back it up with `out/backup --from FOLDER --to NEW_FOLDER`, and never with cp.
-- ADMIN_EMAIL and ADMIN_PASSWORD add the shop's owner. Use an address that's yours, since its mail can reset the password. If no owner can sign in, a new address adds another.
+- ADMIN_EMAIL and ADMIN_PASSWORD add the shop's owner, and nobody can sign in until there is one. Use an address that's yours, since its mail can reset the password. If no owner can sign in, a new address adds another. Any owner can demote or disable the others.
 - SMTP is the mail relay's HOST:PORT, and SMTP_LOGIN is user:password@HOST if it needs a login. MAIL_FROM is the sender's address, and SITE_URL is where a mail's links lead.
