@@ -73,7 +73,7 @@ Stet's pages are experimental.
 
 The Tickets screen reads every ticket, and the call list and the workshop read every open one. With 50,000 ordinary tickets a search took 50 ms. Each of those screens fails once what it reads is over a request's 256 MiB, and nothing limits how much one member of staff can add.
 
-Back up the data before you upgrade from an earlier release, which can't read what this one saves. A page that was open before the upgrade has to be reloaded. Earlier releases put searches in the address, so clear the browser's history on any computer that the counter shares with mechanics.
+Back up the data before you upgrade from an earlier release, which may not be able to read what this one saves. A page that was open before the upgrade has to be reloaded. Earlier releases put searches in the address, so clear the browser's history on any computer that the counter shares with mechanics.
 
 For a hosting service, run `stet release --verify --target x86_64-linux-gnu` and then `stet deploy docker`, which adds a Dockerfile and out/backup. Ship everything in out/, and give it these settings. `stet doc DEPLOY BACKUPS` has the rest.
 - HOST=0.0.0.0 serves other machines, and PORT is 8080 by default. HOSTS lists the names that people call it by, separated by commas, such as notes.example.com or a router's nas.lan or nas.fritz.box. The server refuses any other, apart from an address or a local name such as localhost.
